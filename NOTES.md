@@ -1,0 +1,31 @@
+# Notes
+
+## Open questions about the spec
+- **May the illustrator record payments too?** The brief gives that job to her bookkeeper. Here she may as well, since she may have no bookkeeper yet. The history names whoever recorded each one.
+- **Must a commission's stages be done in order?** The brief gives the limit as the only reason for a hold, so here any stage that fits may start, even if an earlier one hasn't.
+- **What does an override cover?** Here it starts one stage, at once. It doesn't raise the limit, and that stage's fee counts against the client's other stages.
+- **Is one server one studio?** Here it is. Everyone whom the illustrator invites sees all of her clients, and clients don't sign in.
+
+## Rules that must always hold
+Who may do what:
+
+| | Illustrator | Bookkeeper | Viewer | Anyone else |
+|-|-|-|-|-|
+| See clients, stages, payments and history | yes | yes | yes | no |
+| Record, correct and void payments | yes | yes | no | no |
+| Change clients, limits, commissions and stages | yes | no | no | no |
+| Start and deliver stages, and override a hold | yes | no | no | no |
+| Invite people, give roles and choose the currency | yes | no | no | no |
+
+1. A stage starts only if its fee, plus the client's started and delivered fees, less their payments, is within the client's limit, or if the illustrator overrides the hold. Exactly at the limit is within it.
+2. Raising the fee of a stage that has started has to fit within the limit too.
+3. Only the illustrator can override a hold, and the override is saved in her name.
+4. Recording, correcting or voiding a payment never changes a stage, so it never cancels work that has started.
+5. The payment shown for a held stage is the smallest that would release it. A cent less wouldn't.
+6. Held stages are listed by how soon they're due.
+7. A client's totals are the sums of their own stages and payments.
+8. Work that has started can't be deleted, and nor can a payment. Every change to a payment is added to the client's history, which is never edited.
+9. Nobody is credited twice for one payment because a reply was lost or two people entered it.
+
+## Other rules
+- Nobody joins by themselves. The illustrator invites each person by email.
