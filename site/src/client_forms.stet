@@ -1,0 +1,34 @@
+// The dialog that adds a client.
+import editing { Draft }
+import widgets/dialog { Dialog }
+import ../../share/money { Currency }
+import ../../src/clients { ClientDetails }
+import ./layout { DialogButtons, Field, MoneyField }
+
+pub view NewClientDialog(currency: Currency, on.close) {
+  var draft = Draft<ClientDetails>.blank()
+
+  <Dialog aria-label="New client" on.close={on.close()}>
+    <form
+      edits={edit @draft}
+      key={1}
+      on.submit={
+        _ = await Server.clients.add(form)
+        on.close()
+      }
+    >
+      <h2>"New client"</h2>
+      <ClientFields client={edit @draft} currency={currency}/>
+      <DialogButtons save="Save client" on.cancel={on.close()}/>
+    </form>
+  </Dialog>
+}
+
+view ClientFields(edit client: Draft<ClientDetails>, currency: Currency) {
+  <Field label="Name" value={edit @client.name} required autocomplete="off"/>
+  <Field label="Email for reminders (optional)" type="email" value={edit @client.email}/>
+  <MoneyField label="Limit" currency={currency} value={edit @client.limit}/>
+  <p class="hint">
+    "The most unpaid work that you'll risk for them. With 0, they pay for each stage before it starts."
+  </p>
+}

@@ -1,0 +1,84 @@
+// The studio's people. For anyone but the illustrator the query is refused, and they get the error
+// page.
+import avatar { Avatar }
+import icons { Icon }
+import widgets/menus { Menu, MenuItem }
+import widgets/toasts
+import ../../src/people { Person }
+import ../../src/roles { Role }
+import ./layout { Field, Shell, role_label }
+
+view StudioScreen() at "/studio" in Shell {
+  live everyone = await Server.people.list()
+
+  <title>"Studio"</title>
+  <main class="flow">
+    <hgroup>
+      <h1>"Studio"</h1><p>"Everyone here can see all of your clients and payments."</p>
+    </hgroup>
+    <div class="columns">
+      <div class="wide card stack">
+        <h2>"People"</h2>
+        <ul class="list">
+          for person in @everyone { <PersonRow person={person}/> }
+        </ul>
+      </div>
+      <div class="stack"><InviteForm/></div>
+    </div>
+  </main>
+}
+
+view PersonRow(person: Person) {
+  <li tabindex="-1">
+    <Avatar name={person.name}/>
+    <div>{person.name} <small>{person.email}</small></div>
+    if person.is_disabled {
+      <span class="badge danger">"Disabled"</span>
+    } else if person.is_invited {
+      <span class="badge warning">"Invited"</span>
+    }
+    <span class="badge">{role_label(person.role)}</span>
+    if person.may_change { <PersonMenu person={person}/> }
+  </li>
+}
+
+view PersonMenu(person: Person) {
+  <Menu class="ghost icon" aria-label="Change {person.email}">
+    view label() { <Icon name={icons.ellipsis}/> }
+    for role in Role.all.filter(it => it != person.role) key role {
+      <MenuItem on.click={await Server.people.set_role(person.id, role)}>
+        "Make {role.name}"
+      </MenuItem>
+    }
+    <MenuItem on.click={await Server.people.set_disabled(person.id, not person.is_disabled)}>
+      if person.is_disabled { "Enable" } else { "Disable" }
+    </MenuItem>
+    if person.is_invited {
+      <MenuItem on.click={await Server.people.withdraw(person.id)}>"Withdraw invitation"</MenuItem>
+    }
+  </Menu>
+}
+
+view InviteForm() {
+  <form
+    class="card"
+    on.submit={
+      await Server.people.invite(form)
+      form.reset()
+      toasts.show("The invitation is on its way.", kind: :success)
+    }
+  >
+    <h2>"Invite someone"</h2>
+    <Field label="Their name" name="name" required autocomplete="off"/>
+    <Field label="Their email" name="email" type="email" required autocomplete="off"/>
+    <label>
+      "Their role"
+      <select name="role" value="bookkeeper">
+        <option value="bookkeeper">"Bookkeeper, who records payments"</option>
+        <option value="viewer">"Viewer, who can only look"</option>
+        <option value="illustrator">"Illustrator, who can do all that you can"</option>
+      </select>
+    </label>
+    <footer><button class="primary">"Invite"</button></footer>
+  </form>
+}
