@@ -1,0 +1,38 @@
+// The rule that the app is named for. The server enforces it, and the page uses it to show what a
+// payment or a start would do.
+import ./money { Amount, Money }
+
+// What a client's rows add up to: the fees of the stages that are in progress, the fees of those
+// that are delivered, and the payments that haven't been voided.
+pub data Totals { in_progress: Money = 0, delivered: Money = 0, paid: Money = 0 }
+
+pub data Account { limit: Amount, totals: Totals }
+
+// This is negative if the client has paid ahead.
+pub fn Account.unpaid(self) -> Money { @totals.in_progress + @totals.delivered - @totals.paid }
+
+// The largest fee that could start now. It's negative if the client is over their limit.
+pub fn Account.room(self) -> Money { @limit - @unpaid() }
+
+// The smallest payment that would let a stage with this fee start, which is 0 if it already can.
+pub fn Account.payment_to_release(self, fee: Money) -> Money {
+  claim (result == 0) == fits(self, fee, 0)
+  claim result >= 0 and fits(self, fee, result.units)
+
+  // No client is asked for more than it takes.
+  claim every cents in 0..result.units { not fits(self, fee, cents) }
+
+  if fee > @room() { fee - @room() } else { 0 }
+}
+
+pub fn Account.can_start(self, fee: Money) -> Bool {
+  claim result == fits(self, fee, 0)
+
+  @payment_to_release(fee) == 0
+}
+
+// The brief's rule, word for word, as it would stand after a further payment.
+spec fn fits(account: Account, fee: Money, more_cents: Int) -> Bool {
+  Totals { in_progress, delivered, paid } = account.totals
+  fee.units + in_progress.units + delivered.units - (paid.units + more_cents) <= account.limit.units
+}
