@@ -2,14 +2,12 @@
 // payment or a start would do.
 import ./money { Amount, Money }
 
-// What a client's rows add up to: the fees of the stages that are in progress, the fees of those
-// that are delivered, and the payments that haven't been voided.
-pub data Totals { in_progress: Money = 0, delivered: Money = 0, paid: Money = 0 }
-
-pub data Account { limit: Amount, totals: Totals }
+// A client's limit, the fees of their stages that are in progress and that are delivered, and what
+// they've paid.
+pub data Account { limit: Amount, in_progress: Money = 0, delivered: Money = 0, paid: Money = 0 }
 
 // This is negative if the client has paid ahead.
-pub fn Account.unpaid(self) -> Money { @totals.in_progress + @totals.delivered - @totals.paid }
+pub fn Account.unpaid(self) -> Money { @in_progress + @delivered - @paid }
 
 // The largest fee that could start now. It's negative if the client is over their limit.
 pub fn Account.room(self) -> Money { @limit - @unpaid() }
@@ -33,6 +31,6 @@ pub fn Account.can_start(self, fee: Money) -> Bool {
 
 // The brief's rule, word for word, as it would stand after a further payment.
 spec fn fits(account: Account, fee: Money, more_cents: Int) -> Bool {
-  Totals { in_progress, delivered, paid } = account.totals
-  fee.units + in_progress.units + delivered.units - (paid.units + more_cents) <= account.limit.units
+  Account { limit, in_progress, delivered, paid } = account
+  fee.units + in_progress.units + delivered.units - (paid.units + more_cents) <= limit.units
 }

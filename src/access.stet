@@ -3,7 +3,8 @@
 // so a function that reads only asks for a `User`.
 import calls
 import server/backend { Tx, User }
-import ./records { Client }
+import ../share/limit { Account }
+import ./records { Client, Commission, Stage, Totals }
 import ./roles { Role }
 import ./state { State }
 
@@ -34,3 +35,31 @@ pub fn permit(tx: Tx, action: Action) {
 // ## Clients
 
 pub fn clients(db: State, _user: User) -> Map<Text, Client> { db.clients.all().to_map() }
+
+pub fn client(db: State, _user: User, id: Str) -> Client {
+  db.clients.get(id) else fail calls.not_found("That client doesn't exist, or has been deleted.")
+}
+
+pub fn account(db: State, user: User, client_id: Str) -> Account {
+  Totals { in_progress, delivered, paid } = db.totals_of(client_id)
+  Account { limit: client(db, user, client_id).limit, in_progress, delivered, paid }
+}
+
+// ## Commissions and stages
+
+pub fn commission(db: State, _user: User, id: Str) -> Commission {
+  db.commissions.get(id) else fail calls.not_found("That commission has been deleted.")
+}
+
+// In the order that they're due.
+pub fn stages_of(db: State, _user: User, commission_id: Str) -> List<(Text, Stage)> {
+  db.stages
+    .all_with_key(it => it.commission, commission_id)
+    .to_list()
+    .sorted_by(((_, row)) => row.due)
+}
+
+// In the order that they're due. Of those that are due on one day, the first to be added is first.
+pub fn undelivered_stages(db: State, _user: User) -> List<(Text, Stage)> {
+  db.stages.all_by(it => it.undelivered).to_list()
+}

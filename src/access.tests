@@ -29,7 +29,7 @@ test "only the illustrator can tell what someone's email address is" with scenar
 // What a role may use is listed after `except`, so a route that's added later is refused too.
 const all_but_reading = """
   /_calls/* except /_calls/account/* /_calls/reset/* /_calls/session /_calls/sign_out
-  /_calls/studio/current /_calls/clients/list
+  /_calls/studio/current /_calls/clients/list /_calls/queue/board
   """
 
 fn set_up_studio(name: Str) -> Customer {

@@ -1,9 +1,47 @@
 // The rows that the server saves. A form shows the message that follows each `where`.
 import email { Email }
-import ../share/money { Amount }
+import time
+import server/store
+import ../share/money { Amount, Money }
 
 pub type Name = Text
   where not it.is_blank() and it.char_count() <= 100, "Enter a name of up to 100 characters."
 
+pub type Title = Text
+  where not it.is_blank() and it.char_count() <= 120, "Enter a title of up to 120 characters."
+
 // `limit` is how much of their work the illustrator will have started and not been paid for.
 pub data Client { name: Name, email: Email?, limit: Amount }
+
+// What a client's stages and payments add up to. An invariant keeps these right.
+pub data Totals { in_progress: Money = 0, delivered: Money = 0, paid: Money = 0 }
+
+pub data Commission { client_id: Text, title: Title }
+
+pub data CommissionIndexes { client: store.Index<Text> }
+
+pub CommissionIndexes is store.Indexes<Text, Commission> {
+  fn add_keys(edit self, _id: Text, commission: Commission) { @client.add(commission.client_id) }
+}
+
+// A hold isn't saved. It's worked out from the client's account whenever a waiting stage is shown,
+// so it can't go out of date.
+pub type Status = waiting | started | delivered
+
+pub data Stage {
+  client_id: Text,
+  commission_id: Text,
+  title: Title,
+  fee: Amount,
+  due: time.Date,
+  status: Status = :waiting,
+}
+
+pub data StageIndexes { commission: store.Index<Text>, undelivered: store.Index<time.Date> }
+
+pub StageIndexes is store.Indexes<Text, Stage> {
+  fn add_keys(edit self, _id: Text, stage: Stage) {
+    @commission.add(stage.commission_id)
+    if stage.status is not :delivered { @undelivered.add(stage.due) }
+  }
+}

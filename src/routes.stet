@@ -4,7 +4,9 @@ import server/http
 import ./account
 import ./account_mail
 import ./clients
+import ./commissions
 import ./people
+import ./queue
 import ./reset
 import ./state { database }
 import ./studio
@@ -19,7 +21,9 @@ pub fn config() -> http.Config {
 pub fn add(edit router: backend.Router) {
   account.add_routes(edit router)
   clients.add_routes(edit router)
+  commissions.add_routes(edit router)
   people.add_routes(edit router)
+  queue.add_routes(edit router)
   reset.add_routes(edit router)
   studio.add_routes(edit router)
   backend.add_sign_out(edit router, database)

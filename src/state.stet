@@ -3,12 +3,16 @@
 import server/members
 import server/saved_state
 import server/store
-import ./records { Client, Name }
+import ./records { Client, Commission, CommissionIndexes, Name, Stage, StageIndexes, Totals }
 import ./roles { Role }
+import ./rules
 
 pub type State {
-  pub names: store.Table<Text, Name> = store.Table(),      // by user id
-  pub clients: store.Table<Text, Client> = store.Table(),  // by id
+  pub names: store.Table<Text, Name> = store.Table(),  // by user id
+  pub clients: store.Table<Text, Client> = store.Table(),
+  pub commissions: store.Table<Text, Commission, store.InMemory, CommissionIndexes> = store.Table(),
+  pub stages: store.Table<Text, Stage, store.InMemory, StageIndexes> = store.Table(),
+  pub totals: store.Table<Text, Totals> = store.Table(),  // by client id
 }
 
 pub State is store.Tables
@@ -31,16 +35,32 @@ pub State is saved_state.Stored {
 
   // This runs after every change. If a rule is broken, nothing is saved.
   fn rules(before: State, after: State, edit tx: saved_state.Tx) {
-    State { names, clients } = after
+    State { names, clients, commissions, stages, totals: _ } = after
     is_illustrator = tx.role >= Role.illustrator.rank()
 
     only_own_name = names.all_changes(before.names, (id, _, _) => id == tx.user_id)
     tx.guard_rule("only the illustrator names someone else", is_illustrator or only_own_name)
 
-    kept_limits = tx.keeps_rule(
-      "only the illustrator changes a client or their limit",
-      is_illustrator or clients.all_changes(before.clients, (_, _, _) => false),
+    same_clients = clients.all_changes(before.clients, (_, _, _) => false)
+    same_commissions = commissions.all_changes(before.commissions, (_, _, _) => false)
+    same_stages = stages.all_changes(before.stages, (_, _, _) => false)
+    kept_plans = tx.keeps_rule(
+      "only the illustrator changes clients, limits, commissions and stages",
+      is_illustrator or (same_clients and same_commissions and same_stages),
     )
-    proved require kept_limits
+    proved require kept_plans
+  }
+
+  // These also run on all of the saved rows when a new release starts.
+  fn invariants(before: State, after: State, edit checks: saved_state.Checks) {
+    kept_fees = checks.keeps_rule(
+      "a client's totals are the sums of their stages' fees",
+      rules.fees_add_up(before, after),
+    )
+    proved require kept_fees
+
+    checks.guard_rule("each row's client and commission exist", rules.has_no_orphans(before, after))
   }
 }
+
+pub fn State.totals_of(self, client_id: Str) -> Totals { @totals.get(client_id) else Totals {} }

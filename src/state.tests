@@ -1,10 +1,21 @@
 // These tests break each rule on purpose. The mutations never do, so nothing else would notice if
 // one were weakened.
+import ../share/money { Amount }
+import ./helpers { day }
 
+// Fox has a limit of 1,000 and sketches in progress for 600, so the finals are held by a cent.
 fn sample_state() -> State {
   var sample = State {}
   sample.clients.insert("fox", Client { name: "Fox", email: none, limit: 1000 })
+  sample.commissions.insert("book", Commission { client_id: "fox", title: "Book" })
+  sample.stages.insert("sketches", Stage { ..stage(600), status: :started })
+  sample.stages.insert("finals", stage(400.01))
+  sample.totals.insert("fox", Totals { in_progress: 600 })
   sample
+}
+
+fn stage(fee: Amount) -> Stage {
+  Stage { client_id: "fox", commission_id: "book", title: "Art", fee, due: day("2027-03-08") }
 }
 
 // Returns the name of the rule that this edit breaks, or "" if it's allowed. Each person's id is
@@ -23,9 +34,27 @@ test "only the illustrator names someone else" {
   expect broken_by(:bookkeeper, db => db.names.put("viewer", "Val")).contains("names someone else")
 }
 
-test "only the illustrator changes a client or their limit" {
+test "only the illustrator changes clients, limits, commissions and stages" {
   trusted = Client { name: "Fox", email: none, limit: 9000 }
-  expect broken_by(:illustrator, db => db.clients.put("fox", trusted)) == ""
-  expect broken_by(each(:bookkeeper, :viewer), db => db.clients.put("fox", trusted))
-    .contains("changes a client")
+  renamed = Commission { client_id: "fox", title: "Atlas" }
+  (role, table_name) = (each(Role.all), each("clients", "commissions", "stages"))
+  broken = broken_by(role, db => match table_name {
+    "clients" => db.clients.put("fox", trusted)
+    "commissions" => db.commissions.put("book", renamed)
+    else => db.stages.put("finals", stage(1))
+  })
+
+  expect if role is :illustrator { broken == "" } else { broken.contains("changes clients") }
+}
+
+test "a client's totals are the sums of their stages' fees" {
+  wrong = each(Totals { in_progress: 599 }, Totals { in_progress: 600, delivered: 1 })
+  expect broken_by(:illustrator, db => db.totals.put("fox", wrong)).contains("stages' fees")
+}
+
+test "each row's client and commission exist" {
+  expect broken_by(:illustrator, db => db.clients.remove("fox")).contains("exist")
+  expect broken_by(:illustrator, db => db.commissions.remove("book")).contains("exist")
+  stray = each(Stage { ..stage(1), client_id: "owl" }, Stage { ..stage(1), commission_id: "map" })
+  expect broken_by(:illustrator, db => db.stages.put("stray", stray)).contains("exist")
 }

@@ -1,0 +1,41 @@
+// The longer rules that state.stet holds every change to. They judge the mutations, so they share
+// no arithmetic with them.
+import ./state { State }
+
+pub fn fees_add_up(before: State, after: State) -> Bool {
+  in_progress_adds_up = after.stages.totals_match(
+    before.stages,
+    key: stage => stage.client_id,
+    amount: stage => if stage.status is :started { stage.fee.units } else { 0 },
+    totals: after.totals,
+    totals_before: before.totals,
+    total: totals => totals.in_progress.units,
+  )
+  delivered_adds_up = after.stages.totals_match(
+    before.stages,
+    key: stage => stage.client_id,
+    amount: stage => if stage.status is :delivered { stage.fee.units } else { 0 },
+    totals: after.totals,
+    totals_before: before.totals,
+    total: totals => totals.delivered.units,
+  )
+
+  in_progress_adds_up and delivered_adds_up
+}
+
+// A reference can be broken from either end, so each is tested from both.
+pub fn has_no_orphans(before: State, after: State) -> Bool {
+  State { clients, commissions, stages, .. } = after
+  commissions.all_new_values(before.commissions, row => row.client_id, id => clients.has(id))
+    and clients.all_changes(before.clients, (id, _, client) => {
+      client is not none or commissions.count_by(it => it.client, id) == 0
+    })
+    and stages.all_new_values(
+      before.stages,
+      stage => (stage.commission_id, stage.client_id),
+      ((commission_id, client_id)) => commissions.get(commission_id)?.client_id == client_id,
+    )
+    and commissions.all_changes(before.commissions, (id, _, commission) => {
+      commission is not none or stages.count_by(it => it.commission, id) == 0
+    })
+}
