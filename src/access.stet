@@ -51,6 +51,10 @@ pub fn commission(db: State, _user: User, id: Str) -> Commission {
   db.commissions.get(id) else fail calls.not_found("That commission has been deleted.")
 }
 
+pub fn stage(db: State, _user: User, id: Str) -> Stage {
+  db.stages.get(id) else fail calls.not_found("That stage has been deleted.")
+}
+
 // In the order that they're due.
 pub fn stages_of(db: State, _user: User, commission_id: Str) -> List<(Text, Stage)> {
   db.stages

@@ -1,7 +1,8 @@
 import server/access_test { Customer }
-import server/scenarios { anonymous }
+import server/scenarios { TestClient, anonymous }
 import server/two_worlds
 import ./account { signed_in }
+import ./helpers { add_client, add_commission, planned, start_stage }
 import ./main { play }
 import ./people { invited }
 
@@ -38,6 +39,7 @@ fn set_up_studio(name: Str) -> Customer {
   (viewer, _) = invited("agent-{name}", :viewer)
   (leaver, leaver_id) = invited("left-{name}", :bookkeeper)
   ida.send(Server.people.set_disabled(leaver_id, true))
+  add_some_work(ida, name)
   Customer {
     people: [ida, copy bookkeeper, copy viewer],
     refused: [
@@ -49,4 +51,11 @@ fn set_up_studio(name: Str) -> Customer {
       ),
     ],
   }
+}
+
+// Leaves a stage in progress, one that's ready and one that's held.
+fn add_some_work(ida: TestClient, name: Str) {
+  plan = [planned("{name} roughs", 2), planned("{name} ink", 1), planned("{name} color", 9)]
+  add_commission(ida, add_client(ida, "{name} books", 5), "{name} atlas", plan)
+  start_stage(ida, "{name} roughs")
 }

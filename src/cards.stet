@@ -26,6 +26,7 @@ pub data Card {
   client: Text,
   account: Account,
   commission: Text,
+  is_overridden: Bool,
 }
 
 pub fn card(db: State, user: User, id: Str, stage: Stage) -> Card {
@@ -45,6 +46,7 @@ pub fn card(db: State, user: User, id: Str, stage: Stage) -> Card {
     client: access.client(db, user, stage.client_id).name,
     account,
     commission: access.commission(db, user, stage.commission_id).title,
+    is_overridden: stage.override is not none,
   }
 }
 

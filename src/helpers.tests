@@ -1,10 +1,13 @@
 // Shorthand for scenes, which call the server as the page would. They start on 2027-03-01.
+import calls { Seen }
 import time
 import server/scenarios { TestClient }
 import ../share/money { Amount }
+import ./cards { Card }
 import ./clients { ClientDetails }
 import ./commissions { NewCommission, NewStage, StageDetails }
 import ./queue
+import ./work { Hold }
 
 pub fn day(text: Str) -> time.Date { time.Date.parse(text) else panic("that isn't a date") }
 
@@ -30,4 +33,29 @@ pub fn ready_titles(person: TestClient) -> List<Text> {
 pub fn holds(person: TestClient) -> List<Text> {
   held = person.send(Server.queue.board()).held
   held.map(card => "{card.terms.title} {card.payment_to_release}")
+}
+
+// Finds a stage that hasn't been delivered.
+pub fn card_of(person: TestClient, title: Str) -> Card {
+  board = person.send(Server.queue.board())
+  open = board.in_progress + board.ready + board.held
+  copy open.first_where(card => card.terms.title == title) else panic("that isn't in the queue")
+}
+
+pub fn start_stage(person: TestClient, title: Str) {
+  person.send(Server.work.start(Seen.of(card_of(person, title).terms)))
+}
+
+pub fn override_hold(person: TestClient, title: Str, reason: Str = "") {
+  card = card_of(person, title)
+  hold = Hold { terms: card.terms, over_by: card.payment_to_release }
+  person.send(Server.work.start_anyway(Seen.of(hold), reason))
+}
+
+pub fn deliver_stage(person: TestClient, title: Str) {
+  person.send(Server.work.deliver(Seen.of(card_of(person, title).terms)))
+}
+
+pub fn put_back(person: TestClient, title: Str) {
+  person.send(Server.work.step_back(Seen.of(card_of(person, title).terms)))
 }

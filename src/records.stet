@@ -10,6 +10,8 @@ pub type Name = Text
 pub type Title = Text
   where not it.is_blank() and it.char_count() <= 120, "Enter a title of up to 120 characters."
 
+pub type Note = Text where it.char_count() <= 300, "Keep this to 300 characters."
+
 // `limit` is how much of their work the illustrator will have started and not been paid for.
 pub data Client { name: Name, email: Email?, limit: Amount }
 
@@ -28,6 +30,9 @@ pub CommissionIndexes is store.Indexes<Text, Commission> {
 // so it can't go out of date.
 pub type Status = waiting | started | delivered
 
+// `over_by` is how far over their limit the start took the client.
+pub data Override { user_id: Text, over_by: Money, reason: Note }
+
 pub data Stage {
   client_id: Text,
   commission_id: Text,
@@ -35,7 +40,10 @@ pub data Stage {
   fee: Amount,
   due: time.Date,
   status: Status = :waiting,
+  override: Override? = none,
 }
+  // An override can't be kept for later, when the client may owe more.
+  where status is not :waiting or override is none
 
 pub data StageIndexes { commission: store.Index<Text>, undelivered: store.Index<time.Date> }
 

@@ -10,6 +10,7 @@ import ./queue
 import ./reset
 import ./state { database }
 import ./studio
+import ./work
 
 pub fn config() -> http.Config {
   http.Config {
@@ -26,6 +27,7 @@ pub fn add(edit router: backend.Router) {
   queue.add_routes(edit router)
   reset.add_routes(edit router)
   studio.add_routes(edit router)
+  work.add_routes(edit router)
   backend.add_sign_out(edit router, database)
   router.background(() => account_mail.send_links(database))
 }

@@ -2,6 +2,23 @@
 // no arithmetic with them.
 import ./state { State }
 
+// Work that starts, or whose fee goes up once it has, leaves the client within their limit. The one
+// exception is a start that brings its own override.
+pub fn starts_within_limit(before: State, after: State) -> Bool {
+  after.stages.all_changes(before.stages, (_, old_stage, new_stage) => {
+    stage = new_stage else return true
+    if stage.status is :waiting or is_within_limit(after, stage.client_id) { return true }
+    if old_stage is some(was) and was.status is not :waiting { return stage.fee <= was.fee }
+    stage.override is not none and stage.override != old_stage?.override
+  })
+}
+
+fn is_within_limit(db: State, client_id: Str) -> Bool {
+  client = db.clients.get(client_id) else return false
+  totals = db.totals.get(client_id) else return true
+  totals.in_progress + totals.delivered - totals.paid <= client.limit
+}
+
 pub fn fees_add_up(before: State, after: State) -> Bool {
   in_progress_adds_up = after.stages.totals_match(
     before.stages,

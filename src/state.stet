@@ -3,6 +3,7 @@
 import server/members
 import server/saved_state
 import server/store
+import ../share/money { Money }
 import ./records { Client, Commission, CommissionIndexes, Name, Stage, StageIndexes, Totals }
 import ./roles { Role }
 import ./rules
@@ -49,6 +50,31 @@ pub State is saved_state.Stored {
       is_illustrator or (same_clients and same_commissions and same_stages),
     )
     proved require kept_plans
+
+    kept_limits = tx.keeps_rule(
+      "work starts within the client's limit, unless the hold is overridden",
+      rules.starts_within_limit(before, after),
+    )
+    proved require kept_limits
+
+    kept_overrides = tx.keeps_rule(
+      "only the illustrator overrides a hold, and in her own name",
+      stages.all_new_values(
+        before.stages,
+        stage => stage.override,
+        override => override is none or (is_illustrator and override?.user_id == tx.user_id),
+      ),
+    )
+    proved require kept_overrides
+
+    kept_work = tx.keeps_rule(
+      "work that has started isn't deleted, or moved to another client",
+      stages.all_changes(before.stages, (_, old_stage, new_stage) => {
+        was = old_stage else return true
+        was.status is :waiting or new_stage?.client_id == was.client_id
+      }),
+    )
+    proved require kept_work
   }
 
   // These also run on all of the saved rows when a new release starts.
@@ -64,3 +90,21 @@ pub State is saved_state.Stored {
 }
 
 pub fn State.totals_of(self, client_id: Str) -> Totals { @totals.get(client_id) else Totals {} }
+
+// Saves a stage, and moves its fee among its client's totals to match.
+pub fn State.put_stage(edit self, id: Str, take stage: Stage) {
+  if @stages.get(id) is some(was) { @count_fee(was, -was.fee) }
+  @count_fee(stage, stage.fee)
+  @stages.put(id, stage)
+}
+
+fn State.count_fee(edit self, stage: Stage, change: Money) {
+  var totals = @totals_of(stage.client_id)
+  match stage.status {
+    :waiting => return
+    :started => totals.in_progress += change
+    :delivered => totals.delivered += change
+  }
+
+  @totals.put(stage.client_id, totals)
+}

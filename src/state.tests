@@ -2,13 +2,14 @@
 // one were weakened.
 import ../share/money { Amount }
 import ./helpers { day }
+import ./records { Override }
 
 // Fox has a limit of 1,000 and sketches in progress for 600, so the finals are held by a cent.
 fn sample_state() -> State {
   var sample = State {}
   sample.clients.insert("fox", Client { name: "Fox", email: none, limit: 1000 })
   sample.commissions.insert("book", Commission { client_id: "fox", title: "Book" })
-  sample.stages.insert("sketches", Stage { ..stage(600), status: :started })
+  sample.stages.insert("sketches", started(600))
   sample.stages.insert("finals", stage(400.01))
   sample.totals.insert("fox", Totals { in_progress: 600 })
   sample
@@ -17,6 +18,10 @@ fn sample_state() -> State {
 fn stage(fee: Amount) -> Stage {
   Stage { client_id: "fox", commission_id: "book", title: "Art", fee, due: day("2027-03-08") }
 }
+
+fn started(fee: Amount) -> Stage { Stage { ..stage(fee), status: :started } }
+
+fn override_by(user_id: Str) -> Override? { Override { user_id, over_by: 0.01, reason: "" } }
 
 // Returns the name of the rule that this edit breaks, or "" if it's allowed. Each person's id is
 // the name of their role.
@@ -57,4 +62,35 @@ test "each row's client and commission exist" {
   expect broken_by(:illustrator, db => db.commissions.remove("book")).contains("exist")
   stray = each(Stage { ..stage(1), client_id: "owl" }, Stage { ..stage(1), commission_id: "map" })
   expect broken_by(:illustrator, db => db.stages.put("stray", stray)).contains("exist")
+}
+
+test "work starts within the client's limit, unless the hold is overridden" {
+  expect broken_by(:illustrator, db => db.put_stage("finals", started(400))) == ""
+  overridden = Stage { ..started(400.01), override: override_by("illustrator") }
+  expect broken_by(:illustrator, db => db.put_stage("finals", overridden)) == ""
+
+  too_much = Stage { ..stage(400.01), status: each(:started, :delivered) }
+  expect broken_by(:illustrator, db => db.put_stage(each("finals", "new"), too_much))
+    .contains("within the client's limit")
+}
+
+test "the fee of started work is only raised within the limit" {
+  expect broken_by(:illustrator, db => db.put_stage("sketches", started(1000))) == ""
+  raised = Stage { ..started(1000.01), override: each(none, override_by("illustrator")) }
+  expect broken_by(:illustrator, db => db.put_stage("sketches", raised))
+    .contains("within the client's limit")
+}
+
+test "only the illustrator overrides a hold, and in her own name" {
+  forged = Stage { ..started(400.01), override: override_by("bookkeeper") }
+  expect broken_by(:illustrator, db => db.put_stage("finals", forged)).contains("her own name")
+  expect broken_by(:bookkeeper, db => db.put_stage("finals", forged)) != ""
+}
+
+test "work that has started isn't deleted" {
+  expect broken_by(:illustrator, db => db.stages.remove("finals")) == ""
+  expect broken_by(:illustrator, db => {
+    db.stages.remove("sketches")
+    db.totals.remove("fox")
+  }).contains("isn't deleted")
 }
