@@ -29,3 +29,9 @@ Who may do what:
 
 ## Other rules
 - Nobody joins by themselves. The illustrator invites each person by email.
+- A payment can't be dated in the future. The server has no time zone, so it accepts any date that has begun somewhere.
+- The same amount from the same client, on the same day and with the same reference, is refused as a repeat.
+- A payment is credited to its client, and not to one stage. A client may pay ahead, and has to if a fee is more than their limit.
+- A payment that bounced, or went to the wrong client, is voided. It stays in the list, and can't be changed again.
+- The illustrator can undo a delivery or a start. A stage that she puts back loses its override, and has to fit the limit again.
+- No two clients have the same name, whatever its case or spacing.

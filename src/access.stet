@@ -3,8 +3,9 @@
 // so a function that reads only asks for a `User`.
 import calls
 import server/backend { Tx, User }
+import server/private_rows { Private }
 import ../share/limit { Account }
-import ./records { Client, Commission, Stage, Totals }
+import ./records { Client, Commission, Payment, Stage, Totals }
 import ./roles { Role }
 import ./state { State }
 
@@ -66,4 +67,31 @@ pub fn stages_of(db: State, _user: User, commission_id: Str) -> List<(Text, Stag
 // In the order that they're due. Of those that are due on one day, the first to be added is first.
 pub fn undelivered_stages(db: State, _user: User) -> List<(Text, Stage)> {
   db.stages.all_by(it => it.undelivered).to_list()
+}
+
+// ## Payments
+
+// Outside of the rules, this is the only way to look inside a private row. It takes a `User`, so an
+// export that lets visitors in can't show them one.
+pub fn open<T>(_user: User, stored: Private<T>) -> read T {
+  from stored
+
+  stored.read(private_rows.read_as(stored.owner)) else panic("it's read as its owner")
+}
+
+pub data FoundPayment { id: Text, client_id: Text, payment: Payment }
+
+pub fn payment(db: State, user: User, id: Str) -> FoundPayment {
+  stored = db.payments.get(id) else fail calls.not_found("There's no such payment.")
+  FoundPayment { id, client_id: stored.owner, payment: open(user, stored) }
+}
+
+// Everyone's payments, or one client's, with the last to be recorded first.
+pub fn payments(db: State, user: User, client_id: Str?) -> List<FoundPayment> {
+  ids = match client_id {
+    some(id) => db.payments.all_with_key(it => it.client, id).keys()
+    none => db.payments.all().keys()
+  }
+
+  ids.reversed().map(id => payment(db, user, id))
 }

@@ -2,9 +2,10 @@ import server/access_test { Customer }
 import server/scenarios { TestClient, anonymous }
 import server/two_worlds
 import ./account { signed_in }
-import ./helpers { add_client, add_commission, planned, start_stage }
+import ./helpers { add_client, add_commission, pay, planned, receipt, start_stage }
 import ./main { play }
 import ./people { invited }
+import ./payments
 
 // Everyone in the studio shares its books, so this tests the roles. It finds each export by itself.
 test "each role is refused whatever isn't listed for it" with scenarios {
@@ -27,10 +28,19 @@ test "only the illustrator can tell what someone's email address is" with scenar
   })
 }
 
+test "someone who isn't signed in can't tell that a payment was made" with scenarios {
+  set_time_limit(5m)
+  two_worlds.run(play, worlds => {
+    ida = signed_in("ida")
+    recording = Server.payments.record(add_client(ida, "Fox", 5), receipt(250, "INV-1"))
+    _ = worlds.secretly(owner: ida, outsiders: [anonymous()], () => ida.post_call(recording))
+  })
+}
+
 // What a role may use is listed after `except`, so a route that's added later is refused too.
 const all_but_reading = """
   /_calls/* except /_calls/account/* /_calls/reset/* /_calls/session /_calls/sign_out
-  /_calls/studio/current /_calls/clients/list /_calls/queue/board
+  /_calls/studio/current /_calls/clients/list /_calls/queue/board /_calls/payments/list
   """
 
 fn set_up_studio(name: Str) -> Customer {
@@ -43,7 +53,7 @@ fn set_up_studio(name: Str) -> Customer {
   Customer {
     people: [ida, copy bookkeeper, copy viewer],
     refused: [
-      (bookkeeper, all_but_reading),
+      (bookkeeper, "{all_but_reading} /_calls/payments/*"),
       (viewer, all_but_reading),
       (
         leaver,
@@ -56,6 +66,8 @@ fn set_up_studio(name: Str) -> Customer {
 // Leaves a stage in progress, one that's ready and one that's held.
 fn add_some_work(ida: TestClient, name: Str) {
   plan = [planned("{name} roughs", 2), planned("{name} ink", 1), planned("{name} color", 9)]
-  add_commission(ida, add_client(ida, "{name} books", 5), "{name} atlas", plan)
+  client_id = add_client(ida, "{name} books", 5)
+  add_commission(ida, client_id, "{name} atlas", plan)
+  _ = pay(ida, client_id, 1, "{name} deposit")
   start_stage(ida, "{name} roughs")
 }

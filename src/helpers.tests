@@ -1,12 +1,14 @@
 // Shorthand for scenes, which call the server as the page would. They start on 2027-03-01.
-import calls { Seen }
+import calls { Edit, Seen }
 import time
 import server/scenarios { TestClient }
 import ../share/money { Amount }
 import ./cards { Card }
 import ./clients { ClientDetails }
 import ./commissions { NewCommission, NewStage, StageDetails }
+import ./payments { PaymentRow, Receipt }
 import ./queue
+import ./records { Received }
 import ./work { Hold }
 
 pub fn day(text: Str) -> time.Date { time.Date.parse(text) else panic("that isn't a date") }
@@ -58,4 +60,33 @@ pub fn deliver_stage(person: TestClient, title: Str) {
 
 pub fn put_back(person: TestClient, title: Str) {
   person.send(Server.work.step_back(Seen.of(card_of(person, title).terms)))
+}
+
+pub fn receipt(amount: Received, reference: Str = "", on: Str = "2027-03-01") -> Receipt {
+  Receipt { amount, received_on: day(on), reference }
+}
+
+// Returns the titles of the stages that the payment released.
+pub fn pay(
+  person: TestClient,
+  client_id: Str,
+  amount: Received,
+  reference: Str = "",
+) -> List<Text> {
+  person.send(Server.payments.record(client_id, receipt(amount, reference)))
+}
+
+pub fn last_payment(person: TestClient) -> PaymentRow {
+  copy person.send(Server.payments.list(none))[0]
+}
+
+pub fn correct_last_payment(person: TestClient, amount: Received) {
+  row = last_payment(person)
+  change = Edit.of(row.receipt, Receipt { ..row.receipt, amount })
+  _ = person.send(Server.payments.correct(row.id, change))
+}
+
+pub fn void_last_payment(person: TestClient) {
+  row = last_payment(person)
+  person.send(Server.payments.void(row.id, Seen.of(row.receipt)))
 }

@@ -1,6 +1,7 @@
 // The rows that the server saves. A form shows the message that follows each `where`.
 import email { Email }
 import time
+import server/private_rows { Private }
 import server/store
 import ../share/money { Amount, Money }
 
@@ -52,4 +53,28 @@ pub StageIndexes is store.Indexes<Text, Stage> {
     @commission.add(stage.commission_id)
     if stage.status is not :delivered { @undelivered.add(stage.due) }
   }
+}
+
+pub type Received = Money
+  where 0 < it <= 999_999_999.99, "Enter an amount from 0.01 to 999,999,999.99."
+
+pub type Reference = Text where it.char_count() <= 100, "Keep this to 100 characters."
+
+// It's saved as a Private, whose owner is the client who paid. One that's void doesn't count.
+pub data Payment {
+  amount: Received,
+  received_on: time.Date,
+  reference: Reference,
+  recorded_by: Text,
+  is_void: Bool = false,
+}
+
+pub fn Payment.credit(self) -> Money {
+  if @is_void { 0 } else { @amount }
+}
+
+pub data PaymentIndexes { client: store.Index<Text> }
+
+pub PaymentIndexes is store.Indexes<Text, Private<Payment>> {
+  fn add_keys(edit self, _id: Text, payment: Private<Payment>) { @client.add(payment.owner) }
 }

@@ -1,5 +1,8 @@
 // The longer rules that state.stet holds every change to. They judge the mutations, so they share
 // no arithmetic with them.
+import server/private_rows { Private }
+import ./records { Payment }
+import ./spelling
 import ./state { State }
 
 // Work that starts, or whose fee goes up once it has, leaves the client within their limit. The one
@@ -40,13 +43,55 @@ pub fn fees_add_up(before: State, after: State) -> Bool {
   in_progress_adds_up and delivered_adds_up
 }
 
+pub fn payments_add_up(before: State, after: State) -> Bool {
+  after.payments.totals_match(
+    before.payments,
+    key: stored => stored.owner,
+    amount: stored => cents_paid(stored),
+    totals: after.totals,
+    totals_before: before.totals,
+    total: totals => totals.paid.units,
+  )
+}
+
+fn cents_paid(stored: Private<Payment>) -> Int {
+  payment = stored.read(private_rows.read_as(stored.owner)) else return 0
+  if payment.is_void { 0 } else { payment.amount.units }
+}
+
+// The same amount from the same client, on the same day and with the same reference, is taken to be
+// two people entering one payment.
+pub fn has_no_repeated_payment(before: State, after: State) -> Bool {
+  after.payments.all_changes(before.payments, (_, _, changed) => {
+    stored = changed else return true
+    payment = counted(stored) else return true
+    theirs = after.payments.all_with_key(it => it.client, stored.owner).values()
+    theirs.count(row => counted(row) is some(other) and is_same_payment(payment, other)) == 1
+  })
+}
+
+fn is_same_payment(a: Payment, b: Payment) -> Bool {
+  a.amount == b.amount
+    and a.received_on == b.received_on
+    and spelling.are_alike(a.reference, b.reference)
+}
+
+// Returns none for a payment that's void.
+fn counted(stored: Private<Payment>) -> Payment? {
+  payment = try stored.read(private_rows.read_as(stored.owner))
+  if payment.is_void { none } else { payment }
+}
+
 // A reference can be broken from either end, so each is tested from both.
 pub fn has_no_orphans(before: State, after: State) -> Bool {
-  State { clients, commissions, stages, .. } = after
+  State { clients, commissions, stages, payments, .. } = after
   commissions.all_new_values(before.commissions, row => row.client_id, id => clients.has(id))
     and clients.all_changes(before.clients, (id, _, client) => {
-      client is not none or commissions.count_by(it => it.client, id) == 0
+      client is not none
+        or (commissions.count_by(it => it.client, id) == 0
+          and payments.count_by(it => it.client, id) == 0)
     })
+    and payments.all_new_values(before.payments, stored => stored.owner, id => clients.has(id))
     and stages.all_new_values(
       before.stages,
       stage => (stage.commission_id, stage.client_id),

@@ -1,10 +1,13 @@
 // What the server saves, and the rules that every change has to follow. Rows are held in memory,
 // and each change is synced to a log on disk before the reply is sent.
 import server/members
+import server/private_rows { Private }
 import server/saved_state
 import server/store
 import ../share/money { Money }
-import ./records { Client, Commission, CommissionIndexes, Name, Stage, StageIndexes, Totals }
+import ./records {
+  Client, Commission, CommissionIndexes, Name, Payment, PaymentIndexes, Stage, StageIndexes, Totals,
+}
 import ./roles { Role }
 import ./rules
 
@@ -13,6 +16,7 @@ pub type State {
   pub clients: store.Table<Text, Client> = store.Table(),
   pub commissions: store.Table<Text, Commission, store.InMemory, CommissionIndexes> = store.Table(),
   pub stages: store.Table<Text, Stage, store.InMemory, StageIndexes> = store.Table(),
+  pub payments: store.Table<Text, Private<Payment>, store.InMemory, PaymentIndexes> = store.Table(),
   pub totals: store.Table<Text, Totals> = store.Table(),  // by client id
 }
 
@@ -36,7 +40,7 @@ pub State is saved_state.Stored {
 
   // This runs after every change. If a rule is broken, nothing is saved.
   fn rules(before: State, after: State, edit tx: saved_state.Tx) {
-    State { names, clients, commissions, stages, totals: _ } = after
+    State { names, clients, commissions, stages, payments, totals: _ } = after
     is_illustrator = tx.role >= Role.illustrator.rank()
 
     only_own_name = names.all_changes(before.names, (id, _, _) => id == tx.user_id)
@@ -75,6 +79,31 @@ pub State is saved_state.Stored {
       }),
     )
     proved require kept_work
+
+    same_payments = payments.all_changes(before.payments, (_, _, _) => false)
+    kept_books = tx.keeps_rule(
+      "only the bookkeeper or the illustrator changes a payment",
+      tx.role >= Role.bookkeeper.rank() or same_payments,
+    )
+    proved require kept_books
+
+    kept_stages =
+      tx.keeps_rule("a change to a payment never changes a stage", same_payments or same_stages)
+    proved require kept_stages
+
+    kept_payments = tx.keeps_rule(
+      "a payment isn't deleted, or moved to another client",
+      payments.all_changes(before.payments, (_, old_payment, new_payment) => {
+        old_payment is none or new_payment?.owner == old_payment?.owner
+      }),
+    )
+    proved require kept_payments
+
+    tx.guard_rule(
+      "a payment is only entered once",
+      rules.has_no_repeated_payment(before, after),
+      message: "That payment has already been recorded. If this is a second one, give it a different reference.",
+    )
   }
 
   // These also run on all of the saved rows when a new release starts.
@@ -84,6 +113,12 @@ pub State is saved_state.Stored {
       rules.fees_add_up(before, after),
     )
     proved require kept_fees
+
+    kept_paid = checks.keeps_rule(
+      "what a client has paid is the sum of their payments",
+      rules.payments_add_up(before, after),
+    )
+    proved require kept_paid
 
     checks.guard_rule("each row's client and commission exist", rules.has_no_orphans(before, after))
   }
@@ -107,4 +142,26 @@ fn State.count_fee(edit self, stage: Stage, change: Money) {
   }
 
   @totals.put(stage.client_id, totals)
+}
+
+pub fn State.add_payment(edit self, client_id: Str, id: Str, take payment: Payment) {
+  @count_payment(client_id, payment.credit())
+  @payments.insert(id, Private(client_id, payment))
+}
+
+pub fn State.replace_payment(
+  edit self,
+  client_id: Str,
+  id: Str,
+  was: Payment,
+  take payment: Payment,
+) {
+  @count_payment(client_id, payment.credit() - was.credit())
+  @payments.put(id, Private(client_id, payment))
+}
+
+fn State.count_payment(edit self, client_id: Str, change: Money) {
+  var totals = @totals_of(client_id)
+  totals.paid += change
+  @totals.put(client_id, totals)
 }

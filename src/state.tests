@@ -2,16 +2,18 @@
 // one were weakened.
 import ../share/money { Amount }
 import ./helpers { day }
-import ./records { Override }
+import ./records { Override, Received }
 
-// Fox has a limit of 1,000 and sketches in progress for 600, so the finals are held by a cent.
+// Fox has a limit of 900, has paid 100, and has sketches in progress for 600. So the finals are
+// held by a cent.
 fn sample_state() -> State {
   var sample = State {}
-  sample.clients.insert("fox", Client { name: "Fox", email: none, limit: 1000 })
+  sample.clients.insert("fox", Client { name: "Fox", email: none, limit: 900 })
   sample.commissions.insert("book", Commission { client_id: "fox", title: "Book" })
   sample.stages.insert("sketches", started(600))
   sample.stages.insert("finals", stage(400.01))
   sample.totals.insert("fox", Totals { in_progress: 600 })
+  sample.add_payment("fox", "deposit", payment(100))
   sample
 }
 
@@ -20,6 +22,10 @@ fn stage(fee: Amount) -> Stage {
 }
 
 fn started(fee: Amount) -> Stage { Stage { ..stage(fee), status: :started } }
+
+fn payment(amount: Received) -> Payment {
+  Payment { amount, received_on: day("2027-03-01"), reference: "", recorded_by: "bookkeeper" }
+}
 
 fn override_by(user_id: Str) -> Override? { Override { user_id, over_by: 0.01, reason: "" } }
 
@@ -53,13 +59,17 @@ test "only the illustrator changes clients, limits, commissions and stages" {
 }
 
 test "a client's totals are the sums of their stages' fees" {
-  wrong = each(Totals { in_progress: 599 }, Totals { in_progress: 600, delivered: 1 })
+  wrong = each(
+    Totals { in_progress: 599, paid: 100 },
+    Totals { in_progress: 600, delivered: 1, paid: 100 },
+  )
   expect broken_by(:illustrator, db => db.totals.put("fox", wrong)).contains("stages' fees")
 }
 
 test "each row's client and commission exist" {
   expect broken_by(:illustrator, db => db.clients.remove("fox")).contains("exist")
   expect broken_by(:illustrator, db => db.commissions.remove("book")).contains("exist")
+  expect broken_by(:bookkeeper, db => db.add_payment("owl", "stray", payment(1))).contains("exist")
   stray = each(Stage { ..stage(1), client_id: "owl" }, Stage { ..stage(1), commission_id: "map" })
   expect broken_by(:illustrator, db => db.stages.put("stray", stray)).contains("exist")
 }
@@ -91,6 +101,36 @@ test "work that has started isn't deleted" {
   expect broken_by(:illustrator, db => db.stages.remove("finals")) == ""
   expect broken_by(:illustrator, db => {
     db.stages.remove("sketches")
-    db.totals.remove("fox")
+    db.totals.put("fox", Totals { paid: 100 })
   }).contains("isn't deleted")
+}
+
+test "only the bookkeeper or the illustrator changes a payment" {
+  role = each(Role.all)
+  broken = broken_by(role, db => db.add_payment("fox", "more", payment(50)))
+  expect if role is :viewer { broken.contains("changes a payment") } else { broken == "" }
+}
+
+test "a change to a payment never changes a stage" {
+  broken = broken_by(:illustrator, db => {
+    db.replace_payment("fox", "deposit", payment(100), payment(10))
+    db.put_stage("sketches", stage(600))
+  })
+
+  expect broken.contains("never changes a stage")
+}
+
+test "a payment isn't deleted" {
+  broken = broken_by(:bookkeeper, db => {
+    db.payments.remove("deposit")
+    db.totals.put("fox", Totals { in_progress: 600 })
+  })
+
+  expect broken.contains("payment isn't deleted")
+}
+
+test "what a client has paid is the sum of their payments" {
+  broken =
+    broken_by(:bookkeeper, db => db.totals.put("fox", Totals { in_progress: 600, paid: 101 }))
+  expect broken.contains("sum of their payments")
 }

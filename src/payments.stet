@@ -1,0 +1,106 @@
+// The bookkeeper's work: recording money received, and correcting mistakes in it. Nothing here
+// touches a stage. A payment only changes whether the waiting ones fit.
+import calls { Edit, Seen }
+import fields
+import time
+import server/backend { Tx, User }
+import ./access { FoundPayment }
+import ./account
+import ./queue
+import ./records { Payment, Received, Reference }
+import ./state { State }
+
+pub data Receipt { amount: Received, received_on: time.Date, reference: Reference }
+
+pub Receipt is fields.Fields
+
+fn Receipt.new(payment: Payment) -> Receipt {
+  Receipt { amount: payment.amount, received_on: payment.received_on, reference: payment.reference }
+}
+
+pub data PaymentRow {
+  key id: Text,
+  client_id: Text,
+  client: Text,
+  receipt: Receipt,
+  recorded_by: Text,
+  is_void: Bool,
+}
+
+pub PaymentRow is fields.Fields
+
+export query list(user: User, db: State, client_id: Text?) -> List<PaymentRow> {
+  access.payments(db, user, client_id).map(found => PaymentRow {
+    id: found.id,
+    client_id: found.client_id,
+    client: access.client(db, user, found.client_id).name,
+    receipt: Receipt(found.payment),
+    recorded_by: account.name_of(db, found.payment.recorded_by),
+    is_void: found.payment.is_void,
+  })
+}
+
+// Returns the titles of the stages that the payment releases.
+export mutation record(
+  user: User,
+  edit db: State,
+  edit tx: Tx,
+  client_id: Text,
+  receipt: Receipt,
+) -> List<Text> {
+  access.permit(tx, :record)
+  _ = access.client(db, user, client_id)
+  check_has_arrived(receipt, tx.now)
+  released = queue.board(user, db).held.filter(card => {
+    card.client_id == client_id and card.payment_to_release <= receipt.amount
+  })
+
+  Receipt { amount, received_on, reference } = receipt
+  payment = Payment { amount, received_on, reference, recorded_by: tx.user_id }
+  db.add_payment(client_id, tx.new_id(), payment)
+  released.map(card => Text(card.terms.title))
+}
+
+export mutation correct(
+  user: User,
+  edit db: State,
+  edit tx: Tx,
+  id: Text,
+  change: Edit<Receipt>,
+) -> Receipt {
+  access.permit(tx, :record)
+  FoundPayment { client_id, payment, .. } = standing_payment(db, user, id)
+  receipt = change.over(Receipt(payment))
+  if receipt == Receipt(payment) { return receipt }
+  check_has_arrived(receipt, tx.now)
+
+  Receipt { amount, received_on, reference } = receipt
+  corrected = Payment { ..payment, amount, received_on, reference }
+  db.replace_payment(client_id, id, payment, corrected)
+  receipt
+}
+
+// For a payment that bounced, or was entered by mistake. It stays in the books, but doesn't count.
+export mutation void(user: User, edit db: State, edit tx: Tx, id: Text, seen: Seen<Receipt>) {
+  access.permit(tx, :record)
+  FoundPayment { client_id, payment, .. } = standing_payment(db, user, id)
+  seen.check_unchanged(Receipt(payment))
+  db.replace_payment(client_id, id, payment, Payment { ..payment, is_void: true })
+}
+
+fn standing_payment(db: State, user: User, id: Str) -> FoundPayment {
+  found = access.payment(db, user, id)
+  if found.payment.is_void { fail calls.invalid("That payment has been voided.") }
+  found
+}
+
+// Money that's only promised mustn't release a stage. The server doesn't know the bookkeeper's time
+// zone, so it accepts any date that has begun somewhere, and no zone is over 14 hours ahead of UTC.
+fn check_has_arrived(receipt: Receipt, now: Moment) {
+  if receipt.received_on > time.date(now + 14h) {
+    fail calls.invalid(
+      "Record a payment once it has arrived. That date is in the future.",
+      field: "received_on",
+    )
+  }
+}
