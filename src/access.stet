@@ -5,7 +5,7 @@ import calls
 import server/backend { Tx, User }
 import server/private_rows { Private }
 import ../share/limit { Account }
-import ./records { Client, Commission, Payment, Stage, Totals }
+import ./records { Client, Commission, Entry, Payment, Stage, Totals }
 import ./roles { Role }
 import ./state { State }
 
@@ -69,7 +69,7 @@ pub fn undelivered_stages(db: State, _user: User) -> List<(Text, Stage)> {
   db.stages.all_by(it => it.undelivered).to_list()
 }
 
-// ## Payments
+// ## Payments and history
 
 // Outside of the rules, this is the only way to look inside a private row. It takes a `User`, so an
 // export that lets visitors in can't show them one.
@@ -94,4 +94,10 @@ pub fn payments(db: State, user: User, client_id: Str?) -> List<FoundPayment> {
   }
 
   ids.reversed().map(id => payment(db, user, id))
+}
+
+// The newest entry is first.
+pub fn history(db: State, user: User, client_id: Str) -> List<(Text, Entry)> {
+  newest_first = db.history.all().under(client_id).reversed().to_list()
+  newest_first.map(((key, stored)) => (copy key.1, copy open(user, stored)))
 }

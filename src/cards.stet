@@ -56,3 +56,8 @@ table standing(status: Status, is_short: Bool) -> Standing {
   :started   | _     => :in_progress
   :delivered | _     => :delivered
 }
+
+// How the history names a stage, since most commissions have one that's called "Sketches".
+pub fn full_title(db: State, user: User, stage: Stage) -> Text {
+  "{stage.title} ({access.commission(db, user, stage.commission_id).title})"
+}

@@ -24,6 +24,7 @@ export mutation add(user: User, edit db: State, edit tx: Tx, details: ClientDeta
   id = tx.new_id()
   check_name_is_free(db, user, id, details.name)
   db.clients.insert(id, Client { name: details.name, email: details.email, limit: details.limit })
+  db.add_to_history(edit tx, id, :limit_set(details.limit))
   id
 }
 

@@ -22,6 +22,12 @@ export mutation add(user: User, edit db: State, edit tx: Tx, commission: NewComm
   id = tx.new_id()
   db.commissions.insert(id, Commission { client_id, title })
   for stage in stages {
+    // A stage that's added has no override, so it needs no entry in the history.
+    invariant every stage_id: Text {
+      db.stages.row(stage_id)?.override is none
+        or db.stages.row(stage_id) == (old db).stages.row(stage_id)
+    }
+
     db.stages.insert(tx.new_id(), waiting_stage(client_id, id, stage.details))
   }
 }

@@ -80,13 +80,13 @@ pub fn last_payment(person: TestClient) -> PaymentRow {
   copy person.send(Server.payments.list(none))[0]
 }
 
-pub fn correct_last_payment(person: TestClient, amount: Received) {
+pub fn correct_last_payment(person: TestClient, amount: Received, reason: Str = "") {
   row = last_payment(person)
   change = Edit.of(row.receipt, Receipt { ..row.receipt, amount })
-  _ = person.send(Server.payments.correct(row.id, change))
+  _ = person.send(Server.payments.correct(row.id, change, reason))
 }
 
-pub fn void_last_payment(person: TestClient) {
+pub fn void_last_payment(person: TestClient, reason: Str = "") {
   row = last_payment(person)
-  person.send(Server.payments.void(row.id, Seen.of(row.receipt)))
+  person.send(Server.payments.void(row.id, Seen.of(row.receipt), reason))
 }

@@ -7,7 +7,7 @@ import server/backend { Tx, User }
 import ./access { FoundPayment }
 import ./account
 import ./queue
-import ./records { Payment, Received, Reference }
+import ./records { Note, Payment, Received, Reference }
 import ./state { State }
 
 pub data Receipt { amount: Received, received_on: time.Date, reference: Reference }
@@ -58,6 +58,7 @@ export mutation record(
   Receipt { amount, received_on, reference } = receipt
   payment = Payment { amount, received_on, reference, recorded_by: tx.user_id }
   db.add_payment(client_id, tx.new_id(), payment)
+  db.add_to_history(edit tx, client_id, :payment_recorded(payment))
   released.map(card => Text(card.terms.title))
 }
 
@@ -67,6 +68,7 @@ export mutation correct(
   edit tx: Tx,
   id: Text,
   change: Edit<Receipt>,
+  reason: Note,
 ) -> Receipt {
   access.permit(tx, :record)
   FoundPayment { client_id, payment, .. } = standing_payment(db, user, id)
@@ -77,15 +79,24 @@ export mutation correct(
   Receipt { amount, received_on, reference } = receipt
   corrected = Payment { ..payment, amount, received_on, reference }
   db.replace_payment(client_id, id, payment, corrected)
+  db.add_to_history(edit tx, client_id, :payment_corrected(payment, corrected), reason: reason)
   receipt
 }
 
 // For a payment that bounced, or was entered by mistake. It stays in the books, but doesn't count.
-export mutation void(user: User, edit db: State, edit tx: Tx, id: Text, seen: Seen<Receipt>) {
+export mutation void(
+  user: User,
+  edit db: State,
+  edit tx: Tx,
+  id: Text,
+  seen: Seen<Receipt>,
+  reason: Note,
+) {
   access.permit(tx, :record)
   FoundPayment { client_id, payment, .. } = standing_payment(db, user, id)
   seen.check_unchanged(Receipt(payment))
   db.replace_payment(client_id, id, payment, Payment { ..payment, is_void: true })
+  db.add_to_history(edit tx, client_id, :payment_voided(payment), reason: reason)
 }
 
 fn standing_payment(db: State, user: User, id: Str) -> FoundPayment {

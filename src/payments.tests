@@ -71,9 +71,9 @@ test "a payment isn't corrected or voided over someone else's correction" {
     _ = pay(bea, fox, 500)
     stale = last_payment(bea)
     correct_last_payment(ida, 550)
-    correcting = Server.payments.correct(stale.id, Edit.of(stale.receipt, receipt(50)))
+    correcting = Server.payments.correct(stale.id, Edit.of(stale.receipt, receipt(50)), "")
     expect bea.send(correcting) fails e and e.code == "changed_elsewhere"
-    expect bea.send(Server.payments.void(stale.id, Seen.of(stale.receipt))) fails e
+    expect bea.send(Server.payments.void(stale.id, Seen.of(stale.receipt), "")) fails e
       and e.code == "changed_elsewhere"
   })
 }
@@ -89,7 +89,7 @@ test "a payment can be dated in the past, but not on a day that hasn't begun any
 
     row = last_payment(bea)
     postdated = Edit.of(row.receipt, receipt(1, on: "2027-04-01"))
-    expect bea.send(Server.payments.correct(row.id, postdated)) fails e
+    expect bea.send(Server.payments.correct(row.id, postdated, "")) fails e
       and e.message.contains("in the future")
   })
 }
@@ -127,7 +127,8 @@ test "a start and a correction that race leave the stage either started or held"
       (row, terms) = (last_payment(bea), card_of(ida, "Finals").terms)
       replies = tasks.map_index(2, i => match i {
         0 => ida.post_call(Server.work.start(Seen.of(terms)))
-        else => bea.post_call(Server.payments.correct(row.id, Edit.of(row.receipt, receipt(50))))
+        else =>
+          bea.post_call(Server.payments.correct(row.id, Edit.of(row.receipt, receipt(50)), ""))
       })
 
       has_started = replies[0].status() == 200

@@ -78,3 +78,18 @@ pub data PaymentIndexes { client: store.Index<Text> }
 pub PaymentIndexes is store.Indexes<Text, Private<Payment>> {
   fn add_keys(edit self, _id: Text, payment: Private<Payment>) { @client.add(payment.owner) }
 }
+
+// An event has its own copy of what it's about, so that it reads the same after later edits.
+pub type Event =
+  | limit_set(limit: Amount)
+  | started(stage: Text, fee: Amount)
+  | overridden(stage: Text, fee: Amount, over_by: Money)
+  | delivered(stage: Text)
+  | reopened(stage: Text)
+  | put_back(stage: Text)
+  | payment_recorded(payment: Payment)
+  | payment_corrected(was: Payment, now: Payment)
+  | payment_voided(payment: Payment)
+
+// One line of a client's history. It's saved as a Private, whose owner is that client.
+pub data Entry { at: Moment, user_id: Text, event: Event, reason: Note }

@@ -5,6 +5,7 @@ import ./account
 import ./account_mail
 import ./clients
 import ./commissions
+import ./history
 import ./payments
 import ./people
 import ./queue
@@ -24,6 +25,7 @@ pub fn add(edit router: backend.Router) {
   account.add_routes(edit router)
   clients.add_routes(edit router)
   commissions.add_routes(edit router)
+  history.add_routes(edit router)
   payments.add_routes(edit router)
   people.add_routes(edit router)
   queue.add_routes(edit router)

@@ -22,6 +22,25 @@ fn is_within_limit(db: State, client_id: Str) -> Bool {
   totals.in_progress + totals.delivered - totals.paid <= client.limit
 }
 
+pub fn payments_leave_a_trail(before: State, after: State) -> Bool {
+  after.payments.all_changes(before.payments, (_, _, changed) => {
+    stored = changed else return true
+    has_new_entry(before, after, stored.owner)
+  })
+}
+
+pub fn overrides_leave_a_trail(before: State, after: State) -> Bool {
+  after.stages.all_new_values(
+    before.stages,
+    stage => (stage.override, stage.client_id),
+    ((override, client_id)) => override is none or has_new_entry(before, after, client_id),
+  )
+}
+
+fn has_new_entry(before: State, after: State, client_id: Str) -> Bool {
+  after.history.count_under(client_id) > before.history.count_under(client_id)
+}
+
 pub fn fees_add_up(before: State, after: State) -> Bool {
   in_progress_adds_up = after.stages.totals_match(
     before.stages,

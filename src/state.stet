@@ -6,7 +6,8 @@ import server/saved_state
 import server/store
 import ../share/money { Money }
 import ./records {
-  Client, Commission, CommissionIndexes, Name, Payment, PaymentIndexes, Stage, StageIndexes, Totals,
+  Client, Commission, CommissionIndexes, Entry, Event, Name, Note, Payment, PaymentIndexes, Stage,
+  StageIndexes, Totals,
 }
 import ./roles { Role }
 import ./rules
@@ -17,7 +18,8 @@ pub type State {
   pub commissions: store.Table<Text, Commission, store.InMemory, CommissionIndexes> = store.Table(),
   pub stages: store.Table<Text, Stage, store.InMemory, StageIndexes> = store.Table(),
   pub payments: store.Table<Text, Private<Payment>, store.InMemory, PaymentIndexes> = store.Table(),
-  pub totals: store.Table<Text, Totals> = store.Table(),  // by client id
+  pub history: store.Table<(Text, Text), Private<Entry>> = store.Table(),  // by client and id
+  pub totals: store.Table<Text, Totals> = store.Table(),                   // by client id
 }
 
 pub State is store.Tables
@@ -40,7 +42,7 @@ pub State is saved_state.Stored {
 
   // This runs after every change. If a rule is broken, nothing is saved.
   fn rules(before: State, after: State, edit tx: saved_state.Tx) {
-    State { names, clients, commissions, stages, payments, totals: _ } = after
+    State { names, clients, commissions, stages, payments, history, totals: _ } = after
     is_illustrator = tx.role >= Role.illustrator.rank()
 
     only_own_name = names.all_changes(before.names, (id, _, _) => id == tx.user_id)
@@ -98,6 +100,22 @@ pub State is saved_state.Stored {
       }),
     )
     proved require kept_payments
+
+    kept_history =
+      tx.keeps_rule("the history is never edited", history.all_old_rows(before.history, _ => false))
+    proved require kept_history
+
+    kept_payment_trail = tx.keeps_rule(
+      "each change to a payment adds to the client's history",
+      rules.payments_leave_a_trail(before, after),
+    )
+    proved require kept_payment_trail
+
+    kept_override_trail = tx.keeps_rule(
+      "each override adds to the client's history",
+      rules.overrides_leave_a_trail(before, after),
+    )
+    proved require kept_override_trail
 
     tx.guard_rule(
       "a payment is only entered once",
@@ -164,4 +182,15 @@ fn State.count_payment(edit self, client_id: Str, change: Money) {
   var totals = @totals_of(client_id)
   totals.paid += change
   @totals.put(client_id, totals)
+}
+
+pub fn State.add_to_history(
+  edit self,
+  edit tx: saved_state.Tx,
+  client_id: Str,
+  take event: Event,
+  reason: Note = "",
+) {
+  entry = Entry { at: tx.now, user_id: tx.user_id, event, reason }
+  @history.insert((client_id, tx.new_id()), Private(client_id, entry))
 }

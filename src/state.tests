@@ -14,6 +14,8 @@ fn sample_state() -> State {
   sample.stages.insert("finals", stage(400.01))
   sample.totals.insert("fox", Totals { in_progress: 600 })
   sample.add_payment("fox", "deposit", payment(100))
+  entry = Entry { at: Moment.epoch(), user_id: "illustrator", event: :limit_set(900), reason: "" }
+  sample.history.insert(("fox", "first"), Private("fox", entry))
   sample
 }
 
@@ -31,10 +33,11 @@ fn override_by(user_id: Str) -> Override? { Override { user_id, over_by: 0.01, r
 
 // Returns the name of the rule that this edit breaks, or "" if it's allowed. Each person's id is
 // the name of their role.
-fn broken_by(role: Role, make_edit: fn(edit State)) -> Text {
+fn broken_by(role: Role, is_logged: Bool = true, make_edit: fn(edit State)) -> Text {
   before = sample_state()
   var after = copy before, tx = saved_state.fake_tx(role.name, Moment.epoch(), role.rank())
   make_edit(edit after)
+  if is_logged { after.add_to_history(edit tx, "fox", :delivered("Art")) }
   saved_state.run_rules(before, after, edit tx)
   if tx.broken_rule is some(rule) { "{rule.text()}" } else { "" }
 }
@@ -69,7 +72,13 @@ test "a client's totals are the sums of their stages' fees" {
 test "each row's client and commission exist" {
   expect broken_by(:illustrator, db => db.clients.remove("fox")).contains("exist")
   expect broken_by(:illustrator, db => db.commissions.remove("book")).contains("exist")
-  expect broken_by(:bookkeeper, db => db.add_payment("owl", "stray", payment(1))).contains("exist")
+  stray_payment = broken_by(:bookkeeper, db => {
+    db.add_payment("owl", "stray", payment(1))
+    var tx = saved_state.fake_tx("bookkeeper", Moment.epoch())
+    db.add_to_history(edit tx, "owl", :payment_recorded(payment(1)))
+  })
+
+  expect stray_payment.contains("exist")
   stray = each(Stage { ..stage(1), client_id: "owl" }, Stage { ..stage(1), commission_id: "map" })
   expect broken_by(:illustrator, db => db.stages.put("stray", stray)).contains("exist")
 }
@@ -133,4 +142,16 @@ test "what a client has paid is the sum of their payments" {
   broken =
     broken_by(:bookkeeper, db => db.totals.put("fox", Totals { in_progress: 600, paid: 101 }))
   expect broken.contains("sum of their payments")
+}
+
+test "the history is never edited" {
+  expect broken_by(:illustrator, db => db.history.remove(("fox", "first"))).contains("never edited")
+}
+
+test "each change to a payment, and each override, adds to the client's history" {
+  expect broken_by(:bookkeeper, is_logged: false, db => db.add_payment("fox", "more", payment(5)))
+    .contains("adds to the client's history")
+  overridden = Stage { ..started(400.01), override: override_by("illustrator") }
+  expect broken_by(:illustrator, is_logged: false, db => db.put_stage("finals", overridden))
+    .contains("adds to the client's history")
 }

@@ -4,8 +4,8 @@ import calls { Seen }
 import server/backend { Tx, User }
 import ../share/money { Currency, Money }
 import ./access
-import ./cards { Terms }
-import ./records { Note, Override, Stage }
+import ./cards { Terms, full_title }
+import ./records { Event, Note, Override, Stage }
 import ./state { State }
 
 // What the illustrator is agreeing to when she overrides a hold.
@@ -26,6 +26,7 @@ export mutation start(user: User, edit db: State, edit tx: Tx, seen: Seen<Terms>
   }
 
   db.put_stage(id, Stage { ..stage, status: :started })
+  db.add_to_history(edit tx, stage.client_id, :started(full_title(db, user, stage), stage.fee))
 }
 
 // An override starts this one stage. The limit stays as it was for the client's other stages.
@@ -49,6 +50,8 @@ export mutation start_anyway(
 
   override = Override { user_id: tx.user_id, over_by, reason }
   db.put_stage(id, Stage { ..stage, status: :started, override })
+  event = Event.overridden(full_title(db, user, stage), stage.fee, over_by)
+  db.add_to_history(edit tx, stage.client_id, event, reason: reason)
 }
 
 // Work that has started can always be finished, even if the client is now over their limit.
@@ -57,6 +60,7 @@ export mutation deliver(user: User, edit db: State, edit tx: Tx, seen: Seen<Term
   stage = stage_as_seen(db, user, seen)
   if stage.status is not :started { fail calls.invalid("{stage.title} isn't in progress.") }
   db.put_stage(seen.value.id, Stage { ..stage, status: :delivered })
+  db.add_to_history(edit tx, stage.client_id, :delivered(full_title(db, user, stage)))
 }
 
 // Undoes a delivery or a start. A stage that's waiting again has to fit the limit again.
@@ -66,8 +70,14 @@ export mutation step_back(user: User, edit db: State, edit tx: Tx, seen: Seen<Te
   stage = stage_as_seen(db, user, seen)
   match stage.status {
     :waiting => fail calls.invalid("{stage.title} hasn't been started.")
-    :started => db.put_stage(id, Stage { ..stage, status: :waiting, override: none })
-    :delivered => db.put_stage(id, Stage { ..stage, status: :started })
+    :started => {
+      db.put_stage(id, Stage { ..stage, status: :waiting, override: none })
+      db.add_to_history(edit tx, stage.client_id, :put_back(full_title(db, user, stage)))
+    }
+    :delivered => {
+      db.put_stage(id, Stage { ..stage, status: :started })
+      db.add_to_history(edit tx, stage.client_id, :reopened(full_title(db, user, stage)))
+    }
   }
 }
 

@@ -1,0 +1,51 @@
+// A client's history, in words.
+import fields
+import server/backend { User }
+import ../share/money { Currency }
+import ./access
+import ./account
+import ./records { Event, Payment }
+import ./state { State }
+
+pub data HistoryRow {
+  key id: Text,
+  at: Moment,
+  who: Text,
+  what: Text,
+  reason: Text,
+  is_override: Bool,
+}
+
+pub HistoryRow is fields.Fields
+
+// The newest is first.
+export query list(user: User, db: State, client_id: Text) -> List<HistoryRow> {
+  access.history(db, user, client_id).map(((id, entry)) => HistoryRow {
+    id,
+    at: entry.at,
+    who: account.name_of(db, entry.user_id),
+    what: describe(entry.event, :usd),
+    reason: entry.reason,
+    is_override: entry.event is :overridden(_, _, _),
+  })
+}
+
+fn describe(event: Event, currency: Currency) -> Text {
+  match event {
+    :limit_set(limit) => "Set the limit to {currency.format(limit)}"
+    :started(stage, fee) => "Started {stage}, for {currency.format(fee)}"
+    :overridden(stage, fee, over_by) =>
+      "Started {stage}, for {currency.format(fee)}, going {currency.format(over_by)} over the limit"
+    :delivered(stage) => "Delivered {stage}"
+    :reopened(stage) => "Reopened {stage}"
+    :put_back(stage) => "Put {stage} back in the queue"
+    :payment_recorded(payment) => "Recorded a payment of {describe_payment(payment, currency)}"
+    :payment_corrected(was, now) => "Corrected a payment of {describe_payment(was, currency)} to {describe_payment(now, currency)}"
+    :payment_voided(payment) => "Voided a payment of {describe_payment(payment, currency)}"
+  }
+}
+
+fn describe_payment(payment: Payment, currency: Currency) -> Text {
+  reference = if payment.reference.is_blank() { "" } else { ", {payment.reference}" }
+  "{currency.format(payment.amount)} ({payment.received_on}{reference})"
+}
