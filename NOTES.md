@@ -35,3 +35,5 @@ Who may do what:
 - A payment that bounced, or went to the wrong client, is voided. It stays in the list, and can't be changed again.
 - The illustrator can undo a delivery or a start. A stage that she puts back loses its override, and has to fit the limit again.
 - No two clients have the same name, whatever its case or spacing.
+- Only a stage that's waiting can be deleted, and only a commission whose stages all are. Only a client with no commissions and no payments can be.
+- The fee of work that has started can always be lowered, as for a discount.

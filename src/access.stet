@@ -52,6 +52,10 @@ pub fn commission(db: State, _user: User, id: Str) -> Commission {
   db.commissions.get(id) else fail calls.not_found("That commission has been deleted.")
 }
 
+pub fn commissions_of(db: State, _user: User, client_id: Str) -> List<(Text, Commission)> {
+  db.commissions.all_with_key(it => it.client, client_id).to_list()
+}
+
 pub fn stage(db: State, _user: User, id: Str) -> Stage {
   db.stages.get(id) else fail calls.not_found("That stage has been deleted.")
 }

@@ -1,7 +1,9 @@
+import calls { Edit }
 import server/access_test { Customer }
 import server/scenarios { TestClient, anonymous }
 import server/two_worlds
 import ./account { signed_in }
+import ./clients { ClientDetails }
 import ./helpers { add_client, add_commission, pay, planned, receipt, start_stage }
 import ./main { play }
 import ./people { invited }
@@ -69,6 +71,12 @@ fn add_some_work(ida: TestClient, name: Str) {
   plan = [planned("{name} roughs", 2), planned("{name} ink", 1), planned("{name} color", 9)]
   client_id = add_client(ida, "{name} books", 5)
   add_commission(ida, client_id, "{name} atlas", plan)
+  details = ClientDetails { name: "{name} books", email: none, limit: 5 }
+  _ = ida.send(Server.clients.update(client_id, Edit.of(details, ClientDetails {
+    ..details,
+    limit: 4,
+  })))
+
   _ = pay(ida, client_id, 1, "{name} deposit")
   start_stage(ida, "{name} roughs")
 }

@@ -25,6 +25,7 @@ pub data Card {
   client_id: Text,
   client: Text,
   account: Account,
+  commission_id: Text,
   commission: Text,
   is_overridden: Bool,
 }
@@ -45,6 +46,7 @@ pub fn card(db: State, user: User, id: Str, stage: Stage) -> Card {
     client_id: stage.client_id,
     client: access.client(db, user, stage.client_id).name,
     account,
+    commission_id: stage.commission_id,
     commission: access.commission(db, user, stage.commission_id).title,
     is_overridden: stage.override is not none,
   }

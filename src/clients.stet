@@ -1,5 +1,5 @@
 // The illustrator's clients, and the limit that she sets for each.
-import calls
+import calls { Edit, Seen }
 import email { Email }
 import fields
 import server/backend { Tx, User }
@@ -10,6 +10,13 @@ import ./spelling
 import ./state { State }
 
 pub data ClientDetails { name: Name, email: Email?, limit: Amount }
+
+fn ClientDetails.new(client: Client) -> ClientDetails {
+  ClientDetails { name: client.name, email: client.email, limit: client.limit }
+}
+
+fn ClientDetails.saved(self) -> Client { Client { name: @name, email: @email, limit: @limit } }
+
 pub data ListedClient { key id: Text, name: Text, limit: Amount }
 
 pub ListedClient is fields.Fields
@@ -23,9 +30,48 @@ export mutation add(user: User, edit db: State, edit tx: Tx, details: ClientDeta
   access.permit(tx, :plan)
   id = tx.new_id()
   check_name_is_free(db, user, id, details.name)
-  db.clients.insert(id, Client { name: details.name, email: details.email, limit: details.limit })
+  db.clients.insert(id, details.saved())
   db.add_to_history(edit tx, id, :limit_set(details.limit))
   id
+}
+
+// A lower limit may hold the stages that are waiting. Those that have started go on.
+export mutation update(
+  user: User,
+  edit db: State,
+  edit tx: Tx,
+  id: Text,
+  change: Edit<ClientDetails>,
+) -> ClientDetails {
+  access.permit(tx, :plan)
+  client = access.client(db, user, id)
+  details = change.over(ClientDetails(client))
+  check_name_is_free(db, user, id, details.name)
+  db.clients.put(id, details.saved())
+  if details.limit != client.limit { db.add_to_history(edit tx, id, :limit_set(details.limit)) }
+  details
+}
+
+// For a client who was added by mistake.
+export mutation delete(
+  user: User,
+  edit db: State,
+  edit tx: Tx,
+  id: Text,
+  seen: Seen<ClientDetails>,
+) {
+  access.permit(tx, :plan)
+  client = access.client(db, user, id)
+  seen.check_unchanged(ClientDetails(client))
+  if has_records(db, user, id) {
+    fail calls.invalid("{client.name} has commissions or payments, so can't be deleted.")
+  }
+
+  db.clients.remove(id)
+}
+
+fn has_records(db: State, user: User, id: Str) -> Bool {
+  not (access.commissions_of(db, user, id).is_empty() and access.payments(db, user, id).is_empty())
 }
 
 // A client who was entered twice would have two limits, and their payments could go to either.

@@ -1,6 +1,7 @@
 import test_tabs { css }
 import server/scenarios
 import ./account { signed_in }
+import ./helpers { add_client, add_commission, card_of, holds, pay, planned, start_stage }
 import ./main { play }
 import ./people { invited }
 
@@ -29,5 +30,42 @@ test "a bookkeeper can't add a client" with test_tabs {
     expect not bea.open_tab("/clients").is_visible("Add client")
     adding = Server.clients.add(ClientDetails { name: "Fox", email: none, limit: 100 })
     expect bea.send(adding) fails e and e.message.starts_with("Only the illustrator")
+  })
+}
+
+fn named_fox(limit: Amount) -> ClientDetails { ClientDetails { name: "Fox", email: none, limit } }
+
+test "a lower limit holds what's waiting but not what has started, and only she can set it" {
+  play(() => {
+    (ida, (bea, _)) = (signed_in("ida"), invited("bea", :bookkeeper))
+    fox = add_client(ida, "Fox", 1000)
+    add_commission(ida, fox, "Book", [planned("Sketches", 600), planned("Cover", 400)])
+    start_stage(ida, "Sketches")
+    lowering = Server.clients.update(fox, Edit.of(named_fox(1000), named_fox(100)))
+    expect bea.send(lowering) fails e and e.kind is :forbidden
+    _ = ida.send(lowering)
+    expect holds(ida) == ["Cover 900.00"] and card_of(ida, "Sketches").standing is :in_progress
+
+    from_old_screen = Server.clients.update(fox, Edit.of(named_fox(1000), named_fox(2000)))
+    expect ida.send(from_old_screen) fails e and e.code == "changed_elsewhere"
+  })
+}
+
+test "a client is only deleted if they have no commissions and no payments" {
+  play(() => {
+    ida = signed_in("ida")
+    fox = add_client(ida, "Fox", 5)
+    deleting = Server.clients.delete(fox, Seen.of(named_fox(5)))
+    match each("nothing", "commission", "payment") {
+      "nothing" => {
+        ida.send(deleting)
+        expect ida.send(Server.clients.list()).is_empty()
+        return
+      }
+      "commission" => add_commission(ida, fox, "Book", [planned("Art", 1)])
+      else => _ = pay(ida, fox, 1)
+    }
+
+    expect ida.send(deleting) fails e and e.message.contains("can't be deleted")
   })
 }

@@ -1,13 +1,18 @@
 // Planning: commissions, and the stages that they're divided into.
-import calls
+import calls { Edit, Seen }
 import time
 import server/backend { Tx, User }
-import ../share/money { Amount }
+import ../share/money { Amount, Currency }
 import ./access
-import ./records { Commission, Stage, Title }
+import ./cards { Terms }
+import ./records { Commission, Event, Stage, Title }
 import ./state { State }
 
 pub data StageDetails { title: Title, fee: Amount, due: time.Date }
+
+fn StageDetails.new(stage: Stage) -> StageDetails {
+  StageDetails { title: stage.title, fee: stage.fee, due: stage.due }
+}
 
 // `row` only tells the form's rows apart.
 pub data NewStage { key row: Int, details: StageDetails }
@@ -22,14 +27,108 @@ export mutation add(user: User, edit db: State, edit tx: Tx, commission: NewComm
   id = tx.new_id()
   db.commissions.insert(id, Commission { client_id, title })
   for stage in stages {
-    // A stage that's added has no override, so it needs no entry in the history.
-    invariant every stage_id: Text {
-      db.stages.row(stage_id)?.override is none
-        or db.stages.row(stage_id) == (old db).stages.row(stage_id)
-    }
+    invariant adds_no_override(old db, db)
 
     db.stages.insert(tx.new_id(), waiting_stage(client_id, id, stage.details))
   }
+}
+
+export mutation rename(
+  user: User,
+  edit db: State,
+  edit tx: Tx,
+  id: Text,
+  change: Edit<Title>,
+) -> Title {
+  access.permit(tx, :plan)
+  commission = access.commission(db, user, id)
+  title = change.over(commission.title)
+  db.commissions.put(id, Commission { ..commission, title })
+  title
+}
+
+// `seen` is the stages that she was told would go with it.
+export mutation delete(user: User, edit db: State, edit tx: Tx, id: Text, seen: Seen<List<Terms>>) {
+  access.permit(tx, :plan)
+  _ = access.commission(db, user, id)
+  stages = access.stages_of(db, user, id).map(((stage_id, stage)) => Terms(stage_id, stage))
+  seen.check_unchanged(stages)
+  for stage in stages {
+    invariant adds_no_override(old db, db)
+
+    delete_waiting_stage(edit db, user, stage.id)
+  }
+
+  db.commissions.remove(id)
+}
+
+// This is why the loops above need add nothing to the history.
+spec fn adds_no_override(before: State, after: State) -> Bool {
+  every id: Text {
+    after.stages.row(id)?.override is none or after.stages.row(id) == before.stages.row(id)
+  }
+}
+
+// ## Stages
+
+export mutation add_stage(
+  user: User,
+  edit db: State,
+  edit tx: Tx,
+  commission_id: Text,
+  details: StageDetails,
+) {
+  access.permit(tx, :plan)
+  client_id = access.commission(db, user, commission_id).client_id
+  db.stages.insert(tx.new_id(), waiting_stage(client_id, commission_id, details))
+}
+
+export mutation update_stage(
+  user: User,
+  edit db: State,
+  edit tx: Tx,
+  id: Text,
+  change: Edit<StageDetails>,
+) -> StageDetails {
+  access.permit(tx, :plan)
+  stage = access.stage(db, user, id)
+  details = change.over(StageDetails(stage))
+  if stage.status is not :waiting and details.fee != stage.fee {
+    check_new_fee_fits(db, user, stage, details.fee)
+    event = Event.fee_changed(cards.full_title(db, user, stage), stage.fee, details.fee)
+    db.add_to_history(edit tx, stage.client_id, event)
+  }
+
+  db.put_stage(id, Stage { ..stage, title: details.title, fee: details.fee, due: details.due })
+  details
+}
+
+// Otherwise a stage could be started for a cent, and given its real fee afterward.
+fn check_new_fee_fits(db: State, user: User, stage: Stage, fee: Amount) {
+  if fee <= stage.fee { return }
+  over_by = access.account(db, user, stage.client_id).payment_to_release(fee - stage.fee)
+  if over_by > 0 {
+    fail calls.invalid(
+      "That would go {Currency.usd.format(over_by)} over the limit. Add the extra work as a stage of its own.",
+      field: "fee",
+    )
+  }
+}
+
+export mutation delete_stage(user: User, edit db: State, edit tx: Tx, seen: Seen<Terms>) {
+  access.permit(tx, :plan)
+  id = seen.value.id
+  seen.check_unchanged(Terms(id, access.stage(db, user, id)))
+  delete_waiting_stage(edit db, user, id)
+}
+
+fn delete_waiting_stage(edit db: State, user: User, id: Str) {
+  stage = access.stage(db, user, id)
+  if stage.status is not :waiting {
+    fail calls.invalid("{stage.title} has been started, so it can't be deleted.")
+  }
+
+  db.stages.remove(id)
 }
 
 fn waiting_stage(client_id: Str, commission_id: Str, details: StageDetails) -> Stage {

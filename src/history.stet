@@ -20,6 +20,7 @@ pub HistoryRow is fields.Fields
 
 // The newest is first.
 export query list(user: User, db: State, client_id: Text) -> List<HistoryRow> {
+  _ = access.client(db, user, client_id)
   access.history(db, user, client_id).map(((id, entry)) => HistoryRow {
     id,
     at: entry.at,
@@ -36,6 +37,8 @@ fn describe(event: Event, currency: Currency) -> Text {
     :started(stage, fee) => "Started {stage}, for {currency.format(fee)}"
     :overridden(stage, fee, over_by) =>
       "Started {stage}, for {currency.format(fee)}, going {currency.format(over_by)} over the limit"
+    :fee_changed(stage, was, now) =>
+      "Changed the fee for {stage} from {currency.format(was)} to {currency.format(now)}"
     :delivered(stage) => "Delivered {stage}"
     :reopened(stage) => "Reopened {stage}"
     :put_back(stage) => "Put {stage} back in the queue"

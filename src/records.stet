@@ -84,6 +84,7 @@ pub type Event =
   | limit_set(limit: Amount)
   | started(stage: Text, fee: Amount)
   | overridden(stage: Text, fee: Amount, over_by: Money)
+  | fee_changed(stage: Text, was: Amount, now: Amount)
   | delivered(stage: Text)
   | reopened(stage: Text)
   | put_back(stage: Text)

@@ -1,0 +1,85 @@
+import server/scenarios { TestClient }
+import ./account { signed_in }
+import ./helpers {
+  add_client, add_commission, card_of, holds, override_hold, planned, ready_titles, start_stage,
+}
+import ./main { play }
+import ./history
+
+with scenarios
+
+// Returns the illustrator and the client. Sketches has started, and Cover just fits.
+fn book_in_progress() -> (TestClient, Text) {
+  ida = signed_in("ida")
+  fox = add_client(ida, "Fox", 1000)
+  add_commission(ida, fox, "Book", [planned("Sketches", 600), planned("Cover", 400)])
+  start_stage(ida, "Sketches")
+  (ida, fox)
+}
+
+fn set_fee(ida: TestClient, title: Str, fee: Amount) {
+  terms = card_of(ida, title).terms
+  change = Edit.of(planned(title, terms.fee), planned(title, fee))
+  _ = ida.send(Server.commissions.update_stage(terms.id, change))
+}
+
+test "a waiting stage's fee can be anything, and decides whether it's held" {
+  play(() => {
+    (ida, _) = book_in_progress()
+    set_fee(ida, "Cover", 5000)
+    expect holds(ida) == ["Cover 4600.00"]
+  })
+}
+
+test "a started stage's fee is only raised as far as the limit" {
+  play(() => {
+    (ida, fox) = book_in_progress()
+    expect set_fee(ida, "Sketches", 1000.01) fails e and e.message.contains("$0.01 over the limit")
+    set_fee(ida, "Sketches", 1000)
+    expect holds(ida) == ["Cover 400.00"]
+    expect ida.send(Server.history.list(fox))[0].what
+      == "Changed the fee for Sketches (Book) from $600.00 to $1,000.00"
+  })
+}
+
+test "an override doesn't cover a higher fee, though the fee can be lowered while over the limit" {
+  play(() => {
+    (ida, _) = book_in_progress()
+    set_fee(ida, "Cover", 900)
+    override_hold(ida, "Cover")
+    expect set_fee(ida, "Cover", 901) fails e and e.message.contains("$501.00 over the limit")
+    set_fee(ida, "Cover", 800)
+  })
+}
+
+test "a stage is only deleted if it's waiting" {
+  play(() => {
+    (ida, _) = book_in_progress()
+    (sketches, cover) = (card_of(ida, "Sketches").terms, card_of(ida, "Cover").terms)
+    expect ida.send(Server.commissions.delete_stage(Seen.of(sketches))) fails e
+      and e.message == "Sketches has been started, so it can't be deleted."
+    ida.send(Server.commissions.delete_stage(Seen.of(cover)))
+    expect ready_titles(ida).is_empty()
+    expect ida.send(Server.commissions.delete_stage(Seen.of(cover))) fails e
+      and e.message == "That stage has been deleted."
+  })
+}
+
+test "a commission is only deleted if none of it has started, and she has seen all of its stages" {
+  play(() => {
+    (ida, fox) = book_in_progress()
+    book = card_of(ida, "Cover").commission_id
+    all_of_it = Seen.of(["Sketches", "Cover"].map(title => card_of(ida, title).terms))
+    expect ida.send(Server.commissions.delete(book, all_of_it)) fails e
+      and e.message.contains("has been started")
+
+    add_commission(ida, fox, "Map", [planned("Ink", 1)])
+    ink = card_of(ida, "Ink")
+    ida.send(Server.commissions.add_stage(ink.commission_id, planned("Color", 2)))
+    expect ida.send(Server.commissions.delete(ink.commission_id, Seen.of([ink.terms]))) fails e
+      and e.code == "changed_elsewhere"
+    both = Seen.of(["Ink", "Color"].map(title => card_of(ida, title).terms))
+    ida.send(Server.commissions.delete(ink.commission_id, both))
+    expect ready_titles(ida) == ["Cover"]
+  })
+}
