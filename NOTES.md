@@ -37,3 +37,4 @@ Who may do what:
 - No two clients have the same name, whatever its case or spacing.
 - Only a stage that's waiting can be deleted, and only a commission whose stages all are. Only a client with no commissions and no payments can be.
 - The fee of work that has started can always be lowered, as for a discount.
+- The studio has one currency, which starts as US dollars and is fixed by the first payment. No amount is over 999,999,999.99.

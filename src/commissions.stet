@@ -2,7 +2,7 @@
 import calls { Edit, Seen }
 import time
 import server/backend { Tx, User }
-import ../share/money { Amount, Currency }
+import ../share/money { Amount }
 import ./access
 import ./cards { Terms }
 import ./records { Commission, Event, Stage, Title }
@@ -109,7 +109,7 @@ fn check_new_fee_fits(db: State, user: User, stage: Stage, fee: Amount) {
   over_by = access.account(db, user, stage.client_id).payment_to_release(fee - stage.fee)
   if over_by > 0 {
     fail calls.invalid(
-      "That would go {Currency.usd.format(over_by)} over the limit. Add the extra work as a stage of its own.",
+      "That would go {db.currency.format(over_by)} over the limit. Add the extra work as a stage of its own.",
       field: "fee",
     )
   }

@@ -25,7 +25,7 @@ export query list(user: User, db: State, client_id: Text) -> List<HistoryRow> {
     id,
     at: entry.at,
     who: account.name_of(db, entry.user_id),
-    what: describe(entry.event, :usd),
+    what: describe(entry.event, db.currency),
     reason: entry.reason,
     is_override: entry.event is :overridden(_, _, _),
   })

@@ -4,7 +4,7 @@ import server/members
 import server/private_rows { Private }
 import server/saved_state
 import server/store
-import ../share/money { Money }
+import ../share/money { Currency, Money }
 import ./records {
   Client, Commission, CommissionIndexes, Entry, Event, Name, Note, Payment, PaymentIndexes, Stage,
   StageIndexes, Totals,
@@ -13,6 +13,7 @@ import ./roles { Role }
 import ./rules
 
 pub type State {
+  pub currency: Currency = :usd,
   pub names: store.Table<Text, Name> = store.Table(),  // by user id
   pub clients: store.Table<Text, Client> = store.Table(),
   pub commissions: store.Table<Text, Commission, store.InMemory, CommissionIndexes> = store.Table(),
@@ -42,11 +43,16 @@ pub State is saved_state.Stored {
 
   // This runs after every change. If a rule is broken, nothing is saved.
   fn rules(before: State, after: State, edit tx: saved_state.Tx) {
-    State { names, clients, commissions, stages, payments, history, totals: _ } = after
+    State { currency, names, clients, commissions, stages, payments, history, totals: _ } = after
     is_illustrator = tx.role >= Role.illustrator.rank()
 
     only_own_name = names.all_changes(before.names, (id, _, _) => id == tx.user_id)
     tx.guard_rule("only the illustrator names someone else", is_illustrator or only_own_name)
+
+    tx.guard_rule(
+      "only the illustrator changes the currency, and only before the first payment",
+      currency == before.currency or (is_illustrator and payments.size() == 0),
+    )
 
     same_clients = clients.all_changes(before.clients, (_, _, _) => false)
     same_commissions = commissions.all_changes(before.commissions, (_, _, _) => false)

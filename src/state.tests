@@ -155,3 +155,7 @@ test "each change to a payment, and each override, adds to the client's history"
   expect broken_by(:illustrator, is_logged: false, db => db.put_stage("finals", overridden))
     .contains("adds to the client's history")
 }
+
+test "the currency isn't changed after the first payment" {
+  expect broken_by(each(Role.all), db => db.currency = :eur).contains("changes the currency")
+}

@@ -1,5 +1,6 @@
 // What every screen needs to know about the studio, and about who is looking at it.
-import server/backend { User }
+import calls { Edit }
+import server/backend { Tx, User }
 import ../share/money { Currency }
 import ./access { Action }
 import ./account
@@ -10,9 +11,21 @@ pub data Studio { currency: Currency, my_name: Text, my_role: Role, allowed: Lis
 
 export query current(user: User, db: State) -> Studio {
   Studio {
-    currency: :usd,
+    currency: db.currency,
     my_name: account.name_of(db, user.id),
     my_role: roles.with_rank(user.role),
     allowed: access.allowed(user),
   }
+}
+
+// Nothing is converted, so this would misstate any money that has been received.
+export mutation set_currency(edit db: State, edit tx: Tx, change: Edit<Currency>) -> Currency {
+  access.permit(tx, :manage)
+  currency = change.over(db.currency)
+  if currency != db.currency and db.payments.size() > 0 {
+    fail calls.invalid("The currency can't be changed once a payment has been recorded.")
+  }
+
+  db.currency = currency
+  currency
 }

@@ -2,7 +2,7 @@
 // back.
 import calls { Seen }
 import server/backend { Tx, User }
-import ../share/money { Currency, Money }
+import ../share/money { Money }
 import ./access
 import ./cards { Terms, full_title }
 import ./records { Event, Note, Override, Stage }
@@ -21,7 +21,7 @@ export mutation start(user: User, edit db: State, edit tx: Tx, seen: Seen<Terms>
   if needed > 0 {
     client = access.client(db, user, stage.client_id)
     fail calls.invalid(
-      "{stage.title} is on hold until {client.name} pays {Currency.usd.format(needed)}."
+      "{stage.title} is on hold until {client.name} pays {db.currency.format(needed)}."
     )
   }
 

@@ -1,15 +1,19 @@
-// The studio's people. For anyone but the illustrator the query is refused, and they get the error
-// page.
+// The studio's people and its currency. For anyone but the illustrator the query is refused, and
+// they get the error page.
 import avatar { Avatar }
+import editing { Draft }
 import icons { Icon }
 import widgets/menus { Menu, MenuItem }
 import widgets/toasts
+import ../../share/money { Currency }
 import ../../src/people { Person }
 import ../../src/roles { Role }
+import ../../src/studio
 import ./layout { Field, Shell, role_label }
 
 view StudioScreen() at "/studio" in Shell {
   live everyone = await Server.people.list()
+  live studio = await Server.studio.current()
 
   <title>"Studio"</title>
   <main class="flow">
@@ -23,7 +27,7 @@ view StudioScreen() at "/studio" in Shell {
           for person in @everyone { <PersonRow person={person}/> }
         </ul>
       </div>
-      <div class="stack"><InviteForm/></div>
+      <div class="stack"><InviteForm/><CurrencyForm currency={@studio.currency}/></div>
     </div>
   </main>
 }
@@ -80,5 +84,28 @@ view InviteForm() {
       </select>
     </label>
     <footer><button class="primary">"Invite"</button></footer>
+  </form>
+}
+
+view CurrencyForm(currency: Currency) {
+  var draft = Draft.of(currency)
+
+  <form
+    class="card"
+    edits={edit @draft}
+    key={1}
+    on.submit={
+      await Server.studio.set_currency(form)
+      toasts.show("The currency has been saved.", kind: :success)
+    }
+  >
+    <label>
+      "Currency"
+      <select value={edit @draft}>
+        for choice in Currency.all { <option value={choice.name}>{choice.label}</option> }
+      </select>
+    </label>
+    <p class="hint">"Choose it before the first payment. Fees and limits aren't converted."</p>
+    <footer><button>"Save currency"</button></footer>
   </form>
 }
