@@ -8,11 +8,19 @@
   --radius: 10px;
   --paper: light-dark(#faf6ee, #171411);
   --pencil: #f5b91e;
+  --ready: light-dark(#3f7d4e, #7cc58d);
+  --held: light-dark(#b93a2b, #f28b7d);
   --graphite: light-dark(#57534e, #b8b0a6);
 }
 
 body { background: var(--paper) }
 h1 { font-size: 2.1rem }
+h2, h3 { font-family: var(--font-heading) }
+h2 { font-size: 1.3rem }
+.columns { align-items: start; --column-width: 21rem }
+.list > li { align-items: center; gap: .75rem }
+.actions { display: flex; align-items: center; justify-content: end; gap: .25rem }
+dialog { text-align: start; white-space: normal }
 .hint { color: var(--muted-foreground); font-size: .875rem }
 
 /* The frame */

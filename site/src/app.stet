@@ -4,6 +4,7 @@ import site
 import ./layout { Layout }
 import ./account_screen
 import ./clients_screen
+import ./queue_screen
 import ./reset_screens
 import ./sign_in { Welcome }
 import ./studio_screen

@@ -10,7 +10,7 @@ import ../../src/studio
 const columns = [data_table.column("name", "Client"), data_table.column("limit", "Limit")]
 
 view Home() at "/" in Shell {
-  task land { router.replace("/clients") }
+  task land { router.replace("/queue") }
 
   <main></main>
 }

@@ -37,6 +37,7 @@ pub view Shell(children: view()) in Layout {
         <span class="logo"><Icon name={icons.pencil}/></span>"Pencils Down"
       </a>
       <nav>
+        <NavLink section="queue"><Icon name={icons.square_kanban}/>"Queue"</NavLink>
         <NavLink section="clients"><Icon name={icons.book_user}/>"Clients"</NavLink>
         if @studio.allowed.has(:manage) {
           <NavLink section="studio"><Icon name={icons.settings}/>"Studio"</NavLink>

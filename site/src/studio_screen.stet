@@ -80,7 +80,7 @@ view InviteForm() {
       <select name="role" value="bookkeeper">
         <option value="bookkeeper">"Bookkeeper, who records payments"</option>
         <option value="viewer">"Viewer, who can only look"</option>
-        <option value="illustrator">"Illustrator, who can do all that you can"</option>
+        <option value="illustrator">"Illustrator, who can do everything"</option>
       </select>
     </label>
     <footer><button class="primary">"Invite"</button></footer>

@@ -1,0 +1,42 @@
+// Today's date where the reader is, and due dates in terms of it.
+import locale
+import time
+
+pub var today = current_day()
+
+fn current_day() -> time.Date {
+  now = Clock.now()
+  locale.local_date(now) else time.date(now)
+}
+
+// A queue may be left open overnight.
+task follow_the_calendar {
+  loop {
+    await sleep(1m)
+    @today = current_day()
+  }
+}
+
+pub view DueBadge(due: time.Date) {
+  live days_left = time.days_between(@today, due)
+
+  <span class="badge" class.danger={@days_left < 0} class.warning={0 <= @days_left <= soon_days}>
+    {due_label(due, @days_left)}
+  </span>
+}
+
+const soon_days = 7
+
+fn due_label(due: time.Date, days_left: Int) -> Text {
+  if days_left < 0 { return "{(-days_left).with_noun("day", "days")} late" }
+  match days_left {
+    0 => "Due today"
+    1 => "Due tomorrow"
+    else => if days_left <= soon_days { "Due in {days_left} days" } else { "Due {short_date(due)}" }
+  }
+}
+
+// This leaves out the year if it's this one.
+pub fn short_date(day: time.Date) -> Text {
+  locale.date(day, if day.year == @today.year { :month_and_day } else { :medium })
+}

@@ -1,0 +1,17 @@
+.lanes { display: grid; grid-template-columns: repeat(auto-fit, minmax(min(18rem, 100%), 1fr)); align-items: start; gap: 1.5rem }
+.lane, .lane ul { display: grid; grid-template-columns: minmax(0, 1fr); gap: .75rem; margin: 0; padding: 0; border: 0; list-style: none }
+.lane > header { display: flex; flex-wrap: wrap; align-items: baseline; justify-content: space-between; gap: 0 .5rem; padding-bottom: .5rem; border-bottom: 3px solid var(--lane) }
+.lane > header p { color: var(--muted-foreground); font-size: .875rem }
+.lane h2 { font-size: 1.4rem }
+.ready { --lane: var(--ready) }
+.held { --lane: var(--held) }
+.started { --lane: var(--pencil) }
+
+.stage { display: grid; grid-template-columns: minmax(0, 1fr); gap: .5rem; padding: 1rem; overflow-wrap: anywhere }
+.heading { display: flex; align-items: baseline; justify-content: space-between; gap: .75rem }
+.heading h3 { font-size: 1.15rem }
+.heading b { font-weight: 600; white-space: nowrap }
+.for { margin-top: -.4rem; color: var(--muted-foreground); font-size: .875rem }
+.outlook { display: flex; align-items: center; gap: .4rem; color: var(--muted-foreground); font-size: .875rem }
+.held .outlook { color: var(--held); font-weight: 600 }
+.stage > footer { display: flex; flex-wrap: wrap; align-items: center; justify-content: space-between; gap: .5rem; margin-top: .25rem }
