@@ -21,6 +21,7 @@ h2 { font-size: 1.3rem }
 .list > li { align-items: center; gap: .75rem }
 .actions { display: flex; align-items: center; justify-content: end; gap: .25rem }
 dialog { text-align: start; white-space: normal }
+dialog.roomy { width: 44rem; max-width: calc(100vw - 2rem) }
 .hint { color: var(--muted-foreground); font-size: .875rem }
 
 /* The frame */

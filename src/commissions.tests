@@ -1,4 +1,5 @@
-import server/scenarios { TestClient }
+import test_tabs { BrowserTab, css }
+import server/scenarios { TestClient, wait }
 import ./account { signed_in }
 import ./helpers {
   add_client, add_commission, card_of, holds, override_hold, planned, ready_titles, start_stage,
@@ -81,5 +82,64 @@ test "a commission is only deleted if none of it has started, and she has seen a
     both = Seen.of(["Ink", "Color"].map(title => card_of(ida, title).terms))
     ida.send(Server.commissions.delete(ink.commission_id, both))
     expect ready_titles(ida) == ["Cover"]
+  })
+}
+
+// ## Through the page
+
+fn type_stage(tab: BrowserTab, number: Int, fee: Str, due: Str) {
+  row = "fieldset[aria-label='Stage {number}']"
+  tab.type(css("{row} input[inputmode=decimal]"), fee)
+  tab.type(css("{row} input[type=date]"), due)
+}
+
+test "a new studio is shown where to begin, and then plans its first commission" with test_tabs {
+  play(() => {
+    ida = signed_in("ida")
+    tab = ida.open_tab("/")
+    expect tab.is_visible("Add a client") and not tab.is_visible("New commission")
+    expect tab.is_visible("Nothing is ready to start.")
+    _ = (add_client(ida, "Owl", 5), add_client(ida, "Fox", 1000))
+    tab.reload()
+
+    tab.click("New commission")
+    tab.type("Client", "Fox")
+    tab.type("Title", "Book")
+    type_stage(tab, 1, "300", "2027-03-10")
+    tab.click("Remove stage 2")
+    tab.click("Add a stage")
+    tab.type(css("fieldset[aria-label='Stage 2'] > :first-child input"), "Cover")
+    type_stage(tab, 2, "-5", "2027-04-01")
+    tab.click("Save commission")
+    expect tab.is_visible("Enter an amount from 0 to 999,999,999.99.")
+    type_stage(tab, 2, "1200.50", "2027-04-01")
+    expect tab.is_visible("Total $1,500.50")
+
+    tab.set_network(each(:ok, :lost_reply(1)))
+    tab.click("Save commission")
+    wait(45s)
+    expect tab.texts(css(".stage .for")) == ["Fox · Book", "Fox · Book"]
+    expect ready_titles(ida) == ["Sketches"] and holds(ida) == ["Cover 200.50"]
+  })
+}
+
+test "she edits a stage from its card, and deletes one once she has confirmed" with test_tabs {
+  play(() => {
+    (ida, _) = book_in_progress()
+    tab = ida.open_tab("/queue")
+    tab.click("More for Sketches")
+    tab.click("Edit")
+    tab.type("Fee", "1100")
+    tab.click("Save stage")
+    expect tab.has_text(css("dialog"), "That would go $100.00 over the limit.")
+    tab.type("Fee", "700")
+    tab.type("Due", "2027-03-02")
+    tab.click("Save stage")
+    expect tab.is_visible("Due tomorrow") and tab.is_visible("Needs a payment of $100.00.")
+
+    tab.click("More for Cover")
+    tab.click("Delete stage")
+    tab.click("Delete")
+    expect tab.texts(css(".stage h3")) == ["Sketches"]
   })
 }

@@ -1,8 +1,9 @@
-// The dialog that adds a client.
+// The dialog that adds a client, and a field for choosing one.
 import editing { Draft }
+import locale
 import widgets/dialog { Dialog }
 import ../../share/money { Currency }
-import ../../src/clients { ClientDetails }
+import ../../src/clients { ClientDetails, ListedClient }
 import ./layout { DialogButtons, Field, MoneyField }
 
 pub view NewClientDialog(currency: Currency, on.close) {
@@ -31,4 +32,23 @@ view ClientFields(edit client: Draft<ClientDetails>, currency: Currency) {
   <p class="hint">
     "The most unpaid work that you'll risk for them. With 0, they pay for each stage before it starts."
   </p>
+}
+
+pub view ClientSelect(...select) {
+  live listed = Server.clients.list()
+
+  <div>
+    <label>
+      "Client"
+      <select required ...>
+        <option value="">"Choose a client"</option>
+        for client in by_name(@listed else []) { <option value={client.id}>{client.name}</option> }
+      </select>
+    </label>
+  </div>
+}
+
+fn by_name(take listed: List<ListedClient>) -> List<ListedClient> {
+  locale.sort_by(edit listed, client => client.name)
+  listed
 }

@@ -15,3 +15,8 @@
 .outlook { display: flex; align-items: center; gap: .4rem; color: var(--muted-foreground); font-size: .875rem }
 .held .outlook { color: var(--held); font-weight: 600 }
 .stage > footer { display: flex; flex-wrap: wrap; align-items: center; justify-content: space-between; gap: .5rem; margin-top: .25rem }
+
+.first-steps { display: grid; grid-template-columns: repeat(auto-fit, minmax(14rem, 1fr)); gap: 1.5rem; padding: 1.5rem; list-style: none; counter-reset: step }
+.first-steps li { display: grid; grid-template-columns: auto 1fr; align-content: start; gap: .15rem .75rem; margin: 0; font-weight: 600 }
+.first-steps li::before { content: counter(step); counter-increment: step; grid-row: span 2; display: grid; place-items: center; width: 2rem; height: 2rem; border-radius: 50%; background: var(--pencil); color: #292524 }
+.first-steps span { color: var(--muted-foreground); font-weight: 400 }

@@ -3,8 +3,10 @@ import icons { Icon }
 import locale
 import ../../share/limit { Account }
 import ../../src/cards { Card }
+import ../../src/clients
 import ../../src/queue
 import ../../src/studio { Studio }
+import ./commission_forms { NewCommissionDialog }
 import ./dates { DueBadge }
 import ./layout { Shell }
 import ./meter { Meter, MeterKey }
@@ -13,12 +15,20 @@ import ./stage_actions { StageActions }
 view QueueScreen() at "/queue" in Shell {
   live studio = await Server.studio.current()
   live board = await Server.queue.board()
+  live clients = await Server.clients.list()
+  var is_adding = false
 
   <title>"Queue"</title>
   <main class="flow">
     <header>
       <hgroup><h1>"Queue"</h1><p>{locale.date(dates.today, :full)}</p></hgroup>
+      if @studio.allowed.has(:plan) and not @clients.is_empty() {
+        <button class="primary" on.click={@is_adding = true}>
+          <Icon name={icons.plus}/>"New commission"
+        </button>
+      }
     </header>
+    if @clients.is_empty() and @studio.allowed.has(:plan) { <FirstSteps/> }
     <div class="lanes">
       <Lane name="ready" title="Ready to start" cards={@board.ready} studio={@studio}>
         "Nothing is ready to start."
@@ -32,6 +42,25 @@ view QueueScreen() at "/queue" in Shell {
     </div>
     <MeterKey/>
   </main>
+  if @is_adding {
+    <NewCommissionDialog currency={@studio.currency} on.close={@is_adding = false}/>
+  }
+}
+
+view FirstSteps() {
+  <ol class="card first-steps">
+    <li>
+      <a href="/studio">"Set up your studio"</a>
+      <span>"Choose your currency, and invite your bookkeeper."</span>
+    </li>
+    <li>
+      <a href="/clients">"Add a client"</a>
+      <span>"Say how much unpaid work you'll risk for them."</span>
+    </li>
+    <li>
+      <b>"Plan a commission"</b><span>"Each stage shows up here, ready to start or on hold."</span>
+    </li>
+  </ol>
 }
 
 // `children` is what it says when it's empty.

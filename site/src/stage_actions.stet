@@ -6,8 +6,10 @@ import widgets/menus { Menu, MenuItem }
 import widgets/toasts
 import ../../share/money { Currency }
 import ../../src/cards { Card }
+import ../../src/commissions
 import ../../src/studio { Studio }
 import ../../src/work { Hold }
+import ./commission_forms { EditStageDialog }
 import ./layout { DialogButtons, Field }
 import ./meter { Meter }
 
@@ -15,6 +17,7 @@ pub view StageActions(card: Card, studio: Studio) {
   live title = card.terms.title
   live decision = calls.deciding_on(card.terms)
   var is_overriding = false
+  var is_editing = false
 
   fn start() {
     message = "{@title} is in progress."
@@ -26,6 +29,12 @@ pub view StageActions(card: Card, studio: Studio) {
     message = "{@title} is delivered."
     await Server.work.deliver(@decision.seen)
     toasts.show(message, kind: :success)
+  }
+
+  fn delete() {
+    if await dialog.confirm("Delete {@title}?", accept: "Delete", is_destructive: true) {
+      await Server.commissions.delete_stage(@decision.seen)
+    }
   }
 
   if not studio.allowed.has(:work) { return }
@@ -50,15 +59,21 @@ pub view StageActions(card: Card, studio: Studio) {
       </button>
       :delivered => {}
     }
-    if card.terms.status is not :waiting {
-      <Menu class="ghost icon small" aria-label="More for {@title}">
-        view label() { <Icon name={icons.ellipsis}/> }
+    <Menu class="ghost icon small" aria-label="More for {@title}">
+      view label() { <Icon name={icons.ellipsis}/> }
+      <MenuItem on.click={@is_editing = true}>"Edit"</MenuItem>
+      if card.terms.status is :waiting {
+        <MenuItem on.click={await delete()}>"Delete stage"</MenuItem>
+      } else {
         <MenuItem on.click={await Server.work.step_back(@decision.seen)}>
           if card.standing is :delivered { "Reopen" } else { "Put back in the queue" }
         </MenuItem>
-      </Menu>
-    }
+      }
+    </Menu>
   </div>
+  if @is_editing {
+    <EditStageDialog card={card} currency={studio.currency} on.close={@is_editing = false}/>
+  }
   if @is_overriding and card.standing is :held {
     <OverrideDialog card={card} currency={studio.currency} on.close={@is_overriding = false}/>
   }

@@ -1,0 +1,91 @@
+// The dialogs that plan a commission and its stages.
+import editing { Draft }
+import icons { Icon }
+import widgets/dialog { Dialog }
+import ../../share/money { Currency }
+import ../../src/cards { Card }
+import ../../src/commissions { NewCommission, StageDetails }
+import ./client_forms { ClientSelect }
+import ./layout { DialogButtons, Field, MoneyField }
+
+// Most commissions have these, so the form starts with them.
+const usual_stages: List<Text> = ["Sketches", "Final art"]
+
+fn add_usual_stages(edit commission: Draft<NewCommission>) {
+  for row, title in usual_stages {
+    edit stage = commission.stages.add()
+    stage.row.set(row)
+    stage.details.title.set(title)
+  }
+}
+
+// With no `client_id`, it asks who the commission is for.
+pub view NewCommissionDialog(currency: Currency, client_id: Str = "", on.close) {
+  var draft = Draft<NewCommission>.blank().preset((edit new) => {
+    new.client_id.set(client_id)
+    add_usual_stages(edit new)
+  })
+
+  live total = @draft.stages.sum(stage => stage.details.fee.value() else 0)
+
+  <Dialog class="roomy" aria-label="New commission" on.close={on.close()}>
+    <form
+      edits={edit @draft}
+      key={1}
+      on.submit={
+        await Server.commissions.add(form)
+        on.close()
+      }
+    >
+      <h2>"New commission"</h2>
+      if client_id.is_empty() { <ClientSelect value={edit @draft.client_id}/> }
+      <Field label="Title" value={edit @draft.title} required autocomplete="off"/>
+      for i, stage in @draft.stages {
+        <fieldset class="stage-row" aria-label="Stage {i + 1}">
+          <StageFields stage={edit @draft.stages[i].details} currency={currency}/>
+          <button
+            type="button"
+            class="ghost icon"
+            aria-label="Remove stage {i + 1}"
+            disabled={@draft.stages.size == 1}
+            on.click={_ = @draft.stages.remove(i)}
+          >
+            <Icon name={icons.x}/>
+          </button>
+        </fieldset>
+      }
+      <div class="row">
+        <button type="button" on.click={@draft.stages.add().row.set(Random.below(1 << 50))}>
+          <Icon name={icons.plus}/>"Add a stage"
+        </button>
+        <output class="end">"Total {currency.format(@total)}"</output>
+      </div>
+      <DialogButtons save="Save commission" on.cancel={on.close()}/>
+    </form>
+  </Dialog>
+}
+
+pub view EditStageDialog(card: Card, currency: Currency, on.close) {
+  var draft = Draft.of(StageDetails { title: card.terms.title, fee: card.terms.fee, due: card.due })
+
+  <Dialog aria-label="Edit stage" on.close={on.close()}>
+    <form
+      edits={edit @draft}
+      key={card.terms.id}
+      on.submit={
+        await Server.commissions.update_stage(card.terms.id, form)
+        on.close()
+      }
+    >
+      <h2>"Edit stage"</h2>
+      <StageFields stage={edit @draft} currency={currency}/>
+      <DialogButtons save="Save stage" on.cancel={on.close()}/>
+    </form>
+  </Dialog>
+}
+
+view StageFields(edit stage: Draft<StageDetails>, currency: Currency) {
+  <Field label="Stage" value={edit @stage.title} required autocomplete="off"/>
+  <MoneyField label="Fee" currency={currency} value={edit @stage.fee}/>
+  <Field label="Due" type="date" value={edit @stage.due} required/>
+}
