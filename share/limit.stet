@@ -1,10 +1,13 @@
 // The rule that the app is named for. The server enforces it, and the page uses it to show what a
 // payment or a start would do.
+import fields
 import ./money { Amount, Money }
 
 // A client's limit, the fees of their stages that are in progress and that are delivered, and what
 // they've paid.
 pub data Account { limit: Amount, in_progress: Money = 0, delivered: Money = 0, paid: Money = 0 }
+
+pub Account is fields.Fields
 
 // This is negative if the client has paid ahead.
 pub fn Account.unpaid(self) -> Money { @in_progress + @delivered - @paid }

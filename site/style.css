@@ -22,6 +22,10 @@ h2 { font-size: 1.3rem }
 .actions { display: flex; align-items: center; justify-content: end; gap: .25rem }
 dialog { text-align: start; white-space: normal }
 dialog.roomy { width: 44rem; max-width: calc(100vw - 2rem) }
+.pair { display: grid; grid-template-columns: repeat(2, minmax(0, 1fr)); gap: .75rem }
+.two-lines { padding-block: .4rem }
+.two-lines small { display: block; color: var(--muted-foreground) }
+.needed { color: var(--held); font-size: 1.1rem }
 .hint { color: var(--muted-foreground); font-size: .875rem }
 
 /* The frame */

@@ -1,4 +1,5 @@
 // A stage as the page is shown it, on any screen.
+import fields
 import time
 import server/backend { User }
 import ../share/limit { Account }
@@ -10,6 +11,8 @@ import ./state { State }
 // What a decision about a stage depends on. The page passes this back in place of an id, and the
 // mutation refuses if any of it has changed since.
 pub data Terms { id: Text, title: Title, fee: Amount, status: Status }
+
+pub Terms is fields.Fields
 
 pub fn Terms.new(id: Str, stage: Stage) -> Terms {
   Terms { id, title: stage.title, fee: stage.fee, status: stage.status }
@@ -29,6 +32,8 @@ pub data Card {
   commission: Text,
   is_overridden: Bool,
 }
+
+pub Card is fields.Fields
 
 pub fn card(db: State, user: User, id: Str, stage: Stage) -> Card {
   account = access.account(db, user, stage.client_id)

@@ -1,8 +1,11 @@
 // The page. Each screen is a view with an address, in one of the files that's imported here.
 import calls { CallError }
+import router
 import site
-import ./layout { Layout }
+import ../../src/studio
+import ./layout { Layout, Shell }
 import ./account_screen
+import ./chase_screen
 import ./clients_screen
 import ./queue_screen
 import ./reset_screens
@@ -10,6 +13,17 @@ import ./sign_in { Welcome }
 import ./studio_screen
 
 const config = site.Config {}
+
+// Each person starts on the screen where they do their work.
+view Home() at "/" in Shell {
+  live studio = await Server.studio.current()
+
+  task go_to_work {
+    if @studio.my_role is :bookkeeper { router.replace("/chase") } else { router.replace("/queue") }
+  }
+
+  <main></main>
+}
 
 // This takes a screen's place if there's no such address, or if a query that the screen awaits is
 // refused.

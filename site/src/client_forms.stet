@@ -40,10 +40,14 @@ pub view ClientSelect(...select) {
   <div>
     <label>
       "Client"
-      <select required ...>
-        <option value="">"Choose a client"</option>
-        for client in by_name(@listed else []) { <option value={client.id}>{client.name}</option> }
-      </select>
+      if @listed is some(loaded) {
+        <select required ...>
+          <option value="">"Choose a client"</option>
+          for client in by_name(loaded) { <option value={client.id}>{client.name}</option> }
+        </select>
+      } else {
+        <select disabled><option>"Loading…"</option></select>
+      }
     </label>
   </div>
 }

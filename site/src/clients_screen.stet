@@ -1,6 +1,5 @@
 // The list of clients.
 import icons { Icon }
-import router
 import extra/data_table
 import ../../src/clients { ListedClient }
 import ./client_forms { NewClientDialog }
@@ -8,12 +7,6 @@ import ./layout { Shell }
 import ../../src/studio
 
 const columns = [data_table.column("name", "Client"), data_table.column("limit", "Limit")]
-
-view Home() at "/" in Shell {
-  task land { router.replace("/queue") }
-
-  <main></main>
-}
 
 view ClientsScreen() at "/clients" in Shell {
   live studio = await Server.studio.current()

@@ -1,0 +1,73 @@
+// The dialog that records a payment.
+import editing { Draft }
+import locale
+import widgets/dialog { Dialog }
+import widgets/toasts
+import ../../share/money { Currency, Money }
+import ../../src/payments { Receipt }
+import ../../src/queue
+import ../../src/records { Received }
+import ./client_forms { ClientSelect }
+import ./dates
+import ./layout { DialogButtons, Field, MoneyField }
+
+// It starts from `client_id` and `amount` if they're given, though either can be changed.
+pub view RecordPaymentDialog(currency: Currency, client_id: Str = "", amount: Money = 0, on.close) {
+  var payer: Text = client_id
+  var draft = Draft<Receipt>.blank().preset((edit new) => {
+    if Received.of(amount) is some(suggested) { new.amount.set(suggested) }
+    new.received_on.set(dates.today)
+  })
+
+  <Dialog aria-label="Record a payment" on.close={on.close()}>
+    <form
+      edits={edit @draft}
+      key={1}
+      on.submit={
+        released = await Server.payments.record(@payer, form)
+        toasts.show("The payment is recorded. {describe_release(released)}", kind: :success)
+        on.close()
+      }
+    >
+      <h2>"Record a payment"</h2>
+      <ClientSelect value={edit @payer}/>
+      <ReceiptFields receipt={edit @draft} currency={currency}/>
+      if @draft.amount.value() is some(typed) {
+        <ReleasePreview client_id={@payer} amount={typed}/>
+      }
+      <DialogButtons save="Save payment" on.cancel={on.close()}/>
+    </form>
+  </Dialog>
+}
+
+view ReleasePreview(client_id: Str, amount: Money) {
+  live board = Server.queue.board()
+  live held = (@board?.held else []).filter(card => card.client_id == client_id)
+  live released = @held.filter(card => card.payment_to_release <= amount)
+
+  if not @held.is_empty() {
+    <p class="alert" class.success={not @released.is_empty()} role="status">
+      {describe_release(@released.map(card => Text(card.terms.title)))}
+    </p>
+  }
+}
+
+// Starting one of several stages may hold the others again, so this doesn't promise them all.
+fn describe_release(titles: [Text]) -> Text {
+  if titles.is_empty() { return "It doesn't release a stage." }
+  "It lets {locale.list(titles, :disjunction)} start."
+}
+
+view ReceiptFields(edit receipt: Draft<Receipt>, currency: Currency) {
+  <div class="pair">
+    <MoneyField label="Amount" currency={currency} value={edit @receipt.amount}/>
+    <Field
+      label="Received on"
+      type="date"
+      value={edit @receipt.received_on}
+      max="{dates.today}"
+      required
+    />
+  </div>
+  <Field label="Reference (optional)" value={edit @receipt.reference} autocomplete="off"/>
+}

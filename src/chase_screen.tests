@@ -1,0 +1,83 @@
+import test_tabs { css }
+import server/scenarios { becomes_true, wait }
+import ./account { signed_in }
+import ./helpers { last_payment, receipt }
+import ./main { play }
+import ./payments
+import ./people { invited }
+import ./sample { busy_studio }
+
+with scenarios, test_tabs
+
+test "the bookkeeper starts on the held stages, with the smallest payment for each, soonest first" {
+  play(() => {
+    tab = busy_studio().bea.open_tab("/")
+    expect tab.address() == "/chase"
+    expect tab.texts(css("td:nth-child(1) b"))
+      == ["Poster", "Cover art", "Card art", "Interior spreads"]
+    expect tab.texts(css("td:nth-child(2)"))
+      == ["Tidewater Brewing", "Larkspur Press", "Juniper Games", "Larkspur Press"]
+    expect tab.texts(css("td:nth-child(3)"))
+      == ["3 days late", "Due in 4 days", "Due May 14", "Due Jan 14, 2028"]
+    expect tab.texts(css("td:nth-child(4)")) == ["$600.00", "$1,200.00", "$2,400.00", "$4,800.00"]
+    expect tab.texts(css("td:nth-child(5) b")) == ["$800.00", "$100.00", "$1,900.00", "$3,700.00"]
+    expect tab.texts(css("td:nth-child(5) small"))
+      == ["$1,900.00 of it in advance", "$2,300.00 of it in advance"]
+    expect tab.texts(css(".stats dd")) == ["4", "$9,000.00", "3", "1"]
+  })
+}
+
+test "she records the payment that's asked for, once, whatever the network does" {
+  play(() => {
+    bea = busy_studio().bea
+    tab = bea.open_tab("/chase")
+    tab.click("Record a payment for Cover art")
+    expect tab.value("Amount") == "100.00" and tab.is_visible("It lets Cover art start.")
+    tab.type("Reference (optional)", "INV-042")
+    tab.set_network(each(:ok, :lost_request(1), :lost_reply(1), :repeat(5s)))
+    tab.click("Save payment")
+    expect becomes_true(
+      45s,
+      () => tab.is_visible("The payment is recorded. It lets Cover art start."),
+    )
+    wait(10s)
+    expect tab.texts(css("td:nth-child(5) b")) == ["$800.00", "$1,900.00", "$3,600.00"]
+    expect last_payment(bea).receipt == receipt(100, "INV-042")
+  })
+}
+
+test "the form says what an amount would release, and explains a mistake" {
+  play(() => {
+    tab = busy_studio().bea.open_tab("/chase")
+    tab.click("Record a payment for Cover art")
+    tab.type("Amount", "99.99")
+    expect tab.is_visible("It doesn't release a stage.")
+    tab.type("Amount", "3700")
+    expect tab.is_visible("It lets Cover art or Interior spreads start.")
+    tab.type("Amount", "0")
+    tab.click("Save payment")
+    expect tab.is_visible("Enter an amount from 0.01 to 999,999,999.99.")
+
+    tab.type("Amount", "900")
+    tab.type("Received on", "2027-02-10")
+    tab.type("Reference (optional)", "INV-041")
+    tab.click("Save payment")
+    expect tab.has_text(css("dialog"), "That payment has already been recorded.")
+  })
+}
+
+test "a viewer can't record a payment" {
+  play(() => {
+    (sample, (val, _)) = (busy_studio(), invited("val", :viewer))
+    expect val.open_tab("/chase").count(css("tbody button")) == 0
+    expect val.send(Server.payments.record(sample.larkspur, receipt(100))) fails e
+      and e.message.starts_with("Only the bookkeeper or the illustrator")
+  })
+}
+
+test "with nothing on hold, it says so" {
+  play(() => {
+    tab = signed_in("ida").open_tab("/chase")
+    expect tab.is_visible("Nothing is on hold, so there's nobody to chase.")
+  })
+}
