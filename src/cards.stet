@@ -27,6 +27,7 @@ pub data Card {
   payment_to_release: Money,  // 0 unless it's held
   client_id: Text,
   client: Text,
+  client_email: Text,  // "" if they have none
   account: Account,
   commission_id: Text,
   commission: Text,
@@ -36,6 +37,7 @@ pub data Card {
 pub Card is fields.Fields
 
 pub fn card(db: State, user: User, id: Str, stage: Stage) -> Card {
+  client = access.client(db, user, stage.client_id)
   account = access.account(db, user, stage.client_id)
   payment_to_release = if stage.status is :waiting {
     account.payment_to_release(stage.fee)
@@ -49,7 +51,8 @@ pub fn card(db: State, user: User, id: Str, stage: Stage) -> Card {
     standing: standing(stage.status, is_short: payment_to_release > 0),
     payment_to_release,
     client_id: stage.client_id,
-    client: access.client(db, user, stage.client_id).name,
+    client: client.name,
+    client_email: client.email.map(email => "{email}") else "",
     account,
     commission_id: stage.commission_id,
     commission: access.commission(db, user, stage.commission_id).title,

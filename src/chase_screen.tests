@@ -66,6 +66,23 @@ test "the form says what an amount would release, and explains a mistake" {
   })
 }
 
+test "a reminder asks the client for that payment, and doesn't tell them their limit" {
+  play(() => {
+    tab = busy_studio().bea.open_tab("/chase")
+    tab.click("Write a reminder for Cover art")
+    message = tab.value("Message")
+    expect message.contains("“Cover art”, for The Fox Who Kept Bees, is due on March 5, 2027.")
+    expect message.contains("a payment of $100.00") and message.ends_with("Bea Okafor")
+    expect not message.contains("2,500")
+
+    tab.type("Message", "Please pay & thanks")
+    expect tab.attribute("Open in email", "href")
+      == "mailto:accounts@larkspur.example?subject=Payment%20for%20The%20Fox%20Who%20Kept%20Bees&body=Please%20pay%20%26%20thanks"
+    tab.click("Copy")
+    expect tab.is_visible("The reminder has been copied.")
+  })
+}
+
 test "a viewer can't record a payment" {
   play(() => {
     (sample, (val, _)) = (busy_studio(), invited("val", :viewer))

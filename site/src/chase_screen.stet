@@ -9,6 +9,7 @@ import ./dates { DueBadge }
 import ./layout { Shell }
 import ./meter { at_least_zero }
 import ./payment_forms { RecordPaymentDialog }
+import ./reminder { ReminderDialog }
 
 // The rows come in the order that they're due, and stay in it.
 const columns = [
@@ -71,6 +72,8 @@ view HoldStats(held: List<Card>, currency: Currency) {
 }
 
 view HoldCell(card: Card, field: Str, studio: Studio, on.pay) {
+  var is_reminding = false
+
   match field {
     "terms.title" => <div class="two-lines">
       <b>{card.terms.title}</b><small>{card.commission}</small>
@@ -87,6 +90,13 @@ view HoldCell(card: Card, field: Str, studio: Studio, on.pay) {
     else => <div class="actions">
       if studio.allowed.has(:record) {
         <button
+          class="small ghost"
+          aria-label="Write a reminder for {card.terms.title}"
+          on.click={@is_reminding = true}
+        >
+          <Icon name={icons.mail}/>"Remind"
+        </button>
+        <button
           class="small"
           aria-label="Record a payment for {card.terms.title}"
           on.click={on.pay()}
@@ -96,9 +106,12 @@ view HoldCell(card: Card, field: Str, studio: Studio, on.pay) {
       }
     </div>
   }
+  if @is_reminding {
+    <ReminderDialog card={card} studio={studio} on.close={@is_reminding = false}/>
+  }
 }
 
 // The part of the payment that's beyond all of the work that has been started.
-pub fn advance(card: Card) -> Money {
+fn advance(card: Card) -> Money {
   at_least_zero(card.payment_to_release - at_least_zero(card.account.unpaid()))
 }
