@@ -1,6 +1,7 @@
 // The server's routes.
 import server/backend
 import server/http
+import server/verbs { Verbs }
 import ./account
 import ./account_mail
 import ./clients
@@ -10,6 +11,7 @@ import ./payments
 import ./people
 import ./queue
 import ./reset
+import ./spreadsheet
 import ./state { database }
 import ./studio
 import ./work
@@ -32,6 +34,7 @@ pub fn add(edit router: backend.Router) {
   reset.add_routes(edit router)
   studio.add_routes(edit router)
   work.add_routes(edit router)
+  router.read("GET /payments.csv", spreadsheet.payments_csv)
   backend.add_sign_out(edit router, database)
   router.background(() => account_mail.send_links(database))
 }

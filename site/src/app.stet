@@ -7,6 +7,7 @@ import ./layout { Layout, Shell }
 import ./account_screen
 import ./chase_screen
 import ./clients_screen
+import ./payments_screen
 import ./queue_screen
 import ./reset_screens
 import ./sign_in { Welcome }

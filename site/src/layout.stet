@@ -40,6 +40,7 @@ pub view Shell(children: view()) in Layout {
         <NavLink section="queue"><Icon name={icons.square_kanban}/>"Queue"</NavLink>
         <NavLink section="chase"><Icon name={icons.hand_coins}/>"To chase"</NavLink>
         <NavLink section="clients"><Icon name={icons.book_user}/>"Clients"</NavLink>
+        <NavLink section="payments"><Icon name={icons.receipt_text}/>"Payments"</NavLink>
         if @studio.allowed.has(:manage) {
           <NavLink section="studio"><Icon name={icons.settings}/>"Studio"</NavLink>
         }

@@ -1,10 +1,11 @@
-// The dialog that records a payment.
+// The dialogs that record, correct and void a payment.
+import calls
 import editing { Draft }
 import locale
 import widgets/dialog { Dialog }
 import widgets/toasts
 import ../../share/money { Currency, Money }
-import ../../src/payments { Receipt }
+import ../../src/payments { PaymentRow, Receipt }
 import ../../src/queue
 import ../../src/records { Received }
 import ./client_forms { ClientSelect }
@@ -56,6 +57,53 @@ view ReleasePreview(client_id: Str, amount: Money) {
 fn describe_release(titles: [Text]) -> Text {
   if titles.is_empty() { return "It doesn't release a stage." }
   "It lets {locale.list(titles, :disjunction)} start."
+}
+
+pub view CorrectPaymentDialog(row: PaymentRow, currency: Currency, on.close) {
+  var draft = Draft.of(row.receipt)
+
+  <Dialog aria-label="Correct a payment" on.close={on.close()}>
+    <form
+      edits={edit @draft}
+      key={row.id}
+      on.submit={
+        await Server.payments.correct(row.id, form)
+        on.close()
+      }
+    >
+      <h2>"Correct a payment from {row.client}"</h2>
+      <ReceiptFields receipt={edit @draft} currency={currency}/>
+      <ReasonField/>
+      <DialogButtons save="Save correction" on.cancel={on.close()}/>
+    </form>
+  </Dialog>
+}
+
+pub view VoidPaymentDialog(row: PaymentRow, currency: Currency, on.close) {
+  live decision = calls.deciding_on(row.receipt)
+
+  <Dialog aria-label="Void a payment" on.close={on.close()}>
+    <form
+      on.submit={
+        await Server.payments.void(row.id, @decision.seen, form)
+        on.close()
+      }
+    >
+      <h2>"Void {currency.format(row.receipt.amount)} from {row.client}?"</h2>
+      <p>
+        "It was received on {locale.date(row.receipt.received_on)}. It will stay in the books, but no longer count."
+      </p>
+      <ReasonField/>
+      <DialogButtons save="Void payment" on.cancel={on.close()}/>
+    </form>
+  </Dialog>
+}
+
+view ReasonField() {
+  <Field label="Why (optional)" name="reason" autocomplete="off"/>
+  <p class="hint">
+    "This may put stages that are waiting on hold. It never cancels work that has started."
+  </p>
 }
 
 view ReceiptFields(edit receipt: Draft<Receipt>, currency: Currency) {

@@ -1,0 +1,72 @@
+// A table of payments, for all clients or for one, with the buttons that correct them.
+import icons { Icon }
+import locale
+import extra/data_table
+import widgets/menus { Menu, MenuItem }
+import ../../src/payments { PaymentRow }
+import ../../src/studio { Studio }
+import ./payment_forms { CorrectPaymentDialog, VoidPaymentDialog }
+
+pub view PaymentsTable(payments: List<PaymentRow>, studio: Studio, shows_client: Bool) {
+  live columns = [
+    data_table.column("receipt.received_on", "Received"),
+    data_table.column("client", "Client", hidden: not shows_client, cell_class: "wrap"),
+    data_table.column("receipt.reference", "Reference", cell_class: "wrap"),
+    data_table.column("recorded_by", "Recorded by"),
+    data_table.column("receipt.amount", "Amount"),
+    data_table.actions_column("Actions"),
+  ]
+  live table =
+    data_table.table(payments, row => row.id, @columns, default_sort: "-receipt.received_on")
+  live total = @table.matching_rows().filter(row => not row.is_void).sum(row => row.receipt.amount)
+
+  if not payments.is_empty() {
+    <div class="row">
+      <data_table.Search table={@table}/>
+      <p class="end total">"Total " <b>{studio.currency.format(@total)}</b></p>
+    </div>
+  }
+  <data_table.Table table={@table} label="Payments" empty="No payments have been recorded yet.">
+    view cell(row, field) { <PaymentCell row={row} field={field} studio={studio}/> }
+  </data_table.Table>
+  if not payments.is_empty() { <data_table.Footer table={@table}/> }
+}
+
+view PaymentCell(row: PaymentRow, field: Str, studio: Studio) {
+  live amount = studio.currency.format(row.receipt.amount)
+
+  match field {
+    "receipt.received_on" => "{locale.date(row.receipt.received_on)}"
+    "client" => <a href="/clients/{row.client_id}">{row.client}</a>
+    "receipt.reference" => "{row.receipt.reference}"
+    "recorded_by" => "{row.recorded_by}"
+    "receipt.amount" => if row.is_void {
+      <span class="badge danger">"Void"</span>" "<del>{@amount}</del>
+    } else {
+      "{@amount}"
+    }
+    else => if studio.allowed.has(:record) and not row.is_void {
+      <PaymentMenu row={row} studio={studio}/>
+    }
+  }
+}
+
+view PaymentMenu(row: PaymentRow, studio: Studio) {
+  var is_correcting = false
+  var is_voiding = false
+
+  <Menu
+    class="ghost icon small"
+    aria-label="Change {studio.currency.format(row.receipt.amount)} from {row.client}"
+  >
+    view label() { <Icon name={icons.ellipsis}/> }
+    <MenuItem on.click={@is_correcting = true}>"Correct"</MenuItem>
+    <MenuItem on.click={@is_voiding = true}>"Void"</MenuItem>
+  </Menu>
+  if @is_correcting {
+    <CorrectPaymentDialog row={row} currency={studio.currency} on.close={@is_correcting = false}/>
+  }
+  if @is_voiding {
+    <VoidPaymentDialog row={row} currency={studio.currency} on.close={@is_voiding = false}/>
+  }
+}
