@@ -43,7 +43,7 @@ test "someone who isn't signed in can't tell that a payment was made" with scena
 const all_but_reading = """
   /_calls/* except /_calls/account/* /_calls/reset/* /_calls/session /_calls/sign_out
   /_calls/studio/current /_calls/clients/list /_calls/queue/board /_calls/payments/list
-  /_calls/history/list
+  /_calls/history/list /_calls/clients/one
   """
 
 fn set_up_studio(name: Str) -> Customer {

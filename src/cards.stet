@@ -36,7 +36,11 @@ pub data Card {
 
 pub Card is fields.Fields
 
-pub fn card(db: State, user: User, id: Str, stage: Stage) -> Card {
+pub fn for_stages(db: State, user: User, stages: [(Text, Stage)]) -> List<Card> {
+  stages.map(((id, stage)) => for_stage(db, user, id, stage))
+}
+
+fn for_stage(db: State, user: User, id: Str, stage: Stage) -> Card {
   client = access.client(db, user, stage.client_id)
   account = access.account(db, user, stage.client_id)
   payment_to_release = if stage.status is :waiting {

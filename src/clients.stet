@@ -3,9 +3,11 @@ import calls { Edit, Seen }
 import email { Email }
 import fields
 import server/backend { Tx, User }
+import ../share/limit { Account }
 import ../share/money { Amount }
 import ./access
-import ./records { Client, Name }
+import ./cards { Card }
+import ./records { Client, Name, Title }
 import ./spelling
 import ./state { State }
 
@@ -24,6 +26,31 @@ pub ListedClient is fields.Fields
 export query list(user: User, db: State) -> List<ListedClient> {
   access.clients(db, user)
     .map((id, client) => ListedClient { id, name: client.name, limit: client.limit })
+}
+
+pub data CommissionPlan { key id: Text, title: Title, stages: List<Card> }
+
+pub data ClientPage {
+  id: Text,
+  details: ClientDetails,
+  account: Account,
+  commissions: List<CommissionPlan>,  // newest first
+  has_records: Bool,
+}
+
+export query one(user: User, db: State, id: Text) -> ClientPage {
+  newest_first = access.commissions_of(db, user, id).reversed()
+  ClientPage {
+    id,
+    details: ClientDetails(access.client(db, user, id)),
+    account: access.account(db, user, id),
+    commissions: newest_first.map(((commission_id, commission)) => CommissionPlan {
+      id: commission_id,
+      title: commission.title,
+      stages: cards.for_stages(db, user, access.stages_of(db, user, commission_id)),
+    }),
+    has_records: has_records(db, user, id),
+  }
 }
 
 export mutation add(user: User, edit db: State, edit tx: Tx, details: ClientDetails) -> Text {

@@ -8,7 +8,7 @@ import ./state { State }
 pub data Board { in_progress: List<Card>, ready: List<Card>, held: List<Card> }
 
 export query board(user: User, db: State) -> Board {
-  open = access.undelivered_stages(db, user).map(((id, stage)) => cards.card(db, user, id, stage))
+  open = cards.for_stages(db, user, access.undelivered_stages(db, user))
   Board {
     in_progress: open.filter(card => card.standing is :in_progress),
     ready: open.filter(card => card.standing is :ready),

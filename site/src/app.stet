@@ -6,6 +6,7 @@ import ../../src/studio
 import ./layout { Layout, Shell }
 import ./account_screen
 import ./chase_screen
+import ./client_screen
 import ./clients_screen
 import ./payments_screen
 import ./queue_screen

@@ -1,9 +1,9 @@
-// The dialog that adds a client, and a field for choosing one.
+// The dialogs that add and edit a client, and a field for choosing one.
 import editing { Draft }
 import locale
 import widgets/dialog { Dialog }
 import ../../share/money { Currency }
-import ../../src/clients { ClientDetails, ListedClient }
+import ../../src/clients { ClientDetails, ClientPage, ListedClient }
 import ./layout { DialogButtons, Field, MoneyField }
 
 pub view NewClientDialog(currency: Currency, on.close) {
@@ -19,6 +19,25 @@ pub view NewClientDialog(currency: Currency, on.close) {
       }
     >
       <h2>"New client"</h2>
+      <ClientFields client={edit @draft} currency={currency}/>
+      <DialogButtons save="Save client" on.cancel={on.close()}/>
+    </form>
+  </Dialog>
+}
+
+pub view EditClientDialog(client: ClientPage, currency: Currency, on.close) {
+  var draft = Draft.of(client.details)
+
+  <Dialog aria-label="Edit client" on.close={on.close()}>
+    <form
+      edits={edit @draft}
+      key={client.id}
+      on.submit={
+        await Server.clients.update(client.id, form)
+        on.close()
+      }
+    >
+      <h2>"Edit client"</h2>
       <ClientFields client={edit @draft} currency={currency}/>
       <DialogButtons save="Save client" on.cancel={on.close()}/>
     </form>

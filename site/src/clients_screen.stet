@@ -29,7 +29,7 @@ view ClientsScreen() at "/clients" in Shell {
     <data_table.Table table={@table} label="Clients" empty="There are no clients yet.">
       view cell(client, field) {
         match field {
-          "name" => "{client.name}"
+          "name" => <a class="row-link" href="/clients/{client.id}">{client.name}</a>
           else => "{@studio.currency.format(client.limit)}"
         }
       }

@@ -1,0 +1,68 @@
+// A client's commissions, each with its stages.
+import ../../src/cards { Card, Standing }
+import ../../src/clients { CommissionPlan }
+import ../../src/studio { Studio }
+import ./dates { DueBadge, short_date }
+import ./stage_actions { StageActions }
+
+pub view CommissionList(commissions: List<CommissionPlan>, studio: Studio) {
+  if commissions.is_empty() { <p class="empty">"There are no commissions yet."</p> }
+  for commission in commissions {
+    <CommissionCard commission={commission} studio={studio}/>
+  }
+}
+
+view CommissionCard(commission: CommissionPlan, studio: Studio) {
+  live delivered = commission.stages.count(card => card.standing is :delivered)
+  live fees = studio.currency.format(commission.stages.sum(card => card.terms.fee))
+
+  <article class="card commission" aria-label={commission.title}>
+    <header>
+      <hgroup>
+        <h2>{commission.title}</h2>
+        <p>"{@fees} · {@delivered} of {commission.stages.size} delivered"</p>
+      </hgroup>
+    </header>
+    <ol tabindex="-1">
+      for card in commission.stages key card.terms.id { <StageRow card={card} studio={studio}/> }
+    </ol>
+  </article>
+}
+
+view StageRow(card: Card, studio: Studio) {
+  <li>
+    <div class="two-lines">
+      <b>{card.terms.title}</b>
+      if card.standing is :held {
+        <small class="held">
+          "Needs a payment of {studio.currency.format(card.payment_to_release)}."
+        </small>
+      }
+      if card.is_overridden { <small>"Started by overriding a hold."</small> }
+    </div>
+    <span class="status {tone(card.standing)}">{standing_label(card.standing)}</span>
+    <span>
+      if card.standing is :delivered {
+        <small class="muted">"Was due {short_date(card.due)}"</small>
+      } else {
+        <DueBadge due={card.due}/>
+      }
+    </span>
+    <span class="fee number">{studio.currency.format(card.terms.fee)}</span>
+    <StageActions card={card} studio={studio}/>
+  </li>
+}
+
+table standing_label(standing: Standing) -> Str {
+  :ready       => "Ready to start"
+  :held        => "On hold"
+  :in_progress => "In progress"
+  :delivered   => "Delivered"
+}
+
+table tone(standing: Standing) -> Literal {
+  :ready       => "success"
+  :held        => "danger"
+  :in_progress => "warning"
+  :delivered   => "muted"
+}
