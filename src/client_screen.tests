@@ -87,3 +87,28 @@ test "a client who was added by mistake is deleted, and their address then says 
     expect tab.is_visible("That client doesn't exist, or has been deleted.")
   })
 }
+
+test "she adds a stage to a commission, renames it, and deletes it" {
+  play(() => {
+    sample = busy_studio()
+    tab = sample.ida.open_tab("/clients/{sample.tidewater}")
+    tab.click("Add a stage to Taproom opening")
+    tab.type("Stage", "Coasters")
+    tab.type("Fee", "150")
+    tab.type("Due", "2027-02-01")
+    tab.click("Save stage")
+    expect tab.texts(css(".commission b")) == ["Coasters", "Poster", "Concepts", "Label art"]
+
+    tab.click("More for Taproom opening")
+    tab.click("Rename")
+    tab.type("Title", "Taproom")
+    tab.click("Save title")
+    tab.click("More for Taproom")
+    tab.click("Delete commission")
+    expect tab.is_visible("Delete Taproom, with its 2 stages?")
+    tab.click("Delete")
+    expect tab.texts(css(".commission h2")) == ["Summer cans"]
+    tab.click("More for Summer cans")
+    expect not tab.is_visible("Delete commission")
+  })
+}

@@ -4,6 +4,7 @@ import icons { Icon }
 import widgets/dialog { Dialog }
 import ../../share/money { Currency }
 import ../../src/cards { Card }
+import ../../src/clients { CommissionPlan }
 import ../../src/commissions { NewCommission, StageDetails }
 import ./client_forms { ClientSelect }
 import ./layout { DialogButtons, Field, MoneyField }
@@ -61,6 +62,44 @@ pub view NewCommissionDialog(currency: Currency, client_id: Str = "", on.close) 
         <output class="end">"Total {currency.format(@total)}"</output>
       </div>
       <DialogButtons save="Save commission" on.cancel={on.close()}/>
+    </form>
+  </Dialog>
+}
+
+pub view RenameCommissionDialog(commission: CommissionPlan, on.close) {
+  var draft = Draft.of(commission.title)
+
+  <Dialog aria-label="Rename commission" on.close={on.close()}>
+    <form
+      edits={edit @draft}
+      key={commission.id}
+      on.submit={
+        await Server.commissions.rename(commission.id, form)
+        on.close()
+      }
+    >
+      <h2>"Rename commission"</h2>
+      <Field label="Title" value={edit @draft} required autocomplete="off"/>
+      <DialogButtons save="Save title" on.cancel={on.close()}/>
+    </form>
+  </Dialog>
+}
+
+pub view NewStageDialog(commission: CommissionPlan, currency: Currency, on.close) {
+  var draft = Draft<StageDetails>.blank()
+
+  <Dialog aria-label="New stage" on.close={on.close()}>
+    <form
+      edits={edit @draft}
+      key={commission.id}
+      on.submit={
+        await Server.commissions.add_stage(commission.id, form)
+        on.close()
+      }
+    >
+      <h2>"Add a stage to {commission.title}"</h2>
+      <StageFields stage={edit @draft} currency={currency}/>
+      <DialogButtons save="Save stage" on.cancel={on.close()}/>
     </form>
   </Dialog>
 }

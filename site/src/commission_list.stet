@@ -1,7 +1,14 @@
 // A client's commissions, each with its stages.
+import calls
+import icons { Icon }
+import widgets/dialog
+import widgets/menus { Menu, MenuItem }
+import ../../share/money { Currency }
 import ../../src/cards { Card, Standing }
 import ../../src/clients { CommissionPlan }
+import ../../src/commissions
 import ../../src/studio { Studio }
+import ./commission_forms { NewStageDialog, RenameCommissionDialog }
 import ./dates { DueBadge, short_date }
 import ./stage_actions { StageActions }
 
@@ -22,11 +29,51 @@ view CommissionCard(commission: CommissionPlan, studio: Studio) {
         <h2>{commission.title}</h2>
         <p>"{@fees} · {@delivered} of {commission.stages.size} delivered"</p>
       </hgroup>
+      if studio.allowed.has(:plan) {
+        <CommissionActions commission={commission} currency={studio.currency}/>
+      }
     </header>
     <ol tabindex="-1">
       for card in commission.stages key card.terms.id { <StageRow card={card} studio={studio}/> }
     </ol>
   </article>
+}
+
+view CommissionActions(commission: CommissionPlan, currency: Currency) {
+  live decision = calls.deciding_on(commission.stages.map(card => card.terms))
+  var is_adding = false
+  var is_renaming = false
+
+  fn delete() {
+    question =
+      "Delete {commission.title}, with its {commission.stages.size.with_noun("stage", "stages")}?"
+    if await dialog.confirm(question, accept: "Delete", is_destructive: true) {
+      await Server.commissions.delete(commission.id, @decision.seen)
+    }
+  }
+
+  <div class="actions">
+    <button
+      class="small ghost"
+      aria-label="Add a stage to {commission.title}"
+      on.click={@is_adding = true}
+    >
+      <Icon name={icons.plus}/>"Add stage"
+    </button>
+    <Menu class="ghost icon small" aria-label="More for {commission.title}">
+      view label() { <Icon name={icons.ellipsis}/> }
+      <MenuItem on.click={@is_renaming = true}>"Rename"</MenuItem>
+      if commission.stages.all(card => card.terms.status is :waiting) {
+        <MenuItem on.click={await delete()}>"Delete commission"</MenuItem>
+      }
+    </Menu>
+  </div>
+  if @is_adding {
+    <NewStageDialog commission={commission} currency={currency} on.close={@is_adding = false}/>
+  }
+  if @is_renaming {
+    <RenameCommissionDialog commission={commission} on.close={@is_renaming = false}/>
+  }
 }
 
 view StageRow(card: Card, studio: Studio) {
