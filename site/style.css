@@ -25,6 +25,7 @@ dialog.roomy { width: 44rem; max-width: calc(100vw - 2rem) }
 .pair { display: grid; grid-template-columns: repeat(2, minmax(0, 1fr)); gap: .75rem }
 .two-lines { padding-block: .4rem }
 .two-lines small { display: block; color: var(--muted-foreground) }
+.room { margin-inline-start: 2rem }
 .needed { color: var(--held); font-size: 1.1rem }
 .hint { color: var(--muted-foreground); font-size: .875rem }
 

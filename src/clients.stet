@@ -4,9 +4,10 @@ import email { Email }
 import fields
 import server/backend { Tx, User }
 import ../share/limit { Account }
-import ../share/money { Amount }
+import ../share/money { Amount, Money }
 import ./access
 import ./cards { Card }
+import ./queue
 import ./records { Client, Name, Title }
 import ./spelling
 import ./state { State }
@@ -19,13 +20,30 @@ fn ClientDetails.new(client: Client) -> ClientDetails {
 
 fn ClientDetails.saved(self) -> Client { Client { name: @name, email: @email, limit: @limit } }
 
-pub data ListedClient { key id: Text, name: Text, limit: Amount }
+pub data ListedClient {
+  key id: Text,
+  name: Text,
+  account: Account,
+  unpaid: Money,
+  room: Money,
+  held_count: Int,
+}
 
 pub ListedClient is fields.Fields
 
 export query list(user: User, db: State) -> List<ListedClient> {
-  access.clients(db, user)
-    .map((id, client) => ListedClient { id, name: client.name, limit: client.limit })
+  held = queue.board(user, db).held
+  access.clients(db, user).map((id, client) => {
+    account = access.account(db, user, id)
+    ListedClient {
+      id,
+      name: client.name,
+      account,
+      unpaid: account.unpaid(),
+      room: account.room(),
+      held_count: held.count(card => card.client_id == id),
+    }
+  })
 }
 
 pub data CommissionPlan { key id: Text, title: Title, stages: List<Card> }

@@ -4,6 +4,7 @@ import ./account { signed_in }
 import ./helpers { add_client, add_commission, card_of, holds, pay, planned, start_stage }
 import ./main { play }
 import ./people { invited }
+import ./sample { busy_studio }
 
 with scenarios
 
@@ -20,7 +21,21 @@ test "the illustrator adds a client, but not the same one twice" with test_tabs 
 
     expect tab.is_visible("You already have a client called Fox Press.")
     tab.click("Cancel")
-    expect tab.texts(css("tbody td")) == ["Fox Press", "$1,500.50"]
+    expect tab.texts(css("tbody td"))
+      == ["Fox Press", "None", "$0.00", "$1,500.50", "$1,500.50 of room"]
+  })
+}
+
+test "the list has each client's holds, unpaid work, limit and room" with test_tabs {
+  play(() => {
+    tab = busy_studio().bea.open_tab("/clients")
+    expect tab.texts(css("tbody td")).chunks(5).map(row => row.join(" | ")) == [
+      "Juniper Games | 1 stage | −$500.00 | $0.00 | $500.00 of room",
+      "Larkspur Press | 2 stages | $1,400.00 | $2,500.00 | $1,100.00 of room",
+      "The Marlowe Review | None | $300.00 | $1,500.00 | $1,200.00 of room",
+      "Tidewater Brewing | 1 stage | $1,200.00 | $1,000.00 | $200.00 over the limit",
+    ]
+    expect tab.texts(css(".stats dd")) == ["$2,900.00", "$500.00", "1"]
   })
 }
 

@@ -1,6 +1,7 @@
 // The dialogs that add and edit a client, and a field for choosing one.
 import editing { Draft }
 import locale
+import router
 import widgets/dialog { Dialog }
 import ../../share/money { Currency }
 import ../../src/clients { ClientDetails, ClientPage, ListedClient }
@@ -14,8 +15,8 @@ pub view NewClientDialog(currency: Currency, on.close) {
       edits={edit @draft}
       key={1}
       on.submit={
-        _ = await Server.clients.add(form)
-        on.close()
+        id = await Server.clients.add(form)
+        router.push("/clients/{id}")
       }
     >
       <h2>"New client"</h2>
