@@ -17,17 +17,30 @@ body { background: var(--paper) }
 h1 { font-size: 2.1rem }
 h2, h3 { font-family: var(--font-heading) }
 h2 { font-size: 1.3rem }
+.hint { color: var(--muted-foreground); font-size: .875rem }
+
+/* The look's own parts */
 .columns { align-items: start; --column-width: 21rem }
 .list > li { align-items: center; gap: .75rem }
-.actions { display: flex; align-items: center; justify-content: end; gap: .25rem }
-dialog { text-align: start; white-space: normal }
+.stats { margin-bottom: 1.75rem }
+.stats > div { border-top: 3px solid var(--pencil) }
+
+/* Dialogs. One that's drawn inside a table's cell would otherwise take its text's styles. */
+dialog { text-align: start; white-space: normal; font-weight: 400 }
 dialog.roomy { width: 44rem; max-width: calc(100vw - 2rem) }
 .pair { display: grid; grid-template-columns: repeat(2, minmax(0, 1fr)); gap: .75rem }
-.two-lines { padding-block: .4rem }
+
+/* Tables and rows */
+.ledger { --background: var(--card); display: grid; grid-template-columns: minmax(0, 1fr); gap: .75rem; padding-block: .5rem }
+.ledger tbody tr:last-child, .ledger tbody tr:last-child td { border-bottom: 0 }
+.actions { display: flex; align-items: center; justify-content: end; gap: .25rem }
 .two-lines small { display: block; color: var(--muted-foreground) }
-.room { margin-inline-start: 2rem }
 .needed { color: var(--held); font-size: 1.1rem }
-.hint { color: var(--muted-foreground); font-size: .875rem }
+
+@media (width >= 40rem) {
+  .two-lines { padding-block: .4rem }
+  .room { margin-inline-start: 2rem }
+}
 
 /* The frame */
 .brand { font-family: var(--font-heading); font-size: 1.2rem }

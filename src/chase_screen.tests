@@ -1,7 +1,7 @@
 import test_tabs { css }
 import server/scenarios { becomes_true, wait }
 import ./account { signed_in }
-import ./helpers { last_payment, receipt }
+import ./helpers { add_client, add_commission, last_payment, planned, receipt }
 import ./main { play }
 import ./payments
 import ./people { invited }
@@ -96,5 +96,19 @@ test "with nothing on hold, it says so" {
   play(() => {
     tab = signed_in("ida").open_tab("/chase")
     expect tab.is_visible("Nothing is on hold, so there's nobody to chase.")
+  })
+}
+
+test "a long list is in pages, which keep its order, and the totals cover all of them" {
+  play(() => {
+    ida = signed_in("ida")
+    latest_first =
+      List.filled_by(30, i => planned("May {30 - i}", 10, "2027-05-{(30 - i).zero_pad(2)}"))
+    add_commission(ida, add_client(ida, "Fox", 0), "Calendar", latest_first)
+    tab = ida.open_tab("/chase")
+    expect tab.texts(css(".stats dd")) == ["30", "$300.00", "1", "0"]
+    expect tab.texts(css("td:nth-child(1) b")) == List.filled_by(25, i => "May {i + 1}")
+    tab.click(css("nav button", text: "2"))
+    expect tab.texts(css("td:nth-child(1) b")) == List.filled_by(5, i => "May {i + 26}")
   })
 }

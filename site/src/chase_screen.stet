@@ -6,7 +6,7 @@ import ../../src/cards { Card }
 import ../../src/queue
 import ../../src/studio { Studio }
 import ./dates { DueBadge }
-import ./layout { Shell }
+import ./layout { Pager, Shell }
 import ./meter { at_least_zero }
 import ./payment_forms { RecordPaymentDialog }
 import ./reminder { ReminderDialog }
@@ -31,22 +31,26 @@ view ChaseScreen() at "/chase" in Shell {
 
   <title>"To chase"</title>
   <main class="flow">
-    <hgroup>
-      <h1>"To chase"</h1>
-      <p>"The smallest payment that would release each held stage, soonest due first."</p>
-    </hgroup>
+    <header>
+      <hgroup>
+        <h1>"To chase"</h1>
+        <p>"The smallest payment that would release each held stage, soonest due first."</p>
+      </hgroup>
+    </header>
     if @board.held.is_empty() {
       <p class="empty">
         <Icon name={icons.party_popper}/>"Nothing is on hold, so there's nobody to chase."
       </p>
     } else {
       <HoldStats held={@board.held} currency={@studio.currency}/>
-      <data_table.Table table={@table} label="Held stages">
-        view cell(card, field) {
-          <HoldCell card={card} field={field} studio={@studio} on.pay={@paying_for = card}/>
-        }
-      </data_table.Table>
-      <data_table.Footer table={@table}/>
+      <div class="card ledger">
+        <data_table.Table table={@table} label="Held stages">
+          view cell(card, field) {
+            <HoldCell card={card} field={field} studio={@studio} on.pay={@paying_for = card}/>
+          }
+        </data_table.Table>
+        <Pager table={@table}/>
+      </div>
       <p class="hint">
         "Each amount is for that stage by itself, so don't add up a client's rows. Once one of their stages starts, its fee counts against the rest."
       </p>
@@ -94,7 +98,7 @@ view HoldCell(card: Card, field: Str, studio: Studio, on.pay) {
           aria-label="Write a reminder for {card.terms.title}"
           on.click={@is_reminding = true}
         >
-          <Icon name={icons.mail}/>"Remind"
+          <Icon name={icons.mail}/><span class="wide-only">"Remind"</span>
         </button>
         <button
           class="small"
@@ -107,7 +111,13 @@ view HoldCell(card: Card, field: Str, studio: Studio, on.pay) {
     </div>
   }
   if @is_reminding {
-    <ReminderDialog card={card} studio={studio} on.close={@is_reminding = false}/>
+    // The message starts over if the amount changes, so that it never asks for an old one.
+    <ReminderDialog
+      key={card.payment_to_release.units}
+      card={card}
+      studio={studio}
+      on.close={@is_reminding = false}
+    />
   }
 }
 

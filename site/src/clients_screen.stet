@@ -4,7 +4,7 @@ import extra/data_table
 import ../../share/money { Currency }
 import ../../src/clients { ListedClient }
 import ./client_forms { NewClientDialog }
-import ./layout { Shell }
+import ./layout { Pager, Shell }
 import ./meter { Meter, at_least_zero, room_label }
 import ../../src/studio
 
@@ -38,12 +38,14 @@ view ClientsScreen() at "/clients" in Shell {
       <ClientStats listed={@listed} currency={@studio.currency}/>
       <div class="row"><data_table.Search table={@table}/></div>
     }
-    <data_table.Table table={@table} label="Clients" empty="There are no clients yet.">
-      view cell(client, field) {
-        <ClientCell client={client} field={field} currency={@studio.currency}/>
-      }
-    </data_table.Table>
-    if not @listed.is_empty() { <data_table.Footer table={@table}/> }
+    <div class="card ledger">
+      <data_table.Table table={@table} label="Clients" empty="There are no clients yet.">
+        view cell(client, field) {
+          <ClientCell client={client} field={field} currency={@studio.currency}/>
+        }
+      </data_table.Table>
+      <Pager table={@table}/>
+    </div>
   </main>
   if @is_adding {
     <NewClientDialog currency={@studio.currency} on.close={@is_adding = false}/>

@@ -3,6 +3,6 @@
 output { font-weight: 600 }
 
 @media (width < 40rem) {
-  .stage-row { grid-template-columns: repeat(2, minmax(0, 1fr)) auto }
+  .stage-row { grid-template-columns: minmax(0, 1fr) 9rem auto; gap: .5rem }
   .stage-row > :global(:first-child) { grid-column: span 3 }
 }

@@ -1,7 +1,7 @@
 // The dialogs that plan a commission and its stages.
 import editing { Draft }
 import icons { Icon }
-import widgets/dialog { Dialog }
+import widgets/dialog { AlertDialog, Dialog }
 import ../../share/money { Currency }
 import ../../src/cards { Card }
 import ../../src/clients { CommissionPlan }
@@ -29,7 +29,8 @@ pub view NewCommissionDialog(currency: Currency, client_id: Str = "", on.close) 
 
   live total = @draft.stages.sum(stage => stage.details.fee.value() else 0)
 
-  <Dialog class="roomy" aria-label="New commission" on.close={on.close()}>
+  // This is a long form, so a stray click outside doesn't close it.
+  <AlertDialog class="roomy" aria-label="New commission" on.close={on.close()}>
     <form
       edits={edit @draft}
       key={1}
@@ -63,7 +64,7 @@ pub view NewCommissionDialog(currency: Currency, client_id: Str = "", on.close) 
       </div>
       <DialogButtons save="Save commission" on.cancel={on.close()}/>
     </form>
-  </Dialog>
+  </AlertDialog>
 }
 
 pub view RenameCommissionDialog(commission: CommissionPlan, on.close) {

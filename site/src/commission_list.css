@@ -1,5 +1,5 @@
 .commission { overflow-wrap: anywhere }
-.commission > header { display: flex; align-items: start; justify-content: space-between; gap: 1rem }
+.commission > header { display: grid; grid-template-columns: minmax(0, 1fr) auto; align-items: start; gap: 1rem }
 ol { margin: .75rem 0 0; padding: 0; list-style: none }
 li { display: grid; grid-template-columns: minmax(0, 1fr) 8rem 9rem 8rem; align-items: center; gap: .25rem 1rem; min-height: 3.25rem; margin: 0; border-top: 1px solid var(--border) }
 li:has(> :global(.actions)) { grid-template-columns: minmax(0, 1fr) 8rem 9rem 8rem 12rem }

@@ -1,7 +1,9 @@
 // What the screens share.
 import avatar { Avatar }
+import fields
 import icons { Icon }
 import router
+import extra/data_table
 import widgets/dialog
 import widgets/toasts
 import ../../share/money { Currency }
@@ -96,3 +98,10 @@ pub view DialogButtons(save: Str, on.cancel) {
     <button class="primary">{save}</button>
   </footer>
 }
+
+// A table's buttons for paging, which are left out while its smallest page would hold every row.
+pub view Pager<T: fields.Fields + Owned + Copy>(table: data_table.table<T>) {
+  if table.records.size > smallest_page { <data_table.Footer table={table}/> }
+}
+
+const smallest_page = 10

@@ -5,6 +5,7 @@ import extra/data_table
 import widgets/menus { Menu, MenuItem }
 import ../../src/payments { PaymentRow }
 import ../../src/studio { Studio }
+import ./layout { Pager }
 import ./payment_forms { CorrectPaymentDialog, VoidPaymentDialog }
 
 pub view PaymentsTable(payments: List<PaymentRow>, studio: Studio, shows_client: Bool) {
@@ -26,10 +27,12 @@ pub view PaymentsTable(payments: List<PaymentRow>, studio: Studio, shows_client:
       <p class="end total">"Total " <b>{studio.currency.format(@total)}</b></p>
     </div>
   }
-  <data_table.Table table={@table} label="Payments" empty="No payments have been recorded yet.">
-    view cell(row, field) { <PaymentCell row={row} field={field} studio={studio}/> }
-  </data_table.Table>
-  if not payments.is_empty() { <data_table.Footer table={@table}/> }
+  <div class="card ledger">
+    <data_table.Table table={@table} label="Payments" empty="No payments have been recorded yet.">
+      view cell(row, field) { <PaymentCell row={row} field={field} studio={studio}/> }
+    </data_table.Table>
+    <Pager table={@table}/>
+  </div>
 }
 
 view PaymentCell(row: PaymentRow, field: Str, studio: Studio) {

@@ -40,7 +40,7 @@ view QueueScreen() at "/queue" in Shell {
         "Your desk is clear."
       </Lane>
     </div>
-    <MeterKey/>
+    if not (@board.ready.is_empty() and @board.held.is_empty()) { <MeterKey/> }
   </main>
   if @is_adding {
     <NewCommissionDialog currency={@studio.currency} on.close={@is_adding = false}/>
@@ -51,7 +51,10 @@ view FirstSteps() {
   <ol class="card first-steps">
     <li>
       <a href="/studio">"Set up your studio"</a>
-      <span>"Choose your currency, and invite your bookkeeper."</span>
+      <span>
+        "Choose your currency, invite your bookkeeper, and "
+        <a href="/account">"add your name"</a>"."
+      </span>
     </li>
     <li>
       <a href="/clients">"Add a client"</a>
