@@ -37,3 +37,12 @@ spec fn fits(account: Account, fee: Money, more_cents: Int) -> Bool {
   Account { limit, in_progress, delivered, paid } = account
   fee.units + in_progress.units + delivered.units - (paid.units + more_cents) <= limit.units
 }
+
+// Neither paying nor delivering can count against a client.
+pub proof fn good_news_never_holds_a_stage(before: Account, after: Account, fee: Money) {
+  spec same_work = after.in_progress.units + after.delivered.units
+    == before.in_progress.units + before.delivered.units
+  claim if same_work and after.limit == before.limit and after.paid >= before.paid {
+    after.payment_to_release(fee) <= before.payment_to_release(fee)
+  }
+}

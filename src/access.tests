@@ -1,5 +1,6 @@
 import calls { Edit }
 import server/access_test { Customer }
+import server/request_search
 import server/scenarios { TestClient, anonymous }
 import server/two_worlds
 import ./account { signed_in }
@@ -13,6 +14,13 @@ import ./payments
 test "each role is refused whatever isn't listed for it" with scenarios {
   set_time_limit(5m)
   access_test.run(play, set_up_studio, [:shared("/*")])
+}
+
+// This sends generated requests, and fails if one breaks a rule, panics or gets a 500. It seldom
+// gets a deletion or an override to work, so other tests cover those.
+test "every request gets a proper answer" (seed: request_search.Seed) with scenarios {
+  set_time_limit(10m)
+  request_search.run(play, seed, set_up_studio)
 }
 
 // This plays a scene twice, changing only a secret, and fails if any route then sends an outsider

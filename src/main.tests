@@ -1,6 +1,6 @@
 // Scenes run the real main on a simulated network, disk and clock.
 import server/scenarios
-import ./account { signed_in }  // These two are for stet eval.
+import ./sample { busy_studio }  // so that stet eval has it
 
 // Starts the server and runs a scene. Ida is the illustrator.
 pub fn play(scene: fn()) {
