@@ -1,5 +1,7 @@
 // What the server saves, and the rules that every change has to follow. Rows are held in memory,
 // and each change is synced to a log on disk before the reply is sent.
+part books
+
 import server/members
 import server/private_rows { Private }
 import server/saved_state
@@ -41,7 +43,8 @@ pub State is saved_state.Stored {
   keeps_jobs = true
   staff_role = Role.illustrator.rank()  // Only she may call an export that takes `Staff`.
 
-  // This runs after every change. If a rule is broken, nothing is saved.
+  // This runs after every change, and if a rule is broken, nothing is saved. A `proved require`
+  // also shows that no mutation can break its rule, and has to be in this function to do that.
   fn rules(before: State, after: State, edit tx: saved_state.Tx) {
     State { currency, names, clients, commissions, stages, payments, history, totals: _ } = after
     is_illustrator = tx.role >= Role.illustrator.rank()
@@ -54,6 +57,7 @@ pub State is saved_state.Stored {
       currency == before.currency or (is_illustrator and payments.size() == 0),
     )
 
+    // The work
     same_clients = clients.all_changes(before.clients, (_, _, _) => false)
     same_commissions = commissions.all_changes(before.commissions, (_, _, _) => false)
     same_stages = stages.all_changes(before.stages, (_, _, _) => false)
@@ -88,6 +92,7 @@ pub State is saved_state.Stored {
     )
     proved require kept_work
 
+    // The money
     same_payments = payments.all_changes(before.payments, (_, _, _) => false)
     kept_books = tx.keeps_rule(
       "only the bookkeeper or the illustrator changes a payment",
@@ -107,6 +112,13 @@ pub State is saved_state.Stored {
     )
     proved require kept_payments
 
+    tx.guard_rule(
+      "a payment is only entered once",
+      rules.has_no_repeated_payment(before, after),
+      message: "That payment has already been recorded. If this is a second one, give it a different reference.",
+    )
+
+    // The history
     kept_history =
       tx.keeps_rule("the history is never edited", history.all_old_rows(before.history, _ => false))
     proved require kept_history
@@ -122,12 +134,6 @@ pub State is saved_state.Stored {
       rules.overrides_leave_a_trail(before, after),
     )
     proved require kept_override_trail
-
-    tx.guard_rule(
-      "a payment is only entered once",
-      rules.has_no_repeated_payment(before, after),
-      message: "That payment has already been recorded. If this is a second one, give it a different reference.",
-    )
   }
 
   // These also run on all of the saved rows when a new release starts.
@@ -146,57 +152,4 @@ pub State is saved_state.Stored {
 
     checks.guard_rule("each row's client and commission exist", rules.has_no_orphans(before, after))
   }
-}
-
-pub fn State.totals_of(self, client_id: Str) -> Totals { @totals.get(client_id) else Totals {} }
-
-// Saves a stage, and moves its fee among its client's totals to match.
-pub fn State.put_stage(edit self, id: Str, take stage: Stage) {
-  if @stages.get(id) is some(was) { @count_fee(was, -was.fee) }
-  @count_fee(stage, stage.fee)
-  @stages.put(id, stage)
-}
-
-fn State.count_fee(edit self, stage: Stage, change: Money) {
-  var totals = @totals_of(stage.client_id)
-  match stage.status {
-    :waiting => return
-    :started => totals.in_progress += change
-    :delivered => totals.delivered += change
-  }
-
-  @totals.put(stage.client_id, totals)
-}
-
-pub fn State.add_payment(edit self, client_id: Str, id: Str, take payment: Payment) {
-  @count_payment(client_id, payment.credit())
-  @payments.insert(id, Private(client_id, payment))
-}
-
-pub fn State.replace_payment(
-  edit self,
-  client_id: Str,
-  id: Str,
-  was: Payment,
-  take payment: Payment,
-) {
-  @count_payment(client_id, payment.credit() - was.credit())
-  @payments.put(id, Private(client_id, payment))
-}
-
-fn State.count_payment(edit self, client_id: Str, change: Money) {
-  var totals = @totals_of(client_id)
-  totals.paid += change
-  @totals.put(client_id, totals)
-}
-
-pub fn State.add_to_history(
-  edit self,
-  edit tx: saved_state.Tx,
-  client_id: Str,
-  take event: Event,
-  reason: Note = "",
-) {
-  entry = Entry { at: tx.now, user_id: tx.user_id, event, reason }
-  @history.insert((client_id, tx.new_id()), Private(client_id, entry))
 }
