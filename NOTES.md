@@ -34,7 +34,7 @@ Who may do what:
 - A payment is credited to its client, and not to one stage. A client may pay ahead, and has to if a fee is more than their limit.
 - A payment that bounced, or went to the wrong client, is voided. It stays in the list, and can't be changed again.
 - The illustrator can undo a delivery or a start. A stage that she puts back loses its override, and has to fit the limit again.
-- No two clients have the same name, whatever its case or spacing.
+- No two clients have the same name, whatever its case or spacing. Nor can someone take the name of another person in the studio.
 - Only a stage that's waiting can be deleted, and only a commission whose stages all are. Only a client with no commissions and no payments can be.
 - The fee of work that has started can always be lowered, as for a discount.
 - The studio has one currency, which starts as US dollars and is fixed by the first payment. No amount is over 999,999,999.99.

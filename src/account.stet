@@ -2,6 +2,7 @@
 import calls { Edit }
 import server/backend { Password, Session, User }
 import ./records { Name }
+import ./spelling
 import ./state { database, State }
 
 pub fn name_of(db: State, user_id: Str) -> Text { db.names.get(user_id) else "Someone" }
@@ -10,8 +11,18 @@ export query my_name(user: User, db: State) -> Name { db.names.get(user.id) else
 
 export mutation rename(user: User, edit db: State, name: Edit<Name>) -> Name {
   new_name = name.over(my_name(user, db))
+  check_name_is_free(db, user.id, new_name)
   db.names.put(user.id, new_name)
   new_name
+}
+
+// The history shows people by name, so nobody may pass as someone else.
+pub fn check_name_is_free(db: State, user_id: Str, name: Str) {
+  if db.names.all()
+      .to_list()
+      .any(((id, other)) => id != user_id and spelling.are_alike(other, name)) {
+    fail calls.invalid("Someone else in the studio has that name.")
+  }
 }
 
 export mutation sign_in(edit session: Session, email: Text, password: Password) by anyone {

@@ -56,3 +56,14 @@ test "signing out clears every tab" with scenarios, test_tabs {
     expect tab.is_visible("Sign in") and not tab.is_visible("Your account")
   })
 }
+
+test "nobody takes a name that someone else has" with scenarios {
+  play(() => {
+    (bea, _) = invited("bea", :bookkeeper)
+    expect bea.send(Server.account.rename(Edit.of("bea", "illustrator "))) fails e
+      and e.message == "Someone else in the studio has that name."
+    expect bea.send(Server.account.rename(Edit.of("bea", "Bea"))) == "Bea"
+    inviting = Server.people.invite("Bea", "other@example.com", :viewer)
+    expect signed_in("ida").send(inviting) fails e and e.message.contains("has that name")
+  })
+}
