@@ -68,7 +68,7 @@ fn set_up_studio(name: Str) -> Customer {
       (viewer, all_but_reading),
       (
         leaver,
-        "/payments.csv /_calls/* except /_calls/account/sign_in /_calls/reset/* /_calls/session /_calls/sign_out",
+        "/payments.csv /_calls/* except /_calls/account/sign_in /_calls/account/has_anyone /_calls/reset/* /_calls/session /_calls/sign_out",
       ),
     ],
   }

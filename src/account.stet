@@ -7,6 +7,10 @@ import ./state { database, State }
 
 pub fn name_of(db: State, user_id: Str) -> Text { db.names.get(user_id) else "Someone" }
 
+// A server that's started with no settings has nobody who can sign in, and its first screen says
+// so.
+export query has_anyone(db: State) -> Bool by anyone { db.names.size() > 0 }
+
 export query my_name(user: User, db: State) -> Name { db.names.get(user.id) else "Someone" }
 
 export mutation rename(user: User, edit db: State, name: Edit<Name>) -> Name {

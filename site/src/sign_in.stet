@@ -5,6 +5,8 @@ import ../../src/account
 
 // The first thing that a visitor sees.
 pub view Welcome() {
+  live has_anyone = Server.account.has_anyone()
+
   <main class="welcome">
     <hgroup>
       <span class="logo"><Icon name={icons.pencil}/></span>
@@ -13,7 +15,14 @@ pub view Welcome() {
         "Decide how much unpaid work you'll risk for each client. Past that, their next stage waits, and your bookkeeper knows just what to ask for."
       </p>
     </hgroup>
-    <SignInForm/>
+    <div class="stack">
+      if @has_anyone == false {
+        <p class="alert warning sign-in">
+          "This studio has no illustrator yet. Start the server with ADMIN_EMAIL and ADMIN_PASSWORD set, and then sign in with those."
+        </p>
+      }
+      <SignInForm/>
+    </div>
   </main>
 }
 
