@@ -15,7 +15,7 @@ Who may do what:
 | Record, correct and void payments | yes | yes | no | no |
 | Change clients, limits, commissions and stages | yes | no | no | no |
 | Start and deliver stages, and override a hold | yes | no | no | no |
-| Invite people, give roles and choose the currency | yes | no | no | no |
+| Invite people, see their addresses, give roles and choose the currency | yes | no | no | no |
 
 1. A stage starts only if its fee, plus the client's started and delivered fees, less their payments, is within the client's limit, or if the illustrator overrides the hold. Exactly at the limit is within it.
 2. Raising the fee of a stage that has started has to fit within the limit too.
@@ -38,3 +38,6 @@ Who may do what:
 - Only a stage that's waiting can be deleted, and only a commission whose stages all are. Only a client with no commissions and no payments can be.
 - The fee of work that has started can always be lowered, as for a discount.
 - The studio has one currency, which starts as US dollars and is fixed by the first payment. No amount is over 999,999,999.99.
+- The payment shown for a held stage is for that stage by itself, so a client's amounts don't add up.
+- A stage with no fee is held too, while its client is over their limit. Work that has started can always be delivered.
+- Stages that are due on the same day are listed in the order that they were added.
