@@ -1,7 +1,7 @@
 import test_tabs { css }
-import server/scenarios
+import server/scenarios { becomes_true }
 import ./account { signed_in }
-import ./helpers { add_client }
+import ./helpers { add_client, pay, void_last_payment }
 import ./main { play }
 import ./sample { busy_studio }
 
@@ -110,5 +110,25 @@ test "she adds a stage to a commission, renames it, and deletes it" {
     expect tab.texts(css(".commission h2")) == ["Summer cans"]
     tab.click("More for Summer cans")
     expect not tab.is_visible("Delete commission")
+  })
+}
+
+test "the override's dialog doesn't come back by itself when a stage is held again" {
+  play(() => {
+    sample = busy_studio()
+    tab = sample.ida.open_tab("/clients/{sample.larkspur}")
+    tab.click("Start Cover art anyway")
+    if each(true, false) {
+      tab.click("Override and start")
+      tab.click("More for Cover art")
+      tab.click("Put back in the queue")
+    } else {
+      _ = pay(sample.bea, sample.larkspur, 100)
+      expect becomes_true(15s, () => tab.is_visible("Ready to start"))
+      void_last_payment(sample.bea)
+    }
+
+    expect becomes_true(15s, () => tab.is_visible("Needs a payment of $100.00."))
+    expect not tab.is_visible("Override and start")
   })
 }

@@ -19,6 +19,13 @@ pub view StageActions(card: Card, studio: Studio) {
   var is_overriding = false
   var is_editing = false
 
+  // Otherwise the dialog would open by itself if the stage were held again.
+  task end_override_with_the_hold {
+    run while card.standing is not :held
+
+    @is_overriding = false
+  }
+
   fn start() {
     message = "{@title} is in progress."
     await Server.work.start(@decision.seen)
