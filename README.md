@@ -40,7 +40,7 @@ The compiler checks that a saved payment or a line of history is only opened by 
 Every list is sent whole, which suits one studio. test/large_studio.py runs the server with 2,000 stages.
 
 ## Stet's parts
-The page uses the look, data_table, dialog, menus, tabs, toasts and icons. It leaves out combobox, since one illustrator's clients fit in a plain select, and relative_time, since books need exact dates. A commission's stages are a list inside its card and not a data_table, since there are only a few, with no headings to sort by.
+The page uses the look, data_table, dialog, menus, tabs, toasts and icons. It leaves out sortable, since the rule and the due dates decide where a card goes, combobox, since one illustrator's clients fit in a plain select, and relative_time, since books need exact dates. A commission's stages are a list inside its card and not a data_table, since there are only a few, with no headings to sort by.
 
 ## Putting it online
 Stet's pages are experimental, and `stet doc KNOWN.pages` lists their known bugs.

@@ -112,3 +112,11 @@ test "a long list is in pages, which keep its order, and the totals cover all of
     expect tab.texts(css("td:nth-child(1) b")) == List.filled_by(5, i => "May {i + 26}")
   })
 }
+
+test "a stage that's due today isn't late yet" {
+  play(() => {
+    ida = signed_in("ida")
+    add_commission(ida, add_client(ida, "Fox", 0), "Book", [planned("Art", 5, "2027-03-01")])
+    expect ida.open_tab("/chase").texts(css(".stats dd")) == ["1", "$5.00", "1", "0"]
+  })
+}

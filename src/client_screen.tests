@@ -71,6 +71,9 @@ test "raising a limit releases a stage, and reopening a delivery moves its fee" 
       == ["Delivered", "In progress", "Ready to start", "On hold"]
     expect tab.texts(css(".standing dd"))
       == ["$900.00", "$1,400.00", "$900.00", "$1,400.00", "$2,600.00"]
+    tab.click("History")
+    expect tab.texts(css("tbody td:first-child"))[..2]
+      == ["Reopened Storyboard (The Fox Who Kept Bees)", "Set the limit to $2,600.00"]
   })
 }
 

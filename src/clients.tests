@@ -39,6 +39,17 @@ test "the list has each client's holds, unpaid work, limit and room" with test_t
   })
 }
 
+test "a client who is exactly at their limit isn't over it" with test_tabs {
+  play(() => {
+    ida = signed_in("ida")
+    add_commission(ida, add_client(ida, "Fox", 50), "Book", [planned("Art", 50)])
+    start_stage(ida, "Art")
+    tab = ida.open_tab("/clients")
+    expect tab.texts(css(".stats dd")) == ["$50.00", "$0.00", "0"]
+      and tab.is_visible("$0.00 of room")
+  })
+}
+
 test "a bookkeeper can't add a client" with test_tabs {
   play(() => {
     (bea, _) = invited("bea", :bookkeeper)
@@ -63,6 +74,16 @@ test "a lower limit holds what's waiting but not what has started, and only she 
 
     from_old_screen = Server.clients.update(fox, Edit.of(named_fox(1000), named_fox(2000)))
     expect ida.send(from_old_screen) fails e and e.code == "changed_elsewhere"
+  })
+}
+
+test "a client can't be given another's name" {
+  play(() => {
+    ida = signed_in("ida")
+    (fox, _) = (add_client(ida, "Fox", 5), add_client(ida, "Owl", 5))
+    renaming = Edit.of(named_fox(5), ClientDetails { ..named_fox(5), name: "owl" })
+    expect ida.send(Server.clients.update(fox, renaming)) fails e
+      and e.message == "You already have a client called Owl."
   })
 }
 

@@ -1,5 +1,6 @@
-import test_tabs { css }
+import test_tabs { css, open_blank_tab }
 import server/scenarios { becomes_true, wait }
+import ./account { sign_in_by_form }
 import ./helpers { correct_last_payment, pay }
 import ./main { play }
 import ./sample { busy_studio }
@@ -41,10 +42,24 @@ test "due dates are counted from today, even in a tab that's left open" {
     expect tab.texts(css(".held .badge"))
       == ["3 days late", "Due in 4 days", "Due May 14", "Due Jan 14, 2028"]
     expect tab.texts(css(".started .badge")) == ["Due today", "Due tomorrow"]
+    expect tab.texts(css(".badge.danger")) == ["3 days late"]
+    expect tab.texts(css(".badge.warning"))
+      == ["Due in 7 days", "Due in 4 days", "Due today", "Due tomorrow"]
     tab.hide()
     wait(15h + 2m)
     tab.show()
     expect tab.texts(css(".started .badge")) == ["1 day late", "Due today"]
+  })
+}
+
+test "today is the reader's own, which in Honolulu is still February 28" {
+  play(() => {
+    _ = busy_studio()
+    tab = open_blank_tab()
+    tab.set_time_zone("Pacific/Honolulu")
+    tab.visit("/queue")
+    sign_in_by_form(tab, "ida", "a-password")
+    expect tab.texts(css(".started .badge")) == ["Due tomorrow", "Due in 2 days"]
   })
 }
 

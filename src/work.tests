@@ -89,6 +89,16 @@ test "an override is refused if the risk has grown since she saw it" {
   })
 }
 
+test "putting a stage back from an old screen doesn't reopen it, once it has been delivered" {
+  play(() => {
+    ida = ida_with_a_book()
+    start_stage(ida, "Sketches")
+    in_progress = Seen.of(card_of(ida, "Sketches").terms)
+    deliver_stage(ida, "Sketches")
+    expect ida.send(Server.work.step_back(in_progress)) fails e and e.code == "changed_elsewhere"
+  })
+}
+
 test "of two stages that each fit but don't together, started at once, only one starts" {
   play(() => {
     simulate(only: [], () => {
