@@ -42,8 +42,15 @@ dialog.roomy { width: 44rem; max-width: calc(100vw - 2rem) }
   .room { margin-inline-start: 2rem }
 }
 
+/* The look's `wide-only` still shows on a tablet, where some of these words don't fit. */
+@media (width < 66rem) {
+  .laptop-only { display: none }
+  .ledger td.wrap { min-width: 5rem }
+  .ledger .two-lines small { white-space: normal }
+}
+
 /* The frame */
-.brand { font-family: var(--font-heading); font-size: 1.2rem }
+.brand { white-space: nowrap; font-family: var(--font-heading); font-size: 1.2rem }
 .logo { display: inline-grid; place-items: center; width: 1.7em; height: 1.7em; border-radius: 30%; background: var(--pencil); color: #292524 }
 .me { display: flex; align-items: center; gap: .5rem; color: inherit; text-decoration: none; line-height: 1.2 }
 .me small { display: block; color: var(--muted-foreground) }

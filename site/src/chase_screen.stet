@@ -18,7 +18,7 @@ const columns = [
   data_table.column("due", "Due", sortable: false),
   data_table.column("terms.fee", "Fee", sortable: false),
   data_table.column("payment_to_release", "Smallest payment", sortable: false),
-  data_table.actions_column("Actions", width: 250),
+  data_table.Column { ..data_table.actions_column("Actions"), width: none },
 ]
 
 view ChaseScreen() at "/chase" in Shell {
@@ -98,7 +98,7 @@ view HoldCell(card: Card, field: Str, studio: Studio, on.pay) {
           aria-label="Write a reminder for {card.terms.title}"
           on.click={@is_reminding = true}
         >
-          <Icon name={icons.mail}/><span class="wide-only">"Remind"</span>
+          <Icon name={icons.mail}/><span class="laptop-only">"Remind"</span>
         </button>
         <button
           class="small"

@@ -50,7 +50,7 @@ pub view Shell(children: view()) in Layout {
       <div class="row">
         <a class="me" href="/account" aria-label="Your account">
           <Avatar name={@studio.my_name}/>
-          <span class="wide-only">
+          <span class="laptop-only">
             {@studio.my_name} <small>{role_label(@studio.my_role)}</small>
           </span>
         </a>

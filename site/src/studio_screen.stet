@@ -21,13 +21,16 @@ view StudioScreen() at "/studio" in Shell {
       <h1>"Studio"</h1><p>"Everyone here can see all of your clients and payments."</p>
     </hgroup>
     <div class="columns">
-      <div class="wide card stack">
-        <h2>"People"</h2>
-        <ul class="list">
-          for person in @everyone { <PersonRow person={person}/> }
-        </ul>
+      <div class="wide stack">
+        <div class="card stack">
+          <h2>"People"</h2>
+          <ul class="list">
+            for person in @everyone { <PersonRow person={person}/> }
+          </ul>
+        </div>
+        <CurrencyForm currency={@studio.currency}/>
       </div>
-      <div class="stack"><InviteForm/><CurrencyForm currency={@studio.currency}/></div>
+      <InviteForm/>
     </div>
   </main>
 }
