@@ -19,7 +19,7 @@ Who may do what:
 
 1. A stage starts only if its fee, plus the client's started and delivered fees, less their payments, is within the client's limit, or if the illustrator overrides the hold. Exactly at the limit is within it.
 2. Raising the fee of a stage that has started has to fit within the limit too.
-3. Only the illustrator can override a hold, and the override is saved in her name.
+3. Only the illustrator can override a hold. The override is saved in her name, with just how far over the limit it went, and stays as it is until the stage is put back.
 4. Recording, correcting or voiding a payment never changes a stage, so it never cancels work that has started.
 5. The payment shown for a held stage is the smallest that would release it. A cent less wouldn't.
 6. Held stages are listed by how soon they're due.

@@ -83,6 +83,18 @@ pub State is saved_state.Stored {
     )
     proved require kept_overrides
 
+    kept_saved_overrides = tx.keeps_rule(
+      "an override stays as it was saved, until its stage is put back",
+      rules.overrides_stay_as_saved(before, after),
+    )
+    proved require kept_saved_overrides
+
+    kept_risks = tx.keeps_rule(
+      "an override says just how far over the limit it went",
+      rules.overrides_state_the_risk(before, after),
+    )
+    proved require kept_risks
+
     kept_work = tx.keeps_rule(
       "work that has started isn't deleted, or moved to another client",
       stages.all_changes(before.stages, (_, old_stage, new_stage) => {

@@ -29,12 +29,24 @@ fn payment(amount: Received) -> Payment {
   Payment { amount, received_on: day("2027-03-01"), reference: "", recorded_by: "bookkeeper" }
 }
 
-fn override_by(user_id: Str) -> Override? { Override { user_id, over_by: 0.01, reason: "" } }
+fn override_by(user_id: Str, over_by: Money = 0.01) -> Override? {
+  Override { user_id, over_by, reason: "" }
+}
 
 // Returns the name of the rule that this edit breaks, or "" if it's allowed. Each person's id is
 // the name of their role.
 fn broken_by(role: Role, is_logged: Bool = true, make_edit: fn(edit State)) -> Text {
-  before = sample_state()
+  broken_from(sample_state(), role, is_logged, make_edit)
+}
+
+// The same for an edit that comes after `prepare`, which the rules aren't asked about.
+fn broken_after(prepare: fn(edit State), role: Role, make_edit: fn(edit State)) -> Text {
+  var before = sample_state()
+  prepare(edit before)
+  broken_from(before, role, true, make_edit)
+}
+
+fn broken_from(before: State, role: Role, is_logged: Bool, make_edit: fn(edit State)) -> Text {
   var after = copy before, tx = saved_state.fake_tx(role.name, Moment.epoch(), role.rank())
   make_edit(edit after)
   if is_logged { after.add_to_history(edit tx, "fox", :delivered("Art")) }
@@ -104,6 +116,43 @@ test "only the illustrator overrides a hold, and in her own name" {
   forged = Stage { ..started(400.01), override: override_by("bookkeeper") }
   expect broken_by(:illustrator, db => db.put_stage("finals", forged)).contains("her own name")
   expect broken_by(:bookkeeper, db => db.put_stage("finals", forged)) != ""
+}
+
+test "an override stays as it was saved, until its stage is put back" {
+  overridden = Stage { ..started(400.01), override: override_by("illustrator") }
+  allowed =
+    each(Stage { ..overridden, status: :delivered }, Stage { ..overridden, fee: 5 }, stage(5))
+  expect broken_after(
+    db => db.put_stage("finals", overridden),
+    :illustrator,
+    db => db.put_stage("finals", allowed),
+  ) == ""
+
+  rewritten = Override { user_id: "illustrator", over_by: 0.01, reason: "Another reason" }
+  changed = Stage {
+    ..overridden,
+    status: each(:started, :delivered),
+    override: each(none, rewritten),
+  }
+
+  expect broken_after(
+    db => db.put_stage("finals", overridden),
+    :illustrator,
+    db => db.put_stage("finals", changed),
+  ).contains("stays as it was saved")
+}
+
+test "work that started within the limit isn't given an override afterward" {
+  backdated = Stage { ..started(600), override: override_by("illustrator") }
+  expect broken_by(:illustrator, db => db.put_stage("sketches", backdated))
+    .contains("stays as it was saved")
+}
+
+test "an override says just how far over the limit it went" {
+  (fee, over_by): (Amount, Money) =
+    each((400.01, 0), (400.01, 0.02), (500, 99.99), (400, 0), (399, -1))
+  misstated = Stage { ..started(fee), override: override_by("illustrator", over_by: over_by) }
+  expect broken_by(:illustrator, db => db.put_stage("finals", misstated)).contains("how far over")
 }
 
 test "work that has started isn't deleted" {

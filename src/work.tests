@@ -1,3 +1,4 @@
+import calls { Edit }
 import tasks
 import server/scenarios { TestClient }
 import ./account { signed_in }
@@ -8,6 +9,8 @@ import ./helpers {
 import ./main { play }
 import ./people { invited }
 import ./queue
+import ./commissions
+import ./clients
 
 with scenarios
 
@@ -65,6 +68,24 @@ test "a stage that's put back loses its override, and is held again" {
     put_back(ida, "Finals")
     expect holds(ida) == ["Finals 500.00"] and not card_of(ida, "Finals").is_overridden
     expect start_stage(ida, "Finals") fails e and e.message.contains("on hold")
+  })
+}
+
+test "a stage keeps its override when it's edited, delivered and reopened" {
+  play(() => {
+    ida = ida_with_a_book()
+    start_stage(ida, "Sketches")
+    override_hold(ida, "Finals")
+    card = card_of(ida, "Finals")
+    change = Edit.of(planned("Finals", 900), planned("Finals", 850, "2027-05-01"))
+    _ = ida.send(Server.commissions.update_stage(card.terms.id, change))
+    expect card_of(ida, "Finals").is_overridden
+
+    deliver_stage(ida, "Finals")
+    delivered = ida.send(Server.clients.one(card.client_id)).commissions[0].stages[2]
+    expect delivered.standing is :delivered and delivered.is_overridden
+    ida.send(Server.work.step_back(Seen.of(delivered.terms)))
+    expect card_of(ida, "Finals").is_overridden
   })
 }
 
