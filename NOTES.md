@@ -24,7 +24,7 @@ Who may do what:
 5. The payment shown for a held stage is the smallest that would release it. A cent less wouldn't.
 6. Held stages are listed by how soon they're due.
 7. A client's totals are the sums of their own stages and payments.
-8. Work that has started can't be deleted, and nor can a payment. Every change to a payment is added to the client's history, which is never edited.
+8. Work that has started can't be deleted, and nor can a payment. A void payment is never changed again. Every change to a payment is added to the client's history, which is never edited.
 9. Nobody is credited twice for one payment because a reply was lost or two people entered it.
 
 ## Other rules
@@ -32,7 +32,8 @@ Who may do what:
 - A payment can't be dated in the future. The server has no time zone, so it accepts any date that has begun somewhere.
 - The same amount from the same client, on the same day and with the same reference, is refused as a repeat.
 - A payment is credited to its client, and not to one stage. A client may pay ahead, and has to if a fee is more than their limit.
-- A payment that bounced, or went to the wrong client, is voided. It stays in the list, and can't be changed again.
+- A payment that bounced, or went to the wrong client, is voided. It stays in the list.
+- A payment is listed under whoever recorded it. The history says who corrected or voided it.
 - The illustrator can undo a delivery or a start. A stage that she puts back loses its override, and has to fit the limit again.
 - No two clients have the same name, whatever its case or spacing. Nor can someone take the name of another person in the studio.
 - Only a stage that's waiting can be deleted, and only a commission whose stages all are. Only a client with no commissions and no payments can be.

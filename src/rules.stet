@@ -1,5 +1,6 @@
 // The longer rules that state.stet holds every change to. They judge the mutations, so they share
 // no arithmetic with them.
+import time
 import server/private_rows { Private }
 import ./records { Payment, Totals }
 import ./spelling
@@ -41,6 +42,28 @@ pub fn overrides_state_the_risk(before: State, after: State) -> Bool {
     totals = after.totals.get(stage.client_id) else Totals {}
     override.over_by > 0
       and override.over_by == totals.in_progress + totals.delivered - totals.paid - client.limit
+  })
+}
+
+pub fn void_payments_are_final(before: State, after: State) -> Bool {
+  after.payments.all_old_rows(before.payments, stored => counted(stored) is not none)
+}
+
+// A payment names whoever recorded it, and still does after someone else has corrected it.
+pub fn payments_name_their_recorder(before: State, after: State, user_id: Str) -> Bool {
+  after.payments.all_changes(before.payments, (_, old_payment, new_payment) => {
+    stored = new_payment else return true
+    was = old_payment else return opened(stored)?.recorded_by == user_id
+    opened(stored)?.recorded_by == opened(was)?.recorded_by
+  })
+}
+
+// No time zone is more than 14 hours ahead of UTC.
+pub fn payments_have_arrived(before: State, after: State, now: Moment) -> Bool {
+  after.payments.all_changes(before.payments, (_, _, changed) => {
+    stored = changed else return true
+    payment = counted(stored) else return true
+    payment.received_on <= time.date(now + 14h)
   })
 }
 
@@ -95,6 +118,7 @@ pub fn payments_add_up(before: State, after: State) -> Bool {
   )
 }
 
+// The prover only follows the sum if this reads the row itself, and not through `opened`.
 fn cents_paid(stored: Private<Payment>) -> Int {
   payment = stored.read(private_rows.read_as(stored.owner)) else return 0
   if payment.is_void { 0 } else { payment.amount.units }
@@ -119,8 +143,14 @@ fn is_same_payment(a: Payment, b: Payment) -> Bool {
 
 // Returns none for a payment that's void.
 fn counted(stored: Private<Payment>) -> Payment? {
-  payment = try stored.read(private_rows.read_as(stored.owner))
+  payment = try opened(stored)
   if payment.is_void { none } else { payment }
+}
+
+fn opened<T>(stored: Private<T>) -> read T? {
+  from stored
+
+  stored.read(private_rows.read_as(stored.owner))
 }
 
 // A reference can be broken from either end, so each is tested from both.

@@ -124,6 +124,24 @@ pub State is saved_state.Stored {
     )
     proved require kept_payments
 
+    kept_voids = tx.keeps_rule(
+      "a void payment is never changed again",
+      rules.void_payments_are_final(before, after),
+    )
+    proved require kept_voids
+
+    kept_recorders = tx.keeps_rule(
+      "a payment names whoever recorded it",
+      rules.payments_name_their_recorder(before, after, tx.user_id),
+    )
+    proved require kept_recorders
+
+    kept_dates = tx.keeps_rule(
+      "a payment isn't dated in the future",
+      rules.payments_have_arrived(before, after, tx.now),
+    )
+    proved require kept_dates
+
     tx.guard_rule(
       "a payment is only entered once",
       rules.has_no_repeated_payment(before, after),

@@ -1,5 +1,6 @@
 // These tests break each rule on purpose. The mutations never do, so nothing else would notice if
 // one were weakened.
+import time
 import ../share/money { Amount }
 import ./helpers { day }
 import ./records { Override, Received }
@@ -25,8 +26,13 @@ fn stage(fee: Amount) -> Stage {
 
 fn started(fee: Amount) -> Stage { Stage { ..stage(fee), status: :started } }
 
-fn payment(amount: Received) -> Payment {
-  Payment { amount, received_on: day("2027-03-01"), reference: "", recorded_by: "bookkeeper" }
+// Each edit is made a second before 10:00 UTC, when March 2 begins in Kiribati.
+fn now() -> Moment {
+  time.parse("2027-03-01T09:59:59Z") else panic("that isn't a time")
+}
+
+fn payment(amount: Received, by: Role = :bookkeeper) -> Payment {
+  Payment { amount, received_on: day("2027-03-01"), reference: "", recorded_by: by.name }
 }
 
 fn override_by(user_id: Str, over_by: Money = 0.01) -> Override? {
@@ -47,7 +53,7 @@ fn broken_after(prepare: fn(edit State), role: Role, make_edit: fn(edit State)) 
 }
 
 fn broken_from(before: State, role: Role, is_logged: Bool, make_edit: fn(edit State)) -> Text {
-  var after = copy before, tx = saved_state.fake_tx(role.name, Moment.epoch(), role.rank())
+  var after = copy before, tx = saved_state.fake_tx(role.name, now(), role.rank())
   make_edit(edit after)
   if is_logged { after.add_to_history(edit tx, "fox", :delivered("Art")) }
   saved_state.run_rules(before, after, edit tx)
@@ -165,7 +171,7 @@ test "work that has started isn't deleted" {
 
 test "only the bookkeeper or the illustrator changes a payment" {
   role = each(Role.all)
-  broken = broken_by(role, db => db.add_payment("fox", "more", payment(50)))
+  broken = broken_by(role, db => db.add_payment("fox", "more", payment(50, by: role)))
   expect if role is :viewer { broken.contains("changes a payment") } else { broken == "" }
 }
 
@@ -185,6 +191,40 @@ test "a payment isn't deleted" {
   })
 
   expect broken.contains("payment isn't deleted")
+}
+
+test "a void payment is never changed again" {
+  void = Payment { ..payment(100), is_void: true }
+  expect broken_by(:bookkeeper, db => db.replace_payment("fox", "deposit", payment(100), void))
+    == ""
+
+  changed =
+    each(payment(100), Payment { ..void, amount: 5 }, Payment { ..void, reference: "INV-1" })
+  expect broken_after(
+    db => db.replace_payment("fox", "deposit", payment(100), void),
+    each(:bookkeeper, :illustrator),
+    db => db.replace_payment("fox", "deposit", void, changed),
+  ).contains("void payment")
+}
+
+test "a payment names whoever recorded it, even after someone else's correction" {
+  expect broken_by(
+    :illustrator,
+    db => db.replace_payment("fox", "deposit", payment(100), payment(90)),
+  ) == ""
+  expect broken_by(:illustrator, db => {
+    db.replace_payment("fox", "deposit", payment(100), payment(90, by: :illustrator))
+  }).contains("whoever recorded it")
+
+  expect broken_by(:illustrator, db => db.add_payment("fox", "more", payment(5, by: :bookkeeper)))
+    .contains("whoever recorded it")
+}
+
+test "a payment isn't dated in the future, when it's recorded or by a correction" {
+  postdated = Payment { ..payment(5), received_on: day(each("2027-03-02", "9999-12-31")) }
+  expect broken_by(:bookkeeper, db => db.add_payment("fox", "more", postdated)).contains("future")
+  expect broken_by(:bookkeeper, db => db.replace_payment("fox", "deposit", payment(100), postdated))
+    .contains("future")
 }
 
 test "what a client has paid is the sum of their payments" {
