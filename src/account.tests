@@ -62,6 +62,8 @@ test "nobody takes a name that someone else has" with scenarios {
     (bea, _) = invited("bea", :bookkeeper)
     expect bea.send(Server.account.rename(Edit.of("bea", "illustrator "))) fails e
       and e.message == "Someone else in the studio has that name."
+    expect bea.send(Server.account.rename(Edit.of("bea", "Illus\u{200b}trator"))) fails e
+      and e.message == "Someone else in the studio has that name."
     expect bea.send(Server.account.rename(Edit.of("bea", "Bea"))) == "Bea"
     inviting = Server.people.invite("Bea", "other@example.com", :viewer)
     expect signed_in("ida").send(inviting) fails e and e.message.contains("has that name")
