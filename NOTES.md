@@ -4,6 +4,7 @@
 - **May the illustrator record payments too?** The brief gives that job to her bookkeeper. Here she may as well, since she may have no bookkeeper yet. The history names whoever recorded each one.
 - **Must a commission's stages be done in order?** The brief gives the limit as the only reason for a hold, so here any stage that fits may start, even if an earlier one hasn't.
 - **What does an override cover?** Here it starts one stage, at once. It doesn't raise the limit, and that stage's fee counts against the client's other stages.
+- **How alike must two payments be to count as one entered twice?** The brief doesn't say. Here only a match in client, amount, date and reference is refused (rule 9), since a client may really pay two equal invoices on one day. So the bookkeeper has to spot any other repeat, and void it.
 - **Is one server one studio?** Here it is. Everyone whom the illustrator invites sees all of her clients, and clients don't sign in.
 
 ## Rules that must always hold
@@ -25,17 +26,17 @@ Who may do what:
 6. Held stages are listed by how soon they're due.
 7. A client's totals are the sums of their own stages and payments.
 8. Work that has started can't be deleted, and nor can a payment. A void payment is never changed again. Every change to a payment is added to the client's history, which is never edited.
-9. Nobody is credited twice for one payment because a reply was lost or two people entered it.
+9. A save that the page sends again because its reply was lost is credited once. And no client has two payments that count with the same amount, date and reference, whether they were entered that way or corrected to it. References are compared as names are, and two blank ones are the same. Nothing else is caught, so $500 entered as "INV-7", and again as "INV 7", with no reference or under another date, is credited each time.
 
 ## Other rules
 - Nobody joins by themselves. The illustrator invites each person by email.
 - A payment can't be dated in the future. The server has no time zone, so it accepts any date that has begun somewhere.
-- The same amount from the same client, on the same day and with the same reference, is refused as a repeat.
 - A payment is credited to its client, and not to one stage. A client may pay ahead, and has to if a fee is more than their limit.
 - A payment that bounced, or went to the wrong client, is voided. It stays in the list.
 - A payment is listed under whoever recorded it. The history says who corrected or voided it.
 - The illustrator can undo a delivery or a start. A stage that she puts back loses its override, and has to fit the limit again.
-- No two clients have the same name, whatever its case or spacing. Nor can someone take the name of another person in the studio.
+- No two clients have the same name. Nor can someone take the name of another person in the studio.
+- Names are the same if they differ only in case, in spaces at their ends, in the kind or number of spaces between words, or in characters that can't be seen.
 - Only a stage that's waiting can be deleted, and only a commission whose stages all are. Only a client with no commissions and no payments can be.
 - The fee of work that has started can always be lowered, as for a discount.
 - The studio has one currency, which starts as US dollars and is fixed by the first payment. No amount is over 999,999,999.99.

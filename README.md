@@ -33,7 +33,8 @@ The compiler checks that a saved payment or a line of history is only opened by 
 ## What's only tested
 - That what's allowed is accepted, such as a stage that fits, that the amount saved is the one typed, and that the lists are in order of due date. src/model.tests compares these with a plain notebook, over generated steps.
 - That each role is refused the rest, and that a visitor sees nothing of the books.
-- That a payment isn't entered twice, that the currency is fixed by the first one, and that no row loses its client or commission. These are checked on every change, but not proved.
+- That a payment is refused if another of that client's, which isn't void, has the same amount, date and reference. This is checked on every change, including a correction, but not proved. It doesn't catch one that's entered again in any other way, such as "INV 7" for "INV-7", or with no reference.
+- That the currency is fixed by the first payment, and that no row loses its client or commission. These are checked on every change, but not proved.
 - Screens that are out of date, two people acting at once, lost replies, a failing disk and restarts.
 - The page, whose figures and lists are read back and compared with sums done by hand. Nothing about it is proved.
 

@@ -8,6 +8,7 @@ import ./helpers {
 import ./main { play }
 import ./people { invited }
 import ./work
+import ./clients
 
 with scenarios
 
@@ -116,6 +117,46 @@ test "a second payment of the same amount needs its own reference, unless the fi
     void_last_payment(bea)
     _ = pay(bea, fox, 200, "INV-8")
     expect holds(bea) == ["Finals 100.00"]
+  })
+}
+
+test "a correction can't turn one payment into a copy of another" {
+  play(() => {
+    (_, bea, fox) = studio_with_holds()
+    _ = pay(bea, fox, 200, "INV-7")
+    typed = each(receipt(20, "INV-7"), receipt(200, "INV-8"), receipt(200, "INV-7", "2027-02-01"))
+    _ = bea.send(Server.payments.record(fox, typed))
+    change = Edit.of(typed, receipt(200, "inv-7 "))
+    expect bea.send(Server.payments.correct(last_payment(bea).id, change, "")) fails e
+      and e.message.contains("has already been recorded")
+    expect last_payment(bea).receipt == typed
+  })
+}
+
+test "a reference that's pasted with a no-break space is still a repeat" {
+  play(() => {
+    (_, bea, fox) = studio_with_holds()
+    _ = pay(bea, fox, 200, "Check 12")
+    expect pay(bea, fox, 200, "Check\u{a0}12") fails e
+      and e.message.contains("has already been recorded")
+  })
+}
+
+// These are the limits of rule 9 in NOTES.md.
+test "a payment that differs in its client, amount, date or reference is credited" {
+  play(() => {
+    (ida, bea, fox) = studio_with_holds()
+    owl = add_client(ida, "Owl", 0)
+    _ = pay(bea, fox, 500, "INV-7")
+    (client_id, second) = each(
+      (copy owl, receipt(500, "INV-7")),
+      (copy fox, receipt(500.01, "INV-7")),
+      (copy fox, receipt(500, "INV-7", "2027-02-28")),
+      (copy fox, receipt(500, "INV 7")),
+      (copy fox, receipt(500)),
+    )
+    _ = bea.send(Server.payments.record(client_id, second))
+    expect bea.send(Server.clients.list()).sum(client => client.account.paid) == 500 + second.amount
   })
 }
 

@@ -227,6 +227,17 @@ test "a payment isn't dated in the future, when it's recorded or by a correction
     .contains("future")
 }
 
+test "a payment is only entered once, whether it's new or corrected" {
+  twin = Payment { ..payment(100), reference: each("", " ") }
+  expect broken_by(:bookkeeper, db => db.add_payment("fox", "more", twin))
+    .contains("already been recorded")
+  expect broken_after(
+    db => db.add_payment("fox", "more", payment(5)),
+    :bookkeeper,
+    db => db.replace_payment("fox", "more", payment(5), twin),
+  ).contains("already been recorded")
+}
+
 test "what a client has paid is the sum of their payments" {
   broken =
     broken_by(:bookkeeper, db => db.totals.put("fox", Totals { in_progress: 600, paid: 101 }))
