@@ -70,7 +70,24 @@ pub fn stages_of(db: State, _user: User, commission_id: Str) -> List<(Text, Stag
 
 // In the order that they're due. Of those that are due on one day, the first to be added is first.
 pub fn undelivered_stages(db: State, _user: User) -> List<(Text, Stage)> {
-  db.stages.all_by(it => it.undelivered).to_list()
+  claim every (id, stage) in result {
+    db.stages.row(id) == stage and stage.status is not :delivered
+  }
+
+  claim every id: Text {
+    if db.stages.row(id) is some(stage) and stage.status is not :delivered {
+      any row in result { row.0 == id }
+    }
+  }
+
+  // A walk of an index by date would need no sort, but a proof can't tell that it repeats no row.
+  claim every j in 0..result.size {
+    every i in 0..j {
+      (result[i].1.due, result[i].0) < (result[j].1.due, result[j].0)
+    }
+  }
+
+  db.stages.all_with_key(it => it.is_delivered, false).to_list().sorted_by(((_, row)) => row.due)
 }
 
 // ## Payments and history

@@ -5,7 +5,7 @@ import server/backend { User }
 import ../share/limit { Account }
 import ../share/money { Amount, Money }
 import ./access
-import ./records { Stage, Status, Title }
+import ./records { Stage, Status, Title, Totals }
 import ./state { State }
 
 // What a decision about a stage depends on. The page passes this back in place of an id, and the
@@ -37,10 +37,21 @@ pub data Card {
 pub Card is fields.Fields
 
 pub fn for_stages(db: State, user: User, stages: [(Text, Stage)]) -> List<Card> {
+  claim if every (_, stage) in stages { can_show(db, stage) } { succeeds }
+  claim if succeeds { result.size == stages.size }
+  claim if succeeds {
+    every i in 0..stages.size {
+      result[i].terms.id == stages[i].0 and shows(db, result[i], stages[i].1)
+    }
+  }
+
   stages.map(((id, stage)) => for_stage(db, user, id, stage))
 }
 
 fn for_stage(db: State, user: User, id: Str, stage: Stage) -> Card {
+  claim succeeds == can_show(db, stage)
+  claim if succeeds { result.terms.id == id and shows(db, result, stage) }
+
   client = access.client(db, user, stage.client_id)
   account = access.account(db, user, stage.client_id)
   payment_to_release = if stage.status is :waiting {
@@ -74,4 +85,46 @@ table standing(status: Status, is_short: Bool) -> Standing {
 // How the history names a stage, since most commissions have one that's called "Sketches".
 pub fn full_title(db: State, user: User, stage: Stage) -> Text {
   "{stage.title} ({access.commission(db, user, stage.commission_id).title})"
+}
+
+// ## What a card has to say
+// These come from the brief and the saved rows, and share nothing with the code above.
+
+pub spec fn can_show(db: State, stage: Stage) -> Bool {
+  db.clients.row(stage.client_id) is not none
+    and db.commissions.row(stage.commission_id) is not none
+}
+
+pub spec fn shows(db: State, card: Card, stage: Stage) -> Bool {
+  cents = card.payment_to_release.units
+  has_its_payment = if card.standing is :held {
+    fits_after(db, stage, cents) and not fits_after(db, stage, cents - 1)
+  } else {
+    cents == 0
+  }
+
+  has_its_payment
+    and card.standing == true_standing(db, stage)
+    and (card.terms.title, card.terms.fee, card.terms.status)
+      == (stage.title, stage.fee, stage.status)
+    and (card.due, card.client_id, card.commission_id)
+      == (stage.due, stage.client_id, stage.commission_id)
+    and db.clients.row(stage.client_id)?.name == card.client
+    and card.is_overridden == (stage.override is not none)
+}
+
+pub spec fn true_standing(db: State, stage: Stage) -> Standing {
+  match stage.status {
+    :waiting => if fits_after(db, stage, 0) { :ready } else { :held }
+    :started => :in_progress
+    :delivered => :delivered
+  }
+}
+
+// Whether a waiting stage could start, once its client had paid this much more.
+pub spec fn fits_after(db: State, stage: Stage, more_cents: Int) -> Bool {
+  client = db.clients.row(stage.client_id) else return false
+  totals = db.totals.row(stage.client_id) else Totals {}
+  fees = stage.fee.units + totals.in_progress.units + totals.delivered.units
+  fees - (totals.paid.units + more_cents) <= client.limit.units
 }

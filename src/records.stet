@@ -46,12 +46,12 @@ pub data Stage {
   // An override can't be kept for later, when the client may owe more.
   where status is not :waiting or override is none
 
-pub data StageIndexes { commission: store.Index<Text>, undelivered: store.Index<time.Date> }
+pub data StageIndexes { commission: store.Index<Text>, is_delivered: store.Index<Bool> }
 
 pub StageIndexes is store.Indexes<Text, Stage> {
   fn add_keys(edit self, _id: Text, stage: Stage) {
     @commission.add(stage.commission_id)
-    if stage.status is not :delivered { @undelivered.add(stage.due) }
+    @is_delivered.add(stage.status is :delivered)
   }
 }
 

@@ -23,7 +23,8 @@ fn is_within_limit(db: State, client_id: Str) -> Bool {
   totals.in_progress + totals.delivered - totals.paid <= client.limit
 }
 
-// While work stays started or delivered, its override isn't dropped or rewritten, and it gains none.
+// While work stays started or delivered, its override isn't dropped or rewritten, and it gains
+// none.
 pub fn overrides_stay_as_saved(before: State, after: State) -> Bool {
   after.stages.all_changes(before.stages, (_, old_stage, new_stage) => {
     was = old_stage else return true
