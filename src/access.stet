@@ -62,6 +62,16 @@ pub fn stage(db: State, _user: User, id: Str) -> Stage {
 
 // In the order that they're due.
 pub fn stages_of(db: State, _user: User, commission_id: Str) -> List<(Text, Stage)> {
+  claim every (id, stage) in result {
+    db.stages.row(id) == stage and stage.commission_id == commission_id
+  }
+
+  claim every id: Text {
+    if db.stages.row(id)?.commission_id == commission_id {
+      any row in result { row.0 == id }
+    }
+  }
+
   db.stages
     .all_with_key(it => it.commission, commission_id)
     .to_list()
@@ -103,6 +113,11 @@ pub fn open<T>(_user: User, stored: Private<T>) -> read T {
 pub data FoundPayment { id: Text, client_id: Text, payment: Payment }
 
 pub fn payment(db: State, user: User, id: Str) -> FoundPayment {
+  claim succeeds == (db.payments.row(id) is not none)
+  claim if succeeds {
+    identical(db.payments.row(id), some(Private(result.client_id, result.payment)))
+  }
+
   stored = db.payments.get(id) else fail calls.not_found("There's no such payment.")
   FoundPayment { id, client_id: stored.owner, payment: open(user, stored) }
 }

@@ -33,6 +33,10 @@ pub fn State.replace_payment(
   was: Payment,
   take payment: Payment,
 ) {
+  spec was_saved = identical(old @payments.row(id), some(Private(client_id, was)))
+  claim if was_saved and rules.totals_are_sums(old self) { rules.totals_are_sums(self) }
+  claim if was_saved { rules.payments_add_up(old self, self) }
+
   @count_payment(client_id, payment.credit() - was.credit())
   @payments.put(id, Private(client_id, payment))
 }

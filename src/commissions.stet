@@ -53,8 +53,13 @@ export mutation delete(user: User, edit db: State, edit tx: Tx, id: Text, seen: 
   _ = access.commission(db, user, id)
   stages = access.stages_of(db, user, id).map(((stage_id, stage)) => Terms(stage_id, stage))
   seen.check_unchanged(stages)
-  for stage in stages {
+  for done, stage in stages {
     invariant adds_no_override(old db, db)
+    invariant every stage_id: Text {
+      if db.stages.row(stage_id)?.commission_id == id {
+        any i in done..stages.size { stages[i].id == stage_id }
+      }
+    }
 
     delete_waiting_stage(edit db, user, stage.id)
   }

@@ -2,7 +2,7 @@
 // no arithmetic with them.
 import time
 import server/private_rows { Private }
-import ./records { Payment, Totals }
+import ./records { Payment, Status, Totals }
 import ./spelling
 import ./state { State }
 
@@ -119,9 +119,8 @@ pub fn payments_add_up(before: State, after: State) -> Bool {
   )
 }
 
-// The prover only follows the sum if this reads the row itself, and not through `opened`.
 fn cents_paid(stored: Private<Payment>) -> Int {
-  payment = stored.read(private_rows.read_as(stored.owner)) else return 0
+  payment = opened(stored) else return 0
   if payment.is_void { 0 } else { payment.amount.units }
 }
 
@@ -169,7 +168,33 @@ pub fn has_no_orphans(before: State, after: State) -> Bool {
       stage => (stage.commission_id, stage.client_id),
       ((commission_id, client_id)) => commissions.get(commission_id)?.client_id == client_id,
     )
-    and commissions.all_changes(before.commissions, (id, _, commission) => {
-      commission is not none or stages.count_by(it => it.commission, id) == 0
+    and commissions.all_changes(before.commissions, (id, was, commission) => {
+      was is none or commission?.client_id == was?.client_id or stages.count_by(it => it.commission, id) == 0
     })
 }
+
+// ## For the prover alone
+
+// The queue and the limit are worked out from the totals, so they're only right if this is.
+pub spec fn totals_are_sums(db: State) -> Bool {
+  every client_id: Text {
+    totals = db.totals.row(client_id) else Totals {}
+    totals.in_progress.units == sum_of_fees(db, client_id, :started)
+      and totals.delivered.units == sum_of_fees(db, client_id, :delivered)
+      and totals.paid.units == sum_of_payments(db, client_id)
+  }
+}
+
+spec fn sum_of_fees(db: State, client_id: Str, status: Status) -> Int {
+  db.stages.sum(stage => if stage.client_id == client_id and stage.status == status {
+    stage.fee.units
+  } else {
+    0
+  })
+}
+
+spec fn sum_of_payments(db: State, client_id: Str) -> Int {
+  db.payments.sum(stored => if stored.owner == client_id { cents_paid(stored) } else { 0 })
+}
+
+pub proof fn a_new_studio_adds_up() { claim totals_are_sums(State {}) }

@@ -52,10 +52,11 @@ pub State is saved_state.Stored {
     only_own_name = names.all_changes(before.names, (id, _, _) => id == tx.user_id)
     tx.guard_rule("only the illustrator names someone else", is_illustrator or only_own_name)
 
-    tx.guard_rule(
+    kept_currency = tx.keeps_rule(
       "only the illustrator changes the currency, and only before the first payment",
       currency == before.currency or (is_illustrator and payments.size() == 0),
     )
+    proved require kept_currency
 
     // The work
     same_clients = clients.all_changes(before.clients, (_, _, _) => false)
@@ -164,6 +165,11 @@ pub State is saved_state.Stored {
       rules.overrides_leave_a_trail(before, after),
     )
     proved require kept_override_trail
+
+    // `invariants` checks how far each total moves. This says where that leaves it.
+    if not tx.skips_proof {
+      proved require if rules.totals_are_sums(before) { rules.totals_are_sums(after) }
+    }
   }
 
   // These also run on all of the saved rows when a new release starts.
@@ -180,6 +186,10 @@ pub State is saved_state.Stored {
     )
     proved require kept_paid
 
-    checks.guard_rule("each row's client and commission exist", rules.has_no_orphans(before, after))
+    kept_references = checks.keeps_rule(
+      "each row's client and commission exist",
+      rules.has_no_orphans(before, after),
+    )
+    proved require kept_references
   }
 }

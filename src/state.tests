@@ -20,6 +20,10 @@ fn sample_state() -> State {
   sample
 }
 
+fn add_owl(edit db: State) {
+  db.clients.insert("owl", Client { name: "Owl", email: none, limit: 900 })
+}
+
 fn stage(fee: Amount) -> Stage {
   Stage { client_id: "fox", commission_id: "book", title: "Art", fee, due: day("2027-03-08") }
 }
@@ -101,6 +105,33 @@ test "each row's client and commission exist" {
   expect broken_by(:illustrator, db => db.stages.put("stray", stray)).contains("exist")
 }
 
+test "a commission needs its client, and isn't moved away from its stages' client" {
+  stray = Commission { client_id: "owl", title: "Map" }
+  expect broken_by(:illustrator, db => db.commissions.put("map", stray)).contains("exist")
+  expect broken_after(add_owl, :illustrator, db => db.commissions.put("map", stray)) == ""
+  expect broken_after(add_owl, :illustrator, db => db.commissions.put("book", stray))
+    .contains("exist")
+}
+
+test "a client isn't removed while they have a commission, or a payment" {
+  expect broken_after(add_owl, :illustrator, db => db.clients.remove("owl")) == ""
+  has_paid = each(true, false)
+  broken = broken_after(
+    db => {
+      add_owl(edit db)
+      if has_paid {
+        db.add_payment("owl", "advance", payment(5))
+      } else {
+        db.commissions.put("map", Commission { client_id: "owl", title: "Map" })
+      }
+    },
+    :illustrator,
+    db => db.clients.remove("owl"),
+  )
+
+  expect broken.contains("exist")
+}
+
 test "work starts within the client's limit, unless the hold is overridden" {
   expect broken_by(:illustrator, db => db.put_stage("finals", started(400))) == ""
   overridden = Stage { ..started(400.01), override: override_by("illustrator") }
@@ -167,6 +198,19 @@ test "work that has started isn't deleted" {
     db.stages.remove("sketches")
     db.totals.put("fox", Totals { paid: 100 })
   }).contains("isn't deleted")
+}
+
+test "neither started work nor a payment is moved to another client" {
+  expect broken_after(add_owl, :illustrator, db => {
+    db.commissions.put("map", Commission { client_id: "owl", title: "Map" })
+    db.put_stage("sketches", Stage { ..started(600), client_id: "owl", commission_id: "map" })
+  }).contains("work that has started isn't deleted, or moved")
+
+  expect broken_after(add_owl, :bookkeeper, db => {
+    db.payments.put("deposit", Private("owl", payment(100)))
+    db.totals.put("fox", Totals { in_progress: 600 })
+    db.totals.put("owl", Totals { paid: 100 })
+  }).contains("a payment isn't deleted, or moved")
 }
 
 test "only the bookkeeper or the illustrator changes a payment" {
@@ -258,4 +302,10 @@ test "each change to a payment, and each override, adds to the client's history"
 
 test "the currency isn't changed after the first payment" {
   expect broken_by(each(Role.all), db => db.currency = :eur).contains("changes the currency")
+}
+
+test "until then, only the illustrator changes it" {
+  role = each(Role.all)
+  broken = broken_after(db => db.payments.remove("deposit"), role, db => db.currency = :eur)
+  expect if role is :illustrator { broken == "" } else { broken.contains("changes the currency") }
 }
