@@ -4,10 +4,12 @@ import calls { Edit, Seen }
 import fields
 import time
 import server/backend { Tx, User }
+import server/private_rows
 import ./access { FoundPayment }
 import ./account
 import ./queue
 import ./records { Note, Payment, Received, Reference }
+import ./roles { Role }
 import ./state { State }
 
 pub data Receipt { amount: Received, received_on: time.Date, reference: Reference }
@@ -48,6 +50,21 @@ export mutation record(
   client_id: Text,
   receipt: Receipt,
 ) -> List<Text> {
+  spec is_valid = may_record(old tx)
+    and old db.clients.row(client_id) is not none
+    and has_begun(receipt.received_on, old tx.now)
+  claim if is_valid and queue.can_show_all(old db) { succeeds }
+
+  // It adds one payment, for that client and just as it was typed.
+  claim if succeeds {
+    any id: Text {
+      old db.payments.row(id) is none
+        and db.payments.differs_only_at(old db.payments, id)
+        and db.payments.row(id)?.owner == client_id
+        and saved(db, id) == counted(receipt, old tx.user_id)
+    }
+  }
+
   access.permit(tx, :record)
   _ = access.client(db, user, client_id)
   check_has_arrived(receipt, tx.now)
@@ -70,8 +87,24 @@ export mutation correct(
   change: Edit<Receipt>,
   reason: Note,
 ) -> Receipt {
+  claim if may_record(old tx)
+      and saved(old db, id) is some(was)
+      and not was.is_void
+      and change.over(as_typed(was)) returns typed
+      and has_begun(typed.received_on, old tx.now) {
+    succeeds
+  }
+
+  // It saves the amount, the date and the reference that were typed, and touches no other payment.
+  claim if succeeds and saved(old db, id) is some(was) {
+    result == change.over(as_typed(was)) and saved(db, id) == counted(result, was.recorded_by)
+  }
+
+  claim db.payments.differs_only_at(old db.payments, id)
+
   access.permit(tx, :record)
   FoundPayment { client_id, payment, .. } = standing_payment(db, user, id)
+  prove saved(db, id) == payment
   receipt = change.over(Receipt(payment))
   if receipt == Receipt(payment) { return receipt }
   check_has_arrived(receipt, tx.now)
@@ -79,6 +112,7 @@ export mutation correct(
   Receipt { amount, received_on, reference } = receipt
   corrected = Payment { ..payment, amount, received_on, reference }
   db.replace_payment(client_id, id, payment, corrected)
+  prove saved(db, id) == corrected
   db.add_to_history(edit tx, client_id, :payment_corrected(payment, corrected), reason: reason)
   receipt
 }
@@ -92,6 +126,19 @@ export mutation void(
   seen: Seen<Receipt>,
   reason: Note,
 ) {
+  claim if may_record(old tx)
+      and saved(old db, id) is some(was)
+      and not was.is_void
+      and seen.check_unchanged(as_typed(was)) returns _ {
+    succeeds
+  }
+
+  claim if succeeds {
+    saved(old db, id) is some(was) and saved(db, id) == Payment { ..was, is_void: true }
+  }
+
+  claim db.payments.differs_only_at(old db.payments, id)
+
   access.permit(tx, :record)
   FoundPayment { client_id, payment, .. } = standing_payment(db, user, id)
   seen.check_unchanged(Receipt(payment))
@@ -114,4 +161,24 @@ fn check_has_arrived(receipt: Receipt, now: Moment) {
       field: "received_on",
     )
   }
+}
+
+// ## For the claims above
+
+spec fn may_record(tx: Tx) -> Bool { tx.role >= Role.bookkeeper.rank() }
+
+spec fn has_begun(day: time.Date, now: Moment) -> Bool { day <= time.date(now + 14h) }
+
+spec fn saved(db: State, id: Str) -> Payment? {
+  stored = try db.payments.row(id)
+  stored.read(private_rows.read_as(stored.owner))
+}
+
+spec fn as_typed(payment: Payment) -> Receipt {
+  Receipt { amount: payment.amount, received_on: payment.received_on, reference: payment.reference }
+}
+
+spec fn counted(receipt: Receipt, recorded_by: Str) -> Payment {
+  Receipt { amount, received_on, reference } = receipt
+  Payment { amount, received_on, reference, recorded_by, is_void: false }
 }

@@ -56,6 +56,20 @@ test "correcting or voiding a payment holds what's waiting, and never cancels wh
   })
 }
 
+test "a correction saves the amount, date and reference that were typed, and keeps the recorder" {
+  play(() => {
+    (ida, bea, fox) = studio_with_holds()
+    _ = pay(bea, fox, 500, "INV-7")
+    first = last_payment(bea)
+    _ = pay(bea, fox, 30, "INV-8")
+    typed = each(receipt(50, "INV-7"), receipt(500, "INV-1"), receipt(500, "INV-7", "2027-02-14"))
+    expect ida.send(Server.payments.correct(first.id, Edit.of(first.receipt, typed), "")) == typed
+    rows = bea.send(Server.payments.list(fox))
+    expect rows[0].receipt == receipt(30, "INV-8")
+      and rows[1] == PaymentRow { ..first, receipt: typed }
+  })
+}
+
 test "a start from a screen that's out of date is refused once its payment is corrected" {
   play(() => {
     (ida, bea, fox) = studio_with_holds()

@@ -13,11 +13,7 @@ export query board(user: User, db: State) -> Board {
   claim if succeeds { is_lane(db, :held, result.held) }
 
   // She always gets her queue, unless a stage has lost its client or its commission.
-  claim if every id: Text {
-    if db.stages.row(id) is some(stage) { cards.can_show(db, stage) }
-  } {
-    succeeds
-  }
+  claim if can_show_all(db) { succeeds }
 
   open = cards.for_stages(db, user, access.undelivered_stages(db, user))
   prove is_in_order(open)
@@ -57,5 +53,11 @@ spec fn is_in_order(listed: [Card]) -> Bool {
     every i in 0..j {
       (listed[i].due, listed[i].terms.id) < (listed[j].due, listed[j].terms.id)
     }
+  }
+}
+
+pub spec fn can_show_all(db: State) -> Bool {
+  every id: Text {
+    if db.stages.row(id) is some(stage) { cards.can_show(db, stage) }
   }
 }

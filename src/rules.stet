@@ -169,7 +169,9 @@ pub fn has_no_orphans(before: State, after: State) -> Bool {
       ((commission_id, client_id)) => commissions.get(commission_id)?.client_id == client_id,
     )
     and commissions.all_changes(before.commissions, (id, was, commission) => {
-      was is none or commission?.client_id == was?.client_id or stages.count_by(it => it.commission, id) == 0
+      was is none
+        or commission?.client_id == was?.client_id
+        or stages.count_by(it => it.commission, id) == 0
     })
 }
 
