@@ -96,11 +96,11 @@ pub spec fn can_show(db: State, stage: Stage) -> Bool {
 }
 
 pub spec fn shows(db: State, card: Card, stage: Stage) -> Bool {
-  cents = card.payment_to_release.units
+  payment = card.payment_to_release
   has_its_payment = if card.standing is :held {
-    fits_after(db, stage, cents) and not fits_after(db, stage, cents - 1)
+    is_smallest_release(db, stage, payment)
   } else {
-    cents == 0
+    payment == 0
   }
 
   has_its_payment
@@ -121,8 +121,13 @@ pub spec fn true_standing(db: State, stage: Stage) -> Standing {
   }
 }
 
+// It's enough, and a cent less isn't.
+pub spec fn is_smallest_release(db: State, stage: Stage, payment: Money) -> Bool {
+  fits_after(db, stage, payment.units) and not fits_after(db, stage, payment.units - 1)
+}
+
 // Whether a waiting stage could start, once its client had paid this much more.
-pub spec fn fits_after(db: State, stage: Stage, more_cents: Int) -> Bool {
+spec fn fits_after(db: State, stage: Stage, more_cents: Int) -> Bool {
   client = db.clients.row(stage.client_id) else return false
   totals = db.totals.row(stage.client_id) else Totals {}
   fees = stage.fee.units + totals.in_progress.units + totals.delivered.units

@@ -88,6 +88,15 @@ export mutation update(
   id: Text,
   change: Edit<ClientDetails>,
 ) -> ClientDetails {
+  // It saves what was typed, and a new limit never changes a stage.
+  claim if succeeds and old db.clients.row(id) is some(was) {
+    result == change.over(ClientDetails { name: was.name, email: was.email, limit: was.limit })
+      and db.clients.row(id)
+        == Client { name: result.name, email: result.email, limit: result.limit }
+  }
+
+  claim db.clients.differs_only_at(old db.clients, id) and identical(db.stages, old db.stages)
+
   access.permit(tx, :plan)
   client = access.client(db, user, id)
   details = change.over(ClientDetails(client))

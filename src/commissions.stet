@@ -95,6 +95,15 @@ export mutation update_stage(
   id: Text,
   change: Edit<StageDetails>,
 ) -> StageDetails {
+  // It saves what was typed, and the stage keeps its client, its status and its override.
+  claim if succeeds and old db.stages.row(id) is some(was) {
+    result == change.over(StageDetails { title: was.title, fee: was.fee, due: was.due })
+      and db.stages.row(id)
+        == Stage { ..was, title: result.title, fee: result.fee, due: result.due }
+  }
+
+  claim db.stages.differs_only_at(old db.stages, id)
+
   access.permit(tx, :plan)
   stage = access.stage(db, user, id)
   details = change.over(StageDetails(stage))

@@ -56,6 +56,7 @@ spec fn is_in_order(listed: [Card]) -> Bool {
   }
 }
 
+// A rule in state.stet keeps this true.
 pub spec fn can_show_all(db: State) -> Bool {
   every id: Text {
     if db.stages.row(id) is some(stage) { cards.can_show(db, stage) }

@@ -4,8 +4,10 @@ import calls { Seen }
 import server/backend { Tx, User }
 import ../share/money { Money }
 import ./access
-import ./cards { Terms, full_title }
-import ./records { Event, Note, Override, Stage }
+import ./cards { Standing, Terms, full_title }
+import ./queue
+import ./records { Event, Note, Override, Stage, Status }
+import ./roles { Role }
 import ./state { State }
 
 // What the illustrator is agreeing to when she overrides a hold.
@@ -13,6 +15,11 @@ pub data Hold { terms: Terms, over_by: Money }
 
 // The limit is tested as it stands now, whatever her screen showed.
 export mutation start(user: User, edit db: State, edit tx: Tx, seen: Seen<Terms>) {
+  // Whatever the queue shows as ready can be started, and nothing else.
+  spec is_allowed = may_decide(old db, old tx, seen) and stands(old db, seen.value.id, :ready)
+  claim if queue.can_show_all(old db) { succeeds == is_allowed }
+  claim if succeeds { only_moves(old db, db, seen.value.id, :started) }
+
   access.permit(tx, :work)
   id = seen.value.id
   stage = stage_as_seen(db, user, seen)
@@ -37,6 +44,18 @@ export mutation start_anyway(
   seen: Seen<Hold>,
   reason: Note,
 ) {
+  claim if is_illustrator(old tx) and is_held_as_seen(old db, seen) and queue.can_show_all(old db) {
+    succeeds
+  }
+
+  // The risk that's saved is the one that she was shown.
+  spec agreed = Override { user_id: old tx.user_id, over_by: seen.value.over_by, reason }
+  claim if succeeds and old db.stages.row(seen.value.terms.id) is some(was) {
+    db.stages.row(seen.value.terms.id) == Stage { ..was, status: :started, override: agreed }
+  }
+
+  claim db.stages.differs_only_at(old db.stages, seen.value.terms.id)
+
   access.permit(tx, :override)
   id = seen.value.terms.id
   stage = access.stage(db, user, id)
@@ -56,6 +75,10 @@ export mutation start_anyway(
 
 // Work that has started can always be finished, even if the client is now over their limit.
 export mutation deliver(user: User, edit db: State, edit tx: Tx, seen: Seen<Terms>) {
+  spec is_allowed = may_decide(old db, old tx, seen) and stands(old db, seen.value.id, :in_progress)
+  claim if queue.can_show_all(old db) { succeeds == is_allowed }
+  claim if succeeds { only_moves(old db, db, seen.value.id, :delivered) }
+
   access.permit(tx, :work)
   stage = stage_as_seen(db, user, seen)
   if stage.status is not :started { fail calls.invalid("{stage.title} isn't in progress.") }
@@ -91,4 +114,33 @@ fn check_is_waiting(stage: Stage) {
   if stage.status is not :waiting {
     fail calls.invalid("{stage.title} has already been started.")
   }
+}
+
+// ## For the claims above
+
+spec fn is_illustrator(tx: Tx) -> Bool { tx.role >= Role.illustrator.rank() }
+
+// She's the one who is asking, and her screen isn't out of date.
+spec fn may_decide(db: State, tx: Tx, seen: Seen<Terms>) -> Bool {
+  is_illustrator(tx)
+    and db.stages.row(seen.value.id) is some(stage)
+    and seen.check_unchanged(Terms(seen.value.id, stage)) returns _
+}
+
+spec fn is_held_as_seen(db: State, seen: Seen<Hold>) -> Bool {
+  Hold { terms, over_by } = seen.value
+  stage = db.stages.row(terms.id) else return false
+  stands(db, terms.id, :held)
+    and cards.is_smallest_release(db, stage, over_by)
+    and seen.check_unchanged(Hold { terms: Terms(terms.id, stage), over_by }) returns _
+}
+
+spec fn stands(db: State, id: Str, standing: Standing) -> Bool {
+  db.stages.row(id) is some(stage) and cards.true_standing(db, stage) == standing
+}
+
+spec fn only_moves(before: State, after: State, id: Str, status: Status) -> Bool {
+  before.stages.row(id) is some(was)
+    and after.stages.row(id) == Stage { ..was, status }
+    and after.stages.differs_only_at(before.stages, id)
 }
