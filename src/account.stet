@@ -22,11 +22,11 @@ export mutation rename(user: User, edit db: State, name: Edit<Name>) -> Name {
 
 // The history shows people by name, so nobody may pass as someone else.
 pub fn check_name_is_free(db: State, user_id: Str, name: Str) {
-  if db.names.all()
-      .to_list()
-      .any(((id, other)) => id != user_id and spelling.are_alike(other, name)) {
-    fail calls.invalid("Someone else in the studio has that name.")
-  }
+  if is_name_taken(db, user_id, name) { fail calls.invalid("Someone else in the studio has that name.") }
+}
+
+pub fn is_name_taken(db: State, user_id: Str, name: Str) -> Bool {
+  db.names.all().to_list().any(((id, other)) => id != user_id and spelling.are_alike(other, name))
 }
 
 export mutation sign_in(edit session: Session, email: Text, password: Password) by anyone {

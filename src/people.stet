@@ -20,8 +20,21 @@ pub fn add_illustrator() {
     "ADMIN_PASSWORD",
     database,
     Role.illustrator.rank(),
-    (draft, added) => { draft.state.names.insert(added.id, "Illustrator") },
+    (draft, added) => {
+      draft.state.names.insert(added.id, default_name(draft.state, added.id))
+    },
   )
+}
+
+// An earlier account may still be called "Illustrator", and the history has to tell the two apart.
+fn default_name(db: State, user_id: Str) -> Name {
+  var name: Name = "Illustrator", number = 1
+  while account.is_name_taken(db, user_id, name) {
+    number += 1
+    name = "Illustrator {number}"
+  }
+
+  name
 }
 
 pub data Person {

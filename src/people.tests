@@ -1,5 +1,5 @@
 import test_tabs { open_tab }
-import server/scenarios { TestClient, anonymous, checkpoint }
+import server/scenarios { TestClient, anonymous, checkpoint, start }
 import ./account { mailed_code, signed_in }
 import ./main { play }
 import ./people
@@ -56,5 +56,13 @@ test "an illustrator can disable another, even the first, but not herself" with 
     ann.send(Server.people.set_disabled(id_of(ann, "ida"), true))
     expect first.send(Server.people.list()) fails e and e.kind is :signed_out
     expect ann.send(Server.people.set_disabled(ann_id, true)) fails e and e.kind is :forbidden
+  })
+}
+
+test "a new ADMIN_EMAIL adds an illustrator whose name isn't the first one's" with scenarios {
+  play(() => {
+    for name in ["ada", "eve"] { start(["ADMIN_EMAIL={name}@example.com"]) }
+    names = signed_in("eve").send(Server.people.list()).map(person => copy person.name)
+    expect names.sorted() == ["Illustrator", "Illustrator 2", "Illustrator 3"]
   })
 }

@@ -153,6 +153,23 @@ fn opened<T>(stored: Private<T>) -> read T? {
   stored.read(private_rows.read_as(stored.owner))
 }
 
+pub fn people_are_told_apart(before: State, after: State) -> Bool {
+  after.names.all_changes(before.names, (id, _, changed) => {
+    name = changed else return true
+    everyone = after.names.all().to_list()
+    everyone.all(((other_id, other)) => other_id == id or not spelling.are_alike(other, name))
+  })
+}
+
+// A client who was entered twice would have two limits.
+pub fn clients_are_told_apart(before: State, after: State) -> Bool {
+  after.clients.all_changes(before.clients, (id, _, changed) => {
+    client = changed else return true
+    everyone = after.clients.all().to_list()
+    everyone.all(((other_id, other)) => other_id == id or not spelling.are_alike(other.name, client.name))
+  })
+}
+
 // A reference can be broken from either end, so each is tested from both.
 pub fn has_no_orphans(before: State, after: State) -> Bool {
   State { clients, commissions, stages, payments, .. } = after

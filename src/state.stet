@@ -52,6 +52,16 @@ pub State is saved_state.Stored {
     only_own_name = names.all_changes(before.names, (id, _, _) => id == tx.user_id)
     tx.guard_rule("only the illustrator names someone else", is_illustrator or only_own_name)
 
+    kept_names = tx.keeps_rule(
+      "nobody takes another person's name",
+      rules.people_are_told_apart(before, after),
+    )
+    proved require kept_names
+
+    kept_client_names =
+      tx.keeps_rule("no client takes another's name", rules.clients_are_told_apart(before, after))
+    proved require kept_client_names
+
     kept_currency = tx.keeps_rule(
       "only the illustrator changes the currency, and only before the first payment",
       currency == before.currency or (is_illustrator and payments.size() == 0),

@@ -70,6 +70,18 @@ test "only the illustrator names someone else" {
   expect broken_by(:bookkeeper, db => db.names.put("viewer", "Val")).contains("names someone else")
 }
 
+test "no two people have the same name, and nor do two clients" {
+  name = each("Val Ruiz", " val  RUIZ")
+  expect broken_after(
+    db => db.names.put("viewer", "Val Ruiz"),
+    :bookkeeper,
+    db => db.names.put("bookkeeper", name),
+  ).contains("another person's name")
+  twin = Client { name: "fox ", email: none, limit: 9000 }
+  expect broken_after(add_owl, :illustrator, db => db.clients.put(each("owl", "new"), twin))
+    .contains("another's name")
+}
+
 test "only the illustrator changes clients, limits, commissions and stages" {
   trusted = Client { name: "Fox", email: none, limit: 9000 }
   renamed = Commission { client_id: "fox", title: "Atlas" }
