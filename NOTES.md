@@ -25,7 +25,7 @@ Who may do what:
 5. The payment shown for a held stage is the smallest that would release it. A cent less wouldn't.
 6. Held stages are listed by how soon they're due.
 7. A client's totals are the sums of their own stages and payments.
-8. Work that has started can't be deleted, and nor can a payment. A void payment is never changed again. Every change to a payment is added to the client's history, which is never edited.
+8. Work that has started can't be deleted, and nor can a payment. A void payment is never changed again. Every change to a payment is added to the client's history, which says who made it and when, and is never edited.
 9. A save that the page sends again because its reply was lost is credited once. And no client has two payments that count with the same amount, date and reference, whether they were entered that way or corrected to it. References are compared as names are, and two blank ones are the same. Nothing else is caught, so $500 entered as "INV-7", and again as "INV 7", with no reference or under another date, is credited each time.
 
 ## Other rules

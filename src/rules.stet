@@ -68,6 +68,13 @@ pub fn payments_have_arrived(before: State, after: State, now: Moment) -> Bool {
   })
 }
 
+pub fn history_is_signed(before: State, after: State, user_id: Str, now: Moment) -> Bool {
+  after.history.all_changes(before.history, (_, _, added) => {
+    stored = added else return true
+    opened(stored) is some(entry) and entry.user_id == user_id and entry.at == now
+  })
+}
+
 pub fn payments_leave_a_trail(before: State, after: State) -> Bool {
   after.payments.all_changes(before.payments, (_, _, changed) => {
     stored = changed else return true

@@ -164,6 +164,12 @@ pub State is saved_state.Stored {
       tx.keeps_rule("the history is never edited", history.all_old_rows(before.history, _ => false))
     proved require kept_history
 
+    kept_signatures = tx.keeps_rule(
+      "a line of history says who made the change, and when",
+      rules.history_is_signed(before, after, tx.user_id, tx.now),
+    )
+    proved require kept_signatures
+
     kept_payment_trail = tx.keeps_rule(
       "each change to a payment adds to the client's history",
       rules.payments_leave_a_trail(before, after),

@@ -108,7 +108,7 @@ test "each row's client and commission exist" {
   expect broken_by(:illustrator, db => db.commissions.remove("book")).contains("exist")
   stray_payment = broken_by(:bookkeeper, db => {
     db.add_payment("owl", "stray", payment(1))
-    var tx = saved_state.fake_tx("bookkeeper", Moment.epoch())
+    var tx = saved_state.fake_tx("bookkeeper", now())
     db.add_to_history(edit tx, "owl", :payment_recorded(payment(1)))
   })
 
@@ -302,6 +302,16 @@ test "what a client has paid is the sum of their payments" {
 
 test "the history is never edited" {
   expect broken_by(:illustrator, db => db.history.remove(("fox", "first"))).contains("never edited")
+  rewritten = Entry { at: now(), user_id: "illustrator", event: :limit_set(9000), reason: "" }
+  expect broken_by(:illustrator, db => db.history.put(("fox", "first"), Private("fox", rewritten)))
+    .contains("never edited")
+}
+
+test "a line of history says who made the change, and when" {
+  (user_id, at) = each(("illustrator", now()), ("bookkeeper", now() - 24h))
+  forged = Entry { at, user_id, event: :payment_recorded(payment(5)), reason: "" }
+  expect broken_by(:bookkeeper, db => db.history.insert(("fox", "second"), Private("fox", forged)))
+    .contains("who made the change")
 }
 
 test "each change to a payment, and each override, adds to the client's history" {
@@ -309,6 +319,16 @@ test "each change to a payment, and each override, adds to the client's history"
     .contains("adds to the client's history")
   overridden = Stage { ..started(400.01), override: override_by("illustrator") }
   expect broken_by(:illustrator, is_logged: false, db => db.put_stage("finals", overridden))
+    .contains("adds to the client's history")
+}
+
+test "a correction and a voiding add to the history too, and another client's line won't do" {
+  changed = each(payment(90), Payment { ..payment(100), is_void: true })
+  expect broken_by(:bookkeeper, is_logged: false, db => {
+    db.replace_payment("fox", "deposit", payment(100), changed)
+  }).contains("adds to the client's history")
+
+  expect broken_after(add_owl, :bookkeeper, db => db.add_payment("owl", "advance", payment(5)))
     .contains("adds to the client's history")
 }
 
