@@ -22,7 +22,9 @@ export mutation rename(user: User, edit db: State, name: Edit<Name>) -> Name {
 
 // The history shows people by name, so nobody may pass as someone else.
 pub fn check_name_is_free(db: State, user_id: Str, name: Str) {
-  if is_name_taken(db, user_id, name) { fail calls.invalid("Someone else in the studio has that name.") }
+  if is_name_taken(db, user_id, name) {
+    fail calls.invalid("Someone else in the studio has that name.")
+  }
 }
 
 pub fn is_name_taken(db: State, user_id: Str, name: Str) -> Bool {

@@ -1,173 +1,214 @@
-// Plays generated days against the server, and against a plain notebook that keeps no totals and
-// finds each payment by counting up a cent at a time.
+// Plays generated days against the server, and against the plain notebook in notebook.tests.
 import calls { Edit, Seen }
-import server/scenarios { TestClient }
+import server/scenarios { TestClient, kill, start }
 import ../share/money { Money }
 import ./account { signed_in }
 import ./cards { Card }
-import ./clients { ClientDetails }
-import ./commissions
-import ./helpers {
-  add_client, add_commission, correct_last_payment, pay, planned, void_last_payment,
-}
+import ./clients { ClientDetails, CommissionPlan }
+import ./commissions { StageDetails }
+import ./helpers { add_client, add_commission, planned, receipt }
+import ./history
 import ./main { play }
+import ./notebook { Book, Job, Notebook, Outcome, Person, Plan, Slip, Step }
+import ./payments { PaymentRow, Receipt }
+import ./people { invited }
 import ./queue
-import ./records { Status }
 import ./work { Hold }
 
-// The amounts are small so that ties, and sums that reach the limit exactly, are common.
-type Cents = Int where 0 <= it <= 12
-type ClientNumber = Int where 0 <= it <= 1
-type StageNumber = Int where 0 <= it <= 5
+// `people` is in the order of `Person`. The notebook has taken the same steps as the server.
+data Studio { people: List<TestClient>, client_ids: List<Text>, notebook: Notebook }
 
-type Step =
-  | start(StageNumber)
-  | override(StageNumber)
-  | deliver(StageNumber)
-  | step_back(StageNumber)
-  | set_fee(StageNumber, Cents)
-  | set_limit(ClientNumber, Cents)
-  | pay(ClientNumber, Cents)
-  | correct_last(Cents)
-  | void_last
+fn open_studio() -> Studio {
+  ida = signed_in("ida")
+  var notebook = Notebook { limits: [-1, -1] }, client_ids = List<Text>()
+  for client, limit in [12, 5] {
+    client_ids.push(add_client(ida, "Client {client}", Money.units(limit)))
+    _ = notebook.set_limit(client, limit)
+  }
 
-data Job { client: Int, fee: Int, due: Text, status: Status = :waiting }
-
-// A void payment is written down as 0.
-data Notebook { limits: List<Int>, jobs: List<Job>, payments: List<(Int, Int)> }
-
-fn Notebook.fits(self, client: Int, fee: Int, further_payment: Int = 0) -> Bool {
-  begun = @jobs.filter(job => job.client == client and job.status is not :waiting)
-  paid = @payments.filter(payment => payment.0 == client).sum(payment => payment.1)
-  fee + begun.sum(job => job.fee) - paid - further_payment <= @limits[client]
+  people: List<TestClient> = [ida, invited("bea", :bookkeeper).0, invited("val", :viewer).0]
+  Studio { people, client_ids, notebook }
 }
 
-// Returns whether the step is allowed.
-fn Notebook.follow(edit self, step: Step) -> Bool {
+// Everything is read back as the viewer, who sees the same books as the others.
+fn Studio.viewer(self) -> read TestClient { @people[Int(Person.viewer)] }
+
+// ## Taking a step
+
+// First everyone who may not take the step tries it.
+fn Studio.take_step(edit self, step: Step, prefers_bookkeeper: Bool) {
+  if not @notebook.has_target(step) { return }
+  for person in Person.all {
+    if not notebook.may_take(person, step) { expect @outcome(person, step) == :forbidden }
+  }
+
+  is_hers = prefers_bookkeeper and notebook.may_take(:bookkeeper, step)
+  person: Person = if is_hers { :bookkeeper } else { :illustrator }
+  outcome = @outcome(person, step)
+  expect outcome == @notebook.follow(person, step)
+}
+
+fn Studio.outcome(self, person: Person, step: Step) -> Outcome {
+  releases = @send(@people[Int(person)], step) catch e {
+    if e.message.contains("has already been recorded") { return :repeat }
+    if e.kind is :forbidden { return :forbidden }
+    expect e.kind is :invalid
+    return :refused
+  }
+
+  :done(releases)
+}
+
+fn Studio.send(self, person: TestClient, step: Step) -> List<Text> {
   match step {
-    :start(n) => @move(n, :waiting, :started, @fits(@jobs[n].client, @jobs[n].fee))
-    :override(n) => @move(n, :waiting, :started, not @fits(@jobs[n].client, @jobs[n].fee))
-    :deliver(n) => @move(n, :started, :delivered, true)
-    :step_back(n) => @move(n, :started, :waiting, true) or @move(n, :delivered, :started, true)
-    :set_fee(n, fee) => {
-      job = copy @jobs[n]
-      is_allowed = job.status is :waiting or fee <= job.fee or @fits(job.client, fee - job.fee)
-      if is_allowed { @jobs[n].fee = fee }
-      is_allowed
+    :start(n) => person.send(Server.work.start(Seen.of(@card(n).terms)))
+    :override(n) => {
+      card = @card(n)
+      hold = Hold { terms: card.terms, over_by: card.payment_to_release }
+      person.send(Server.work.start_anyway(Seen.of(hold), ""))
     }
-    :set_limit(client, limit) => {
-      @limits[client] = limit
-      true
+    :deliver(n) => person.send(Server.work.deliver(Seen.of(@card(n).terms)))
+    :step_back(n) => person.send(Server.work.step_back(Seen.of(@card(n).terms)))
+    :edit_stage(n, plan) => {
+      (job, id) = (@job(n), @card(n).terms.id)
+      change = Edit.of(details(job.title, job.plan), details(job.title, plan))
+      _ = person.send(Server.commissions.update_stage(id, change))
     }
-    :pay(client, cents) => {
-      @payments.push((client, cents + 1))
-      true
+    :add_stage(n, plan) => {
+      added = details(@notebook.next_title(), plan)
+      person.send(Server.commissions.add_stage(@commission(@book(n)).id, added))
     }
-    :correct_last(cents) => @rewrite_last_payment(cents + 1)
-    :void_last => @rewrite_last_payment(0)
-  }
-}
-
-fn Notebook.move(edit self, n: Int, was: Status, now: Status, is_allowed: Bool) -> Bool {
-  if @jobs[n].status != was or not is_allowed { return false }
-  @jobs[n].status = now
-  true
-}
-
-fn Notebook.rewrite_last_payment(edit self, cents: Int) -> Bool {
-  last = @payments.size - 1
-  if @payments[last].1 == 0 { return false }
-  @payments[last].1 = cents
-  true
-}
-
-// The stages in each lane of the queue, with the payment that each needs.
-fn Notebook.lanes(self) -> List<List<Text>> {
-  var lanes: List<List<Text>> = [[], [], []]
-  for n in List.filled_by(@jobs.size, n => n).sorted_by(n => copy @jobs[n].due) {
-    job = @jobs[n]
-    var needed = 0
-    while job.status is :waiting and not @fits(job.client, job.fee, needed) { needed += 1 }
-    match job.status {
-      :waiting => lanes[if needed == 0 { 0 } else { 1 }].push("{n}: {needed}")
-      :started => lanes[2].push("{n}: 0")
-      :delivered => {}
+    :delete_stage(n) => person.send(Server.commissions.delete_stage(Seen.of(@card(n).terms)))
+    :add_commission(n, first, second) => add_commission(
+      person,
+      @client_id(n),
+      @notebook.next_title(),
+      [details(@notebook.next_title(1), first), details(@notebook.next_title(2), second)],
+    )
+    :delete_commission(n) => {
+      CommissionPlan { id, stages, .. } = @commission(@book(n))
+      person.send(Server.commissions.delete(id, Seen.of(stages.map(card => copy card.terms))))
+    }
+    :set_limit(n, limit) => {
+      was = person.send(Server.clients.one(@client_id(n))).details
+      change = Edit.of(was, ClientDetails { ..was, limit: Money.units(limit) })
+      _ = person.send(Server.clients.update(@client_id(n), change))
+    }
+    :pay(n, slip) => return person.send(Server.payments.record(@client_id(n), typed(slip)))
+    :correct(n, slip) => {
+      row = @payment(n)
+      _ = person.send(Server.payments.correct(row.id, Edit.of(row.receipt, typed(slip)), ""))
+    }
+    :void(n) => {
+      row = @payment(n)
+      person.send(Server.payments.void(row.id, Seen.of(row.receipt), ""))
     }
   }
 
-  lanes
+  []
 }
 
-// ## The same on the server
+fn details(title: Str, plan: Plan) -> StageDetails {
+  planned(title, Money.units(plan.fee), plan.due.date)
+}
 
-data Studio { ida: TestClient, client_ids: List<Text> }
+fn typed(slip: Slip) -> Receipt {
+  receipt(Money.units(slip.sum.cents), slip.memo.typed, slip.day.date)
+}
+
+fn Studio.client_id(self, n: Int) -> Text { @client_ids[n % @client_ids.size] }
+
+fn Studio.book(self, n: Int) -> Book { @notebook.books[n % @notebook.books.size] }
+
+fn Studio.job(self, n: Int) -> Job { @notebook.jobs[n % @notebook.jobs.size] }
+
+fn Studio.commission(self, book: Book) -> CommissionPlan {
+  plans = @viewer().send(Server.clients.one(@client_id(book.client))).commissions
+  copy plans.first_where(plan => plan.title == book.title)
+    else panic("it isn't on the client's page")
+}
 
 fn Studio.card(self, n: Int) -> Card {
-  plans = @ida.send(Server.clients.one(@client_ids[n % 2])).commissions
-  copy plans.flat_map(plan => plan.stages).first_where(card => card.terms.title == "{n}") else never
+  job = @job(n)
+  stages = @commission(job.book).stages
+  copy stages.first_where(card => card.terms.title == job.title)
+    else panic("it isn't in its commission")
 }
 
-fn Studio.follow(self, step: Step, reference: Str) {
-  match step {
-    :start(n) => @ida.send(Server.work.start(Seen.of(@card(n).terms)))
-    :override(n) => {
-      hold = Hold { terms: @card(n).terms, over_by: @card(n).payment_to_release }
-      @ida.send(Server.work.start_anyway(Seen.of(hold), ""))
-    }
-    :deliver(n) => @ida.send(Server.work.deliver(Seen.of(@card(n).terms)))
-    :step_back(n) => @ida.send(Server.work.step_back(Seen.of(@card(n).terms)))
-    :set_fee(n, fee) => {
-      card = @card(n)
-      due = "{card.due}"
-      change = Edit.of(planned("{n}", card.terms.fee, due), planned("{n}", Money.units(fee), due))
-      _ = @ida.send(Server.commissions.update_stage(card.terms.id, change))
-    }
-    :set_limit(client, limit) => {
-      was = @ida.send(Server.clients.one(@client_ids[client])).details
-      change = Edit.of(was, ClientDetails { ..was, limit: Money.units(limit) })
-      _ = @ida.send(Server.clients.update(@client_ids[client], change))
-    }
-    :pay(client, cents) => _ = pay(@ida, @client_ids[client], Money.units(cents + 1), reference)
-    :correct_last(cents) => correct_last_payment(@ida, Money.units(cents + 1))
-    :void_last => void_last_payment(@ida)
-  }
+fn Studio.payment(self, n: Int) -> PaymentRow {
+  oldest_first = @viewer().send(Server.payments.list(none)).reversed()
+  copy oldest_first[n % oldest_first.size]
 }
 
-fn Studio.lanes(self) -> List<List<Text>> {
-  board = @ida.send(Server.queue.board())
-  [board.ready, board.held, board.in_progress].map(lane => {
-    lane.map(card => "{card.terms.title}: {card.payment_to_release.units}")
+// ## Reading it all back
+
+fn card_line(card: Card) -> Text {
+  "{card.terms.title} of {card.commission} for {card.client}: {card.terms.fee.units} by {card.due}, {card.terms.status.name}, needs {card.payment_to_release.units}, overridden: {card.is_overridden}"
+}
+
+fn Studio.job_lines(self, is_wanted: fn(Job) -> Bool) -> List<Text> {
+  @notebook.by_due_date().filter(is_wanted).map(job => {
+    "{job.title} of {job.book.title} for Client {job.book.client}: {job.plan.fee} by {job.plan.due.date}, {job.progress.name}, needs {@notebook.needed(job)}, overridden: {job.is_overridden}"
   })
 }
 
-fn open_studio(notebook: Notebook) -> Studio {
-  ida = signed_in("ida")
-  client_ids = [0, 1].map(n => add_client(ida, "Client {n}", Money.units(notebook.limits[n])))
-  for n, job in notebook.jobs {
-    add_commission(ida, client_ids[job.client], "Book", [
-      planned("{n}", Money.units(job.fee), job.due),
-    ])
-  }
-
-  for payment in notebook.payments { _ = pay(ida, client_ids[payment.0], Money.units(payment.1)) }
-  Studio { ida, client_ids }
+fn Studio.expect_same_queue(self) {
+  board = @viewer().send(Server.queue.board())
+  expect board.ready.map(card_line)
+    == @job_lines(job => job.progress is :waiting and @notebook.needed(job) == 0)
+  expect board.held.map(card_line) == @job_lines(job => @notebook.needed(job) > 0)
+  expect board.in_progress.map(card_line) == @job_lines(job => job.progress is :started)
 }
 
-const due_dates: List<Text> = [
-  "2027-04-01", "9999-12-31", "2027-04-01", "2020-01-01", "2027-03-01", "2027-04-01",
-]
+fn Studio.expect_same_client(self, client: Int) {
+  (page, book) = (@viewer().send(Server.clients.one(@client_id(client))), @notebook)
+  account = page.account
+  expect account.limit.units == book.limits[client] and account.paid.units == book.paid(client)
+  expect account.in_progress.units == book.fees(client, :started)
+  expect account.delivered.units == book.fees(client, :delivered)
 
-test "the server allows and shows just what a notebook would" (fees: [Cents; 6], steps: [Step; 20])
-    with scenarios {
+  newest_first = book.books.filter(it => it.client == client).reversed()
+  expect page.commissions.map(plan => plan.stages.map(card_line))
+    == newest_first.map(it => @job_lines(job => job.book == it))
+
+  lines = @viewer().send(Server.history.list(@client_id(client))).reversed()
+  expect lines.map(row => "{row.who}: {row.what}")
+    == book.diary.filter(line => line.0 == client).map(line => copy line.1)
+}
+
+fn Studio.expect_same_books(self) {
+  @expect_same_queue()
+  for client in 0..@client_ids.size { @expect_same_client(client) }
+
+  oldest_first = @viewer().send(Server.payments.list(none)).reversed()
+  expect oldest_first.map(
+    row => (copy row.client_id, copy row.receipt, copy row.recorded_by, row.is_void)
+  )
+    == @notebook.deposits.map(
+      it => (@client_id(it.client), typed(it.slip), Text(it.by.shown_as), it.is_void)
+    )
+}
+
+test "the server allows and shows just what a notebook would" (
+  plans: [Plan; 6],
+  slips: [Slip; 2],
+  turns: [(Step, Bool); 30],
+) with scenarios {
   set_time_limit(5m)
   play(() => {
-    jobs = List.filled_by(6, n => Job { client: n % 2, fee: fees[n], due: due_dates[n] })
-    var notebook = Notebook { limits: [12, 5], jobs, payments: [(0, 1)] }
-    studio = open_studio(notebook)
-    for i, step in steps {
-      is_allowed = notebook.follow(step)
-      expect (studio.follow(step, "INV-{i}") fails e and e.kind is :invalid) != is_allowed
-      expect studio.lanes() == notebook.lanes()
+    var studio = open_studio()
+    for n in 0..3 {
+      studio.take_step(:add_commission(n, plans[2 * n], plans[2 * n + 1]), false)
     }
+
+    for slip in slips { studio.take_step(:pay(0, slip), true) }
+    for (step, prefers_bookkeeper) in turns {
+      studio.take_step(step, prefers_bookkeeper)
+      studio.expect_same_books()
+    }
+
+    kill()
+    start([])
+    studio.expect_same_books()
   })
 }

@@ -173,7 +173,9 @@ pub fn clients_are_told_apart(before: State, after: State) -> Bool {
   after.clients.all_changes(before.clients, (id, _, changed) => {
     client = changed else return true
     everyone = after.clients.all().to_list()
-    everyone.all(((other_id, other)) => other_id == id or not spelling.are_alike(other.name, client.name))
+    everyone.all(
+      ((other_id, other)) => other_id == id or not spelling.are_alike(other.name, client.name)
+    )
   })
 }
 

@@ -1,0 +1,294 @@
+// A plain notebook of what the studio should allow and show, written from SPEC.md and NOTES.md. It
+// keeps no totals, finds each payment by counting up a cent at a time, and calls nothing of the
+// server's. model.tests plays the same steps on both.
+
+// There are few of each value, so that ties, repeats and sums that reach a limit exactly are
+// common.
+pub type Cents = Int where 0 <= it <= 12
+
+// It picks from a list of any size, by its remainder.
+pub type Pick = Int where 0 <= it <= 7
+
+pub table Due | date: Str {
+  soon        | "2027-03-01"
+  later       | "2027-04-01"
+  overdue     | "2020-01-01"
+  far_off     | "9999-12-31"
+}
+
+pub table Sum | cents: Int {
+  small       | 1
+  middling    | 4
+  large       | 11
+}
+
+pub table Day | date: Str {
+  today       | "2027-03-01"
+  last_year   | "2026-12-31"
+  next_week   | "2027-03-08"
+}
+
+pub table Memo | typed: Str | meant: Str {
+  blank        | ""         | ""
+  invoice      | "INV-7"    | "INV-7"
+  sloppy       | " inv-7"   | "INV-7"
+  respelled    | "INV 7"    | "INV 7"
+}
+
+pub table Person | shown_as: Str {
+  illustrator    | "Illustrator"
+  bookkeeper     | "bea"
+  viewer         | "val"
+}
+
+pub data Plan { fee: Cents, due: Due }
+pub data Slip { sum: Sum, day: Day, memo: Memo }
+
+pub type Step =
+  | start(Pick)
+  | override(Pick)
+  | deliver(Pick)
+  | step_back(Pick)
+  | edit_stage(Pick, Plan)
+  | add_stage(Pick, Plan)
+  | delete_stage(Pick)
+  | add_commission(Pick, Plan, Plan)
+  | delete_commission(Pick)
+  | set_limit(Pick, Cents)
+  | pay(Pick, Slip)
+  | correct(Pick, Slip)
+  | void(Pick)
+
+pub fn may_take(person: Person, step: Step) -> Bool {
+  is_bookkeeping = step is :pay(_, _) | :correct(_, _) | :void(_)
+  person is :illustrator or (person is :bookkeeper and is_bookkeeping)
+}
+
+// `releases` is what the person is told that a payment lets start.
+pub type Outcome = done(releases: List<Text>) | refused | repeat | forbidden
+
+pub type Progress = waiting | started | delivered
+
+pub data Book { title: Text, client: Int }
+
+pub data Job {
+  title: Text,
+  book: Book,
+  plan: Plan,
+  progress: Progress = :waiting,
+  is_overridden: Bool = false,
+}
+
+pub data Deposit { client: Int, slip: Slip, by: Person, is_void: Bool = false }
+
+// Each list is in the order that it was written, and a client is a position in `limits`.
+pub data Notebook {
+  limits: List<Int>,
+  books: List<Book> = [],
+  jobs: List<Job> = [],
+  deposits: List<Deposit> = [],
+  diary: List<(Int, Text)> = [],
+  titles_used: Int = 0,
+}
+
+// Whether there's anything for the step to pick from.
+pub fn Notebook.has_target(self, step: Step) -> Bool {
+  match step {
+    :add_commission(_, _, _) | :set_limit(_, _) | :pay(_, _) => true
+    :add_stage(_, _) | :delete_commission(_) => not @books.is_empty()
+    :correct(_, _) | :void(_) => not @deposits.is_empty()
+    else => not @jobs.is_empty()
+  }
+}
+
+pub fn Notebook.follow(edit self, person: Person, step: Step) -> Outcome {
+  if not may_take(person, step) { return :forbidden }
+  is_done = match step {
+    :start(n) => @start(n % @jobs.size)
+    :override(n) => @override(n % @jobs.size)
+    :deliver(n) => @deliver(n % @jobs.size)
+    :step_back(n) => @step_back(n % @jobs.size)
+    :edit_stage(n, plan) => @replan(n % @jobs.size, plan)
+    :add_stage(n, plan) => @add_jobs(copy @books[n % @books.size], [plan])
+    :delete_stage(n) => @delete_job(n % @jobs.size)
+    :add_commission(n, first, second) => @add_book(n % @limits.size, [first, second])
+    :delete_commission(n) => @delete_book(n % @books.size)
+    :set_limit(n, limit) => @set_limit(n % @limits.size, limit)
+    :pay(n, slip) => return @pay(Deposit { client: n % @limits.size, slip, by: person })
+    :correct(n, slip) => return @correct(person, n % @deposits.size, slip)
+    :void(n) => @void(person, n % @deposits.size)
+  }
+
+  if is_done { :done([]) } else { :refused }
+}
+
+// ## The limit
+
+pub fn Notebook.fees(self, client: Int, progress: Progress) -> Int {
+  @jobs
+    .filter(job => job.book.client == client and job.progress == progress)
+    .sum(job => job.plan.fee)
+}
+
+pub fn Notebook.paid(self, client: Int) -> Int {
+  @deposits.filter(it => it.client == client and not it.is_void).sum(it => it.slip.sum.cents)
+}
+
+fn Notebook.fits(self, client: Int, fee: Int, further_payment: Int = 0) -> Bool {
+  begun = @fees(client, :started) + @fees(client, :delivered)
+  fee + begun - @paid(client) - further_payment <= @limits[client]
+}
+
+pub fn Notebook.needed(self, job: Job) -> Int {
+  var cents = 0
+  while job.progress is :waiting and not @fits(job.book.client, job.plan.fee, cents) { cents += 1 }
+  cents
+}
+
+pub fn Notebook.by_due_date(self) -> List<Job> { @jobs.sorted_by(job => job.plan.due.date) }
+
+pub fn Notebook.set_limit(edit self, client: Int, limit: Int) -> Bool {
+  if limit != @limits[client] {
+    @write(client, :illustrator, "Set the limit to {dollars(limit)}")
+  }
+
+  @limits[client] = limit
+  true
+}
+
+// ## The work. Each of these returns whether it's allowed.
+
+fn Notebook.start(edit self, n: Int) -> Bool {
+  job = copy @jobs[n]
+  if job.progress is not :waiting or @needed(job) > 0 { return false }
+  @move(n, :started, "Started {name(job)}, for {dollars(job.plan.fee)}")
+}
+
+fn Notebook.override(edit self, n: Int) -> Bool {
+  job = copy @jobs[n]
+  if @needed(job) == 0 { return false }
+  @jobs[n].is_overridden = true
+  risk = "going {dollars(@needed(job))} over the limit"
+  @move(n, :started, "Started {name(job)}, for {dollars(job.plan.fee)}, {risk}")
+}
+
+fn Notebook.deliver(edit self, n: Int) -> Bool {
+  @jobs[n].progress is :started and @move(n, :delivered, "Delivered {name(@jobs[n])}")
+}
+
+fn Notebook.step_back(edit self, n: Int) -> Bool {
+  match @jobs[n].progress {
+    :waiting => false
+    :started => {
+      @jobs[n].is_overridden = false
+      @move(n, :waiting, "Put {name(@jobs[n])} back in the queue")
+    }
+    :delivered => @move(n, :started, "Reopened {name(@jobs[n])}")
+  }
+}
+
+fn Notebook.move(edit self, n: Int, progress: Progress, line: Str) -> Bool {
+  @jobs[n].progress = progress
+  @write(@jobs[n].book.client, :illustrator, line)
+  true
+}
+
+fn Notebook.replan(edit self, n: Int, plan: Plan) -> Bool {
+  job = copy @jobs[n]
+  if job.progress is not :waiting and plan.fee != job.plan.fee {
+    if plan.fee > job.plan.fee and not @fits(job.book.client, plan.fee - job.plan.fee) {
+      return false
+    }
+
+    change = "from {dollars(job.plan.fee)} to {dollars(plan.fee)}"
+    @write(job.book.client, :illustrator, "Changed the fee for {name(job)} {change}")
+  }
+
+  @jobs[n].plan = plan
+  true
+}
+
+// The title that a commission or a stage gets, if this many others are added first.
+pub fn Notebook.next_title(self, skipped: Int = 0) -> Text { "#{@titles_used + skipped}" }
+
+fn Notebook.add_book(edit self, client: Int, plans: [Plan]) -> Bool {
+  book = Book { title: @next_title(), client }
+  @titles_used += 1
+  @books.push(book)
+  @add_jobs(book, plans)
+}
+
+fn Notebook.add_jobs(edit self, book: Book, plans: [Plan]) -> Bool {
+  for plan in plans {
+    @jobs.push(Job { title: @next_title(), book, plan })
+    @titles_used += 1
+  }
+
+  true
+}
+
+fn Notebook.delete_job(edit self, n: Int) -> Bool {
+  if @jobs[n].progress is not :waiting { return false }
+  _ = @jobs.remove(n)
+  true
+}
+
+fn Notebook.delete_book(edit self, n: Int) -> Bool {
+  if @jobs.any(job => job.book == @books[n] and job.progress is not :waiting) { return false }
+  book = @books.remove(n)
+  @jobs.retain(job => job.book != book)
+  true
+}
+
+// ## The money
+
+fn Notebook.pay(edit self, deposit: Deposit) -> Outcome {
+  if deposit.slip.day is :next_week { return :refused }
+  if @deposits.any(other => are_twins(other, deposit)) { return :repeat }
+  held = @by_due_date().filter(job => @needed(job) > 0)
+  @deposits.push(deposit)
+  @write(deposit.client, deposit.by, "Recorded a payment of {describe(deposit.slip)}")
+  :done(held.filter(job => @needed(job) == 0).map(job => copy job.title))
+}
+
+fn Notebook.correct(edit self, person: Person, n: Int, slip: Slip) -> Outcome {
+  was = copy @deposits[n]
+  if was.is_void or slip.day is :next_week { return :refused }
+  if slip == was.slip { return :done([]) }
+  for i, other in @deposits {
+    if i != n and are_twins(other, Deposit { ..was, slip }) { return :repeat }
+  }
+
+  @deposits[n].slip = slip
+  @write(was.client, person, "Corrected a payment of {describe(was.slip)} to {describe(slip)}")
+  :done([])
+}
+
+fn Notebook.void(edit self, person: Person, n: Int) -> Bool {
+  was = copy @deposits[n]
+  if was.is_void { return false }
+  @deposits[n].is_void = true
+  @write(was.client, person, "Voided a payment of {describe(was.slip)}")
+  true
+}
+
+fn are_twins(a: Deposit, b: Deposit) -> Bool {
+  not (a.is_void or b.is_void)
+    and (a.client, a.slip.sum, a.slip.day) == (b.client, b.slip.sum, b.slip.day)
+    and a.slip.memo.meant == b.slip.memo.meant
+}
+
+// ## The history
+
+fn Notebook.write(edit self, client: Int, person: Person, line: Str) {
+  @diary.push((client, "{person.shown_as}: {line}"))
+}
+
+fn dollars(cents: Int) -> Text { "${cents / 100}.{(cents % 100).zero_pad(2)}" }
+
+fn name(job: Job) -> Text { "{job.title} ({job.book.title})" }
+
+fn describe(slip: Slip) -> Text {
+  memo = if slip.memo is :blank { "" } else { ", {slip.memo.typed}" }
+  "{dollars(slip.sum.cents)} ({slip.day.date}{memo})"
+}
