@@ -30,6 +30,10 @@ pub fn allowed(user: User) -> List<Action> {
 
 // Each mutation begins with this. It reads the role from `tx`, as `State.rules` does.
 pub fn permit(tx: Tx, action: Action) {
+  // This is the table in NOTES.md.
+  spec lowest = if action is :record { Role.bookkeeper } else { Role.illustrator }
+  claim succeeds == (tx.role >= lowest.rank())
+
   if not may(roles.with_rank(tx.role), action) { fail calls.forbidden(action.refusal) }
 }
 

@@ -1,14 +1,17 @@
-import calls { Edit }
+import calls { Edit, Seen }
 import server/access_test { Customer }
 import server/request_search
 import server/scenarios { TestClient, anonymous }
 import server/two_worlds
 import ./account { signed_in }
 import ./clients { ClientDetails }
-import ./helpers { add_client, add_commission, pay, planned, receipt, start_stage }
+import ./helpers {
+  add_client, add_commission, card_of, override_hold, pay, planned, receipt, start_stage,
+}
 import ./main { play }
 import ./people { invited }
 import ./payments
+import ./work
 
 // Everyone in the studio shares its books, so this tests the roles. It finds each export by itself.
 test "each role is refused whatever isn't listed for it" with scenarios {
@@ -16,11 +19,11 @@ test "each role is refused whatever isn't listed for it" with scenarios {
   access_test.run(play, set_up_studio, [:shared("/*")])
 }
 
-// This sends generated requests, and fails if one breaks a rule, panics or gets a 500. It seldom
-// gets a deletion or an override to work, so other tests cover those.
+// This sends generated requests, and fails if one breaks a rule, panics or gets a 500. It never
+// gets a commission renamed or deleted, so other tests cover those.
 test "every request gets a proper answer" (seed: request_search.Seed) with scenarios {
   set_time_limit(10m)
-  request_search.run(play, seed, set_up_studio)
+  request_search.run(play, seed, set_up_for_search)
 }
 
 // This plays a scene twice, changing only a secret, and fails if any route then sends an outsider
@@ -35,6 +38,21 @@ test "only the illustrator can tell what someone's email address is" with scenar
       () => ida.post_call(Server.people.invite("Ann", "ann@example.com", :viewer)),
       () => ida.post_call(Server.people.invite("Ann", "amy@example.com", :viewer)),
     )
+  })
+}
+
+test "someone who isn't signed in can't tell that a client was added, or that work started"
+    with scenarios {
+  set_time_limit(5m)
+  is_about_work = each(false, true)
+  two_worlds.run(play, worlds => {
+    ida = signed_in("ida")
+    add_commission(ida, add_client(ida, "Fox", 5), "Book", [planned("Art", 5)])
+    starting = Server.work.start(Seen.of(card_of(ida, "Art").terms))
+    adding = Server.clients.add(ClientDetails { name: "Owl", email: none, limit: 5 })
+    _ = worlds.secretly(owner: ida, outsiders: [anonymous()], () => {
+      if is_about_work { ida.post_call(starting) } else { ida.post_call(adding) }
+    })
   })
 }
 
@@ -87,4 +105,14 @@ fn add_some_work(ida: TestClient, name: Str) {
 
   _ = pay(ida, client_id, 1, "{name} deposit")
   start_stage(ida, "{name} roughs")
+}
+
+// The search replays these requests, which it would seldom get to work by chance.
+fn set_up_for_search(name: Str) -> Customer {
+  customer = set_up_studio(name)
+  ida = customer.people[0]
+  override_hold(ida, "{name} color")
+  details = ClientDetails { name: "{name} by mistake", email: none, limit: 1 }
+  ida.send(Server.clients.delete(ida.send(Server.clients.add(details)), Seen.of(details)))
+  customer
 }

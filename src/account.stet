@@ -11,6 +11,15 @@ pub fn name_of(db: State, user_id: Str) -> Text { db.names.get(user_id) else "So
 // so.
 export query has_anyone(db: State) -> Bool by anyone { db.names.size() > 0 }
 
+// That's the only query that a visitor can call, and it says the same if the books are all empty.
+pub fn visitors_learn_nothing_of_the_books(db: State) -> Bool fails nothing {
+  claim result
+
+  with_books = has_anyone(db) catch _ { return false }
+  without = has_anyone(State { names: copy db.names }) catch _ { return false }
+  with_books == without
+}
+
 export query my_name(user: User, db: State) -> Name { db.names.get(user.id) else "Someone" }
 
 export mutation rename(user: User, edit db: State, name: Edit<Name>) -> Name {
