@@ -194,6 +194,30 @@ test "a start and a correction that race leave the stage either started or held"
   })
 }
 
+test "of a correction and a voiding that race, just one is saved" {
+  play(() => {
+    (ida, bea, fox) = studio_with_holds()
+    _ = pay(bea, fox, 500)
+    row = last_payment(bea)
+    simulate(only: [], () => {
+      replies = tasks.map_index(2, i => match i {
+        0 => ida.post_call(Server.payments.void(row.id, Seen.of(row.receipt), ""))
+        else =>
+          bea.post_call(Server.payments.correct(row.id, Edit.of(row.receipt, receipt(50)), ""))
+      })
+
+      is_voided = replies[0].status() == 200
+      expect (replies[1].status() == 200) != is_voided and last_payment(bea).is_void == is_voided
+      expect holds(ida)
+        == if is_voided {
+          ["Cover 100.00", "Finals 500.00"]
+        } else {
+          ["Cover 50.00", "Finals 450.00"]
+        }
+    })
+  })
+}
+
 test "a payment is saved once, even if the server crashes or its disk fails, and outlasts a restart" {
   play(() => {
     (_, bea, fox) = studio_with_holds()
