@@ -50,7 +50,9 @@ pub State is saved_state.Stored {
     is_illustrator = tx.role >= Role.illustrator.rank()
 
     only_own_name = names.all_changes(before.names, (id, _, _) => id == tx.user_id)
-    tx.guard_rule("only the illustrator names someone else", is_illustrator or only_own_name)
+    kept_own_names =
+      tx.keeps_rule("only the illustrator names someone else", is_illustrator or only_own_name)
+    proved require kept_own_names
 
     kept_names = tx.keeps_rule(
       "nobody takes another person's name",
