@@ -18,25 +18,43 @@ Open http://127.0.0.1:8081 and sign in with those, as the illustrator. Invitatio
 Start reading at share/limit.stet, which has the rule, and src/state.stet, which holds every change to it. src/access.stet says who may do what. The other files in src/ export what the screens in site/src/ call.
 
 ## What's proved
-`stet prove` shows these for every mutation, taking the store's word for how it keeps rows, and sign-in's for who has which role. Each is also checked as a change is saved.
+`stet prove` takes the store's word for how it keeps rows, and sign-in's for who has which role.
+
+**For every mutation,** including any that's added later. Each of these is also checked as a change is saved (src/state.stet).
 - No stage starts, and no started stage's fee goes up, unless that leaves the client within their limit. The one exception is a start with an override.
-- Only the illustrator overrides a hold, and it's saved in her name. Only she changes clients, limits, commissions and stages, and a viewer changes no payment.
+- Only the illustrator overrides a hold. The override is saved in her name, and says just how far over the limit it went, which is at least a cent. It stays as it was saved until the stage is put back.
+- Only she changes clients, limits, commissions, stages and other people's names, and the currency until the first payment. A viewer changes no payment.
 - A change to a payment never changes a stage, so it never cancels work.
-- A client's totals move by exactly as much as their stages' fees and their payments do.
-- A payment is never deleted or moved to another client, and nor is a stage while it's started or delivered.
-- Each override, and each change to a payment, adds a line to that client's history, and no line is ever edited. What the line says is only tested.
+- A client's totals move by exactly as much as their stages' fees and their payments do, and so are always their sums.
+- A payment is never deleted or moved to another client, and nor is a stage while it's started or delivered. No commission, stage or payment loses its client, and no stage its commission.
+- A void payment is never changed again. A payment always names whoever recorded it, and isn't recorded or corrected to a day that hasn't begun anywhere.
+- Each override, and each change to a payment, adds a line to that client's history. A line has who made the change and when, and is never edited. The rest of what it says is only tested.
+- No client is given another's name, and no person another's. Which spellings count as the same name is only tested.
 
-Given a client's totals and limit, it's also proved that the payment worked out for a stage is the smallest that releases it, and is 0 just when the stage fits. A further payment or a delivery never makes it larger. Finding those totals and showing the answer are only tested.
+These are about changes, so they don't vouch for rows that an earlier release saved. Of those, the totals and the references between rows are checked when a new release starts.
 
-The compiler checks that a saved payment or a line of history is only opened by the rules, or for someone who is signed in. That doesn't cover a client's totals.
+**For the queue that the server sends,** which is also the bookkeeper's list (src/queue.stet).
+- Each stage that isn't delivered is in it once, in the right lane, and nothing else is. A waiting stage is ready just when it fits its client's limit.
+- A held stage has the smallest payment that would release it: that's enough, and a cent less isn't. Given a client's totals, a further payment or a delivery never makes it larger.
+- Each lane is in order of due date, and then of id. That ids are in the order that stages were added is only tested.
+- Each card has its stage's own title, fee, due date and client. The figures behind its bar, and its commission's title, are only tested.
+
+**For particular calls,** from someone whose role allows them and whose screen isn't out of date. Noticing that a screen is out of date is only tested.
+- A stage that's ready can be started, a hold can be overridden, and work in progress can be delivered. Each changes that one stage, and an override saves the amount that she was shown.
+- A payment from a client, on a day that has begun, can be recorded, and one that isn't void can be voided or corrected to such a day. Only the check for repeats, below, can still refuse it. It's saved as it was typed, and no other payment changes.
+- An edit to a stage or a client, if it's accepted, is saved as it was typed.
+
+The compiler checks that a saved payment or a line of history is only opened by the rules, or for someone who is signed in. That doesn't cover a client's totals. It's proved that `account.has_anyone`, the one query that a visitor can call today, doesn't depend on the books.
+
+## What's checked on every change, but not proved
+A payment or a correction is refused if it would leave a client with two payments that aren't void, and have the same amount, date and reference. That's all that it catches. $500 entered as "INV-7", and again as "INV 7" or with no reference, is credited each time.
 
 ## What's only tested
-- That what's allowed is accepted, such as a stage that fits, that the amount saved is the one typed, and that the lists are in order of due date. src/model.tests compares these with a plain notebook, over generated steps.
-- That each role is refused the rest, and that a visitor sees nothing of the books.
-- That a payment is refused if another of that client's, which isn't void, has the same amount, date and reference. This is checked on every change, including a correction, but not proved. It doesn't catch one that's entered again in any other way, such as "INV 7" for "INV-7", or with no reference.
-- That the currency is fixed by the first payment, and that no row loses its client or commission. These are checked on every change, but not proved.
-- Screens that are out of date, two people acting at once, lost replies, a failing disk and restarts.
-- The page, whose figures and lists are read back and compared with sums done by hand. Nothing about it is proved.
+- That the other valid calls are accepted and do what was asked: adding, editing and deleting clients, commissions and stages, and undoing a start or a delivery. So are the lists on a client's page, the list of payments, the history's words, and which stages a payment is said to release.
+- src/model.tests compares most of that with a plain notebook, src/notebook.tests, over generated steps by all three roles. It leaves renaming, and deleting a client, to other tests.
+- That each role is refused the rest, that no reply to a visitor depends on the books, and that only the illustrator can tell someone's address.
+- Screens that are out of date, two people acting at once, a failing disk and restarts, and that a save whose reply was lost is made once.
+- The spreadsheet, and the page, whose figures and lists are read back and compared with sums done by hand. Nothing about either is proved.
 
 Every list is sent whole, which suits one studio. test/large_studio.py runs the server with 2,000 stages.
 

@@ -33,6 +33,7 @@ pub fn State.replace_payment(
   was: Payment,
   take payment: Payment,
 ) {
+  // `was` has to be the row that's saved, since only the rules and access.stet can look inside it.
   spec was_saved = identical(old @payments.row(id), some(Private(client_id, was)))
   claim if was_saved and rules.totals_are_sums(old self) { rules.totals_are_sums(self) }
   claim if was_saved { rules.payments_add_up(old self, self) }
