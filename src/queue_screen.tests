@@ -123,6 +123,21 @@ test "a payment releases a stage on her screen, with no reload" {
   })
 }
 
+test "she can finish editing a stage that a payment releases meanwhile" {
+  play(() => {
+    sample = busy_studio()
+    tab = sample.ida.open_tab("/queue")
+    tab.click("More for Cover art")
+    tab.click("Edit")
+    tab.type("Stage", "Jacket")
+    _ = pay(sample.bea, sample.larkspur, 100)
+    expect becomes_true(15s, () => tab.has_text(css(".ready"), "Cover art"))
+    expect tab.is_visible("Save stage")
+    tab.click("Save stage")
+    expect tab.texts(css(".ready h3"))[0] == "Jacket"
+  })
+}
+
 test "a start that's overtaken by a correction is refused, and she's told why" {
   play(() => {
     sample = busy_studio()
