@@ -25,7 +25,7 @@ h2 { font-size: 1.3rem }
 .stats { margin-bottom: 1.75rem }
 .stats > div { border-top: 3px solid var(--pencil) }
 
-/* Dialogs. One that's drawn inside a table's cell would otherwise take its text's styles. */
+/* Dialogs. One that's drawn inside a card or a row would otherwise take its text's styles. */
 dialog { text-align: start; white-space: normal; font-weight: 400 }
 dialog.roomy { width: 44rem; max-width: calc(100vw - 2rem) }
 .pair { display: grid; grid-template-columns: repeat(2, minmax(0, 1fr)); gap: .75rem }

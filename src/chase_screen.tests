@@ -1,7 +1,9 @@
 import test_tabs { css }
 import server/scenarios { becomes_true, wait }
 import ./account { signed_in }
-import ./helpers { add_client, add_commission, last_payment, planned, receipt }
+import ./helpers {
+  add_client, add_commission, last_payment, pay, planned, receipt, void_last_payment,
+}
 import ./main { play }
 import ./payments
 import ./people { invited }
@@ -80,6 +82,19 @@ test "a reminder asks the client for that payment, and doesn't tell them their l
       == "mailto:accounts@larkspur.example?subject=Payment%20for%20The%20Fox%20Who%20Kept%20Bees&body=Please%20pay%20%26%20thanks"
     tab.click("Copy")
     expect tab.is_visible("The reminder has been copied.")
+  })
+}
+
+test "a reminder closes once its stage is released, and doesn't come back if that's held again" {
+  play(() => {
+    sample = busy_studio()
+    tab = sample.bea.open_tab("/chase")
+    tab.click("Write a reminder for Cover art")
+    _ = pay(sample.ida, sample.larkspur, 100)
+    expect becomes_true(15s, () => tab.count(css("dialog")) == 0)
+    void_last_payment(sample.ida)
+    expect becomes_true(15s, () => tab.is_visible("Cover art"))
+    expect tab.count(css("dialog")) == 0
   })
 }
 

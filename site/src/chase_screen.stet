@@ -8,6 +8,7 @@ import ../../src/studio { Studio }
 import ./dates { DueBadge }
 import ./layout { Pager, Shell }
 import ./meter { at_least_zero }
+import ./open_row { open_row }
 import ./payment_forms { RecordPaymentDialog }
 import ./reminder { ReminderDialog }
 
@@ -25,6 +26,7 @@ view ChaseScreen() at "/chase" in Shell {
   live studio = await Server.studio.current()
   live board = await Server.queue.board()
   live table = data_table.table(@board.held, card => card.terms.id, columns)
+  live reminding = open_row(@board.held, card => card.terms.id)
 
   // This is kept here since the payment takes its row away.
   var paying_for: Card? = none
@@ -46,7 +48,13 @@ view ChaseScreen() at "/chase" in Shell {
       <div class="card ledger">
         <data_table.Table table={@table} label="Held stages">
           view cell(card, field) {
-            <HoldCell card={card} field={field} studio={@studio} on.pay={@paying_for = card}/>
+            <HoldCell
+              card={card}
+              field={field}
+              studio={@studio}
+              on.remind={@reminding.open(card.terms.id)}
+              on.pay={@paying_for = card}
+            />
           }
         </data_table.Table>
         <Pager table={@table}/>
@@ -56,6 +64,15 @@ view ChaseScreen() at "/chase" in Shell {
       </p>
     }
   </main>
+  if @reminding.row is some(card) {
+    // The message starts over if the amount changes, so that it never asks for an old one.
+    <ReminderDialog
+      key={card.payment_to_release.units}
+      card={card}
+      studio={@studio}
+      on.close={@reminding.close()}
+    />
+  }
   if @paying_for is some(card) {
     <RecordPaymentDialog
       currency={@studio.currency}
@@ -75,9 +92,7 @@ view HoldStats(held: List<Card>, currency: Currency) {
   </dl>
 }
 
-view HoldCell(card: Card, field: Str, studio: Studio, on.pay) {
-  var is_reminding = false
-
+view HoldCell(card: Card, field: Str, studio: Studio, on.remind, on.pay) {
   match field {
     "terms.title" => <div class="two-lines">
       <b>{card.terms.title}</b><small>{card.commission}</small>
@@ -96,7 +111,7 @@ view HoldCell(card: Card, field: Str, studio: Studio, on.pay) {
         <button
           class="small ghost"
           aria-label="Write a reminder for {card.terms.title}"
-          on.click={@is_reminding = true}
+          on.click={on.remind()}
         >
           <Icon name={icons.mail}/><span class="laptop-only">"Remind"</span>
         </button>
@@ -109,15 +124,6 @@ view HoldCell(card: Card, field: Str, studio: Studio, on.pay) {
         </button>
       }
     </div>
-  }
-  if @is_reminding {
-    // The message starts over if the amount changes, so that it never asks for an old one.
-    <ReminderDialog
-      key={card.payment_to_release.units}
-      card={card}
-      studio={studio}
-      on.close={@is_reminding = false}
-    />
   }
 }
 

@@ -8,7 +8,7 @@ import ../../src/cards { Card, Standing }
 import ../../src/clients { CommissionPlan }
 import ../../src/commissions
 import ../../src/studio { Studio }
-import ./commission_forms { NewStageDialog, RenameCommissionDialog }
+import ./commission_forms { EditStageDialog, NewStageDialog, RenameCommissionDialog }
 import ./dates { DueBadge, short_date }
 import ./stage_actions { StageActions }
 
@@ -77,6 +77,8 @@ view CommissionActions(commission: CommissionPlan, currency: Currency) {
 }
 
 view StageRow(card: Card, studio: Studio) {
+  var is_editing = false
+
   <li>
     <div class="two-lines">
       <b>{card.terms.title}</b>
@@ -96,7 +98,10 @@ view StageRow(card: Card, studio: Studio) {
       }
     </span>
     <span class="fee number">{studio.currency.format(card.terms.fee)}</span>
-    <StageActions card={card} studio={studio}/>
+    <StageActions card={card} studio={studio} on.revise={@is_editing = true}/>
+    if @is_editing {
+      <EditStageDialog card={card} currency={studio.currency} on.close={@is_editing = false}/>
+    }
   </li>
 }
 

@@ -6,6 +6,7 @@ import widgets/menus { Menu, MenuItem }
 import ../../src/payments { PaymentRow }
 import ../../src/studio { Studio }
 import ./layout { Pager }
+import ./open_row { open_row }
 import ./payment_forms { CorrectPaymentDialog, VoidPaymentDialog }
 
 pub view PaymentsTable(payments: List<PaymentRow>, studio: Studio, shows_client: Bool) {
@@ -20,6 +21,9 @@ pub view PaymentsTable(payments: List<PaymentRow>, studio: Studio, shows_client:
   live table =
     data_table.table(payments, row => row.id, @columns, default_sort: "-receipt.received_on")
   live total = @table.matching_rows().filter(row => not row.is_void).sum(row => row.receipt.amount)
+  live changeable = payments.filter(row => not row.is_void)
+  live correcting = open_row(@changeable, row => row.id)
+  live voiding = open_row(@changeable, row => row.id)
 
   if not payments.is_empty() {
     <div class="row">
@@ -29,13 +33,27 @@ pub view PaymentsTable(payments: List<PaymentRow>, studio: Studio, shows_client:
   }
   <div class="card ledger">
     <data_table.Table table={@table} label="Payments" empty="No payments have been recorded yet.">
-      view cell(row, field) { <PaymentCell row={row} field={field} studio={studio}/> }
+      view cell(row, field) {
+        <PaymentCell
+          row={row}
+          field={field}
+          studio={studio}
+          on.correct={@correcting.open(row.id)}
+          on.void={@voiding.open(row.id)}
+        />
+      }
     </data_table.Table>
     <Pager table={@table}/>
   </div>
+  if @correcting.row is some(row) {
+    <CorrectPaymentDialog row={row} currency={studio.currency} on.close={@correcting.close()}/>
+  }
+  if @voiding.row is some(row) {
+    <VoidPaymentDialog row={row} currency={studio.currency} on.close={@voiding.close()}/>
+  }
 }
 
-view PaymentCell(row: PaymentRow, field: Str, studio: Studio) {
+view PaymentCell(row: PaymentRow, field: Str, studio: Studio, on.correct, on.void) {
   live amount = studio.currency.format(row.receipt.amount)
 
   match field {
@@ -49,27 +67,11 @@ view PaymentCell(row: PaymentRow, field: Str, studio: Studio) {
       "{@amount}"
     }
     else => if studio.allowed.has(:record) and not row.is_void {
-      <PaymentMenu row={row} studio={studio}/>
+      <Menu class="ghost icon small" aria-label="Change {@amount} from {row.client}">
+        view label() { <Icon name={icons.ellipsis}/> }
+        <MenuItem on.click={on.correct()}>"Correct"</MenuItem>
+        <MenuItem on.click={on.void()}>"Void"</MenuItem>
+      </Menu>
     }
-  }
-}
-
-view PaymentMenu(row: PaymentRow, studio: Studio) {
-  var is_correcting = false
-  var is_voiding = false
-
-  <Menu
-    class="ghost icon small"
-    aria-label="Change {studio.currency.format(row.receipt.amount)} from {row.client}"
-  >
-    view label() { <Icon name={icons.ellipsis}/> }
-    <MenuItem on.click={@is_correcting = true}>"Correct"</MenuItem>
-    <MenuItem on.click={@is_voiding = true}>"Void"</MenuItem>
-  </Menu>
-  if @is_correcting {
-    <CorrectPaymentDialog row={row} currency={studio.currency} on.close={@is_correcting = false}/>
-  }
-  if @is_voiding {
-    <VoidPaymentDialog row={row} currency={studio.currency} on.close={@is_voiding = false}/>
   }
 }

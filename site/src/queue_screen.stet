@@ -6,16 +6,18 @@ import ../../src/cards { Card }
 import ../../src/clients
 import ../../src/queue
 import ../../src/studio { Studio }
-import ./commission_forms { NewCommissionDialog }
+import ./commission_forms { EditStageDialog, NewCommissionDialog }
 import ./dates { DueBadge }
 import ./layout { Shell }
 import ./meter { Meter, MeterKey }
+import ./open_row { open_row }
 import ./stage_actions { StageActions }
 
 view QueueScreen() at "/queue" in Shell {
   live studio = await Server.studio.current()
   live board = await Server.queue.board()
   live clients = await Server.clients.list()
+  live editor = open_row(@board.ready + @board.held + @board.in_progress, card => card.terms.id)
   var is_adding = false
 
   <title>"Queue"</title>
@@ -30,13 +32,25 @@ view QueueScreen() at "/queue" in Shell {
     </header>
     if @clients.is_empty() and @studio.allowed.has(:plan) { <FirstSteps/> }
     <div class="lanes">
-      <Lane name="ready" title="Ready to start" cards={@board.ready} studio={@studio}>
+      <Lane
+        name="ready"
+        title="Ready to start"
+        cards={@board.ready}
+        studio={@studio}
+        editor={@editor}
+      >
         "Nothing is ready to start."
       </Lane>
-      <Lane name="held" title="On hold" cards={@board.held} studio={@studio}>
+      <Lane name="held" title="On hold" cards={@board.held} studio={@studio} editor={@editor}>
         "Nothing is waiting on a payment."
       </Lane>
-      <Lane name="started" title="In progress" cards={@board.in_progress} studio={@studio}>
+      <Lane
+        name="started"
+        title="In progress"
+        cards={@board.in_progress}
+        studio={@studio}
+        editor={@editor}
+      >
         "Your desk is clear."
       </Lane>
     </div>
@@ -44,6 +58,9 @@ view QueueScreen() at "/queue" in Shell {
   </main>
   if @is_adding {
     <NewCommissionDialog currency={@studio.currency} on.close={@is_adding = false}/>
+  }
+  if @editor.row is some(card) {
+    <EditStageDialog card={card} currency={@studio.currency} on.close={@editor.close()}/>
   }
 }
 
@@ -67,7 +84,14 @@ view FirstSteps() {
 }
 
 // `children` is what it says when it's empty.
-view Lane(name: Literal, title: Str, cards: List<Card>, studio: Studio, children: view()) {
+view Lane(
+  name: Literal,
+  title: Str,
+  cards: List<Card>,
+  studio: Studio,
+  editor: open_row<Card>,
+  children: view(),
+) {
   <section class="lane {name}" aria-label={title}>
     <header>
       <h2>{title}</h2>
@@ -77,12 +101,14 @@ view Lane(name: Literal, title: Str, cards: List<Card>, studio: Studio, children
     </header>
     if cards.is_empty() { <p class="empty">children()</p> }
     <ul tabindex="-1">
-      for card in cards key card.terms.id { <StageCard card={card} lane={cards} studio={studio}/> }
+      for card in cards key card.terms.id {
+        <StageCard card={card} lane={cards} studio={studio} editor={editor}/>
+      }
     </ul>
   </section>
 }
 
-view StageCard(card: Card, lane: List<Card>, studio: Studio) {
+view StageCard(card: Card, lane: List<Card>, studio: Studio, editor: open_row<Card>) {
   <li class="card stage">
     <div class="heading">
       <h3>{card.terms.title}</h3>
@@ -98,7 +124,7 @@ view StageCard(card: Card, lane: List<Card>, studio: Studio) {
     }
     <footer>
       <DueBadge due={card.due}/>
-      <StageActions card={card} studio={studio}/>
+      <StageActions card={card} studio={studio} on.revise={editor.open(card.terms.id)}/>
     </footer>
   </li>
 }

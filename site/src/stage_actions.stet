@@ -9,15 +9,13 @@ import ../../src/cards { Card }
 import ../../src/commissions
 import ../../src/studio { Studio }
 import ../../src/work { Hold }
-import ./commission_forms { EditStageDialog }
 import ./layout { DialogButtons, Field }
 import ./meter { Meter }
 
-pub view StageActions(card: Card, studio: Studio) {
+pub view StageActions(card: Card, studio: Studio, on.revise) {
   live title = card.terms.title
   live decision = calls.deciding_on(card.terms)
   var is_overriding = false
-  var is_editing = false
 
   // Otherwise the dialog would open by itself if the stage were held again.
   task end_override_with_the_hold {
@@ -68,7 +66,7 @@ pub view StageActions(card: Card, studio: Studio) {
     }
     <Menu class="ghost icon small" aria-label="More for {@title}">
       view label() { <Icon name={icons.ellipsis}/> }
-      <MenuItem on.click={@is_editing = true}>"Edit"</MenuItem>
+      <MenuItem on.click={on.revise()}>"Edit"</MenuItem>
       if card.terms.status is :waiting {
         <MenuItem on.click={await delete()}>"Delete stage"</MenuItem>
       } else {
@@ -78,9 +76,6 @@ pub view StageActions(card: Card, studio: Studio) {
       }
     </Menu>
   </div>
-  if @is_editing {
-    <EditStageDialog card={card} currency={studio.currency} on.close={@is_editing = false}/>
-  }
   if @is_overriding and card.standing is :held {
     <OverrideDialog card={card} currency={studio.currency} on.close={@is_overriding = false}/>
   }
