@@ -1,8 +1,10 @@
+import calls { Edit }
 import test_tabs { css }
 import server/scenarios { becomes_true, wait }
 import ./account { signed_in }
+import ./commissions
 import ./helpers {
-  add_client, add_commission, last_payment, pay, planned, receipt, void_last_payment,
+  add_client, add_commission, card_of, last_payment, pay, planned, receipt, void_last_payment,
 }
 import ./main { play }
 import ./payments
@@ -82,6 +84,30 @@ test "a reminder asks the client for that payment, and doesn't tell them their l
       == "mailto:accounts@larkspur.example?subject=Payment%20for%20The%20Fox%20Who%20Kept%20Bees&body=Please%20pay%20%26%20thanks"
     tab.click("Copy")
     expect tab.is_visible("The reminder has been copied.")
+  })
+}
+
+test "a reminder follows its stage until she edits it, and then she's told what has changed" {
+  play(() => {
+    sample = busy_studio()
+    tab = sample.bea.open_tab("/chase")
+    tab.click("Write a reminder for Cover art")
+    later =
+      Edit.of(planned("Cover art", 1200, "2027-03-05"), planned("Cover art", 1200, "2027-04-09"))
+    _ = sample.ida.send(
+      Server.commissions.update_stage(card_of(sample.ida, "Cover art").terms.id, later)
+    )
+    expect becomes_true(15s, () => tab.value("Message").contains("is due on April 9, 2027"))
+    _ = pay(sample.ida, sample.larkspur, 10)
+    expect becomes_true(15s, () => tab.value("Message").contains("a payment of $90.00"))
+
+    warning = css("dialog .alert")
+    tab.type("Message", "Dear Sam, it's just $90")
+    expect tab.count(warning) == 0
+    _ = pay(sample.ida, sample.larkspur, 20)
+    expect becomes_true(15s, () => tab.count(warning) == 1)
+    expect tab.has_text(warning, "now needs a payment of $70.00, and its due date is April 9, 2027")
+    expect tab.value("Message") == "Dear Sam, it's just $90"
   })
 }
 

@@ -65,13 +65,7 @@ view ChaseScreen() at "/chase" in Shell {
     }
   </main>
   if @reminding.row is some(card) {
-    // The message starts over if the amount changes, so that it never asks for an old one.
-    <ReminderDialog
-      key={card.payment_to_release.units}
-      card={card}
-      studio={@studio}
-      on.close={@reminding.close()}
-    />
+    <ReminderDialog card={card} studio={@studio} on.close={@reminding.close()}/>
   }
   if @paying_for is some(card) {
     <RecordPaymentDialog

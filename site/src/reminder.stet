@@ -8,8 +8,15 @@ import ../../src/cards { Card }
 import ../../src/studio { Studio }
 import ./dates
 
+// What she has made of the message, and what it said when she began.
+data Rewrite { text: Text, began_as: Text }
+
+// The message follows the stage until she edits it. After that it's hers, and she's told of a change.
 pub view ReminderDialog(card: Card, studio: Studio, on.close) {
-  var message = reminder(card, studio)
+  var rewrite: Rewrite? = none
+  live suggested = reminder(card, studio)
+  live message = @rewrite?.text else @suggested
+  live began_as = @rewrite?.began_as else @suggested
   live subject = "Payment for {card.commission}"
 
   fn copy_message() {
@@ -23,7 +30,19 @@ pub view ReminderDialog(card: Card, studio: Studio, on.close) {
   <Dialog class="roomy" aria-label="Reminder" on.close={on.close()}>
     <form on.submit={await copy_message()}>
       <h2>"Remind {card.client}"</h2>
-      <label>"Message" <textarea value={edit @message} data-never-store=""></textarea></label>
+      <label>
+        "Message"
+        <textarea
+          value={@message}
+          on.input={@rewrite = Rewrite { text: value, began_as: @began_as }}
+          data-never-store=""
+        ></textarea>
+      </label>
+      if @began_as != @suggested {
+        <p class="alert warning" role="alert">
+          "Check your message, since this has changed. {card.terms.title} now needs a payment of {studio.currency.format(card.payment_to_release)}, and its due date is {locale.date(card.due, :long)}."
+        </p>
+      }
       <footer>
         <button type="button" on.click={on.close()}>"Close"</button>
         <button><Icon name={icons.clipboard}/>"Copy"</button>
