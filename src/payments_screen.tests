@@ -1,7 +1,7 @@
-import test_tabs { css }
+import test_tabs { BrowserTab, css, open_blank_tab }
 import server/scenarios { anonymous, becomes_true }
-import ./account { signed_in }
-import ./helpers { correct_last_payment, holds, pay, void_last_payment }
+import ./account { sign_in_by_form, signed_in }
+import ./helpers { correct_last_payment, holds, last_payment, pay, receipt, void_last_payment }
 import ./history
 import ./main { play }
 import ./people { invited }
@@ -64,6 +64,27 @@ test "a correction doesn't overwrite one that was made while its form was open" 
     tab.click("Save correction")
     expect tab.has_text(css("dialog"), "while you were editing")
     expect holds(sample.ida)[1] == "Cover art 10.00"
+  })
+}
+
+fn payments_in(zone: Str, name: Str) -> BrowserTab {
+  tab = open_blank_tab(browser: name)
+  tab.set_time_zone(zone)
+  tab.visit("/payments")
+  sign_in_by_form(tab, name, "a-password")
+  tab
+}
+
+test "a payment from March 1 can be corrected in Honolulu, where it's still February 28" {
+  play(() => {
+    sample = busy_studio()
+    _ = pay(sample.bea, sample.tidewater, 8000)
+    tab = payments_in("Pacific/Honolulu", "ida")
+    tab.click("Change $8,000.00 from Tidewater Brewing")
+    tab.click("Correct")
+    tab.type("Amount", "80")
+    tab.click("Save correction")
+    expect last_payment(sample.bea).receipt == receipt(80)
   })
 }
 
