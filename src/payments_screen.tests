@@ -1,9 +1,10 @@
 import test_tabs { BrowserTab, css, open_blank_tab }
-import server/scenarios { anonymous, becomes_true }
+import server/scenarios { anonymous, becomes_true, wait }
 import ./account { sign_in_by_form, signed_in }
-import ./helpers { correct_last_payment, holds, last_payment, pay, receipt, void_last_payment }
+import ./helpers { correct_last_payment, day, holds, last_payment, pay, receipt, void_last_payment }
 import ./history
 import ./main { play }
+import ./payments
 import ./people { invited }
 import ./sample { busy_studio }
 
@@ -67,11 +68,11 @@ test "a correction doesn't overwrite one that was made while its form was open" 
   })
 }
 
-fn payments_in(zone: Str, name: Str) -> BrowserTab {
-  tab = open_blank_tab(browser: name)
+fn payments_in(zone: Str) -> BrowserTab {
+  tab = open_blank_tab()
   tab.set_time_zone(zone)
   tab.visit("/payments")
-  sign_in_by_form(tab, name, "a-password")
+  sign_in_by_form(tab, "ida", "a-password")
   tab
 }
 
@@ -79,12 +80,40 @@ test "a payment from March 1 can be corrected in Honolulu, where it's still Febr
   play(() => {
     sample = busy_studio()
     _ = pay(sample.bea, sample.tidewater, 8000)
-    tab = payments_in("Pacific/Honolulu", "ida")
+    tab = payments_in("Pacific/Honolulu")
     tab.click("Change $8,000.00 from Tidewater Brewing")
     tab.click("Correct")
     tab.type("Amount", "80")
     tab.click("Save correction")
     expect last_payment(sample.bea).receipt == receipt(80)
+  })
+}
+
+test "any payment that the server accepts can be corrected in any time zone, but not postdated" {
+  // This is the date in each zone at 10:30 UTC.
+  (zone, today) = each(
+    ("Pacific/Pago_Pago", "2027-02-28"),
+    ("Europe/London", "2027-03-01"),
+    ("Pacific/Kiritimati", "2027-03-02"),
+  )
+  saved = each("2026-12-31", "2027-03-01", "2027-03-02")
+  too_late = day(if saved > today { saved } else { today }).plus_days(1) else panic("it's 2027")
+  play(() => {
+    sample = busy_studio()
+    wait(90m)
+    _ = sample.bea.send(Server.payments.record(sample.tidewater, receipt(8000, on: saved)))
+    tab = payments_in(zone)
+    tab.click("Change $8,000.00 from Tidewater Brewing")
+    tab.click("Correct")
+    tab.type("Amount", "80")
+    tab.type("Received on", "{too_late}")
+    tab.click("Save correction")
+    expect last_payment(sample.bea).receipt == receipt(8000, on: saved)
+
+    typed = each(saved, today)
+    tab.type("Received on", typed)
+    tab.click("Save correction")
+    expect last_payment(sample.bea).receipt == receipt(80, on: typed)
   })
 }
 
