@@ -30,7 +30,7 @@ Who may do what:
 
 ## Other rules
 - Nobody joins by themselves. The illustrator invites each person by email.
-- A payment can't be dated in the future. The server has no time zone, so it accepts any date that has begun somewhere.
+- A payment can't be dated in the future. The server has no time zone, so it accepts any date that has begun somewhere. The page stops at the reader's own today, but a correction may keep a later date that's already saved.
 - A payment is credited to its client, and not to one stage. A client may pay ahead, and has to if a fee is more than their limit.
 - A payment that bounced, or went to the wrong client, is voided. It stays in the list.
 - A payment is listed under whoever recorded it. The history says who corrected or voided it.

@@ -2,6 +2,7 @@
 import calls
 import editing { Draft }
 import locale
+import time
 import widgets/dialog { Dialog }
 import widgets/toasts
 import ../../share/money { Currency, Money }
@@ -32,7 +33,7 @@ pub view RecordPaymentDialog(currency: Currency, client_id: Str = "", amount: Mo
     >
       <h2>"Record a payment"</h2>
       <ClientSelect value={edit @payer}/>
-      <ReceiptFields receipt={edit @draft} currency={currency}/>
+      <ReceiptFields receipt={edit @draft} currency={currency} latest={dates.today}/>
       if @draft.amount.value() is some(typed) {
         <ReleasePreview client_id={@payer} amount={typed}/>
       }
@@ -62,6 +63,9 @@ fn describe_release(titles: [Text]) -> Text {
 pub view CorrectPaymentDialog(row: PaymentRow, currency: Currency, on.close) {
   var draft = Draft.of(row.receipt)
 
+  // Whoever recorded it may be in a time zone where it's already tomorrow.
+  live latest = if row.receipt.received_on > dates.today { row.receipt.received_on } else { dates.today }
+
   <Dialog aria-label="Correct a payment" on.close={on.close()}>
     <form
       edits={edit @draft}
@@ -72,7 +76,7 @@ pub view CorrectPaymentDialog(row: PaymentRow, currency: Currency, on.close) {
       }
     >
       <h2>"Correct a payment from {row.client}"</h2>
-      <ReceiptFields receipt={edit @draft} currency={currency}/>
+      <ReceiptFields receipt={edit @draft} currency={currency} latest={@latest}/>
       <ReasonField/>
       <DialogButtons save="Save correction" on.cancel={on.close()}/>
     </form>
@@ -106,14 +110,14 @@ view ReasonField() {
   </p>
 }
 
-view ReceiptFields(edit receipt: Draft<Receipt>, currency: Currency) {
+view ReceiptFields(edit receipt: Draft<Receipt>, currency: Currency, latest: time.Date) {
   <div class="pair">
     <MoneyField label="Amount" currency={currency} value={edit @receipt.amount}/>
     <Field
       label="Received on"
       type="date"
       value={edit @receipt.received_on}
-      max="{dates.today}"
+      max="{latest}"
       required
     />
   </div>
