@@ -27,6 +27,15 @@ test "payments are listed by when they came, and the total follows the search an
   })
 }
 
+test "a payment is found by its amount, as that's shown" {
+  play(() => {
+    tab = busy_studio().bea.open_tab("/payments")
+    tab.type("Search", "$900.00")
+    wait(2s)
+    expect tab.texts(css("tbody td:nth-child(3)")) == ["INV-041"]
+  })
+}
+
 test "the bookkeeper records a payment, corrects it and voids it" {
   play(() => {
     sample = busy_studio()
