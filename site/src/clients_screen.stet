@@ -1,4 +1,5 @@
 // The list of clients.
+import fields
 import icons { Icon }
 import extra/data_table
 import ../../share/money { Currency }
@@ -8,18 +9,39 @@ import ./layout { Pager, Shell }
 import ./meter { Meter, at_least_zero, room_label }
 import ../../src/studio
 
+// The table searches fields, so this has one for what each figure's cell says.
+data Line { client: ListedClient, holds: Text, unpaid: Text, limit: Text, room: Text }
+
+Line is fields.Fields
+
+fn Line.new(client: ListedClient, currency: Currency) -> Line {
+  Line {
+    client,
+    holds: if client.held_count > 0 {
+      client.held_count.with_noun("stage", "stages")
+    } else {
+      "None"
+    },
+    unpaid: currency.format(client.unpaid),
+    limit: currency.format(client.account.limit),
+    room: room_label(client.room, currency),
+  }
+}
+
 const columns = [
-  data_table.column("name", "Client", cell_class: "wrap"),
-  data_table.column("held_count", "On hold"),
-  data_table.column("unpaid", "Unpaid"),
-  data_table.column("account.limit", "Limit"),
-  data_table.column("room", "Room left", width: 280),
+  data_table.column("client.name", "Client", cell_class: "wrap"),
+  data_table.column("client.held_count", "On hold", also_shows: ["holds"]),
+  data_table.column("client.unpaid", "Unpaid", also_shows: ["unpaid"]),
+  data_table.column("client.account.limit", "Limit", also_shows: ["limit"]),
+  data_table.column("client.room", "Room left", width: 280, also_shows: ["room"]),
 ]
 
 view ClientsScreen() at "/clients" in Shell {
   live studio = await Server.studio.current()
   live listed = await Server.clients.list()
-  live table = data_table.table(@listed, client => client.id, columns, default_sort: "name")
+  live lines = @listed.map(client => Line(client, @studio.currency))
+  live table =
+    data_table.table(@lines, line => line.client.id, columns, default_sort: "client.name")
   var is_adding = false
 
   <title>"Clients"</title>
@@ -40,8 +62,8 @@ view ClientsScreen() at "/clients" in Shell {
     }
     <div class="card ledger">
       <data_table.Table table={@table} label="Clients" empty="There are no clients yet.">
-        view cell(client, field) {
-          <ClientCell client={client} field={field} currency={@studio.currency}/>
+        view cell(line, field) {
+          <ClientCell line={line} field={field} currency={@studio.currency}/>
         }
       </data_table.Table>
       <Pager table={@table}/>
@@ -69,19 +91,21 @@ view ClientStats(listed: List<ListedClient>, currency: Currency) {
   </dl>
 }
 
-view ClientCell(client: ListedClient, field: Str, currency: Currency) {
+view ClientCell(line: Line, field: Str, currency: Currency) {
+  live client = line.client
+
   match field {
-    "name" => <a class="row-link" href="/clients/{client.id}"><b>{client.name}</b></a>
-    "held_count" => if client.held_count > 0 {
-      <span class="badge danger">{client.held_count.with_noun("stage", "stages")}</span>
-    } else {
-      <span class="muted">"None"</span>
-    }
-    "unpaid" => "{currency.format(client.unpaid)}"
-    "account.limit" => "{currency.format(client.account.limit)}"
+    "client.name" => <a class="row-link" href="/clients/{@client.id}"><b>{@client.name}</b></a>
+    "client.held_count" => <span
+      class={if @client.held_count > 0 { "badge danger" } else { "muted" }}
+    >
+      {line.holds}
+    </span>
+    "client.unpaid" => "{line.unpaid}"
+    "client.account.limit" => "{line.limit}"
     else => <div class="two-lines room">
-      <Meter account={client.account} currency={currency}/>
-      <small>{room_label(client.room, currency)}</small>
+      <Meter account={@client.account} currency={currency}/>
+      <small>{line.room}</small>
     </div>
   }
 }

@@ -64,7 +64,11 @@ pub view CorrectPaymentDialog(row: PaymentRow, currency: Currency, on.close) {
   var draft = Draft.of(row.receipt)
 
   // Whoever recorded it may be in a time zone where it's already tomorrow.
-  live latest = if row.receipt.received_on > dates.today { row.receipt.received_on } else { dates.today }
+  live latest = if row.receipt.received_on > dates.today {
+    row.receipt.received_on
+  } else {
+    dates.today
+  }
 
   <Dialog aria-label="Correct a payment" on.close={on.close()}>
     <form

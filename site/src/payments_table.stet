@@ -1,26 +1,44 @@
 // A table of payments, for all clients or for one, with the buttons that correct them.
+import fields
 import icons { Icon }
 import locale
 import extra/data_table
 import widgets/menus { Menu, MenuItem }
+import ../../share/money { Currency }
 import ../../src/payments { PaymentRow }
 import ../../src/studio { Studio }
 import ./layout { Pager }
 import ./open_row { open_row }
 import ./payment_forms { CorrectPaymentDialog, VoidPaymentDialog }
 
+// The table searches fields, so this has one for what the amount's cell says.
+data Line { row: PaymentRow, shown_amount: Text }
+
+Line is fields.Fields
+
+fn Line.new(row: PaymentRow, currency: Currency) -> Line {
+  amount = currency.format(row.receipt.amount)
+  Line { row, shown_amount: if row.is_void { "Void {amount}" } else { amount } }
+}
+
 pub view PaymentsTable(payments: List<PaymentRow>, studio: Studio, shows_client: Bool) {
   live columns = [
-    data_table.column("receipt.received_on", "Received"),
-    data_table.column("client", "Client", hidden: not shows_client, cell_class: "wrap"),
-    data_table.column("receipt.reference", "Reference", cell_class: "wrap"),
-    data_table.column("recorded_by", "Recorded by"),
-    data_table.column("receipt.amount", "Amount"),
+    data_table.column("row.receipt.received_on", "Received"),
+    data_table.column("row.client", "Client", hidden: not shows_client, cell_class: "wrap"),
+    data_table.column("row.receipt.reference", "Reference", cell_class: "wrap"),
+    data_table.column("row.recorded_by", "Recorded by"),
+    data_table.column("row.receipt.amount", "Amount", also_shows: ["shown_amount"]),
     data_table.actions_column("Actions"),
   ]
-  live table =
-    data_table.table(payments, row => row.id, @columns, default_sort: "-receipt.received_on")
-  live total = @table.matching_rows().filter(row => not row.is_void).sum(row => row.receipt.amount)
+  live lines = payments.map(row => Line(row, studio.currency))
+  live table = data_table.table(
+    @lines,
+    line => line.row.id,
+    @columns,
+    default_sort: "-row.receipt.received_on",
+  )
+  live total =
+    @table.matching_rows().filter(line => not line.row.is_void).sum(line => line.row.receipt.amount)
   live changeable = payments.filter(row => not row.is_void)
   live correcting = open_row(@changeable, row => row.id)
   live voiding = open_row(@changeable, row => row.id)
@@ -33,13 +51,13 @@ pub view PaymentsTable(payments: List<PaymentRow>, studio: Studio, shows_client:
   }
   <div class="card ledger">
     <data_table.Table table={@table} label="Payments" empty="No payments have been recorded yet.">
-      view cell(row, field) {
+      view cell(line, field) {
         <PaymentCell
-          row={row}
+          row={line.row}
           field={field}
           studio={studio}
-          on.correct={@correcting.open(row.id)}
-          on.void={@voiding.open(row.id)}
+          on.correct={@correcting.open(line.row.id)}
+          on.void={@voiding.open(line.row.id)}
         />
       }
     </data_table.Table>
@@ -57,11 +75,11 @@ view PaymentCell(row: PaymentRow, field: Str, studio: Studio, on.correct, on.voi
   live amount = studio.currency.format(row.receipt.amount)
 
   match field {
-    "receipt.received_on" => "{locale.date(row.receipt.received_on)}"
-    "client" => <a href="/clients/{row.client_id}">{row.client}</a>
-    "receipt.reference" => "{row.receipt.reference}"
-    "recorded_by" => "{row.recorded_by}"
-    "receipt.amount" => if row.is_void {
+    "row.receipt.received_on" => "{locale.date(row.receipt.received_on)}"
+    "row.client" => <a href="/clients/{row.client_id}">{row.client}</a>
+    "row.receipt.reference" => "{row.receipt.reference}"
+    "row.recorded_by" => "{row.recorded_by}"
+    "row.receipt.amount" => if row.is_void {
       <span class="badge danger">"Void"</span>" "<del>{@amount}</del>
     } else {
       "{@amount}"

@@ -11,7 +11,8 @@ import ./dates
 // What she has made of the message, and what it said when she began.
 data Rewrite { text: Text, began_as: Text }
 
-// The message follows the stage until she edits it. After that it's hers, and she's told of a change.
+// The message follows the stage until she edits it. After that it's hers, and she's told of a
+// change.
 pub view ReminderDialog(card: Card, studio: Studio, on.close) {
   var rewrite: Rewrite? = none
   live suggested = reminder(card, studio)
