@@ -156,6 +156,15 @@ test "a reference that's pasted with a no-break space is still a repeat" {
   })
 }
 
+test "a reference with a no-break hyphen, or the blank that a pasted picture leaves, is a repeat too" {
+  play(() => {
+    (_, bea, fox) = studio_with_holds()
+    _ = pay(bea, fox, 200, "INV-7")
+    expect pay(bea, fox, 200, each("INV\u{2011}7", "INV-7\u{fffc}")) fails e
+      and e.message.contains("has already been recorded")
+  })
+}
+
 // These are the limits of rule 9 in NOTES.md.
 test "a payment that differs in its client, amount, date or reference is credited" {
   play(() => {
