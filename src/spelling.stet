@@ -1,17 +1,32 @@
 import unicode
 
-// Whether two things that people typed differ only in their case and spacing.
+// Whether two things that people typed look the same, apart from their case and spacing.
 pub fn are_alike(a: Str, b: Str) -> Bool { key(a) == key(b) }
 
-// Text that's pasted from a statement or a mail may have no-break spaces, or invisible characters.
+// Text that's pasted from a statement or a mail may have no-break spaces and hyphens, or
+// invisible characters.
 fn key(text: Str) -> Text {
   var plain = ""
   for char in text.chars {
-    if unicode.is_default_ignorable(char) { continue }
-    plain.push_char(if char.is_space() { ' ' } else { char })
+    if drawn_as(char) is some(drawn) { plain.push_char(drawn) }
   }
 
   unicode.name_key(plain.words().list().join(" "))
+}
+
+// Returns none for a character that takes up no room.
+fn drawn_as(char: Char) -> Char? {
+  if char.is_space() { return ' ' }
+  if unicode.is_default_ignorable(char) or unicode.category(char) is :control | :format {
+    return none
+  }
+
+  match char {
+    '\u{fffc}' => none               // what's left of a pasted picture
+    '\u{2800}' | '\u{1d159}' => ' '  // the blanks of braille and of music
+    '\u{2010}' | '\u{2011}' => '-'
+    else => char
+  }
 }
 
 expect are_alike("Éditions Fox", " éditions  FOX ")
