@@ -69,3 +69,11 @@ test "nobody takes a name that someone else has" with scenarios {
     expect signed_in("ida").send(inviting) fails e and e.message.contains("has that name")
   })
 }
+
+test "nobody takes a name that can't be seen" with scenarios {
+  play(() => {
+    (bea, _) = invited("bea", :bookkeeper)
+    expect bea.send(Server.account.rename(Edit.of("bea", "\u{200e}"))) fails e
+      and e.message == "Enter a name that can be seen."
+  })
+}
