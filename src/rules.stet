@@ -160,6 +160,21 @@ fn opened<T>(stored: Private<T>) -> read T? {
   stored.read(private_rows.read_as(stored.owner))
 }
 
+// If this were on the type, one such name from an earlier release would keep the server from
+// starting.
+pub fn names_can_be_seen(before: State, after: State) -> Bool {
+  after.names.all_new_values(
+    before.names,
+    name => copy name,
+    name => not spelling.looks_blank(name),
+  )
+    and after.clients.all_new_values(
+      before.clients,
+      client => client.name,
+      name => not spelling.looks_blank(name),
+    )
+}
+
 pub fn people_are_told_apart(before: State, after: State) -> Bool {
   after.names.all_changes(before.names, (id, _, changed) => {
     name = changed else return true

@@ -3,6 +3,9 @@ import unicode
 // Whether two things that people typed look the same, apart from their case and spacing.
 pub fn are_alike(a: Str, b: Str) -> Bool { key(a) == key(b) }
 
+// Unlike `is_blank`, this is also true of text that has only invisible characters.
+pub fn looks_blank(text: Str) -> Bool { key(text).is_empty() }
+
 // Text that's pasted from a statement or a mail may have no-break spaces and hyphens, or
 // invisible characters.
 fn key(text: Str) -> Text {

@@ -24,6 +24,12 @@ test "a character makes two names differ just if it can be seen" {
   expect wrong.map(char => Int(char).hex(4)) == []
 }
 
+test "a name of one character looks blank just if that can't be seen" {
+  set_time_limit(2m)
+  wrong = characters().filter(char => looks_blank("{char}") != leaves_no_mark(char))
+  expect wrong.map(char => Int(char).hex(4)) == []
+}
+
 // These are drawn alike, and differ only in whether a line may end there.
 test "any hyphen is a hyphen" {
   hyphen = each("\u{2010}", "\u{2011}")

@@ -64,6 +64,9 @@ pub State is saved_state.Stored {
       tx.keeps_rule("no client takes another's name", rules.clients_are_told_apart(before, after))
     proved require kept_client_names
 
+    kept_visible_names = tx.keeps_rule("a name can be seen", rules.names_can_be_seen(before, after))
+    proved require kept_visible_names
+
     kept_currency = tx.keeps_rule(
       "only the illustrator changes the currency, and only before the first payment",
       currency == before.currency or (is_illustrator and payments.size() == 0),

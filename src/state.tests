@@ -82,6 +82,14 @@ test "no two people have the same name, and nor do two clients" {
     .contains("another's name")
 }
 
+test "a name can be seen" {
+  name = each("\u{200e}", "\u{ad} \u{2800}", "\u{3164}")
+  expect broken_by(:viewer, db => db.names.put("viewer", name)).contains("can be seen")
+  nameless = Client { name, email: none, limit: 900 }
+  expect broken_by(:illustrator, db => db.clients.put(each("fox", "new"), nameless))
+    .contains("can be seen")
+}
+
 test "only the illustrator changes clients, limits, commissions and stages" {
   trusted = Client { name: "Fox", email: none, limit: 9000 }
   renamed = Commission { client_id: "fox", title: "Atlas" }
