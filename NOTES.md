@@ -36,6 +36,7 @@ Who may do what:
 - A payment is listed under whoever recorded it. The history says who corrected or voided it.
 - The illustrator can undo a delivery or a start. A stage that she puts back loses its override, and has to fit the limit again.
 - No two clients have the same name. Nor can someone take the name of another person in the studio, so a second account from ADMIN_EMAIL may start as "Illustrator 2".
+- A client's or a person's name has to have something in it that can be seen.
 - Names are the same if they differ only in case, in spaces at their ends, in the kind or number of spaces between words, in the kind of hyphen, or in characters that can't be seen.
 - Only a stage that's waiting can be deleted, and only a commission whose stages all are. Only a client with no commissions and no payments can be.
 - The fee of work that has started can always be lowered, as for a discount.

@@ -29,7 +29,7 @@ Start reading at share/limit.stet, which has the rule, and src/state.stet, which
 - A payment is never deleted or moved to another client, and nor is a stage while it's started or delivered. No commission, stage or payment loses its client, and no stage its commission.
 - A void payment is never changed again. A payment always names whoever recorded it, and isn't recorded or corrected to a day that hasn't begun anywhere.
 - Each override, and each change to a payment, adds a line to that client's history. A line has who made the change and when, and is never edited. The rest of what it says is only tested.
-- No client is given another's name, and no person another's. Which spellings count as the same name is only tested.
+- No client is given another's name, no person another's, and neither is given a blank one. Which spellings count as the same name, or as blank, is only tested.
 
 These are about changes, so they don't vouch for rows that an earlier release saved. Of those, the totals and the references between rows are checked when a new release starts.
 

@@ -24,20 +24,21 @@ export query my_name(user: User, db: State) -> Name { db.names.get(user.id) else
 
 export mutation rename(user: User, edit db: State, name: Edit<Name>) -> Name {
   new_name = name.over(my_name(user, db))
-  check_name_is_free(db, user.id, new_name)
+  check_name(db, user.id, new_name)
   db.names.put(user.id, new_name)
   new_name
 }
 
-// The history shows people by name, so nobody may pass as someone else.
-pub fn check_name_is_free(db: State, user_id: Str, name: Str) {
-  if is_name_taken(db, user_id, name) {
-    fail calls.invalid("Someone else in the studio has that name.")
-  }
+pub fn check_name(db: State, user_id: Str, name: Str) {
+  if name_refusal(db, user_id, name) is some(why) { fail calls.invalid(why) }
 }
 
-pub fn is_name_taken(db: State, user_id: Str, name: Str) -> Bool {
-  db.names.all().to_list().any(((id, other)) => id != user_id and spelling.are_alike(other, name))
+// The history shows people by name, so nobody may go without one, or pass as someone else.
+pub fn name_refusal(db: State, user_id: Str, name: Str) -> Text? {
+  if spelling.looks_blank(name) { return "Enter a name that can be seen." }
+  everyone = db.names.all().to_list()
+  is_taken = everyone.any(((id, other)) => id != user_id and spelling.are_alike(other, name))
+  if is_taken { "Someone else in the studio has that name." } else { none }
 }
 
 export mutation sign_in(edit session: Session, email: Text, password: Password) by anyone {

@@ -74,7 +74,7 @@ export query one(user: User, db: State, id: Text) -> ClientPage {
 export mutation add(user: User, edit db: State, edit tx: Tx, details: ClientDetails) -> Text {
   access.permit(tx, :plan)
   id = tx.new_id()
-  check_name_is_free(db, user, id, details.name)
+  check_name(db, user, id, details.name)
   db.clients.insert(id, details.saved())
   db.add_to_history(edit tx, id, :limit_set(details.limit))
   id
@@ -100,7 +100,7 @@ export mutation update(
   access.permit(tx, :plan)
   client = access.client(db, user, id)
   details = change.over(ClientDetails(client))
-  check_name_is_free(db, user, id, details.name)
+  check_name(db, user, id, details.name)
   db.clients.put(id, details.saved())
   if details.limit != client.limit { db.add_to_history(edit tx, id, :limit_set(details.limit)) }
   details
@@ -128,8 +128,12 @@ fn has_records(db: State, user: User, id: Str) -> Bool {
   not (access.commissions_of(db, user, id).is_empty() and access.payments(db, user, id).is_empty())
 }
 
-// A client who was entered twice would have two limits, and their payments could go to either.
-fn check_name_is_free(db: State, user: User, id: Str, name: Str) {
+fn check_name(db: State, user: User, id: Str, name: Str) {
+  if spelling.looks_blank(name) {
+    fail calls.invalid("Enter a name that can be seen.", field: "name")
+  }
+
+  // A client who was entered twice would have two limits, and their payments could go to either.
   for other_id, other in access.clients(db, user) {
     if other_id != id and spelling.are_alike(other.name, name) {
       fail calls.invalid("You already have a client called {other.name}.", field: "name")

@@ -87,6 +87,13 @@ test "a client can't be given another's name" {
   })
 }
 
+test "a client can't be given a name that can't be seen" {
+  play(() => {
+    expect add_client(signed_in("ida"), "\u{ad}", 5) fails e
+      and e.message == "Enter a name that can be seen."
+  })
+}
+
 test "a client is only deleted if they have no commissions and no payments" {
   play(() => {
     ida = signed_in("ida")

@@ -29,7 +29,7 @@ pub fn add_illustrator() {
 // An earlier account may still be called "Illustrator", and the history has to tell the two apart.
 fn default_name(db: State, user_id: Str) -> Name {
   var name: Name = "Illustrator", number = 1
-  while account.is_name_taken(db, user_id, name) {
+  while account.name_refusal(db, user_id, name) is not none {
     number += 1
     name = "Illustrator {number}"
   }
@@ -73,7 +73,7 @@ Invitation is backend.Change {
   fn save(self, staff: Staff, edit db: State, edit tx: Tx) {
     member = password_reset.invite(edit tx, @email, members.as_staff(staff), database)
     members.set_role(edit tx, member.id, @role.rank(), members.as_staff(staff), database)
-    account.check_name_is_free(db, member.id, @name)
+    account.check_name(db, member.id, @name)
     db.names.put(member.id, @name)
   }
 }
