@@ -14,3 +14,7 @@ pub fn with_rank(rank: Int) -> Role {
   if rank >= Role.illustrator.rank() { return :illustrator }
   if rank >= Role.bookkeeper.rank() { :bookkeeper } else { :viewer }
 }
+
+// The rules about who may do what compare ranks, so they only mean what they say if this is true.
+claim Role.viewer.rank() < Role.bookkeeper.rank() < Role.illustrator.rank()
+claim every role: Role { with_rank(role.rank()) == role }
