@@ -27,8 +27,8 @@ Start reading at share/limit.stet, which has the rule, and src/state.stet, which
 - A change to a payment never changes a stage, so it never cancels work.
 - A client's totals move by exactly as much as their stages' fees and their payments do, and so are always their sums.
 - A payment is never deleted or moved to another client, and nor is a stage while it's started or delivered. No commission, stage or payment loses its client, and no stage its commission.
-- A void payment is never changed again. A payment always names whoever recorded it, and isn't recorded or corrected to a day that hasn't begun anywhere.
-- Each override, and each change to a payment, adds a line to that client's history. A line has who made the change and when, and is never edited. The rest of what it says is only tested.
+- A void payment is never changed again. A payment always names whoever recorded it, and one that counts isn't recorded or corrected to a day that hasn't begun anywhere.
+- A change that overrides a hold or touches a payment adds at least one line to that client's history. A line has who made the change and when, and is never edited. What else it holds is proved only for the calls below.
 - No client is given another's name, no person another's, and neither is given a blank one. Which spellings count as the same name, or as blank, is only tested.
 
 These are about changes, so they don't vouch for rows that an earlier release saved. Of those, the totals and the references between rows are checked when a new release starts.
@@ -42,6 +42,7 @@ These are about changes, so they don't vouch for rows that an earlier release sa
 **For particular calls,** from someone whose role allows them and whose screen isn't out of date. Noticing that a screen is out of date is only tested.
 - A stage that's ready can be started, a hold can be overridden, and work in progress can be delivered. Each changes that one stage, and an override saves the amount that she was shown.
 - A payment from a client, on a day that has begun, can be recorded, and one that isn't void can be voided or corrected to such a day. Only the check for repeats, below, can still refuse it. It's saved as it was typed, and no other payment changes.
+- Recording, correcting or voiding a payment saves a line of history with that payment, as it was and as it is, and an override saves one with the stage's fee and how far over it went. Each has the reason that was typed. The other lines, and the words that any line is shown in, are only tested.
 - An edit to a stage or a client, if it's accepted, is saved as it was typed.
 
 The compiler checks that a saved payment or a line of history is only opened by the rules, or for someone who is signed in. That doesn't cover a client's totals. It's proved that `account.has_anyone`, the one query that a visitor can call today, doesn't depend on the books.

@@ -1,6 +1,7 @@
 // A client's history, in words.
 import fields
 import server/backend { User }
+import server/private_rows
 import ../share/money { Currency }
 import ./access
 import ./account
@@ -51,4 +52,23 @@ fn describe(event: Event, currency: Currency) -> Text {
 fn describe_payment(payment: Payment, currency: Currency) -> Text {
   reference = if payment.reference.is_blank() { "" } else { ", {payment.reference}" }
   "{currency.format(payment.amount)} ({payment.received_on}{reference})"
+}
+
+// ## For the claims of the mutations
+
+// Whether a change gave this client's history a new line that says this.
+pub spec fn has_new_line(
+  before: State,
+  after: State,
+  client_id: Str,
+  event: Event,
+  reason: Str,
+) -> Bool {
+  any id: Text {
+    before.history.row((client_id, id)) is none
+      and after.history.row((client_id, id)) is some(stored)
+      and stored.read(private_rows.read_as(stored.owner)) is some(entry)
+      and entry.event == event
+      and entry.reason == reason
+  }
 }

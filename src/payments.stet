@@ -7,8 +7,9 @@ import server/backend { Tx, User }
 import server/private_rows
 import ./access { FoundPayment }
 import ./account
+import ./history
 import ./queue
-import ./records { Note, Payment, Received, Reference }
+import ./records { Event, Note, Payment, Received, Reference }
 import ./roles { Role }
 import ./state { State }
 
@@ -65,6 +66,9 @@ export mutation record(
     }
   }
 
+  spec recorded = Event.payment_recorded(counted(receipt, old tx.user_id))
+  claim if succeeds { history.has_new_line(old db, db, client_id, recorded, "") }
+
   access.permit(tx, :record)
   _ = access.client(db, user, client_id)
   check_has_arrived(receipt, tx.now)
@@ -101,6 +105,10 @@ export mutation correct(
   }
 
   claim db.payments.differs_only_at(old db.payments, id)
+
+  claim if succeeds and saved(old db, id) is some(was) and result != as_typed(was) {
+    is_logged(old db, db, id, :payment_corrected(was, counted(result, was.recorded_by)), reason)
+  }
 
   access.permit(tx, :record)
   FoundPayment { client_id, payment, .. } = standing_payment(db, user, id)
@@ -139,6 +147,10 @@ export mutation void(
 
   claim db.payments.differs_only_at(old db.payments, id)
 
+  claim if succeeds and saved(old db, id) is some(was) {
+    is_logged(old db, db, id, :payment_voided(was), reason)
+  }
+
   access.permit(tx, :record)
   FoundPayment { client_id, payment, .. } = standing_payment(db, user, id)
   seen.check_unchanged(Receipt(payment))
@@ -172,6 +184,11 @@ spec fn has_begun(day: time.Date, now: Moment) -> Bool { day <= time.date(now + 
 spec fn saved(db: State, id: Str) -> Payment? {
   stored = try db.payments.row(id)
   stored.read(private_rows.read_as(stored.owner))
+}
+
+spec fn is_logged(before: State, after: State, id: Str, event: Event, reason: Str) -> Bool {
+  before.payments.row(id) is some(stored)
+    and history.has_new_line(before, after, stored.owner, event, reason)
 }
 
 spec fn as_typed(payment: Payment) -> Receipt {

@@ -5,6 +5,7 @@ import server/backend { Tx, User }
 import ../share/money { Money }
 import ./access
 import ./cards { Standing, Terms, full_title }
+import ./history
 import ./queue
 import ./records { Event, Note, Override, Stage, Status }
 import ./roles { Role }
@@ -55,6 +56,17 @@ export mutation start_anyway(
   }
 
   claim db.stages.differs_only_at(old db.stages, seen.value.terms.id)
+
+  claim if succeeds and old db.stages.row(seen.value.terms.id) is some(was) {
+    full_title(old db, user, was) returns title
+      and history.has_new_line(
+        old db,
+        db,
+        was.client_id,
+        :overridden(title, was.fee, agreed.over_by),
+        reason,
+      )
+  }
 
   access.permit(tx, :override)
   id = seen.value.terms.id
