@@ -4,7 +4,11 @@
 - **May the illustrator record payments too?** The brief gives that job to her bookkeeper. Here she may as well, since she may have no bookkeeper yet. The history names whoever recorded each one.
 - **Must a commission's stages be done in order?** The brief gives the limit as the only reason for a hold, so here any stage that fits may start, even if an earlier one hasn't.
 - **What does an override cover?** Here it starts one stage, at once. It doesn't raise the limit, and that stage's fee counts against the client's other stages.
-- **How alike must two payments be to count as one entered twice?** The brief doesn't say. Here only a match in client, amount, date and reference is refused (rule 9), since a client may really pay two equal invoices on one day. So the bookkeeper has to spot any other repeat, and void it.
+- **How alike must two payments be to count as one entered twice?** The brief doesn't say. Here only a match in client, amount, date and reference is refused (rule 9), since a client may really pay two equal invoices on one day. So the bookkeeper has to spot any other repeat, and void it. Until she does, it can release work that hasn't been paid for. The form could instead ask before it saves a client's second payment of one amount within a few days.
+- **May people choose their own names?** Here they may, and the history shows only the name that each has now. So a bookkeeper can pass as "Illustrator" by spelling it with a small L, or by taking that name once the illustrator has changed hers. Instead, only the illustrator could name people, or each line could show its author's role.
+- **Are "O'Neil" and "O’Neil" one client?** Here they're two, each with a limit, since the apostrophes differ. A dash and a hyphen differ too.
+- **May a client be deleted once work for them has started?** Here the illustrator can put that work back, delete it, and then delete a client who has never paid. Their history, with any overrides, can no longer be read. Instead, such a client could be kept for good.
+- **Should the spreadsheet protect references that look like dates?** Here "MAR12" is written as it is, which a spreadsheet may turn into a date. The alternative puts a ' before every reference that has a digit, and Excel shows that.
 - **Is one server one studio?** Here it is. Everyone whom the illustrator invites sees all of her clients, and clients don't sign in.
 
 ## Rules that must always hold
@@ -34,13 +38,16 @@ Who may do what:
 - A payment is credited to its client, and not to one stage. A client may pay ahead, and has to if a fee is more than their limit.
 - A payment that bounced, or went to the wrong client, is voided. It stays in the list.
 - A payment is listed under whoever recorded it. The history says who corrected or voided it.
+- A correction that changes nothing adds nothing to the history, so its reason isn't kept.
+- A reminder follows its stage until it's edited. After that its words stay, with a warning if the amount or the stage changes. It closes once the stage is no longer held.
 - The illustrator can undo a delivery or a start. A stage that she puts back loses its override, and has to fit the limit again.
 - No two clients have the same name. Nor can someone take the name of another person in the studio, so a second account from ADMIN_EMAIL may start as "Illustrator 2".
 - A client's or a person's name has to have something in it that can be seen.
-- Names are the same if they differ only in case, in spaces at their ends, in the kind or number of spaces between words, in the kind of hyphen, or in characters that can't be seen.
+- Names are the same if they differ only in case, in spaces at their ends, in the kind or number of spaces between words, in the kind of hyphen, or in characters that can't be seen. If an earlier release saved two such clients, neither can be edited, even to lower a limit, until one is renamed.
+- A new commission needs a stage, but stays if its last one is deleted.
 - Only a stage that's waiting can be deleted, and only a commission whose stages all are. Only a client with no commissions and no payments can be.
 - The fee of work that has started can always be lowered, as for a discount.
-- The studio has one currency, which starts as US dollars and is fixed by the first payment. No amount is over 999,999,999.99.
+- The studio has one currency, which starts as US dollars and is fixed by the first payment, even if that's voided. Until then, changing it relabels every amount, in the history too. No amount is over 999,999,999.99.
 - The payment shown for a held stage is for that stage by itself, so a client's amounts don't add up.
 - A stage with no fee is held too, while its client is over their limit. Work that has started can always be delivered.
 - Stages that are due on the same day are listed in the order that they were added.

@@ -55,7 +55,8 @@ A payment or a correction is refused if it would leave a client with two payment
 - src/model.tests compares most of that with a plain notebook, src/notebook.tests, over generated steps by all three roles. It leaves renaming, and deleting a client, to other tests.
 - That each role is refused the rest, that no reply to a visitor depends on the books, and that only the illustrator can tell someone's address.
 - Screens that are out of date, two people acting at once, a failing disk and restarts, and that a save whose reply was lost is made once.
-- The spreadsheet, and the page, whose figures and lists are read back and compared with sums done by hand. Nothing about either is proved.
+- That a form keeps what's typed in it while other people's changes move its row, and that a search finds whatever a table shows.
+- The spreadsheet, and the page, whose figures and lists are read back and compared with sums done by hand. Nothing about the page or the spreadsheet is proved.
 
 Every list is sent whole, which suits one studio. test/large_studio.py runs the server with 2,000 stages.
 
