@@ -1,11 +1,11 @@
 // A client's history, in words.
 import fields
-import server/backend { User }
-import server/private_rows
+import server/backend { Tx, User }
+import server/private_rows { Private }
 import ../share/money { Currency }
 import ./access
 import ./account
-import ./records { Event, Payment }
+import ./records { Entry, Event, Note, Payment }
 import ./state { State }
 
 pub data HistoryRow {
@@ -56,19 +56,19 @@ fn describe_payment(payment: Payment, currency: Currency) -> Text {
 
 // ## For the claims of the mutations
 
-// Whether a change gave this client's history a new line that says this.
+// Whether a change gave this client's history just one new line, which is signed and says this.
 pub spec fn has_new_line(
   before: State,
   after: State,
+  tx: Tx,
   client_id: Str,
   event: Event,
-  reason: Str,
+  reason: Note,
 ) -> Bool {
+  line = Entry { at: tx.now, user_id: tx.user_id, event, reason }
   any id: Text {
     before.history.row((client_id, id)) is none
-      and after.history.row((client_id, id)) is some(stored)
-      and stored.read(private_rows.read_as(stored.owner)) is some(entry)
-      and entry.event == event
-      and entry.reason == reason
+      and after.history.differs_only_at(before.history, (client_id, id))
+      and identical(after.history.row((client_id, id)), some(Private(client_id, line)))
   }
 }

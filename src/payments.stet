@@ -67,7 +67,9 @@ export mutation record(
   }
 
   spec recorded = Event.payment_recorded(counted(receipt, old tx.user_id))
-  claim if succeeds { history.has_new_line(old db, db, client_id, recorded, "") }
+  claim if succeeds {
+    history.has_new_line(old db, db, old tx, client_id, recorded, "")
+  }
 
   access.permit(tx, :record)
   _ = access.client(db, user, client_id)
@@ -107,7 +109,14 @@ export mutation correct(
   claim db.payments.differs_only_at(old db.payments, id)
 
   claim if succeeds and saved(old db, id) is some(was) and result != as_typed(was) {
-    is_logged(old db, db, id, :payment_corrected(was, counted(result, was.recorded_by)), reason)
+    is_logged(
+      old db,
+      db,
+      old tx,
+      id,
+      :payment_corrected(was, counted(result, was.recorded_by)),
+      reason,
+    )
   }
 
   access.permit(tx, :record)
@@ -148,7 +157,7 @@ export mutation void(
   claim db.payments.differs_only_at(old db.payments, id)
 
   claim if succeeds and saved(old db, id) is some(was) {
-    is_logged(old db, db, id, :payment_voided(was), reason)
+    is_logged(old db, db, old tx, id, :payment_voided(was), reason)
   }
 
   access.permit(tx, :record)
@@ -186,9 +195,16 @@ spec fn saved(db: State, id: Str) -> Payment? {
   stored.read(private_rows.read_as(stored.owner))
 }
 
-spec fn is_logged(before: State, after: State, id: Str, event: Event, reason: Str) -> Bool {
+spec fn is_logged(
+  before: State,
+  after: State,
+  tx: Tx,
+  id: Str,
+  event: Event,
+  reason: Note,
+) -> Bool {
   before.payments.row(id) is some(stored)
-    and history.has_new_line(before, after, stored.owner, event, reason)
+    and history.has_new_line(before, after, tx, stored.owner, event, reason)
 }
 
 spec fn as_typed(payment: Payment) -> Receipt {

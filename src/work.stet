@@ -62,6 +62,7 @@ export mutation start_anyway(
       and history.has_new_line(
         old db,
         db,
+        old tx,
         was.client_id,
         :overridden(title, was.fee, agreed.over_by),
         reason,
