@@ -1,15 +1,10 @@
 # Notes
 
 ## Open questions about the spec
-- **May the illustrator record payments too?** The brief gives that job to her bookkeeper. Here she may as well, since she may have no bookkeeper yet. The history names whoever recorded each one.
-- **Must a commission's stages be done in order?** The brief gives the limit as the only reason for a hold, so here any stage that fits may start, even if an earlier one hasn't.
-- **What does an override cover?** Here it starts one stage, at once. It doesn't raise the limit, and that stage's fee counts against the client's other stages.
 - **How alike must two payments be to count as one entered twice?** The brief doesn't say. Here only a match in client, amount, date and reference is refused (rule 9), since a client may really pay two equal invoices on one day. So the bookkeeper has to spot any other repeat, and void it. Until she does, it can release work that hasn't been paid for. The form could instead ask before it saves a client's second payment of one amount within a few days.
 - **May people choose their own names?** Here they may, and the history shows only the name that each has now. So a bookkeeper can pass as "Illustrator" by spelling it with a small L, or by taking that name once the illustrator has changed hers. Instead, only the illustrator could name people, or each line could show its author's role.
 - **Are "O'Neil" and "O’Neil" one client?** Here they're two, each with a limit, since the apostrophes differ. A dash and a hyphen differ too.
 - **May a client be deleted once work for them has started?** Here the illustrator can put that work back, delete it, and then delete a client who has never paid. Their history, with any overrides, can no longer be read. Instead, such a client could be kept for good.
-- **Should the spreadsheet protect references that look like dates?** Here "MAR12" is written as it is, which a spreadsheet may turn into a date. The alternative puts a ' before every reference that has a digit, and Excel shows that.
-- **Is one server one studio?** Here it is. Everyone whom the illustrator invites sees all of her clients, and clients don't sign in.
 
 ## Rules that must always hold
 Who may do what:
@@ -33,7 +28,11 @@ Who may do what:
 9. A save that the page sends again because its reply was lost is credited once. And no client has two payments that count with the same amount, date and reference, whether they were entered that way or corrected to it. References are compared as names are, and two blank ones are the same. Nothing else is caught, so $500 entered as "INV-7", and again as "INV 7", with no reference or under another date, is credited each time.
 
 ## Other rules
+- One server is one studio. Everyone whom the illustrator invites sees all of her clients, and clients don't sign in.
 - Nobody joins by themselves. The illustrator invites each person by email.
+- The illustrator may record payments, as well as her bookkeeper.
+- Any stage that fits may start, in any order.
+- An override starts one stage, at once. It doesn't raise the limit, and that stage's fee counts against the client's other stages.
 - A payment can't be dated in the future. The server has no time zone, so it accepts any date that has begun somewhere. The page stops at the reader's own today, but a correction may keep a later date that's already saved.
 - A payment is credited to its client, and not to one stage. A client may pay ahead, and has to if a fee is more than their limit.
 - A payment that bounced, or went to the wrong client, is voided. It stays in the list.
@@ -51,3 +50,4 @@ Who may do what:
 - The payment shown for a held stage is for that stage by itself, so a client's amounts don't add up.
 - A stage with no fee is held too, while its client is over their limit. Work that has started can always be delivered.
 - Stages that are due on the same day are listed in the order that they were added.
+- The spreadsheet has a reference such as "MAR12" as it is, though the program that opens it may take that for a date.
