@@ -87,6 +87,17 @@ test "a client can't be given another's name" {
   })
 }
 
+test "a curly apostrophe or a dash doesn't make a second client, but leaving one out does" {
+  play(() => {
+    ida = signed_in("ida")
+    (saved, typed) = each(("O'Neil", "O’Neil"), ("Hart-Lee", "Hart–Lee"))
+    _ = (add_client(ida, "O'Neil", 5), add_client(ida, "Hart-Lee", 5))
+    expect add_client(ida, typed, 5) fails e
+      and e.message == "You already have a client called {saved}."
+    _ = add_client(ida, "ONeil", 5)
+  })
+}
+
 test "a client can't be given a name that can't be seen" {
   play(() => {
     expect add_client(signed_in("ida"), "\u{ad}", 5) fails e

@@ -165,6 +165,14 @@ test "a reference with a no-break hyphen, or the blank that a pasted picture lea
   })
 }
 
+test "a reference with a dash in place of its hyphen is a repeat too" {
+  play(() => {
+    (_, bea, fox) = studio_with_holds()
+    _ = pay(bea, fox, 100, "INV-9")
+    expect pay(bea, fox, 100, "INV–9") fails e and e.message.contains("has already been recorded")
+  })
+}
+
 // These are the limits of rule 9 in NOTES.md.
 test "a payment that differs in its client, amount, date or reference is credited" {
   play(() => {
