@@ -35,3 +35,22 @@ test "any hyphen is a hyphen" {
   hyphen = each("\u{2010}", "\u{2011}")
   expect are_alike("INV-7", "INV{hyphen}7") and not are_alike("INV7", "INV{hyphen}7")
 }
+
+// Every character that can take this one's place in a name.
+fn stand_ins_for(plain: Char) -> List<Char> {
+  characters().filter(char => are_alike("O{plain}N", "O{char}N"))
+}
+
+test "whatever Unicode calls a dash is a hyphen, and nothing else is" {
+  set_time_limit(2m)
+  ranges = unicode.property_ranges("Dash") else panic("Unicode has that property")
+  dashes =
+    characters().filter(char => ranges.chunks(2).any(ends => ends[0] <= Int(char) <= ends[1]))
+  expect stand_ins_for('-') == dashes
+}
+
+test "a curly apostrophe or double quote is a straight one, and nothing else is" {
+  set_time_limit(2m)
+  expect stand_ins_for('\'') == ['\'', '\u{2bc}', '‘', '’', '\u{201a}', '\u{201b}']
+  expect stand_ins_for('"') == ['"', '“', '”', '\u{201e}', '\u{201f}']
+}
