@@ -3,7 +3,6 @@
 ## Open questions about the spec
 - **How alike must two payments be to count as one entered twice?** The brief doesn't say. Here only a match in client, amount, date and reference is refused (rule 9), since a client may really pay two equal invoices on one day. So the bookkeeper has to spot any other repeat, and void it. Until she does, it can release work that hasn't been paid for. The form could instead ask before it saves a client's second payment of one amount within a few days.
 - **May people choose their own names?** Here they may, and the history shows only the name that each has now. So a bookkeeper can pass as "Illustrator" by spelling it with a small L, or by taking that name once the illustrator has changed hers. Instead, only the illustrator could name people, or each line could show its author's role.
-- **Are "O'Neil" and "O’Neil" one client?** Here they're two, each with a limit, since the apostrophes differ. A dash and a hyphen differ too.
 - **May a client be deleted once work for them has started?** Here the illustrator can put that work back, delete it, and then delete a client who has never paid. Their history, with any overrides, can no longer be read. Instead, such a client could be kept for good.
 
 ## Rules that must always hold
@@ -42,7 +41,7 @@ Who may do what:
 - The illustrator can undo a delivery or a start. A stage that she puts back loses its override, and has to fit the limit again.
 - No two clients have the same name. Nor can someone take the name of another person in the studio, so a second account from ADMIN_EMAIL may start as "Illustrator 2".
 - A client's or a person's name has to have something in it that can be seen.
-- Names are the same if they differ only in case, in spaces at their ends, in the kind or number of spaces between words, in the kind of hyphen, or in characters that can't be seen. If an earlier release saved two such clients, neither can be edited, even to lower a limit, until one is renamed.
+- Names are the same if they differ only in case, in spaces at their ends, in the kind or number of spaces between words, in the kind of hyphen or dash, in whether apostrophes and double quotes are straight or curly, or in characters that can't be seen. If an earlier release saved two such clients, neither can be edited, even to lower a limit, until one is renamed.
 - A new commission needs a stage, but stays if its last one is deleted.
 - Only a stage that's waiting can be deleted, and only a commission whose stages all are. Only a client with no commissions and no payments can be.
 - The fee of work that has started can always be lowered, as for a discount.

@@ -6,7 +6,7 @@ pub fn are_alike(a: Str, b: Str) -> Bool { key(a) == key(b) }
 // Unlike `is_blank`, this is also true of text that has only invisible characters.
 pub fn looks_blank(text: Str) -> Bool { key(text).is_empty() }
 
-// Text that's pasted from a statement or a mail may have no-break spaces and hyphens, or
+// Text that's pasted from a statement or a mail may have no-break spaces, dashes, curly quotes or
 // invisible characters.
 fn key(text: Str) -> Text {
   var plain = ""
@@ -24,10 +24,13 @@ fn drawn_as(char: Char) -> Char? {
     return none
   }
 
+  if unicode.category(char) is :dash_punctuation { return '-' }
   match char {
-    '\u{fffc}' => none               // what's left of a pasted picture
-    '\u{2800}' | '\u{1d159}' => ' '  // the blanks of braille and of music
-    '\u{2010}' | '\u{2011}' => '-'
+    '\u{fffc}' => none                                        // what's left of a pasted picture
+    '\u{2800}' | '\u{1d159}' => ' '                           // the blanks of braille and of music
+    '\u{2212}' | '\u{207b}' | '\u{208b}' | '\u{2053}' => '-'  // minus signs, and the swung dash
+    '\u{2018}'..='\u{201b}' | '\u{2bc}' => '\''               // curly apostrophes
+    '\u{201c}'..='\u{201f}' => '"'                            // curly double quotes
     else => char
   }
 }
