@@ -1,9 +1,11 @@
 import test_tabs { css }
+import server/saved_state
 import server/scenarios
 import ./account { signed_in }
 import ./helpers { add_client, add_commission, card_of, holds, pay, planned, start_stage }
 import ./main { play }
 import ./people { invited }
+import ./roles { Role }
 import ./sample { busy_studio }
 
 with scenarios
@@ -96,6 +98,22 @@ test "a curly apostrophe or a dash doesn't make a second client, but leaving one
       and e.message == "You already have a client called {saved}."
     _ = add_client(ida, "ONeil", 5)
   })
+}
+
+// No call can save these two now, so this starts from rows like an earlier release's.
+test "of two saved clients who now count as alike, either can have their limit lowered" {
+  var before = State {}
+  for name in ["O'Neil", "O’Neil"] {
+    before.clients.insert(name, Client { name, email: none, limit: 100 })
+  }
+
+  id = each("O'Neil", "O’Neil")
+  was = ClientDetails { name: id, email: none, limit: 100 }
+  lowering = Edit.of(was, ClientDetails { ..was, limit: 50 })
+  var db = copy before, tx = saved_state.fake_tx("ida", Clock.now(), Role.illustrator.rank())
+  _ = update(backend.fake_user("ida"), edit db, edit tx, id, lowering)
+  saved_state.run_rules(before, db, edit tx)
+  expect tx.broken_rule is none and db.clients.get(id)?.limit == 50
 }
 
 test "a client can't be given a name that can't be seen" {
