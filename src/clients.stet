@@ -9,6 +9,7 @@ import ./access
 import ./cards { Card }
 import ./queue
 import ./records { Client, Name, Title }
+import ./roles { Role }
 import ./spelling
 import ./state { State }
 
@@ -88,6 +89,14 @@ export mutation update(
   id: Text,
   change: Edit<ClientDetails>,
 ) -> ClientDetails {
+  // An edit that leaves the name alone is accepted, whatever names are already saved.
+  claim if old tx.role >= Role.illustrator.rank()
+      and old db.clients.row(id) is some(was)
+      and change.over(ClientDetails(was)) returns typed
+      and typed.name == was.name {
+    succeeds
+  }
+
   // It saves what was typed, and a new limit never changes a stage.
   claim if succeeds and old db.clients.row(id) is some(was) {
     result == change.over(ClientDetails { name: was.name, email: was.email, limit: was.limit })

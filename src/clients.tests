@@ -5,7 +5,6 @@ import ./account { signed_in }
 import ./helpers { add_client, add_commission, card_of, holds, pay, planned, start_stage }
 import ./main { play }
 import ./people { invited }
-import ./roles { Role }
 import ./sample { busy_studio }
 
 with scenarios
