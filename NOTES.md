@@ -41,7 +41,7 @@ Who may do what:
 - The illustrator can undo a delivery or a start. A stage that she puts back loses its override, and has to fit the limit again.
 - No two clients have the same name. Nor can someone take the name of another person in the studio, so a second account from ADMIN_EMAIL may start as "Illustrator 2".
 - A client's or a person's name has to have something in it that can be seen.
-- Names are the same if they differ only in case, in spaces at their ends, in the kind or number of spaces between words, in the kind of hyphen or dash, in whether apostrophes and double quotes are straight or curly, or in characters that can't be seen. If an earlier release saved two such clients, neither can be edited, even to lower a limit, until one is renamed.
+- Names are the same if they differ only in case, in spaces at their ends, in the kind or number of spaces between words, in the kind of hyphen or dash, in whether apostrophes and double quotes are straight or curly, or in characters that can't be seen. What an earlier release saved stays as it is, and an edit that leaves a client's name alone is never refused for that name.
 - A new commission needs a stage, but stays if its last one is deleted.
 - Only a stage that's waiting can be deleted, and only a commission whose stages all are. Only a client with no commissions and no payments can be.
 - The fee of work that has started can always be lowered, as for a discount.

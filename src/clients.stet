@@ -109,7 +109,7 @@ export mutation update(
   access.permit(tx, :plan)
   client = access.client(db, user, id)
   details = change.over(ClientDetails(client))
-  check_name(db, user, id, details.name)
+  if details.name != client.name { check_name(db, user, id, details.name) }
   db.clients.put(id, details.saved())
   if details.limit != client.limit { db.add_to_history(edit tx, id, :limit_set(details.limit)) }
   details

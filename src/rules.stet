@@ -183,10 +183,12 @@ pub fn people_are_told_apart(before: State, after: State) -> Bool {
   })
 }
 
-// A client who was entered twice would have two limits.
+// A client who was entered twice would have two limits. An earlier release may have saved two names
+// that are alike, so only a new name is compared.
 pub fn clients_are_told_apart(before: State, after: State) -> Bool {
-  after.clients.all_changes(before.clients, (id, _, changed) => {
+  after.clients.all_changes(before.clients, (id, was, changed) => {
     client = changed else return true
+    if was?.name == client.name { return true }
     everyone = after.clients.all().to_list()
     everyone.all(
       ((other_id, other)) => other_id == id or not spelling.are_alike(other.name, client.name)

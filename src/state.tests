@@ -1,5 +1,6 @@
 // These tests break each rule on purpose. The mutations never do, so nothing else would notice if
 // one were weakened.
+import email { Email }
 import time
 import ../share/money { Amount }
 import ./helpers { day }
@@ -80,6 +81,18 @@ test "no two people have the same name, and nor do two clients" {
   twin = Client { name: "fox ", email: none, limit: 9000 }
   expect broken_after(add_owl, :illustrator, db => db.clients.put(each("owl", "new"), twin))
     .contains("another's name")
+}
+
+test "saved clients who are alike may keep their names, but not take another that's alike" {
+  twin = Client { name: "FOX", email: none, limit: 900 }
+  name = each("Fox", "fox")
+  edited = Client { name, email: Email.read("fox@example.com"), limit: 900 }
+  broken = broken_after(
+    db => db.clients.put("twin", twin),
+    :illustrator,
+    db => db.clients.put("fox", edited),
+  )
+  expect if name == "Fox" { broken == "" } else { broken.contains("another's name") }
 }
 
 test "a name can be seen" {
