@@ -48,6 +48,15 @@ test "a person changes the name that the others see" with scenarios, test_tabs {
   })
 }
 
+test "a bookkeeper or a viewer can't change their own name" with scenarios {
+  play(() => {
+    (bea, _) = invited("bea", each(:bookkeeper, :viewer))
+    expect bea.send(Server.account.rename(Edit.of("bea", "lllustrator"))) fails e
+      and e.kind is :forbidden
+    expect bea.send(Server.account.my_name()) == "bea"
+  })
+}
+
 test "signing out clears every tab" with scenarios, test_tabs {
   play(() => {
     tab = open_tab("/account")
