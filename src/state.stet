@@ -49,10 +49,9 @@ pub State is saved_state.Stored {
     State { currency, names, clients, commissions, stages, payments, history, totals: _ } = after
     is_illustrator = tx.role >= Role.illustrator.rank()
 
-    only_own_name = names.all_changes(before.names, (id, _, _) => id == tx.user_id)
-    kept_own_names =
-      tx.keeps_rule("only the illustrator names someone else", is_illustrator or only_own_name)
-    proved require kept_own_names
+    same_names = names.all_changes(before.names, (_, _, _) => false)
+    kept_naming = tx.keeps_rule("only the illustrator names anyone", is_illustrator or same_names)
+    proved require kept_naming
 
     kept_names = tx.keeps_rule(
       "nobody takes another person's name",

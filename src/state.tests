@@ -65,17 +65,22 @@ fn broken_from(before: State, role: Role, is_logged: Bool, make_edit: fn(edit St
   if tx.broken_rule is some(rule) { "{rule.text()}" } else { "" }
 }
 
-test "only the illustrator names someone else" {
-  expect broken_by(:viewer, db => db.names.put("viewer", "Val")) == ""
-  expect broken_by(:illustrator, db => db.names.put("viewer", "Val")) == ""
-  expect broken_by(:bookkeeper, db => db.names.put("viewer", "Val")).contains("names someone else")
+test "only the illustrator gives, changes or removes a name, even if it's one's own" {
+  (role, how) = (each(Role.all), each("give", "change", "remove"))
+  broken = broken_after(db => db.names.put("viewer", "Val"), role, db => match how {
+    "give" => db.names.put("bookkeeper", "Bea")
+    "change" => db.names.put("viewer", "Val Ruiz")
+    else => db.names.remove("viewer")
+  })
+
+  expect if role is :illustrator { broken == "" } else { broken.contains("names anyone") }
 }
 
 test "no two people have the same name, and nor do two clients" {
   name = each("Val Ruiz", " val  RUIZ")
   expect broken_after(
     db => db.names.put("viewer", "Val Ruiz"),
-    :bookkeeper,
+    :illustrator,
     db => db.names.put("bookkeeper", name),
   ).contains("another person's name")
   twin = Client { name: "fox ", email: none, limit: 9000 }
@@ -97,7 +102,7 @@ test "saved clients who are alike may keep their names, but not take another tha
 
 test "a name can be seen" {
   name = each("\u{200e}", "\u{ad} \u{2800}", "\u{3164}")
-  expect broken_by(:viewer, db => db.names.put("viewer", name)).contains("can be seen")
+  expect broken_by(:illustrator, db => db.names.put("viewer", name)).contains("can be seen")
   nameless = Client { name, email: none, limit: 900 }
   expect broken_by(:illustrator, db => db.clients.put(each("fox", "new"), nameless))
     .contains("can be seen")
