@@ -2,7 +2,6 @@
 
 ## Open questions about the spec
 - **How alike must two payments be to count as one entered twice?** The brief doesn't say. Here only a match in client, amount, date and reference is refused (rule 9), since a client may really pay two equal invoices on one day. So the bookkeeper has to spot any other repeat, and void it. Until she does, it can release work that hasn't been paid for. The form could instead ask before it saves a client's second payment of one amount within a few days.
-- **May people choose their own names?** Here they may, and the history shows only the name that each has now. So a bookkeeper can pass as "Illustrator" by spelling it with a small L, or by taking that name once the illustrator has changed hers. Instead, only the illustrator could name people, or each line could show its author's role.
 - **May a client be deleted once work for them has started?** Here the illustrator can put that work back, delete it, and then delete a client who has never paid. Their history, with any overrides, can no longer be read. Instead, such a client could be kept for good.
 
 ## Rules that must always hold
@@ -15,6 +14,7 @@ Who may do what:
 | Change clients, limits, commissions and stages | yes | no | no | no |
 | Start and deliver stages, and override a hold | yes | no | no | no |
 | Invite people, see their addresses, give roles and choose the currency | yes | no | no | no |
+| Change anyone's name, even their own | yes | no | no | no |
 
 1. A stage starts only if its fee, plus the client's started and delivered fees, less their payments, is within the client's limit, or if the illustrator overrides the hold. Exactly at the limit is within it.
 2. Raising the fee of a stage that has started has to fit within the limit too.
@@ -39,7 +39,7 @@ Who may do what:
 - A correction that changes nothing adds nothing to the history, so its reason isn't kept.
 - A reminder follows its stage until it's edited. After that its words stay, with a warning if the amount or the stage changes. It closes once the stage is no longer held.
 - The illustrator can undo a delivery or a start. A stage that she puts back loses its override, and has to fit the limit again.
-- No two clients have the same name. Nor can someone take the name of another person in the studio, so a second account from ADMIN_EMAIL may start as "Illustrator 2".
+- No two clients have the same name. Nor can someone be given the name of another person in the studio, so a second account from ADMIN_EMAIL may start as "Illustrator 2".
 - A client's or a person's name has to have something in it that can be seen.
 - Names are the same if they differ only in case, in spaces at their ends, in the kind or number of spaces between words, in the kind of hyphen or dash, in whether apostrophes and double quotes are straight or curly, or in characters that can't be seen. What an earlier release saved stays as it is, and an edit that leaves a client's name alone is never refused for that name.
 - A new commission needs a stage, but stays if its last one is deleted.

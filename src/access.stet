@@ -15,6 +15,7 @@ pub table Action | refusal: Str {
   override       | "Only the illustrator can override a hold."
   record         | "Only the bookkeeper or the illustrator can record or correct a payment."
   manage         | "Only the illustrator can change the studio's settings."
+  rename         | "Only the illustrator can change someone's name."
 }
 
 table may(role: Role, action: Action) -> Bool {

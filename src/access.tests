@@ -67,7 +67,8 @@ test "someone who isn't signed in can't tell that a payment was made" with scena
 
 // What a role may use is listed after `except`, so a route that's added later is refused too.
 const all_but_reading = """
-  /_calls/* except /_calls/account/* /_calls/reset/* /_calls/session /_calls/sign_out
+  /_calls/* except /_calls/account/sign_in /_calls/account/has_anyone /_calls/account/my_name
+  /_calls/account/change_password /_calls/reset/* /_calls/session /_calls/sign_out
   /_calls/studio/current /_calls/clients/list /_calls/queue/board /_calls/payments/list
   /_calls/history/list /_calls/clients/one
   """

@@ -1,6 +1,7 @@
 // Signing in, and a person's own account. Nobody joins by themselves: people.stet invites them.
 import calls { Edit }
-import server/backend { Password, Session, User }
+import server/backend { Password, Session, Tx, User }
+import ./access
 import ./records { Name }
 import ./spelling
 import ./state { database, State }
@@ -22,7 +23,8 @@ pub fn visitors_learn_nothing_of_the_books(db: State) -> Bool fails nothing {
 
 export query my_name(user: User, db: State) -> Name { db.names.get(user.id) else "Someone" }
 
-export mutation rename(user: User, edit db: State, name: Edit<Name>) -> Name {
+export mutation rename(user: User, edit db: State, edit tx: Tx, name: Edit<Name>) -> Name {
+  access.permit(tx, :rename)
   new_name = name.over(my_name(user, db))
   check_name(db, user.id, new_name)
   db.names.put(user.id, new_name)

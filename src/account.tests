@@ -48,12 +48,14 @@ test "a person changes the name that the others see" with scenarios, test_tabs {
   })
 }
 
-test "a bookkeeper or a viewer can't change their own name" with scenarios {
+test "a bookkeeper or a viewer can't change their own name" with scenarios, test_tabs {
   play(() => {
     (bea, _) = invited("bea", each(:bookkeeper, :viewer))
     expect bea.send(Server.account.rename(Edit.of("bea", "lllustrator"))) fails e
       and e.kind is :forbidden
     expect bea.send(Server.account.my_name()) == "bea"
+    tab = bea.open_tab("/account")
+    expect tab.is_visible("Your name is bea.") and not tab.is_visible("Save name")
   })
 }
 
@@ -68,21 +70,20 @@ test "signing out clears every tab" with scenarios, test_tabs {
 
 test "nobody takes a name that someone else has" with scenarios {
   play(() => {
-    (bea, _) = invited("bea", :bookkeeper)
-    expect bea.send(Server.account.rename(Edit.of("bea", "illustrator "))) fails e
+    (ida, _) = (signed_in("ida"), invited("bea", :bookkeeper))
+    expect ida.send(Server.account.rename(Edit.of("Illustrator", "BEA "))) fails e
       and e.message == "Someone else in the studio has that name."
-    expect bea.send(Server.account.rename(Edit.of("bea", "Illus\u{200b}trator"))) fails e
+    expect ida.send(Server.account.rename(Edit.of("Illustrator", "b\u{200b}ea"))) fails e
       and e.message == "Someone else in the studio has that name."
-    expect bea.send(Server.account.rename(Edit.of("bea", "Bea"))) == "Bea"
+    expect ida.send(Server.account.rename(Edit.of("Illustrator", "ILLUSTRATOR"))) == "ILLUSTRATOR"
     inviting = Server.people.invite("Bea", "other@example.com", :viewer)
-    expect signed_in("ida").send(inviting) fails e and e.message.contains("has that name")
+    expect ida.send(inviting) fails e and e.message.contains("has that name")
   })
 }
 
 test "nobody takes a name that can't be seen" with scenarios {
   play(() => {
-    (bea, _) = invited("bea", :bookkeeper)
-    expect bea.send(Server.account.rename(Edit.of("bea", "\u{200e}"))) fails e
+    expect signed_in("ida").send(Server.account.rename(Edit.of("Illustrator", "\u{200e}"))) fails e
       and e.message == "Enter a name that can be seen."
   })
 }

@@ -6,6 +6,7 @@
 import server/backend { After, Staff, Tx }
 import server/members
 import server/password_reset
+import ./access
 import ./account
 import ./account_mail
 import ./records { Name }
@@ -21,6 +22,7 @@ pub fn add_illustrator() {
     database,
     Role.illustrator.rank(),
     (draft, added) => {
+      access.permit(draft.tx, :rename) catch _ { panic("this change is made in her role") }
       draft.state.names.insert(added.id, default_name(draft.state, added.id))
     },
   )

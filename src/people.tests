@@ -8,9 +8,9 @@ import ./roles { Role }
 import ./studio
 
 // Returns someone whom the illustrator has invited, and their account's id.
-pub fn invited(name: Str, role: Role) -> (TestClient, Text) {
+pub fn invited(name: Str, role: Role, called: Str? = none) -> (TestClient, Text) {
   (ida, since) = (signed_in("ida"), checkpoint())
-  ida.send(Server.people.invite(name, "{name}@example.com", role))
+  ida.send(Server.people.invite(called else name, "{name}@example.com", role))
   anonymous().send(Server.reset.set_password(mailed_code(name, since), "a-password"))
   (signed_in(name), id_of(ida, name))
 }

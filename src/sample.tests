@@ -19,9 +19,8 @@ import ./people { invited }
 pub data Sample { ida: TestClient, bea: TestClient, larkspur: Text, tidewater: Text, juniper: Text }
 
 pub fn busy_studio() -> Sample {
-  (ida, (bea, _)) = (signed_in("ida"), invited("bea", :bookkeeper))
+  (ida, (bea, _)) = (signed_in("ida"), invited("bea", :bookkeeper, called: "Bea Okafor"))
   _ = ida.send(Server.account.rename(Edit.of("Illustrator", "Ida Lindqvist")))
-  _ = bea.send(Server.account.rename(Edit.of("bea", "Bea Okafor")))
   (larkspur, tidewater, juniper) = (add_larkspur(ida), add_tidewater(ida), add_juniper(ida))
   add_marlowe(ida)
   _ = bea.send(Server.payments.record(juniper, receipt(500, "Deposit", on: "2027-02-24")))

@@ -3,28 +3,45 @@ import editing { Draft }
 import widgets/toasts
 import ./layout { Field, Shell }
 import ../../src/account
+import ../../src/records { Name }
+import ../../src/studio
 
 view AccountScreen() at "/account" in Shell {
   live name = await Server.account.my_name()
-  var draft = Draft.of(@name)
+  live studio = await Server.studio.current()
 
   <title>"Your account"</title>
   <main class="flow narrow">
     <h1>"Your account"</h1>
-    <form
-      class="card"
-      edits={edit @draft}
-      key={1}
-      on.submit={
-        await Server.account.rename(form)
-        toasts.show("Your name has been saved.", kind: :success)
-      }
-    >
-      <Field label="Your name" value={edit @draft} required autocomplete="name"/>
-      <footer><button>"Save name"</button></footer>
-    </form>
+    if @studio.allowed.has(:rename) {
+      <NameForm name={@name}/>
+    } else {
+      <div class="card stack">
+        <p>"Your name is " <b>{@name}</b>"."</p>
+        <p class="hint">
+          "Only the illustrator can change it, since it signs your lines of history."
+        </p>
+      </div>
+    }
     <PasswordForm/>
   </main>
+}
+
+view NameForm(name: Name) {
+  var draft = Draft.of(name)
+
+  <form
+    class="card"
+    edits={edit @draft}
+    key={1}
+    on.submit={
+      await Server.account.rename(form)
+      toasts.show("Your name has been saved.", kind: :success)
+    }
+  >
+    <Field label="Your name" value={edit @draft} required autocomplete="name"/>
+    <footer><button>"Save name"</button></footer>
+  </form>
 }
 
 view PasswordForm() {
