@@ -40,6 +40,7 @@ Who may do what:
 - A reminder follows its stage until it's edited. After that its words stay, with a warning if the amount or the stage changes. It closes once the stage is no longer held.
 - The illustrator can undo a delivery or a start. A stage that she puts back loses its override, and has to fit the limit again.
 - No two clients have the same name. Nor can someone be given the name of another person in the studio, so a second account from ADMIN_EMAIL may start as "Illustrator 2".
+- The history and the list of payments show the name that each person has now.
 - A client's or a person's name has to have something in it that can be seen.
 - Names are the same if they differ only in case, in spaces at their ends, in the kind or number of spaces between words, in the kind of hyphen or dash, in whether apostrophes and double quotes are straight or curly, or in characters that can't be seen. What an earlier release saved stays as it is, and an edit that leaves a client's name alone is never refused for that name.
 - A new commission needs a stage, but stays if its last one is deleted.

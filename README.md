@@ -6,7 +6,7 @@ A work queue for a freelance illustrator and her bookkeeper. She divides commiss
 - **To chase** lists the held stages by due date, each with its payment, and drafts a reminder to the client.
 - **Clients** shows where each stands against their limit, with their commissions, payments and history.
 - **Payments** is where money is recorded, corrected, voided and downloaded.
-- **Studio** is where she invites people and chooses the currency.
+- **Studio** is where she invites and names people, and chooses the currency.
 
 NOTES.md has who may do what, the rules, and what was decided where the brief is silent.
 
@@ -23,7 +23,7 @@ Start reading at share/limit.stet, which has the rule, and src/state.stet, which
 **For every mutation,** including any that's added later. Each of these is also checked as a change is saved (src/state.stet).
 - No stage starts, and no started stage's fee goes up, unless that leaves the client within their limit. The one exception is a start with an override.
 - Only the illustrator overrides a hold. The override is saved in her name, and says just how far over the limit it went, which is at least a cent. It stays as it was saved until the stage is put back.
-- Only she changes clients, limits, commissions, stages and other people's names, and the currency until the first payment. A viewer changes no payment.
+- Only she changes clients, limits, commissions, stages and anyone's name, and the currency until the first payment. A viewer changes no payment.
 - A change to a payment never changes a stage, so it never cancels work.
 - A client's totals move by exactly as much as their stages' fees and their payments do, and so are always their sums.
 - A payment is never deleted or moved to another client, and nor is a stage while it's started or delivered. No commission, stage or payment loses its client, and no stage its commission.

@@ -6,7 +6,7 @@ import ./records { Name }
 import ./spelling
 import ./state { database, State }
 
-pub fn name_of(db: State, user_id: Str) -> Text { db.names.get(user_id) else "Someone" }
+pub fn name_of(db: State, user_id: Str) -> Name { db.names.get(user_id) else "Someone" }
 
 // A server that's started with no settings has nobody who can sign in, and its first screen says
 // so.
@@ -24,11 +24,16 @@ pub fn visitors_learn_nothing_of_the_books(db: State) -> Bool fails nothing {
 export query my_name(user: User, db: State) -> Name { db.names.get(user.id) else "Someone" }
 
 export mutation rename(user: User, edit db: State, edit tx: Tx, name: Edit<Name>) -> Name {
+  change_name(edit db, tx, user.id, name)
+}
+
+pub fn change_name(edit db: State, tx: Tx, user_id: Str, change: Edit<Name>) -> Name {
   access.permit(tx, :rename)
-  new_name = name.over(my_name(user, db))
-  check_name(db, user.id, new_name)
-  db.names.put(user.id, new_name)
-  new_name
+  saved = db.names.get(user_id) else fail calls.not_found("That person isn't in the studio.")
+  name = change.over(saved)
+  check_name(db, user_id, name)
+  db.names.put(user_id, name)
+  name
 }
 
 pub fn check_name(db: State, user_id: Str, name: Str) {

@@ -11,7 +11,7 @@ import ./helpers {
 import ./main { play }
 import ./sample { Sample, busy_studio }
 
-// `clicks` opens the form, with a comma between its buttons. All of them are about Larkspur Press.
+// `clicks` opens the form, with a comma between its buttons. Most are about Larkspur Press.
 table Form     | screen: Str | clicks: Str                                   | field: Str {
   queued_stage | "/queue"    | "More for Cover art, Edit"                    | "Stage"
   override     | "/queue"    | "Start Interior spreads anyway"               | "Why (optional)"
@@ -25,6 +25,7 @@ table Form     | screen: Str | clicks: Str                                   | f
   listed_stage | "client"    | "More for Cover art, Edit"                    | "Stage"
   new_stage    | "client"    | "Add a stage to The Fox Who Kept Bees"        | "Stage"
   title        | "client"    | "More for The Fox Who Kept Bees, Rename"      | "Title"
+  person       | "/studio"   | "Change bea@example.com, Rename"              | "Name"
 }
 
 fn Form.open(self, sample: Sample) -> BrowserTab {

@@ -1,6 +1,8 @@
-import test_tabs { open_tab }
+import test_tabs { css, open_tab }
 import server/scenarios { TestClient, anonymous, checkpoint, start }
 import ./account { mailed_code, signed_in }
+import ./helpers { add_client, pay }
+import ./history
 import ./main { play }
 import ./people
 import ./reset
@@ -47,6 +49,42 @@ test "a bookkeeper can't invite anyone, give a role or disable someone" with sce
     expect ann.send(inviting) fails e and e.kind is :forbidden
     expect ann.send(Server.people.set_role(ann_id, :illustrator)) fails e and e.kind is :forbidden
     expect ann.send(Server.people.set_disabled(bo_id, true)) fails e and e.kind is :forbidden
+  })
+}
+
+test "the illustrator renames anyone in Studio, and their history follows"
+    with scenarios, test_tabs {
+  play(() => {
+    (ida, (bea, _)) = (signed_in("ida"), invited("bea", :bookkeeper, called: "Bea"))
+    fox = add_client(ida, "Fox", 100)
+    _ = pay(bea, fox, 5)
+    tab = ida.open_tab("/studio")
+    for (who, name) in [("bea", "Bea Okafor"), ("ida", "Ida"), ("bea", "Ida")] {
+      tab.click("Change {who}@example.com")
+      tab.click("Rename")
+      tab.type("Name", name)
+      tab.click("Save name")
+    }
+
+    expect tab.has_text(css("dialog"), "Someone else in the studio has that name.")
+    expect bea.send(Server.history.list(fox)).map(row => copy row.who) == ["Bea Okafor", "Ida"]
+    tab.click("Cancel")
+    tab.click("Change ida@example.com")
+    expect tab.texts(css("[role=menuitem]")) == ["Rename"]
+  })
+}
+
+test "a renaming takes her role, someone in the studio, a visible name and a current screen"
+    with scenarios {
+  play(() => {
+    (ida, (bea, id)) = (signed_in("ida"), invited("bea", each(:bookkeeper, :viewer)))
+    change: Edit<Name> = Edit.of("bea", "Bea Okafor")
+    expect bea.send(Server.people.rename(id, change)) fails e and e.kind is :forbidden
+    expect ida.send(Server.people.rename("nobody", change)) fails e and e.kind is :not_found
+    expect ida.send(Server.people.rename(id, Edit.of("bea", "\u{200e}"))) fails e
+      and e.message == "Enter a name that can be seen."
+    _ = ida.send(Server.people.rename(id, Edit.of("bea", "B. Okafor")))
+    expect ida.send(Server.people.rename(id, change)) fails e and e.code == "changed_elsewhere"
   })
 }
 

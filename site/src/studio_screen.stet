@@ -3,13 +3,14 @@
 import avatar { Avatar }
 import editing { Draft }
 import icons { Icon }
+import widgets/dialog { Dialog }
 import widgets/menus { Menu, MenuItem }
 import widgets/toasts
 import ../../share/money { Currency }
 import ../../src/people { Person }
 import ../../src/roles { Role }
 import ../../src/studio
-import ./layout { Field, Shell, role_label }
+import ./layout { DialogButtons, Field, Shell, role_label }
 
 view StudioScreen() at "/studio" in Shell {
   live everyone = await Server.people.list()
@@ -36,6 +37,8 @@ view StudioScreen() at "/studio" in Shell {
 }
 
 view PersonRow(person: Person) {
+  var is_renaming = false
+
   <li tabindex="-1">
     <Avatar name={person.name}/>
     <div>{person.name} <small>{person.email}</small></div>
@@ -45,25 +48,47 @@ view PersonRow(person: Person) {
       <span class="badge warning">"Invited"</span>
     }
     <span class="badge">{role_label(person.role)}</span>
-    if person.may_change { <PersonMenu person={person}/> }
+    <Menu class="ghost icon" aria-label="Change {person.email}">
+      view label() { <Icon name={icons.ellipsis}/> }
+      <MenuItem on.click={@is_renaming = true}>"Rename"</MenuItem>
+      if person.may_change { <AccessItems person={person}/> }
+    </Menu>
+    if @is_renaming {
+      <RenameDialog person={person} on.close={@is_renaming = false}/>
+    }
   </li>
 }
 
-view PersonMenu(person: Person) {
-  <Menu class="ghost icon" aria-label="Change {person.email}">
-    view label() { <Icon name={icons.ellipsis}/> }
-    for role in Role.all.filter(it => it != person.role) key role {
-      <MenuItem on.click={await Server.people.set_role(person.id, role)}>
-        "Make {role.name}"
-      </MenuItem>
-    }
-    <MenuItem on.click={await Server.people.set_disabled(person.id, not person.is_disabled)}>
-      if person.is_disabled { "Enable" } else { "Disable" }
-    </MenuItem>
-    if person.is_invited {
-      <MenuItem on.click={await Server.people.withdraw(person.id)}>"Withdraw invitation"</MenuItem>
-    }
-  </Menu>
+view AccessItems(person: Person) {
+  for role in Role.all.filter(it => it != person.role) key role {
+    <MenuItem on.click={await Server.people.set_role(person.id, role)}>"Make {role.name}"</MenuItem>
+  }
+  <MenuItem on.click={await Server.people.set_disabled(person.id, not person.is_disabled)}>
+    if person.is_disabled { "Enable" } else { "Disable" }
+  </MenuItem>
+  if person.is_invited {
+    <MenuItem on.click={await Server.people.withdraw(person.id)}>"Withdraw invitation"</MenuItem>
+  }
+}
+
+view RenameDialog(person: Person, on.close) {
+  var draft = Draft.of(person.name)
+
+  <Dialog aria-label="Rename someone" on.close={on.close()}>
+    <form
+      edits={edit @draft}
+      key={person.id}
+      on.submit={
+        await Server.people.rename(person.id, form)
+        on.close()
+      }
+    >
+      <h2>"Rename {person.name}"</h2>
+      <Field label="Name" value={edit @draft} required autocomplete="off"/>
+      <p class="hint">"Their earlier payments and lines of history will show this name too."</p>
+      <DialogButtons save="Save name" on.cancel={on.close()}/>
+    </form>
+  </Dialog>
 }
 
 view InviteForm() {
