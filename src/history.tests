@@ -1,5 +1,7 @@
+import calls { Edit }
 import server/scenarios
 import ./account { signed_in }
+import ./clients { ClientDetails }
 import ./helpers {
   add_client, add_commission, correct_last_payment, deliver_stage, override_hold, pay, planned,
   put_back, start_stage, void_last_payment,
@@ -32,6 +34,24 @@ test "a client's history says who did what and why, and has nothing of another's
       "Illustrator: Delivered Sketches (Book). ",
       "Illustrator: Started Sketches (Book), for $600.00. ",
       "Illustrator: Set the limit to $1,000.00. ",
+    ]
+  })
+}
+
+test "lowering a limit adds one line, and so does putting a stage back" with scenarios {
+  play(() => {
+    ida = signed_in("ida")
+    fox = add_client(ida, "Fox", 100)
+    add_commission(ida, fox, "Book", [planned("Cover", 80)])
+    start_stage(ida, "Cover")
+    was = ida.send(Server.clients.one(fox)).details
+    _ = ida.send(Server.clients.update(fox, Edit.of(was, ClientDetails { ..was, limit: 50 })))
+    put_back(ida, "Cover")
+    expect ida.send(Server.history.list(fox)).map(row => copy row.what) == [
+      "Put Cover (Book) back in the queue",
+      "Set the limit to $50.00",
+      "Started Cover (Book), for $80.00",
+      "Set the limit to $100.00",
     ]
   })
 }

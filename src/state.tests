@@ -358,6 +358,14 @@ test "a correction and a voiding add to the history too, and another client's li
     .contains("adds to the client's history")
 }
 
+test "lowering a limit, or putting work back, is caught if it adds no line" {
+  lowered = Client { name: "Fox", email: none, limit: 50 }
+  expect broken_by(:illustrator, is_logged: false, db => db.clients.put("fox", lowered))
+    .contains("the client's history")
+  expect broken_by(:illustrator, is_logged: false, db => db.put_stage("sketches", stage(600)))
+    .contains("the client's history")
+}
+
 test "the currency isn't changed after the first payment" {
   expect broken_by(each(Role.all), db => db.currency = :eur).contains("changes the currency")
 }
