@@ -25,6 +25,7 @@ Who may do what:
 7. A client's totals are the sums of their own stages and payments.
 8. Work that has started can't be deleted, and nor can a payment. A void payment is never changed again. Every change to a payment is added to the client's history, which says who made it and when, and is never edited.
 9. A save that the page sends again because its reply was lost is credited once. And no client has two payments that count with the same amount, date and reference, whether they were entered that way or corrected to it. References are compared as names are, and two blank ones are the same. Nothing else is caught, so $500 entered as "INV-7", and again as "INV 7", with no reference or under another date, is credited each time.
+10. Every change of a client's limit, and every start, delivery, undoing of either and change of a started stage's fee, adds a line to that client's history.
 
 ## Other rules
 - One server is one studio. Everyone whom the illustrator invites sees all of her clients, and clients don't sign in.

@@ -138,6 +138,15 @@ fn has_records(db: State, user: User, id: Str) -> Bool {
 }
 
 fn check_name(db: State, user: User, id: Str, name: Str) {
+  claim if succeeds { not spelling.looks_blank(name) }
+  claim if succeeds {
+    every other_id: Text {
+      if other_id != id and db.clients.row(other_id) is some(other) {
+        not spelling.are_alike(other.name, name)
+      }
+    }
+  }
+
   if spelling.looks_blank(name) {
     fail calls.invalid("Enter a name that can be seen.", field: "name")
   }

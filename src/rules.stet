@@ -2,7 +2,7 @@
 // no arithmetic with them.
 import time
 import server/private_rows { Private }
-import ./records { Payment, Status, Totals }
+import ./records { Entry, Event, Payment, Stage, Status, Totals }
 import ./spelling
 import ./state { State }
 
@@ -92,6 +92,100 @@ pub fn overrides_leave_a_trail(before: State, after: State) -> Bool {
 
 fn has_new_entry(before: State, after: State, client_id: Str) -> Bool {
   after.history.count_under(client_id) > before.history.count_under(client_id)
+}
+
+// A new client's limit counts as a change.
+pub fn limits_leave_a_trail(before: State, after: State) -> Bool {
+  after.clients.all_changes(before.clients, (id, was, changed) => {
+    client = changed else return true
+    was?.limit == client.limit or adds_line(before, after, id, :limit_set(client.limit))
+  })
+}
+
+// This rule and the next three each ask for a line that names the stage, and says what became of
+// it.
+pub fn starts_leave_a_trail(before: State, after: State) -> Bool {
+  claim if every id: Text {
+    if after.stages.row(id) is some(stage) {
+      before.stages.row(id) == stage or logs_start(before, after, stage)
+    }
+  } {
+    result
+  }
+
+  after.stages.all_changes(before.stages, (_, old_stage, new_stage) => {
+    stage = new_stage else return true
+    if stage.status is :waiting { return true }
+    if old_stage is some(was) and was.status is not :waiting { return true }
+    logs_start(before, after, stage)
+  })
+}
+
+pub fn logs_start(before: State, after: State, stage: Stage) -> Bool {
+  title = logged_title(after, stage)
+  start: Event = match stage.override {
+    some(override) => :overridden(title, stage.fee, override.over_by)
+    none => :started(title, stage.fee)
+  }
+
+  adds_line(before, after, stage.client_id, start)
+}
+
+pub fn deliveries_leave_a_trail(before: State, after: State) -> Bool {
+  after.stages.all_changes(before.stages, (_, was, changed) => {
+    stage = changed else return true
+    if stage.status is not :delivered or was?.status is some(:delivered) { return true }
+    adds_line(before, after, stage.client_id, :delivered(logged_title(after, stage)))
+  })
+}
+
+pub fn undoings_leave_a_trail(before: State, after: State) -> Bool {
+  after.stages.all_changes(before.stages, (_, old_stage, new_stage) => {
+    was = old_stage else return true
+    stage = new_stage else return true
+    undoes_delivery = was.status is :delivered and stage.status is not :delivered
+    undoes_start = was.status is not :waiting and stage.status is :waiting
+    title = logged_title(before, was)
+    (not undoes_delivery or adds_line(before, after, was.client_id, :reopened(title)))
+      and (not undoes_start or adds_line(before, after, was.client_id, :put_back(title)))
+  })
+}
+
+pub fn fees_leave_a_trail(before: State, after: State) -> Bool {
+  after.stages.all_changes(before.stages, (_, old_stage, new_stage) => {
+    was = old_stage else return true
+    stage = new_stage else return true
+    if was.status is :waiting or stage.status is :waiting or stage.fee == was.fee { return true }
+    adds_line(
+      before,
+      after,
+      was.client_id,
+      :fee_changed(logged_title(before, was), was.fee, stage.fee),
+    )
+  })
+}
+
+// Another rule refuses a stage that has no commission.
+fn logged_title(db: State, stage: Stage) -> Text {
+  commission = db.commissions.get(stage.commission_id) else return stage.title
+  "{stage.title} ({commission.title})"
+}
+
+fn adds_line(before: State, after: State, client_id: Str, event: Event) -> Bool {
+  claim result == any key: (Text, Text) {
+    key.0 == client_id
+      and before.history.row(key) is none
+      and after.history.row(key) is some(line)
+      and says(line, event)
+  }
+
+  after.history.all().under(client_id).keys().any(key => {
+    not before.history.has(key) and after.history.get(key) is some(stored) and says(stored, event)
+  })
+}
+
+fn says(stored: Private<Entry>, event: Event) -> Bool {
+  opened(stored) is some(entry) and entry.event == event
 }
 
 pub fn fees_add_up(before: State, after: State) -> Bool {
@@ -188,12 +282,20 @@ pub fn people_are_told_apart(before: State, after: State) -> Bool {
 pub fn clients_are_told_apart(before: State, after: State) -> Bool {
   after.clients.all_changes(before.clients, (id, was, changed) => {
     client = changed else return true
-    if was?.name == client.name { return true }
-    everyone = after.clients.all().to_list()
-    everyone.all(
-      ((other_id, other)) => other_id == id or not spelling.are_alike(other.name, client.name)
-    )
+    if was is some(saved) and saved.name == client.name { return true }
+    is_only_client_called(after, id, client.name)
   })
+}
+
+fn is_only_client_called(db: State, id: Str, name: Str) -> Bool {
+  claim result == every other_id: Text {
+    if other_id != id and db.clients.row(other_id) is some(other) {
+      not spelling.are_alike(other.name, name)
+    }
+  }
+
+  everyone = db.clients.all().to_list()
+  everyone.all(((other_id, other)) => other_id == id or not spelling.are_alike(other.name, name))
 }
 
 // A reference can be broken from either end, so each is tested from both.

@@ -186,6 +186,36 @@ pub State is saved_state.Stored {
     )
     proved require kept_override_trail
 
+    kept_limit_trail = tx.keeps_rule(
+      "each new limit is in the client's history",
+      rules.limits_leave_a_trail(before, after),
+    )
+    proved require kept_limit_trail
+
+    kept_start_trail = tx.keeps_rule(
+      "each start is in the client's history",
+      rules.starts_leave_a_trail(before, after),
+    )
+    proved require kept_start_trail
+
+    kept_delivery_trail = tx.keeps_rule(
+      "each delivery is in the client's history",
+      rules.deliveries_leave_a_trail(before, after),
+    )
+    proved require kept_delivery_trail
+
+    kept_undoing_trail = tx.keeps_rule(
+      "each undoing of a start or a delivery is in the client's history",
+      rules.undoings_leave_a_trail(before, after),
+    )
+    proved require kept_undoing_trail
+
+    kept_fee_trail = tx.keeps_rule(
+      "each new fee for started work is in the client's history",
+      rules.fees_leave_a_trail(before, after),
+    )
+    proved require kept_fee_trail
+
     // `invariants` checks how far each total moves. This says where that leaves it.
     if not tx.skips_proof {
       proved require if rules.totals_are_sums(before) { rules.totals_are_sums(after) }

@@ -4,7 +4,7 @@ import email { Email }
 import time
 import ../share/money { Amount }
 import ./helpers { day }
-import ./records { Override, Received }
+import ./records { Override, Received, Status }
 
 // Fox has a limit of 900, has paid 100, and has sketches in progress for 600. So the finals are
 // held by a cent.
@@ -65,6 +65,20 @@ fn broken_from(before: State, role: Role, is_logged: Bool, make_edit: fn(edit St
   if tx.broken_rule is some(rule) { "{rule.text()}" } else { "" }
 }
 
+// Adds a line by the illustrator to a client's history.
+fn log(edit db: State, event: Event, client_id: Str = "fox") {
+  entry = Entry { at: now(), user_id: "illustrator", event, reason: "" }
+  db.history.insert((client_id, "line {db.history.size()}"), Private(client_id, entry))
+}
+
+fn put_and_log(edit db: State, id: Str, changed: Stage, event: Event) {
+  db.put_stage(id, changed)
+  log(edit db, event)
+}
+
+// How the history names either of Fox's stages.
+const art = "Art (Book)"
+
 test "only the illustrator gives, changes or removes a name, even if it's one's own" {
   (role, how) = (each(Role.all), each("give", "change", "remove"))
   broken = broken_after(db => db.names.put("viewer", "Val"), role, db => match how {
@@ -113,7 +127,10 @@ test "only the illustrator changes clients, limits, commissions and stages" {
   renamed = Commission { client_id: "fox", title: "Atlas" }
   (role, table_name) = (each(Role.all), each("clients", "commissions", "stages"))
   broken = broken_by(role, db => match table_name {
-    "clients" => db.clients.put("fox", trusted)
+    "clients" => {
+      db.clients.put("fox", trusted)
+      log(edit db, :limit_set(9000))
+    }
     "commissions" => db.commissions.put("book", renamed)
     else => db.stages.put("finals", stage(1))
   })
@@ -171,9 +188,15 @@ test "a client isn't removed while they have a commission, or a payment" {
 }
 
 test "work starts within the client's limit, unless the hold is overridden" {
-  expect broken_by(:illustrator, db => db.put_stage("finals", started(400))) == ""
+  expect broken_by(
+    :illustrator,
+    db => put_and_log(edit db, "finals", started(400), :started(art, 400)),
+  ) == ""
   overridden = Stage { ..started(400.01), override: override_by("illustrator") }
-  expect broken_by(:illustrator, db => db.put_stage("finals", overridden)) == ""
+  expect broken_by(
+    :illustrator,
+    db => put_and_log(edit db, "finals", overridden, :overridden(art, 400.01, 0.01)),
+  ) == ""
 
   too_much = Stage { ..stage(400.01), status: each(:started, :delivered) }
   expect broken_by(:illustrator, db => db.put_stage(each("finals", "new"), too_much))
@@ -181,7 +204,10 @@ test "work starts within the client's limit, unless the hold is overridden" {
 }
 
 test "the fee of started work is only raised within the limit" {
-  expect broken_by(:illustrator, db => db.put_stage("sketches", started(1000))) == ""
+  expect broken_by(
+    :illustrator,
+    db => put_and_log(edit db, "sketches", started(1000), :fee_changed(art, 600, 1000)),
+  ) == ""
   raised = Stage { ..started(1000.01), override: each(none, override_by("illustrator")) }
   expect broken_by(:illustrator, db => db.put_stage("sketches", raised))
     .contains("within the client's limit")
@@ -195,12 +221,15 @@ test "only the illustrator overrides a hold, and in her own name" {
 
 test "an override stays as it was saved, until its stage is put back" {
   overridden = Stage { ..started(400.01), override: override_by("illustrator") }
-  allowed =
-    each(Stage { ..overridden, status: :delivered }, Stage { ..overridden, fee: 5 }, stage(5))
+  (allowed, event) = each(
+    (Stage { ..overridden, status: :delivered }, Event.delivered(art)),
+    (Stage { ..overridden, fee: 5 }, Event.fee_changed(art, 400.01, 5)),
+    (stage(5), Event.put_back(art)),
+  )
   expect broken_after(
     db => db.put_stage("finals", overridden),
     :illustrator,
-    db => db.put_stage("finals", allowed),
+    db => put_and_log(edit db, "finals", allowed, event),
   ) == ""
 
   rewritten = Override { user_id: "illustrator", over_by: 0.01, reason: "Another reason" }
@@ -364,6 +393,63 @@ test "lowering a limit, or putting work back, is caught if it adds no line" {
     .contains("the client's history")
   expect broken_by(:illustrator, is_logged: false, db => db.put_stage("sketches", stage(600)))
     .contains("the client's history")
+}
+
+test "a limit needs a new line of that client's, with that limit" {
+  (id, logged_for) = (each("fox", "new"), each("fox", "new"))
+  logged: Amount = each(50, 51)
+  broken = broken_after(db => log(edit db, :limit_set(50), client_id: id), :illustrator, db => {
+    db.clients.put(id, Client { name: id, email: none, limit: 50 })
+    log(edit db, :limit_set(logged), client_id: logged_for)
+  })
+
+  is_right = logged == 50 and logged_for == id
+  expect if is_right { broken == "" } else { broken.contains("each new limit") }
+}
+
+test "each step that work takes needs its own line, and no other line will do" {
+  (start, put_back) = (Event.started(art, 600), Event.put_back(art))
+  (delivery, reopening) = (Event.delivered(art), Event.reopened(art))
+  discount = Event.fee_changed(art, 600, 500)
+  (from, to, fee, needed): (Status, Status, Amount, List<Event>) = each(
+    (:waiting, :waiting, 500, []),
+    (:waiting, :started, 600, [start]),
+    (:waiting, :delivered, 600, [start, delivery]),
+    (:started, :waiting, 600, [put_back]),
+    (:started, :started, 500, [discount]),
+    (:started, :delivered, 600, [delivery]),
+    (:started, :delivered, 500, [discount, delivery]),
+    (:delivered, :waiting, 600, [reopening, put_back]),
+    (:delivered, :started, 600, [reopening]),
+    (:delivered, :delivered, 500, [discount]),
+  )
+  expect broken_by_step(from, to, fee, needed) == ""
+
+  near_misses: List<Event> = [
+    :started(art, 60),
+    :put_back("Art (Map)"),
+    :fee_changed(art, 500, 600),
+  ]
+  lines = near_misses + [start, put_back, delivery, reopening, discount]
+  for missing in needed {
+    expect broken_by_step(from, to, fee, lines.filter(line => line != missing))
+      .contains("is in the client's history")
+  }
+}
+
+fn broken_by_step(from: Status, to: Status, fee: Amount, lines: [Event]) -> Text {
+  broken_after(
+    db => db.put_stage("sketches", Stage { ..stage(600), status: from }),
+    :illustrator,
+    db => {
+      db.put_stage("sketches", Stage { ..stage(fee), status: to })
+      for line in lines { log(edit db, line) }
+    },
+  )
+}
+
+test "a stage that's saved as already started needs a line too" {
+  expect broken_by(:illustrator, db => db.put_stage("new", started(5))).contains("each start")
 }
 
 test "the currency isn't changed after the first payment" {

@@ -9,6 +9,7 @@ import ./history
 import ./queue
 import ./records { Event, Note, Override, Stage, Status }
 import ./roles { Role }
+import ./rules
 import ./state { State }
 
 // What the illustrator is agreeing to when she overrides a hold.
@@ -35,6 +36,7 @@ export mutation start(user: User, edit db: State, edit tx: Tx, seen: Seen<Terms>
 
   db.put_stage(id, Stage { ..stage, status: :started })
   db.add_to_history(edit tx, stage.client_id, :started(full_title(db, user, stage), stage.fee))
+  prove db.stages.row(id) is some(saved) and rules.logs_start(old db, db, saved)
 }
 
 // An override starts this one stage. The limit stays as it was for the client's other stages.
@@ -84,6 +86,7 @@ export mutation start_anyway(
   db.put_stage(id, Stage { ..stage, status: :started, override })
   event = Event.overridden(full_title(db, user, stage), stage.fee, over_by)
   db.add_to_history(edit tx, stage.client_id, event, reason: reason)
+  prove db.stages.row(id) is some(saved) and rules.logs_start(old db, db, saved)
 }
 
 // Work that has started can always be finished, even if the client is now over their limit.
