@@ -1,8 +1,12 @@
 import test_tabs { css }
 import server/saved_state
-import server/scenarios
+import server/scenarios { TestClient }
 import ./account { signed_in }
-import ./helpers { add_client, add_commission, card_of, holds, pay, planned, start_stage }
+import ./commissions
+import ./helpers {
+  add_client, add_commission, card_of, holds, override_hold, pay, planned, put_back, start_stage,
+}
+import ./history
 import ./main { play }
 import ./people { invited }
 import ./sample { busy_studio }
@@ -138,5 +142,46 @@ test "a client is only deleted if they have no commissions and no payments" {
     }
 
     expect ida.send(deleting) fails e and e.message.contains("can't be deleted")
+  })
+}
+
+fn delete_commission_of(ida: TestClient, title: Str) {
+  card = card_of(ida, title)
+  ida.send(Server.commissions.delete(card.commission_id, Seen.of([card.terms])))
+}
+
+test "a client isn't deleted once work has started, even if that's put back and deleted"
+    with test_tabs {
+  play(() => {
+    (ida, (bea, _)) = (signed_in("ida"), invited("bea", :bookkeeper))
+    is_held = each(true, false)
+    owl = add_client(ida, "Owl", if is_held { 100 } else { 500 })
+    add_commission(ida, owl, "Book", [planned("Cover", 500)])
+    if is_held { override_hold(ida, "Cover") } else { start_stage(ida, "Cover") }
+    put_back(ida, "Cover")
+    delete_commission_of(ida, "Cover")
+
+    tab = ida.open_tab("/clients/{owl}")
+    tab.click("Delete client")
+    tab.click("Delete")
+    expect tab.has_text(
+      css("body"),
+      "Owl can't be deleted, since work for them has started before, and its history has to stay.",
+    )
+    risk = if is_held { ", going $400.00 over the limit" } else { "" }
+    expect bea.send(Server.history.list(owl))[1].what == "Started Cover (Book), for $500.00{risk}"
+  })
+}
+
+test "a client with two limits, and a commission that was deleted before it started, can be deleted" {
+  play(() => {
+    ida = signed_in("ida")
+    hare = add_client(ida, "Hare", 100)
+    was = ida.send(Server.clients.one(hare)).details
+    now = ida.send(Server.clients.update(hare, Edit.of(was, ClientDetails { ..was, limit: 50 })))
+    add_commission(ida, hare, "Book", [planned("Cover", 500)])
+    delete_commission_of(ida, "Cover")
+    ida.send(Server.clients.delete(hare, Seen.of(now)))
+    expect ida.send(Server.clients.list()).is_empty()
   })
 }
