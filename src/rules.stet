@@ -188,6 +188,25 @@ fn says(stored: Private<Entry>, event: Event) -> Bool {
   opened(stored) is some(entry) and entry.event == event
 }
 
+// The history is read on its client's page, so removing the client would hide it.
+pub fn history_stays_readable(before: State, after: State) -> Bool {
+  after.clients.all_changes(before.clients, (id, _, client) => {
+    client is not none or has_only_limits(after, id)
+  })
+}
+
+fn has_only_limits(db: State, client_id: Str) -> Bool {
+  claim result == every key: (Text, Text) {
+    if key.0 == client_id and db.history.row(key) is some(line) { sets_a_limit(line) }
+  }
+
+  db.history.all().under(client_id).to_list().all(((_, stored)) => sets_a_limit(stored))
+}
+
+fn sets_a_limit(stored: Private<Entry>) -> Bool {
+  opened(stored) is some(entry) and entry.event is :limit_set(_)
+}
+
 pub fn fees_add_up(before: State, after: State) -> Bool {
   in_progress_adds_up = after.stages.totals_match(
     before.stages,

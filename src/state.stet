@@ -168,6 +168,12 @@ pub State is saved_state.Stored {
       tx.keeps_rule("the history is never edited", history.all_old_rows(before.history, _ => false))
     proved require kept_history
 
+    kept_readable = tx.keeps_rule(
+      "a client is only deleted if their history has nothing but limits",
+      rules.history_stays_readable(before, after),
+    )
+    proved require kept_readable
+
     kept_signatures = tx.keeps_rule(
       "a line of history says who made the change, and when",
       rules.history_is_signed(before, after, tx.user_id, tx.now),

@@ -147,7 +147,7 @@ test "a client's totals are the sums of their stages' fees" {
 }
 
 test "each row's client and commission exist" {
-  expect broken_by(:illustrator, db => db.clients.remove("fox")).contains("exist")
+  expect broken_by(:illustrator, is_logged: false, db => db.clients.remove("fox")).contains("exist")
   expect broken_by(:illustrator, db => db.commissions.remove("book")).contains("exist")
   stray_payment = broken_by(:bookkeeper, db => {
     db.add_payment("owl", "stray", payment(1))
@@ -360,6 +360,21 @@ test "the history is never edited" {
   rewritten = Entry { at: now(), user_id: "illustrator", event: :limit_set(9000), reason: "" }
   expect broken_by(:illustrator, db => db.history.put(("fox", "first"), Private("fox", rewritten)))
     .contains("never edited")
+}
+
+test "a client is only deleted if their history has nothing but limits" {
+  event: Event = each(:limit_set(5), :started(art, 5), :overridden(art, 5, 1), :put_back(art))
+  broken = broken_after(
+    db => {
+      add_owl(edit db)
+      log(edit db, event, client_id: "owl")
+      log(edit db, :limit_set(900), client_id: "owl")
+    },
+    :illustrator,
+    db => db.clients.remove("owl"),
+  )
+
+  expect if event is :limit_set(_) { broken == "" } else { broken.contains("nothing but limits") }
 }
 
 test "a line of history says who made the change, and when" {
