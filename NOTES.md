@@ -2,7 +2,6 @@
 
 ## Open questions about the spec
 - **How alike must two payments be to count as one entered twice?** The brief doesn't say. Here only a match in client, amount, date and reference is refused (rule 9), since a client may really pay two equal invoices on one day. So the bookkeeper has to spot any other repeat, and void it. Until she does, it can release work that hasn't been paid for. The form could instead ask before it saves a client's second payment of one amount within a few days.
-- **May a client be deleted once work for them has started?** Here the illustrator can put that work back, delete it, and then delete a client who has never paid. Their history, with any overrides, can no longer be read. Instead, such a client could be kept for good.
 
 ## Rules that must always hold
 Who may do what:
@@ -26,6 +25,7 @@ Who may do what:
 8. Work that has started can't be deleted, and nor can a payment. A void payment is never changed again. Every change to a payment is added to the client's history, which says who made it and when, and is never edited.
 9. A save that the page sends again because its reply was lost is credited once. And no client has two payments that count with the same amount, date and reference, whether they were entered that way or corrected to it. References are compared as names are, and two blank ones are the same. Nothing else is caught, so $500 entered as "INV-7", and again as "INV 7", with no reference or under another date, is credited each time.
 10. Every change of a client's limit, and every start, delivery, undoing of either and change of a started stage's fee, adds a line to that client's history.
+11. Once work for a client has started, their history can always be read. They can't be deleted, even after that work is put back and deleted.
 
 ## Other rules
 - One server is one studio. Everyone whom the illustrator invites sees all of her clients, and clients don't sign in.
@@ -45,7 +45,7 @@ Who may do what:
 - A client's or a person's name has to have something in it that can be seen.
 - Names are the same if they differ only in case, in spaces at their ends, in the kind or number of spaces between words, in the kind of hyphen or dash, in whether apostrophes and double quotes are straight or curly, or in characters that can't be seen. What an earlier release saved stays as it is, and an edit that leaves a client's name alone is never refused for that name.
 - A new commission needs a stage, but stays if its last one is deleted.
-- Only a stage that's waiting can be deleted, and only a commission whose stages all are. Only a client with no commissions and no payments can be.
+- Only a stage that's waiting can be deleted, and only a commission whose stages all are. Only a client with no commissions and no payments, and for whom no work has ever started, can be.
 - The fee of work that has started can always be lowered, as for a discount.
 - The studio has one currency, which starts as US dollars and is fixed by the first payment, even if that's voided. Until then, changing it relabels every amount, in the history too. No amount is over 999,999,999.99.
 - The payment shown for a held stage is for that stage by itself, so a client's amounts don't add up.

@@ -139,6 +139,12 @@ pub fn payments(db: State, user: User, client_id: Str?) -> List<FoundPayment> {
 
 // The newest entry is first.
 pub fn history(db: State, user: User, client_id: Str) -> List<(Text, Entry)> {
+  claim every key: (Text, Text) {
+    if key.0 == client_id and db.history.row(key) is some(stored) {
+      any line in result { line.0 == key.1 and identical(Private(stored.owner, line.1), stored) }
+    }
+  }
+
   newest_first = db.history.all().under(client_id).reversed().to_list()
   newest_first.map(((key, stored)) => (copy key.1, copy open(user, stored)))
 }

@@ -130,6 +130,13 @@ export mutation delete(
     fail calls.invalid("{client.name} has commissions or payments, so can't be deleted.")
   }
 
+  // They have no payments, so any line that isn't a limit is about work that had started.
+  if access.history(db, user, id).any(((_, entry)) => entry.event is not :limit_set(_)) {
+    fail calls.invalid(
+      "{client.name} can't be deleted, since work for them has started before, and its history has to stay."
+    )
+  }
+
   db.clients.remove(id)
 }
 

@@ -21,6 +21,14 @@ pub HistoryRow is fields.Fields
 
 // The newest is first.
 export query list(user: User, db: State, client_id: Text) -> List<HistoryRow> {
+  // For as long as a client exists, anyone in the studio gets every line of theirs.
+  claim succeeds == (db.clients.row(client_id) is not none)
+  claim if succeeds {
+    every id: Text {
+      if db.history.row((client_id, id)) is not none { any row in result { row.id == id } }
+    }
+  }
+
   _ = access.client(db, user, client_id)
   access.history(db, user, client_id).map(((id, entry)) => HistoryRow {
     id,
