@@ -141,7 +141,9 @@ pub fn payments(db: State, user: User, client_id: Str?) -> List<FoundPayment> {
 pub fn history(db: State, user: User, client_id: Str) -> List<(Text, Entry)> {
   claim every key: (Text, Text) {
     if key.0 == client_id and db.history.row(key) is some(stored) {
-      any line in result { line.0 == key.1 and identical(Private(stored.owner, line.1), stored) }
+      any line in result {
+        line.0 == key.1 and identical(Private(stored.owner, line.1), stored)
+      }
     }
   }
 

@@ -25,7 +25,9 @@ export query list(user: User, db: State, client_id: Text) -> List<HistoryRow> {
   claim succeeds == (db.clients.row(client_id) is not none)
   claim if succeeds {
     every id: Text {
-      if db.history.row((client_id, id)) is not none { any row in result { row.id == id } }
+      if db.history.row((client_id, id)) is not none {
+        any row in result { row.id == id }
+      }
     }
   }
 

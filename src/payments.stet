@@ -56,19 +56,16 @@ export mutation record(
     and has_begun(receipt.received_on, old tx.now)
   claim if is_valid and queue.can_show_all(old db) { succeeds }
 
-  // It adds one payment, for that client and just as it was typed.
+  // It adds one payment, for that client and just as it was typed, and a line that has it.
   claim if succeeds {
     any id: Text {
       old db.payments.row(id) is none
         and db.payments.differs_only_at(old db.payments, id)
         and db.payments.row(id)?.owner == client_id
-        and saved(db, id) == counted(receipt, old tx.user_id)
+        and saved(db, id) is some(added)
+        and counts_as(added, receipt, old tx.user_id)
+        and history.has_new_line(old db, db, old tx, client_id, :payment_recorded(added), "")
     }
-  }
-
-  spec recorded = Event.payment_recorded(counted(receipt, old tx.user_id))
-  claim if succeeds {
-    history.has_new_line(old db, db, old tx, client_id, recorded, "")
   }
 
   access.permit(tx, :record)
@@ -103,20 +100,16 @@ export mutation correct(
 
   // It saves the amount, the date and the reference that were typed, and touches no other payment.
   claim if succeeds and saved(old db, id) is some(was) {
-    result == change.over(as_typed(was)) and saved(db, id) == counted(result, was.recorded_by)
+    result == change.over(as_typed(was))
+      and saved(db, id) is some(now)
+      and counts_as(now, result, was.recorded_by)
   }
 
   claim db.payments.differs_only_at(old db.payments, id)
 
   claim if succeeds and saved(old db, id) is some(was) and result != as_typed(was) {
-    is_logged(
-      old db,
-      db,
-      old tx,
-      id,
-      :payment_corrected(was, counted(result, was.recorded_by)),
-      reason,
-    )
+    saved(db, id) is some(now)
+      and is_logged(old db, db, old tx, id, :payment_corrected(was, now), reason)
   }
 
   access.permit(tx, :record)
@@ -211,7 +204,6 @@ spec fn as_typed(payment: Payment) -> Receipt {
   Receipt { amount: payment.amount, received_on: payment.received_on, reference: payment.reference }
 }
 
-spec fn counted(receipt: Receipt, recorded_by: Str) -> Payment {
-  Receipt { amount, received_on, reference } = receipt
-  Payment { amount, received_on, reference, recorded_by, is_void: false }
+spec fn counts_as(payment: Payment, receipt: Receipt, recorded_by: Str) -> Bool {
+  as_typed(payment) == receipt and payment.recorded_by == recorded_by and not payment.is_void
 }

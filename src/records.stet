@@ -67,6 +67,10 @@ pub data Payment {
   reference: Reference,
   recorded_by: Text,
   is_void: Bool = false,
+
+  // The ids of the payments that it resembled when it was given its amount and date. Someone was
+  // shown those, and confirmed that this is another.
+  separate_from: List<Text> = [],
 }
 
 pub fn Payment.credit(self) -> Money {

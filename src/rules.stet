@@ -261,6 +261,40 @@ fn is_same_payment(a: Payment, b: Payment) -> Bool {
     and spelling.are_alike(a.reference, b.reference)
 }
 
+// A payment that's new, or has a new amount or date, names each of those that it may repeat.
+pub fn possible_repeats_are_confirmed(before: State, after: State) -> Bool {
+  after.payments.all_changes(before.payments, (id, old_row, new_row) => {
+    stored = new_row else return true
+    payment = counted(stored) else return true
+    if old_row is some(row)
+        and counted(row) is some(was)
+        and was.amount == payment.amount
+        and was.received_on == payment.received_on {
+      return true
+    }
+
+    is_separate_from_all(after, id, stored.owner, payment)
+  })
+}
+
+fn is_separate_from_all(db: State, id: Str, client_id: Str, payment: Payment) -> Bool {
+  claim result == every other_id: Text {
+    if other_id != id and db.payments.row(other_id) is some(row) and row.owner == client_id {
+      is_separate_from(payment, other_id, row)
+    }
+  }
+
+  theirs = db.payments.all_with_key(it => it.client, client_id).to_list()
+  theirs.all(((other_id, row)) => other_id == id or is_separate_from(payment, other_id, row))
+}
+
+fn is_separate_from(payment: Payment, other_id: Str, row: Private<Payment>) -> Bool {
+  other = counted(row) else return true
+  other.amount != payment.amount
+    or time.days_between(other.received_on, payment.received_on).abs() > 5
+    or payment.separate_from.has(other_id)
+}
+
 // Returns none for a payment that's void.
 fn counted(stored: Private<Payment>) -> Payment? {
   payment = try opened(stored)

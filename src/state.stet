@@ -163,6 +163,12 @@ pub State is saved_state.Stored {
       message: "That payment has already been recorded. If this is a second one, give it a different reference.",
     )
 
+    kept_repeats = tx.keeps_rule(
+      "a possible repeat is confirmed as separate from each payment that it resembles",
+      rules.possible_repeats_are_confirmed(before, after),
+    )
+    proved require kept_repeats
+
     // The history
     kept_history =
       tx.keeps_rule("the history is never edited", history.all_old_rows(before.history, _ => false))

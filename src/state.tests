@@ -349,6 +349,23 @@ test "a payment is only entered once, whether it's new or corrected" {
   ).contains("already been recorded")
 }
 
+test "a possible repeat is confirmed against each payment that it resembles, if new or corrected" {
+  (date, is_near) = each(("2027-03-01", true), ("2027-02-24", true), ("2027-02-23", false))
+  separate_from: List<Text> = each([], ["another"], ["deposit"])
+  second = Payment { ..payment(100), received_on: day(date), reference: "B", separate_from }
+  was = each(payment(5), Payment { ..payment(100), received_on: day("2026-01-01") })
+  broken = broken_after(db => db.add_payment("fox", "more", was), :bookkeeper, db => {
+    if each(true, false) {
+      db.add_payment("fox", "new", second)
+    } else {
+      db.replace_payment("fox", "more", was, second)
+    }
+  })
+
+  is_allowed = not is_near or separate_from == ["deposit"]
+  expect if is_allowed { broken == "" } else { broken.contains("possible repeat") }
+}
+
 test "what a client has paid is the sum of their payments" {
   broken =
     broken_by(:bookkeeper, db => db.totals.put("fox", Totals { in_progress: 600, paid: 101 }))
