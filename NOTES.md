@@ -1,7 +1,7 @@
 # Notes
 
 ## Open questions about the spec
-- **How alike must two payments be to count as one entered twice?** The brief doesn't say. Here only a match in client, amount, date and reference is refused (rule 9), since a client may really pay two equal invoices on one day. So the bookkeeper has to spot any other repeat, and void it. Until she does, it can release work that hasn't been paid for. The form could instead ask before it saves a client's second payment of one amount within a few days.
+None.
 
 ## Rules that must always hold
 Who may do what:
@@ -23,9 +23,10 @@ Who may do what:
 6. Held stages are listed by how soon they're due.
 7. A client's totals are the sums of their own stages and payments.
 8. Work that has started can't be deleted, and nor can a payment. A void payment is never changed again. Every change to a payment is added to the client's history, which says who made it and when, and is never edited.
-9. A save that the page sends again because its reply was lost is credited once. And no client has two payments that count with the same amount, date and reference, whether they were entered that way or corrected to it. References are compared as names are, and two blank ones are the same. Nothing else is caught, so $500 entered as "INV-7", and again as "INV 7", with no reference or under another date, is credited each time.
+9. A save that the page sends again because its reply was lost is credited once. And no client has two payments that count with the same amount, date and reference, whether they were entered that way or corrected to it. References are compared as names are, and two blank ones are the same. No confirmation gets past this, though a pair that an earlier release saved stays.
 10. Every change of a client's limit, and every start, delivery, undoing of either and change of a started stage's fee, adds a line to that client's history.
 11. Once work for a client has started, their history can always be read. They can't be deleted, even after that work is put back and deleted.
+12. A possible repeat is never credited unless someone was shown the payments that it resembles, and confirmed that it's separate. It resembles each other payment of that client's that isn't void, has the same amount, and is dated at most five days before or after it, whatever the references. A correction of the amount or the date is asked about in the same way, and the line of history says that it was confirmed.
 
 ## Other rules
 - One server is one studio. Everyone whom the illustrator invites sees all of her clients, and clients don't sign in.
@@ -34,6 +35,8 @@ Who may do what:
 - Any stage that fits may start, in any order.
 - An override starts one stage, at once. It doesn't raise the limit, and that stage's fee counts against the client's other stages.
 - A payment can't be dated in the future. The server has no time zone, so it accepts any date that has begun somewhere. The page stops at the reader's own today, but a correction may keep a later date that's already saved.
+- A confirmation covers the payments as they were shown. If another has arrived since, or one of them has been corrected and still resembles this one, the person is asked again. They aren't if one has only been voided.
+- Correcting only a payment's reference brings no question, and its line says nothing of a confirmation.
 - A payment is credited to its client, and not to one stage. A client may pay ahead, and has to if a fee is more than their limit.
 - A payment that bounced, or went to the wrong client, is voided. It stays in the list.
 - A payment is listed under whoever recorded it. The history says who corrected or voided it.

@@ -70,7 +70,7 @@ const all_but_reading = """
   /_calls/* except /_calls/account/sign_in /_calls/account/has_anyone /_calls/account/my_name
   /_calls/account/change_password /_calls/reset/* /_calls/session /_calls/sign_out
   /_calls/studio/current /_calls/clients/list /_calls/queue/board /_calls/payments/list
-  /_calls/history/list /_calls/clients/one
+  /_calls/history/list /_calls/clients/one /_calls/repeats/lookalikes
   """
 
 fn set_up_studio(name: Str) -> Customer {

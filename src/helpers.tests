@@ -9,6 +9,7 @@ import ./commissions { NewCommission, NewStage, StageDetails }
 import ./payments { PaymentRow, Receipt }
 import ./queue
 import ./records { Received }
+import ./repeats
 import ./work { Hold }
 
 pub fn day(text: Str) -> time.Date { time.Date.parse(text) else panic("that isn't a date") }
@@ -74,6 +75,12 @@ pub fn pay(
   reference: Str = "",
 ) -> List<Text> {
   person.send(Server.payments.record(client_id, receipt(amount, reference)))
+}
+
+// Records a payment, and confirms that it's separate from any that it resembles.
+pub fn pay_separately(person: TestClient, client_id: Str, typed: Receipt) {
+  shown = person.send(Server.repeats.lookalikes(client_id, typed, none))
+  _ = person.send(Server.payments.record(client_id, typed, confirmed: shown))
 }
 
 pub fn last_payment(person: TestClient) -> PaymentRow {

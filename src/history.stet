@@ -53,8 +53,14 @@ fn describe(event: Event, currency: Currency) -> Text {
     :delivered(stage) => "Delivered {stage}"
     :reopened(stage) => "Reopened {stage}"
     :put_back(stage) => "Put {stage} back in the queue"
-    :payment_recorded(payment) => "Recorded a payment of {describe_payment(payment, currency)}"
-    :payment_corrected(was, now) => "Corrected a payment of {describe_payment(was, currency)} to {describe_payment(now, currency)}"
+    :payment_recorded(payment) =>
+      "Recorded a payment of {describe_payment(payment, currency)}{confirmation(payment)}"
+    :payment_corrected(was, now) => {
+      // A new reference isn't asked about, so any confirmation belongs to an earlier line.
+      is_moved = now.amount != was.amount or now.received_on != was.received_on
+      ending = if is_moved { confirmation(now) } else { "" }
+      "Corrected a payment of {describe_payment(was, currency)} to {describe_payment(now, currency)}{ending}"
+    }
     :payment_voided(payment) => "Voided a payment of {describe_payment(payment, currency)}"
   }
 }
@@ -62,6 +68,10 @@ fn describe(event: Event, currency: Currency) -> Text {
 fn describe_payment(payment: Payment, currency: Currency) -> Text {
   reference = if payment.reference.is_blank() { "" } else { ", {payment.reference}" }
   "{currency.format(payment.amount)} ({payment.received_on}{reference})"
+}
+
+fn confirmation(payment: Payment) -> Text {
+  if payment.separate_from.is_empty() { "" } else { ", confirmed as separate" }
 }
 
 // ## For the claims of the mutations

@@ -1,5 +1,5 @@
 // Plays generated days against the server, and against the plain notebook in notebook.tests.
-import calls { Edit, Seen }
+import calls { CallError, Edit, Seen }
 import server/scenarios { TestClient, kill, start }
 import ../share/money { Money }
 import ./account { signed_in }
@@ -9,10 +9,11 @@ import ./commissions { StageDetails }
 import ./helpers { add_client, add_commission, planned, receipt }
 import ./history
 import ./main { play }
-import ./notebook { Book, Job, Notebook, Outcome, Person, Plan, Slip, Step }
+import ./notebook { Answer, Book, Job, Notebook, Outcome, Person, Plan, Slip, Step }
 import ./payments { PaymentRow, Receipt }
 import ./people { invited }
 import ./queue
+import ./repeats { Lookalike }
 import ./work { Hold }
 
 // `people` is in the order of `Person`. The notebook has taken the same steps as the server.
@@ -49,17 +50,15 @@ fn Studio.take_step(edit self, step: Step, prefers_bookkeeper: Bool) {
 }
 
 fn Studio.outcome(self, person: Person, step: Step) -> Outcome {
-  releases = @send(@people[Int(person)], step) catch e {
+  @send(@people[Int(person)], step) catch e {
     if e.message.contains("has already been recorded") { return :repeat }
     if e.kind is :forbidden { return :forbidden }
     expect e.kind is :invalid
-    return :refused
+    :refused
   }
-
-  :done(releases)
 }
 
-fn Studio.send(self, person: TestClient, step: Step) -> List<Text> {
+fn Studio.send(self, person: TestClient, step: Step) -> Outcome {
   match step {
     :start(n) => person.send(Server.work.start(Seen.of(@card(n).terms)))
     :override(n) => {
@@ -94,10 +93,20 @@ fn Studio.send(self, person: TestClient, step: Step) -> List<Text> {
       change = Edit.of(was, ClientDetails { ..was, limit: Money.units(limit) })
       _ = person.send(Server.clients.update(@client_id(n), change))
     }
-    :pay(n, slip) => return person.send(Server.payments.record(@client_id(n), typed(slip)))
-    :correct(n, slip) => {
+    :pay(n, slip, answer) => {
+      shown = person.send(Server.repeats.lookalikes(@client_id(n), typed(slip), none))
+      return save_and_answer(shown, answer, confirmed => {
+        person.send(Server.payments.record(@client_id(n), typed(slip), confirmed: confirmed))
+      })
+    }
+    :correct(n, slip, answer) => {
       row = @payment(n)
-      _ = person.send(Server.payments.correct(row.id, Edit.of(row.receipt, typed(slip)), ""))
+      shown = person.send(Server.repeats.lookalikes(row.client_id, typed(slip), row.id))
+      return save_and_answer(shown, answer, confirmed => {
+        change = Edit.of(row.receipt, typed(slip))
+        _ = person.send(Server.payments.correct(row.id, change, "", confirmed: confirmed))
+        []
+      })
     }
     :void(n) => {
       row = @payment(n)
@@ -105,7 +114,27 @@ fn Studio.send(self, person: TestClient, step: Step) -> List<Text> {
     }
   }
 
-  []
+  :done([])
+}
+
+// As the form does, this only confirms once it has been asked.
+fn save_and_answer(
+  shown: List<Lookalike>,
+  answer: Answer,
+  save: fn(List<Lookalike>) -> List<Text> fails CallError,
+) -> Outcome {
+  releases = save([]) catch e {
+    if e.code != "possible_repeat" { fail e }
+    if answer is :back_out {
+      return :backed_out(
+        shown.map(it => "{it.receipt.received_on} {it.receipt.reference} {it.recorded_by}")
+      )
+    }
+
+    save(shown)
+  }
+
+  :done(releases)
 }
 
 fn details(title: Str, plan: Plan) -> StageDetails {
@@ -191,7 +220,7 @@ fn Studio.expect_same_books(self) {
 
 test "the server allows and shows just what a notebook would" (
   plans: [Plan; 6],
-  slips: [Slip; 2],
+  slips: [Slip; 4],
   turns: [(Step, Bool); 30],
 ) with scenarios {
   set_time_limit(5m)
@@ -201,7 +230,7 @@ test "the server allows and shows just what a notebook would" (
       studio.take_step(:add_commission(n, plans[2 * n], plans[2 * n + 1]), false)
     }
 
-    for slip in slips { studio.take_step(:pay(0, slip), true) }
+    for slip in slips { studio.take_step(:pay(0, slip, :confirm), true) }
     for (step, prefers_bookkeeper) in turns {
       studio.take_step(step, prefers_bookkeeper)
       studio.expect_same_books()

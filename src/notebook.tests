@@ -22,10 +22,12 @@ pub table Sum | cents: Int {
   large       | 11
 }
 
-pub table Day | date: Str {
-  today       | "2027-03-01"
-  last_year   | "2026-12-31"
-  next_week   | "2027-03-08"
+pub table Day | date: Str    | days_ago: Int {
+  today       | "2027-03-01" | 0
+  wednesday   | "2027-02-24" | 5
+  tuesday     | "2027-02-23" | 6
+  last_year   | "2026-12-31" | 60
+  next_week   | "2027-03-08" | -7
 }
 
 pub table Memo | typed: Str | meant: Str {
@@ -44,6 +46,9 @@ pub table Person | shown_as: Str {
 pub data Plan { fee: Cents, due: Due }
 pub data Slip { sum: Sum, day: Day, memo: Memo }
 
+// What the person says if they're asked whether a payment is separate.
+pub type Answer = confirm | back_out
+
 pub type Step =
   | start(Pick)
   | override(Pick)
@@ -55,17 +60,23 @@ pub type Step =
   | add_commission(Pick, Plan, Plan)
   | delete_commission(Pick)
   | set_limit(Pick, Cents)
-  | pay(Pick, Slip)
-  | correct(Pick, Slip)
+  | pay(Pick, Slip, Answer)
+  | correct(Pick, Slip, Answer)
   | void(Pick)
 
 pub fn may_take(person: Person, step: Step) -> Bool {
-  is_bookkeeping = step is :pay(_, _) | :correct(_, _) | :void(_)
+  is_bookkeeping = step is :pay(_, _, _) | :correct(_, _, _) | :void(_)
   person is :illustrator or (person is :bookkeeper and is_bookkeeping)
 }
 
-// `releases` is what the person is told that a payment lets start.
-pub type Outcome = done(releases: List<Text>) | refused | repeat | forbidden
+// `releases` is what the person is told that a payment lets start, and `shown` is the payments
+// that they were asked about.
+pub type Outcome =
+  | done(releases: List<Text>)
+  | backed_out(shown: List<Text>)
+  | refused
+  | repeat
+  | forbidden
 
 pub type Progress = waiting | started | delivered
 
@@ -94,9 +105,9 @@ pub data Notebook {
 // Whether there's anything for the step to pick from.
 pub fn Notebook.has_target(self, step: Step) -> Bool {
   match step {
-    :add_commission(_, _, _) | :set_limit(_, _) | :pay(_, _) => true
+    :add_commission(_, _, _) | :set_limit(_, _) | :pay(_, _, _) => true
     :add_stage(_, _) | :delete_commission(_) => not @books.is_empty()
-    :correct(_, _) | :void(_) => not @deposits.is_empty()
+    :correct(_, _, _) | :void(_) => not @deposits.is_empty()
     else => not @jobs.is_empty()
   }
 }
@@ -114,8 +125,9 @@ pub fn Notebook.follow(edit self, person: Person, step: Step) -> Outcome {
     :add_commission(n, first, second) => @add_book(n % @limits.size, [first, second])
     :delete_commission(n) => @delete_book(n % @books.size)
     :set_limit(n, limit) => @set_limit(n % @limits.size, limit)
-    :pay(n, slip) => return @pay(Deposit { client: n % @limits.size, slip, by: person })
-    :correct(n, slip) => return @correct(person, n % @deposits.size, slip)
+    :pay(n, slip, answer) =>
+      return @pay(Deposit { client: n % @limits.size, slip, by: person }, answer)
+    :correct(n, slip, answer) => return @correct(person, n % @deposits.size, slip, answer)
     :void(n) => @void(person, n % @deposits.size)
   }
 
@@ -242,25 +254,37 @@ fn Notebook.delete_book(edit self, n: Int) -> Bool {
 
 // ## The money
 
-fn Notebook.pay(edit self, deposit: Deposit) -> Outcome {
+fn Notebook.pay(edit self, deposit: Deposit, answer: Answer) -> Outcome {
   if deposit.slip.day is :next_week { return :refused }
   if @deposits.any(other => are_twins(other, deposit)) { return :repeat }
+  shown = question(@deposits, deposit)
+  if not shown.is_empty() and answer is :back_out { return :backed_out(shown) }
   held = @by_due_date().filter(job => @needed(job) > 0)
   @deposits.push(deposit)
-  @write(deposit.client, deposit.by, "Recorded a payment of {describe(deposit.slip)}")
+  @write(
+    deposit.client,
+    deposit.by,
+    "Recorded a payment of {describe(deposit.slip)}{ending(shown)}",
+  )
   :done(held.filter(job => @needed(job) == 0).map(job => copy job.title))
 }
 
-fn Notebook.correct(edit self, person: Person, n: Int, slip: Slip) -> Outcome {
+fn Notebook.correct(edit self, person: Person, n: Int, slip: Slip, answer: Answer) -> Outcome {
   was = copy @deposits[n]
   if was.is_void or slip.day is :next_week { return :refused }
   if slip == was.slip { return :done([]) }
-  for i, other in @deposits {
-    if i != n and are_twins(other, Deposit { ..was, slip }) { return :repeat }
-  }
+  others = @deposits[..n] + @deposits[n + 1..]
+  if others.any(other => are_twins(other, Deposit { ..was, slip })) { return :repeat }
+  is_just_the_memo = Slip { ..slip, memo: was.slip.memo } == was.slip
+  shown: List<Text> = if is_just_the_memo { [] } else { question(others, Deposit { ..was, slip }) }
+  if not shown.is_empty() and answer is :back_out { return :backed_out(shown) }
 
   @deposits[n].slip = slip
-  @write(was.client, person, "Corrected a payment of {describe(was.slip)} to {describe(slip)}")
+  @write(
+    was.client,
+    person,
+    "Corrected a payment of {describe(was.slip)} to {describe(slip)}{ending(shown)}",
+  )
   :done([])
 }
 
@@ -278,7 +302,20 @@ fn are_twins(a: Deposit, b: Deposit) -> Bool {
     and a.slip.memo.meant == b.slip.memo.meant
 }
 
+fn question(others: [Deposit], deposit: Deposit) -> List<Text> {
+  others
+    .filter(
+      it => not it.is_void and it.client == deposit.client and it.slip.sum == deposit.slip.sum
+    )
+    .filter(it => (it.slip.day.days_ago - deposit.slip.day.days_ago).abs() <= 5)
+    .map(it => "{it.slip.day.date} {it.slip.memo.typed} {it.by.shown_as}")
+}
+
 // ## The history
+
+fn ending(shown: [Text]) -> Text {
+  if shown.is_empty() { "" } else { ", confirmed as separate" }
+}
 
 fn Notebook.write(edit self, client: Int, person: Person, line: Str) {
   @diary.push((client, "{person.shown_as}: {line}"))

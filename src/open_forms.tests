@@ -6,7 +6,8 @@ import server/scenarios { wait }
 import ./clients { ClientDetails }
 import ./commissions
 import ./helpers {
-  add_commission, card_of, override_hold, pay, planned, put_back, void_last_payment,
+  add_commission, card_of, override_hold, pay, pay_separately, planned, put_back, receipt,
+  void_last_payment,
 }
 import ./main { play }
 import ./sample { Sample, busy_studio }
@@ -66,7 +67,7 @@ fn Change.make(self, sample: Sample) {
     :page_of_holds =>
       add_commission(ida, juniper, "Deck", List.filled_by(25, i => planned("Card {i}", 9000)))
     :page_of_payments => {
-      for i in 0..25 { _ = pay(bea, juniper, 1, "Card {i}") }
+      for i in 0..25 { pay_separately(bea, juniper, receipt(1, "Card {i}")) }
     }
   }
 }

@@ -10,6 +10,7 @@ import ./account
 import ./history
 import ./queue
 import ./records { Event, Note, Payment, Received, Reference }
+import ./repeats { Lookalike }
 import ./roles { Role }
 import ./state { State }
 
@@ -17,7 +18,7 @@ pub data Receipt { amount: Received, received_on: time.Date, reference: Referenc
 
 pub Receipt is fields.Fields
 
-fn Receipt.new(payment: Payment) -> Receipt {
+pub fn Receipt.new(payment: Payment) -> Receipt {
   Receipt { amount: payment.amount, received_on: payment.received_on, reference: payment.reference }
 }
 
@@ -43,18 +44,23 @@ export query list(user: User, db: State, client_id: Text?) -> List<PaymentRow> {
   })
 }
 
-// Returns the titles of the stages that the payment releases.
+// Returns the titles of the stages that the payment releases. `confirmed` has the payments that the
+// person was shown, and said that this one is separate from.
 export mutation record(
   user: User,
   edit db: State,
   edit tx: Tx,
   client_id: Text,
   receipt: Receipt,
+  confirmed: List<Lookalike> = [],
 ) -> List<Text> {
+  spec is_confirmed = repeats.is_confirmed(old db, client_id, receipt, none, confirmed)
+  claim if succeeds { is_confirmed }
+
   spec is_valid = may_record(old tx)
     and old db.clients.row(client_id) is not none
     and has_begun(receipt.received_on, old tx.now)
-  claim if is_valid and queue.can_show_all(old db) { succeeds }
+  claim if is_valid and is_confirmed and queue.can_show_all(old db) { succeeds }
 
   // It adds one payment, for that client and just as it was typed, and a line that has it.
   claim if succeeds {
@@ -71,12 +77,13 @@ export mutation record(
   access.permit(tx, :record)
   _ = access.client(db, user, client_id)
   check_has_arrived(receipt, tx.now)
+  separate_from = repeats.check_is_separate(db, user, client_id, receipt, none, confirmed)
   released = queue.board(user, db).held.filter(card => {
     card.client_id == client_id and card.payment_to_release <= receipt.amount
   })
 
   Receipt { amount, received_on, reference } = receipt
-  payment = Payment { amount, received_on, reference, recorded_by: tx.user_id }
+  payment = Payment { amount, received_on, reference, recorded_by: tx.user_id, separate_from }
   db.add_payment(client_id, tx.new_id(), payment)
   db.add_to_history(edit tx, client_id, :payment_recorded(payment))
   released.map(card => Text(card.terms.title))
@@ -89,12 +96,15 @@ export mutation correct(
   id: Text,
   change: Edit<Receipt>,
   reason: Note,
+  confirmed: List<Lookalike> = [],
 ) -> Receipt {
+  claim if succeeds { is_confirmed_if_moved(old db, id, result, confirmed) }
   claim if may_record(old tx)
       and saved(old db, id) is some(was)
       and not was.is_void
       and change.over(as_typed(was)) returns typed
-      and has_begun(typed.received_on, old tx.now) {
+      and has_begun(typed.received_on, old tx.now)
+      and is_confirmed_if_moved(old db, id, typed, confirmed) {
     succeeds
   }
 
@@ -120,7 +130,13 @@ export mutation correct(
   check_has_arrived(receipt, tx.now)
 
   Receipt { amount, received_on, reference } = receipt
-  corrected = Payment { ..payment, amount, received_on, reference }
+  separate_from = if amount == payment.amount and received_on == payment.received_on {
+    copy payment.separate_from
+  } else {
+    repeats.check_is_separate(db, user, client_id, receipt, id, confirmed)
+  }
+
+  corrected = Payment { ..payment, amount, received_on, reference, separate_from }
   db.replace_payment(client_id, id, payment, corrected)
   prove saved(db, id) == corrected
   db.add_to_history(edit tx, client_id, :payment_corrected(payment, corrected), reason: reason)
@@ -183,9 +199,16 @@ spec fn may_record(tx: Tx) -> Bool { tx.role >= Role.bookkeeper.rank() }
 
 spec fn has_begun(day: time.Date, now: Moment) -> Bool { day <= time.date(now + 14h) }
 
-spec fn saved(db: State, id: Str) -> Payment? {
+pub spec fn saved(db: State, id: Str) -> Payment? {
   stored = try db.payments.row(id)
   stored.read(private_rows.read_as(stored.owner))
+}
+
+spec fn is_confirmed_if_moved(db: State, id: Text, typed: Receipt, shown: [Lookalike]) -> Bool {
+  stored = db.payments.row(id) else return false
+  was = saved(db, id) else return false
+  (typed.amount == was.amount and typed.received_on == was.received_on)
+    or repeats.is_confirmed(db, stored.owner, typed, id, shown)
 }
 
 spec fn is_logged(
@@ -200,7 +223,7 @@ spec fn is_logged(
     and history.has_new_line(before, after, tx, stored.owner, event, reason)
 }
 
-spec fn as_typed(payment: Payment) -> Receipt {
+pub spec fn as_typed(payment: Payment) -> Receipt {
   Receipt { amount: payment.amount, received_on: payment.received_on, reference: payment.reference }
 }
 

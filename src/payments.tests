@@ -3,7 +3,7 @@ import server/scenarios { TestClient, kill, start, wait }
 import ./account { signed_in }
 import ./helpers {
   add_client, add_commission, card_of, correct_last_payment, deliver_stage, holds, last_payment,
-  pay, planned, ready_titles, receipt, start_stage, void_last_payment,
+  pay, pay_separately, planned, ready_titles, receipt, start_stage, void_last_payment,
 }
 import ./main { play }
 import ./people { invited }
@@ -127,9 +127,9 @@ test "a payment that two people enter at once is counted once" {
 test "a second payment of the same amount needs its own reference, unless the first was voided" {
   play(() => {
     (_, bea, fox) = studio_with_holds()
-    for reference in ["INV-7", "INV-8"] { _ = pay(bea, fox, 200, reference) }
+    for reference in ["INV-7", "INV-8"] { pay_separately(bea, fox, receipt(200, reference)) }
     void_last_payment(bea)
-    _ = pay(bea, fox, 200, "INV-8")
+    pay_separately(bea, fox, receipt(200, "INV-8"))
     expect holds(bea) == ["Finals 100.00"]
   })
 }
@@ -139,7 +139,7 @@ test "a correction can't turn one payment into a copy of another" {
     (_, bea, fox) = studio_with_holds()
     _ = pay(bea, fox, 200, "INV-7")
     typed = each(receipt(20, "INV-7"), receipt(200, "INV-8"), receipt(200, "INV-7", "2027-02-01"))
-    _ = bea.send(Server.payments.record(fox, typed))
+    pay_separately(bea, fox, typed)
     change = Edit.of(typed, receipt(200, "inv-7 "))
     expect bea.send(Server.payments.correct(last_payment(bea).id, change, "")) fails e
       and e.message.contains("has already been recorded")
@@ -174,7 +174,7 @@ test "a reference with a dash in place of its hyphen is a repeat too" {
 }
 
 // These are the limits of rule 9 in NOTES.md.
-test "a payment that differs in its client, amount, date or reference is credited" {
+test "a payment that differs in its client, amount, date or reference can be credited" {
   play(() => {
     (ida, bea, fox) = studio_with_holds()
     owl = add_client(ida, "Owl", 0)
@@ -186,7 +186,7 @@ test "a payment that differs in its client, amount, date or reference is credite
       (copy fox, receipt(500, "INV 7")),
       (copy fox, receipt(500)),
     )
-    _ = bea.send(Server.payments.record(client_id, second))
+    pay_separately(bea, client_id, second)
     expect bea.send(Server.clients.list()).sum(client => client.account.paid) == 500 + second.amount
   })
 }

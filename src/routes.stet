@@ -10,6 +10,7 @@ import ./history
 import ./payments
 import ./people
 import ./queue
+import ./repeats
 import ./reset
 import ./spreadsheet
 import ./state { database }
@@ -31,6 +32,7 @@ pub fn add(edit router: backend.Router) {
   payments.add_routes(edit router)
   people.add_routes(edit router)
   queue.add_routes(edit router)
+  repeats.add_routes(edit router)
   reset.add_routes(edit router)
   studio.add_routes(edit router)
   work.add_routes(edit router)

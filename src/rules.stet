@@ -255,6 +255,9 @@ pub fn has_no_repeated_payment(before: State, after: State) -> Bool {
   })
 }
 
+pub const already_recorded: Literal =
+  "That payment has already been recorded. If this is a second one, give it a different reference."
+
 fn is_same_payment(a: Payment, b: Payment) -> Bool {
   a.amount == b.amount
     and a.received_on == b.received_on

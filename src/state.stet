@@ -160,7 +160,7 @@ pub State is saved_state.Stored {
     tx.guard_rule(
       "a payment is only entered once",
       rules.has_no_repeated_payment(before, after),
-      message: "That payment has already been recorded. If this is a second one, give it a different reference.",
+      message: rules.already_recorded,
     )
 
     kept_repeats = tx.keeps_rule(
