@@ -9,9 +9,11 @@ import ../../share/money { Currency, Money }
 import ../../src/payments { PaymentRow, Receipt }
 import ../../src/queue
 import ../../src/records { Received }
+import ../../src/repeats { Lookalike }
 import ./client_forms { ClientSelect }
 import ./dates
 import ./layout { DialogButtons, Field, MoneyField }
+import ./repeat_question { RepeatQuestion, lookalikes_behind }
 
 // It starts from `client_id` and `amount` if they're given, though either can be changed.
 pub view RecordPaymentDialog(currency: Currency, client_id: Str = "", amount: Money = 0, on.close) {
@@ -21,12 +23,19 @@ pub view RecordPaymentDialog(currency: Currency, client_id: Str = "", amount: Mo
     new.received_on.set(dates.today)
   })
 
+  var asked_about: List<Lookalike> = []
+
   <Dialog aria-label="Record a payment" on.close={on.close()}>
     <form
       edits={edit @draft}
       key={1}
       on.submit={
-        released = await Server.payments.record(@payer, form)
+        shown = @asked_about
+        @asked_about = []
+        released = await Server.payments.record(@payer, form, confirmed: shown) catch e {
+          @asked_about = await lookalikes_behind(e, @payer, @draft.value(), none)
+          return
+        }
         toasts.show("The payment is recorded. {describe_release(released)}", kind: :success)
         on.close()
       }
@@ -38,6 +47,7 @@ pub view RecordPaymentDialog(currency: Currency, client_id: Str = "", amount: Mo
         <ReleasePreview client_id={@payer} amount={typed}/>
       }
       <DialogButtons save="Save payment" on.cancel={on.close()}/>
+      <RepeatQuestion lookalikes={edit @asked_about} currency={currency}/>
     </form>
   </Dialog>
 }
@@ -62,6 +72,7 @@ fn describe_release(titles: [Text]) -> Text {
 
 pub view CorrectPaymentDialog(row: PaymentRow, currency: Currency, on.close) {
   var draft = Draft.of(row.receipt)
+  var asked_about: List<Lookalike> = []
 
   // Whoever recorded it may be in a time zone where it's already tomorrow.
   live latest = if row.receipt.received_on > dates.today {
@@ -75,7 +86,12 @@ pub view CorrectPaymentDialog(row: PaymentRow, currency: Currency, on.close) {
       edits={edit @draft}
       key={row.id}
       on.submit={
-        await Server.payments.correct(row.id, form)
+        shown = @asked_about
+        @asked_about = []
+        await Server.payments.correct(row.id, form, confirmed: shown) catch e {
+          @asked_about = await lookalikes_behind(e, row.client_id, @draft.value(), row.id)
+          return
+        }
         on.close()
       }
     >
@@ -83,6 +99,7 @@ pub view CorrectPaymentDialog(row: PaymentRow, currency: Currency, on.close) {
       <ReceiptFields receipt={edit @draft} currency={currency} latest={@latest}/>
       <ReasonField/>
       <DialogButtons save="Save correction" on.cancel={on.close()}/>
+      <RepeatQuestion lookalikes={edit @asked_about} currency={currency}/>
     </form>
   </Dialog>
 }

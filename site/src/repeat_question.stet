@@ -1,0 +1,61 @@
+// What a payment's form asks before it saves a possible repeat.
+import calls { CallError }
+import locale
+import widgets/dialog { AlertDialog }
+import ../../share/money { Currency }
+import ../../src/payments { Receipt }
+import ../../src/repeats { Lookalike }
+
+// Returns the payments to ask about, if that's why a save was refused, and otherwise fails again.
+// They're fetched just once, so that a later arrival can't slip into a question that's being
+// answered.
+pub fn lookalikes_behind(
+  refusal: CallError,
+  client_id: Text,
+  typed: Receipt?,
+  own_id: Text?,
+) -> List<Lookalike> {
+  if refusal.code != "possible_repeat" { fail refusal }
+  receipt = typed else fail refusal
+  found = await Server.repeats.lookalikes(client_id, receipt, own_id)
+  if found.is_empty() {
+    fail calls.invalid("Their payments have just changed, so nothing was saved. Try again.")
+  }
+
+  found
+}
+
+// This goes inside the form, which it submits again. Backing out empties `lookalikes`.
+pub view RepeatQuestion(edit lookalikes: List<Lookalike>, currency: Currency) {
+  if @lookalikes.is_empty() { return }
+  <AlertDialog aria-label="Possible repeat" on.close={@lookalikes = []}>
+    <div class="stack">
+      <h2>"Is this a separate payment?"</h2>
+      <p>
+        "This client already has {@lookalikes.size.with_noun("payment", "payments")} of the same amount, within five days of this one."
+      </p>
+      <ul class="list">
+        for other in @lookalikes {
+          <li>
+            <div>
+              if other.receipt.reference.is_blank() {
+                <i>"No reference"</i>
+              } else {
+                <b>{other.receipt.reference}</b>
+              }
+              <small>
+                "{locale.date(other.receipt.received_on)} · Recorded by {other.recorded_by}"
+              </small>
+            </div>
+            <span class="number">{currency.format(other.receipt.amount)}</span>
+          </li>
+        }
+      </ul>
+      <footer class="actions">
+        // This has the focus, so that a second Enter confirms nothing.
+        <button type="button" autofocus on.click={@lookalikes = []}>"Go back"</button>
+        <button class="primary">"It's separate"</button>
+      </footer>
+    </div>
+  </AlertDialog>
+}
