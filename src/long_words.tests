@@ -32,3 +32,60 @@ test "a long title leaves the smallest payment in view" {
     expect needed.x + needed.width <= 1280.0
   })
 }
+
+// The window, and each kind of box that has words in it or could scroll.
+const boxes: List<Text> = ["html", "header", "main", ".card", ":has(> table)", "td", "li", "dialog"]
+
+fn overflowing(tab: BrowserTab) -> List<Text> {
+  boxes.filter(box => tab.count(css(box)) > 0 and tab.overflows_horizontally(css(box)))
+}
+
+test "no screen scrolls sideways or cuts anything off, on a laptop or a phone" {
+  set_time_limit(5m)
+  play(() => {
+    (ida, bea, id) = wordy_studio()
+    addresses: List<Text> = [
+      "/queue", "/chase", "/clients", "/payments", "/studio", "/account",
+      "/clients/{id}", "/clients/{id}?show=payments", "/clients/{id}?show=history",
+    ]
+    var too_wide = List<Text>()
+    tab = each(ida, bea).open_tab("/queue")
+    for address in addresses {
+      tab.visit(address)
+      for width in [1280, 390] {
+        tab.resize(width, 800)
+        for box in overflowing(tab) { too_wide.push("{box} on {address} at {width}") }
+      }
+    }
+
+    expect too_wide == []
+  })
+}
+
+test "nor does a dialog that quotes a title, a name or a reference" {
+  set_time_limit(5m)
+  play(() => {
+    (ida, _, _) = wordy_studio()
+    changing = "Change $1,000.00 from {name}"
+    dialogs: List<(Text, List<Text>)> = [
+      ("/queue", ["New commission"]),
+      ("/queue", ["Start {title} anyway"]),
+      ("/chase", ["Write a reminder for {title}"]),
+      ("/payments", [changing, "Correct"]),
+      ("/payments", [changing, "Void"]),
+      ("/studio", ["Change bea@example.com", "Rename"]),
+      ("/chase", ["Record a payment for {title}"]),
+    ]
+    tab = ida.open_tab("/queue")
+    tab.resize(each(1280, 390), 800)
+    for (address, buttons) in dialogs {
+      tab.visit(address)
+      for button in buttons { tab.click(button) }
+      expect (buttons, overflowing(tab)) == (buttons, [])
+    }
+
+    tab.type("Amount", "1000")
+    tab.click("Save payment")
+    expect tab.is_visible("It's separate") and overflowing(tab) == []
+  })
+}
