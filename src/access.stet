@@ -120,7 +120,8 @@ pub data FoundPayment { id: Text, client_id: Text, payment: Payment }
 pub fn payment(db: State, user: User, id: Str) -> FoundPayment {
   claim succeeds == (db.payments.row(id) is not none)
   claim if succeeds {
-    identical(db.payments.row(id), some(Private(result.client_id, result.payment)))
+    result.id == id
+      and identical(db.payments.row(id), some(Private(result.client_id, result.payment)))
   }
 
   stored = db.payments.get(id) else fail calls.not_found("There's no such payment.")
@@ -129,6 +130,17 @@ pub fn payment(db: State, user: User, id: Str) -> FoundPayment {
 
 // Everyone's payments, or one client's, with the last to be recorded first.
 pub fn payments(db: State, user: User, client_id: Str?) -> List<FoundPayment> {
+  claim succeeds and every found in result {
+    identical(db.payments.row(found.id), some(Private(found.client_id, found.payment)))
+      and (client_id is none or client_id == found.client_id)
+  }
+
+  claim succeeds and every id: Text {
+    if db.payments.row(id) is some(stored) and client_id == stored.owner {
+      any found in result { found.id == id }
+    }
+  }
+
   ids = match client_id {
     some(id) => db.payments.all_with_key(it => it.client, id).keys()
     none => db.payments.all().keys()

@@ -70,6 +70,7 @@ export mutation record(
         and db.payments.row(id)?.owner == client_id
         and saved(db, id) is some(added)
         and counts_as(added, receipt, old tx.user_id)
+        and repeats.are_its_lookalikes(old db, client_id, receipt, none, added.separate_from)
         and history.has_new_line(old db, db, old tx, client_id, :payment_recorded(added), "")
     }
   }
@@ -84,8 +85,12 @@ export mutation record(
 
   Receipt { amount, received_on, reference } = receipt
   payment = Payment { amount, received_on, reference, recorded_by: tx.user_id, separate_from }
-  db.add_payment(client_id, tx.new_id(), payment)
+  new_id = tx.new_id()
+  db.add_payment(client_id, new_id, payment)
+  prove saved(db, new_id) is some(added) and identical(added, payment)
+  spec recorded = payment
   db.add_to_history(edit tx, client_id, :payment_recorded(payment))
+  prove history.has_new_line(old db, db, old tx, client_id, :payment_recorded(recorded), "")
   released.map(card => Text(card.terms.title))
 }
 

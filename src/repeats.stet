@@ -58,11 +58,7 @@ pub fn check_is_separate(
   shown: [Lookalike],
 ) -> List<Text> {
   claim succeeds == is_confirmed(db, client_id, receipt, own_id, shown)
-  claim if succeeds {
-    every id: Text {
-      result.has(id) == resembles(db, client_id, receipt, own_id, id)
-    }
-  }
+  claim if succeeds { are_its_lookalikes(db, client_id, receipt, own_id, result) }
 
   found = lookalikes(user, db, client_id, receipt, own_id)
   if found.any(other => is_twin(other.receipt, receipt)) {
@@ -95,6 +91,16 @@ spec fn resembles(db: State, client_id: Str, receipt: Receipt, own_id: Text?, id
     and not other.is_void
     and other.amount == receipt.amount
     and -5 <= time.days_between(other.received_on, receipt.received_on) <= 5
+}
+
+pub spec fn are_its_lookalikes(
+  db: State,
+  client_id: Str,
+  receipt: Receipt,
+  own_id: Text?,
+  ids: [Text],
+) -> Bool {
+  every id: Text { ids.has(id) == resembles(db, client_id, receipt, own_id, id) }
 }
 
 spec fn is_current(db: State, shown: Lookalike) -> Bool {
