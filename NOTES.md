@@ -55,3 +55,4 @@ Who may do what:
 - A stage with no fee is held too, while its client is over their limit. Work that has started can always be delivered.
 - Stages that are due on the same day are listed in the order that they were added.
 - The spreadsheet has a reference such as "MAR12" as it is, though the program that opens it may take that for a date.
+- Long titles, names and references wrap. Only a person's own name in the top bar is cut short, and their account shows all of it.

@@ -13,7 +13,7 @@ NOTES.md has who may do what, the rules, and what was decided where the brief is
 ## Starting it
     ADMIN_EMAIL=you@example.com ADMIN_PASSWORD=… stet run --watch
 
-Open http://127.0.0.1:8081 and sign in with those, as the illustrator. Invitations go by mail, which `stet run` prints. That and the tests need Node 22.15 or later, and `stet test --scripts` needs Python 3.9 too.
+Open http://127.0.0.1:8081 and sign in with those, as the illustrator. Invitations go by mail, which `stet run` prints. That and the tests need Node 22.15 or later, the tests of layout need Chromium, and `stet test --scripts` needs Python 3.9 too.
 
 Start reading at share/limit.stet, which has the rule, and src/state.stet, which holds every change to it. src/access.stet says who may do what. The other files in src/ export what the screens in site/src/ call.
 

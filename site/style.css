@@ -13,7 +13,10 @@
   --graphite: light-dark(#57534e, #b8b0a6);
 }
 
-body { background: var(--paper) }
+/* A title, a name or a reference may have no space to break at. An amount or a label isn't broken. */
+body { background: var(--paper); overflow-wrap: anywhere }
+button, .button, .badge, .number, dd, nav { overflow-wrap: normal }
+
 h1 { font-size: 2.1rem }
 h2, h3 { font-family: var(--font-heading) }
 h2 { font-size: 1.3rem }
@@ -22,6 +25,7 @@ h2 { font-size: 1.3rem }
 /* The look's own parts */
 .columns { align-items: start; --column-width: 21rem }
 .list > li { align-items: center; gap: .75rem }
+.list small { white-space: normal }
 .stats { margin-bottom: 1.75rem }
 .stats > div { border-top: 3px solid var(--pencil) }
 
@@ -53,6 +57,7 @@ dialog.roomy { width: 44rem; max-width: calc(100vw - 2rem) }
 .brand { white-space: nowrap; font-family: var(--font-heading); font-size: 1.2rem }
 .logo { display: inline-grid; place-items: center; width: 1.7em; height: 1.7em; border-radius: 30%; background: var(--pencil); color: #292524 }
 .me { display: flex; align-items: center; gap: .5rem; color: inherit; text-decoration: none; line-height: 1.2 }
+.me .laptop-only { max-width: 10rem; overflow: hidden; text-overflow: ellipsis }
 .me small { display: block; color: var(--muted-foreground) }
 
 /* Signing in */

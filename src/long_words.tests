@@ -33,8 +33,11 @@ test "a long title leaves the smallest payment in view" {
   })
 }
 
-// The window, and each kind of box that has words in it or could scroll.
-const boxes: List<Text> = ["html", "header", "main", ".card", ":has(> table)", "td", "li", "dialog"]
+// The window, and each kind of box that has words in it or could scroll. On a phone, a row's menu
+// button overhangs its cell by design.
+const boxes: List<Text> = [
+  "html", "header", "main", ".card", ":has(> table)", "td:not(:has(button))", "li", "dialog",
+]
 
 fn overflowing(tab: BrowserTab) -> List<Text> {
   boxes.filter(box => tab.count(css(box)) > 0 and tab.overflows_horizontally(css(box)))

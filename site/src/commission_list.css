@@ -1,4 +1,3 @@
-.commission { overflow-wrap: anywhere }
 .commission > header { display: grid; grid-template-columns: minmax(0, 1fr) auto; align-items: start; gap: 1rem }
 ol { margin: .75rem 0 0; padding: 0; list-style: none }
 li { display: grid; grid-template-columns: minmax(0, 1fr) 7rem 8rem 6.5rem; align-items: center; gap: .25rem .75rem; min-height: 3.25rem; margin: 0; border-top: 1px solid var(--border) }

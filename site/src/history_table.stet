@@ -6,7 +6,7 @@ import ./layout { Pager }
 
 const columns = [
   data_table.column("what", "What happened", sortable: false, cell_class: "wrap"),
-  data_table.column("who", "Who", sortable: false),
+  data_table.column("who", "Who", sortable: false, cell_class: "wrap"),
   data_table.column("at", "When", sortable: false),
 ]
 

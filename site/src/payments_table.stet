@@ -26,7 +26,7 @@ pub view PaymentsTable(payments: List<PaymentRow>, studio: Studio, shows_client:
     data_table.column("row.receipt.received_on", "Received"),
     data_table.column("row.client", "Client", hidden: not shows_client, cell_class: "wrap"),
     data_table.column("row.receipt.reference", "Reference", cell_class: "wrap"),
-    data_table.column("row.recorded_by", "Recorded by"),
+    data_table.column("row.recorded_by", "Recorded by", cell_class: "wrap"),
     data_table.column("row.receipt.amount", "Amount", also_shows: ["shown_amount"]),
     data_table.actions_column("Actions"),
   ]

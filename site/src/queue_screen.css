@@ -8,7 +8,7 @@
 .held { --lane: var(--held) }
 .started { --lane: var(--pencil) }
 
-.stage { display: grid; grid-template-columns: minmax(0, 1fr); gap: .5rem; padding: 1rem; overflow-wrap: anywhere }
+.stage { display: grid; grid-template-columns: minmax(0, 1fr); gap: .5rem; padding: 1rem }
 .heading { display: flex; align-items: baseline; justify-content: space-between; gap: .75rem }
 .heading h3 { font-size: 1.15rem }
 .heading b { font-weight: 600; white-space: nowrap }
