@@ -16,12 +16,8 @@ view AccountScreen() at "/account" in Shell {
     if @studio.allowed.has(:rename) {
       <NameForm name={@name}/>
     } else {
-      <div class="card stack">
-        <p>"Your name is " <b>{@name}</b>"."</p>
-        <p class="hint">
-          "Only the illustrator can change it, since it signs your lines of history."
-        </p>
-      </div>
+      <p>"Your name is " <b>{@name}</b>"."</p>
+      <p class="hint">"Only the illustrator can change it."</p>
     }
     <PasswordForm/>
   </main>
