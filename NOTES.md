@@ -1,7 +1,7 @@
 # Notes
 
 ## Open questions about the spec
-None.
+- **Should the history of a client whom an earlier release deleted be shown?** Its lines are still saved, but the client's name isn't, so here no screen shows them. Rule 11 holds for every client who still exists.
 
 ## Rules that must always hold
 Who may do what:

@@ -5,7 +5,7 @@ A work queue for a freelance illustrator and her bookkeeper. She divides commiss
 - **Queue** has the stages that are ready, on hold and in progress. She starts and delivers them there, or overrides a hold.
 - **To chase** lists the held stages by due date, each with its payment, and drafts a reminder to the client.
 - **Clients** shows where each stands against their limit, with their commissions, payments and history.
-- **Payments** is where money is recorded, corrected, voided and downloaded.
+- **Payments** is where money is recorded, corrected, voided and downloaded. The form asks before it saves a possible repeat.
 - **Studio** is where she invites and names people, and chooses the currency.
 
 NOTES.md has who may do what, the rules, and what was decided where the brief is silent.
@@ -28,7 +28,10 @@ Start reading at share/limit.stet, which has the rule, and src/state.stet, which
 - A client's totals move by exactly as much as their stages' fees and their payments do, and so are always their sums.
 - A payment is never deleted or moved to another client, and nor is a stage while it's started or delivered. No commission, stage or payment loses its client, and no stage its commission.
 - A void payment is never changed again. A payment always names whoever recorded it, and one that counts isn't recorded or corrected to a day that hasn't begun anywhere.
-- A change that overrides a hold or touches a payment adds at least one line to that client's history. A line has who made the change and when, and is never edited. What else it holds is proved only for the calls below.
+- A payment that's new, or has a new amount or date, is marked as separate from each payment that it may repeat. That the mark comes from a confirmation is proved only for the calls below.
+- A change that touches a payment adds at least one line to that client's history. A line has who made the change and when, and is never edited.
+- A new limit adds a line with that limit. A start, a delivery, the undoing of either and a new fee for started work each add a line of that kind, with the stage's title and any amounts. Stages are named by title, so one line could pass for two like steps in one change, if the stages' and their commissions' titles matched.
+- A client is only deleted if their history has nothing but limits. Until then, anyone in the studio who asks for it gets every line.
 - No client is given another's name, no person another's, and neither is given a blank one. Which spellings count as the same name, or as blank, is only tested.
 
 These are about changes, so they don't vouch for rows that an earlier release saved. Of those, the totals and the references between rows are checked when a new release starts.
@@ -41,14 +44,23 @@ These are about changes, so they don't vouch for rows that an earlier release sa
 
 **For particular calls,** from someone whose role allows them and whose screen isn't out of date. Noticing that a screen is out of date is only tested.
 - A stage that's ready can be started, a hold can be overridden, and work in progress can be delivered. Each changes that one stage, and an override saves the amount that she was shown.
-- A payment from a client, on a day that has begun, can be recorded, and one that isn't void can be voided or corrected to such a day. Only the check for repeats, below, can still refuse it. It's saved as it was typed, and no other payment changes.
-- Recording, correcting or voiding a payment saves a line of history with that payment, as it was and as it is, and an override saves one with the stage's fee and how far over it went. Each has the reason that was typed. The other lines, and the words that any line is shown in, are only tested.
+- A payment from a client, on a day that has begun, can be recorded, and one that isn't void can be voided or corrected to such a day. A possible repeat has to be confirmed first, and only the check for exact repeats, below, can still refuse it. It's saved as it was typed, and no other payment changes.
+- A possible repeat is only recorded, or made by a correction, if the call names every payment that it resembles, with the amount, date and reference that each has now. The list that the form is sent has just those payments. That the form shows them, with who recorded each, and waits for an answer, is only tested.
+- Recording, correcting or voiding a payment saves a line of history with that payment, as it was and as it is, and an override saves one with the stage's fee and how far over it went. Each has the reason that was typed. The words that a line is shown in, such as "confirmed as separate", are only tested.
 - An edit to a stage or a client, if it's accepted, is saved as it was typed.
 
 The compiler checks that a saved payment or a line of history is only opened by the rules, or for someone who is signed in. That doesn't cover a client's totals. It's proved that `account.has_anyone`, the one query that a visitor can call today, doesn't depend on the books.
 
 ## What's checked on every change, but not proved
-A payment or a correction is refused if it would leave a client with two payments that aren't void, and have the same amount, date and reference. That's all that it catches. $500 entered as "INV-7", and again as "INV 7" or with no reference, is credited each time.
+A payment or a correction is refused if it would leave a client with two payments that aren't void, and have the same amount, date and reference. No confirmation gets past that.
+
+## Which repeats still go unnoticed
+The form only asks about the same amount from the same client, dated at most five days apart. So one transfer is credited twice, with no warning and even under the same reference, if it's entered again:
+- with a date six or more days away;
+- with another amount, as after a typo or a bank's fee, or in parts;
+- under another client, including one who was saved under two spellings.
+
+Nor does anything point out a repeat that an earlier release saved, or that someone wrongly confirmed. The bookkeeper has to spot those, and void them.
 
 ## What's only tested
 - That the other valid calls are accepted and do what was asked: adding, editing and deleting clients, commissions and stages, and undoing a start or a delivery. So are the lists on a client's page, the list of payments, the history's words, and which stages a payment is said to release.
@@ -56,6 +68,7 @@ A payment or a correction is refused if it would leave a client with two payment
 - That each role is refused the rest, that no reply to a visitor depends on the books, and that only the illustrator can tell someone's address.
 - Screens that are out of date, two people acting at once, a failing disk and restarts, and that a save whose reply was lost is made once.
 - That a form keeps what's typed in it while other people's changes move its row, and that a search finds whatever a table shows.
+- That the longest titles, names and references push nothing out of view, at 1,280 and 390 pixels wide.
 - The spreadsheet, and the page, whose figures and lists are read back and compared with sums done by hand. Nothing about the page or the spreadsheet is proved.
 
 Every list is sent whole, which suits one studio. test/large_studio.py runs the server with 2,000 stages.
