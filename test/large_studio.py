@@ -10,7 +10,7 @@ import urllib.request
 from decimal import Decimal
 
 URL = os.environ["URL"]
-CLIENTS, STAGES, PAYMENTS = 100, 20, 5
+CLIENTS, STAGES, PAYMENTS, REPEATS = 100, 20, 5, 200
 LARGEST = Decimal("999999999.99")
 browser = urllib.request.build_opener(
     urllib.request.ProxyHandler({}), urllib.request.HTTPCookieProcessor(http.cookiejar.CookieJar())
@@ -53,6 +53,19 @@ def fill():
             call("payments/record", client_id=client_id, receipt=receipt)
 
 
+def repeat():
+    """Confirms each of many equal payments, with the longest references, against all before it."""
+    client_id = call("clients/add", details={"name": "W" * 100, "limit": 0})
+    for number in range(REPEATS):
+        receipt = {"amount": LARGEST, "received_on": "2020-01-01", "reference": f"{number:W>100}"}
+        began = time.monotonic()
+        shown = call("repeats/lookalikes", client_id=client_id, receipt=receipt)
+        assert len(shown) == number
+        call("payments/record", client_id=client_id, receipt=receipt, confirmed=shown)
+    print(f"the last repeat took {time.monotonic() - began:.2f} s")
+    assert call("clients/one", id=client_id)["account"]["paid"] == LARGEST * REPEATS
+
+
 def check():
     began = time.monotonic()
     board = call("queue/board")
@@ -73,6 +86,7 @@ try:
     server.wait()
     server = start_server()
     check()
+    repeat()
 except urllib.error.HTTPError as refusal:
     raise SystemExit(f"{refusal.url}: {refusal.code} {refusal.read().decode()}")
 finally:
