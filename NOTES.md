@@ -1,16 +1,16 @@
 # Notes
 
 ## Open questions about the spec
-- **Should the history of a client whom an earlier release deleted be shown?** Its lines are still saved, but the client's name isn't, so here no screen shows them. Rule 11 holds for every client who still exists.
+None.
 
 ## Rules that must always hold
 Who may do what:
 
 | | Illustrator | Bookkeeper | Viewer | Anyone else |
 |-|-|-|-|-|
-| See clients, stages, payments and history | yes | yes | yes | no |
-| Record, correct and void payments | yes | yes | no | no |
-| Change clients, limits, commissions and stages | yes | no | no | no |
+| See clients, stages, payments, history, schedules and Coming up | yes | yes | yes | no |
+| Record, correct and void payments, and draft messages to clients | yes | yes | no | no |
+| Change clients, limits, commissions and stages, including a planned start | yes | no | no | no |
 | Start and deliver stages, and override a hold | yes | no | no | no |
 | Invite people, see their addresses, give roles and choose the currency | yes | no | no | no |
 | Change anyone's name, even their own | yes | no | no | no |
@@ -27,6 +27,11 @@ Who may do what:
 10. Every change of a client's limit, and every start, delivery, undoing of either and change of a started stage's fee, adds a line to that client's history.
 11. Once work for a client has started, their history can always be read. They can't be deleted, even after that work is put back and deleted.
 12. A possible repeat is never credited unless someone was shown the payments that it resembles, and confirmed that it's separate. It resembles each other payment of that client's that isn't void, has the same amount, and is dated at most five days before or after it, whatever the references. A correction of the amount or the date is asked about in the same way, and the line of history says that it was confirmed.
+13. A stage's planned start is never after its due date.
+14. If a client pays as their schedule says, each stage can start in its turn with no override. A cent less than a stage's running total wouldn't do.
+15. A schedule's payments and balance add up to exactly the client's fees, less what they've paid.
+16. A schedule is only a forecast. Neither it nor a planned start ever starts, holds or releases a stage.
+17. No message that's drafted for a client mentions their limit.
 
 ## Other rules
 - One server is one studio. Everyone whom the illustrator invites sees all of her clients, and clients don't sign in.
@@ -42,16 +47,24 @@ Who may do what:
 - A payment is listed under whoever recorded it. The history says who corrected or voided it.
 - A correction that changes nothing adds nothing to the history, so its reason isn't kept.
 - A reminder follows its stage until it's edited. After that its words stay, with a warning if the amount or the stage changes. It closes once the stage is no longer held.
+- A message from a schedule follows that schedule in the same way. It leaves out the stages that need nothing, and any credit. If nothing is left to pay, it says so, and stays open.
 - The illustrator can undo a delivery or a start. A stage that she puts back loses its override, and has to fit the limit again.
 - No two clients have the same name. Nor can someone be given the name of another person in the studio, so a second account from ADMIN_EMAIL may start as "Illustrator 2".
 - The history and the list of payments show the name that each person has now.
 - A client's or a person's name has to have something in it that can be seen.
 - Names are the same if they differ only in case, in spaces at their ends, in the kind or number of spaces between words, in the kind of hyphen or dash, in whether apostrophes and double quotes are straight or curly, or in characters that can't be seen. What an earlier release saved stays as it is, and an edit that leaves a client's name alone is never refused for that name.
+- The history of a client whom an earlier release deleted isn't shown, though its lines are still saved. Rule 11 is about the clients who exist.
 - A new commission needs a stage, but stays if its last one is deleted.
 - Only a stage that's waiting can be deleted, and only a commission whose stages all are. Only a client with no commissions and no payments, and for whom no work has ever started, can be.
 - The fee of work that has started can always be lowered, as for a discount.
-- The studio has one currency, which starts as US dollars and is fixed by the first payment, even if that's voided. Until then, changing it relabels every amount, in the history too. No amount is over 999,999,999.99.
-- The payment shown for a held stage is for that stage by itself, so a client's amounts don't add up.
+- The studio has one currency, which starts as US dollars and is fixed by the first payment, even if that's voided. Studio then says so, and no longer offers to change it. Until then, changing it relabels every amount, in the history too. No amount is over 999,999,999.99.
+- The smallest payment for a held stage is for that stage by itself, so a client's amounts don't add up. Where its running total is larger, To chase shows that too, and the reminder asks for it and lists the payments in it. "Record payment" there still starts from the smallest.
+- A planned start is optional, and may be in the past. It only shows on a stage that's waiting, but is kept and can be edited once the stage has started, so a due date can't be moved before it then either.
+- A schedule lists a client's waiting stages by planned start, or else due date, then by due date, and then in the order of adding. Each has the smallest further payment that lets it start, once those above have been paid and started.
+- The balance comes last, and is dated by the latest due date of any of the client's stages, even a delivered one. One that's negative is shown as a credit, which has no date if the client has no stages.
+- Coming up has every scheduled payment and balance that's above zero, by date, then in the order that clients were added, and then in the schedule's order. Those before the reader's today are overdue, and the rest are grouped by month.
+- A payment that's recorded from a row of Coming up is credited to the client like any other, so it goes toward their earliest rows first.
+- The form for a new commission counts a stage in its schedule once that stage could be saved, with a title, a fee, a due date and no later planned start.
 - A stage with no fee is held too, while its client is over their limit. Work that has started can always be delivered.
 - Stages that are due on the same day are listed in the order that they were added.
 - The spreadsheet has a reference such as "MAR12" as it is, though the program that opens it may take that for a date.
