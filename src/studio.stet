@@ -7,11 +7,18 @@ import ./account
 import ./roles { Role }
 import ./state { State }
 
-pub data Studio { currency: Currency, my_name: Text, my_role: Role, allowed: List<Action> }
+pub data Studio {
+  currency: Currency,
+  is_currency_fixed: Bool,
+  my_name: Text,
+  my_role: Role,
+  allowed: List<Action>,
+}
 
 export query current(user: User, db: State) -> Studio {
   Studio {
     currency: db.currency,
+    is_currency_fixed: is_currency_fixed(db),
     my_name: account.name_of(db, user.id),
     my_role: roles.with_rank(user.role),
     allowed: access.allowed(user),
@@ -22,10 +29,13 @@ export query current(user: User, db: State) -> Studio {
 export mutation set_currency(edit db: State, edit tx: Tx, change: Edit<Currency>) -> Currency {
   access.permit(tx, :manage)
   currency = change.over(db.currency)
-  if currency != db.currency and db.payments.size() > 0 {
+  if currency != db.currency and is_currency_fixed(db) {
     fail calls.invalid("The currency can't be changed once a payment has been recorded.")
   }
 
   db.currency = currency
   currency
 }
+
+// A payment that has been voided still counts, since it stays in the books.
+fn is_currency_fixed(db: State) -> Bool { db.payments.size() > 0 }

@@ -1,7 +1,7 @@
 import test_tabs { css }
-import server/scenarios
+import server/scenarios { becomes_true }
 import ./account { signed_in }
-import ./helpers { add_client, add_commission, pay, planned, start_stage }
+import ./helpers { add_client, add_commission, pay, planned, start_stage, void_last_payment }
 import ./main { play }
 
 test "the currency is used everywhere, and is fixed by the first payment"
@@ -17,8 +17,22 @@ test "the currency is used everywhere, and is fixed by the first payment"
     expect ida.open_tab("/clients").has_text(css("tbody"), "£100.00")
 
     _ = pay(ida, fox, 5)
-    tab.type("Currency", "eur")
-    tab.click("Save currency")
-    expect tab.is_visible("The currency can't be changed once a payment has been recorded.")
+    expect ida.send(Server.studio.set_currency(Edit.of(Currency.gbp, Currency.eur))) fails e
+      and e.message == "The currency can't be changed once a payment has been recorded."
+  })
+}
+
+test "Studio then says that it's fixed, and stops offering to change it" with scenarios, test_tabs {
+  play(() => {
+    ida = signed_in("ida")
+    fox = add_client(ida, "Fox", 100)
+    (tab, fixed) = (ida.open_tab("/studio"), "It's fixed, since a payment has been recorded.")
+    expect tab.is_visible("Save currency") and not tab.is_visible(fixed)
+
+    _ = pay(ida, fox, 5)
+    if each(false, true) { void_last_payment(ida) }
+    expect becomes_true(15s, () => tab.is_visible(fixed))
+    expect tab.is_visible("US dollar") and not tab.is_visible("Save currency")
+    expect tab.count(css("option", text: "Euro")) == 0
   })
 }

@@ -29,7 +29,11 @@ view StudioScreen() at "/studio" in Shell {
             for person in @everyone { <PersonRow person={person}/> }
           </ul>
         </div>
-        <CurrencyForm currency={@studio.currency}/>
+        if @studio.is_currency_fixed {
+          <FixedCurrency currency={@studio.currency}/>
+        } else {
+          <CurrencyForm currency={@studio.currency}/>
+        }
       </div>
       <InviteForm/>
     </div>
@@ -113,6 +117,14 @@ view InviteForm() {
     </label>
     <footer><button class="primary">"Invite"</button></footer>
   </form>
+}
+
+view FixedCurrency(currency: Currency) {
+  <div class="card stack">
+    <h2>"Currency"</h2>
+    <p>{currency.label}</p>
+    <p class="hint">"It's fixed, since a payment has been recorded."</p>
+  </div>
 }
 
 view CurrencyForm(currency: Currency) {
