@@ -23,6 +23,7 @@ pub type Standing = ready | held | in_progress | delivered
 pub data Card {
   terms: Terms,
   due: time.Date,
+  planned_start: time.Date?,
   standing: Standing,
   payment_to_release: Money,  // 0 unless it's held
   client_id: Text,
@@ -63,6 +64,7 @@ fn for_stage(db: State, user: User, id: Str, stage: Stage) -> Card {
   Card {
     terms: Terms(id, stage),
     due: stage.due,
+    planned_start: stage.planned_start,
     standing: standing(stage.status, is_short: payment_to_release > 0),
     payment_to_release,
     client_id: stage.client_id,
@@ -107,8 +109,8 @@ pub spec fn shows(db: State, card: Card, stage: Stage) -> Bool {
     and card.standing == true_standing(db, stage)
     and (card.terms.title, card.terms.fee, card.terms.status)
       == (stage.title, stage.fee, stage.status)
-    and (card.due, card.client_id, card.commission_id)
-      == (stage.due, stage.client_id, stage.commission_id)
+    and (card.due, card.planned_start, card.client_id, card.commission_id)
+      == (stage.due, stage.planned_start, stage.client_id, stage.commission_id)
     and db.clients.row(stage.client_id)?.name == card.client
     and card.is_overridden == (stage.override is not none)
 }

@@ -8,10 +8,15 @@ import ./cards { Terms }
 import ./records { Commission, Event, Stage, Title }
 import ./state { State }
 
-pub data StageDetails { title: Title, fee: Amount, due: time.Date }
+pub data StageDetails { title: Title, fee: Amount, due: time.Date, planned_start: time.Date? }
 
 fn StageDetails.new(stage: Stage) -> StageDetails {
-  StageDetails { title: stage.title, fee: stage.fee, due: stage.due }
+  StageDetails {
+    title: stage.title,
+    fee: stage.fee,
+    due: stage.due,
+    planned_start: stage.planned_start,
+  }
 }
 
 // `row` only tells the form's rows apart.
@@ -23,6 +28,9 @@ export mutation add(user: User, edit db: State, edit tx: Tx, commission: NewComm
   NewCommission { client_id, title, stages } = commission
   _ = access.client(db, user, client_id)
   if stages.is_empty() { fail calls.invalid("A commission needs at least one stage.") }
+  for i, stage in stages {
+    check_dates(stage.details, "stages[{i}].details.planned_start")
+  }
 
   id = tx.new_id()
   db.commissions.insert(id, Commission { client_id, title })
@@ -86,6 +94,7 @@ export mutation add_stage(
 ) {
   access.permit(tx, :plan)
   client_id = access.commission(db, user, commission_id).client_id
+  check_dates(details, "planned_start")
   db.stages.insert(tx.new_id(), waiting_stage(client_id, commission_id, details))
 }
 
@@ -98,9 +107,13 @@ export mutation update_stage(
 ) -> StageDetails {
   // It saves what was typed, and the stage keeps its client, its status and its override.
   claim if succeeds and old db.stages.row(id) is some(was) {
-    result == change.over(StageDetails { title: was.title, fee: was.fee, due: was.due })
-      and db.stages.row(id)
-        == Stage { ..was, title: result.title, fee: result.fee, due: result.due }
+    StageDetails { title, fee, due, planned_start } = result
+    result == change.over(StageDetails {
+      title: was.title,
+      fee: was.fee,
+      due: was.due,
+      planned_start: was.planned_start,
+    }) and db.stages.row(id) == Stage { ..was, title, fee, due, planned_start }
   }
 
   claim db.stages.differs_only_at(old db.stages, id)
@@ -108,14 +121,23 @@ export mutation update_stage(
   access.permit(tx, :plan)
   stage = access.stage(db, user, id)
   details = change.over(StageDetails(stage))
+  check_dates(details, "planned_start")
   if stage.status is not :waiting and details.fee != stage.fee {
     check_new_fee_fits(db, user, stage, details.fee)
     event = Event.fee_changed(cards.full_title(db, user, stage), stage.fee, details.fee)
     db.add_to_history(edit tx, stage.client_id, event)
   }
 
-  db.put_stage(id, Stage { ..stage, title: details.title, fee: details.fee, due: details.due })
+  StageDetails { title, fee, due, planned_start } = details
+  db.put_stage(id, Stage { ..stage, title, fee, due, planned_start })
   details
+}
+
+// `field` is where the form has the planned start.
+fn check_dates(details: StageDetails, field: Str) {
+  if details.planned_start is some(start) and start > details.due {
+    fail calls.invalid("The planned start can't be after the due date.", field: field)
+  }
 }
 
 // Otherwise a stage could be started for a cent, and given its real fee afterward.
@@ -147,5 +169,6 @@ fn delete_waiting_stage(edit db: State, user: User, id: Str) {
 }
 
 fn waiting_stage(client_id: Str, commission_id: Str, details: StageDetails) -> Stage {
-  Stage { client_id, commission_id, title: details.title, fee: details.fee, due: details.due }
+  StageDetails { title, fee, due, planned_start } = details
+  Stage { client_id, commission_id, title, fee, due, planned_start }
 }

@@ -90,7 +90,7 @@ test "a commission is only deleted if none of it has started, and she has seen a
 fn type_stage(tab: BrowserTab, number: Int, fee: Str, due: Str) {
   row = "fieldset[aria-label='Stage {number}']"
   tab.type(css("{row} input[inputmode=decimal]"), fee)
-  tab.type(css("{row} input[type=date]"), due)
+  tab.type(css("{row} input[type=date][required]"), due)
 }
 
 test "a new studio is shown where to begin, and then plans its first commission" with test_tabs {

@@ -19,8 +19,8 @@ pub fn add_client(ida: TestClient, name: Str, limit: Amount) -> Text {
   ida.send(Server.clients.add(ClientDetails { name, email: none, limit }))
 }
 
-pub fn planned(title: Str, fee: Amount, due: Str = "2027-03-15") -> StageDetails {
-  StageDetails { title, fee, due: day(due) }
+pub fn planned(title: Str, fee: Amount, due: Str = "2027-03-15", start: Str? = none) -> StageDetails {
+  StageDetails { title, fee, due: day(due), planned_start: start.map(text => day(text)) }
 }
 
 pub fn add_commission(ida: TestClient, client_id: Str, title: Str, plan: [StageDetails]) {
@@ -43,6 +43,14 @@ pub fn card_of(person: TestClient, title: Str) -> Card {
   board = person.send(Server.queue.board())
   open = board.in_progress + board.ready + board.held
   copy open.first_where(card => card.terms.title == title) else panic("that isn't in the queue")
+}
+
+// Gives a stage this due date and this planned start, or none.
+pub fn set_dates(person: TestClient, title: Str, due: Str, start: Str?) {
+  Card { terms, due: was_due, planned_start, .. } = card_of(person, title)
+  was = StageDetails { title, fee: terms.fee, due: was_due, planned_start }
+  change = Edit.of(was, planned(title, terms.fee, due, start: start))
+  _ = person.send(Server.commissions.update_stage(terms.id, change))
 }
 
 pub fn start_stage(person: TestClient, title: Str) {

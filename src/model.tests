@@ -138,7 +138,7 @@ fn save_and_answer(
 }
 
 fn details(title: Str, plan: Plan) -> StageDetails {
-  planned(title, Money.units(plan.fee), plan.due.date)
+  planned(title, Money.units(plan.fee), plan.due.date, start: plan.start?.date)
 }
 
 fn typed(slip: Slip) -> Receipt {
@@ -172,12 +172,14 @@ fn Studio.payment(self, n: Int) -> PaymentRow {
 // ## Reading it all back
 
 fn card_line(card: Card) -> Text {
-  "{card.terms.title} of {card.commission} for {card.client}: {card.terms.fee.units} by {card.due}, {card.terms.status.name}, needs {card.payment_to_release.units}, overridden: {card.is_overridden}"
+  start = card.planned_start.map(day => "{day}") else "any time"
+  "{card.terms.title} of {card.commission} for {card.client}: {card.terms.fee.units} from {start} by {card.due}, {card.terms.status.name}, needs {card.payment_to_release.units}, overridden: {card.is_overridden}"
 }
 
 fn Studio.job_lines(self, is_wanted: fn(Job) -> Bool) -> List<Text> {
   @notebook.by_due_date().filter(is_wanted).map(job => {
-    "{job.title} of {job.book.title} for Client {job.book.client}: {job.plan.fee} by {job.plan.due.date}, {job.progress.name}, needs {@notebook.needed(job)}, overridden: {job.is_overridden}"
+    start = job.plan.start?.date else "any time"
+    "{job.title} of {job.book.title} for Client {job.book.client}: {job.plan.fee} from {start} by {job.plan.due.date}, {job.progress.name}, needs {@notebook.needed(job)}, overridden: {job.is_overridden}"
   })
 }
 
@@ -226,8 +228,12 @@ test "the server allows and shows just what a notebook would" (
   set_time_limit(5m)
   play(() => {
     var studio = open_studio()
+
+    // So that every run begins with six stages. The later steps try dates that are refused too.
+    sound =
+      plans.map(plan => if plan.starts_too_late() { Plan { ..plan, start: none } } else { plan })
     for n in 0..3 {
-      studio.take_step(:add_commission(n, plans[2 * n], plans[2 * n + 1]), false)
+      studio.take_step(:add_commission(n, sound[2 * n], sound[2 * n + 1]), false)
     }
 
     for slip in slips { studio.take_step(:pay(0, slip, :confirm), true) }

@@ -43,7 +43,10 @@ pub table Person | shown_as: Str {
   viewer         | "val"
 }
 
-pub data Plan { fee: Cents, due: Due }
+pub data Plan { fee: Cents, due: Due, start: Due? }
+
+pub fn Plan.starts_too_late(self) -> Bool { @start is some(start) and start.date > @due.date }
+
 pub data Slip { sum: Sum, day: Day, memo: Memo }
 
 // What the person says if they're asked whether a payment is separate.
@@ -207,6 +210,7 @@ fn Notebook.move(edit self, n: Int, progress: Progress, line: Str) -> Bool {
 
 fn Notebook.replan(edit self, n: Int, plan: Plan) -> Bool {
   job = copy @jobs[n]
+  if plan.starts_too_late() { return false }
   if job.progress is not :waiting and plan.fee != job.plan.fee {
     if plan.fee > job.plan.fee and not @fits(job.book.client, plan.fee - job.plan.fee) {
       return false
@@ -224,6 +228,7 @@ fn Notebook.replan(edit self, n: Int, plan: Plan) -> Bool {
 pub fn Notebook.next_title(self, skipped: Int = 0) -> Text { "#{@titles_used + skipped}" }
 
 fn Notebook.add_book(edit self, client: Int, plans: [Plan]) -> Bool {
+  if plans.any(plan => plan.starts_too_late()) { return false }
   book = Book { title: @next_title(), client }
   @titles_used += 1
   @books.push(book)
@@ -231,6 +236,7 @@ fn Notebook.add_book(edit self, client: Int, plans: [Plan]) -> Bool {
 }
 
 fn Notebook.add_jobs(edit self, book: Book, plans: [Plan]) -> Bool {
+  if plans.any(plan => plan.starts_too_late()) { return false }
   for plan in plans {
     @jobs.push(Job { title: @next_title(), book, plan })
     @titles_used += 1

@@ -42,6 +42,7 @@ pub data Stage {
   due: time.Date,
   status: Status = :waiting,
   override: Override? = none,
+  planned_start: time.Date? = none,  // It only places the stage in its client's schedule.
 }
   // An override can't be kept for later, when the client may owe more.
   where status is not :waiting or override is none

@@ -119,6 +119,16 @@ pub State is saved_state.Stored {
     )
     proved require kept_work
 
+    kept_planned_starts = tx.keeps_rule(
+      "a planned start is never after the due date",
+      stages.all_new_values(
+        before.stages,
+        stage => (stage.planned_start, stage.due),
+        ((planned_start, due)) => (planned_start else due) <= due,
+      ),
+    )
+    proved require kept_planned_starts
+
     // The money
     same_payments = payments.all_changes(before.payments, (_, _, _) => false)
     kept_books = tx.keeps_rule(

@@ -187,6 +187,20 @@ test "a client isn't removed while they have a commission, or a payment" {
   expect broken.contains("exist")
 }
 
+test "a planned start is never after the due date, whichever of them moves" {
+  on_the_day = Stage { ..stage(1), planned_start: day("2027-03-08") }
+  expect broken_by(:illustrator, db => db.stages.put("finals", on_the_day)) == ""
+  too_late = each(
+    Stage { ..on_the_day, planned_start: day("2027-03-09") },
+    Stage { ..on_the_day, due: day("2027-03-07") },
+  )
+  expect broken_after(
+    db => db.stages.put("finals", on_the_day),
+    :illustrator,
+    db => db.stages.put(each("finals", "new"), too_late),
+  ).contains("planned start")
+}
+
 test "work starts within the client's limit, unless the hold is overridden" {
   expect broken_by(
     :illustrator,

@@ -106,7 +106,7 @@ pub view NewStageDialog(commission: CommissionPlan, currency: Currency, on.close
 }
 
 pub view EditStageDialog(card: Card, currency: Currency, on.close) {
-  var draft = Draft.of(StageDetails { title: card.terms.title, fee: card.terms.fee, due: card.due })
+  var draft = Draft.of(StageDetails { title: card.terms.title, fee: card.terms.fee, due: card.due, planned_start: card.planned_start })
 
   <Dialog aria-label="Edit stage" on.close={on.close()}>
     <form
@@ -128,4 +128,5 @@ view StageFields(edit stage: Draft<StageDetails>, currency: Currency) {
   <Field label="Stage" value={edit @stage.title} required autocomplete="off"/>
   <MoneyField label="Fee" currency={currency} value={edit @stage.fee}/>
   <Field label="Due" type="date" value={edit @stage.due} required/>
+  <Field label="Planned start (optional)" type="date" value={edit @stage.planned_start}/>
 }
