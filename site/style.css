@@ -39,6 +39,7 @@ dialog.roomy { width: 44rem; max-width: calc(100vw - 2rem) }
 .ledger tbody tr:last-child, .ledger tbody tr:last-child td { border-bottom: 0 }
 .actions { display: flex; align-items: center; justify-content: end; gap: .25rem }
 .two-lines small { display: block; color: var(--muted-foreground) }
+.planned-start { color: var(--muted-foreground) }
 .needed { color: var(--held); font-size: 1.1rem }
 
 @media (width >= 40rem) {

@@ -1,9 +1,10 @@
 import test_tabs { css }
-import server/scenarios { TestClient }
+import server/scenarios { TestClient, wait }
 import ./account { signed_in }
 import ./commissions
 import ./helpers {
-  add_client, add_commission, card_of, day, planned, put_back, ready_titles, set_dates, start_stage,
+  add_client, add_commission, card_of, day, override_hold, planned, put_back, ready_titles,
+  set_dates, start_stage,
 }
 import ./main { play }
 import ./people { invited }
@@ -64,6 +65,27 @@ test "a stage can start before its planned start, and keeps that when it's put b
     start_stage(ida, "Cover")
     put_back(ida, "Cover")
     expect card_of(ida, "Cover").planned_start == day("2027-03-20")
+  })
+}
+
+test "it shows on a stage just while that's waiting" {
+  play(() => {
+    (ida, fox) = cover_planned()
+    add_commission(ida, fox, "Map", [
+      planned("Ink", 5000, "2028-02-01", start: "2028-01-05"),
+      planned("Key", 1),
+    ])
+    tabs = ["/queue", "/clients/{fox}", "/chase"].map(address => ida.open_tab(address))
+    (cover, ink) = ("Planned start Mar 20", "Planned start Jan 5, 2028")
+    shown = css(".planned-start")
+    expect tabs.map(tab => tab.texts(shown)) == [[cover, ink], [ink, cover], [ink]]
+
+    override_hold(ida, "Ink")
+    wait(15s)
+    expect tabs.map(tab => tab.texts(shown)) == [[cover], [cover], [cover]]
+    put_back(ida, "Ink")
+    wait(15s)
+    expect tabs.map(tab => tab.texts(shown)) == [[cover, ink], [ink, cover], [ink]]
   })
 }
 

@@ -5,7 +5,7 @@ import ../../share/money { Currency, Money }
 import ../../src/cards { Card }
 import ../../src/queue
 import ../../src/studio { Studio }
-import ./dates { DueBadge }
+import ./dates { DueBadge, PlannedStart }
 import ./layout { Pager, Shell }
 import ./meter { at_least_zero }
 import ./open_row { open_row }
@@ -90,6 +90,7 @@ view HoldCell(card: Card, field: Str, studio: Studio, on.remind, on.pay) {
   match field {
     "terms.title" => <div class="two-lines">
       <b>{card.terms.title}</b><small>{card.commission}</small>
+      <PlannedStart card={card}/>
     </div>
     "client" => <a href="/clients/{card.client_id}">{card.client}</a>
     "due" => <DueBadge due={card.due}/>

@@ -9,7 +9,7 @@ import ../../src/clients { CommissionPlan }
 import ../../src/commissions
 import ../../src/studio { Studio }
 import ./commission_forms { EditStageDialog, NewStageDialog, RenameCommissionDialog }
-import ./dates { DueBadge, short_date }
+import ./dates { DueBadge, PlannedStart, short_date }
 import ./stage_actions { StageActions }
 
 pub view CommissionList(commissions: List<CommissionPlan>, studio: Studio) {
@@ -82,6 +82,7 @@ view StageRow(card: Card, studio: Studio) {
   <li>
     <div class="two-lines">
       <b>{card.terms.title}</b>
+      <PlannedStart card={card}/>
       if card.standing is :held {
         <small class="held">
           "Needs a payment of {studio.currency.format(card.payment_to_release)}."

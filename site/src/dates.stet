@@ -1,6 +1,7 @@
 // Today's date where the reader is, and due dates in terms of it.
 import locale
 import time
+import ../../src/cards { Card }
 
 pub var today = current_day()
 
@@ -33,6 +34,13 @@ fn due_label(due: time.Date, days_left: Int) -> Text {
     0 => "Due today"
     1 => "Due tomorrow"
     else => if days_left <= soon_days { "Due in {days_left} days" } else { "Due {short_date(due)}" }
+  }
+}
+
+// Once a stage has started, its planned start is kept but isn't shown.
+pub view PlannedStart(card: Card) {
+  if card.terms.status is :waiting and card.planned_start is some(start) {
+    <small class="planned-start">"Planned start {short_date(start)}"</small>
   }
 }
 

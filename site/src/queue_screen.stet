@@ -7,7 +7,7 @@ import ../../src/clients
 import ../../src/queue
 import ../../src/studio { Studio }
 import ./commission_forms { EditStageDialog, NewCommissionDialog }
-import ./dates { DueBadge }
+import ./dates { DueBadge, PlannedStart }
 import ./layout { Shell }
 import ./meter { Meter, MeterKey }
 import ./open_row { open_row }
@@ -115,6 +115,7 @@ view StageCard(card: Card, lane: List<Card>, studio: Studio, editor: open_row<Ca
       <b class="number">{studio.currency.format(card.terms.fee)}</b>
     </div>
     <p class="for"><a href="/clients/{card.client_id}">{card.client}</a>" · {card.commission}"</p>
+    <PlannedStart card={card}/>
     if card.terms.status is :waiting {
       <Meter account={card.account} fee={card.terms.fee} currency={studio.currency}/>
       <p class="outlook">{outlook(card, lane, studio)}</p>
