@@ -83,6 +83,11 @@ pub fn stages_of(db: State, _user: User, commission_id: Str) -> List<(Text, Stag
     .sorted_by(((_, row)) => row.due)
 }
 
+// From all of their commissions, in the order that they were added.
+pub fn stages_of_client(db: State, _user: User, client_id: Str) -> List<(Text, Stage)> {
+  db.stages.all_with_key(it => it.client, client_id).to_list()
+}
+
 // In the order that they're due. Of those that are due on one day, the first to be added is first.
 pub fn undelivered_stages(db: State, _user: User) -> List<(Text, Stage)> {
   claim every (id, stage) in result {

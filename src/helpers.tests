@@ -10,6 +10,7 @@ import ./payments { PaymentRow, Receipt }
 import ./queue
 import ./records { Received }
 import ./repeats
+import ./schedules
 import ./work { Hold }
 
 pub fn day(text: Str) -> time.Date { time.Date.parse(text) else panic("that isn't a date") }
@@ -36,6 +37,17 @@ pub fn ready_titles(person: TestClient) -> List<Text> {
 pub fn holds(person: TestClient) -> List<Text> {
   held = person.send(Server.queue.board()).held
   held.map(card => "{card.terms.title} {card.payment_to_release}")
+}
+
+// A line for each row of a client's schedule, and then one for the balance.
+pub fn schedule_of(person: TestClient, client_id: Str) -> List<Text> {
+  schedule = person.send(Server.schedules.of_client(client_id))
+  var lines = schedule.rows.map(row => {
+    "{row.stage.date()} {row.stage.title} {row.payment}, total {row.running_total}"
+  })
+  date = schedule.balance_date.map(it => "{it}") else "undated"
+  lines.push("{date} balance {schedule.balance}")
+  lines
 }
 
 // Finds a stage that hasn't been delivered.

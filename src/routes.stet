@@ -12,6 +12,7 @@ import ./people
 import ./queue
 import ./repeats
 import ./reset
+import ./schedules
 import ./spreadsheet
 import ./state { database }
 import ./studio
@@ -34,6 +35,7 @@ pub fn add(edit router: backend.Router) {
   queue.add_routes(edit router)
   repeats.add_routes(edit router)
   reset.add_routes(edit router)
+  schedules.add_routes(edit router)
   studio.add_routes(edit router)
   work.add_routes(edit router)
   router.read("GET /payments.csv", spreadsheet.payments_csv)

@@ -75,3 +75,34 @@ fn add_juniper(ida: TestClient) -> Text {
   ])
   id
 }
+
+// ## Clients for the tests of schedules. Each of these returns the client's id.
+
+pub fn add_fox(ida: TestClient) -> Text {
+  email = Email.read("fox@example.com")
+  id = ida.send(Server.clients.add(ClientDetails { name: "Fox", email, limit: 2000 }))
+  add_commission(ida, id, "Book", [
+    planned("Sketches", 1500, "2027-03-15"),
+    planned("Storyboard", 1500, "2027-04-15"),
+    planned("Final art", 4000, "2027-06-30"),
+    planned("Cover", 1000, "2027-07-15"),
+  ])
+  id
+}
+
+// What `schedule_of` gives for Fox, until something changes.
+pub const fox_schedule: List<Text> = [
+  "2027-03-15 Sketches 0.00, total 0.00",
+  "2027-04-15 Storyboard 1000.00, total 1000.00",
+  "2027-06-30 Final art 4000.00, total 5000.00",
+  "2027-07-15 Cover 1000.00, total 6000.00",
+  "2027-07-15 balance 2000.00",
+]
+
+pub fn add_owl(ida: TestClient) -> Text {
+  id = add_client(ida, "Owl", 100)
+  add_commission(ida, id, "Atlas", [planned("Map", 500, "2027-02-01")])
+  override_hold(ida, "Map")
+  deliver_stage(ida, "Map")
+  id
+}

@@ -1,0 +1,26 @@
+// The clients' payment schedules. These are all queries, so looking at one changes nothing.
+import server/backend { User }
+import ../share/schedule { Schedule, WaitingStage }
+import ./access
+import ./records { Stage }
+import ./state { State }
+
+export query of_client(user: User, db: State, client_id: Text) -> Schedule {
+  account = access.account(db, user, client_id)
+  stages = access.stages_of_client(db, user, client_id)
+  waiting = stages
+    .filter(((_, stage)) => stage.status is :waiting)
+    .map(((id, stage)) => waiting_stage(db, user, id, stage))
+  Schedule(account, waiting, stages.map(((_, stage)) => stage.due).max())
+}
+
+fn waiting_stage(db: State, user: User, id: Str, stage: Stage) -> WaitingStage {
+  WaitingStage {
+    id,
+    title: stage.title,
+    commission: access.commission(db, user, stage.commission_id).title,
+    fee: stage.fee,
+    due: stage.due,
+    planned_start: stage.planned_start,
+  }
+}
