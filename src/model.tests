@@ -6,14 +6,15 @@ import ./account { signed_in }
 import ./cards { Card }
 import ./clients { ClientDetails, CommissionPlan }
 import ./commissions { StageDetails }
-import ./helpers { add_client, add_commission, planned, receipt }
+import ./helpers { add_client, add_commission, pay_separately, planned, receipt, start_stage }
 import ./history
 import ./main { play }
-import ./notebook { Answer, Book, Job, Notebook, Outcome, Person, Plan, Slip, Step }
+import ./notebook { Answer, Book, Forecast, Job, Notebook, Outcome, Person, Plan, Slip, Step }
 import ./payments { PaymentRow, Receipt }
 import ./people { invited }
 import ./queue
 import ./repeats { Lookalike }
+import ./schedules
 import ./work { Hold }
 
 // `people` is in the order of `Person`. The notebook has taken the same steps as the server.
@@ -207,9 +208,33 @@ fn Studio.expect_same_client(self, client: Int) {
     == book.diary.filter(line => line.0 == client).map(line => copy line.1)
 }
 
+fn Studio.expect_same_schedule(self, client: Int) {
+  schedule = @viewer().send(Server.schedules.of_client(@client_id(client)))
+  rows = schedule.rows.map(row => Forecast {
+    client,
+    date: "{row.stage.date()}",
+    purpose: "{row.stage.title} ({row.stage.commission})",
+    cents: row.payment.units,
+    running_total: row.running_total.units,
+  })
+
+  balance = Forecast {
+    client,
+    date: schedule.balance_date.map(day => "{day}") else "undated",
+    purpose: "balance",
+    cents: schedule.balance.units,
+    running_total: none,
+  }
+
+  expect rows + [balance] == @notebook.schedule(client)
+}
+
 fn Studio.expect_same_books(self) {
   @expect_same_queue()
-  for client in 0..@client_ids.size { @expect_same_client(client) }
+  for client in 0..@client_ids.size {
+    @expect_same_client(client)
+    @expect_same_schedule(client)
+  }
 
   oldest_first = @viewer().send(Server.payments.list(none)).reversed()
   expect oldest_first.map(
@@ -218,6 +243,28 @@ fn Studio.expect_same_books(self) {
     == @notebook.deposits.map(
       it => (@client_id(it.client), typed(it.slip), Text(it.by.shown_as), it.is_void)
     )
+}
+
+// The client pays just as their schedule says, with the last cent of each payment sent apart. The
+// notebook doesn't follow this, so it has to come last.
+fn Studio.expect_schedule_works(self, client: Int) {
+  (ida, id) = (@people[Int(Person.illustrator)], @client_id(client))
+  schedule = ida.send(Server.schedules.of_client(id))
+  for row in schedule.rows {
+    title = row.stage.title
+    if row.payment > 0 {
+      if row.payment > 0.01 {
+        pay_separately(ida, id, receipt(row.payment - 0.01, "for {title}"))
+      }
+
+      expect start_stage(ida, title) fails e and e.message.ends_with("pays $0.01.")
+      pay_separately(ida, id, receipt(0.01, "last cent for {title}"))
+    }
+
+    start_stage(ida, title)
+  }
+
+  expect ida.send(Server.clients.one(id)).account.unpaid() == schedule.balance
 }
 
 test "the server allows and shows just what a notebook would" (
@@ -245,5 +292,6 @@ test "the server allows and shows just what a notebook would" (
     kill()
     start([])
     studio.expect_same_books()
+    for client in 0..studio.client_ids.size { studio.expect_schedule_works(client) }
   })
 }

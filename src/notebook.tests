@@ -171,6 +171,52 @@ pub fn Notebook.set_limit(edit self, client: Int, limit: Int) -> Bool {
   true
 }
 
+// ## The schedules
+
+// A line of a client's schedule, which is for a stage or else the balance.
+pub data Forecast { client: Int, date: Text, purpose: Text, cents: Int, running_total: Int? }
+
+// This acts the schedule out on a copy of the notebook.
+pub fn Notebook.schedule(self, client: Int) -> List<Forecast> {
+  var future = copy self, lines = List<Forecast>(), total = 0
+  while future.next_in_turn(client) is some(n) {
+    var cents = 0
+    while not future.fits(client, @jobs[n].plan.fee, total + cents) { cents += 1 }
+    total += cents
+    future.jobs[n].progress = :started
+    date = @jobs[n].plan.scheduled().date
+    lines.push(Forecast { client, date, purpose: name(@jobs[n]), cents, running_total: total })
+  }
+
+  plans = @jobs.filter(job => job.book.client == client).map(job => job.plan)
+  lines.push(Forecast {
+    client,
+    date: plans.map(plan => Text(plan.due.date)).max() else "undated",
+    purpose: "balance",
+    cents: plans.sum(plan => plan.fee) - @paid(client) - total,
+    running_total: none,
+  })
+  lines
+}
+
+fn Notebook.next_in_turn(self, client: Int) -> Int? {
+  var best: Int? = none
+  for n, job in @jobs {
+    if job.book.client != client or job.progress is not :waiting { continue }
+    if best is some(other) and not job.plan.comes_before(@jobs[other].plan) { continue }
+    best = n
+  }
+
+  best
+}
+
+fn Plan.scheduled(self) -> Due { @start else @due }
+
+fn Plan.comes_before(self, other: Plan) -> Bool {
+  if @scheduled() == other.scheduled() { return @due.date < other.due.date }
+  @scheduled().date < other.scheduled().date
+}
+
 // ## The work. Each of these returns whether it's allowed.
 
 fn Notebook.start(edit self, n: Int) -> Bool {
