@@ -1,4 +1,5 @@
-// One client: where they stand against their limit, and their commissions, payments and history.
+// One client: where they stand against their limit, and their commissions, schedule, payments
+// and history.
 import calls
 import icons { Icon }
 import router
@@ -6,9 +7,11 @@ import widgets/dialog
 import widgets/tabs
 import ../../share/limit { Account }
 import ../../share/money { Currency }
+import ../../share/schedule { Schedule }
 import ../../src/clients { ClientPage }
 import ../../src/history
 import ../../src/payments
+import ../../src/schedules
 import ../../src/studio { Studio }
 import ./client_forms { EditClientDialog }
 import ./commission_forms { NewCommissionDialog }
@@ -18,9 +21,11 @@ import ./layout { Shell }
 import ./meter { Meter, room_label }
 import ./payment_forms { RecordPaymentDialog }
 import ./payments_table { PaymentsTable }
+import ./schedule_table { ScheduleTable }
 
 table Tab     | label: Str {
   commissions | "Commissions"
+  schedule    | "Schedule"
   payments    | "Payments"
   history     | "History"
 }
@@ -28,6 +33,7 @@ table Tab     | label: Str {
 view ClientScreen(id: Text, edit show: Tab = :commissions) at "/clients/{id}" in Shell {
   live studio = await Server.studio.current()
   live client = await Server.clients.one(id)
+  live schedule = await Server.schedules.of_client(id)
   live recorded = await Server.payments.list(id)
   live entries = await Server.history.list(id)
 
@@ -53,6 +59,7 @@ view ClientScreen(id: Text, edit show: Tab = :commissions) at "/clients/{id}" in
     <tabs.Panel id="client" class="stack">
       match @show {
         :commissions => <CommissionList commissions={@client.commissions} studio={@studio}/>
+        :schedule => <SchedulePanel schedule={@schedule} studio={@studio}/>
         :payments => <PaymentsTable payments={@recorded} studio={@studio} shows_client={false}/>
         :history => <HistoryTable entries={@entries}/>
       }
@@ -78,6 +85,13 @@ view Standing(account: Account, currency: Currency) {
       }
     </p>
   </div>
+}
+
+view SchedulePanel(schedule: Schedule, studio: Studio) {
+  <p class="hint">
+    "Each payment lets its stage start, once those above it have been paid and started. This is only a forecast."
+  </p>
+  <ScheduleTable schedule={schedule} currency={studio.currency}/>
 }
 
 type OpenForm = editing | paying | planning

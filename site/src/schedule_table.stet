@@ -1,0 +1,48 @@
+// A client's schedule: a row for each waiting stage, and then the balance.
+import locale
+import extra/data_table
+import ../../share/money { Currency }
+import ../../share/schedule { Row, Schedule }
+import ./layout { Pager }
+
+// Each row supposes those above it, so they can't be sorted.
+const columns = [
+  data_table.column("stage.title", "Stage", sortable: false, cell_class: "wrap"),
+  data_table.column("date", "Date", has_data: false),
+  data_table.column("payment", "Payment", sortable: false),
+  data_table.column("running_total", "Running total", sortable: false),
+]
+
+pub view ScheduleTable(schedule: Schedule, currency: Currency) {
+  live table = data_table.table(schedule.rows, row => row.stage.id, columns)
+
+  <div class="card ledger schedule">
+    <data_table.Table table={@table} label="Schedule" empty="No stages are waiting.">
+      view cell(row, field) { <ScheduleCell row={row} field={field} currency={currency}/> }
+    </data_table.Table>
+    <Pager table={@table}/>
+    <div class="balance">
+      <div class="two-lines">
+        <b>if schedule.balance < 0 { "Credit" } else { "Balance" }</b>
+        if schedule.balance_date is some(day) { <small>{locale.date(day)}</small> }
+      </div>
+      <b class="number">{currency.format(schedule.balance.abs())}</b>
+    </div>
+  </div>
+}
+
+view ScheduleCell(row: Row, field: Str, currency: Currency) {
+  match field {
+    "stage.title" => <div class="two-lines">
+      <b>{row.stage.title}</b><small>{row.stage.commission}</small>
+    </div>
+    "date" => <div class="two-lines">
+      <span>{locale.date(row.stage.date())}</span>
+      <small>if row.stage.planned_start is none { "Due date" } else { "Planned start" }</small>
+    </div>
+    "payment" => <span class={if row.payment > 0 { "payment" } else { "muted" }}>
+      {currency.format(row.payment)}
+    </span>
+    else => "{currency.format(row.running_total)}"
+  }
+}
