@@ -43,3 +43,23 @@ pub fn Schedule.new(account: Account, waiting: [WaitingStage], last_due: time.Da
 
   Schedule { account, rows, balance: so_far.unpaid(), balance_date: last_due }
 }
+
+// A sum to ask the client for. It's for a stage, or else it's their balance.
+pub data Installment { date: time.Date, amount: Money, stage: WaitingStage? }
+
+// The payments and the balance that are above zero, in the schedule's order.
+pub fn Schedule.to_pay(self) -> List<Installment> {
+  var to_pay = installments(@rows)
+  if @balance > 0 {
+    date = @balance_date else panic("a client who owes something has a stage")
+    to_pay.push(Installment { date, amount: @balance, stage: none })
+  }
+
+  to_pay
+}
+
+fn installments(rows: [Row]) -> List<Installment> {
+  rows
+    .filter(row => row.payment > 0)
+    .map(row => Installment { date: row.stage.date(), amount: row.payment, stage: row.stage })
+}

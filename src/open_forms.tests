@@ -26,6 +26,7 @@ table Form     | screen: Str | clicks: Str                                   | f
   listed_stage | "client"    | "More for Cover art, Edit"                    | "Stage"
   new_stage    | "client"    | "Add a stage to The Fox Who Kept Bees"        | "Stage"
   title        | "client"    | "More for The Fox Who Kept Bees, Rename"      | "Title"
+  schedule     | "client"    | "Schedule, Draft a message"                   | "Message"
   person       | "/studio"   | "Change bea@example.com, Rename"              | "Name"
 }
 

@@ -61,3 +61,72 @@ test "a client with no stages has a balance with no date" {
     expect becomes_true(15s, () => balance(tab) == ["Credit", "$50.00"])
   })
 }
+
+// ## The message
+
+test "the bookkeeper drafts a message with each payment and the balance, and sends it by email" {
+  play(() => {
+    fox = add_fox(signed_in("ida"))
+    tab = invited("bea", :bookkeeper).0.open_tab("/clients/{fox}?show=schedule")
+    tab.click("Draft a message")
+    expect tab.value("Message") == """
+      Hello,
+
+      Here is the payment schedule for the work that we've planned.
+
+      - April 15, 2027: $1,000.00 to begin “Storyboard”, for Book
+      - June 30, 2027: $4,000.00 to begin “Final art”, for Book
+      - July 15, 2027: $1,000.00 to begin “Cover”, for Book
+      - July 15, 2027: $2,000.00 for the balance of your account
+
+      If any of that is already on its way, thank you, and please let me know.
+
+      bea
+      """
+
+    tab.type("Message", "Dear Fox")
+    expect tab.attribute("Open in email", "href")
+      == "mailto:fox@example.com?subject=Your%20payment%20schedule&body=Dear%20Fox"
+    tab.click("Copy")
+    expect tab.copied() == "Dear Fox" and tab.is_visible("The payment schedule has been copied.")
+  })
+}
+
+test "it follows the schedule until she edits it, and then she's told that it has changed" {
+  play(() => {
+    ida = signed_in("ida")
+    fox = add_fox(ida)
+    tab = ida.open_tab("/clients/{fox}?show=schedule")
+    tab.click("Draft a message")
+    set_dates(ida, "Cover", "2027-07-15", "2027-03-20")
+    expect becomes_true(15s, () => tab.value("Message").contains("March 20, 2027: $500.00"))
+
+    warning = css("dialog .alert")
+    tab.type("Message", "Dear Fox")
+    expect tab.count(warning) == 0
+    _ = pay(ida, fox, 600)
+    expect becomes_true(15s, () => tab.count(warning) == 1)
+    expect tab.has_text(warning, "The schedule now has 3 payments, for $7,400.00 in all.")
+    expect tab.value("Message") == "Dear Fox"
+  })
+}
+
+test "it doesn't ask for a credit, or for a balance of nothing" {
+  play(() => {
+    ida = signed_in("ida")
+    owl = add_owl(ida)
+    _ = pay(ida, owl, each(500, 600))
+    tab = ida.open_tab("/clients/{owl}?show=schedule")
+    tab.click("Draft a message")
+    expect tab.value("Message")
+      == "Hello,\n\nThere's nothing to pay for the work that we've planned. Thank you.\n\nIllustrator"
+  })
+}
+
+test "a viewer isn't offered one" {
+  play(() => {
+    fox = add_fox(signed_in("ida"))
+    tab = invited("val", :viewer).0.open_tab("/clients/{fox}?show=schedule")
+    expect tab.is_visible("Balance") and not tab.is_visible("Draft a message")
+  })
+}

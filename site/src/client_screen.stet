@@ -21,6 +21,7 @@ import ./layout { Shell }
 import ./meter { Meter, room_label }
 import ./payment_forms { RecordPaymentDialog }
 import ./payments_table { PaymentsTable }
+import ./reminder { ScheduleMessageDialog }
 import ./schedule_table { ScheduleTable }
 
 table Tab     | label: Str {
@@ -59,7 +60,7 @@ view ClientScreen(id: Text, edit show: Tab = :commissions) at "/clients/{id}" in
     <tabs.Panel id="client" class="stack">
       match @show {
         :commissions => <CommissionList commissions={@client.commissions} studio={@studio}/>
-        :schedule => <SchedulePanel schedule={@schedule} studio={@studio}/>
+        :schedule => <SchedulePanel client={@client} schedule={@schedule} studio={@studio}/>
         :payments => <PaymentsTable payments={@recorded} studio={@studio} shows_client={false}/>
         :history => <HistoryTable entries={@entries}/>
       }
@@ -87,11 +88,28 @@ view Standing(account: Account, currency: Currency) {
   </div>
 }
 
-view SchedulePanel(schedule: Schedule, studio: Studio) {
-  <p class="hint">
-    "Each payment lets its stage start, once those above it have been paid and started. This is only a forecast."
-  </p>
+view SchedulePanel(client: ClientPage, schedule: Schedule, studio: Studio) {
+  var is_writing = false
+
+  <div class="row">
+    <p class="hint">
+      "Each payment lets its stage start, once those above it have been paid and started."
+    </p>
+    if studio.allowed.has(:record) {
+      <button class="end" on.click={@is_writing = true}>
+        <Icon name={icons.mail}/>"Draft a message"
+      </button>
+    }
+  </div>
   <ScheduleTable schedule={schedule} currency={studio.currency}/>
+  if @is_writing {
+    <ScheduleMessageDialog
+      client={client.details}
+      schedule={schedule}
+      studio={studio}
+      on.close={@is_writing = false}
+    />
+  }
 }
 
 type OpenForm = editing | paying | planning

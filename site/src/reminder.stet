@@ -1,64 +1,28 @@
-// A message that asks a client for the payment that would release a stage. The app sends nothing
-// itself: the bookkeeper edits this, and sends it from her own mail.
-import icons { Icon }
+// The messages that ask a client for money. None mentions the limit, which is the illustrator's own
+// business.
 import locale
-import widgets/dialog { Dialog }
-import widgets/toasts
+import ../../share/money { Currency }
+import ../../share/schedule { Installment, Schedule }
 import ../../src/cards { Card }
+import ../../src/clients { ClientDetails }
 import ../../src/studio { Studio }
 import ./dates
+import ./message_dialog { MessageDialog }
 
-// What she has made of the message, and what it said when she began.
-data Rewrite { text: Text, began_as: Text }
-
-// The message follows the stage until she edits it. After that it's hers, and she's told of a
-// change.
+// Asks for the payment that would release a stage.
 pub view ReminderDialog(card: Card, studio: Studio, on.close) {
-  var rewrite: Rewrite? = none
-  live suggested = reminder(card, studio)
-  live message = @rewrite?.text else @suggested
-  live began_as = @rewrite?.began_as else @suggested
-  live subject = "Payment for {card.commission}"
-
-  fn copy_message() {
-    if await Clipboard.write(@message) {
-      toasts.show("The reminder has been copied.", kind: :success)
-    } else {
-      toasts.show("The browser wouldn't copy it. Select the text instead.", kind: :error)
-    }
-  }
-
-  <Dialog class="roomy" aria-label="Reminder" on.close={on.close()}>
-    <form on.submit={await copy_message()}>
-      <h2>"Remind {card.client}"</h2>
-      <label>
-        "Message"
-        <textarea
-          value={@message}
-          on.input={@rewrite = Rewrite { text: value, began_as: @began_as }}
-          data-never-store=""
-        ></textarea>
-      </label>
-      if @began_as != @suggested {
-        <p class="alert warning" role="alert">
-          "Check your message, since this has changed. {card.terms.title} now needs a payment of {studio.currency.format(card.payment_to_release)}, and its due date is {locale.date(card.due, :long)}."
-        </p>
-      }
-      <footer>
-        <button type="button" on.click={on.close()}>"Close"</button>
-        <button><Icon name={icons.clipboard}/>"Copy"</button>
-        <a
-          class="button primary"
-          href="mailto:{card.client_email}?subject={@subject}&body={@message}"
-        >
-          <Icon name={icons.mail}/>"Open in email"
-        </a>
-      </footer>
-    </form>
-  </Dialog>
+  <MessageDialog
+    kind="Reminder"
+    heading="Remind {card.client}"
+    email={card.client_email}
+    subject="Payment for {card.commission}"
+    suggested={reminder(card, studio)}
+    on.close={on.close()}
+  >
+    "{card.terms.title} now needs a payment of {studio.currency.format(card.payment_to_release)}, and its due date is {locale.date(card.due, :long)}."
+  </MessageDialog>
 }
 
-// This leaves out the limit, which is the illustrator's own business.
 fn reminder(card: Card, studio: Studio) -> Text {
   amount = studio.currency.format(card.payment_to_release)
   due = locale.date(card.due, :long)
@@ -72,4 +36,51 @@ fn reminder(card: Card, studio: Studio) -> Text {
 
     {studio.my_name}
     """
+}
+
+// Lists all that a client has yet to pay.
+pub view ScheduleMessageDialog(client: ClientDetails, schedule: Schedule, studio: Studio, on.close) {
+  live to_pay = schedule.to_pay()
+
+  <MessageDialog
+    kind="Payment schedule"
+    heading="Write to {client.name}"
+    email={client.email.map(email => "{email}") else ""}
+    subject="Your payment schedule"
+    suggested={schedule_message(@to_pay, studio)}
+    on.close={on.close()}
+  >
+    "The schedule now has {@to_pay.size.with_noun("payment", "payments")}, for {studio.currency.format(@to_pay.sum(it => it.amount))} in all."
+  </MessageDialog>
+}
+
+fn schedule_message(to_pay: [Installment], studio: Studio) -> Text {
+  if to_pay.is_empty() {
+    return "Hello,\n\nThere's nothing to pay for the work that we've planned. Thank you.\n\n{studio.my_name}"
+  }
+
+  """
+    Hello,
+
+    Here is the payment schedule for the work that we've planned.
+
+    {listed(to_pay, studio.currency)}
+
+    If any of that is already on its way, thank you, and please let me know.
+
+    {studio.my_name}
+    """
+}
+
+fn listed(to_pay: [Installment], currency: Currency) -> Text {
+  lines = to_pay.map(it => {
+    purpose = match it.stage {
+      some(stage) => "to begin “{stage.title}”, for {stage.commission}"
+      none => "for the balance of your account"
+    }
+
+    "- {locale.date(it.date, :long)}: {currency.format(it.amount)} {purpose}"
+  })
+
+  lines.join("\n")
 }
