@@ -58,6 +58,12 @@ pub fn Schedule.to_pay(self) -> List<Installment> {
   to_pay
 }
 
+// The payments that make up a waiting stage's running total.
+pub fn Schedule.to_pay_through(self, stage_id: Str) -> List<Installment> {
+  at = @rows.find_where(row => row.stage.id == stage_id) else panic("that stage isn't waiting")
+  installments(@rows[..at + 1])
+}
+
 fn installments(rows: [Row]) -> List<Installment> {
   rows
     .filter(row => row.payment > 0)

@@ -40,6 +40,8 @@ dialog.roomy { width: 44rem; max-width: calc(100vw - 2rem) }
 .actions { display: flex; align-items: center; justify-content: end; gap: .25rem }
 .two-lines small { display: block; color: var(--muted-foreground) }
 .planned-start { color: var(--muted-foreground) }
+.in-turn { margin: .15rem 0 0; font-size: .875rem; white-space: normal }
+.in-turn > span { font-weight: 600 }
 .needed { color: var(--held); font-size: 1.1rem }
 
 @media (width >= 40rem) {

@@ -4,12 +4,13 @@ import server/scenarios { becomes_true, wait }
 import ./account { signed_in }
 import ./commissions
 import ./helpers {
-  add_client, add_commission, card_of, last_payment, pay, planned, receipt, void_last_payment,
+  add_client, add_commission, card_of, last_payment, pay, planned, receipt, set_dates,
+  void_last_payment,
 }
 import ./main { play }
 import ./payments
 import ./people { invited }
-import ./sample { busy_studio }
+import ./sample { add_fox, add_owl, busy_studio }
 
 with scenarios, test_tabs
 
@@ -27,6 +28,8 @@ test "the bookkeeper starts on the held stages, with the smallest payment for ea
     expect tab.texts(css("td:nth-child(5) b")) == ["$800.00", "$100.00", "$1,900.00", "$3,700.00"]
     expect tab.texts(css("td:nth-child(5) small"))
       == ["$1,900.00 of it in advance", "$2,300.00 of it in advance"]
+    expect tab.texts(css(".in-turn"))
+      == ["$2,280.00 with the stages before it", "$4,900.00 with the stages before it"]
     expect tab.texts(css(".stats dd")) == ["4", "$9,000.00", "3", "1"]
   })
 }
@@ -77,7 +80,7 @@ test "a reminder asks the client for that payment, and doesn't tell them their l
     message = tab.value("Message")
     expect message.contains("“Cover art”, for The Fox Who Kept Bees, is due on March 5, 2027.")
     expect message.contains("a payment of $100.00") and message.ends_with("Bea Okafor")
-    expect not message.contains("2,500")
+    expect not message.contains("2,500") and not message.contains("stages before it")
 
     tab.type("Message", "Please pay & thanks")
     expect tab.attribute("Open in email", "href")
@@ -121,6 +124,41 @@ test "a reminder closes once its stage is released, and doesn't come back if tha
     void_last_payment(sample.ida)
     expect becomes_true(15s, () => tab.is_visible("Cover art"))
     expect tab.count(css("dialog")) == 0
+  })
+}
+
+test "a stage that takes more in its turn shows that too, and its reminder asks for it" {
+  play(() => {
+    ida = signed_in("ida")
+    _ = (add_fox(ida), add_owl(ida))
+    tab = ida.open_tab("/chase")
+    expect tab.texts(css("td:nth-child(1) b")) == ["Final art"]
+    expect tab.texts(css(".needed")) == ["$2,000.00"]
+    expect tab.texts(css(".in-turn")) == ["$5,000.00 with the stages before it"]
+    tab.click("Write a reminder for Final art")
+    expect tab.value("Message") == """
+      Hello,
+
+      “Final art”, for Book, is due on June 30, 2027. Work on it can begin as soon as we've received a payment of $5,000.00 toward your account. That allows for the stages before it, and is made up of:
+
+      - April 15, 2027: $1,000.00 to begin “Storyboard”, for Book
+      - June 30, 2027: $4,000.00 to begin “Final art”, for Book
+
+      If that's already on its way, thank you, and please let me know.
+
+      Illustrator
+      """
+
+    tab.type("Message", "Dear Fox, it's $5,000")
+    set_dates(ida, "Cover", "2027-07-15", "2027-03-20")
+    warning = css("dialog .alert")
+    expect becomes_true(15s, () => tab.count(warning) == 1)
+    expect tab.has_text(warning, "now needs a payment of $6,000.00 with the stages before it")
+    tab.click("Close")
+    expect tab.texts(css(".needed")) == ["$2,000.00"]
+    expect tab.texts(css(".in-turn")) == ["$6,000.00 with the stages before it"]
+    tab.click("Record a payment for Final art")
+    expect tab.value("Amount") == "2000.00"
   })
 }
 

@@ -2,6 +2,8 @@
 import server/backend { User }
 import ../share/schedule { Schedule, WaitingStage }
 import ./access
+import ./cards { Card }
+import ./queue
 import ./records { Stage }
 import ./state { State }
 
@@ -23,4 +25,20 @@ fn waiting_stage(db: State, user: User, id: Str, stage: Stage) -> WaitingStage {
     due: stage.due,
     planned_start: stage.planned_start,
   }
+}
+
+// The queue's held stages, and their clients' schedules by id. They come in one reply, so that each
+// stage is in its schedule.
+pub data Chase { held: List<Card>, schedules: Map<Text, Schedule> }
+
+export query to_chase(user: User, db: State) -> Chase {
+  held = queue.board(user, db).held
+  var schedules = Map<Text, Schedule>()
+  for card in held {
+    if not schedules.has(card.client_id) {
+      schedules[card.client_id] = of_client(user, db, card.client_id)
+    }
+  }
+
+  Chase { held, schedules }
 }

@@ -2,8 +2,9 @@
 import icons { Icon }
 import extra/data_table
 import ../../share/money { Currency, Money }
+import ../../share/schedule { Installment }
 import ../../src/cards { Card }
-import ../../src/queue
+import ../../src/schedules { Chase }
 import ../../src/studio { Studio }
 import ./dates { DueBadge, PlannedStart }
 import ./layout { Pager, Shell }
@@ -24,9 +25,9 @@ const columns = [
 
 view ChaseScreen() at "/chase" in Shell {
   live studio = await Server.studio.current()
-  live board = await Server.queue.board()
-  live table = data_table.table(@board.held, card => card.terms.id, columns)
-  live reminding = open_row(@board.held, card => card.terms.id)
+  live chase = await Server.schedules.to_chase()
+  live table = data_table.table(@chase.held, card => card.terms.id, columns)
+  live reminding = open_row(@chase.held, card => card.terms.id)
 
   // This is kept here since the payment takes its row away.
   var paying_for: Card? = none
@@ -39,17 +40,18 @@ view ChaseScreen() at "/chase" in Shell {
         <p>"The smallest payment that would release each held stage, soonest due first."</p>
       </hgroup>
     </header>
-    if @board.held.is_empty() {
+    if @chase.held.is_empty() {
       <p class="empty">
         <Icon name={icons.party_popper}/>"Nothing is on hold, so there's nobody to chase."
       </p>
     } else {
-      <HoldStats held={@board.held} currency={@studio.currency}/>
+      <HoldStats held={@chase.held} currency={@studio.currency}/>
       <div class="card ledger">
         <data_table.Table table={@table} label="Held stages">
           view cell(card, field) {
             <HoldCell
               card={card}
+              in_turn={payments_in_turn(@chase, card)}
               field={field}
               studio={@studio}
               on.remind={@reminding.open(card.terms.id)}
@@ -60,12 +62,12 @@ view ChaseScreen() at "/chase" in Shell {
         <Pager table={@table}/>
       </div>
       <p class="hint">
-        "Each amount is for that stage by itself, so don't add up a client's rows. Once one of their stages starts, its fee counts against the rest."
+        "Each smallest payment is for that stage by itself, so don't add up a client's rows. Once one of their stages starts, its fee counts against the rest, as their schedule shows."
       </p>
     }
   </main>
   if @reminding.row is some(card) {
-    <ReminderDialog card={card} studio={@studio} on.close={@reminding.close()}/>
+    <ReminderDialog card={card} in_turn={payments_in_turn(@chase, card)} studio={@studio} on.close={@reminding.close()}/>
   }
   if @paying_for is some(card) {
     <RecordPaymentDialog
@@ -77,6 +79,11 @@ view ChaseScreen() at "/chase" in Shell {
   }
 }
 
+// What the client's schedule asks for, up to and including this stage.
+fn payments_in_turn(chase: Chase, card: Card) -> List<Installment> {
+  chase.schedules[card.client_id].to_pay_through(card.terms.id)
+}
+
 view HoldStats(held: List<Card>, currency: Currency) {
   <dl class="stats">
     <div><dt>"Stages on hold"</dt><dd>"{held.size}"</dd></div>
@@ -86,7 +93,9 @@ view HoldStats(held: List<Card>, currency: Currency) {
   </dl>
 }
 
-view HoldCell(card: Card, field: Str, studio: Studio, on.remind, on.pay) {
+view HoldCell(card: Card, in_turn: List<Installment>, field: Str, studio: Studio, on.remind, on.pay) {
+  live running_total = in_turn.sum(it => it.amount)
+
   match field {
     "terms.title" => <div class="two-lines">
       <b>{card.terms.title}</b><small>{card.commission}</small>
@@ -99,6 +108,11 @@ view HoldCell(card: Card, field: Str, studio: Studio, on.remind, on.pay) {
       <b class="needed">{studio.currency.format(card.payment_to_release)}</b>
       if advance(card) > 0 {
         <small>"{studio.currency.format(advance(card))} of it in advance"</small>
+      }
+      if @running_total > card.payment_to_release {
+        <p class="in-turn">
+          <span class="number">{studio.currency.format(@running_total)}</span>" with the stages before it"
+        </p>
       }
     </div>
     else => <div class="actions">

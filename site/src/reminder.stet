@@ -9,28 +9,39 @@ import ../../src/studio { Studio }
 import ./dates
 import ./message_dialog { MessageDialog }
 
-// Asks for the payment that would release a stage.
-pub view ReminderDialog(card: Card, studio: Studio, on.close) {
+// Asks for a held stage's running total, which `in_turn` adds up to. That's never less than its
+// smallest payment.
+pub view ReminderDialog(card: Card, in_turn: List<Installment>, studio: Studio, on.close) {
+  live total = in_turn.sum(it => it.amount)
+  live along = if @total > card.payment_to_release { " with the stages before it" } else { "" }
+
   <MessageDialog
     kind="Reminder"
     heading="Remind {card.client}"
     email={card.client_email}
     subject="Payment for {card.commission}"
-    suggested={reminder(card, studio)}
+    suggested={reminder(card, in_turn, studio)}
     on.close={on.close()}
   >
-    "{card.terms.title} now needs a payment of {studio.currency.format(card.payment_to_release)}, and its due date is {locale.date(card.due, :long)}."
+    "{card.terms.title} now needs a payment of {studio.currency.format(@total)}{@along}, and its due date is {locale.date(card.due, :long)}."
   </MessageDialog>
 }
 
-fn reminder(card: Card, studio: Studio) -> Text {
-  amount = studio.currency.format(card.payment_to_release)
+fn reminder(card: Card, in_turn: [Installment], studio: Studio) -> Text {
+  total = in_turn.sum(it => it.amount)
+  amount = studio.currency.format(total)
+  breakdown = if total > card.payment_to_release {
+    " That allows for the stages before it, and is made up of:\n\n{listed(in_turn, studio.currency)}"
+  } else {
+    ""
+  }
+
   due = locale.date(card.due, :long)
   tense = if card.due < dates.today { "was" } else { "is" }
   """
     Hello,
 
-    “{card.terms.title}”, for {card.commission}, {tense} due on {due}. Work on it can begin as soon as we've received a payment of {amount} toward your account.
+    “{card.terms.title}”, for {card.commission}, {tense} due on {due}. Work on it can begin as soon as we've received a payment of {amount} toward your account.{breakdown}
 
     If that's already on its way, thank you, and please let me know.
 
