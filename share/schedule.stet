@@ -47,6 +47,8 @@ pub fn Schedule.new(account: Account, waiting: [WaitingStage], last_due: time.Da
 // A sum to ask the client for. It's for a stage, or else it's their balance.
 pub data Installment { date: time.Date, amount: Money, stage: WaitingStage? }
 
+pub Installment is fields.Fields
+
 // The payments and the balance that are above zero, in the schedule's order.
 pub fn Schedule.to_pay(self) -> List<Installment> {
   var to_pay = installments(@rows)

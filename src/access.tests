@@ -71,7 +71,7 @@ const all_but_reading = """
   /_calls/account/change_password /_calls/reset/* /_calls/session /_calls/sign_out
   /_calls/studio/current /_calls/clients/list /_calls/queue/board /_calls/payments/list
   /_calls/history/list /_calls/clients/one /_calls/repeats/lookalikes
-  /_calls/schedules/of_client /_calls/schedules/to_chase
+  /_calls/schedules/of_client /_calls/schedules/to_chase /_calls/schedules/coming_up
   """
 
 fn set_up_studio(name: Str) -> Customer {

@@ -2,6 +2,7 @@
 import calls { CallError, Edit, Seen }
 import server/scenarios { TestClient, kill, start }
 import ../share/money { Money }
+import ../share/schedule { Installment }
 import ./account { signed_in }
 import ./cards { Card }
 import ./clients { ClientDetails, CommissionPlan }
@@ -229,8 +230,34 @@ fn Studio.expect_same_schedule(self, client: Int) {
   expect rows + [balance] == @notebook.schedule(client)
 }
 
+fn Studio.expect_same_coming_up(self) {
+  lines = @viewer().send(Server.schedules.coming_up()).map(row => {
+    Installment { date, amount, stage } = row.installment
+    purpose = stage.map(it => "{it.title} ({it.commission})") else "balance"
+    "{date}: {amount.units} from {row.client} for {purpose}"
+  })
+
+  expect lines == @notebook.coming_up()
+    .map(it => "{it.date}: {it.cents} from Client {it.client} for {it.purpose}")
+}
+
+// For each held stage, what it takes with the stages before it.
+fn Studio.expect_same_chase(self) {
+  chase = @viewer().send(Server.schedules.to_chase())
+  expect chase.held.map(card_line) == @job_lines(job => @notebook.needed(job) > 0)
+  for card in chase.held {
+    in_turn = chase.schedules[card.client_id].to_pay_through(card.terms.id)
+    client = @client_ids.find(card.client_id) else panic("there's no such client")
+    line = @notebook.schedule(client)
+      .first_where(it => it.purpose == "{card.terms.title} ({card.commission})")
+    expect line?.running_total == in_turn.sum(it => it.amount.units)
+  }
+}
+
 fn Studio.expect_same_books(self) {
   @expect_same_queue()
+  @expect_same_chase()
+  @expect_same_coming_up()
   for client in 0..@client_ids.size {
     @expect_same_client(client)
     @expect_same_schedule(client)

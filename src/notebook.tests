@@ -199,6 +199,17 @@ pub fn Notebook.schedule(self, client: Int) -> List<Forecast> {
   lines
 }
 
+pub fn Notebook.coming_up(self) -> List<Forecast> {
+  var lines = List<Forecast>()
+  for date in Due.all.map(due => Text(due.date)).sorted() {
+    for client in 0..@limits.size {
+      lines.append(@schedule(client).filter(line => line.date == date and line.cents > 0))
+    }
+  }
+
+  lines
+}
+
 fn Notebook.next_in_turn(self, client: Int) -> Int? {
   var best: Int? = none
   for n, job in @jobs {

@@ -1,6 +1,7 @@
 // The clients' payment schedules. These are all queries, so looking at one changes nothing.
+import fields
 import server/backend { User }
-import ../share/schedule { Schedule, WaitingStage }
+import ../share/schedule { Installment, Schedule, WaitingStage }
 import ./access
 import ./cards { Card }
 import ./queue
@@ -41,4 +42,20 @@ export query to_chase(user: User, db: State) -> Chase {
   }
 
   Chase { held, schedules }
+}
+
+pub data Upcoming { client_id: Text, client: Text, installment: Installment }
+
+pub Upcoming is fields.Fields
+
+// By date, then in the order that clients were added, and then in their schedule's order. The page
+// groups them, since only it knows the reader's today.
+export query coming_up(user: User, db: State) -> List<Upcoming> {
+  var all = List<Upcoming>()
+  for client_id, client in access.clients(db, user) {
+    to_pay = of_client(user, db, client_id).to_pay()
+    all.append(to_pay.map(installment => Upcoming { client_id, client: client.name, installment }))
+  }
+
+  all.sorted_by(row => row.installment.date)
 }

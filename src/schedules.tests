@@ -130,12 +130,27 @@ test "stages with the same dates go in the order of adding, whatever their commi
   })
 }
 
-test "everyone in the studio can read a schedule, and a visitor can't" {
+test "what's coming up on one day goes by client, in the order of adding, and then by schedule" {
+  play(() => {
+    ida = signed_in("ida")
+    (wren, ant) = (add_client(ida, "Wren", 5), add_client(ida, "Ant", 0))
+    add_commission(ida, ant, "Map", [planned("Ink", 7), planned("Roughs", 1, start: "2027-03-14")])
+    add_commission(ida, wren, "Book", [planned("Z", 2), planned("Y", 9), planned("X", 3)])
+    rows = ida.send(Server.schedules.coming_up())
+    expect rows.map(row => "{row.client} {row.installment.amount}")
+      == ["Ant 1.00", "Wren 6.00", "Wren 3.00", "Wren 5.00", "Ant 7.00"]
+  })
+}
+
+test "everyone in the studio can read schedules and Coming up, and a visitor can't" {
   play(() => {
     fox = add_fox(signed_in("ida"))
     (reader, _) = invited("val", each(:viewer, :bookkeeper))
     expect schedule_of(reader, fox) == fox_schedule
     expect schedule_of(reader, "nobody") fails e and e.kind is :not_found
+    expect reader.send(Server.schedules.coming_up()).size == 4
     expect schedule_of(anonymous(), fox) fails e and e.kind is :signed_out
+    expect anonymous().send(Server.schedules.coming_up()) fails e and e.kind is :signed_out
+    expect anonymous().send(Server.schedules.to_chase()) fails e and e.kind is :signed_out
   })
 }
