@@ -20,7 +20,12 @@ pub fn add_client(ida: TestClient, name: Str, limit: Amount) -> Text {
   ida.send(Server.clients.add(ClientDetails { name, email: none, limit }))
 }
 
-pub fn planned(title: Str, fee: Amount, due: Str = "2027-03-15", start: Str? = none) -> StageDetails {
+pub fn planned(
+  title: Str,
+  fee: Amount,
+  due: Str = "2027-03-15",
+  start: Str? = none,
+) -> StageDetails {
   StageDetails { title, fee, due: day(due), planned_start: start.map(text => day(text)) }
 }
 
@@ -45,6 +50,7 @@ pub fn schedule_of(person: TestClient, client_id: Str) -> List<Text> {
   var lines = schedule.rows.map(row => {
     "{row.stage.date()} {row.stage.title} {row.payment}, total {row.running_total}"
   })
+
   date = schedule.balance_date.map(it => "{it}") else "undated"
   lines.push("{date} balance {schedule.balance}")
   lines

@@ -196,6 +196,7 @@ pub fn Notebook.schedule(self, client: Int) -> List<Forecast> {
     cents: plans.sum(plan => plan.fee) - @paid(client) - total,
     running_total: none,
   })
+
   lines
 }
 

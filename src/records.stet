@@ -47,7 +47,11 @@ pub data Stage {
   // An override can't be kept for later, when the client may owe more.
   where status is not :waiting or override is none
 
-pub data StageIndexes { client: store.Index<Text>, commission: store.Index<Text>, is_delivered: store.Index<Bool> }
+pub data StageIndexes {
+  client: store.Index<Text>,
+  commission: store.Index<Text>,
+  is_delivered: store.Index<Bool>,
+}
 
 pub StageIndexes is store.Indexes<Text, Stage> {
   fn add_keys(edit self, _id: Text, stage: Stage) {

@@ -67,7 +67,12 @@ view ChaseScreen() at "/chase" in Shell {
     }
   </main>
   if @reminding.row is some(card) {
-    <ReminderDialog card={card} in_turn={payments_in_turn(@chase, card)} studio={@studio} on.close={@reminding.close()}/>
+    <ReminderDialog
+      card={card}
+      in_turn={payments_in_turn(@chase, card)}
+      studio={@studio}
+      on.close={@reminding.close()}
+    />
   }
   if @paying_for is some(card) {
     <RecordPaymentDialog
@@ -93,7 +98,14 @@ view HoldStats(held: List<Card>, currency: Currency) {
   </dl>
 }
 
-view HoldCell(card: Card, in_turn: List<Installment>, field: Str, studio: Studio, on.remind, on.pay) {
+view HoldCell(
+  card: Card,
+  in_turn: List<Installment>,
+  field: Str,
+  studio: Studio,
+  on.remind,
+  on.pay,
+) {
   live running_total = in_turn.sum(it => it.amount)
 
   match field {
@@ -111,7 +123,8 @@ view HoldCell(card: Card, in_turn: List<Installment>, field: Str, studio: Studio
       }
       if @running_total > card.payment_to_release {
         <p class="in-turn">
-          <span class="number">{studio.currency.format(@running_total)}</span>" with the stages before it"
+          <span class="number">{studio.currency.format(@running_total)}</span>
+          " with the stages before it"
         </p>
       }
     </div>

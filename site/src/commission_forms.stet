@@ -106,7 +106,12 @@ pub view NewStageDialog(commission: CommissionPlan, currency: Currency, on.close
 }
 
 pub view EditStageDialog(card: Card, currency: Currency, on.close) {
-  var draft = Draft.of(StageDetails { title: card.terms.title, fee: card.terms.fee, due: card.due, planned_start: card.planned_start })
+  var draft = Draft.of(StageDetails {
+    title: card.terms.title,
+    fee: card.terms.fee,
+    due: card.due,
+    planned_start: card.planned_start,
+  })
 
   <Dialog aria-label="Edit stage" on.close={on.close()}>
     <form

@@ -50,7 +50,12 @@ fn reminder(card: Card, in_turn: [Installment], studio: Studio) -> Text {
 }
 
 // Lists all that a client has yet to pay.
-pub view ScheduleMessageDialog(client: ClientDetails, schedule: Schedule, studio: Studio, on.close) {
+pub view ScheduleMessageDialog(
+  client: ClientDetails,
+  schedule: Schedule,
+  studio: Studio,
+  on.close,
+) {
   live to_pay = schedule.to_pay()
 
   <MessageDialog

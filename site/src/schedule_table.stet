@@ -18,12 +18,16 @@ pub view ScheduleTable(schedule: Schedule, currency: Currency) {
 
   <div class="card ledger schedule">
     <data_table.Table table={@table} label="Schedule" empty="No stages are waiting.">
-      view cell(row, field) { <ScheduleCell row={row} field={field} currency={currency}/> }
+      view cell(row, field) {
+        <ScheduleCell row={row} field={field} currency={currency}/>
+      }
     </data_table.Table>
     <Pager table={@table}/>
     <div class="balance">
       <div class="two-lines">
-        <b>if schedule.balance < 0 { "Credit" } else { "Balance" }</b>
+        <b>
+          if schedule.balance < 0 { "Credit" } else { "Balance" }
+        </b>
         if schedule.balance_date is some(day) { <small>{locale.date(day)}</small> }
       </div>
       <b class="number">{currency.format(schedule.balance.abs())}</b>
@@ -38,7 +42,9 @@ view ScheduleCell(row: Row, field: Str, currency: Currency) {
     </div>
     "date" => <div class="two-lines">
       <span>{locale.date(row.stage.date())}</span>
-      <small>if row.stage.planned_start is none { "Due date" } else { "Planned start" }</small>
+      <small>
+        if row.stage.planned_start is none { "Due date" } else { "Planned start" }
+      </small>
     </div>
     "payment" => <span class={if row.payment > 0 { "payment" } else { "muted" }}>
       {currency.format(row.payment)}
