@@ -63,6 +63,15 @@ dialog.roomy { width: 44rem; max-width: calc(100vw - 2rem) }
 .me .laptop-only { max-width: 10rem; overflow: hidden; text-overflow: ellipsis }
 .me small { display: block; color: var(--muted-foreground) }
 
+/* On a tablet, the top bar only has room for its links' words. */
+@media (48rem < width < 72rem) {
+  .shell > header nav svg { display: none }
+}
+
+@media (48rem < width < 54rem) {
+  .shell > header nav a { padding-inline: .25rem }
+}
+
 /* Signing in */
 .welcome { display: grid; grid-template-columns: repeat(auto-fit, minmax(min(20rem, 100%), 1fr)); align-items: center; align-content: center; gap: 3rem; max-width: 60rem; min-height: 100dvh; margin-inline: auto; padding: 1.5rem }
 .welcome hgroup { display: grid; gap: 1rem; font-size: 1.15rem }

@@ -48,7 +48,7 @@ test "no screen scrolls sideways or cuts anything off, on a laptop or a phone" {
   play(() => {
     (ida, bea, id) = wordy_studio()
     addresses: List<Text> = [
-      "/queue", "/chase", "/clients", "/payments", "/studio", "/account",
+      "/queue", "/chase", "/coming-up", "/clients", "/payments", "/studio", "/account",
       "/clients/{id}", "/clients/{id}?show=payments", "/clients/{id}?show=history",
     ]
     var too_wide = List<Text>()
@@ -90,5 +90,19 @@ test "nor does a dialog that quotes a title, a name or a reference" {
     tab.type("Amount", "1000")
     tab.click("Save payment")
     expect tab.is_visible("It's separate") and overflowing(tab) == []
+  })
+}
+
+test "on a tablet, the top bar has room for every link" {
+  set_time_limit(2m)
+  play(() => {
+    tab = wordy_studio().0.open_tab("/coming-up")
+    for width in [769, 864, 1056, 1152] {
+      tab.resize(width, 800)
+      last_link = tab.bounding_box(css("header nav a:last-child"))
+      expect (width, last_link.x + last_link.width <= tab.bounding_box(css(".me")).x)
+        == (width, true)
+      expect not tab.overflows_horizontally(css(".shell > header"))
+    }
   })
 }

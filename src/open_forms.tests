@@ -13,21 +13,22 @@ import ./main { play }
 import ./sample { Sample, busy_studio }
 
 // `clicks` opens the form, with a comma between its buttons. Most are about Larkspur Press.
-table Form     | screen: Str | clicks: Str                                   | field: Str {
-  queued_stage | "/queue"    | "More for Cover art, Edit"                    | "Stage"
-  override     | "/queue"    | "Start Interior spreads anyway"               | "Why (optional)"
-  commission   | "/queue"    | "New commission"                              | "Title"
-  reminder     | "/chase"    | "Write a reminder for Interior spreads"       | "Message"
-  payment      | "/chase"    | "Record a payment for Cover art"              | "Reference (optional)"
-  correction   | "/payments" | "Change $900.00 from Larkspur Press, Correct" | "Reference (optional)"
-  voiding      | "/payments" | "Change $900.00 from Larkspur Press, Void"    | "Why (optional)"
-  new_client   | "/clients"  | "Add client"                                  | "Name"
-  client       | "client"    | "Edit client"                                 | "Name"
-  listed_stage | "client"    | "More for Cover art, Edit"                    | "Stage"
-  new_stage    | "client"    | "Add a stage to The Fox Who Kept Bees"        | "Stage"
-  title        | "client"    | "More for The Fox Who Kept Bees, Rename"      | "Title"
-  schedule     | "client"    | "Schedule, Draft a message"                   | "Message"
-  person       | "/studio"   | "Change bea@example.com, Rename"              | "Name"
+table Form     | screen: Str  | clicks: Str                                        | field: Str {
+  queued_stage | "/queue"     | "More for Cover art, Edit"                         | "Stage"
+  override     | "/queue"     | "Start Interior spreads anyway"                    | "Why (optional)"
+  commission   | "/queue"     | "New commission"                                   | "Title"
+  reminder     | "/chase"     | "Write a reminder for Interior spreads"            | "Message"
+  payment      | "/chase"     | "Record a payment for Cover art"                   | "Reference (optional)"
+  upcoming     | "/coming-up" | "Record payment from Larkspur Press for Cover art" | "Reference (optional)"
+  correction   | "/payments"  | "Change $900.00 from Larkspur Press, Correct"      | "Reference (optional)"
+  voiding      | "/payments"  | "Change $900.00 from Larkspur Press, Void"         | "Why (optional)"
+  new_client   | "/clients"   | "Add client"                                       | "Name"
+  client       | "client"     | "Edit client"                                      | "Name"
+  listed_stage | "client"     | "More for Cover art, Edit"                         | "Stage"
+  new_stage    | "client"     | "Add a stage to The Fox Who Kept Bees"             | "Stage"
+  title        | "client"     | "More for The Fox Who Kept Bees, Rename"           | "Title"
+  schedule     | "client"     | "Schedule, Draft a message"                        | "Message"
+  person       | "/studio"    | "Change bea@example.com, Rename"                   | "Name"
 }
 
 fn Form.open(self, sample: Sample) -> BrowserTab {

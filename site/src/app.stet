@@ -8,6 +8,7 @@ import ./account_screen
 import ./chase_screen
 import ./client_screen
 import ./clients_screen
+import ./coming_up_screen
 import ./payments_screen
 import ./queue_screen
 import ./reset_screens

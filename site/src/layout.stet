@@ -41,6 +41,7 @@ pub view Shell(children: view()) in Layout {
       <nav>
         <NavLink section="queue"><Icon name={icons.square_kanban}/>"Queue"</NavLink>
         <NavLink section="chase"><Icon name={icons.hand_coins}/>"To chase"</NavLink>
+        <NavLink section="coming-up"><Icon name={icons.calendar_clock}/>"Coming up"</NavLink>
         <NavLink section="clients"><Icon name={icons.book_user}/>"Clients"</NavLink>
         <NavLink section="payments"><Icon name={icons.receipt_text}/>"Payments"</NavLink>
         if @studio.allowed.has(:manage) {
