@@ -44,6 +44,15 @@ pub fn Schedule.new(account: Account, waiting: [WaitingStage], last_due: time.Da
   Schedule { account, rows, balance: so_far.unpaid(), balance_date: last_due }
 }
 
+// The schedule as it would be once these stages had been added, in this order.
+pub fn Schedule.after_adding(self, added: [WaitingStage]) -> Schedule {
+  var due_dates = added.map(stage => stage.due)
+  if @balance_date is some(last_due) { due_dates.push(last_due) }
+
+  // The rows aren't in the order of adding, but those with the same dates are.
+  Schedule(@account, @rows.map(row => copy row.stage) + added, due_dates.max())
+}
+
 // A sum to ask the client for. It's for a stage, or else it's their balance.
 pub data Installment { date: time.Date, amount: Money, stage: WaitingStage? }
 

@@ -65,3 +65,24 @@ test "with nothing waiting, all that's unpaid is the balance, even if that's ove
   owl = Schedule(Account { limit: 100, delivered: 500 }, [], day("02-01"))
   expect owl.rows.is_empty() and owl.balance == 500
 }
+
+// There are few dates, so that ties are common.
+type Day = Int where 1 <= it <= 3
+
+test "adding stages to a schedule gives the one that they'd all have made from the start" (
+  plans: List<(u8, Day, Day?)>,
+  saved_count: u8,
+  limit: u8,
+) {
+  stages = List.filled_by(plans.size, i => {
+    (fee, due, start) = plans[i]
+    planned_start = start.map(it => day("05-0{min(it, due)}"))
+    WaitingStage { ..stage("{i}", Money.units(fee), "05-0{due}"), planned_start }
+  })
+
+  account = Account { limit: Money.units(limit), delivered: 1 }
+  at = saved_count % (stages.size + 1)
+  saved = Schedule(account, stages[..at], stages[..at].map(it => it.due).max())
+  expect saved.after_adding(stages[at..])
+    == Schedule(account, stages, stages.map(it => it.due).max())
+}

@@ -1,10 +1,10 @@
 import test_tabs { BrowserTab, css }
 import server/scenarios { becomes_true }
 import ./account { signed_in }
-import ./helpers { add_client, add_commission, pay, planned, set_dates }
+import ./helpers { add_client, add_commission, pay, planned, schedule_of, set_dates }
 import ./main { play }
 import ./people { invited }
-import ./sample { add_fox, add_owl }
+import ./sample { add_fox, add_owl, fox_schedule }
 
 with scenarios, test_tabs
 
@@ -128,5 +128,86 @@ test "a viewer isn't offered one" {
     fox = add_fox(signed_in("ida"))
     tab = invited("val", :viewer).0.open_tab("/clients/{fox}?show=schedule")
     expect tab.is_visible("Balance") and not tab.is_visible("Draft a message")
+  })
+}
+
+// ## In the form for a new commission
+
+fn type_stage(tab: BrowserTab, number: Int, title: Str, fee: Str, due: Str) {
+  row = "fieldset[aria-label='Stage {number}']"
+  tab.type(css("{row} > :first-child input"), title)
+  tab.type(css("{row} input[inputmode=decimal]"), fee)
+  tab.type(css("{row} input[type=date][required]"), due)
+}
+
+test "the form shows the schedule as it would be, and only saving makes it so" {
+  play(() => {
+    ida = signed_in("ida")
+    fox = add_fox(ida)
+    tab = ida.open_tab("/clients/{fox}")
+    tab.click("New commission")
+    expect column(tab, 1, "b") == ["Sketches", "Storyboard", "Final art", "Cover"]
+    tab.type("Title", "Launch")
+    type_stage(tab, 1, "Poster", "700", "2027-04-01")
+    expect column(tab, 1, "b") == ["Sketches", "Poster", "Storyboard", "Final art", "Cover"]
+    expect column(tab, 3) == ["$0.00", "$200.00", "$1,500.00", "$4,000.00", "$1,000.00"]
+    expect balance(tab) == ["Balance", "Jul 15, 2027", "$2,000.00"]
+    expect schedule_of(ida, fox) == fox_schedule
+
+    shown = tab.texts(css(".schedule"))
+    if each(true, false) {
+      tab.click("Remove stage 2")
+      tab.click("Save commission")
+      tab.click("Schedule")
+      expect tab.count(css("dialog")) == 0 and tab.texts(css(".schedule")) == shown
+    } else {
+      tab.click("Cancel")
+      expect schedule_of(ida, fox) == fox_schedule
+    }
+  })
+}
+
+test "it follows the client that she chooses, what she types and what others record" {
+  play(() => {
+    ida = signed_in("ida")
+    (fox, _) = (add_fox(ida), add_owl(ida))
+    tab = ida.open_tab("/queue")
+    tab.click("New commission")
+    type_stage(tab, 1, "Poster", "700", "2027-08-01")
+    expect tab.count(css(".schedule")) == 0
+    tab.type("Client", "Owl")
+    expect column(tab, 3) == ["$1,100.00"] and balance(tab) == ["Balance", "Aug 1, 2027", "$100.00"]
+
+    tab.type("Client", "Fox")
+    type_stage(tab, 2, "Flyer", "50", "2027-04-15")
+    expect column(tab, 1, "b")
+      == ["Sketches", "Storyboard", "Flyer", "Final art", "Cover", "Poster"]
+    poster_start = css("fieldset[aria-label='Stage 1'] input[type=date]:not([required])")
+    tab.type(poster_start, "2027-08-02")
+    expect not column(tab, 1, "b").has("Poster")
+    tab.type(poster_start, "2027-03-02")
+    expect column(tab, 1, "b")[..2] == ["Poster", "Sketches"]
+    expect column(tab, 3)[..2] == ["$0.00", "$200.00"]
+
+    _ = pay(ida, fox, 150)
+    expect becomes_true(15s, () => column(tab, 3)[..2] == ["$0.00", "$50.00"])
+  })
+}
+
+test "turning the page of a long schedule doesn't save the form" {
+  play(() => {
+    ida = signed_in("ida")
+    fox = add_client(ida, "Fox", 0)
+    add_commission(ida, fox, "Deck", List.filled_by(25, i => planned("Card {i}", 10)))
+    tab = ida.open_tab("/clients/{fox}")
+    tab.click("New commission")
+    tab.type("Title", "Launch")
+    tab.click("Remove stage 2")
+    type_stage(tab, 1, "Poster", "700", "2027-04-01")
+    tab.click(css("dialog nav button", text: "2"))
+    expect column(tab, 1, "b") == ["Poster"] and column(tab, 4) == ["$950.00"]
+    expect schedule_of(ida, fox).size == 26
+    tab.click("Save commission")
+    expect schedule_of(ida, fox).size == 27
   })
 }

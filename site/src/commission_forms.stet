@@ -3,11 +3,14 @@ import editing { Draft }
 import icons { Icon }
 import widgets/dialog { AlertDialog, Dialog }
 import ../../share/money { Currency }
+import ../../share/schedule { WaitingStage }
 import ../../src/cards { Card }
 import ../../src/clients { CommissionPlan }
-import ../../src/commissions { NewCommission, StageDetails }
+import ../../src/commissions { NewCommission, NewStage, StageDetails }
+import ../../src/schedules
 import ./client_forms { ClientSelect }
 import ./layout { DialogButtons, Field, MoneyField }
+import ./schedule_table { ScheduleTable }
 
 // Most commissions have these, so the form starts with them.
 const usual_stages: List<Text> = ["Sketches", "Final art"]
@@ -62,9 +65,44 @@ pub view NewCommissionDialog(currency: Currency, client_id: Str = "", on.close) 
         </button>
         <output class="end">"Total {currency.format(@total)}"</output>
       </div>
+      if @draft.client_id.value() is some(id) and not id.is_empty() {
+        <SchedulePreview client_id={id} added={filled_in(@draft)} currency={currency}/>
+      }
       <DialogButtons save="Save commission" on.cancel={on.close()}/>
     </form>
   </AlertDialog>
+}
+
+// The stages that could be saved as they stand.
+fn filled_in(commission: Draft<NewCommission>) -> List<WaitingStage> {
+  commission.stages.filter_map(stage => {
+    NewStage { row, details } = try stage.value()
+    StageDetails { title, fee, due, planned_start } = details
+    if planned_start is some(start) and start > due { return none }
+    WaitingStage {
+      id: "new {row}",
+      title,
+      commission: commission.title.text(),
+      fee,
+      due,
+      planned_start,
+    }
+  })
+}
+
+// This is worked out on the page, so what she types isn't sent until she saves.
+view SchedulePreview(client_id: Str, added: List<WaitingStage>, currency: Currency) {
+  live saved = Server.schedules.of_client(client_id)
+
+  if @saved is some(schedule) {
+    <hgroup>
+      <h3>"Their schedule with this commission"</h3>
+      <p class="hint">
+        "A stage counts once it has a title, a fee and a due date, and isn't planned to start after that."
+      </p>
+    </hgroup>
+    <ScheduleTable schedule={schedule.after_adding(added)} currency={currency}/>
+  }
 }
 
 pub view RenameCommissionDialog(commission: CommissionPlan, on.close) {
