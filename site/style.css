@@ -29,6 +29,12 @@ h2 { font-size: 1.3rem }
 .stats { margin-bottom: 1.75rem }
 .stats > div { border-top: 3px solid var(--pencil) }
 
+/* On a phone, a figure that's too long for half of a line takes all of it. */
+@media (width < 30rem) {
+  .stats { display: flex; flex-wrap: wrap }
+  .stats > div { flex: 1 1 40%; min-width: min-content }
+}
+
 /* Dialogs. One that's drawn inside a card or a row would otherwise take its text's styles. */
 dialog { text-align: start; white-space: normal; font-weight: 400 }
 dialog.roomy { width: 44rem; max-width: calc(100vw - 2rem) }

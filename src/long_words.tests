@@ -50,6 +50,7 @@ test "no screen scrolls sideways or cuts anything off, on a laptop or a phone" {
     addresses: List<Text> = [
       "/queue", "/chase", "/coming-up", "/clients", "/payments", "/studio", "/account",
       "/clients/{id}", "/clients/{id}?show=payments", "/clients/{id}?show=history",
+      "/clients/{id}?show=schedule",
     ]
     var too_wide = List<Text>()
     tab = each(ida, bea).open_tab("/queue")
@@ -68,10 +69,12 @@ test "no screen scrolls sideways or cuts anything off, on a laptop or a phone" {
 test "nor does a dialog that quotes a title, a name or a reference" {
   set_time_limit(5m)
   play(() => {
-    (ida, _, _) = wordy_studio()
+    (ida, _, id) = wordy_studio()
     changing = "Change $1,000.00 from {name}"
     dialogs: List<(Text, List<Text>)> = [
       ("/queue", ["New commission"]),
+      ("/clients/{id}", ["New commission"]),
+      ("/clients/{id}?show=schedule", ["Draft a message"]),
       ("/queue", ["Start {title} anyway"]),
       ("/chase", ["Write a reminder for {title}"]),
       ("/payments", [changing, "Correct"]),
@@ -90,6 +93,27 @@ test "nor does a dialog that quotes a title, a name or a reference" {
     tab.type("Amount", "1000")
     tab.click("Save payment")
     expect tab.is_visible("It's separate") and overflowing(tab) == []
+  })
+}
+
+test "nor does a schedule of the largest fees, with planned starts, wherever it's shown" {
+  set_time_limit(5m)
+  play(() => {
+    (ida, _, id) = wordy_studio()
+    largest = planned("K".repeat(120), 999_999_999.99, "2028-09-30", start: "2028-09-28")
+    add_commission(ida, id, title, List.filled(12, largest))
+    tab = ida.open_tab("/queue")
+    tab.resize(each(1280, 390), 800)
+    addresses: List<Text> = ["/chase", "/coming-up", "/clients/{id}?show=schedule"]
+    for address in addresses {
+      tab.visit(address)
+      expect (address, overflowing(tab)) == (address, [])
+    }
+
+    line_height = tab.bounding_box(css(".balance > b")).height
+    expect tab.bounding_boxes(css(".payment")).all(box => box.height <= line_height)
+    tab.click("New commission")
+    expect tab.count(css("dialog .schedule")) == 1 and overflowing(tab) == []
   })
 }
 

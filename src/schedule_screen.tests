@@ -1,6 +1,8 @@
+import calls { Seen }
 import test_tabs { BrowserTab, css }
-import server/scenarios { becomes_true }
+import server/scenarios { becomes_true, wait }
 import ./account { signed_in }
+import ./clients
 import ./helpers { add_client, add_commission, pay, planned, schedule_of, set_dates }
 import ./main { play }
 import ./people { invited }
@@ -209,5 +211,21 @@ test "turning the page of a long schedule doesn't save the form" {
     expect schedule_of(ida, fox).size == 26
     tab.click("Save commission")
     expect schedule_of(ida, fox).size == 27
+  })
+}
+
+test "the form keeps what's typed if its client is deleted meanwhile" {
+  play(() => {
+    ida = signed_in("ida")
+    (_, hare) = (add_fox(ida), add_client(ida, "Hare", 0))
+    tab = ida.open_tab("/queue")
+    tab.click("New commission")
+    tab.type("Client", "Hare")
+    tab.type("Title", "Launch")
+    ida.send(Server.clients.delete(hare, Seen.of(ida.send(Server.clients.one(hare)).details)))
+    wait(15s)
+    expect tab.value("Title") == "Launch" and tab.count(css(".schedule")) == 0
+    tab.type("Client", "Fox")
+    expect column(tab, 1, "b").size == 4
   })
 }
