@@ -1,40 +1,13 @@
 #!/usr/bin/env python3
-"""Fills the built server with years of work at the largest fees, kills it, and checks its holds."""
-import http.cookiejar
-import json
-import os
-import subprocess
+"""Fills the built server with years of work at the largest fees, kills it, and checks its figures."""
 import time
 import urllib.error
-import urllib.request
 from decimal import Decimal
 
-URL = os.environ["URL"]
-CLIENTS, STAGES, PAYMENTS, REPEATS = 100, 20, 5, 200
+from harness import call, start_server
+
+CLIENTS, STAGES, PAYMENTS, REPEATS, LONG_JOB = 100, 20, 5, 200, 5000
 LARGEST = Decimal("999999999.99")
-browser = urllib.request.build_opener(
-    urllib.request.ProxyHandler({}), urllib.request.HTTPCookieProcessor(http.cookiejar.CookieJar())
-)
-
-
-def call(name, **arguments):
-    body = json.dumps(arguments, default=float).encode()
-    headers = {"content-type": "application/json", "origin": URL}
-    with browser.open(urllib.request.Request(f"{URL}/_calls/{name}", body, headers), timeout=30) as reply:
-        return json.load(reply, parse_float=Decimal)
-
-
-def start_server():
-    settings = {"ADMIN_EMAIL": "ida@example.com", "ADMIN_PASSWORD": "a-password", "DATA": "data"}
-    server = subprocess.Popen([os.environ["PROGRAM"]], env=os.environ | settings, stderr=subprocess.DEVNULL)
-    for _ in range(300):
-        try:
-            browser.open(f"{URL}/healthz", timeout=5).close()
-            return server
-        except OSError:
-            time.sleep(0.1)
-    server.kill()
-    raise SystemExit("the server didn't start")
 
 
 def fill():
@@ -78,6 +51,36 @@ def check():
     assert len(call("payments/list")) == CLIENTS * PAYMENTS
 
 
+def timed(name, **arguments):
+    began = time.monotonic()
+    reply = call(name, **arguments)
+    print(f"{name} took {time.monotonic() - began:.2f} s")
+    return reply
+
+
+def check_schedules():
+    """Adds a client with one very long job, whose planned starts put it in reverse order."""
+    client_id = call("clients/add", details={"name": "Long job", "limit": 0})
+    for first in range(0, LONG_JOB, 100):
+        stages = [
+            {"row": i, "details": {"title": f"{i:W>120}", "fee": LARGEST, "due": "9999-12-31", "planned_start": f"{9999 - i}-01-01"}}
+            for i in range(first, first + 100)
+        ]
+        call("commissions/add", commission={"client_id": client_id, "title": "W" * 120, "stages": stages})
+
+    rows = timed("schedules/of_client", client_id=client_id)["rows"]
+    assert [row["stage"]["title"] for row in rows] == [f"{i:W>120}" for i in reversed(range(LONG_JOB))]
+    assert [row["running_total"] for row in rows] == [LARGEST * (i + 1) for i in range(LONG_JOB)]
+
+    chase = timed("schedules/to_chase")
+    assert (len(chase["held"]), len(chase["schedules"])) == (CLIENTS * (STAGES - 1) + LONG_JOB, CLIENTS + 1)
+
+    upcoming = [row["installment"] for row in timed("schedules/coming_up")]
+    assert [row["date"] for row in upcoming] == sorted(row["date"] for row in upcoming)
+    fees = LARGEST * (CLIENTS * STAGES + LONG_JOB)
+    assert sum(row["amount"] for row in upcoming) == fees - CLIENTS * Decimal("0.15")
+
+
 server = start_server()
 try:
     call("account/sign_in", email="ida@example.com", password="a-password")
@@ -87,6 +90,7 @@ try:
     server = start_server()
     check()
     repeat()
+    check_schedules()
 except urllib.error.HTTPError as refusal:
     raise SystemExit(f"{refusal.url}: {refusal.code} {refusal.read().decode()}")
 finally:
