@@ -7,6 +7,7 @@ import server/private_rows { Private }
 import ../share/limit { Account }
 import ./records { Client, Commission, Entry, Payment, Stage, Totals }
 import ./roles { Role }
+import ./rules
 import ./state { State }
 
 pub table Action | refusal: Str {
@@ -85,7 +86,27 @@ pub fn stages_of(db: State, _user: User, commission_id: Str) -> List<(Text, Stag
 
 // From all of their commissions, in the order that they were added.
 pub fn stages_of_client(db: State, _user: User, client_id: Str) -> List<(Text, Stage)> {
-  db.stages.all_with_key(it => it.client, client_id).to_list()
+  claim every (id, stage) in result { db.stages.row(id) == stage and stage.client_id == client_id }
+  claim every id: Text {
+    if db.stages.row(id) is some(stage) and stage.client_id == client_id {
+      any row in result { row.0 == id }
+    }
+  }
+
+  claim every j in 0..result.size {
+    every i in 0..j { result[i].0 < result[j].0 }
+  }
+
+  claim result.sum(((_, stage)) => if stage.status is :waiting { stage.fee.units } else { 0 })
+    == rules.sum_of_waiting_fees(db, client_id)
+
+  theirs = db.stages.all_with_key(it => it.client, client_id).to_list()
+  spec filtered = db.stages.entries().filter(((_, stage)) => stage.client_id == client_id)
+  prove identical(theirs, filtered) by {
+    same_members_sorted(theirs, filtered, (a, b) => a.0 < b.0)
+  }
+
+  theirs
 }
 
 // In the order that they're due. Of those that are due on one day, the first to be added is first.

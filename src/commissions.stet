@@ -6,6 +6,7 @@ import ../share/money { Amount }
 import ./access
 import ./cards { Terms }
 import ./records { Commission, Event, Stage, Title }
+import ./rules
 import ./state { State }
 
 pub data StageDetails { title: Title, fee: Amount, due: time.Date, planned_start: time.Date? }
@@ -118,6 +119,16 @@ export mutation update_stage(
 
   claim db.stages.differs_only_at(old db.stages, id)
 
+  // New dates never start, hold or release any stage.
+  claim if succeeds and old db.stages.row(id)?.fee == result.fee {
+    every stage_id: Text {
+      if old db.stages.row(stage_id) is some(was) {
+        db.stages.row(stage_id) is some(now)
+          and cards.true_standing(db, now) == cards.true_standing(old db, was)
+      }
+    }
+  }
+
   access.permit(tx, :plan)
   stage = access.stage(db, user, id)
   details = change.over(StageDetails(stage))
@@ -129,7 +140,11 @@ export mutation update_stage(
   }
 
   StageDetails { title, fee, due, planned_start } = details
+  spec before = stage
   db.put_stage(id, Stage { ..stage, title, fee, due, planned_start })
+  prove before.status is :waiting
+    or fee == before.fee
+    or rules.logs_new_fee(old db, db, before, fee)
   details
 }
 

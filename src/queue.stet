@@ -31,7 +31,7 @@ fn lane(open: [Card], standing: Standing) -> List<Card> {
 }
 
 // A stage has one standing, so it's in just one lane, or in none once it's delivered.
-spec fn is_lane(db: State, standing: Standing, listed: [Card]) -> Bool {
+pub spec fn is_lane(db: State, standing: Standing, listed: [Card]) -> Bool {
   has_no_others = every card in listed {
     card.standing == standing
       and db.stages.row(card.terms.id) is some(stage)

@@ -2,6 +2,7 @@
 // no arithmetic with them.
 import time
 import server/private_rows { Private }
+import ../share/money { Amount }
 import ./records { Entry, Event, Payment, Stage, Status, Totals }
 import ./spelling
 import ./state { State }
@@ -152,17 +153,27 @@ pub fn undoings_leave_a_trail(before: State, after: State) -> Bool {
 }
 
 pub fn fees_leave_a_trail(before: State, after: State) -> Bool {
+  claim if every id: Text {
+    if before.stages.row(id) is some(was) and after.stages.row(id) is some(stage) {
+      was.status is :waiting
+        or stage.status is :waiting
+        or stage.fee == was.fee
+        or logs_new_fee(before, after, was, stage.fee)
+    }
+  } {
+    result
+  }
+
   after.stages.all_changes(before.stages, (_, old_stage, new_stage) => {
     was = old_stage else return true
     stage = new_stage else return true
     if was.status is :waiting or stage.status is :waiting or stage.fee == was.fee { return true }
-    adds_line(
-      before,
-      after,
-      was.client_id,
-      :fee_changed(logged_title(before, was), was.fee, stage.fee),
-    )
+    logs_new_fee(before, after, was, stage.fee)
   })
+}
+
+pub fn logs_new_fee(before: State, after: State, was: Stage, fee: Amount) -> Bool {
+  adds_line(before, after, was.client_id, :fee_changed(logged_title(before, was), was.fee, fee))
 }
 
 // Another rule refuses a stage that has no commission.
@@ -388,7 +399,7 @@ pub spec fn totals_are_sums(db: State) -> Bool {
   }
 }
 
-spec fn sum_of_fees(db: State, client_id: Str, status: Status) -> Int {
+pub spec fn sum_of_fees(db: State, client_id: Str, status: Status) -> Int {
   db.stages.sum(stage => if stage.client_id == client_id and stage.status == status {
     stage.fee.units
   } else {
@@ -396,7 +407,18 @@ spec fn sum_of_fees(db: State, client_id: Str, status: Status) -> Int {
   })
 }
 
-spec fn sum_of_payments(db: State, client_id: Str) -> Int {
+// No total is kept of these, so they're added up by a walk. A proof can only match that with a sum
+// over `entries`.
+pub spec fn sum_of_waiting_fees(db: State, client_id: Str) -> Int {
+  db.stages.entries()
+    .sum(((_, stage)) => if stage.client_id == client_id and stage.status is :waiting {
+      stage.fee.units
+    } else {
+      0
+    })
+}
+
+pub spec fn sum_of_payments(db: State, client_id: Str) -> Int {
   db.payments.sum(stored => if stored.owner == client_id { cents_paid(stored) } else { 0 })
 }
 

@@ -1,20 +1,62 @@
 // The clients' payment schedules. These are all queries, so looking at one changes nothing.
 import fields
+import time
 import server/backend { User }
+import ../share/limit { Account }
 import ../share/schedule { Installment, Schedule, WaitingStage }
 import ./access
 import ./cards { Card }
 import ./queue
-import ./records { Stage }
+import ./records { Stage, Totals }
+import ./rules
 import ./state { State }
 
 export query of_client(user: User, db: State, client_id: Text) -> Schedule {
+  claim if db.clients.row(client_id) is not none and queue.can_show_all(db) { succeeds }
+  claim if succeeds { has_their_rows(db, client_id, result) }
+  claim if succeeds { is_last_due(db, client_id, result.balance_date) }
+
+  // It adds up to exactly their fees, less what they've paid.
+  claim if succeeds and rules.totals_are_sums(db) {
+    result.rows.sum(row => row.payment.units) + result.balance.units
+      == all_fees(db, client_id) - rules.sum_of_payments(db, client_id)
+  }
+
   account = access.account(db, user, client_id)
   stages = access.stages_of_client(db, user, client_id)
-  waiting = stages
+  Schedule(account, waiting_stages(db, user, stages), stages.map(((_, stage)) => stage.due).max())
+}
+
+fn waiting_stages(db: State, user: User, stages: [(Text, Stage)]) -> List<WaitingStage> {
+  claim if every (_, stage) in stages { cards.can_show(db, stage) } { succeeds }
+  claim if succeeds {
+    every listed in result {
+      any (id, stage) in stages { listed.id == id and describes(listed, stage) }
+    }
+  }
+
+  claim if succeeds {
+    every (id, stage) in stages {
+      if stage.status is :waiting {
+        any listed in result { listed.id == id }
+      }
+    }
+  }
+
+  claim if succeeds and every j in 0..stages.size {
+    every i in 0..j { stages[i].0 < stages[j].0 }
+  } {
+    schedule.are_in_order_of_id(result)
+  }
+
+  claim if succeeds {
+    result.sum(it => it.fee.units)
+      == stages.sum(((_, stage)) => if stage.status is :waiting { stage.fee.units } else { 0 })
+  }
+
+  stages
     .filter(((_, stage)) => stage.status is :waiting)
     .map(((id, stage)) => waiting_stage(db, user, id, stage))
-  Schedule(account, waiting, stages.map(((_, stage)) => stage.due).max())
 }
 
 fn waiting_stage(db: State, user: User, id: Str, stage: Stage) -> WaitingStage {
@@ -33,9 +75,21 @@ fn waiting_stage(db: State, user: User, id: Str, stage: Stage) -> WaitingStage {
 pub data Chase { held: List<Card>, schedules: Map<Text, Schedule> }
 
 export query to_chase(user: User, db: State) -> Chase {
+  claim if queue.can_show_all(db) { succeeds }
+  claim if succeeds { queue.is_lane(db, :held, result.held) }
+  claim if succeeds {
+    every card in result.held {
+      result.schedules.get(card.client_id) is some(theirs)
+        and has_their_rows(db, card.client_id, theirs)
+    }
+  }
+
   held = queue.board(user, db).held
   var schedules = Map<Text, Schedule>()
-  for card in held {
+  for done, card in held {
+    invariant every i in 0..done { schedules.has(held[i].client_id) }
+    invariant every client_id, theirs in schedules { has_their_rows(db, client_id, theirs) }
+
     if not schedules.has(card.client_id) {
       schedules[card.client_id] = of_client(user, db, card.client_id)
     }
@@ -51,6 +105,14 @@ pub Upcoming is fields.Fields
 // By date, then in the order that clients were added, and then in their schedule's order. The page
 // groups them, since only it knows the reader's today.
 export query coming_up(user: User, db: State) -> List<Upcoming> {
+  claim if succeeds {
+    every row in result { row.installment.amount > 0 }
+  }
+
+  claim if succeeds {
+    every i in 1..result.size { result[i - 1].installment.date <= result[i].installment.date }
+  }
+
   var all = List<Upcoming>()
   for client_id, client in access.clients(db, user) {
     to_pay = of_client(user, db, client_id).to_pay()
@@ -58,4 +120,62 @@ export query coming_up(user: User, db: State) -> List<Upcoming> {
   }
 
   all.sorted_by(row => row.installment.date)
+}
+
+// ## For the claims above
+
+spec fn has_their_rows(db: State, client_id: Str, theirs: Schedule) -> Bool {
+  lists_waiting_stages(db, client_id, theirs.rows.map(row => row.stage))
+    and is_their_account(db, client_id, theirs.account)
+    and schedule.lets_each_start(theirs.account, theirs.rows)
+}
+
+spec fn lists_waiting_stages(db: State, client_id: Str, listed: [WaitingStage]) -> Bool {
+  has_no_others = every it in listed {
+    db.stages.row(it.id) is some(stage) and stage.client_id == client_id and describes(it, stage)
+  }
+
+  misses_none = every id: Text {
+    if db.stages.row(id) is some(stage)
+        and stage.client_id == client_id
+        and stage.status is :waiting {
+      any it in listed { it.id == id }
+    }
+  }
+
+  has_no_others and misses_none and schedule.are_in_turn(listed)
+}
+
+spec fn describes(listed: WaitingStage, stage: Stage) -> Bool {
+  stage.status is :waiting
+    and (listed.fee, listed.due, listed.planned_start)
+      == (stage.fee, stage.due, stage.planned_start)
+    and listed.title == stage.title
+}
+
+spec fn is_their_account(db: State, client_id: Str, account: Account) -> Bool {
+  totals = db.totals.row(client_id) else Totals {}
+  Totals { in_progress, delivered, paid } = totals
+  db.clients.row(client_id) is some(client)
+    and account == Account { limit: client.limit, in_progress, delivered, paid }
+}
+
+spec fn is_last_due(db: State, client_id: Str, date: time.Date?) -> Bool {
+  none_is_later = every id: Text {
+    if db.stages.row(id) is some(stage) and stage.client_id == client_id {
+      date is some(last) and stage.due <= last
+    }
+  }
+
+  is_one_of_theirs = any id: Text {
+    db.stages.row(id) is some(stage) and stage.client_id == client_id and date == stage.due
+  }
+
+  none_is_later and (date is none or is_one_of_theirs)
+}
+
+spec fn all_fees(db: State, client_id: Str) -> Int {
+  rules.sum_of_waiting_fees(db, client_id)
+    + rules.sum_of_fees(db, client_id, :started)
+    + rules.sum_of_fees(db, client_id, :delivered)
 }
