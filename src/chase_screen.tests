@@ -4,8 +4,8 @@ import server/scenarios { becomes_true, wait }
 import ./account { signed_in }
 import ./commissions
 import ./helpers {
-  add_client, add_commission, card_of, last_payment, pay, planned, receipt, set_dates,
-  void_last_payment,
+  add_client, add_commission, card_of, holds, last_payment, override_hold, pay, planned, receipt,
+  set_dates, void_last_payment,
 }
 import ./main { play }
 import ./payments
@@ -159,6 +159,19 @@ test "a stage that takes more in its turn shows that too, and its reminder asks 
     expect tab.texts(css(".in-turn")) == ["$6,000.00 with the stages before it"]
     tab.click("Record a payment for Final art")
     expect tab.value("Amount") == "2000.00"
+  })
+}
+
+test "a row and its reminder go quietly when the stage starts, or its client has no more holds" {
+  play(() => {
+    ida = signed_in("ida")
+    fox = add_fox(ida)
+    add_commission(ida, add_client(ida, "Hare", 0), "Shop", [planned("Logo", 300)])
+    tab = ida.open_tab("/chase")
+    tab.click("Write a reminder for Final art")
+    if each(true, false) { override_hold(ida, "Final art") } else { _ = pay(ida, fox, 2000) }
+    expect becomes_true(15s, () => tab.count(css("dialog")) == 0)
+    expect tab.texts(css("td:nth-child(1) b")) == holds(ida).map(line => Text(line.cut(' ').0))
   })
 }
 
