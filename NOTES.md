@@ -63,7 +63,7 @@ Who may do what:
 - A schedule lists a client's waiting stages by planned start, or else due date, then by due date, and then in the order of adding. Each has the smallest further payment that lets it start, once those above have been paid and started.
 - The balance comes last, and is dated by the latest due date of any of the client's stages, even a delivered one. One that's negative is shown as a credit, which has no date if the client has no stages.
 - Coming up has every scheduled payment and balance that's above zero, by date, then in the order that clients were added, and then in the schedule's order. Those before the reader's today are overdue, and the rest are grouped by month.
-- A payment that's recorded from a row of Coming up is credited to the client like any other, so it goes toward their earliest rows first.
+- A payment that's recorded from a row of Coming up is credited to the client like any other, so it goes toward their earliest rows first. If the row is over the largest amount, the form's amount starts blank, and it's recorded in parts.
 - The form for a new commission counts a stage in its schedule once that stage could be saved, with a title, a fee, a due date and no later planned start.
 - A stage with no fee is held too, while its client is over their limit. Work that has started can always be delivered.
 - Stages that are due on the same day are listed in the order that they were added.

@@ -3,19 +3,20 @@
 A work queue for a freelance illustrator and her bookkeeper. She divides commissions into stages, and says how much unpaid work she'll risk for each client. A stage that would go over that is put on hold, and the bookkeeper sees the smallest payment that would release it.
 
 - **Queue** has the stages that are ready, on hold and in progress. She starts and delivers them there, or overrides a hold.
-- **To chase** lists the held stages by due date, each with its payment, and drafts a reminder to the client.
-- **Clients** shows where each stands against their limit, with their commissions, payments and history.
+- **To chase** lists the held stages by due date, each with its payment and what it takes with the stages before it, and drafts a reminder to the client.
+- **Coming up** has every client's scheduled payments and balances: what's overdue, and then each month's.
+- **Clients** shows where each stands against their limit, with their commissions, payment schedule, payments and history. The schedule says what to ask for and when, so that no hold strikes, and drafts a message from that. The form for a new commission shows it as it would be.
 - **Payments** is where money is recorded, corrected, voided and downloaded. The form asks before it saves a possible repeat.
-- **Studio** is where she invites and names people, and chooses the currency.
+- **Studio** is where she invites and names people, and chooses the currency until the first payment.
 
 NOTES.md has who may do what, the rules, and what was decided where the brief is silent.
 
 ## Starting it
     ADMIN_EMAIL=you@example.com ADMIN_PASSWORD=… stet run --watch
 
-Open http://127.0.0.1:8081 and sign in with those, as the illustrator. Invitations go by mail, which `stet run` prints. That and the tests need Node 22.15 or later, the tests of layout need Chromium, and `stet test --scripts` needs Python 3.9 too.
+Open http://127.0.0.1:8081 and sign in with those, as the illustrator. Invitations go by mail, which `stet run` prints. That and the tests need Node 22.15 or later, the tests of layout and of time zones need Chromium, and `stet test --scripts` needs Python 3.9 too.
 
-Start reading at share/limit.stet, which has the rule, and src/state.stet, which holds every change to it. src/access.stet says who may do what. The other files in src/ export what the screens in site/src/ call.
+Start reading at share/limit.stet, which has the rule, and src/state.stet, which holds every change to it. share/schedule.stet works out a schedule from the rule, and src/access.stet says who may do what. The other files in src/ export what the screens in site/src/ call.
 
 ## What's proved
 `stet prove` takes the store's word for how it keeps rows, and sign-in's for who has which role.
@@ -24,6 +25,7 @@ Start reading at share/limit.stet, which has the rule, and src/state.stet, which
 - No stage starts, and no started stage's fee goes up, unless that leaves the client within their limit. The one exception is a start with an override.
 - Only the illustrator overrides a hold. The override is saved in her name, and says just how far over the limit it went, which is at least a cent. It stays as it was saved until the stage is put back.
 - Only she changes clients, limits, commissions, stages and anyone's name, and the currency until the first payment. A viewer changes no payment.
+- No stage is given a planned start after its due date, or a due date before its planned start.
 - A change to a payment never changes a stage, so it never cancels work.
 - A client's totals move by exactly as much as their stages' fees and their payments do, and so are always their sums.
 - A payment is never deleted or moved to another client, and nor is a stage while it's started or delivered. No commission, stage or payment loses its client, and no stage its commission.
@@ -40,7 +42,15 @@ These are about changes, so they don't vouch for rows that an earlier release sa
 - Each stage that isn't delivered is in it once, in the right lane, and nothing else is. A waiting stage is ready just when it fits its client's limit.
 - A held stage has the smallest payment that would release it: that's enough, and a cent less isn't. Given a client's totals, a further payment or a delivery never makes it larger.
 - Each lane is in order of due date, and then of id. That ids are in the order that stages were added is only tested.
-- Each card has its stage's own title, fee, due date and client. The figures behind its bar, and its commission's title, are only tested.
+- Each card has its stage's own title, fee, due date, planned start and client. The figures behind its bar, and its commission's title, are only tested.
+
+**For a client's schedule,** as the server sends it (src/schedules.stet).
+- It has each of their waiting stages once, with its own title, fee and dates, and no other. They go by planned start or else due date, then by due date, and then by id.
+- Each running total is the sum of the payments down to its row. With that paid and the stages above started, the stage fits the limit. With a cent less it doesn't, unless the total is nothing.
+- The payments and the balance add up to exactly the fees of all their stages, less what they've paid. The balance is dated by the latest due date of any of their stages.
+- It's only a forecast. The queries that work it out can't save anything, and an edit that leaves a stage's fee alone never starts, holds or releases any stage.
+- To chase gets the queue's held stages, each with its client's rows. A running total is never less than that stage's smallest payment, and the payments that a reminder is given add up to it.
+- Coming up is in order of date, and has no row for zero or less. That it has every payment and balance, and its order within a day, are only tested.
 
 **For particular calls,** from someone whose role allows them and whose screen isn't out of date. Noticing that a screen is out of date is only tested.
 - A stage that's ready can be started, a hold can be overridden, and work in progress can be delivered. Each changes that one stage, and an override saves the amount that she was shown.
@@ -64,17 +74,18 @@ Nor does anything point out a repeat that an earlier release saved, or that some
 
 ## What's only tested
 - That the other valid calls are accepted and do what was asked: adding, editing and deleting clients, commissions and stages, and undoing a start or a delivery. So are the lists on a client's page, the list of payments, the history's words, and which stages a payment is said to release.
-- src/model.tests compares most of that with a plain notebook, src/notebook.tests, over generated steps by all three roles. It leaves renaming, and deleting a client, to other tests.
+- src/model.tests compares most of that with a plain notebook, src/notebook.tests, over generated steps by all three roles. That includes each schedule and Coming up, and at the end it pays each schedule out, a cent short and then in full. It leaves renaming, and deleting a client, to other tests.
+- That a new stage has the planned start that was typed, and keeps it when it's put back. That the form for a new commission shows the schedule that saving gives. The groups and totals in Coming up, and the words of each message, which leave out the limit.
 - That each role is refused the rest, that no reply to a visitor depends on the books, and that only the illustrator can tell someone's address.
 - Screens that are out of date, two people acting at once, a failing disk and restarts, and that a save whose reply was lost is made once.
 - That a form keeps what's typed in it while other people's changes move its row, and that a search finds whatever a table shows.
 - That the longest titles, names and references push nothing out of view, at 1,280 and 390 pixels wide.
-- The spreadsheet, and the page, whose figures and lists are read back and compared with sums done by hand. Nothing about the page or the spreadsheet is proved.
+- The spreadsheet, and the page, whose figures and lists are read back and compared with sums done by hand. Nothing about the page or the spreadsheet is proved, apart from the sums that the page takes from share/.
 
-Every list is sent whole, which suits one studio. test/large_studio.py runs the server with 2,000 stages.
+Every list is sent whole, which suits one studio. test/large_studio.py runs the server with 7,000 stages, and test/old_data.py opens data that the release before schedules saved.
 
 ## Stet's parts
-The page uses the look, data_table, dialog, menus, tabs, toasts and icons. It leaves out sortable, since the rule and the due dates decide where a card goes, combobox, since one illustrator's clients fit in a plain select, and relative_time, since books need exact dates. A commission's stages are a list inside its card and not a data_table, since there are only a few, with no headings to sort by.
+The page uses the look, data_table, dialog, menus, tabs, toasts and icons. It leaves out sortable, since the rule and the due dates decide where a card goes, combobox, since one illustrator's clients fit in a plain select, and relative_time, since books need exact dates. A commission's stages are a list inside its card and not a data_table, since there are only a few, with no headings to sort by. Coming up has a data_table for each group and not one GroupedTable, which scrolls in a box of its own and has no pages.
 
 ## Putting it online
 Stet's pages are experimental, and `stet doc KNOWN.pages` lists their known bugs.
