@@ -48,7 +48,7 @@ These are about changes, so they don't vouch for rows that an earlier release sa
 - It has each of their waiting stages once, with its own title, fee and dates, and no other. They go by planned start or else due date, then by due date, and then by id.
 - Each running total is the sum of the payments down to its row. With that paid and the stages above started, the stage fits the limit. With a cent less it doesn't, unless the total is nothing.
 - The payments and the balance add up to exactly the fees of all their stages, less what they've paid. The balance is dated by the latest due date of any of their stages.
-- It's only a forecast. The queries that work it out can't save anything, and an edit that leaves a stage's fee alone never starts, holds or releases any stage.
+- It's only a forecast. The queries that work it out can't save anything, and an edit to a stage that leaves its fee alone never starts, holds or releases any stage.
 - To chase gets the queue's held stages, each with its client's rows. A running total is never less than that stage's smallest payment, and the payments that a reminder is given add up to it.
 - Coming up is in order of date, and has no row for zero or less. That it has every payment and balance, and its order within a day, are only tested.
 
