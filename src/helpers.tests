@@ -123,3 +123,9 @@ pub fn void_last_payment(person: TestClient, reason: Str = "") {
   row = last_payment(person)
   person.send(Server.payments.void(row.id, Seen.of(row.receipt), reason))
 }
+
+// Returns the titles of the stages that the move released.
+pub fn move_last_payment(person: TestClient, to_id: Str, reason: Str = "") -> List<Text> {
+  row = last_payment(person)
+  person.send(Server.payments.move(row.id, Seen.of(row.receipt), to_id, reason))
+}

@@ -62,6 +62,9 @@ fn describe(event: Event, currency: Currency) -> Text {
       "Corrected a payment of {describe_payment(was, currency)} to {describe_payment(now, currency)}{ending}"
     }
     :payment_voided(payment) => "Voided a payment of {describe_payment(payment, currency)}"
+    :payment_moved_out(payment, to) =>
+      "Moved a payment of {describe_payment(payment, currency)} to {to}"
+    :payment_moved_in(payment, from) => "Moved a payment of {describe_payment(payment, currency)} here from {from}{confirmation(payment)}"
   }
 }
 

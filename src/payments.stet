@@ -29,6 +29,7 @@ pub data PaymentRow {
   receipt: Receipt,
   recorded_by: Text,
   is_void: Bool,
+  moved_to: Text?,  // the other client's present name
 }
 
 pub PaymentRow is fields.Fields
@@ -41,6 +42,9 @@ export query list(user: User, db: State, client_id: Text?) -> List<PaymentRow> {
     receipt: Receipt(found.payment),
     recorded_by: account.name_of(db, found.payment.recorded_by),
     is_void: found.payment.is_void,
+    moved_to: found.payment.successor_id.map(id => {
+      Text(access.client(db, user, access.payment(db, user, id).client_id).name)
+    }),
   })
 }
 
@@ -79,9 +83,7 @@ export mutation record(
   _ = access.client(db, user, client_id)
   check_has_arrived(receipt, tx.now)
   separate_from = repeats.check_is_separate(db, user, client_id, receipt, none, confirmed)
-  released = queue.board(user, db).held.filter(card => {
-    card.client_id == client_id and card.payment_to_release <= receipt.amount
-  })
+  released = titles_released_by(db, user, client_id, receipt.amount)
 
   Receipt { amount, received_on, reference } = receipt
   payment = Payment { amount, received_on, reference, recorded_by: tx.user_id, separate_from }
@@ -91,7 +93,7 @@ export mutation record(
   spec recorded = payment
   db.add_to_history(edit tx, client_id, :payment_recorded(payment))
   prove history.has_new_line(old db, db, old tx, client_id, :payment_recorded(recorded), "")
-  released.map(card => Text(card.terms.title))
+  released
 }
 
 export mutation correct(
@@ -181,8 +183,52 @@ export mutation void(
   db.add_to_history(edit tx, client_id, :payment_voided(payment), reason: reason)
 }
 
+// For a payment that was recorded under the wrong client. Its row there becomes void, and `to_id`
+// gets one in its place. The result and `confirmed` are as for `record`.
+export mutation move(
+  user: User,
+  edit db: State,
+  edit tx: Tx,
+  id: Text,
+  seen: Seen<Receipt>,
+  to_id: Text,
+  reason: Note,
+  confirmed: List<Lookalike> = [],
+) -> List<Text> {
+  access.permit(tx, :record)
+  FoundPayment { client_id: from_id, payment, .. } = standing_payment(db, user, id)
+  receipt = Receipt(payment)
+  seen.check_unchanged(receipt)
+  (from, to) = (access.client(db, user, from_id), access.client(db, user, to_id))
+  if to_id == from_id { fail calls.invalid("That payment is already {to.name}'s.") }
+  check_has_arrived(receipt, tx.now)
+  separate_from = repeats.check_is_separate(db, user, to_id, receipt, none, confirmed)
+  released = titles_released_by(db, user, to_id, receipt.amount)
+
+  successor = Payment { ..payment, recorded_by: tx.user_id, separate_from }
+  successor_id = tx.new_id()
+  db.replace_payment(from_id, id, payment, Payment { ..payment, is_void: true, successor_id })
+  db.add_payment(to_id, successor_id, successor)
+  db.add_to_history(edit tx, from_id, :payment_moved_out(payment, to.name), reason: reason)
+  db.add_to_history(edit tx, to_id, :payment_moved_in(successor, from.name), reason: reason)
+  released
+}
+
+// The held stages that this much more from their client would let start.
+fn titles_released_by(db: State, user: User, client_id: Str, amount: Received) -> List<Text> {
+  released = queue.board(user, db).held.filter(card => {
+    card.client_id == client_id and card.payment_to_release <= amount
+  })
+
+  released.map(card => Text(card.terms.title))
+}
+
 fn standing_payment(db: State, user: User, id: Str) -> FoundPayment {
   found = access.payment(db, user, id)
+  if found.payment.successor_id is not none {
+    fail calls.invalid("That payment has been moved to another client.")
+  }
+
   if found.payment.is_void { fail calls.invalid("That payment has been voided.") }
   found
 }

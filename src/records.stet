@@ -77,7 +77,12 @@ pub data Payment {
   // The ids of the payments that it resembled when it was given its amount and date. Someone was
   // shown those, and confirmed that this is another.
   separate_from: List<Text> = [],
+
+  // If it was moved, the id of the payment that took its place under another client.
+  successor_id: Text? = none,
 }
+  // Otherwise it would count for both of them.
+  where is_void or successor_id is none
 
 pub fn Payment.credit(self) -> Money {
   if @is_void { 0 } else { @amount }
@@ -101,6 +106,8 @@ pub type Event =
   | payment_recorded(payment: Payment)
   | payment_corrected(was: Payment, now: Payment)
   | payment_voided(payment: Payment)
+  | payment_moved_out(payment: Payment, to: Name)
+  | payment_moved_in(payment: Payment, from: Name)
 
 // One line of a client's history. It's saved as a Private, whose owner is that client.
 pub data Entry { at: Moment, user_id: Text, event: Event, reason: Note }

@@ -106,3 +106,18 @@ pub fn add_owl(ida: TestClient) -> Text {
   deliver_stage(ida, "Map")
   id
 }
+
+// ## A studio for the tests of moves
+
+pub data Mixup { ida: TestClient, bea: TestClient, fox: Text, owl: Text, hare: Text }
+
+// The only payment is 500, under Fox. So Fox's Cover is ready, and Owl's Map is held for 400.
+pub fn mixed_up_studio() -> Mixup {
+  (ida, (bea, _)) = (signed_in("ida"), invited("bea", :bookkeeper))
+  (fox, owl) = (add_client(ida, "Fox", 1000), add_client(ida, "Owl", 500))
+  hare = add_client(ida, "Hare", 0)
+  add_commission(ida, fox, "Book", [planned("Cover", 1500, "2027-03-15")])
+  add_commission(ida, owl, "Atlas", [planned("Map", 900, "2027-03-10")])
+  _ = bea.send(Server.payments.record(fox, receipt(500, "INV-7", on: "2027-02-24")))
+  Mixup { ida, bea, fox, owl, hare }
+}

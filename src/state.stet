@@ -142,7 +142,7 @@ pub State is saved_state.Stored {
     proved require kept_stages
 
     kept_payments = tx.keeps_rule(
-      "a payment isn't deleted, or moved to another client",
+      "a payment isn't deleted, and its row stays with its client",
       payments.all_changes(before.payments, (_, old_payment, new_payment) => {
         old_payment is none or new_payment?.owner == old_payment?.owner
       }),

@@ -281,7 +281,7 @@ test "work that has started isn't deleted" {
   }).contains("isn't deleted")
 }
 
-test "neither started work nor a payment is moved to another client" {
+test "neither started work nor a payment's row is given to another client" {
   expect broken_after(add_owl, :illustrator, db => {
     db.commissions.put("map", Commission { client_id: "owl", title: "Map" })
     db.put_stage("sketches", Stage { ..started(600), client_id: "owl", commission_id: "map" })
@@ -291,7 +291,7 @@ test "neither started work nor a payment is moved to another client" {
     db.payments.put("deposit", Private("owl", payment(100)))
     db.totals.put("fox", Totals { in_progress: 600 })
     db.totals.put("owl", Totals { paid: 100 })
-  }).contains("a payment isn't deleted, or moved")
+  }).contains("its row stays with its client")
 }
 
 test "only the bookkeeper or the illustrator changes a payment" {
