@@ -6,7 +6,8 @@ import server/two_worlds
 import ./account { signed_in }
 import ./clients { ClientDetails }
 import ./helpers {
-  add_client, add_commission, card_of, override_hold, pay, planned, receipt, start_stage,
+  add_client, add_commission, card_of, move_last_payment, override_hold, pay, planned, receipt,
+  start_stage,
 }
 import ./main { play }
 import ./people { invited }
@@ -114,6 +115,7 @@ fn set_up_for_search(name: Str) -> Customer {
   customer = set_up_studio(name)
   ida = customer.people[0]
   override_hold(ida, "{name} color")
+  _ = move_last_payment(ida, add_client(ida, "{name} parent", 0))
   details = ClientDetails { name: "{name} by mistake", email: none, limit: 1 }
   ida.send(Server.clients.delete(ida.send(Server.clients.add(details)), Seen.of(details)))
   customer

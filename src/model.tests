@@ -114,6 +114,14 @@ fn Studio.send(self, person: TestClient, step: Step) -> Outcome {
       row = @payment(n)
       person.send(Server.payments.void(row.id, Seen.of(row.receipt), ""))
     }
+    :move(n, client, answer) => {
+      (row, to_id) = (@payment(n), @client_id(client))
+      shown = person.send(Server.repeats.lookalikes(to_id, row.receipt, none))
+      return save_and_answer(shown, answer, confirmed => {
+        seen = Seen.of(row.receipt)
+        person.send(Server.payments.move(row.id, seen, to_id, "", confirmed: confirmed))
+      })
+    }
   }
 
   :done([])
@@ -270,6 +278,8 @@ fn Studio.expect_same_books(self) {
     == @notebook.deposits.map(
       it => (@client_id(it.client), typed(it.slip), Text(it.by.shown_as), it.is_void)
     )
+  expect oldest_first.map(row => copy row.moved_to)
+    == @notebook.deposits.map(it => it.moved_to.map(client => "Client {client}"))
 }
 
 // The client pays just as their schedule says, with the last cent of each payment sent apart. The
@@ -297,6 +307,7 @@ fn Studio.expect_schedule_works(self, client: Int) {
 test "the server allows and shows just what a notebook would" (
   plans: [Plan; 6],
   slips: [Slip; 4],
+  their_slips: [Slip; 2],
   turns: [(Step, Bool); 30],
 ) with scenarios {
   set_time_limit(5m)
@@ -311,6 +322,9 @@ test "the server allows and shows just what a notebook would" (
     }
 
     for slip in slips { studio.take_step(:pay(0, slip, :confirm), true) }
+
+    // So that a move often meets a payment that it resembles.
+    for slip in their_slips { studio.take_step(:pay(1, slip, :confirm), true) }
     for (step, prefers_bookkeeper) in turns {
       studio.take_step(step, prefers_bookkeeper)
       studio.expect_same_books()

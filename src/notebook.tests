@@ -66,9 +66,10 @@ pub type Step =
   | pay(Pick, Slip, Answer)
   | correct(Pick, Slip, Answer)
   | void(Pick)
+  | move(payment: Pick, client: Pick, answer: Answer)
 
 pub fn may_take(person: Person, step: Step) -> Bool {
-  is_bookkeeping = step is :pay(_, _, _) | :correct(_, _, _) | :void(_)
+  is_bookkeeping = step is :pay(_, _, _) | :correct(_, _, _) | :void(_) | :move(_, _, _)
   person is :illustrator or (person is :bookkeeper and is_bookkeeping)
 }
 
@@ -93,7 +94,7 @@ pub data Job {
   is_overridden: Bool = false,
 }
 
-pub data Deposit { client: Int, slip: Slip, by: Person, is_void: Bool = false }
+pub data Deposit { client: Int, slip: Slip, by: Person, is_void: Bool = false, moved_to: Int? = none }
 
 // Each list is in the order that it was written, and a client is a position in `limits`.
 pub data Notebook {
@@ -110,7 +111,7 @@ pub fn Notebook.has_target(self, step: Step) -> Bool {
   match step {
     :add_commission(_, _, _) | :set_limit(_, _) | :pay(_, _, _) => true
     :add_stage(_, _) | :delete_commission(_) => not @books.is_empty()
-    :correct(_, _, _) | :void(_) => not @deposits.is_empty()
+    :correct(_, _, _) | :void(_) | :move(_, _, _) => not @deposits.is_empty()
     else => not @jobs.is_empty()
   }
 }
@@ -132,6 +133,8 @@ pub fn Notebook.follow(edit self, person: Person, step: Step) -> Outcome {
       return @pay(Deposit { client: n % @limits.size, slip, by: person }, answer)
     :correct(n, slip, answer) => return @correct(person, n % @deposits.size, slip, answer)
     :void(n) => @void(person, n % @deposits.size)
+    :move(n, client, answer) =>
+      return @hand_over(person, n % @deposits.size, client % @limits.size, answer)
   }
 
   if is_done { :done([]) } else { :refused }
@@ -358,6 +361,23 @@ fn Notebook.void(edit self, person: Person, n: Int) -> Bool {
   @deposits[n].is_void = true
   @write(was.client, person, "Voided a payment of {describe(was.slip)}")
   true
+}
+
+fn Notebook.hand_over(edit self, person: Person, n: Int, client: Int, answer: Answer) -> Outcome {
+  was = copy @deposits[n]
+  if was.is_void or client == was.client { return :refused }
+  deposit = Deposit { client, slip: was.slip, by: person }
+  if @deposits.any(other => are_twins(other, deposit)) { return :repeat }
+  shown = question(@deposits, deposit)
+  if not shown.is_empty() and answer is :back_out { return :backed_out(shown) }
+
+  held = @by_due_date().filter(job => @needed(job) > 0)
+  @deposits[n] = Deposit { ..was, is_void: true, moved_to: client }
+  @deposits.push(deposit)
+  moved = "Moved a payment of {describe(was.slip)}"
+  @write(was.client, person, "{moved} to Client {client}")
+  @write(client, person, "{moved} here from Client {was.client}{ending(shown)}")
+  :done(held.filter(job => @needed(job) == 0).map(job => copy job.title))
 }
 
 fn are_twins(a: Deposit, b: Deposit) -> Bool {
