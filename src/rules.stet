@@ -51,6 +51,29 @@ pub fn void_payments_are_final(before: State, after: State) -> Bool {
   after.payments.all_old_rows(before.payments, stored => counted(stored) is not none)
 }
 
+// The payment that's moved counted until now, and a new one that's just like it counts for another
+// client. So the studio has received what it had before.
+pub fn moves_are_whole(before: State, after: State) -> Bool {
+  after.payments.all_changes(before.payments, (_, old_row, new_row) => {
+    stored = new_row else return true
+    left = opened(stored) else return true
+    successor_id = left.successor_id else return true
+    saved = old_row else return false
+    was = counted(saved) else return false
+    arrived = after.payments.get(successor_id) else return false
+    successor = counted(arrived) else return false
+    not before.payments.has(successor_id)
+      and arrived.owner != stored.owner
+      and has_same_receipt(left, was)
+      and has_same_receipt(successor, was)
+      and after.payments.total_change(before.payments, row => cents_paid(row)) == 0
+  })
+}
+
+fn has_same_receipt(a: Payment, b: Payment) -> Bool {
+  a.amount == b.amount and a.received_on == b.received_on and a.reference == b.reference
+}
+
 // A payment names whoever recorded it, and still does after someone else has corrected it.
 pub fn payments_name_their_recorder(before: State, after: State, user_id: Str) -> Bool {
   after.payments.all_changes(before.payments, (_, old_payment, new_payment) => {
@@ -81,6 +104,27 @@ pub fn payments_leave_a_trail(before: State, after: State) -> Bool {
     stored = changed else return true
     has_new_entry(before, after, stored.owner)
   })
+}
+
+// Each client's line has the payment, and names the other. Another rule refuses a move that's only
+// half made.
+pub fn moves_leave_a_trail(before: State, after: State) -> Bool {
+  after.payments.all_changes(before.payments, (_, old_row, new_row) => {
+    stored = new_row else return true
+    successor_id = opened(stored)?.successor_id else return true
+    saved = old_row else return true
+    arrived = after.payments.get(successor_id) else return true
+    logs_move(before, after, saved, arrived)
+  })
+}
+
+pub fn logs_move(before: State, after: State, left: Private<Payment>, arrived: Private<Payment>) -> Bool {
+  was = opened(left) else return false
+  successor = opened(arrived) else return false
+  from = after.clients.get(left.owner) else return false
+  to = after.clients.get(arrived.owner) else return false
+  adds_line(before, after, left.owner, :payment_moved_out(was, to.name))
+    and adds_line(before, after, arrived.owner, :payment_moved_in(successor, from.name))
 }
 
 pub fn overrides_leave_a_trail(before: State, after: State) -> Bool {

@@ -155,6 +155,12 @@ pub State is saved_state.Stored {
     )
     proved require kept_voids
 
+    kept_moves = tx.keeps_rule(
+      "a move is whole, and never changes the total that the studio has received",
+      rules.moves_are_whole(before, after),
+    )
+    proved require kept_moves
+
     kept_recorders = tx.keeps_rule(
       "a payment names whoever recorded it",
       rules.payments_name_their_recorder(before, after, tx.user_id),
@@ -201,6 +207,12 @@ pub State is saved_state.Stored {
       rules.payments_leave_a_trail(before, after),
     )
     proved require kept_payment_trail
+
+    kept_move_trail = tx.keeps_rule(
+      "each move is in both clients' histories",
+      rules.moves_leave_a_trail(before, after),
+    )
+    proved require kept_move_trail
 
     kept_override_trail = tx.keeps_rule(
       "each override adds to the client's history",

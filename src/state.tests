@@ -332,6 +332,72 @@ test "a void payment is never changed again" {
   ).contains("void payment")
 }
 
+// What the illustrator's move of the deposit leaves under Fox, and adds under Owl.
+fn left_behind() -> Payment {
+  Payment { ..payment(100), is_void: true, successor_id: "moved" }
+}
+
+fn successor() -> Payment { payment(100, by: :illustrator) }
+
+// Returns the rule that's broken if Fox's deposit becomes `left`, and these rows are added. Owl
+// already has a payment that's just like it.
+fn broken_by_move(left: Payment, added: [(Text, Text, Payment)]) -> Text {
+  broken_after(
+    db => {
+      add_owl(edit db)
+      db.add_payment("owl", "older", successor())
+    },
+    :illustrator,
+    db => {
+      db.replace_payment("fox", "deposit", payment(100), left)
+      for (client_id, id, row) in added { db.add_payment(client_id, id, row) }
+    },
+  )
+}
+
+test "a move gives another client a new payment that's just like the first" {
+  unlike = each(
+    Payment { ..successor(), amount: 99.99 },
+    Payment { ..successor(), received_on: day("2027-02-01") },
+    Payment { ..successor(), reference: "B" },
+    Payment { ..successor(), is_void: true },
+  )
+  expect broken_by_move(left_behind(), [("owl", "moved", unlike)]).contains("move is whole")
+  expect broken_by_move(left_behind(), []).contains("move is whole")
+  expect broken_by_move(left_behind(), [("fox", "moved", successor())]).contains("move is whole")
+  to_older = Payment { ..left_behind(), successor_id: "older" }
+  expect broken_by_move(to_older, [("owl", "moved", successor())]).contains("move is whole")
+}
+
+test "a move doesn't alter the row that it leaves, or change the total that was received" {
+  arrival: (Text, Text, Payment) = ("owl", "moved", successor())
+  expect broken_by_move(Payment { ..left_behind(), amount: 5 }, [arrival]).contains("move is whole")
+  extra = each(payment(0.01, by: :illustrator), left_behind())
+  expect broken_by_move(left_behind(), [arrival, ("fox", "more", extra)]).contains("move is whole")
+}
+
+test "each move is in both clients' histories, with the payment and the other's name" {
+  (went, came) =
+    (Event.payment_moved_out(payment(100), "Owl"), Event.payment_moved_in(successor(), "Fox"))
+  for_fox = each(
+    went,
+    came,
+    :payment_voided(payment(100)),
+    :payment_moved_out(payment(100), "Fox"),
+    :payment_moved_out(payment(10), "Owl"),
+  )
+  for_owl = each(came, went, :payment_recorded(successor()), :payment_moved_in(successor(), "Owl"))
+  broken = broken_after(add_owl, :illustrator, db => {
+    db.replace_payment("fox", "deposit", payment(100), left_behind())
+    db.add_payment("owl", "moved", successor())
+    log(edit db, for_fox)
+    log(edit db, for_owl, client_id: "owl")
+  })
+
+  is_right = for_fox == went and for_owl == came
+  expect if is_right { broken == "" } else { broken.contains("both clients' histories") }
+}
+
 test "a payment names whoever recorded it, even after someone else's correction" {
   expect broken_by(
     :illustrator,
