@@ -4,7 +4,7 @@ import calls { Edit }
 import test_tabs { BrowserTab, css }
 import server/scenarios { TestClient }
 import ./account { signed_in }
-import ./helpers { add_client, add_commission, override_hold, pay, planned }
+import ./helpers { add_client, add_commission, move_last_payment, override_hold, pay, planned }
 import ./main { play }
 import ./people { invited }
 
@@ -13,7 +13,8 @@ with scenarios, test_tabs
 const title = "W".repeat(120)
 const name = "W".repeat(100)
 
-// Returns the illustrator, the bookkeeper and the client, who has a stage in each lane.
+// Returns the illustrator, the bookkeeper and the client, who has a stage in each lane, and a
+// payment that was moved from another.
 fn wordy_studio() -> (TestClient, TestClient, Text) {
   (ida, (bea, _)) = (signed_in("ida"), invited("bea", :bookkeeper, called: name))
   _ = ida.send(Server.account.rename(Edit.of("Illustrator", "M".repeat(100))))
@@ -21,7 +22,8 @@ fn wordy_studio() -> (TestClient, TestClient, Text) {
   plan = [planned(title, 5000), planned("M".repeat(120), 200), planned("O".repeat(120), 1)]
   add_commission(ida, client_id, "Q".repeat(120), plan)
   override_hold(ida, "M".repeat(120), "W".repeat(300))
-  _ = pay(bea, client_id, 1000, name)
+  _ = pay(bea, add_client(ida, "N".repeat(100), 0), 1000, name)
+  _ = move_last_payment(bea, client_id, "W".repeat(300))
   (ida, bea, client_id)
 }
 
@@ -79,6 +81,7 @@ test "nor does a dialog that quotes a title, a name or a reference" {
       ("/chase", ["Write a reminder for {title}"]),
       ("/payments", [changing, "Correct"]),
       ("/payments", [changing, "Void"]),
+      ("/payments", [changing, "Move to another client"]),
       ("/studio", ["Change bea@example.com", "Rename"]),
       ("/chase", ["Record a payment for {title}"]),
     ]

@@ -94,7 +94,13 @@ pub data Job {
   is_overridden: Bool = false,
 }
 
-pub data Deposit { client: Int, slip: Slip, by: Person, is_void: Bool = false, moved_to: Int? = none }
+pub data Deposit {
+  client: Int,
+  slip: Slip,
+  by: Person,
+  is_void: Bool = false,
+  moved_to: Int? = none,
+}
 
 // Each list is in the order that it was written, and a client is a position in `limits`.
 pub data Notebook {

@@ -22,6 +22,7 @@ table Form     | screen: Str  | clicks: Str                                     
   upcoming     | "/coming-up" | "Record payment from Larkspur Press for Cover art" | "Reference (optional)"
   correction   | "/payments"  | "Change $900.00 from Larkspur Press, Correct"      | "Reference (optional)"
   voiding      | "/payments"  | "Change $900.00 from Larkspur Press, Void"         | "Why (optional)"
+  moving       | "/payments"  | "Change $900.00 from Larkspur Press, Move to another client" | "Why (optional)"
   new_client   | "/clients"   | "Add client"                                       | "Name"
   client       | "client"     | "Edit client"                                      | "Name"
   listed_stage | "client"     | "More for Cover art, Edit"                         | "Stage"

@@ -118,7 +118,12 @@ pub fn moves_leave_a_trail(before: State, after: State) -> Bool {
   })
 }
 
-pub fn logs_move(before: State, after: State, left: Private<Payment>, arrived: Private<Payment>) -> Bool {
+pub fn logs_move(
+  before: State,
+  after: State,
+  left: Private<Payment>,
+  arrived: Private<Payment>,
+) -> Bool {
   was = opened(left) else return false
   successor = opened(arrived) else return false
   from = after.clients.get(left.owner) else return false

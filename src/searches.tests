@@ -1,6 +1,6 @@
 import test_tabs { css }
 import server/scenarios { wait }
-import ./helpers { pay, void_last_payment }
+import ./helpers { move_last_payment, pay, void_last_payment }
 import ./main { play }
 import ./sample { busy_studio }
 
@@ -9,6 +9,7 @@ test "a search for what any cell says finds its row" with scenarios, test_tabs {
   play(() => {
     sample = busy_studio()
     _ = pay(sample.ida, sample.larkspur, 12345.6, "Check 12")
+    _ = move_last_payment(sample.bea, sample.tidewater)
     void_last_payment(sample.bea)
     tab = sample.bea.open_tab(each("/payments", "/clients"))
     rows = tab.texts(css("tbody tr"))

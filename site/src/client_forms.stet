@@ -54,7 +54,8 @@ view ClientFields(edit client: Draft<ClientDetails>, currency: Currency) {
   </p>
 }
 
-pub view ClientSelect(...select) {
+// It offers every client but `except_id`.
+pub view ClientSelect(except_id: Str = "", ...select) {
   live listed = Server.clients.list()
 
   <div>
@@ -63,7 +64,9 @@ pub view ClientSelect(...select) {
       if @listed is some(loaded) {
         <select required ...>
           <option value="">"Choose a client"</option>
-          for client in by_name(loaded) { <option value={client.id}>{client.name}</option> }
+          for client in by_name(loaded) if client.id != except_id {
+            <option value={client.id}>{client.name}</option>
+          }
         </select>
       } else {
         <select disabled><option>"Loading…"</option></select>

@@ -1,4 +1,4 @@
-// The dialogs that record, correct and void a payment.
+// The dialogs that record, correct, void and move a payment.
 import calls
 import editing { Draft }
 import locale
@@ -120,6 +120,43 @@ pub view VoidPaymentDialog(row: PaymentRow, currency: Currency, on.close) {
       </p>
       <ReasonField/>
       <DialogButtons save="Void payment" on.cancel={on.close()}/>
+    </form>
+  </Dialog>
+}
+
+pub view MovePaymentDialog(row: PaymentRow, currency: Currency, on.close) {
+  live decision = calls.deciding_on(row.receipt)
+  var payer: Text = ""
+  var asked_about: List<Lookalike> = []
+
+  <Dialog aria-label="Move a payment" on.close={on.close()}>
+    <form
+      on.submit={
+        shown = @asked_about
+        @asked_about = []
+        released = await Server.payments.move(
+          row.id,
+          @decision.seen,
+          @payer,
+          form,
+          confirmed: shown,
+        ) catch e {
+          @asked_about = await lookalikes_behind(e, @payer, row.receipt, none)
+          return
+        }
+        toasts.show("The payment is moved. {describe_release(released)}", kind: :success)
+        on.close()
+      }
+    >
+      <h2>"Move {currency.format(row.receipt.amount)} to another client"</h2>
+      <p>
+        "It was received on {locale.date(row.receipt.received_on)}. It will stay in the books under {row.client}, but count for the client you choose."
+      </p>
+      <ClientSelect except_id={row.client_id} value={edit @payer}/>
+      <ReleasePreview client_id={@payer} amount={row.receipt.amount}/>
+      <ReasonField/>
+      <DialogButtons save="Move payment" on.cancel={on.close()}/>
+      <RepeatQuestion lookalikes={edit @asked_about} currency={currency}/>
     </form>
   </Dialog>
 }

@@ -9,7 +9,7 @@ import ../../src/payments { PaymentRow }
 import ../../src/studio { Studio }
 import ./layout { Pager }
 import ./open_row { open_row }
-import ./payment_forms { CorrectPaymentDialog, VoidPaymentDialog }
+import ./payment_forms { CorrectPaymentDialog, MovePaymentDialog, VoidPaymentDialog }
 
 // The table searches fields, so this has one for what the amount's cell says.
 data Line { row: PaymentRow, shown_amount: Text }
@@ -18,7 +18,11 @@ Line is fields.Fields
 
 fn Line.new(row: PaymentRow, currency: Currency) -> Line {
   amount = currency.format(row.receipt.amount)
-  Line { row, shown_amount: if row.is_void { "Void {amount}" } else { amount } }
+  Line { row, shown_amount: if row.is_void { "{void_label(row)} {amount}" } else { amount } }
+}
+
+fn void_label(row: PaymentRow) -> Text {
+  if row.moved_to is some(name) { "Moved to {name}" } else { "Void" }
 }
 
 pub view PaymentsTable(payments: List<PaymentRow>, studio: Studio, shows_client: Bool) {
@@ -42,6 +46,7 @@ pub view PaymentsTable(payments: List<PaymentRow>, studio: Studio, shows_client:
   live changeable = payments.filter(row => not row.is_void)
   live correcting = open_row(@changeable, row => row.id)
   live voiding = open_row(@changeable, row => row.id)
+  live moving = open_row(@changeable, row => row.id)
 
   if not payments.is_empty() {
     <div class="row">
@@ -58,6 +63,7 @@ pub view PaymentsTable(payments: List<PaymentRow>, studio: Studio, shows_client:
           studio={studio}
           on.correct={@correcting.open(line.row.id)}
           on.void={@voiding.open(line.row.id)}
+          on.move={@moving.open(line.row.id)}
         />
       }
     </data_table.Table>
@@ -69,9 +75,12 @@ pub view PaymentsTable(payments: List<PaymentRow>, studio: Studio, shows_client:
   if @voiding.row is some(row) {
     <VoidPaymentDialog row={row} currency={studio.currency} on.close={@voiding.close()}/>
   }
+  if @moving.row is some(row) {
+    <MovePaymentDialog row={row} currency={studio.currency} on.close={@moving.close()}/>
+  }
 }
 
-view PaymentCell(row: PaymentRow, field: Str, studio: Studio, on.correct, on.void) {
+view PaymentCell(row: PaymentRow, field: Str, studio: Studio, on.correct, on.void, on.move) {
   live amount = studio.currency.format(row.receipt.amount)
 
   match field {
@@ -79,8 +88,10 @@ view PaymentCell(row: PaymentRow, field: Str, studio: Studio, on.correct, on.voi
     "row.client" => <a href="/clients/{row.client_id}">{row.client}</a>
     "row.receipt.reference" => "{row.receipt.reference}"
     "row.recorded_by" => "{row.recorded_by}"
-    "row.receipt.amount" => if row.is_void {
-      <span class="badge danger">"Void"</span>" "<del>{@amount}</del>
+    "row.receipt.amount" => if row.moved_to is not none {
+      <span class="moved"><span class="badge">{void_label(row)}</span>" "<del>{@amount}</del></span>
+    } else if row.is_void {
+      <span class="badge danger">{void_label(row)}</span>" "<del>{@amount}</del>
     } else {
       "{@amount}"
     }
@@ -89,6 +100,7 @@ view PaymentCell(row: PaymentRow, field: Str, studio: Studio, on.correct, on.voi
         view label() { <Icon name={icons.ellipsis}/> }
         <MenuItem on.click={on.correct()}>"Correct"</MenuItem>
         <MenuItem on.click={on.void()}>"Void"</MenuItem>
+        <MenuItem on.click={on.move()}>"Move to another client"</MenuItem>
       </Menu>
     }
   }
