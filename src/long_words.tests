@@ -113,7 +113,7 @@ test "nor does a schedule of the largest fees, with planned starts, wherever it'
       expect (address, overflowing(tab)) == (address, [])
     }
 
-    line_height = tab.bounding_box(css(".balance > b")).height
+    line_height = tab.bounding_box(css(".balance .number")).height
     expect tab.bounding_boxes(css(".payment")).all(box => box.height <= line_height)
     tab.click("New commission")
     expect tab.count(css("dialog .schedule")) == 1 and overflowing(tab) == []

@@ -6,15 +6,15 @@ import ./clients
 import ./helpers { add_client, add_commission, pay, planned, schedule_of, set_dates }
 import ./main { play }
 import ./people { invited }
-import ./sample { add_fox, add_owl, fox_schedule }
+import ./sample { add_fox, add_owl, fox_schedule, mixed_up_studio }
 
 with scenarios, test_tabs
 
 fn column(tab: BrowserTab, number: Int, part: Str = "") -> List<Text> {
-  tab.texts(css(".schedule tbody td:nth-child({number}) {part}"))
+  tab.texts(css(".schedule tbody tr:not(.balance) td:nth-child({number}) {part}"))
 }
 
-fn balance(tab: BrowserTab) -> List<Text> { tab.texts(css(".balance :is(b, small)")) }
+fn balance(tab: BrowserTab) -> List<Text> { tab.texts(css(".balance :is(b, span)")) }
 
 test "a client's page has their schedule, which says what each row is dated by" {
   play(() => {
@@ -61,6 +61,19 @@ test "a client with no stages has a balance with no date" {
     expect balance(tab) == ["Balance", "$0.00"]
     _ = pay(ida, hare, 50)
     expect becomes_true(15s, () => balance(tab) == ["Credit", "$50.00"])
+  })
+}
+
+test "on a laptop, the balance is under Date and Payment, and not under Running total" {
+  play(() => {
+    studio = mixed_up_studio()
+    tab = studio.ida.open_tab("/clients/{studio.fox}?show=schedule")
+    tab.resize(1280, 800)
+    (headings, cells) = (css(".schedule th"), css(".balance > td"))
+    expect tab.texts(headings) == ["Stage", "Date", "Payment", "Running total"]
+    expect tab.texts(cells) == ["Balance", "Mar 15, 2027", "$1,000.00", ""]
+    expect tab.bounding_boxes(cells).map(box => (box.x, box.width))
+      == tab.bounding_boxes(headings).map(box => (box.x, box.width))
   })
 }
 
@@ -208,6 +221,7 @@ test "turning the page of a long schedule doesn't save the form" {
     type_stage(tab, 1, "Poster", "700", "2027-04-01")
     tab.click(css("dialog nav button", text: "2"))
     expect column(tab, 1, "b") == ["Poster"] and column(tab, 4) == ["$950.00"]
+    expect balance(tab) == ["Balance", "Apr 1, 2027", "$0.00"]
     expect schedule_of(ida, fox).size == 26
     tab.click("Save commission")
     expect schedule_of(ida, fox).size == 27

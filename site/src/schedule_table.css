@@ -1,8 +1,14 @@
 .payment { font-weight: 600 }
-.balance { display: flex; align-items: center; justify-content: space-between; gap: 1rem; padding-block: .5rem .25rem; border-top: 2px solid var(--border) }
-.balance > b { font-size: 1.1rem }
+.balance .number { font-size: 1.1rem }
 
 /* On a phone, a long amount moves to the next line of its card, and isn't broken. */
 @media (width <= 48rem) {
   .schedule :global(td:nth-child(n + 2)) { min-width: max-content }
+
+  /* There are no columns, so the balance has its date below it and its amount beside it. */
+  .balance { display: grid; grid-template-columns: 1fr auto; gap: 0 1rem; align-items: center; padding-block: .5rem .25rem }
+  .balance > td { padding: 0 }
+  .balance > td:nth-child(2) { grid-area: 2 / 1; color: var(--muted-foreground) }
+  .balance > td:nth-child(3) { grid-area: 1 / 2 / span 2 }
+  .balance > td:empty { display: none }
 }

@@ -18,21 +18,31 @@ pub view ScheduleTable(schedule: Schedule, currency: Currency) {
 
   <div class="card ledger schedule">
     <data_table.Table table={@table} label="Schedule" empty="No stages are waiting.">
-      view cell(row, field) {
-        <ScheduleCell row={row} field={field} currency={currency}/>
+      view body() {
+        <data_table.Rows table={@table}>
+          view row(index, row) {
+            <data_table.TableRow table={@table} index={index} row={row}>
+              view cell(record, field) {
+                <ScheduleCell row={record} field={field} currency={currency}/>
+              }
+            </data_table.TableRow>
+          }
+        </data_table.Rows>
+        <BalanceRow schedule={schedule} currency={currency}/>
       }
     </data_table.Table>
     <Pager table={@table}/>
-    <div class="balance">
-      <div class="two-lines">
-        <b>
-          if schedule.balance < 0 { "Credit" } else { "Balance" }
-        </b>
-        if schedule.balance_date is some(day) { <small>{locale.date(day)}</small> }
-      </div>
-      <b class="number">{currency.format(schedule.balance.abs())}</b>
-    </div>
   </div>
+}
+
+// This ends each page of the table, and isn't part of the running total.
+view BalanceRow(schedule: Schedule, currency: Currency) {
+  <tr class="balance">
+    <td><b>if schedule.balance < 0 { "Credit" } else { "Balance" }</b></td>
+    <td>if schedule.balance_date is some(day) { <span>{locale.date(day)}</span> }</td>
+    <td class="numeric"><b class="number">{currency.format(schedule.balance.abs())}</b></td>
+    <td></td>
+  </tr>
 }
 
 view ScheduleCell(row: Row, field: Str, currency: Currency) {
