@@ -243,3 +243,53 @@ test "the form keeps what's typed if its client is deleted meanwhile" {
     expect column(tab, 1, "b").size == 4
   })
 }
+
+// The form for Fox, who has 21 waiting stages.
+fn long_form(width: Int) -> BrowserTab {
+  studio = mixed_up_studio()
+  add_commission(studio.ida, studio.fox, "Deck", List.filled_by(20, i => planned("Card {i}", 10)))
+  tab = studio.ida.open_tab("/clients/{studio.fox}")
+  tab.resize(width, 800)
+  tab.click("New commission")
+  tab
+}
+
+fn is_in_view(tab: BrowserTab, target: Str) -> Bool {
+  (box, dialog) = (tab.bounding_box(target), tab.bounding_box(css("dialog")))
+  0.0 <= dialog.y <= box.y and box.y + box.height <= dialog.y + dialog.height <= 800.0
+}
+
+test "Save and Cancel stay in view beside a long schedule, on a laptop or a phone" {
+  set_time_limit(2m)
+  play(() => {
+    tab = long_form(each(1280, 390))
+    expect column(tab, 1, "b").size == 21
+    for distance in [0.0, 500.0, 9000.0] {
+      tab.scroll_by(css("dialog"), 0.0, distance)
+      expect is_in_view(tab, "Save commission") and is_in_view(tab, "Cancel")
+    }
+
+    balance_row = tab.bounding_box(css(".balance"))
+    expect balance_row.y + balance_row.height <= tab.bounding_box(css("form > footer")).y
+  })
+}
+
+test "they hide neither the field that has the focus, nor why a save failed" {
+  set_time_limit(2m)
+  play(() => {
+    tab = long_form(390)
+    last_field = css("fieldset[aria-label='Stage 2'] input[type=date]:not([required])")
+    tab.focus(last_field)
+    expect not tab.bounding_box(last_field).overlaps(tab.bounding_box(css("form > footer")))
+
+    tab.click("Remove stage 2")
+    tab.type("Title", "Launch")
+    type_stage(tab, 1, "Poster", "700", "2027-04-01")
+    tab.set_network(:offline)
+    tab.click("Save commission")
+    wait(1m)
+    reason = css("form > footer + *")
+    expect tab.has_text(reason, "try again") and is_in_view(tab, reason)
+    expect not tab.bounding_box(reason).overlaps(tab.bounding_box(css("form > footer")))
+  })
+}

@@ -8,3 +8,9 @@ output { font-weight: 600 }
   .stage-row > button { grid-area: 1 / 2 }
   .stage-row > :global(div:not(:first-child)) { grid-column: span 2 }
 }
+
+/* The schedule can be long, so Save and Cancel stay at the bottom of the dialog while it scrolls. A
+   field that gets the focus is scrolled clear of them. */
+.long-form > :global(footer) { position: sticky; bottom: -1.5rem; z-index: 3; padding-bottom: 1.5rem; background: var(--popover) }
+.long-form > :global(footer:last-child) { margin-bottom: -1.5rem }
+:global(dialog):has(> .long-form) { scroll-padding-bottom: 8rem }

@@ -35,6 +35,7 @@ pub view NewCommissionDialog(currency: Currency, client_id: Str = "", on.close) 
   // This is a long form, so a stray click outside doesn't close it.
   <AlertDialog class="roomy" aria-label="New commission" on.close={on.close()}>
     <form
+      class="long-form"
       edits={edit @draft}
       key={1}
       on.submit={
