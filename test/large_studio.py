@@ -81,6 +81,19 @@ def check_schedules():
     assert sum(row["amount"] for row in upcoming) == fees - CLIENTS * Decimal("0.15")
 
 
+def check_moves():
+    """Moves the last of the repeats to the long job, where it releases every stage, and then back."""
+    ids = {client["name"]: client["id"] for client in call("clients/list")}
+    for name, releases, resembles in [("Long job", LONG_JOB, 0), ("W" * 100, 0, REPEATS - 1)]:
+        row = timed("payments/list")[0]
+        shown = call("repeats/lookalikes", client_id=ids[name], receipt=row["receipt"])
+        move = {"id": row["id"], "seen": row["receipt"], "to_id": ids[name], "reason": "W" * 300}
+        released = timed("payments/move", **move, confirmed=shown)
+        assert (len(released), len(shown)) == (releases, resembles)
+        received = sum(client["account"]["paid"] for client in call("clients/list"))
+        assert received == LARGEST * REPEATS + CLIENTS * Decimal("0.15")
+
+
 server = start_server()
 try:
     call("account/sign_in", email="ida@example.com", password="a-password")
@@ -91,6 +104,7 @@ try:
     check()
     repeat()
     check_schedules()
+    check_moves()
 except urllib.error.HTTPError as refusal:
     raise SystemExit(f"{refusal.url}: {refusal.code} {refusal.read().decode()}")
 finally:
