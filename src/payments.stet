@@ -4,7 +4,7 @@ import calls { Edit, Seen }
 import fields
 import time
 import server/backend { Tx, User }
-import server/private_rows
+import server/private_rows { Private }
 import ./access { FoundPayment }
 import ./account
 import ./history
@@ -12,6 +12,7 @@ import ./queue
 import ./records { Event, Note, Payment, Received, Reference }
 import ./repeats { Lookalike }
 import ./roles { Role }
+import ./rules
 import ./state { State }
 
 pub data Receipt { amount: Received, received_on: time.Date, reference: Reference }
@@ -195,6 +196,53 @@ export mutation move(
   reason: Note,
   confirmed: List<Lookalike> = [],
 ) -> List<Text> {
+  spec is_valid = may_record(old tx)
+    and old db.payments.row(id) is some(stored)
+    and saved(old db, id) is some(was)
+    and not was.is_void
+    and seen.check_unchanged(as_typed(was)) returns _
+    and to_id != stored.owner
+    and old db.clients.row(stored.owner) is not none
+    and old db.clients.row(to_id) is not none
+    and has_begun(was.received_on, old tx.now)
+    and repeats.is_confirmed(old db, to_id, as_typed(was), none, confirmed)
+  claim if succeeds { is_valid }
+  claim if is_valid and queue.can_show_all(old db) { succeeds }
+
+  // It voids that payment, adds one like it for the client who was chosen, and touches no other.
+  claim if succeeds and saved(old db, id) is some(was) {
+    new_id = successor_of(db, id)
+    saved(db, id) == Payment { ..was, is_void: true, successor_id: new_id }
+      and db.payments.row(new_id)?.owner == to_id
+      and saved(db, new_id) is some(added)
+      and counts_as(added, as_typed(was), old tx.user_id)
+  }
+
+  claim if succeeds {
+    rules.other_payments_stay(old db, db, id, successor_of(db, id))
+  }
+
+  // The new one is marked as separate from each of that client's payments that it resembles.
+  claim if succeeds and saved(db, successor_of(db, id)) is some(added) {
+    rules.is_separate_from_all(db, successor_of(db, id), to_id, added)
+  }
+
+  // One client gains just what the other loses, and nobody else is affected.
+  claim if succeeds and old db.payments.row(id) is some(stored) and saved(old db, id) is some(was) {
+    rules.shifts_paid(old db, db, stored.owner, to_id, was.amount.units)
+  }
+
+  // Each client's history gets its line, and those have the reason that was typed.
+  claim if succeeds
+      and old db.payments.row(id) is some(left)
+      and db.payments.row(successor_of(db, id)) is some(arrived) {
+    rules.logs_move(old db, db, left, arrived)
+  }
+
+  claim if succeeds {
+    rules.new_lines_give(old db, db, old tx.user_id, old tx.now, reason)
+  }
+
   access.permit(tx, :record)
   FoundPayment { client_id: from_id, payment, .. } = standing_payment(db, user, id)
   receipt = Receipt(payment)
@@ -207,15 +255,31 @@ export mutation move(
 
   successor = Payment { ..payment, recorded_by: tx.user_id, separate_from }
   successor_id = tx.new_id()
-  db.replace_payment(from_id, id, payment, Payment { ..payment, is_void: true, successor_id })
-  db.add_payment(to_id, successor_id, successor)
-  db.add_to_history(edit tx, from_id, :payment_moved_out(payment, to.name), reason: reason)
-  db.add_to_history(edit tx, to_id, :payment_moved_in(successor, from.name), reason: reason)
+  db.move_payment(from_id, id, payment, to_id, successor_id, successor)
+  prove rules.is_separate_from_all(db, successor_id, to_id, successor)
+
+  spec added_payment = successor
+  spec leaving = Private(from_id, payment)
+  spec arriving = Private(to_id, successor)
+  db.log_move(
+    edit tx,
+    from_id,
+    :payment_moved_out(payment, to.name),
+    to_id,
+    :payment_moved_in(successor, from.name),
+    reason,
+  )
+  prove identical(db.payments.row(successor_id), some(arriving))
+  prove successor_of(db, id) == successor_id
+  prove saved(db, successor_id) == added_payment
+  prove rules.logs_move(old db, db, leaving, arriving)
   released
 }
 
 // The held stages that this much more from their client would let start.
 fn titles_released_by(db: State, user: User, client_id: Str, amount: Received) -> List<Text> {
+  claim if queue.can_show_all(db) { succeeds }
+
   released = queue.board(user, db).held.filter(card => {
     card.client_id == client_id and card.payment_to_release <= amount
   })
@@ -254,6 +318,8 @@ pub spec fn saved(db: State, id: Str) -> Payment? {
   stored = try db.payments.row(id)
   stored.read(private_rows.read_as(stored.owner))
 }
+
+spec fn successor_of(db: State, id: Str) -> Text { saved(db, id)?.successor_id else "" }
 
 spec fn is_confirmed_if_moved(db: State, id: Text, typed: Receipt, shown: [Lookalike]) -> Bool {
   stored = db.payments.row(id) else return false

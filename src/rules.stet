@@ -3,7 +3,7 @@
 import time
 import server/private_rows { Private }
 import ../share/money { Amount }
-import ./records { Entry, Event, Payment, Stage, Status, Totals }
+import ./records { Entry, Event, Note, Payment, Stage, Status, Totals }
 import ./spelling
 import ./state { State }
 
@@ -109,6 +109,17 @@ pub fn payments_leave_a_trail(before: State, after: State) -> Bool {
 // Each client's line has the payment, and names the other. Another rule refuses a move that's only
 // half made.
 pub fn moves_leave_a_trail(before: State, after: State) -> Bool {
+  claim if every id: Text {
+    if before.payments.row(id) is some(left)
+        and after.payments.row(id) is some(stored)
+        and opened(stored)?.successor_id is some(successor_id)
+        and after.payments.row(successor_id) is some(arrived) {
+      left == stored or logs_move(before, after, left, arrived)
+    }
+  } {
+    result
+  }
+
   after.payments.all_changes(before.payments, (_, old_row, new_row) => {
     stored = new_row else return true
     successor_id = opened(stored)?.successor_id else return true
@@ -140,7 +151,7 @@ pub fn overrides_leave_a_trail(before: State, after: State) -> Bool {
   )
 }
 
-fn has_new_entry(before: State, after: State, client_id: Str) -> Bool {
+pub fn has_new_entry(before: State, after: State, client_id: Str) -> Bool {
   after.history.count_under(client_id) > before.history.count_under(client_id)
 }
 
@@ -231,7 +242,7 @@ fn logged_title(db: State, stage: Stage) -> Text {
   "{stage.title} ({commission.title})"
 }
 
-fn adds_line(before: State, after: State, client_id: Str, event: Event) -> Bool {
+pub fn adds_line(before: State, after: State, client_id: Str, event: Event) -> Bool {
   claim result == any key: (Text, Text) {
     key.0 == client_id
       and before.history.row(key) is none
@@ -340,7 +351,7 @@ pub fn possible_repeats_are_confirmed(before: State, after: State) -> Bool {
   })
 }
 
-fn is_separate_from_all(db: State, id: Str, client_id: Str, payment: Payment) -> Bool {
+pub fn is_separate_from_all(db: State, id: Str, client_id: Str, payment: Payment) -> Bool {
   claim result == every other_id: Text {
     if other_id != id and db.payments.row(other_id) is some(row) and row.owner == client_id {
       is_separate_from(payment, other_id, row)
@@ -472,3 +483,39 @@ pub spec fn sum_of_payments(db: State, client_id: Str) -> Int {
 }
 
 pub proof fn a_new_studio_adds_up() { claim totals_are_sums(State {}) }
+
+pub spec fn other_payments_stay(before: State, after: State, id: Str, successor_id: Str) -> Bool {
+  every other: Text {
+    other == id
+      or other == successor_id
+      or identical(after.payments.row(other), before.payments.row(other))
+  }
+}
+
+// One client's total goes down by this much and the other's goes up, and no third one's changes.
+pub spec fn shifts_paid(before: State, after: State, from_id: Str, to_id: Str, cents: Int) -> Bool {
+  every client_id: Text {
+    gain = paid_cents(after, client_id) - paid_cents(before, client_id)
+    gain == if client_id == to_id { cents } else if client_id == from_id { -cents } else { 0 }
+  }
+}
+
+spec fn paid_cents(db: State, client_id: Str) -> Int { db.totals.row(client_id)?.paid.units else 0 }
+
+// Whether each line that a change added has this person, time and reason.
+pub spec fn new_lines_give(
+  before: State,
+  after: State,
+  user_id: Str,
+  now: Moment,
+  reason: Note,
+) -> Bool {
+  every key: (Text, Text) {
+    if before.history.row(key) is none and after.history.row(key) is some(line) {
+      opened(line) is some(entry)
+        and entry.user_id == user_id
+        and entry.at == now
+        and entry.reason == reason
+    }
+  }
+}

@@ -38,8 +38,14 @@ pub view ScheduleTable(schedule: Schedule, currency: Currency) {
 // This ends each page of the table, and isn't part of the running total.
 view BalanceRow(schedule: Schedule, currency: Currency) {
   <tr class="balance">
-    <td><b>if schedule.balance < 0 { "Credit" } else { "Balance" }</b></td>
-    <td>if schedule.balance_date is some(day) { <span>{locale.date(day)}</span> }</td>
+    <td>
+      <b>
+        if schedule.balance < 0 { "Credit" } else { "Balance" }
+      </b>
+    </td>
+    <td>
+      if schedule.balance_date is some(day) { <span>{locale.date(day)}</span> }
+    </td>
     <td class="numeric"><b class="number">{currency.format(schedule.balance.abs())}</b></td>
     <td></td>
   </tr>
