@@ -6,7 +6,7 @@ A work queue for a freelance illustrator and her bookkeeper. She divides commiss
 - **To chase** lists the held stages by due date, each with its payment and what it takes with the stages before it, and drafts a reminder to the client.
 - **Coming up** has every client's scheduled payments and balances: what's overdue, and then each month's.
 - **Clients** shows where each stands against their limit, with their commissions, payment schedule, payments and history. The schedule says what to ask for and when, so that no hold strikes, and drafts a message from that. The form for a new commission shows it as it would be.
-- **Payments** is where money is recorded, corrected, voided and downloaded. The form asks before it saves a possible repeat.
+- **Payments** is where money is recorded, corrected, voided, moved to the client who really paid it, and downloaded. The form asks before it saves a possible repeat.
 - **Studio** is where she invites and names people, and chooses the currency until the first payment.
 
 NOTES.md has who may do what, the rules, and what was decided where the brief is silent.
@@ -28,9 +28,11 @@ Start reading at share/limit.stet, which has the rule, and src/state.stet, which
 - No stage is given a planned start after its due date, or a due date before its planned start.
 - A change to a payment never changes a stage, so it never cancels work.
 - A client's totals move by exactly as much as their stages' fees and their payments do, and so are always their sums.
-- A payment is never deleted or moved to another client, and nor is a stage while it's started or delivered. No commission, stage or payment loses its client, and no stage its commission.
-- A void payment is never changed again. A payment always names whoever recorded it, and one that counts isn't recorded or corrected to a day that hasn't begun anywhere.
-- A payment that's new, or has a new amount or date, is marked as separate from each payment that it may repeat. That the mark comes from a confirmation is proved only for the calls below.
+- A payment's row is never deleted or given to another client, and nor is a stage while it's started or delivered. No commission, stage or payment loses its client, and no stage its commission.
+- A move is whole. In the one change, a payment that counted becomes void, and another client gets a new one with the same amount, date and reference. The total that the studio has received stays as it was.
+- A move adds a line to both clients' histories, each with the payment and the name that the other client had then.
+- A void payment is never changed again, and that includes the row that a move leaves. A payment always names whoever recorded it or moved it there, and one that counts isn't recorded or corrected to a day that hasn't begun anywhere.
+- A payment that's new, moved in, or has a new amount or date, is marked as separate from each payment that it may repeat. That the mark comes from a confirmation is proved only for the calls below.
 - A change that touches a payment adds at least one line to that client's history. A line has who made the change and when, and is never edited.
 - A new limit adds a line with that limit. A start, a delivery, the undoing of either and a new fee for started work each add a line of that kind, with the stage's title and any amounts. Stages are named by title, so one line could pass for two like steps in one change, if the stages' and their commissions' titles matched.
 - A client is only deleted if their history has nothing but limits. Until then, anyone in the studio who asks for it gets every line.
@@ -55,14 +57,15 @@ These are about changes, so they don't vouch for rows that an earlier release sa
 **For particular calls,** from someone whose role allows them and whose screen isn't out of date. Noticing that a screen is out of date is only tested.
 - A stage that's ready can be started, a hold can be overridden, and work in progress can be delivered. Each changes that one stage, and an override saves the amount that she was shown.
 - A payment from a client, on a day that has begun, can be recorded, and one that isn't void can be voided or corrected to such a day. A possible repeat has to be confirmed first, and only the check for exact repeats, below, can still refuse it. It's saved as it was typed, and no other payment changes.
-- A possible repeat is only recorded, or made by a correction, if the call names every payment that it resembles, with the amount, date and reference that each has now. The list that the form is sent has just those payments. That the form shows them, with who recorded each, and waits for an answer, is only tested.
+- A payment that isn't void can be moved to any other client, with those same checks of its date and for repeats. It goes to the client who was chosen, who gains just what the first one loses. No other payment changes, nor what any other client has paid. Both lines of history have the reason that was typed.
+- A possible repeat is only recorded, or made by a correction or a move, if the call names every payment that it resembles, with the amount, date and reference that each has now. The list that the form is sent has just those payments. That the form shows them, with who recorded each, and waits for an answer, is only tested.
 - Recording, correcting or voiding a payment saves a line of history with that payment, as it was and as it is, and an override saves one with the stage's fee and how far over it went. Each has the reason that was typed. The words that a line is shown in, such as "confirmed as separate", are only tested.
 - An edit to a stage or a client, if it's accepted, is saved as it was typed.
 
 The compiler checks that a saved payment or a line of history is only opened by the rules, or for someone who is signed in. That doesn't cover a client's totals. It's proved that `account.has_anyone`, the one query that a visitor can call today, doesn't depend on the books.
 
 ## What's checked on every change, but not proved
-A payment or a correction is refused if it would leave a client with two payments that aren't void, and have the same amount, date and reference. No confirmation gets past that.
+A payment, a correction or a move is refused if it would leave a client with two payments that aren't void, and have the same amount, date and reference. No confirmation gets past that.
 
 ## Which repeats still go unnoticed
 The form only asks about the same amount from the same client, dated at most five days apart. So one transfer is credited twice, with no warning and even under the same reference, if it's entered again:
@@ -73,16 +76,16 @@ The form only asks about the same amount from the same client, dated at most fiv
 Nor does anything point out a repeat that an earlier release saved, or that someone wrongly confirmed. The bookkeeper has to spot those, and void them.
 
 ## What's only tested
-- That the other valid calls are accepted and do what was asked: adding, editing and deleting clients, commissions and stages, and undoing a start or a delivery. So are the lists on a client's page, the list of payments, the history's words, and which stages a payment is said to release.
+- That the other valid calls are accepted and do what was asked: adding, editing and deleting clients, commissions and stages, and undoing a start or a delivery. So are the lists on a client's page, the list of payments, the history's words, the name after "Moved to", and which stages a payment or a move is said to release.
 - src/model.tests compares most of that with a plain notebook, src/notebook.tests, over generated steps by all three roles. That includes each schedule and Coming up, and at the end it pays each schedule out, a cent short and then in full. It leaves renaming, and deleting a client, to other tests.
 - That a new stage has the planned start that was typed, and keeps it when it's put back. That the form for a new commission shows the schedule that saving gives. The groups and totals in Coming up, and the words of each message, which leave out the limit.
 - That each role is refused the rest, that no reply to a visitor depends on the books, and that only the illustrator can tell someone's address.
 - Screens that are out of date, two people acting at once, a failing disk and restarts, and that a save whose reply was lost is made once.
 - That a form keeps what's typed in it while other people's changes move its row, and that a search finds whatever a table shows.
-- That the longest titles, names and references push nothing out of view, at 1,280 and 390 pixels wide.
+- That the longest titles, names and references push nothing out of view, at 1,280 and 390 pixels wide. That a schedule's balance lines up with its columns, and that Save and Cancel stay in view in the form for a new commission.
 - The spreadsheet, and the page, whose figures and lists are read back and compared with sums done by hand. Nothing about the page or the spreadsheet is proved, apart from the sums that the page takes from share/.
 
-Every list is sent whole, which suits one studio. test/large_studio.py runs the server with 7,000 stages, and test/old_data.py opens data that the release before schedules saved.
+Every list is sent whole, which suits one studio. test/large_studio.py runs the server with 7,000 stages. test/old_data.py opens data that the release before schedules saved, and test/old_payments.py does the same for the release before moves.
 
 ## Stet's parts
 The page uses the look, data_table, dialog, menus, tabs, toasts and icons. It leaves out sortable, since the rule and the due dates decide where a card goes, combobox, since one illustrator's clients fit in a plain select, and relative_time, since books need exact dates. A commission's stages are a list inside its card and not a data_table, since there are only a few, with no headings to sort by. Coming up has a data_table for each group and not one GroupedTable, which scrolls in a box of its own and has no pages.
