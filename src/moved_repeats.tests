@@ -1,0 +1,176 @@
+// A payment that was moved is still asked about, if it's entered again for a client whom it left.
+import calls { Edit, Seen }
+import tasks
+import test_tabs { BrowserTab, css }
+import server/scenarios { TestClient }
+import ../share/money { Money }
+import ./clients
+import ./helpers {
+  correct_last_payment, holds, last_payment, move_last_payment, pay_separately, receipt,
+  void_last_payment,
+}
+import ./history
+import ./main { play }
+import ./payments { Receipt }
+import ./repeats
+import ./sample { Mixup, mixed_up_studio }
+
+with scenarios
+
+fn invoice() -> Receipt { receipt(500, "INV-7", "2027-02-24") }
+
+// The only payment is that invoice, which was recorded for Fox and moved to Owl.
+fn moved_to_owl() -> Mixup {
+  studio = mixed_up_studio()
+  _ = move_last_payment(studio.bea, studio.owl)
+  studio
+}
+
+fn enter(person: TestClient, client_id: Str, typed: Receipt) {
+  _ = person.send(Server.payments.record(client_id, typed))
+}
+
+fn received(person: TestClient) -> Money {
+  person.send(Server.clients.list()).sum(client => client.account.paid)
+}
+
+test "it isn't recorded again for the client it left, unless that's confirmed" {
+  play(() => {
+    Mixup { bea, fox, .. } = moved_to_owl()
+    expect enter(bea, fox, each(invoice(), receipt(500))) fails e and e.code == "possible_repeat"
+    expect received(bea) == 500 and holds(bea) == ["Cover 500.00"]
+  })
+}
+
+test "a sixth day, a cent more or another client is only asked about once it's corrected or moved" {
+  play(() => {
+    Mixup { bea, fox, hare, .. } = moved_to_owl()
+    enter(bea, fox, receipt(500, "INV-7", "2027-02-18"))
+    enter(bea, fox, Receipt { ..invoice(), amount: 500.01 })
+    expect correct_last_payment(bea, 500) fails e and e.code == "possible_repeat"
+    enter(bea, hare, invoice())
+    expect move_last_payment(bea, fox) fails e and e.code == "possible_repeat"
+  })
+}
+
+test "it's followed through later moves and corrections until it's void, and never repeats itself" {
+  play(() => {
+    Mixup { bea, fox, owl, hare, .. } = moved_to_owl()
+    _ = move_last_payment(bea, hare)
+    for id in [fox, owl] {
+      expect enter(bea, id, invoice()) fails e and e.code == "possible_repeat"
+    }
+
+    correct_last_payment(bea, 450)
+    expect enter(bea, fox, Receipt { ..invoice(), amount: 450 }) fails e
+      and e.code == "possible_repeat"
+    expect bea.send(Server.repeats.lookalikes(fox, invoice(), none)) == []
+
+    _ = move_last_payment(bea, fox)
+    (row, later) = (last_payment(bea), receipt(450, "INV-7", "2027-02-25"))
+    _ = bea.send(Server.payments.correct(row.id, Edit.of(row.receipt, later), ""))
+    void_last_payment(bea)
+    for id in [fox, owl, hare] { enter(bea, id, later) }
+    expect not bea.send(Server.history.list(fox)).any(line => line.what.contains("confirmed"))
+  })
+}
+
+test "one that came back is the client's own again, and one that left twice is listed once" {
+  play(() => {
+    Mixup { bea, fox, owl, .. } = moved_to_owl()
+    for to_id in [fox, owl, fox] {
+      _ = move_last_payment(bea, to_id)
+      shown = bea.send(Server.repeats.lookalikes(fox, invoice(), none))
+      expect shown.map(it => copy it.id) == [last_payment(bea).id]
+    }
+
+    expect enter(bea, fox, invoice()) fails e and e.message.contains("has already been recorded")
+  })
+}
+
+test "a confirmation doesn't outlast a further move of the payment that was shown" {
+  play(() => {
+    Mixup { ida, bea, fox, hare, .. } = moved_to_owl()
+    shown = bea.send(Server.repeats.lookalikes(fox, invoice(), none))
+    _ = move_last_payment(ida, hare)
+    expect bea.send(Server.payments.record(fox, invoice(), confirmed: shown)) fails e
+      and e.code == "possible_repeat"
+  })
+}
+
+test "it counts once if one person enters it again just as another moves it" {
+  play(() => {
+    Mixup { ida, bea, fox, owl, .. } = mixed_up_studio()
+    row = last_payment(bea)
+    simulate(only: [], () => {
+      replies = tasks.map_index(2, i => if i == 0 {
+        ida.post_call(Server.payments.move(row.id, Seen.of(row.receipt), owl, ""))
+      } else {
+        bea.post_call(Server.payments.record(fox, invoice()))
+      })
+
+      expect replies.map(reply => Int(reply.status())) == [200, 400] and received(bea) == 500
+    })
+  })
+}
+
+// ## Through the page
+
+fn enter_in_form(person: TestClient, client_id: Str) -> BrowserTab {
+  tab = person.open_tab("/clients/{client_id}")
+  tab.click("Record payment")
+  tab.type("Amount", "500")
+  tab.type("Received on", "2027-02-24")
+  tab.type("Reference (optional)", "INV-7")
+  tab.click("Save payment")
+  tab
+}
+
+fn question(tab: BrowserTab) -> List<Text> { tab.texts(css("dialog dialog :is(p, li > div)")) }
+
+test "the question says who has it now, and nothing is saved until it's answered" with test_tabs {
+  play(() => {
+    Mixup { bea, fox, .. } = moved_to_owl()
+    tab = enter_in_form(bea, fox)
+    expect question(tab) == [
+      "This client used to have 1 payment of the same amount, within five days of this one.",
+      "INV-7 Feb 24, 2027 · Recorded by bea It was moved, and Owl has it now.",
+    ]
+    tab.click("Go back")
+    expect received(bea) == 500 and holds(bea) == ["Cover 500.00"]
+
+    tab.click("Save payment")
+    tab.click("It's separate")
+    expect received(bea) == 1000
+    expect bea.send(Server.history.list(fox))[0].what
+      == "Recorded a payment of $500.00 (2027-02-24, INV-7), confirmed as separate"
+  })
+}
+
+test "it names the last client that it went to, and lists their own payments apart" with test_tabs {
+  play(() => {
+    Mixup { ida, bea, fox, owl, hare, .. } = moved_to_owl()
+    _ = move_last_payment(bea, hare)
+    client_id = each(fox, owl)
+    pay_separately(ida, client_id, receipt(500, "Check 12"))
+    expect question(enter_in_form(bea, client_id)) == [
+      "This client already has 1 payment of the same amount, within five days of this one.",
+      "Check 12 Mar 1, 2027 · Recorded by Illustrator",
+      "This client used to have 1 payment of the same amount, within five days of this one.",
+      "INV-7 Feb 24, 2027 · Recorded by bea It was moved, and Hare has it now.",
+    ]
+  })
+}
+
+test "the question for a move back leaves out the payment that's being moved" with test_tabs {
+  play(() => {
+    Mixup { bea, fox, .. } = moved_to_owl()
+    pay_separately(bea, fox, receipt(500, "Check 12"))
+    tab = bea.open_tab("/payments")
+    tab.click("Change $500.00 from Owl")
+    tab.click("Move to another client")
+    tab.type("Client", "Fox")
+    tab.click("Move payment")
+    expect tab.texts(css("dialog li b")) == ["Check 12"]
+  })
+}
