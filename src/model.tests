@@ -10,7 +10,7 @@ import ./commissions { StageDetails }
 import ./helpers { add_client, add_commission, pay_separately, planned, receipt, start_stage }
 import ./history
 import ./main { play }
-import ./notebook { Answer, Book, Forecast, Job, Notebook, Outcome, Person, Plan, Slip, Step }
+import ./notebook { Answer, Book, Forecast, Job, Notebook, Outcome, Person, Pick, Plan, Slip, Step }
 import ./payments { PaymentRow, Receipt }
 import ./people { invited }
 import ./queue
@@ -21,10 +21,10 @@ import ./work { Hold }
 // `people` is in the order of `Person`. The notebook has taken the same steps as the server.
 data Studio { people: List<TestClient>, client_ids: List<Text>, notebook: Notebook }
 
-fn open_studio() -> Studio {
+fn open_studio(limits: [Int]) -> Studio {
   ida = signed_in("ida")
-  var notebook = Notebook { limits: [-1, -1] }, client_ids = List<Text>()
-  for client, limit in [12, 5] {
+  var notebook = Notebook { limits: List.filled(limits.size, -1) }, client_ids = List<Text>()
+  for client, limit in limits {
     client_ids.push(add_client(ida, "Client {client}", Money.units(limit)))
     _ = notebook.set_limit(client, limit)
   }
@@ -312,7 +312,7 @@ test "the server allows and shows just what a notebook would" (
 ) with scenarios {
   set_time_limit(5m)
   play(() => {
-    var studio = open_studio()
+    var studio = open_studio([12, 5])
 
     // So that every run begins with six stages. The later steps try dates that are refused too.
     sound =
@@ -334,5 +334,43 @@ test "the server allows and shows just what a notebook would" (
     start([])
     studio.expect_same_books()
     for client in 0..studio.client_ids.size { studio.expect_schedule_works(client) }
+  })
+}
+
+// The steps above seldom move a payment twice, or enter it again. These only handle payments, which
+// mostly look alike, and each picks one that still counts.
+type Chore = pay | correct | void | move | move_latest
+data Errand { chore: Chore, payment: Pick, client: Pick, slip: Pick, answer: Answer }
+
+const close_slips: List<Slip> = [
+  Slip { sum: :large, day: :wednesday, memo: :invoice },
+  Slip { sum: :large, day: :wednesday, memo: :sloppy },
+  Slip { sum: :large, day: :today, memo: :blank },
+  Slip { sum: :large, day: :tuesday, memo: :invoice },
+  Slip { sum: :small, day: :wednesday, memo: :invoice },
+]
+
+fn Errand.step(self, book: Notebook) -> Step {
+  slip = close_slips[@slip % close_slips.size]
+  counting =
+    List.filled_by(book.deposits.size, n => Pick(n)).filter(n => not book.deposits[n].is_void)
+  latest = counting.last() else return :pay(@client, slip, @answer)
+  picked = counting[@payment % counting.size]
+  match @chore {
+    :pay => :pay(@client, slip, @answer)
+    :correct => :correct(picked, slip, @answer)
+    :void => :void(picked)
+    :move => :move(picked, @client, @answer)
+    :move_latest => :move(latest, @client, @answer)
+  }
+}
+
+test "so it does as payments that look alike are passed among three clients" (errands: [Errand; 30])
+    with scenarios {
+  set_time_limit(5m)
+  play(() => {
+    var studio = open_studio([0, 0, 0])
+    for errand in errands { studio.take_step(errand.step(studio.notebook), true) }
+    studio.expect_same_books()
   })
 }

@@ -7,7 +7,7 @@
 pub type Cents = Int where 0 <= it <= 12
 
 // It picks from a list of any size, by its remainder.
-pub type Pick = Int where 0 <= it <= 7
+pub type Pick = Int where 0 <= it <= 31
 
 pub table Due | date: Str {
   soon        | "2027-03-01"
@@ -100,6 +100,7 @@ pub data Deposit {
   by: Person,
   is_void: Bool = false,
   moved_to: Int? = none,
+  earlier_clients: List<Int> = [],
 }
 
 // Each list is in the order that it was written, and a client is a position in `limits`.
@@ -372,9 +373,9 @@ fn Notebook.void(edit self, person: Person, n: Int) -> Bool {
 fn Notebook.hand_over(edit self, person: Person, n: Int, client: Int, answer: Answer) -> Outcome {
   was = copy @deposits[n]
   if was.is_void or client == was.client { return :refused }
-  deposit = Deposit { client, slip: was.slip, by: person }
+  deposit = Deposit { ..was, client, by: person, earlier_clients: was.earlier_clients + [was.client] }
   if @deposits.any(other => are_twins(other, deposit)) { return :repeat }
-  shown = question(@deposits, deposit)
+  shown = question(@deposits[..n] + @deposits[n + 1..], deposit)
   if not shown.is_empty() and answer is :back_out { return :backed_out(shown) }
 
   held = @by_due_date().filter(job => @needed(job) > 0)
@@ -394,9 +395,8 @@ fn are_twins(a: Deposit, b: Deposit) -> Bool {
 
 fn question(others: [Deposit], deposit: Deposit) -> List<Text> {
   others
-    .filter(
-      it => not it.is_void and it.client == deposit.client and it.slip.sum == deposit.slip.sum
-    )
+    .filter(it => it.client == deposit.client or it.earlier_clients.has(deposit.client))
+    .filter(it => not it.is_void and it.slip.sum == deposit.slip.sum)
     .filter(it => (it.slip.day.days_ago - deposit.slip.day.days_ago).abs() <= 5)
     .map(it => "{it.slip.day.date} {it.slip.memo.typed} {it.by.shown_as}")
 }

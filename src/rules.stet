@@ -484,6 +484,53 @@ pub spec fn sum_of_payments(db: State, client_id: Str) -> Int {
 
 pub proof fn a_new_studio_adds_up() { claim totals_are_sums(State {}) }
 
+// Whether this payment is the client's, or was until it was moved, however many times.
+pub spec fn was_ever_theirs(db: State, client_id: Str, id: Str) -> Bool {
+  any moves: Int { was_theirs_within(db, client_id, id, moves) }
+}
+
+pub spec fn was_theirs_within(db: State, client_id: Str, id: Str, moves: Int) -> Bool {
+  db.payments.row(id)?.owner == client_id
+    or (moves > 0 and any left_id: Text {
+      successor_of(db, left_id) == id and was_theirs_within(db, client_id, left_id, moves - 1)
+    })
+}
+
+pub spec fn successor_of(db: State, id: Str) -> Text? { opened(try db.payments.row(id))?.successor_id }
+
+// Whatever a change credits to a client is marked as separate from each payment like it that was
+// ever theirs, and that still counted for anyone.
+pub spec fn credits_nothing_twice(before: State, after: State) -> Bool {
+  every id: Text {
+    if after.payments.row(id) is some(stored) and counted(stored) is some(payment) {
+      had_amount_and_date(before, id, payment)
+        or is_separate_from_earlier(before, after, id, stored.owner, payment)
+    }
+  }
+}
+
+spec fn had_amount_and_date(db: State, id: Str, payment: Payment) -> Bool {
+  db.payments.row(id) is some(row)
+    and counted(row) is some(was)
+    and was.amount == payment.amount
+    and was.received_on == payment.received_on
+}
+
+spec fn is_separate_from_earlier(
+  before: State,
+  after: State,
+  id: Str,
+  client_id: Str,
+  payment: Payment,
+) -> Bool {
+  every other_id: Text {
+    if before.payments.row(other_id) is some(row) and was_ever_theirs(before, client_id, other_id) {
+      is_itself = other_id == id or successor_of(after, other_id) == id
+      is_itself or is_separate_from(payment, other_id, row)
+    }
+  }
+}
+
 pub spec fn other_payments_stay(before: State, after: State, id: Str, successor_id: Str) -> Bool {
   every other: Text {
     other == id

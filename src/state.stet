@@ -185,6 +185,11 @@ pub State is saved_state.Stored {
     )
     proved require kept_repeats
 
+    // That goes for the payments that were moved away from its client too.
+    if not tx.skips_proof {
+      proved require rules.credits_nothing_twice(before, after)
+    }
+
     // The history
     kept_history =
       tx.keeps_rule("the history is never edited", history.all_old_rows(before.history, _ => false))
