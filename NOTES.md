@@ -26,7 +26,7 @@ Who may do what:
 9. A save that the page sends again because its reply was lost is credited once. And no client has two payments that count with the same amount, date and reference, whether they were entered that way, corrected to it or moved there. References are compared as names are, and two blank ones are the same. No confirmation gets past this, though a pair that an earlier release saved stays.
 10. Every change of a client's limit, and every start, delivery, undoing of either and change of a started stage's fee, adds a line to that client's history.
 11. Once work for a client has started, their history can always be read. They can't be deleted, even after that work is put back and deleted.
-12. A possible repeat is never credited unless someone was shown the payments that it resembles, and confirmed that it's separate. It resembles each other payment of that client's that isn't void, has the same amount, and is dated at most five days before or after it, whatever the references. A correction of the amount or the date is asked about in the same way, and so is a move, against the payments of the client it goes to. That client's line of history says that it was confirmed.
+12. A possible repeat is never credited unless someone was shown the payments that it resembles, and confirmed that it's separate. It resembles each other payment that is or ever was that client's, still counts for someone, and now has the same amount and a date at most five days before or after its own, whatever the references. A payment is never a repeat of itself, even when it's moved back. A correction of the amount or the date is asked about in the same way, and so is a move, against the payments of the client it goes to. That client's line of history says that it was confirmed.
 13. A stage's planned start is never after its due date.
 14. If a client pays as their schedule says, each stage can start in its turn with no override. A cent less than a stage's running total wouldn't do.
 15. A schedule's payments and balance add up to exactly the client's fees, less what they've paid.
@@ -34,6 +34,7 @@ Who may do what:
 17. No message that's drafted for a client mentions their limit.
 18. A move is made whole or not at all, and never changes the total that the studio has received.
 19. A move can be read in both clients' histories, with who made it and when.
+20. Moving a payment never lets it be credited again to a client it left, unless someone was shown it and confirmed.
 
 ## Other rules
 - One server is one studio. Everyone whom the illustrator invites sees all of her clients, and clients don't sign in.
@@ -42,7 +43,8 @@ Who may do what:
 - Any stage that fits may start, in any order.
 - An override starts one stage, at once. It doesn't raise the limit, and that stage's fee counts against the client's other stages.
 - A payment can't be dated in the future. The server has no time zone, so it accepts any date that has begun somewhere. The page stops at the reader's own today, but a correction may keep a later date that's already saved.
-- A confirmation covers the payments as they were shown. If another has arrived since, or one of them has been corrected and still resembles this one, the person is asked again. They aren't if one has only been voided.
+- A confirmation covers the payments as they were shown. If another has arrived since, or one of them has been corrected or moved and still resembles this one, the person is asked again. They aren't if one has only been voided.
+- The question says who now has each payment that was moved away. Those only bring the question, even with the same date and reference.
 - Correcting only a payment's reference brings no question, and its line says nothing of a confirmation.
 - A payment is credited to its client, and not to one stage. A client may pay ahead, and has to if a fee is more than their limit.
 - A payment that bounced is voided. It stays in the list.

@@ -94,8 +94,12 @@ test "nor does a dialog that quotes a title, a name or a reference" {
     }
 
     tab.type("Amount", "1000")
-    tab.click("Save payment")
-    expect tab.is_visible("It's separate") and overflowing(tab) == []
+    for payer in [name, "N".repeat(100)] {
+      tab.type("Client", payer)
+      tab.click("Save payment")
+      expect tab.is_visible("It's separate") and overflowing(tab) == []
+      tab.click("Go back")
+    }
   })
 }
 

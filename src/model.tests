@@ -116,7 +116,7 @@ fn Studio.send(self, person: TestClient, step: Step) -> Outcome {
     }
     :move(n, client, answer) => {
       (row, to_id) = (@payment(n), @client_id(client))
-      shown = person.send(Server.repeats.lookalikes(to_id, row.receipt, none))
+      shown = person.send(Server.repeats.lookalikes(to_id, row.receipt, row.id))
       return save_and_answer(shown, answer, confirmed => {
         seen = Seen.of(row.receipt)
         person.send(Server.payments.move(row.id, seen, to_id, "", confirmed: confirmed))
@@ -136,9 +136,10 @@ fn save_and_answer(
   releases = save([]) catch e {
     if e.code != "possible_repeat" { fail e }
     if answer is :back_out {
-      return :backed_out(
-        shown.map(it => "{it.receipt.received_on} {it.receipt.reference} {it.recorded_by}")
-      )
+      return :backed_out(shown.map(it => {
+        holder = it.moved_to else "theirs"
+        "{it.receipt.received_on} {it.receipt.reference} {it.recorded_by} {holder}"
+      }))
     }
 
     save(shown)

@@ -373,7 +373,13 @@ fn Notebook.void(edit self, person: Person, n: Int) -> Bool {
 fn Notebook.hand_over(edit self, person: Person, n: Int, client: Int, answer: Answer) -> Outcome {
   was = copy @deposits[n]
   if was.is_void or client == was.client { return :refused }
-  deposit = Deposit { ..was, client, by: person, earlier_clients: was.earlier_clients + [was.client] }
+  deposit = Deposit {
+    ..was,
+    client,
+    by: person,
+    earlier_clients: was.earlier_clients + [was.client],
+  }
+
   if @deposits.any(other => are_twins(other, deposit)) { return :repeat }
   shown = question(@deposits[..n] + @deposits[n + 1..], deposit)
   if not shown.is_empty() and answer is :back_out { return :backed_out(shown) }
@@ -398,7 +404,10 @@ fn question(others: [Deposit], deposit: Deposit) -> List<Text> {
     .filter(it => it.client == deposit.client or it.earlier_clients.has(deposit.client))
     .filter(it => not it.is_void and it.slip.sum == deposit.slip.sum)
     .filter(it => (it.slip.day.days_ago - deposit.slip.day.days_ago).abs() <= 5)
-    .map(it => "{it.slip.day.date} {it.slip.memo.typed} {it.by.shown_as}")
+    .map(it => {
+      holder = if it.client == deposit.client { "theirs" } else { "Client {it.client}" }
+      "{it.slip.day.date} {it.slip.memo.typed} {it.by.shown_as} {holder}"
+    })
 }
 
 // ## The history

@@ -205,7 +205,7 @@ export mutation move(
     and old db.clients.row(stored.owner) is not none
     and old db.clients.row(to_id) is not none
     and has_begun(was.received_on, old tx.now)
-    and repeats.is_confirmed(old db, to_id, as_typed(was), none, confirmed)
+    and repeats.is_confirmed(old db, to_id, as_typed(was), id, confirmed)
   claim if succeeds { is_valid }
   claim if is_valid and queue.can_show_all(old db) { succeeds }
 
@@ -250,7 +250,7 @@ export mutation move(
   (from, to) = (access.client(db, user, from_id), access.client(db, user, to_id))
   if to_id == from_id { fail calls.invalid("That payment is already {to.name}'s.") }
   check_has_arrived(receipt, tx.now)
-  separate_from = repeats.check_is_separate(db, user, to_id, receipt, none, confirmed)
+  separate_from = repeats.check_is_separate(db, user, to_id, receipt, id, confirmed)
   released = titles_released_by(db, user, to_id, receipt.amount)
 
   successor = Payment { ..payment, recorded_by: tx.user_id, separate_from }

@@ -3,7 +3,7 @@
 import calls
 import time
 import server/backend { User }
-import ./access
+import ./access { FoundPayment }
 import ./account
 import ./payments { Receipt, as_typed, saved }
 import ./rules
@@ -12,10 +12,11 @@ import ./state { State }
 
 const most_days_apart = 5
 
-// A saved payment that another may be a repeat of, as the form shows it.
-pub data Lookalike { key id: Text, receipt: Receipt, recorded_by: Text }
+// A saved payment that another may be a repeat of, as the form shows it. If it has left the client
+// in question, `moved_to` is the name of the one who has it now.
+pub data Lookalike { key id: Text, receipt: Receipt, recorded_by: Text, moved_to: Text? }
 
-// The first to be recorded is first. `own_id` is the payment that's being corrected, if any.
+// The first to be recorded is first. `own_id` is the payment that's being corrected or moved.
 export query lookalikes(
   user: User,
   db: State,
@@ -24,7 +25,9 @@ export query lookalikes(
   own_id: Text?,
 ) -> List<Lookalike> {
   claim succeeds and every found in result {
-    resembles(db, client_id, receipt, own_id, found.id) and is_current(db, found)
+    resembles(db, client_id, receipt, own_id, found.id)
+      and is_current(db, found)
+      and says_who_has_it(db, client_id, found)
   }
 
   claim succeeds and every id: Text {
@@ -33,18 +36,50 @@ export query lookalikes(
     }
   }
 
-  alike = access.payments(db, user, client_id).reversed().filter(found => {
+  resembling(db, user, client_id, receipt, own_id)
+    .map(found => lookalike(db, user, client_id, found))
+}
+
+fn resembling(
+  db: State,
+  user: User,
+  client_id: Str,
+  receipt: Receipt,
+  own_id: Text?,
+) -> List<FoundPayment> {
+  claim succeeds and every found in result {
+    access.is_saved(db, found) and resembles(db, client_id, receipt, own_id, found.id)
+  }
+
+  claim succeeds and every id: Text {
+    if resembles(db, client_id, receipt, own_id, id) {
+      any found in result { found.id == id }
+    }
+  }
+
+  alike = access.payments_ever_of(db, user, client_id).filter(found => {
     found.id != own_id
       and not found.payment.is_void
       and found.payment.amount == receipt.amount
       and time.days_between(found.payment.received_on, receipt.received_on).abs() <= most_days_apart
   })
 
-  alike.map(found => Lookalike {
+  alike.sorted_by(found => found.id[..])
+}
+
+fn lookalike(db: State, user: User, client_id: Str, found: FoundPayment) -> Lookalike {
+  claim result.id == found.id
+  claim if access.is_saved(db, found) {
+    is_current(db, result) and says_who_has_it(db, client_id, result)
+  }
+
+  holder = access.client(db, user, found.client_id) catch _ { panic("a payment has its client") }
+  Lookalike {
     id: found.id,
     receipt: Receipt(found.payment),
     recorded_by: account.name_of(db, found.payment.recorded_by),
-  })
+    moved_to: if found.client_id == client_id { none } else { Text(holder.name) },
+  }
 }
 
 // Returns the ids of the payments that this one resembles. It fails unless each of those, as it now
@@ -61,7 +96,7 @@ pub fn check_is_separate(
   claim if succeeds { are_its_lookalikes(db, client_id, receipt, own_id, result) }
 
   found = lookalikes(user, db, client_id, receipt, own_id)
-  if found.any(other => is_twin(other.receipt, receipt)) {
+  if found.any(other => other.moved_to is none and is_twin(other.receipt, receipt)) {
     fail calls.invalid(rules.already_recorded)
   }
 
@@ -74,7 +109,7 @@ pub fn check_is_separate(
   found.map(other => copy other.id)
 }
 
-// No confirmation gets a twin saved, so it's refused without asking.
+// No confirmation gets a twin saved for the same client, so it's refused without asking.
 fn is_twin(a: Receipt, b: Receipt) -> Bool {
   a.amount == b.amount
     and a.received_on == b.received_on
@@ -87,7 +122,7 @@ fn is_twin(a: Receipt, b: Receipt) -> Bool {
 spec fn resembles(db: State, client_id: Str, receipt: Receipt, own_id: Text?, id: Str) -> Bool {
   other = saved(db, id) else return false
   own_id != id
-    and db.payments.row(id)?.owner == client_id
+    and rules.was_ever_theirs(db, client_id, id)
     and not other.is_void
     and other.amount == receipt.amount
     and -5 <= time.days_between(other.received_on, receipt.received_on) <= 5
@@ -107,7 +142,14 @@ spec fn is_current(db: State, shown: Lookalike) -> Bool {
   saved(db, shown.id) is some(payment) and shown.receipt == as_typed(payment)
 }
 
-// Each payment that it resembles, if any, was shown as it now stands, and isn't its twin.
+spec fn says_who_has_it(db: State, client_id: Str, shown: Lookalike) -> Bool {
+  stored = db.payments.row(shown.id) else return false
+  if stored.owner == client_id { return shown.moved_to is none }
+  db.clients.row(stored.owner) is some(holder) and shown.moved_to == holder.name
+}
+
+// Each payment that it resembles, if any, was shown as it now stands, and none that the client
+// still has is its twin.
 pub spec fn is_confirmed(
   db: State,
   client_id: Str,
@@ -118,7 +160,9 @@ pub spec fn is_confirmed(
   every id: Text {
     if resembles(db, client_id, receipt, own_id, id) {
       any other in shown {
-        other.id == id and is_current(db, other) and not is_twin(other.receipt, receipt)
+        other.id == id
+          and is_current(db, other)
+          and not (db.payments.row(id)?.owner == client_id and is_twin(other.receipt, receipt))
       }
     }
   }

@@ -486,17 +486,27 @@ pub proof fn a_new_studio_adds_up() { claim totals_are_sums(State {}) }
 
 // Whether this payment is the client's, or was until it was moved, however many times.
 pub spec fn was_ever_theirs(db: State, client_id: Str, id: Str) -> Bool {
-  any moves: Int { was_theirs_within(db, client_id, id, moves) }
+  opaque
+
+  any moves: Moves { was_theirs_within(db, client_id, id, moves) }
 }
 
-pub spec fn was_theirs_within(db: State, client_id: Str, id: Str, moves: Int) -> Bool {
-  db.payments.row(id)?.owner == client_id
-    or (moves > 0 and any left_id: Text {
-      successor_of(db, left_id) == id and was_theirs_within(db, client_id, left_id, moves - 1)
+// Unlike a plain Int's, this count has no limit.
+pub spec data Moves { count: Int }
+
+pub spec fn was_theirs_within(db: State, client_id: Str, id: Str, moves: Moves) -> Bool {
+  decreases max(moves.count, 0)
+
+  db.payments.contents().get(id)?.owner == client_id
+    or (moves.count > 0 and any left_id: Text {
+      was_replaced_by(db, left_id, id)
+        and was_theirs_within(db, client_id, left_id, Moves { count: moves.count - 1 })
     })
 }
 
-pub spec fn successor_of(db: State, id: Str) -> Text? { opened(try db.payments.row(id))?.successor_id }
+pub spec fn was_replaced_by(db: State, left_id: Str, id: Str) -> Bool {
+  db.payments.contents().get(left_id) is some(stored) and opened(stored)?.successor_id == id
+}
 
 // Whatever a change credits to a client is marked as separate from each payment like it that was
 // ever theirs, and that still counted for anyone.
@@ -525,7 +535,7 @@ spec fn is_separate_from_earlier(
 ) -> Bool {
   every other_id: Text {
     if before.payments.row(other_id) is some(row) and was_ever_theirs(before, client_id, other_id) {
-      is_itself = other_id == id or successor_of(after, other_id) == id
+      is_itself = other_id == id or was_replaced_by(after, other_id, id)
       is_itself or is_separate_from(payment, other_id, row)
     }
   }

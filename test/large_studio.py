@@ -86,7 +86,7 @@ def check_moves():
     ids = {client["name"]: client["id"] for client in call("clients/list")}
     for name, releases, resembles in [("Long job", LONG_JOB, 0), ("W" * 100, 0, REPEATS - 1)]:
         row = timed("payments/list")[0]
-        shown = call("repeats/lookalikes", client_id=ids[name], receipt=row["receipt"])
+        shown = call("repeats/lookalikes", client_id=ids[name], receipt=row["receipt"], own_id=row["id"])
         move = {"id": row["id"], "seen": row["receipt"], "to_id": ids[name], "reason": "W" * 300}
         released = timed("payments/move", **move, confirmed=shown)
         assert (len(released), len(shown)) == (releases, resembles)

@@ -141,7 +141,7 @@ pub view MovePaymentDialog(row: PaymentRow, currency: Currency, on.close) {
           form,
           confirmed: shown,
         ) catch e {
-          @asked_about = await lookalikes_behind(e, @payer, row.receipt, none)
+          @asked_about = await lookalikes_behind(e, @payer, row.receipt, row.id)
           return
         }
         toasts.show("The payment is moved. {describe_release(released)}", kind: :success)

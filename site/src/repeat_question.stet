@@ -31,26 +31,16 @@ pub view RepeatQuestion(edit lookalikes: List<Lookalike>, currency: Currency) {
   <AlertDialog aria-label="Possible repeat" on.close={@lookalikes = []}>
     <div class="stack">
       <h2>"Is this a separate payment?"</h2>
-      <p>
-        "This client already has {@lookalikes.size.with_noun("payment", "payments")} of the same amount, within five days of this one."
-      </p>
-      <ul class="list">
-        for other in @lookalikes {
-          <li>
-            <div>
-              if other.receipt.reference.is_blank() {
-                <i>"No reference"</i>
-              } else {
-                <b>{other.receipt.reference}</b>
-              }
-              <small>
-                "{locale.date(other.receipt.received_on)} · Recorded by {other.recorded_by}"
-              </small>
-            </div>
-            <span class="number">{currency.format(other.receipt.amount)}</span>
-          </li>
-        }
-      </ul>
+      <Lookalikes
+        verb="already has"
+        listed={@lookalikes.filter(it => it.moved_to is none)}
+        currency={currency}
+      />
+      <Lookalikes
+        verb="used to have"
+        listed={@lookalikes.filter(it => it.moved_to is not none)}
+        currency={currency}
+      />
       <footer class="actions">
         // This has the focus, so that a second Enter confirms nothing.
         <button type="button" autofocus on.click={@lookalikes = []}>"Go back"</button>
@@ -58,4 +48,29 @@ pub view RepeatQuestion(edit lookalikes: List<Lookalike>, currency: Currency) {
       </footer>
     </div>
   </AlertDialog>
+}
+
+view Lookalikes(verb: Str, listed: List<Lookalike>, currency: Currency) {
+  if listed.is_empty() { return }
+  <p>
+    "This client {verb} {listed.size.with_noun("payment", "payments")} of the same amount, within five days of this one."
+  </p>
+  <ul class="list">
+    for other in listed {
+      <li>
+        <div>
+          if other.receipt.reference.is_blank() {
+            <i>"No reference"</i>
+          } else {
+            <b>{other.receipt.reference}</b>
+          }
+          <small>
+            "{locale.date(other.receipt.received_on)} · Recorded by {other.recorded_by}"
+          </small>
+          if other.moved_to is some(name) { <div>"It was moved, and {name} has it now."</div> }
+        </div>
+        <span class="number">{currency.format(other.receipt.amount)}</span>
+      </li>
+    }
+  </ul>
 }
