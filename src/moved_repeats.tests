@@ -174,3 +174,24 @@ test "the question for a move back leaves out the payment that's being moved" wi
     expect tab.texts(css("dialog li b")) == ["Check 12"]
   })
 }
+
+test "if it's confirmed and then moved after the first, she's told who has it and what to do"
+    with test_tabs {
+  play(() => {
+    Mixup { bea, fox, owl, .. } = moved_to_owl()
+    pay_separately(bea, fox, invoice())
+    listed = bea.send(Server.payments.list(none))
+    tab = bea.open_tab("/payments")
+    tab.click("Change $500.00 from Fox")
+    tab.click("Move to another client")
+    tab.type("Client", "Owl")
+    tab.click("Move payment")
+    expect tab.texts(css("dialog .form-error")) == [
+      "Owl already has this payment. If it's the same transfer, void this one. Otherwise, correct its reference first.",
+    ]
+    expect enter(bea, owl, invoice()) fails e
+      and e.message
+        == "That payment has already been recorded. If this is a second one, give it a different reference."
+    expect bea.send(Server.payments.list(none)) == listed
+  })
+}

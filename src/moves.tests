@@ -180,7 +180,7 @@ test "it isn't moved to a client who already has that very payment, even if that
     pay_separately(bea, owl, receipt(500, each("INV-7", " inv–7"), "2027-02-24"))
     confirmed = bea.send(Server.repeats.lookalikes(owl, row.receipt, none))
     moving = Server.payments.move(row.id, Seen.of(row.receipt), owl, "", confirmed: confirmed)
-    expect bea.send(moving) fails e and e.message.contains("has already been recorded")
+    expect bea.send(moving) fails e and e.message.starts_with("Owl already has this payment.")
     expect paid(bea) == [500, 500, 0] and line_counts(bea) == [2, 2, 1]
   })
 }
