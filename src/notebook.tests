@@ -79,7 +79,7 @@ pub type Outcome =
   | done(releases: List<Text>)
   | backed_out(shown: List<Text>)
   | refused
-  | repeat
+  | repeat(advice: Text)
   | forbidden
 
 pub type Progress = waiting | started | delivered
@@ -330,7 +330,7 @@ fn Notebook.delete_book(edit self, n: Int) -> Bool {
 
 fn Notebook.pay(edit self, deposit: Deposit, answer: Answer) -> Outcome {
   if deposit.slip.day is :next_week { return :refused }
-  if @deposits.any(other => are_twins(other, deposit)) { return :repeat }
+  if @deposits.any(other => are_twins(other, deposit)) { return :repeat(advice_for_an_entry) }
   shown = question(@deposits, deposit)
   if not shown.is_empty() and answer is :back_out { return :backed_out(shown) }
   held = @by_due_date().filter(job => @needed(job) > 0)
@@ -348,7 +348,10 @@ fn Notebook.correct(edit self, person: Person, n: Int, slip: Slip, answer: Answe
   if was.is_void or slip.day is :next_week { return :refused }
   if slip == was.slip { return :done([]) }
   others = @deposits[..n] + @deposits[n + 1..]
-  if others.any(other => are_twins(other, Deposit { ..was, slip })) { return :repeat }
+  if others.any(other => are_twins(other, Deposit { ..was, slip })) {
+    return :repeat(advice_for_an_entry)
+  }
+
   is_just_the_memo = Slip { ..slip, memo: was.slip.memo } == was.slip
   shown: List<Text> = if is_just_the_memo { [] } else { question(others, Deposit { ..was, slip }) }
   if not shown.is_empty() and answer is :back_out { return :backed_out(shown) }
@@ -380,7 +383,7 @@ fn Notebook.hand_over(edit self, person: Person, n: Int, client: Int, answer: An
     earlier_clients: was.earlier_clients + [was.client],
   }
 
-  if @deposits.any(other => are_twins(other, deposit)) { return :repeat }
+  if @deposits.any(other => are_twins(other, deposit)) { return :repeat(advice_for_a_move(client)) }
   shown = question(@deposits[..n] + @deposits[n + 1..], deposit)
   if not shown.is_empty() and answer is :back_out { return :backed_out(shown) }
 
@@ -391,6 +394,15 @@ fn Notebook.hand_over(edit self, person: Person, n: Int, client: Int, answer: An
   @write(was.client, person, "{moved} to Client {client}")
   @write(client, person, "{moved} here from Client {was.client}{ending(shown)}")
   :done(held.filter(job => @needed(job) == 0).map(job => copy job.title))
+}
+
+// A form that has a reference can ask for another. A move's has none, and its payment is already in
+// the books twice.
+const advice_for_an_entry =
+  "That payment has already been recorded. If this is a second one, give it a different reference."
+
+fn advice_for_a_move(client: Int) -> Text {
+  "Client {client} already has this payment. If it's the same transfer, void this one. Otherwise, correct its reference first."
 }
 
 fn are_twins(a: Deposit, b: Deposit) -> Bool {
