@@ -49,7 +49,7 @@ Who may do what:
 - A payment is credited to its client, and not to one stage. A client may pay ahead, and has to if a fee is more than their limit.
 - A payment that bounced is voided. It stays in the list.
 - A payment that went to the wrong client is moved. The first client's row stays and is void, and the other gets a new row with the same amount, date and reference. Only that one can be changed or moved on, and moving it back adds a third.
-- A move is refused if the other client already has that very payment (rule 9). The wrong one is then voided, or its reference is corrected first if they really are two.
+- A move is refused if the other client already has that very payment (rule 9). The refusal names that client, and says to void this one if it's the same transfer, or else to correct its reference first.
 - On screen, a row that was moved has the present name of the client it went to next, whatever became of it there. In the spreadsheet it's like any void row. A line of history keeps the name that the other client had at the time, as it does a stage's title.
 - A payment is listed under whoever recorded it, and the row that a move adds under whoever moved it. The history says who corrected or voided it.
 - A correction that changes nothing adds nothing to the history, so its reason isn't kept.

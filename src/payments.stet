@@ -250,7 +250,9 @@ export mutation move(
   (from, to) = (access.client(db, user, from_id), access.client(db, user, to_id))
   if to_id == from_id { fail calls.invalid("That payment is already {to.name}'s.") }
   check_has_arrived(receipt, tx.now)
-  separate_from = repeats.check_is_separate(db, user, to_id, receipt, id, confirmed)
+  advice = "{to.name} already has this payment. If it's the same transfer, void this one. Otherwise, correct its reference first."
+  separate_from =
+    repeats.check_is_separate(db, user, to_id, receipt, id, confirmed, twin_advice: advice)
   released = titles_released_by(db, user, to_id, receipt.amount)
 
   successor = Payment { ..payment, recorded_by: tx.user_id, separate_from }

@@ -83,7 +83,8 @@ fn lookalike(db: State, user: User, client_id: Str, found: FoundPayment) -> Look
 }
 
 // Returns the ids of the payments that this one resembles. It fails unless each of those, as it now
-// stands, is among the ones that the person was shown.
+// stands, is among the ones that the person was shown. `twin_advice` is what they're told if the
+// client already has this very payment.
 pub fn check_is_separate(
   db: State,
   user: User,
@@ -91,13 +92,14 @@ pub fn check_is_separate(
   receipt: Receipt,
   own_id: Text?,
   shown: [Lookalike],
+  twin_advice: Str = rules.already_recorded,
 ) -> List<Text> {
   claim succeeds == is_confirmed(db, client_id, receipt, own_id, shown)
   claim if succeeds { are_its_lookalikes(db, client_id, receipt, own_id, result) }
 
   found = lookalikes(user, db, client_id, receipt, own_id)
   if found.any(other => other.moved_to is none and is_twin(other.receipt, receipt)) {
-    fail calls.invalid(rules.already_recorded)
+    fail calls.invalid(twin_advice)
   }
 
   if not found.all(other => shown.any(it => it.id == other.id and it.receipt == other.receipt)) {
