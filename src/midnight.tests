@@ -1,7 +1,7 @@
 // A page may have been open since before the date changed.
 import test_tabs { BrowserTab }
 import time
-import server/scenarios { wait }
+import server/scenarios { move_clock, wait }
 import ./helpers { day, last_payment }
 import ./main { play }
 import ./sample { mixed_up_studio }
@@ -45,5 +45,54 @@ test "one that was already open keeps its date, whether or not she had begun" {
     fill_in(tab)
     tab.click("Save payment")
     expect last_payment(bea).receipt.received_on == day("2027-03-01")
+  })
+}
+
+// Each way to a form that has a payment's date. `clicks` has a comma between its buttons.
+table Way    | screen: Str  | clicks: Str {
+  payments   | "/payments"  | "Record payment"
+  client     | "/clients"   | "Owl, Record payment"
+  chase      | "/chase"     | "Record a payment for Map"
+  upcoming   | "/coming-up" | "Record payment from Owl for Map"
+  correction | "/payments"  | "Change $500.00 from Fox, Correct"
+}
+
+// Each of these comes ten seconds before midnight.
+table ClockChange | today: Str   | tomorrow: Str {
+  ticks_on        | "2027-03-02" | "2027-03-03"
+  jumps_ahead     | "2027-03-04" | "2027-03-05"
+  jumps_back      | "2027-02-28" | "2027-03-01"
+}
+
+fn ClockChange.make(self) {
+  match self {
+    :ticks_on => wait(20s)
+    :jumps_ahead => move_clock(71h)
+    :jumps_back => move_clock(-25h)
+  }
+}
+
+test "every payment's form starts from the day it's opened, and takes today but not tomorrow" {
+  set_time_limit(2m)
+  (way, change, is_open_first) = (each(Way.all), each(ClockChange.all), each(false, true))
+  play(() => {
+    bea = mixed_up_studio().bea
+    wait_until_before_midnight(10s)
+    tab = bea.open_tab(way.screen)
+    if not is_open_first { change.make() }
+    for button in way.clicks.split_text(", ") { tab.click(button) }
+    if is_open_first { change.make() }
+    if way is not :correction {
+      expect tab.value("Received on") == if is_open_first { "2027-03-01" } else { change.today }
+      fill_in(tab)
+    }
+
+    save = if way is :correction { "Save correction" } else { "Save payment" }
+    tab.type("Received on", change.tomorrow)
+    tab.click(save)
+    expect last_payment(bea).receipt.received_on == day("2027-02-24")
+    tab.type("Received on", change.today)
+    tab.click(save)
+    expect last_payment(bea).receipt.received_on == day(change.today)
   })
 }
