@@ -43,6 +43,7 @@ Who may do what:
 - Any stage that fits may start, in any order.
 - An override starts one stage, at once. It doesn't raise the limit, and that stage's fee counts against the client's other stages.
 - A payment can't be dated in the future. The server has no time zone, so it accepts any date that has begun somewhere. The page stops at the reader's own today, but a correction may keep a later date that's already saved.
+- The form for a new payment starts from the reader's date at the moment it's opened, and keeps that date if the day changes while it's open.
 - A confirmation covers the payments as they were shown. If another has arrived since, or one of them has been corrected or moved and still resembles this one, the person is asked again. They aren't if one has only been voided.
 - The question says who now has each payment that was moved away. Those only bring the question, even with the same date and reference.
 - Correcting only a payment's reference brings no question, and its line says nothing of a confirmation.

@@ -88,7 +88,10 @@ test "every payment's form starts from the day it's opened, and takes today but 
     }
 
     save = if way is :correction { "Save correction" } else { "Save payment" }
-    tab.type("Received on", change.tomorrow)
+
+    // A form still accepts the date that it started from, if the clock has gone back since.
+    is_its_own = tab.value("Received on") == change.tomorrow
+    tab.type("Received on", if is_its_own { "2027-03-02" } else { change.tomorrow })
     tab.click(save)
     expect last_payment(bea).receipt.received_on == day("2027-02-24")
     tab.type("Received on", change.today)

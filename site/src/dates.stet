@@ -3,18 +3,21 @@ import locale
 import time
 import ../../src/cards { Card }
 
+// This can be a minute behind the clock, so don't save it.
 pub var today = current_day()
 
-fn current_day() -> time.Date {
+pub fn current_day() -> time.Date {
   now = Clock.now()
   locale.local_date(now) else time.date(now)
 }
+
+pub fn check_the_clock() { @today = current_day() }
 
 // A queue may be left open overnight.
 task follow_the_calendar {
   loop {
     await sleep(1m)
-    @today = current_day()
+    check_the_clock()
   }
 }
 

@@ -18,9 +18,10 @@ import ./repeat_question { RepeatQuestion, lookalikes_behind }
 // It starts from `client_id` and `amount` if they're given, though either can be changed.
 pub view RecordPaymentDialog(currency: Currency, client_id: Str = "", amount: Money = 0, on.close) {
   var payer: Text = client_id
+  var opened_on = dates.current_day()
   var draft = Draft<Receipt>.blank().preset((edit new) => {
     if Received.of(amount) is some(suggested) { new.amount.set(suggested) }
-    new.received_on.set(dates.today)
+    new.received_on.set(@opened_on)
   })
 
   var asked_about: List<Lookalike> = []
@@ -42,7 +43,7 @@ pub view RecordPaymentDialog(currency: Currency, client_id: Str = "", amount: Mo
     >
       <h2>"Record a payment"</h2>
       <ClientSelect value={edit @payer}/>
-      <ReceiptFields receipt={edit @draft} currency={currency} latest={dates.today}/>
+      <ReceiptFields receipt={edit @draft} currency={currency} first_date={@opened_on}/>
       if @draft.amount.value() is some(typed) {
         <ReleasePreview client_id={@payer} amount={typed}/>
       }
@@ -74,13 +75,6 @@ pub view CorrectPaymentDialog(row: PaymentRow, currency: Currency, on.close) {
   var draft = Draft.of(row.receipt)
   var asked_about: List<Lookalike> = []
 
-  // Whoever recorded it may be in a time zone where it's already tomorrow.
-  live latest = if row.receipt.received_on > dates.today {
-    row.receipt.received_on
-  } else {
-    dates.today
-  }
-
   <Dialog aria-label="Correct a payment" on.close={on.close()}>
     <form
       edits={edit @draft}
@@ -96,7 +90,11 @@ pub view CorrectPaymentDialog(row: PaymentRow, currency: Currency, on.close) {
       }
     >
       <h2>"Correct a payment from {row.client}"</h2>
-      <ReceiptFields receipt={edit @draft} currency={currency} latest={@latest}/>
+      <ReceiptFields
+        receipt={edit @draft}
+        currency={currency}
+        first_date={row.receipt.received_on}
+      />
       <ReasonField/>
       <DialogButtons save="Save correction" on.cancel={on.close()}/>
       <RepeatQuestion lookalikes={edit @asked_about} currency={currency}/>
@@ -168,14 +166,21 @@ view ReasonField() {
   </p>
 }
 
-view ReceiptFields(edit receipt: Draft<Receipt>, currency: Currency, latest: time.Date) {
+// The date that the form began with is accepted even if it's after today, since whoever recorded it
+// may be in a time zone where it's already tomorrow.
+view ReceiptFields(edit receipt: Draft<Receipt>, currency: Currency, first_date: time.Date) {
+  live latest = if first_date > dates.today { first_date } else { dates.today }
+
+  task start_from_today { dates.check_the_clock() }
+
   <div class="pair">
     <MoneyField label="Amount" currency={currency} value={edit @receipt.amount}/>
     <Field
       label="Received on"
       type="date"
       value={edit @receipt.received_on}
-      max="{latest}"
+      max="{@latest}"
+      on.input={dates.check_the_clock()}
       required
     />
   </div>
