@@ -1,0 +1,151 @@
+// What's owed for a finished commission keeps its own date when the client has later work.
+import calls { Edit }
+import test_tabs { BrowserTab, css }
+import server/scenarios { TestClient }
+import ../share/money { Amount }
+import ./account { signed_in }
+import ./clients { ClientDetails }
+import ./commissions
+import ./helpers { add_client, add_commission, deliver_stage, holds, pay, planned, start_stage }
+import ./main { play }
+
+with scenarios, test_tabs
+
+fn add_finished(ida: TestClient, client_id: Str, title: Str, fee: Amount, due: Str) {
+  add_commission(ida, client_id, title, [planned("Art", fee, due)])
+  start_stage(ida, "Art")
+  deliver_stage(ida, "Art")
+}
+
+// Returns the illustrator, and Elk, who hasn't paid for Poster.
+fn elk_owes() -> (TestClient, Text) {
+  ida = signed_in("ida")
+  elk = add_client(ida, "Elk", 1000)
+  add_finished(ida, elk, "Poster", 800, "2026-10-01")
+  (ida, elk)
+}
+
+fn add_card(ida: TestClient, elk: Str, fee: Amount = 50) {
+  add_commission(ida, elk, "Card", [planned("Sketches", fee, "2027-12-01")])
+}
+
+fn lines(tab: BrowserTab) -> List<Text> { tab.texts(css(".schedule tbody tr")) }
+
+fn schedule(person: TestClient, client_id: Str) -> List<Text> {
+  tab = person.open_tab("/clients/{client_id}?show=schedule")
+  shown = lines(tab)
+  tab.close()
+  shown
+}
+
+const card_needs_nothing = "Sketches Card Dec 1, 2027 Due date $0.00 $0.00"
+
+test "a new commission leaves an old debt on its date, in the form and once it's saved" {
+  play(() => {
+    (ida, elk) = elk_owes()
+    expect schedule(ida, elk) == ["Balance Oct 1, 2026 $800.00"]
+    tab = ida.open_tab("/clients/{elk}")
+    tab.click("New commission")
+    tab.type("Title", "Card")
+    tab.click("Remove stage 2")
+    tab.type("Fee", "50")
+    tab.type("Due", "2027-12-01")
+    shown = lines(tab)
+    expect shown == [card_needs_nothing, "Poster Oct 1, 2026 $800.00", "Balance Dec 1, 2027 $50.00"]
+    tab.click("Save commission")
+    expect schedule(ida, elk) == shown
+  })
+}
+
+test "it stays overdue in Coming up, where it can be paid" {
+  play(() => {
+    (ida, elk) = elk_owes()
+    add_card(ida, elk)
+    tab = ida.open_tab("/coming-up")
+    groups = css(".group > header > *")
+    expect tab.texts(groups) == ["Overdue", "$800.00", "December 2027", "$50.00"]
+    expect tab.texts(css("tbody td:nth-child(2) span")) == ["Poster", "Balance"]
+    tab.click("Record payment from Elk for Poster")
+    tab.click("Save payment")
+    expect tab.texts(groups) == ["December 2027", "$50.00"]
+  })
+}
+
+test "delivering the new work changes neither amount, and payments go to the old debt first" {
+  play(() => {
+    (ida, elk) = elk_owes()
+    add_card(ida, elk)
+    unpaid: List<Text> = ["Poster Oct 1, 2026 $800.00", "Balance Dec 1, 2027 $50.00"]
+    start_stage(ida, "Sketches")
+    expect schedule(ida, elk) == unpaid
+    deliver_stage(ida, "Sketches")
+    expect schedule(ida, elk) == unpaid
+    _ = pay(ida, elk, 300)
+    expect schedule(ida, elk) == ["Poster Oct 1, 2026 $500.00", "Balance Dec 1, 2027 $50.00"]
+    _ = pay(ida, elk, 520)
+    expect schedule(ida, elk) == ["Balance Dec 1, 2027 $30.00"]
+  })
+}
+
+test "a stage's payment stays as it was, and the message lists everything by date" {
+  play(() => {
+    (ida, elk) = elk_owes()
+    add_card(ida, elk, fee: 500)
+    tab = ida.open_tab("/clients/{elk}?show=schedule")
+    expect lines(tab) == [
+      "Sketches Card Dec 1, 2027 Due date $300.00 $300.00",
+      "Poster Oct 1, 2026 $800.00",
+      "Balance Dec 1, 2027 $200.00",
+    ]
+    tab.click("Draft a message")
+    expect tab.value("Message").lines().filter(line => line.starts_with("- ")) == [
+      "- October 1, 2026: $800.00 for Poster, which has been delivered",
+      "- December 1, 2027: $300.00 to begin “Sketches”, for Card",
+      "- December 1, 2027: $200.00 for the balance of your account",
+    ]
+  })
+}
+
+test "a line only takes as much as the balance has" {
+  play(() => {
+    (ida, elk) = elk_owes()
+    add_finished(ida, elk, "Free flyer", 0, "2026-09-01")
+    add_card(ida, elk)
+    was = ida.send(Server.clients.one(elk)).details
+    _ = ida.send(Server.clients.update(elk, Edit.of(was, ClientDetails { ..was, limit: 100 })))
+    expect schedule(ida, elk) == [
+      "Sketches Card Dec 1, 2027 Due date $750.00 $750.00",
+      "Poster Oct 1, 2026 $100.00",
+      "Balance Dec 1, 2027 $0.00",
+    ]
+    expect holds(ida) == ["Sketches 750.00"]
+    expect ida.open_tab("/chase").texts(css(".needed, .in-turn")) == ["$750.00"]
+  })
+}
+
+test "a commission with a stage to come isn't finished" {
+  play(() => {
+    (ida, elk) = elk_owes()
+    poster = ida.send(Server.clients.one(elk)).commissions[0].id
+    ida.send(Server.commissions.add_stage(poster, planned("Reprint", 50, "2027-12-01")))
+    expect schedule(ida, elk)[1..] == ["Balance Dec 1, 2027 $850.00"]
+  })
+}
+
+test "payments count toward finished commissions by date, and then in the order of adding" {
+  play(() => {
+    (ida, elk) = elk_owes()
+    add_finished(ida, elk, "Flyer", 100, "2026-11-01")
+    add_card(ida, elk)
+    balance = "Balance Dec 1, 2027 $50.00"
+    expect schedule(ida, elk)[1..]
+      == ["Poster Oct 1, 2026 $800.00", "Flyer Nov 1, 2026 $100.00", balance]
+    _ = pay(ida, elk, 850)
+    expect schedule(ida, elk)[1..] == ["Flyer Nov 1, 2026 $50.00", balance]
+
+    add_finished(ida, elk, "Badge", 10, "2026-11-01")
+    add_finished(ida, elk, "Menu", 20, "2026-09-01")
+    expect schedule(ida, elk)[1..]
+      == ["Flyer Nov 1, 2026 $70.00", "Badge Nov 1, 2026 $10.00", balance]
+  })
+}
