@@ -7,10 +7,12 @@ import ./account { signed_in }
 import ./cards { Card }
 import ./clients { ClientDetails, CommissionPlan }
 import ./commissions { StageDetails }
-import ./helpers { add_client, add_commission, pay_separately, planned, receipt, start_stage }
+import ./helpers { add_client, add_commission, day, pay_separately, planned, receipt, start_stage }
 import ./history
 import ./main { play }
-import ./notebook { Answer, Book, Forecast, Job, Notebook, Outcome, Person, Pick, Plan, Slip, Step }
+import ./notebook {
+  Answer, Book, Cents, Due, Forecast, Job, Notebook, Outcome, Person, Pick, Plan, Slip, Step,
+}
 import ./payments { PaymentRow, Receipt }
 import ./people { invited }
 import ./queue
@@ -373,5 +375,58 @@ test "so it does as payments that look alike are passed among three clients" (er
     var studio = open_studio([0, 0, 0])
     for errand in errands { studio.take_step(errand.step(studio.notebook), true) }
     studio.expect_same_books()
+  })
+}
+
+// This doesn't look at how a schedule is worked out. Unless the client is in To chase, whatever
+// they owe for commissions that were finished and due by some day is in Coming up by that day.
+fn Studio.expect_no_debt_is_put_off(self, client: Int) {
+  id = @client_id(client)
+  if @viewer().send(Server.schedules.to_chase()).held.any(card => card.client_id == id) { return }
+  page = @viewer().send(Server.clients.one(id))
+  upcoming = @viewer().send(Server.schedules.coming_up()).filter(row => row.client_id == id)
+  for date in Due.all.map(due => day(due.date)) {
+    done = page.commissions.filter(plan => {
+      plan.stages.all(card => card.standing is :delivered and card.due <= date)
+    })
+
+    owed = done.sum(plan => plan.stages.sum(card => card.terms.fee.units)) - page.account.paid.units
+    asked = upcoming.filter(row => row.installment.date <= date)
+    expect asked.sum(row => row.installment.amount.units) >= owed
+  }
+}
+
+// Nor do the steps above often finish a commission. Here each is mostly finished as it's added.
+test "so it does as commissions are finished, and later work puts off no debt" (
+  limit: u8,
+  commissions: [(Plan, Plan, Pick); 6],
+  slips: [Slip; 3],
+  lower_limit: Cents,
+) with scenarios {
+  set_time_limit(5m)
+  var steps = List<Step>()
+  for n, (first, second, fate) in commissions {
+    steps.push(:add_commission(0, Plan { ..first, start: none }, Plan { ..second, start: none }))
+    for job in [Pick(2 * n), Pick(2 * n + 1)] {
+      steps.append([:override(job), :start(job), :deliver(job)])
+    }
+
+    // Its second stage may go back to being in progress, or waiting.
+    for _ in 3..fate % 6 { steps.push(:step_back(2 * n + 1)) }
+  }
+
+  steps.append(slips.map(slip => Step.pay(0, slip, :confirm)))
+  steps.push(:set_limit(0, lower_limit))
+  play(() => {
+    var studio = open_studio([Int(limit)])
+    for step in steps {
+      studio.take_step(step, true)
+      studio.expect_no_debt_is_put_off(0)
+      studio.expect_same_schedule(0)
+      studio.expect_same_coming_up()
+      studio.expect_same_chase()
+    }
+
+    studio.expect_schedule_works(0)
   })
 }

@@ -183,7 +183,7 @@ pub fn Notebook.set_limit(edit self, client: Int, limit: Int) -> Bool {
 
 // ## The schedules
 
-// A line of a client's schedule, which is for a stage or else the balance.
+// A line of a client's schedule, which is for a stage, a finished commission or the balance.
 pub data Forecast { client: Int, date: Text, purpose: Text, cents: Int, running_total: Int? }
 
 // This acts the schedule out on a copy of the notebook.
@@ -199,15 +199,44 @@ pub fn Notebook.schedule(self, client: Int) -> List<Forecast> {
   }
 
   plans = @jobs.filter(job => job.book.client == client).map(job => job.plan)
-  lines.push(Forecast {
+  var balance = Forecast {
     client,
     date: plans.map(plan => Text(plan.due.date)).max() else "undated",
     purpose: "balance",
     cents: plans.sum(plan => plan.fee) - @paid(client) - total,
     running_total: none,
-  })
+  }
 
-  lines
+  var unspent = @paid(client)
+  for whole in @finished(client) {
+    var line = Forecast { ..whole, cents: 0 }
+    for _ in 0..whole.cents {
+      if unspent > 0 {
+        unspent -= 1
+      } else if line.date < balance.date and balance.cents > 0 {
+        balance.cents -= 1
+        line.cents += 1
+      }
+    }
+
+    if line.cents > 0 { lines.push(line) }
+  }
+
+  lines + [balance]
+}
+
+// Each finished commission with all of its fees, in the order that payments count toward them.
+fn Notebook.finished(self, client: Int) -> List<Forecast> {
+  var found = List<Forecast>()
+  for book in @books.filter(it => it.client == client) {
+    jobs = @jobs.filter(job => job.book == book)
+    date = jobs.map(job => Text(job.plan.due.date)).max() else continue
+    if jobs.any(job => job.progress is not :delivered) { continue }
+    cents = jobs.sum(job => job.plan.fee)
+    found.push(Forecast { client, date, purpose: book.title, cents, running_total: none })
+  }
+
+  found.sorted_by(it => it.date[..])
 }
 
 pub fn Notebook.coming_up(self) -> List<Forecast> {
