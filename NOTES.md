@@ -1,7 +1,7 @@
 # Notes
 
 ## Open questions about the spec
-None.
+- Should paying a finished commission's line always clear it? A line is cut to what the balance has, so it doesn't when the client owes more than their limit. With a limit of $100, an unpaid $800 poster and a waiting $50 stage, Overdue has $100 for the poster. Paying that lowers the stage's $750 to $650, and the $100 stays overdue. The app follows the rule as it was given.
 
 ## Rules that must always hold
 Who may do what:
@@ -29,7 +29,7 @@ Who may do what:
 12. A possible repeat is never credited unless someone was shown the payments that it resembles, and confirmed that it's separate. It resembles each other payment that is or ever was that client's, still counts for someone, and now has the same amount and a date at most five days before or after its own, whatever the references. A payment is never a repeat of itself, even when it's moved back. A correction of the amount or the date is asked about in the same way, and so is a move, against the payments of the client it goes to. That client's line of history says that it was confirmed.
 13. A stage's planned start is never after its due date.
 14. If a client pays as their schedule says, each stage can start in its turn with no override. A cent less than a stage's running total wouldn't do.
-15. A schedule's payments and balance add up to exactly the client's fees, less what they've paid.
+15. A schedule's payments, finished commissions and balance add up to exactly the client's fees, less what they've paid.
 16. A schedule is only a forecast. Neither it nor a planned start ever starts, holds or releases a stage.
 17. No message that's drafted for a client mentions their limit.
 18. A move is made whole or not at all, and never changes the total that the studio has received.
@@ -55,7 +55,7 @@ Who may do what:
 - A payment is listed under whoever recorded it, and the row that a move adds under whoever moved it. The history says who corrected or voided it.
 - A correction that changes nothing adds nothing to the history, so its reason isn't kept.
 - A reminder follows its stage until it's edited. After that its words stay, with a warning if the amount or the stage changes. It closes once the stage is no longer held.
-- A message from a schedule follows that schedule in the same way. It leaves out the stages that need nothing, and any credit. If nothing is left to pay, it says so, and stays open.
+- A message from a schedule follows that schedule in the same way. It lists everything by date, and then in the schedule's order. It leaves out the stages that need nothing, and any credit. If nothing is left to pay, it says so, and stays open.
 - The illustrator can undo a delivery or a start. A stage that she puts back loses its override, and has to fit the limit again.
 - No two clients have the same name. Nor can someone be given the name of another person in the studio, so a second account from ADMIN_EMAIL may start as "Illustrator 2".
 - The history and the list of payments show the name that each person has now.
@@ -70,8 +70,10 @@ Who may do what:
 - A planned start is optional, and may be in the past. It only shows on a stage that's waiting, but is kept and can be edited once the stage has started, so a due date can't be moved before it then either.
 - A schedule lists a client's waiting stages by planned start, or else due date, then by due date, and then in the order of adding. Each has the smallest further payment that lets it start, once those above have been paid and started.
 - The balance comes last, and is dated by the latest due date of any of the client's stages, even a delivered one. One that's negative is shown as a credit, which has no date if the client has no stages. It's on every page of a long schedule, under "Date" and "Payment", and has no running total.
-- Coming up has every scheduled payment and balance that's above zero, by date, then in the order that clients were added, and then in the schedule's order. Those before the reader's today are overdue, and the rest are grouped by month.
-- A payment that's recorded from a row of Coming up is credited to the client like any other, so it goes toward their earliest rows first. If the row is over the largest amount, the form's amount starts blank, and it's recorded in parts.
+- A commission is finished if it has stages and all are delivered, and is dated by their latest due date. A client's payments count toward their finished commissions by date, and then in the order of adding.
+- Each finished commission that isn't fully paid, and is dated before the balance, has a line for what's unpaid. Those are taken out of the balance in that order, as far as it goes, and one that gets nothing isn't shown. They're just above the balance on every page, with no running total. They don't affect the stages' payments, To chase or a reminder.
+- Coming up has every scheduled payment, finished commission's line and balance that's above zero, by date, then in the order that clients were added, and then in the schedule's order. Those before the reader's today are overdue, and the rest are grouped by month.
+- A payment that's recorded from a row of Coming up is credited to the client like any other, and not to that row, so it may lower another of theirs first. If the row is over the largest amount, the form's amount starts blank, and it's recorded in parts.
 - The form for a new commission counts a stage in its schedule once that stage could be saved, with a title, a fee, a due date and no later planned start. Its Save and Cancel stay in view while the rest scrolls.
 - A stage with no fee is held too, while its client is over their limit. Work that has started can always be delivered.
 - Stages that are due on the same day are listed in the order that they were added.

@@ -23,25 +23,44 @@ pub data Row { stage: WaitingStage, payment: Money, running_total: Money }
 
 pub Row is fields.Fields
 
+// A commission that has stages, all of them delivered. `date` is their latest due date.
+pub data FinishedCommission { id: Text, title: Text, date: time.Date, fees: Money }
+
+pub FinishedCommission is fields.Fields
+
+// `amount` is what's taken out of the balance for that commission. It's only shown if there's any.
+pub data Debt { commission: FinishedCommission, amount: Money }
+
 pub data Schedule {
   account: Account,  // as it stands before any of the rows
   rows: List<Row>,
+  debts: List<Debt>,         // one for each finished commission
   balance: Money,            // negative for a credit
   balance_date: time.Date?,  // none if the client has no stages
 }
 
-// `waiting` is in the order of adding. `last_due` is the latest due date of any of the client's
-// stages, including those that have started.
-pub fn Schedule.new(account: Account, waiting: [WaitingStage], last_due: time.Date?) -> Schedule {
+// `waiting` and `finished` are in the order of adding. `last_due` is the latest due date of any of
+// the client's stages, including those that have started.
+pub fn Schedule.new(
+  account: Account,
+  waiting: [WaitingStage],
+  finished: [FinishedCommission],
+  last_due: time.Date?,
+) -> Schedule {
   claim result.account == account and result.balance_date == last_due
   claim is_permutation(result.rows.map(row => row.stage), waiting)
   claim if are_in_order_of_id(waiting) { are_in_turn(result.rows.map(row => row.stage)) }
   claim lets_each_start(account, result.rows)
+  claim is_permutation(result.debts.map(debt => debt.commission), finished)
+  claim if were_added_in_order(finished) {
+    are_oldest_first(result.debts.map(debt => debt.commission))
+  }
+
+  claim takes_out_each(result.debts, account.paid, result.balance, last_due)
 
   // Nobody is asked for more or less than they owe.
   spec fees = account.in_progress.units + account.delivered.units + waiting.sum(it => it.fee.units)
-  claim result.rows.sum(row => row.payment.units) + result.balance.units
-    == fees - account.paid.units
+  claim total_cents(result) == fees - account.paid.units
 
   var rows = List<Row>(), so_far = copy account
   in_turn = sorted_by_date(waiting)
@@ -65,7 +84,49 @@ pub fn Schedule.new(account: Account, waiting: [WaitingStage], last_due: time.Da
 
   prove rows.sum(row => row.stage.fee.units) == in_turn.sum(it => it.fee.units)
   proof permutation_sum(in_turn, waiting, it => it.fee.units)
-  Schedule { account, rows, balance: so_far.unpaid(), balance_date: last_due }
+  (debts, balance) = take_out_debts(oldest_first(finished), account.paid, so_far.unpaid(), last_due)
+  Schedule { account, rows, debts, balance, balance_date: last_due }
+}
+
+// Returns the debts, and what they leave of the balance.
+fn take_out_debts(
+  finished: [FinishedCommission],
+  paid: Money,
+  balance: Money,
+  balance_date: time.Date?,
+) -> (List<Debt>, Money) {
+  claim result.0.map(debt => debt.commission) == finished
+  claim result.0.sum(debt => debt.amount.units) + result.1.units == balance.units
+  claim takes_out_each(result.0, paid, result.1, balance_date)
+
+  var debts = List<Debt>(), fees: Money = 0, left = balance
+  for done, commission in finished {
+    invariant debts.map(debt => debt.commission) == finished[..done]
+    invariant fees.units == debts.sum(debt => debt.commission.fees.units)
+    invariant debts.sum(debt => debt.amount.units) + left.units == balance.units
+    invariant every i in 0..debts.size {
+      is_taken_out(debts[i], debts[..i], paid, balance.units, balance_date)
+    }
+
+    fees += commission.fees
+    var amount: Money = 0
+    if balance_date is some(date) and commission.date < date {
+      unpaid = min(commission.fees, fees - paid)
+      amount = max(min(unpaid, left), 0)
+    }
+
+    left -= amount
+    debts.push(Debt { commission, amount })
+  }
+
+  (debts, left)
+}
+
+fn oldest_first(finished: [FinishedCommission]) -> List<FinishedCommission> {
+  claim is_permutation(result, finished)
+  claim if were_added_in_order(finished) { are_oldest_first(result) }
+
+  finished.sorted_by(it => it.date)
 }
 
 fn sorted_by_date(waiting: [WaitingStage]) -> List<WaitingStage> {
@@ -75,35 +136,41 @@ fn sorted_by_date(waiting: [WaitingStage]) -> List<WaitingStage> {
   waiting.sorted_by(it => (it.date(), it.due))
 }
 
-// The schedule as it would be once these stages had been added, in this order.
+// The schedule as it would be once these stages had been added, in this order, as a new commission.
 pub fn Schedule.after_adding(self, added: [WaitingStage]) -> Schedule {
   var due_dates = added.map(stage => stage.due)
   if @balance_date is some(last_due) { due_dates.push(last_due) }
 
-  // The rows aren't in the order of adding, but those with the same dates are.
-  Schedule(@account, @rows.map(row => copy row.stage) + added, due_dates.max())
+  // The rows and the debts aren't in the order of adding, but those with the same dates are.
+  finished = @debts.map(debt => copy debt.commission)
+  Schedule(@account, @rows.map(row => copy row.stage) + added, finished, due_dates.max())
 }
 
-// A sum to ask the client for. It's for a stage, or else it's their balance.
-pub data Installment { date: time.Date, amount: Money, stage: WaitingStage? }
+pub type Purpose = stage(WaitingStage) | finished(FinishedCommission) | balance
+
+// A sum to ask the client for.
+pub data Installment { date: time.Date, amount: Money, purpose: Purpose }
 
 pub Installment is fields.Fields
 
-// The payments and the balance that are above zero, in the schedule's order.
+// The payments, debts and balance that are above zero, by date and then in the schedule's order.
 pub fn Schedule.to_pay(self) -> List<Installment> {
   claim every it in result { it.amount > 0 }
-  claim if every row in @rows { row.payment >= 0 } {
-    result.sum(it => it.amount.units)
-      == @rows.sum(row => row.payment.units) + max(@balance.units, 0)
+  claim if (every row in @rows { row.payment >= 0 })
+      and (every debt in @debts { debt.amount >= 0 }) {
+    result.sum(it => it.amount.units) == total_cents(self) - min(@balance.units, 0)
   }
 
-  var to_pay = installments(@rows)
+  var to_pay = installments(@rows) + debt_installments(@debts)
   if @balance > 0 {
     date = @balance_date else panic("a client who owes something has a stage")
-    to_pay.push(Installment { date, amount: @balance, stage: none })
+    to_pay.push(Installment { date, amount: @balance, purpose: :balance })
   }
 
-  to_pay
+  spec unsorted = to_pay
+  by_date = to_pay.sorted_by(it => it.date)
+  proof permutation_sum(by_date, unsorted, it => it.amount.units)
+  by_date
 }
 
 // The payments that make up a waiting stage's running total.
@@ -124,13 +191,71 @@ fn installments(rows: [Row]) -> List<Installment> {
     result.sum(it => it.amount.units) == rows.sum(row => row.payment.units)
   }
 
-  rows
-    .filter(row => row.payment > 0)
-    .map(row => Installment { date: row.stage.date(), amount: row.payment, stage: row.stage })
+  rows.filter(row => row.payment > 0).map(row => Installment {
+    date: row.stage.date(),
+    amount: row.payment,
+    purpose: :stage(row.stage),
+  })
+}
+
+fn debt_installments(debts: [Debt]) -> List<Installment> {
+  claim every it in result { it.amount > 0 }
+  claim if every debt in debts { debt.amount >= 0 } {
+    result.sum(it => it.amount.units) == debts.sum(debt => debt.amount.units)
+  }
+
+  debts.filter(debt => debt.amount > 0).map(debt => Installment {
+    date: debt.commission.date,
+    amount: debt.amount,
+    purpose: :finished(debt.commission),
+  })
 }
 
 // ## What a schedule has to say
 // These come from the rules in NOTES.md, and share nothing with the code above.
+
+pub spec fn total_cents(schedule: Schedule) -> Int {
+  schedule.rows.sum(row => row.payment.units)
+    + schedule.debts.sum(debt => debt.amount.units)
+    + schedule.balance.units
+}
+
+// `balance` is what the debts have left.
+pub spec fn takes_out_each(debts: [Debt], paid: Money, balance: Money, date: time.Date?) -> Bool {
+  whole = balance.units + debts.sum(debt => debt.amount.units)
+  every i in 0..debts.size { is_taken_out(debts[i], debts[..i], paid, whole, date) }
+}
+
+// Payments go to the earlier commissions first, and so does the whole balance. If this one is dated
+// before the balance, it then gets what's unpaid of it, as far as the balance goes.
+spec fn is_taken_out(
+  debt: Debt,
+  earlier: [Debt],
+  paid: Money,
+  whole: Int,
+  date: time.Date?,
+) -> Bool {
+  paid_toward_it = max(paid.units - earlier.sum(it => it.commission.fees.units), 0)
+  unpaid = debt.commission.fees.units - paid_toward_it
+  left = whole - earlier.sum(it => it.amount.units)
+  has_line = unpaid > 0 and left > 0 and date is some(last) and debt.commission.date < last
+  debt.amount.units == if has_line { min(unpaid, left) } else { 0 }
+}
+
+// This is strict, so no commission comes twice.
+pub spec fn are_oldest_first(finished: [FinishedCommission]) -> Bool {
+  every j in 0..finished.size {
+    every i in 0..j {
+      (finished[i].date, finished[i].id) < (finished[j].date, finished[j].id)
+    }
+  }
+}
+
+pub spec fn were_added_in_order(finished: [FinishedCommission]) -> Bool {
+  every j in 0..finished.size {
+    every i in 0..j { finished[i].id < finished[j].id }
+  }
+}
 
 // A running total is enough for its stage in its turn, and a cent less isn't.
 pub spec fn lets_each_start(account: Account, rows: [Row]) -> Bool {

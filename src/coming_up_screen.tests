@@ -110,7 +110,7 @@ test "a client who has paid it all, or more, isn't in it" {
     owl = add_owl(ida)
     add_commission(ida, owl, "Extras", [planned("Tweaks", 0, "2027-03-10")])
     tab = ida.open_tab("/coming-up")
-    expect column(tab, 4) == ["$400.00", "$100.00"]
+    expect column(tab, 4) == ["$100.00", "$400.00"]
     _ = pay(ida, owl, each(500, 600))
     expect becomes_true(15s, () => tab.is_visible("No client has anything left to pay."))
     expect groups(tab) == []

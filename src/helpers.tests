@@ -44,12 +44,17 @@ pub fn holds(person: TestClient) -> List<Text> {
   held.map(card => "{card.terms.title} {card.payment_to_release}")
 }
 
-// A line for each row of a client's schedule, and then one for the balance.
+// A line for each row of a client's schedule and each debt that's shown, and then one for the
+// balance.
 pub fn schedule_of(person: TestClient, client_id: Str) -> List<Text> {
   schedule = person.send(Server.schedules.of_client(client_id))
   var lines = schedule.rows.map(row => {
     "{row.stage.date()} {row.stage.title} {row.payment}, total {row.running_total}"
   })
+
+  for debt in schedule.debts.filter(it => it.amount != 0) {
+    lines.push("{debt.commission.date} {debt.commission.title} {debt.amount}")
+  }
 
   date = schedule.balance_date.map(it => "{it}") else "undated"
   lines.push("{date} balance {schedule.balance}")

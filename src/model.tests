@@ -230,6 +230,14 @@ fn Studio.expect_same_schedule(self, client: Int) {
     running_total: row.running_total.units,
   })
 
+  debts = schedule.debts.filter(debt => debt.amount != 0).map(debt => Forecast {
+    client,
+    date: "{debt.commission.date}",
+    purpose: debt.commission.title,
+    cents: debt.amount.units,
+    running_total: none,
+  })
+
   balance = Forecast {
     client,
     date: schedule.balance_date.map(day => "{day}") else "undated",
@@ -238,13 +246,18 @@ fn Studio.expect_same_schedule(self, client: Int) {
     running_total: none,
   }
 
-  expect rows + [balance] == @notebook.schedule(client)
+  expect rows + debts + [balance] == @notebook.schedule(client)
 }
 
 fn Studio.expect_same_coming_up(self) {
   lines = @viewer().send(Server.schedules.coming_up()).map(row => {
-    Installment { date, amount, stage } = row.installment
-    purpose = stage.map(it => "{it.title} ({it.commission})") else "balance"
+    Installment { date, amount, .. } = row.installment
+    purpose = match row.installment.purpose {
+      :stage(it) => "{it.title} ({it.commission})"
+      :finished(it) => Text(it.title)
+      :balance => "balance"
+    }
+
     "{date}: {amount.units} from {row.client} for {purpose}"
   })
 
@@ -304,7 +317,8 @@ fn Studio.expect_schedule_works(self, client: Int) {
     start_stage(ida, title)
   }
 
-  expect ida.send(Server.clients.one(id)).account.unpaid() == schedule.balance
+  left = schedule.debts.sum(debt => debt.amount) + schedule.balance
+  expect ida.send(Server.clients.one(id)).account.unpaid() == left
 }
 
 test "the server allows and shows just what a notebook would" (

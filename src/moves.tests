@@ -54,7 +54,12 @@ test "a payment that's moved counts for the other client, on every list" {
     expect schedule_of(bea, fox)
       == ["2027-03-15 Cover 500.00, total 500.00", "2027-03-15 balance 1000.00"]
     upcoming = bea.send(Server.schedules.coming_up()).map(row => {
-      purpose = row.installment.stage.map(it => Text(it.title)) else "balance"
+      purpose = match row.installment.purpose {
+        :stage(it) => Text(it.title)
+        :finished(it) => Text(it.title)
+        :balance => "balance"
+      }
+
       "{row.installment.date} {row.client} {purpose} {row.installment.amount}"
     })
 

@@ -11,7 +11,7 @@ import ./sample { add_fox, add_owl, fox_schedule, mixed_up_studio }
 with scenarios, test_tabs
 
 fn column(tab: BrowserTab, number: Int, part: Str = "") -> List<Text> {
-  tab.texts(css(".schedule tbody tr:not(.balance) td:nth-child({number}) {part}"))
+  tab.texts(css(".schedule tbody tr:not(.debt, .balance) td:nth-child({number}) {part}"))
 }
 
 fn balance(tab: BrowserTab) -> List<Text> { tab.texts(css(".balance :is(b, span)")) }
@@ -191,7 +191,8 @@ test "it follows the client that she chooses, what she types and what others rec
     type_stage(tab, 1, "Poster", "700", "2027-08-01")
     expect tab.count(css(".schedule")) == 0
     tab.type("Client", "Owl")
-    expect column(tab, 3) == ["$1,100.00"] and balance(tab) == ["Balance", "Aug 1, 2027", "$100.00"]
+    expect column(tab, 3) == ["$1,100.00"] and balance(tab) == ["Balance", "Aug 1, 2027", "$0.00"]
+    expect tab.texts(css(".debt")) == ["Atlas Feb 1, 2027 $100.00"]
 
     tab.type("Client", "Fox")
     type_stage(tab, 2, "Flyer", "50", "2027-04-15")

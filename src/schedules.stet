@@ -3,7 +3,8 @@ import fields
 import time
 import server/backend { User }
 import ../share/limit { Account }
-import ../share/schedule { Installment, Schedule, WaitingStage }
+import ../share/money { Money }
+import ../share/schedule { FinishedCommission, Installment, Schedule, WaitingStage }
 import ./access
 import ./cards { Card }
 import ./queue
@@ -15,16 +16,38 @@ export query of_client(user: User, db: State, client_id: Text) -> Schedule {
   claim if db.clients.row(client_id) is not none and queue.can_show_all(db) { succeeds }
   claim if succeeds { has_their_rows(db, client_id, result) }
   claim if succeeds { is_last_due(db, client_id, result.balance_date) }
+  claim if succeeds {
+    schedule.takes_out_each(result.debts, result.account.paid, result.balance, result.balance_date)
+  }
 
   // It adds up to exactly their fees, less what they've paid.
   claim if succeeds and rules.totals_are_sums(db) {
-    result.rows.sum(row => row.payment.units) + result.balance.units
-      == all_fees(db, client_id) - rules.sum_of_payments(db, client_id)
+    schedule.total_cents(result) == all_fees(db, client_id) - rules.sum_of_payments(db, client_id)
   }
 
   account = access.account(db, user, client_id)
   stages = access.stages_of_client(db, user, client_id)
-  Schedule(account, waiting_stages(db, user, stages), stages.map(((_, stage)) => stage.due).max())
+  finished = finished_commissions(db, user, client_id)
+  Schedule(account, waiting_stages(db, user, stages), finished, last_due(stages))
+}
+
+fn last_due(stages: [(Text, Stage)]) -> time.Date? { stages.map(((_, stage)) => stage.due).max() }
+
+fn finished_commissions(db: State, user: User, client_id: Str) -> List<FinishedCommission> {
+  access.commissions_of(db, user, client_id)
+    .filter_map(((id, commission)) => { as_finished(db, user, id, commission.title) })
+}
+
+fn as_finished(db: State, user: User, id: Str, title: Str) -> FinishedCommission? {
+  stages = access.stages_of(db, user, id)
+  if stages.any(((_, stage)) => stage.status is not :delivered) { return none }
+  date = try last_due(stages)
+  FinishedCommission {
+    id,
+    title,
+    date,
+    fees: Money.units(stages.sum(((_, stage)) => stage.fee.units)),
+  }
 }
 
 fn waiting_stages(db: State, user: User, stages: [(Text, Stage)]) -> List<WaitingStage> {

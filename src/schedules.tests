@@ -107,8 +107,11 @@ test "the balance is dated by the latest due date, even a delivered stage's, and
     owl = add_owl(ida)
     expect holds(ida) == [] and schedule_of(ida, owl) == ["2027-02-01 balance 500.00"]
     add_commission(ida, owl, "Extras", [planned("Tweaks", 0, "2027-03-10")])
-    expect schedule_of(ida, owl)
-      == ["2027-03-10 Tweaks 400.00, total 400.00", "2027-03-10 balance 100.00"]
+    expect schedule_of(ida, owl) == [
+      "2027-03-10 Tweaks 400.00, total 400.00",
+      "2027-02-01 Atlas 100.00",
+      "2027-03-10 balance 0.00",
+    ]
     _ = pay(ida, owl, 600)
     expect schedule_of(ida, owl)
       == ["2027-03-10 Tweaks 0.00, total 0.00", "2027-03-10 balance -100.00"]

@@ -62,7 +62,7 @@ view ComingUpScreen() at "/coming-up" in Shell {
       <p class="empty"><Icon name={icons.calendar_check}/>"No client has anything left to pay."</p>
     } else {
       <p class="hint">
-        "A payment is credited to its client, so it goes toward their earliest rows first."
+        "A payment is credited to its client, and not to one row, so it may lower another of theirs first."
       </p>
     }
   </main>
@@ -84,9 +84,19 @@ const columns = [
   data_table.Column { ..data_table.actions_column("Actions"), width: none },
 ]
 
+// What a row is for.
+data Subject { id: Text, title: Text, detail: Text? }
+
+fn Subject.new(row: Upcoming) -> Subject {
+  match row.installment.purpose {
+    :stage(it) => Subject { id: it.id, title: it.title, detail: it.commission }
+    :finished(it) => Subject { id: it.id, title: it.title, detail: "Finished commission" }
+    :balance => Subject { id: row.client_id, title: "Balance", detail: none }
+  }
+}
+
 view GroupTable(group: Group, studio: Studio, on.pay: Upcoming) {
-  live table =
-    data_table.table(group.rows, row => row.installment.stage?.id else row.client_id, columns)
+  live table = data_table.table(group.rows, row => Subject(row).id, columns)
 
   <div class="group" class.overdue={group.month is none}>
     <header>
@@ -104,13 +114,13 @@ view GroupTable(group: Group, studio: Studio, on.pay: Upcoming) {
 }
 
 view UpcomingCell(row: Upcoming, field: Str, studio: Studio, on.pay) {
-  live purpose = row.installment.stage?.title else "Balance"
+  live subject = Subject(row)
 
   match field {
     "client" => <a href="/clients/{row.client_id}?show=schedule">{row.client}</a>
     "purpose" => <div class="two-lines">
-      <span>{@purpose}</span>
-      if row.installment.stage is some(stage) { <small>{stage.commission}</small> }
+      <span>{@subject.title}</span>
+      if @subject.detail is some(detail) { <small>{detail}</small> }
     </div>
     "installment.date" => "{locale.date(row.installment.date)}"
     "installment.amount" => <b>{studio.currency.format(row.installment.amount)}</b>
@@ -118,7 +128,7 @@ view UpcomingCell(row: Upcoming, field: Str, studio: Studio, on.pay) {
       if studio.allowed.has(:record) {
         <button
           class="small"
-          aria-label="Record payment from {row.client} for {@purpose}"
+          aria-label="Record payment from {row.client} for {@subject.title}"
           on.click={on.pay()}
         >
           "Record payment"

@@ -90,9 +90,10 @@ fn schedule_message(to_pay: [Installment], studio: Studio) -> Text {
 
 fn listed(to_pay: [Installment], currency: Currency) -> Text {
   lines = to_pay.map(it => {
-    purpose = match it.stage {
-      some(stage) => "to begin “{stage.title}”, for {stage.commission}"
-      none => "for the balance of your account"
+    purpose = match it.purpose {
+      :stage(stage) => "to begin “{stage.title}”, for {stage.commission}"
+      :finished(commission) => "for {commission.title}, which has been delivered"
+      :balance => "for the balance of your account"
     }
 
     "- {locale.date(it.date, :long)}: {currency.format(it.amount)} {purpose}"

@@ -1,8 +1,9 @@
-// A client's schedule: a row for each waiting stage, and then the balance.
+// A client's schedule: a row for each waiting stage, what's owed for finished commissions, and then
+// the balance.
 import locale
 import extra/data_table
 import ../../share/money { Currency }
-import ../../share/schedule { Row, Schedule }
+import ../../share/schedule { Debt, Row, Schedule }
 import ./layout { Pager }
 
 // Each row supposes those above it, so they can't be sorted.
@@ -15,6 +16,7 @@ const columns = [
 
 pub view ScheduleTable(schedule: Schedule, currency: Currency) {
   live table = data_table.table(schedule.rows, row => row.stage.id, columns)
+  live debts = schedule.debts.filter(debt => debt.amount > 0)
 
   <div class="card ledger schedule">
     <data_table.Table table={@table} label="Schedule" empty="No stages are waiting.">
@@ -28,6 +30,7 @@ pub view ScheduleTable(schedule: Schedule, currency: Currency) {
             </data_table.TableRow>
           }
         </data_table.Rows>
+        for debt in @debts key debt.commission.id { <DebtRow debt={debt} currency={currency}/> }
         <BalanceRow schedule={schedule} currency={currency}/>
       }
     </data_table.Table>
@@ -35,7 +38,16 @@ pub view ScheduleTable(schedule: Schedule, currency: Currency) {
   </div>
 }
 
-// This ends each page of the table, and isn't part of the running total.
+// These two kinds of row end each page of the table, and aren't part of the running total.
+view DebtRow(debt: Debt, currency: Currency) {
+  <tr class="debt">
+    <td class="wrap"><b>{debt.commission.title}</b></td>
+    <td>{locale.date(debt.commission.date)}</td>
+    <td class="numeric"><span class="number payment">{currency.format(debt.amount)}</span></td>
+    <td></td>
+  </tr>
+}
+
 view BalanceRow(schedule: Schedule, currency: Currency) {
   <tr class="balance">
     <td>
