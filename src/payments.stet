@@ -80,6 +80,8 @@ export mutation record(
     }
   }
 
+  claim if succeeds { rules.credits_nothing_twice(old db, db) }
+
   access.permit(tx, :record)
   _ = access.client(db, user, client_id)
   check_has_arrived(receipt, tx.now)
@@ -91,6 +93,7 @@ export mutation record(
   new_id = tx.new_id()
   db.add_payment(client_id, new_id, payment)
   prove saved(db, new_id) is some(added) and identical(added, payment)
+  prove rules.is_separate_from_all(db, new_id, client_id, payment)
   spec recorded = payment
   db.add_to_history(edit tx, client_id, :payment_recorded(payment))
   prove history.has_new_line(old db, db, old tx, client_id, :payment_recorded(recorded), "")
@@ -130,6 +133,8 @@ export mutation correct(
       and is_logged(old db, db, old tx, id, :payment_corrected(was, now), reason)
   }
 
+  claim if succeeds { rules.credits_nothing_twice(old db, db) }
+
   access.permit(tx, :record)
   FoundPayment { client_id, payment, .. } = standing_payment(db, user, id)
   prove saved(db, id) == payment
@@ -147,6 +152,9 @@ export mutation correct(
   corrected = Payment { ..payment, amount, received_on, reference, separate_from }
   db.replace_payment(client_id, id, payment, corrected)
   prove saved(db, id) == corrected
+  prove (amount == payment.amount and received_on == payment.received_on)
+    or (rules.is_separate_from_all(db, id, client_id, corrected)
+      and rules.is_separate_from_earlier(old db, db, id, client_id, corrected))
   db.add_to_history(edit tx, client_id, :payment_corrected(payment, corrected), reason: reason)
   receipt
 }
@@ -243,6 +251,8 @@ export mutation move(
     rules.new_lines_give(old db, db, old tx.user_id, old tx.now, reason)
   }
 
+  claim if succeeds { rules.credits_nothing_twice(old db, db) }
+
   access.permit(tx, :record)
   FoundPayment { client_id: from_id, payment, .. } = standing_payment(db, user, id)
   receipt = Receipt(payment)
@@ -259,6 +269,8 @@ export mutation move(
   successor_id = tx.new_id()
   db.move_payment(from_id, id, payment, to_id, successor_id, successor)
   prove rules.is_separate_from_all(db, successor_id, to_id, successor)
+  prove rules.was_replaced_by(db, id, successor_id)
+  prove rules.is_separate_from_earlier(old db, db, successor_id, to_id, successor)
 
   spec added_payment = successor
   spec leaving = Private(from_id, payment)

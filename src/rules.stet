@@ -488,6 +488,11 @@ pub proof fn a_new_studio_adds_up() { claim totals_are_sums(State {}) }
 pub spec fn was_ever_theirs(db: State, client_id: Str, id: Str) -> Bool {
   opaque
 
+  claim if db.payments.contents().get(id)?.owner == client_id { result }
+
+  prove was_theirs_within(db, client_id, id, Moves { count: 0 })
+    == (db.payments.contents().get(id)?.owner == client_id)
+
   any moves: Moves { was_theirs_within(db, client_id, id, moves) }
 }
 
@@ -526,7 +531,7 @@ spec fn had_amount_and_date(db: State, id: Str, payment: Payment) -> Bool {
     and was.received_on == payment.received_on
 }
 
-spec fn is_separate_from_earlier(
+pub spec fn is_separate_from_earlier(
   before: State,
   after: State,
   id: Str,
