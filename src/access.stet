@@ -59,6 +59,17 @@ pub fn commission(db: State, _user: User, id: Str) -> Commission {
 }
 
 pub fn commissions_of(db: State, _user: User, client_id: Str) -> List<(Text, Commission)> {
+  claim every (id, row) in result { db.commissions.row(id) == row and row.client_id == client_id }
+  claim every id: Text {
+    if db.commissions.row(id)?.client_id == client_id {
+      any row in result { row.0 == id }
+    }
+  }
+
+  claim every j in 0..result.size {
+    every i in 0..j { result[i].0 < result[j].0 }
+  }
+
   db.commissions.all_with_key(it => it.client, client_id).to_list()
 }
 
@@ -78,10 +89,14 @@ pub fn stages_of(db: State, _user: User, commission_id: Str) -> List<(Text, Stag
     }
   }
 
-  db.stages
-    .all_with_key(it => it.commission, commission_id)
-    .to_list()
-    .sorted_by(((_, row)) => row.due)
+  claim result.sum(((_, stage)) => stage.fee.units) == rules.fees_of_commission(db, commission_id)
+
+  its = db.stages.all_with_key(it => it.commission, commission_id).to_list()
+  spec filtered = db.stages.entries().filter(((_, stage)) => stage.commission_id == commission_id)
+  prove identical(its, filtered) by { same_members_sorted(its, filtered, (a, b) => a.0 < b.0) }
+  by_date = its.sorted_by(((_, row)) => row.due)
+  proof permutation_sum(by_date, filtered, ((_, stage)) => stage.fee.units)
+  by_date
 }
 
 // From all of their commissions, in the order that they were added.

@@ -478,6 +478,11 @@ pub spec fn sum_of_waiting_fees(db: State, client_id: Str) -> Int {
     })
 }
 
+pub spec fn fees_of_commission(db: State, id: Str) -> Int {
+  db.stages.entries()
+    .sum(((_, stage)) => if stage.commission_id == id { stage.fee.units } else { 0 })
+}
+
 pub spec fn sum_of_payments(db: State, client_id: Str) -> Int {
   db.payments.sum(stored => if stored.owner == client_id { cents_paid(stored) } else { 0 })
 }

@@ -17,6 +17,11 @@ export query of_client(user: User, db: State, client_id: Text) -> Schedule {
   claim if succeeds { has_their_rows(db, client_id, result) }
   claim if succeeds { is_last_due(db, client_id, result.balance_date) }
   claim if succeeds {
+    listed = result.debts.map(debt => debt.commission)
+    lists_finished(db, client_id, listed) and schedule.are_oldest_first(listed)
+  }
+
+  claim if succeeds {
     schedule.takes_out_each(result.debts, result.account.paid, result.balance, result.balance_date)
   }
 
@@ -34,11 +39,17 @@ export query of_client(user: User, db: State, client_id: Text) -> Schedule {
 fn last_due(stages: [(Text, Stage)]) -> time.Date? { stages.map(((_, stage)) => stage.due).max() }
 
 fn finished_commissions(db: State, user: User, client_id: Str) -> List<FinishedCommission> {
+  claim lists_finished(db, client_id, result)
+  claim schedule.were_added_in_order(result)
+
   access.commissions_of(db, user, client_id)
     .filter_map(((id, commission)) => { as_finished(db, user, id, commission.title) })
 }
 
 fn as_finished(db: State, user: User, id: Str, title: Str) -> FinishedCommission? {
+  claim (result is not none) == is_finished(db, id)
+  claim if result is some(it) { it.id == id and it.title == title and sums_up(db, it) }
+
   stages = access.stages_of(db, user, id)
   if stages.any(((_, stage)) => stage.status is not :delivered) { return none }
   date = try last_due(stages)
@@ -174,6 +185,50 @@ spec fn describes(listed: WaitingStage, stage: Stage) -> Bool {
     and (listed.fee, listed.due, listed.planned_start)
       == (stage.fee, stage.due, stage.planned_start)
     and listed.title == stage.title
+}
+
+spec fn lists_finished(db: State, client_id: Str, listed: [FinishedCommission]) -> Bool {
+  has_no_others = every it in listed {
+    db.commissions.row(it.id) is some(commission)
+      and commission.client_id == client_id
+      and it.title == commission.title
+      and is_finished(db, it.id)
+      and sums_up(db, it)
+  }
+
+  misses_none = every id: Text {
+    if db.commissions.row(id)?.client_id == client_id and is_finished(db, id) {
+      any it in listed { it.id == id }
+    }
+  }
+
+  has_no_others and misses_none
+}
+
+spec fn is_finished(db: State, commission_id: Str) -> Bool {
+  opaque
+
+  has_stages = any id: Text { db.stages.row(id)?.commission_id == commission_id }
+  has_stages and every id: Text {
+    if db.stages.row(id) is some(stage) and stage.commission_id == commission_id {
+      stage.status is :delivered
+    }
+  }
+}
+
+// It has its stages' fees, and the latest of their due dates.
+spec fn sums_up(db: State, it: FinishedCommission) -> Bool {
+  opaque
+
+  none_is_later = every id: Text {
+    if db.stages.row(id) is some(stage) and stage.commission_id == it.id { stage.due <= it.date }
+  }
+
+  is_one_of_its = any id: Text {
+    db.stages.row(id) is some(stage) and stage.commission_id == it.id and stage.due == it.date
+  }
+
+  none_is_later and is_one_of_its and it.fees.units == rules.fees_of_commission(db, it.id)
 }
 
 spec fn is_their_account(db: State, client_id: Str, account: Account) -> Bool {
