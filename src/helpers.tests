@@ -1,5 +1,6 @@
 // Shorthand for scenes, which call the server as the page would. They start on 2027-03-01.
 import calls { Edit, Seen }
+import test_tabs { BrowserTab, css }
 import time
 import server/scenarios { TestClient }
 import ../share/money { Amount }
@@ -133,4 +134,11 @@ pub fn void_last_payment(person: TestClient, reason: Str = "") {
 pub fn move_last_payment(person: TestClient, to_id: Str, reason: Str = "") -> List<Text> {
   row = last_payment(person)
   person.send(Server.payments.move(row.id, Seen.of(row.receipt), to_id, reason))
+}
+
+// Clicks just outside the dialog that's open. That needs a layout, so the test runs in Chromium.
+pub fn click_outside(tab: BrowserTab, dialog: Str = "dialog") {
+  tab.point_at(css(dialog), -8.0, 40.0)
+  tab.pointer_down()
+  tab.pointer_up()
 }

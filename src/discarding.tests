@@ -1,0 +1,63 @@
+// Escape and a click outside ask before they throw away what was typed.
+import test_tabs { BrowserTab, css }
+import server/scenarios
+import ./helpers { click_outside }
+import ./main { play }
+import ./sample { mixed_up_studio }
+
+with scenarios, test_tabs
+
+fn is_asking(tab: BrowserTab) -> Bool { tab.is_visible("Discard your changes?") }
+
+fn is_closed(tab: BrowserTab) -> Bool { tab.count(css("dialog")) == 0 }
+
+test "a click outside an edited reminder asks, and one that's discarded opens afresh" {
+  play(() => {
+    tab = mixed_up_studio().bea.open_tab("/chase")
+    tab.click("Write a reminder for Map")
+    suggested = tab.value("Message")
+    tab.type("Message", "Dear Owl")
+    click_outside(tab)
+    expect is_asking(tab)
+    tab.click("Keep editing")
+    expect tab.value("Message") == "Dear Owl"
+
+    click_outside(tab)
+    tab.click("Discard")
+    expect is_closed(tab)
+    tab.click("Write a reminder for Map")
+    expect tab.value("Message") == suggested
+    click_outside(tab)
+    expect is_closed(tab)
+  })
+}
+
+test "Escape in a half-typed commission asks, Enter keeps it, and Cancel closes it at once" {
+  play(() => {
+    tab = mixed_up_studio().ida.open_tab("/queue")
+    tab.click("New commission")
+    tab.type("Title", "Card")
+    tab.press("escape")
+    expect is_asking(tab)
+    tab.press("enter")
+    expect not is_asking(tab) and tab.value("Title") == "Card" and tab.is_focused("Title")
+    tab.click("Cancel")
+    expect is_closed(tab)
+  })
+}
+
+test "a payment's form only asks once she has changed what was filled in for her" {
+  play(() => {
+    tab = mixed_up_studio().bea.open_tab("/chase")
+    tab.click("Record a payment for Map")
+    click_outside(tab)
+    expect is_closed(tab)
+
+    tab.click("Record a payment for Map")
+    tab.type("Amount", "399")
+    click_outside(tab)
+    expect is_asking(tab)
+    tab.press("enter")
+    expect not is_asking(tab) and tab.value("Amount") == "399"
+  })
+}
