@@ -1,13 +1,14 @@
 // The page follows other people's changes, which move its rows about. None of that may close a form
-// or lose what's typed in it, for as long as the form's own record is there to be changed.
+// or lose what's typed in it, for as long as the form's own record is there to be changed. Nor may
+// a slip of the person's own.
 import calls { Edit }
-import test_tabs { BrowserTab, css }
+import test_tabs { BrowserTab, css, role }
 import server/scenarios { wait }
 import ./clients { ClientDetails }
 import ./commissions
 import ./helpers {
-  add_commission, card_of, override_hold, pay, pay_separately, planned, put_back, receipt,
-  void_last_payment,
+  add_commission, card_of, click_outside, override_hold, pay, pay_separately, planned, put_back,
+  receipt, void_last_payment,
 }
 import ./main { play }
 import ./sample { Sample, busy_studio }
@@ -35,8 +36,12 @@ table Form     | screen: Str  | clicks: Str                                     
 fn Form.open(self, sample: Sample) -> BrowserTab {
   address = if @screen == "client" { "/clients/{sample.larkspur}" } else { Text(@screen) }
   tab = sample.ida.open_tab(address)
-  for button in @clicks.split_text(", ") { tab.click(button) }
+  @open_in(tab)
   tab
+}
+
+fn Form.open_in(self, tab: BrowserTab) {
+  for button in @clicks.split_text(", ") { tab.click(button) }
 }
 
 // Each way that a row can move: to another lane, to another place in its list, or to another page.
@@ -87,6 +92,84 @@ test "a form keeps what's typed in it, whatever others do meanwhile" with scenar
       wait(15s)
       expect (change, tab.count(css("dialog"))) == (change, 1)
       expect (change, tab.value(form.field)) == (change, "Half a thought")
+    }
+  })
+}
+
+// Every field that a dialog has, and something to enter in it.
+const entries: List<(Text, Text)> = [
+  ("Client", "Juniper Games"),
+  ("Title", "A"),
+  ("Stage", ""),
+  ("Fee", "1x"),
+  ("Due", "2029-01-01"),
+  ("Planned start (optional)", "2027-01-01"),
+  ("Amount", "7"),
+  ("Received on", "2027-01-01"),
+  ("Reference (optional)", "A"),
+  ("Why (optional)", "A"),
+  ("Message", ""),
+  ("Name", "A"),
+  ("Email for reminders (optional)", "a"),
+  ("Limit", "7"),
+]
+
+test "Escape closes an untouched form, and asks once any field is changed"
+    with scenarios, test_tabs {
+  set_time_limit(5m)
+  form = each(Form.all)
+  play(() => {
+    tab = form.open(busy_studio())
+    untouched = tab.screen()
+    its_entries = entries.filter(((field, _)) => tab.count(role(:field, field)) == 1)
+    expect its_entries.any(((field, _)) => field == form.field)
+    for (field, text) in its_entries {
+      tab.type(field, text)
+      for key in ["enter", "escape"] {
+        tab.press("escape")
+        expect (field, tab.count(css("dialog"))) == (field, 2)
+        tab.press(key)
+        expect tab.count(css("dialog")) == 1 and tab.value(field) == text
+      }
+
+      tab.press("escape")
+      tab.click("Discard")
+      expect tab.count(css("dialog")) == 0
+      form.open_in(tab)
+      expect tab.screen() == untouched
+    }
+
+    tab.press("escape")
+    expect tab.count(css("dialog")) == 0
+    form.open_in(tab)
+    tab.type(form.field, "Half a thought")
+    tab.click(if form.field == "Message" { "Close" } else { "Cancel" })
+    expect tab.count(css("dialog")) == 0
+  })
+}
+
+test "nor is a changed form lost by clicks outside it, or by Escape again and again"
+    with scenarios, test_tabs {
+  set_time_limit(5m)
+  play(() => {
+    sample = busy_studio()
+    for form in Form.all {
+      tab = form.open(sample)
+      tab.type(form.field, "Half a thought")
+      for _ in 0..6 { tab.press("escape") }
+      expect (form, tab.count(css("dialog"))) == (form, 1)
+      click_outside(tab)
+
+      // A new commission takes no notice of that.
+      if form is not :commission {
+        click_outside(tab, "dialog:not(:has(form))")
+        tab.click("Keep editing")
+      }
+
+      expect (form, tab.value(form.field)) == (form, "Half a thought")
+      tab.press("escape")
+      tab.click("Discard")
+      tab.close()
     }
   })
 }
