@@ -35,6 +35,7 @@ Who may do what:
 18. A move is made whole or not at all, and never changes the total that the studio has received.
 19. A move can be read in both clients' histories, with who made it and when.
 20. Moving a payment never lets it be credited again to a client it left, unless someone was shown it and confirmed.
+21. Escape or a click outside never discards typing without asking.
 
 ## Other rules
 - One server is one studio. Everyone whom the illustrator invites sees all of her clients, and clients don't sign in.
@@ -56,6 +57,7 @@ Who may do what:
 - A correction that changes nothing adds nothing to the history, so its reason isn't kept.
 - A reminder follows its stage until it's edited. After that its words stay, with a warning if the amount or the stage changes. It closes once the stage is no longer held.
 - A message from a schedule follows that schedule in the same way. It lists everything by date, and then in the schedule's order. It leaves out the stages that need nothing, and any credit. If nothing is left to pay, it says so, and stays open.
+- A form or a message counts as changed once anything is typed or chosen in it, even if that's then put back, and so does a new commission once a stage is added or removed. Escape or a click outside then asks, and Enter or Escape at the question keeps it. An untouched one closes at once, and Cancel and Close never ask. A click outside a new commission does nothing.
 - The illustrator can undo a delivery or a start. A stage that she puts back loses its override, and has to fit the limit again.
 - No two clients have the same name. Nor can someone be given the name of another person in the studio, so a second account from ADMIN_EMAIL may start as "Illustrator 2".
 - The history and the list of payments show the name that each person has now.

@@ -13,6 +13,8 @@ limits src/main.stet
 // The sites that the page may load from or send to. It checks each address against this as it runs (stet doc NEEDS, Pages).
 limits site
   may connect to self
+  // A form in a plain dialog would lose its typing at one Escape.
+  only site/src/form_dialog, site/src/repeat_question may use dialog.Dialog, dialog.AlertDialog, dialog.Sheet
 
 ui site/
 shared share/  // Both the server and the page may import these files, so anyone can read them.

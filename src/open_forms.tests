@@ -100,7 +100,7 @@ test "a form keeps what's typed in it, whatever others do meanwhile" with scenar
 const entries: List<(Text, Text)> = [
   ("Client", "Juniper Games"),
   ("Title", "A"),
-  ("Stage", ""),
+  ("Stage", "A"),
   ("Fee", "1x"),
   ("Due", "2029-01-01"),
   ("Planned start (optional)", "2027-01-01"),
@@ -125,11 +125,12 @@ test "Escape closes an untouched form, and asks once any field is changed"
     expect its_entries.any(((field, _)) => field == form.field)
     for (field, text) in its_entries {
       tab.type(field, text)
+      entered = tab.value(field)
       for key in ["enter", "escape"] {
         tab.press("escape")
         expect (field, tab.count(css("dialog"))) == (field, 2)
         tab.press(key)
-        expect tab.count(css("dialog")) == 1 and tab.value(field) == text
+        expect tab.count(css("dialog")) == 1 and tab.value(field) == entered
       }
 
       tab.press("escape")

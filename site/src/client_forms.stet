@@ -2,15 +2,15 @@
 import editing { Draft }
 import locale
 import router
-import widgets/dialog { Dialog }
 import ../../share/money { Currency }
 import ../../src/clients { ClientDetails, ClientPage, ListedClient }
+import ./form_dialog { FormDialog }
 import ./layout { DialogButtons, Field, MoneyField }
 
 pub view NewClientDialog(currency: Currency, on.close) {
   var draft = Draft<ClientDetails>.blank()
 
-  <Dialog aria-label="New client" on.close={on.close()}>
+  <FormDialog label="New client" on.close={on.close()}>
     <form
       edits={edit @draft}
       key={1}
@@ -23,13 +23,13 @@ pub view NewClientDialog(currency: Currency, on.close) {
       <ClientFields client={edit @draft} currency={currency}/>
       <DialogButtons save="Save client" on.cancel={on.close()}/>
     </form>
-  </Dialog>
+  </FormDialog>
 }
 
 pub view EditClientDialog(client: ClientPage, currency: Currency, on.close) {
   var draft = Draft.of(client.details)
 
-  <Dialog aria-label="Edit client" on.close={on.close()}>
+  <FormDialog label="Edit client" on.close={on.close()}>
     <form
       edits={edit @draft}
       key={client.id}
@@ -42,7 +42,7 @@ pub view EditClientDialog(client: ClientPage, currency: Currency, on.close) {
       <ClientFields client={edit @draft} currency={currency}/>
       <DialogButtons save="Save client" on.cancel={on.close()}/>
     </form>
-  </Dialog>
+  </FormDialog>
 }
 
 view ClientFields(edit client: Draft<ClientDetails>, currency: Currency) {

@@ -1,7 +1,7 @@
 // The dialogs that plan a commission and its stages.
 import editing { Draft }
+import form_state
 import icons { Icon }
-import widgets/dialog { AlertDialog, Dialog }
 import ../../share/money { Currency }
 import ../../share/schedule { WaitingStage }
 import ../../src/cards { Card }
@@ -9,6 +9,7 @@ import ../../src/clients { CommissionPlan }
 import ../../src/commissions { NewCommission, NewStage, StageDetails }
 import ../../src/schedules
 import ./client_forms { ClientSelect }
+import ./form_dialog { FormDialog }
 import ./layout { DialogButtons, Field, MoneyField }
 import ./schedule_table { ScheduleTable }
 
@@ -32,9 +33,15 @@ pub view NewCommissionDialog(currency: Currency, client_id: Str = "", on.close) 
 
   live total = @draft.stages.sum(stage => stage.details.fee.value() else 0)
 
-  // This is a long form, so a stray click outside doesn't close it.
-  <AlertDialog class="roomy" aria-label="New commission" on.close={on.close()}>
+  <FormDialog
+    label="New commission"
+    is_roomy
+    is_long
+    is_changed={form_state.is_dirty("new-commission")}
+    on.close={on.close()}
+  >
     <form
+      id="new-commission"
       class="long-form"
       edits={edit @draft}
       key={1}
@@ -71,7 +78,7 @@ pub view NewCommissionDialog(currency: Currency, client_id: Str = "", on.close) 
       }
       <DialogButtons save="Save commission" on.cancel={on.close()}/>
     </form>
-  </AlertDialog>
+  </FormDialog>
 }
 
 // The stages that could be saved as they stand.
@@ -102,14 +109,18 @@ view SchedulePreview(client_id: Str, added: List<WaitingStage>, currency: Curren
         "A stage counts once it has a title, a fee and a due date, and isn't planned to start after that."
       </p>
     </hgroup>
-    <ScheduleTable schedule={schedule.after_adding(added)} currency={currency}/>
+
+    // Choosing how many rows to see doesn't change the form.
+    <div on.input={event.stop_propagation()}>
+      <ScheduleTable schedule={schedule.after_adding(added)} currency={currency}/>
+    </div>
   }
 }
 
 pub view RenameCommissionDialog(commission: CommissionPlan, on.close) {
   var draft = Draft.of(commission.title)
 
-  <Dialog aria-label="Rename commission" on.close={on.close()}>
+  <FormDialog label="Rename commission" on.close={on.close()}>
     <form
       edits={edit @draft}
       key={commission.id}
@@ -122,13 +133,13 @@ pub view RenameCommissionDialog(commission: CommissionPlan, on.close) {
       <Field label="Title" value={edit @draft} required autocomplete="off"/>
       <DialogButtons save="Save title" on.cancel={on.close()}/>
     </form>
-  </Dialog>
+  </FormDialog>
 }
 
 pub view NewStageDialog(commission: CommissionPlan, currency: Currency, on.close) {
   var draft = Draft<StageDetails>.blank()
 
-  <Dialog aria-label="New stage" on.close={on.close()}>
+  <FormDialog label="New stage" on.close={on.close()}>
     <form
       edits={edit @draft}
       key={commission.id}
@@ -141,7 +152,7 @@ pub view NewStageDialog(commission: CommissionPlan, currency: Currency, on.close
       <StageFields stage={edit @draft} currency={currency}/>
       <DialogButtons save="Save stage" on.cancel={on.close()}/>
     </form>
-  </Dialog>
+  </FormDialog>
 }
 
 pub view EditStageDialog(card: Card, currency: Currency, on.close) {
@@ -152,7 +163,7 @@ pub view EditStageDialog(card: Card, currency: Currency, on.close) {
     planned_start: card.planned_start,
   })
 
-  <Dialog aria-label="Edit stage" on.close={on.close()}>
+  <FormDialog label="Edit stage" on.close={on.close()}>
     <form
       edits={edit @draft}
       key={card.terms.id}
@@ -165,7 +176,7 @@ pub view EditStageDialog(card: Card, currency: Currency, on.close) {
       <StageFields stage={edit @draft} currency={currency}/>
       <DialogButtons save="Save stage" on.cancel={on.close()}/>
     </form>
-  </Dialog>
+  </FormDialog>
 }
 
 view StageFields(edit stage: Draft<StageDetails>, currency: Currency) {

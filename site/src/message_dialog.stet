@@ -1,8 +1,8 @@
 // A message to a client. The app sends nothing itself: the bookkeeper edits this, and sends it from
 // her own mail.
 import icons { Icon }
-import widgets/dialog { Dialog }
 import widgets/toasts
+import ./form_dialog { FormDialog }
 
 // What she has made of the message, and what it said when she began.
 data Rewrite { text: Text, began_as: Text }
@@ -30,7 +30,7 @@ pub view MessageDialog(
     }
   }
 
-  <Dialog class="roomy" aria-label={kind} on.close={on.close()}>
+  <FormDialog label={kind} is_roomy on.close={on.close()}>
     <form on.submit={await copy_message()}>
       <h2>{heading}</h2>
       <label>
@@ -54,5 +54,5 @@ pub view MessageDialog(
         </a>
       </footer>
     </form>
-  </Dialog>
+  </FormDialog>
 }

@@ -3,7 +3,6 @@ import calls
 import editing { Draft }
 import locale
 import time
-import widgets/dialog { Dialog }
 import widgets/toasts
 import ../../share/money { Currency, Money }
 import ../../src/payments { PaymentRow, Receipt }
@@ -12,6 +11,7 @@ import ../../src/records { Received }
 import ../../src/repeats { Lookalike }
 import ./client_forms { ClientSelect }
 import ./dates
+import ./form_dialog { FormDialog }
 import ./layout { DialogButtons, Field, MoneyField }
 import ./repeat_question { RepeatQuestion, lookalikes_behind }
 
@@ -26,7 +26,7 @@ pub view RecordPaymentDialog(currency: Currency, client_id: Str = "", amount: Mo
 
   var asked_about: List<Lookalike> = []
 
-  <Dialog aria-label="Record a payment" on.close={on.close()}>
+  <FormDialog label="Record a payment" on.close={on.close()}>
     <form
       edits={edit @draft}
       key={1}
@@ -50,7 +50,7 @@ pub view RecordPaymentDialog(currency: Currency, client_id: Str = "", amount: Mo
       <DialogButtons save="Save payment" on.cancel={on.close()}/>
       <RepeatQuestion lookalikes={edit @asked_about} currency={currency}/>
     </form>
-  </Dialog>
+  </FormDialog>
 }
 
 view ReleasePreview(client_id: Str, amount: Money) {
@@ -75,7 +75,7 @@ pub view CorrectPaymentDialog(row: PaymentRow, currency: Currency, on.close) {
   var draft = Draft.of(row.receipt)
   var asked_about: List<Lookalike> = []
 
-  <Dialog aria-label="Correct a payment" on.close={on.close()}>
+  <FormDialog label="Correct a payment" on.close={on.close()}>
     <form
       edits={edit @draft}
       key={row.id}
@@ -99,13 +99,13 @@ pub view CorrectPaymentDialog(row: PaymentRow, currency: Currency, on.close) {
       <DialogButtons save="Save correction" on.cancel={on.close()}/>
       <RepeatQuestion lookalikes={edit @asked_about} currency={currency}/>
     </form>
-  </Dialog>
+  </FormDialog>
 }
 
 pub view VoidPaymentDialog(row: PaymentRow, currency: Currency, on.close) {
   live decision = calls.deciding_on(row.receipt)
 
-  <Dialog aria-label="Void a payment" on.close={on.close()}>
+  <FormDialog label="Void a payment" on.close={on.close()}>
     <form
       on.submit={
         await Server.payments.void(row.id, @decision.seen, form)
@@ -119,7 +119,7 @@ pub view VoidPaymentDialog(row: PaymentRow, currency: Currency, on.close) {
       <ReasonField/>
       <DialogButtons save="Void payment" on.cancel={on.close()}/>
     </form>
-  </Dialog>
+  </FormDialog>
 }
 
 pub view MovePaymentDialog(row: PaymentRow, currency: Currency, on.close) {
@@ -127,7 +127,7 @@ pub view MovePaymentDialog(row: PaymentRow, currency: Currency, on.close) {
   var payer: Text = ""
   var asked_about: List<Lookalike> = []
 
-  <Dialog aria-label="Move a payment" on.close={on.close()}>
+  <FormDialog label="Move a payment" on.close={on.close()}>
     <form
       on.submit={
         shown = @asked_about
@@ -156,7 +156,7 @@ pub view MovePaymentDialog(row: PaymentRow, currency: Currency, on.close) {
       <DialogButtons save="Move payment" on.cancel={on.close()}/>
       <RepeatQuestion lookalikes={edit @asked_about} currency={currency}/>
     </form>
-  </Dialog>
+  </FormDialog>
 }
 
 view ReasonField() {

@@ -1,7 +1,7 @@
 // The buttons that move a stage along, wherever it's shown.
 import calls
 import icons { Icon }
-import widgets/dialog { Dialog }
+import widgets/dialog
 import widgets/menus { Menu, MenuItem }
 import widgets/toasts
 import ../../share/money { Currency }
@@ -9,6 +9,7 @@ import ../../src/cards { Card }
 import ../../src/commissions
 import ../../src/studio { Studio }
 import ../../src/work { Hold }
+import ./form_dialog { FormDialog }
 import ./layout { DialogButtons, Field }
 import ./meter { Meter }
 
@@ -85,7 +86,7 @@ pub view StageActions(card: Card, studio: Studio, on.revise) {
 view OverrideDialog(card: Card, currency: Currency, on.close) {
   live decision = calls.deciding_on(Hold { terms: card.terms, over_by: card.payment_to_release })
 
-  <Dialog aria-label="Override the hold" on.close={on.close()}>
+  <FormDialog label="Override the hold" on.close={on.close()}>
     <form
       on.submit={
         await Server.work.start_anyway(@decision.seen, form)
@@ -105,5 +106,5 @@ view OverrideDialog(card: Card, currency: Currency, on.close) {
       </p>
       <DialogButtons save="Override and start" on.cancel={on.close()}/>
     </form>
-  </Dialog>
+  </FormDialog>
 }

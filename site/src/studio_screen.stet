@@ -3,13 +3,13 @@
 import avatar { Avatar }
 import editing { Draft }
 import icons { Icon }
-import widgets/dialog { Dialog }
 import widgets/menus { Menu, MenuItem }
 import widgets/toasts
 import ../../share/money { Currency }
 import ../../src/people { Person }
 import ../../src/roles { Role }
 import ../../src/studio
+import ./form_dialog { FormDialog }
 import ./layout { DialogButtons, Field, Shell, role_label }
 
 view StudioScreen() at "/studio" in Shell {
@@ -78,7 +78,7 @@ view AccessItems(person: Person) {
 view RenameDialog(person: Person, on.close) {
   var draft = Draft.of(person.name)
 
-  <Dialog aria-label="Rename someone" on.close={on.close()}>
+  <FormDialog label="Rename someone" on.close={on.close()}>
     <form
       edits={edit @draft}
       key={person.id}
@@ -92,7 +92,7 @@ view RenameDialog(person: Person, on.close) {
       <p class="hint">"Their earlier payments and lines of history will show this name too."</p>
       <DialogButtons save="Save name" on.cancel={on.close()}/>
     </form>
-  </Dialog>
+  </FormDialog>
 }
 
 view InviteForm() {
