@@ -4,7 +4,9 @@ import calls { Edit }
 import test_tabs { BrowserTab, css }
 import server/scenarios { TestClient }
 import ./account { signed_in }
-import ./helpers { add_client, add_commission, move_last_payment, override_hold, pay, planned }
+import ./helpers {
+  add_client, add_commission, deliver_stage, move_last_payment, override_hold, pay, planned,
+}
 import ./main { play }
 import ./people { invited }
 
@@ -109,6 +111,9 @@ test "nor does a schedule of the largest fees, with planned starts, wherever it'
     (ida, _, id) = wordy_studio()
     largest = planned("K".repeat(120), 999_999_999.99, "2028-09-30", start: "2028-09-28")
     add_commission(ida, id, title, List.filled(12, largest))
+    add_commission(ida, id, title, [planned("Poster", 999_999_999.99, "2026-09-30")])
+    override_hold(ida, "Poster")
+    deliver_stage(ida, "Poster")
     tab = ida.open_tab("/queue")
     tab.resize(each(1280, 390), 800)
     addresses: List<Text> = ["/chase", "/coming-up", "/clients/{id}?show=schedule"]
@@ -120,7 +125,7 @@ test "nor does a schedule of the largest fees, with planned starts, wherever it'
     line_height = tab.bounding_box(css(".balance .number")).height
     expect tab.bounding_boxes(css(".payment")).all(box => box.height <= line_height)
     tab.click("New commission")
-    expect tab.count(css("dialog .schedule")) == 1 and overflowing(tab) == []
+    expect tab.count(css("dialog .schedule .debt")) == 1 and overflowing(tab) == []
   })
 }
 

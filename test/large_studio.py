@@ -7,6 +7,7 @@ from decimal import Decimal
 from harness import call, start_server
 
 CLIENTS, STAGES, PAYMENTS, REPEATS, LONG_JOB = 100, 20, 5, 200, 5000
+FINISHED, MOVES = 500, 500
 LARGEST = Decimal("999999999.99")
 
 
@@ -94,6 +95,37 @@ def check_moves():
         assert received == LARGEST * REPEATS + CLIENTS * Decimal("0.15")
 
 
+def check_long_trail():
+    """Passes one payment round the clients, the first of whom is still asked about it."""
+    ids = [client["id"] for client in call("clients/list")]
+    receipt = {"amount": 7, "received_on": "2020-01-01", "reference": ""}
+    call("payments/record", client_id=ids[0], receipt=receipt)
+    for number in range(1, MOVES):
+        [shown] = call("repeats/lookalikes", client_id=ids[0], receipt=receipt)
+        call("payments/move", id=shown["id"], seen=receipt, to_id=ids[number % CLIENTS], reason="")
+    [shown] = timed("repeats/lookalikes", client_id=ids[0], receipt=receipt)
+    assert shown["moved_to"] == f"Client {CLIENTS - 1}"
+    call("payments/void", id=shown["id"], seen=receipt, reason="")
+
+
+def check_debts():
+    """Adds a client who owes for many finished commissions, each due before the one added before it."""
+    client_id = call("clients/add", details={"name": "Slow payer", "limit": LARGEST})
+    for i in range(FINISHED):
+        stages = [{"row": 0, "details": {"title": "Art", "fee": 10, "due": f"{2026 - i}-01-01"}}]
+        call("commissions/add", commission={"client_id": client_id, "title": f"{i:W>120}", "stages": stages})
+    for commission in call("clients/one", id=client_id)["commissions"]:
+        terms = commission["stages"][0]["terms"]
+        call("work/start", seen=terms)
+        call("work/deliver", seen=terms | {"status": "started"})
+    call("payments/record", client_id=client_id, receipt={"amount": 14, "received_on": "2020-01-01", "reference": ""})
+
+    schedule = timed("schedules/of_client", client_id=client_id)
+    assert [debt["amount"] for debt in schedule["debts"]] == [0, 6] + [10] * (FINISHED - 3) + [0]
+    theirs = [row["installment"] for row in timed("schedules/coming_up") if row["client_id"] == client_id]
+    assert [row["amount"] for row in theirs] == [6] + [10] * (FINISHED - 2)
+
+
 server = start_server()
 try:
     call("account/sign_in", email="ida@example.com", password="a-password")
@@ -102,9 +134,11 @@ try:
     server.wait()
     server = start_server()
     check()
+    check_long_trail()
     repeat()
     check_schedules()
     check_moves()
+    check_debts()
 except urllib.error.HTTPError as refusal:
     raise SystemExit(f"{refusal.url}: {refusal.code} {refusal.read().decode()}")
 finally:
