@@ -51,7 +51,8 @@ test "a new commission leaves an old debt on its date, in the form and once it's
     tab.type("Fee", "50")
     tab.type("Due", "2027-12-01")
     shown = lines(tab)
-    expect shown == [card_needs_nothing, "Poster Oct 1, 2026 $800.00", "Balance Dec 1, 2027 $50.00"]
+    expect shown
+      == [card_needs_nothing, "Poster Finished Oct 1, 2026 $800.00", "Balance Dec 1, 2027 $50.00"]
     tab.click("Save commission")
     expect schedule(ida, elk) == shown
   })
@@ -75,13 +76,14 @@ test "delivering the new work changes neither amount, and payments go to the old
   play(() => {
     (ida, elk) = elk_owes()
     add_card(ida, elk)
-    unpaid: List<Text> = ["Poster Oct 1, 2026 $800.00", "Balance Dec 1, 2027 $50.00"]
+    unpaid: List<Text> = ["Poster Finished Oct 1, 2026 $800.00", "Balance Dec 1, 2027 $50.00"]
     start_stage(ida, "Sketches")
     expect schedule(ida, elk) == unpaid
     deliver_stage(ida, "Sketches")
     expect schedule(ida, elk) == unpaid
     _ = pay(ida, elk, 300)
-    expect schedule(ida, elk) == ["Poster Oct 1, 2026 $500.00", "Balance Dec 1, 2027 $50.00"]
+    expect schedule(ida, elk)
+      == ["Poster Finished Oct 1, 2026 $500.00", "Balance Dec 1, 2027 $50.00"]
     _ = pay(ida, elk, 520)
     expect schedule(ida, elk) == ["Balance Dec 1, 2027 $30.00"]
   })
@@ -94,7 +96,7 @@ test "a stage's payment stays as it was, and the message lists everything by dat
     tab = ida.open_tab("/clients/{elk}?show=schedule")
     expect lines(tab) == [
       "Sketches Card Dec 1, 2027 Due date $300.00 $300.00",
-      "Poster Oct 1, 2026 $800.00",
+      "Poster Finished Oct 1, 2026 $800.00",
       "Balance Dec 1, 2027 $200.00",
     ]
     tab.click("Draft a message")
@@ -115,7 +117,7 @@ test "a line only takes as much as the balance has" {
     _ = ida.send(Server.clients.update(elk, Edit.of(was, ClientDetails { ..was, limit: 100 })))
     expect schedule(ida, elk) == [
       "Sketches Card Dec 1, 2027 Due date $750.00 $750.00",
-      "Poster Oct 1, 2026 $100.00",
+      "Poster Finished Oct 1, 2026 $100.00",
       "Balance Dec 1, 2027 $0.00",
     ]
     expect holds(ida) == ["Sketches 750.00"]
@@ -139,13 +141,13 @@ test "payments count toward finished commissions by date, and then in the order 
     add_card(ida, elk)
     balance = "Balance Dec 1, 2027 $50.00"
     expect schedule(ida, elk)[1..]
-      == ["Poster Oct 1, 2026 $800.00", "Flyer Nov 1, 2026 $100.00", balance]
+      == ["Poster Finished Oct 1, 2026 $800.00", "Flyer Finished Nov 1, 2026 $100.00", balance]
     _ = pay(ida, elk, 850)
-    expect schedule(ida, elk)[1..] == ["Flyer Nov 1, 2026 $50.00", balance]
+    expect schedule(ida, elk)[1..] == ["Flyer Finished Nov 1, 2026 $50.00", balance]
 
     add_finished(ida, elk, "Badge", 10, "2026-11-01")
     add_finished(ida, elk, "Menu", 20, "2026-09-01")
     expect schedule(ida, elk)[1..]
-      == ["Flyer Nov 1, 2026 $70.00", "Badge Nov 1, 2026 $10.00", balance]
+      == ["Flyer Finished Nov 1, 2026 $70.00", "Badge Finished Nov 1, 2026 $10.00", balance]
   })
 }

@@ -192,7 +192,7 @@ test "it follows the client that she chooses, what she types and what others rec
     expect tab.count(css(".schedule")) == 0
     tab.type("Client", "Owl")
     expect column(tab, 3) == ["$1,100.00"] and balance(tab) == ["Balance", "Aug 1, 2027", "$0.00"]
-    expect tab.texts(css(".debt")) == ["Atlas Feb 1, 2027 $100.00"]
+    expect tab.texts(css(".debt")) == ["Atlas Finished Feb 1, 2027 $100.00"]
 
     tab.type("Client", "Fox")
     type_stage(tab, 2, "Flyer", "50", "2027-04-15")

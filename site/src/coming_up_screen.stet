@@ -90,7 +90,7 @@ data Subject { id: Text, title: Text, detail: Text? }
 fn Subject.new(row: Upcoming) -> Subject {
   match row.installment.purpose {
     :stage(it) => Subject { id: it.id, title: it.title, detail: it.commission }
-    :finished(it) => Subject { id: it.id, title: it.title, detail: "Finished commission" }
+    :finished(it) => Subject { id: it.id, title: it.title, detail: "Finished" }
     :balance => Subject { id: row.client_id, title: "Balance", detail: none }
   }
 }

@@ -41,7 +41,9 @@ pub view ScheduleTable(schedule: Schedule, currency: Currency) {
 // These two kinds of row end each page of the table, and aren't part of the running total.
 view DebtRow(debt: Debt, currency: Currency) {
   <tr class="debt">
-    <td class="wrap"><b>{debt.commission.title}</b></td>
+    <td class="wrap">
+      <div class="two-lines"><b>{debt.commission.title}</b><small>"Finished"</small></div>
+    </td>
     <td>{locale.date(debt.commission.date)}</td>
     <td class="numeric"><span class="number payment">{currency.format(debt.amount)}</span></td>
     <td></td>
