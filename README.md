@@ -4,8 +4,8 @@ A work queue for a freelance illustrator and her bookkeeper. She divides commiss
 
 - **Queue** has the stages that are ready, on hold and in progress. She starts and delivers them there, or overrides a hold.
 - **To chase** lists the held stages by due date, each with its payment and what it takes with the stages before it, and drafts a reminder to the client.
-- **Coming up** has every client's scheduled payments and balances: what's overdue, and then each month's.
-- **Clients** shows where each stands against their limit, with their commissions, payment schedule, payments and history. The schedule says what to ask for and when, so that no hold strikes, and drafts a message from that. The form for a new commission shows it as it would be.
+- **Coming up** has every client's scheduled payments, unpaid finished commissions and balances: what's overdue, and then each month's.
+- **Clients** shows where each stands against their limit, with their commissions, payment schedule, payments and history. The schedule says what to ask for and when, so that no hold strikes, and drafts a message from that. What's owed for a finished commission keeps its own date there. The form for a new commission shows it as it would be.
 - **Payments** is where money is recorded, corrected, voided, moved to the client who really paid it, and downloaded. The form asks before it saves a possible repeat.
 - **Studio** is where she invites and names people, and chooses the currency until the first payment.
 
@@ -21,9 +21,9 @@ Start reading at share/limit.stet, which has the rule, and src/state.stet, which
 ## What's proved
 The proofs are about what the server saves and sends. How the page reads what's typed, what it shows, and the spreadsheet are only tested. `stet prove` trusts the store to keep its rows, and sign-in to say who has which role.
 
-A payment is a *possible repeat* if its client has another of the same amount that isn't void, dated at most five days before or after it.
+A payment is a *possible repeat* if there's another of the same amount, dated at most five days before or after it, that counts for its client, or was moved away from them and still counts for someone else.
 
-**For every change,** including any kind that's added later. Each of these is also checked as a change is saved (src/state.stet).
+**For every change,** including any kind that's added later. Each of these is also checked as a change is saved (src/state.stet), apart from the comparison with payments that were moved away.
 - No stage starts, and no started stage's fee goes up, unless that leaves the client within their limit. The one exception is a start with an override.
 - Only the illustrator overrides a hold. The override is saved in her name, and says just how far over the limit it went, which is at least a cent. It stays as it was saved until the stage is put back.
 - Only she changes clients, limits, commissions, stages and anyone's name, and the currency until the first payment. A viewer changes no payment.
@@ -35,7 +35,7 @@ A payment is a *possible repeat* if its client has another of the same amount th
 - A move adds a line to both clients' histories, each with the payment and the name that the other client had then.
 - A void payment is never changed again, and that includes the row that a move leaves.
 - A payment always names whoever recorded it or moved it there. It's never given a future date, which is one that hasn't begun in any time zone.
-- A possible repeat that's recorded, moved in, or given a new amount or date is marked as separate from each payment that it resembles. That a person confirmed this is proved only for today's calls, below.
+- A possible repeat that's recorded, moved in, or given a new amount or date is marked as separate from each payment that it resembles. That includes any that had left its client, however many times it has been moved since, and by whichever release. That a person confirmed this is proved only for today's calls, below.
 - A change that touches a payment adds at least one line to that client's history. A line has who made the change and when, and is never edited.
 - A new limit adds a line with that limit. A start, a delivery, the undoing of either and a new fee for started work each add a line of that kind, with the stage's title and any amounts. If one change ever did the same to two stages with the same titles, the proof would accept one line for both.
 - A client is only deleted if their history has nothing but limits.
@@ -52,16 +52,18 @@ These are about changes, so they don't vouch for rows that an earlier release sa
 **For a client's schedule,** as the server sends it (src/schedules.stet).
 - It has each of their waiting stages once, with its own title, fee and dates, and no other. They go by planned start or else due date, then by due date, and then by id.
 - Each running total is the sum of the payments down to its row. With that paid and the stages above started, the stage fits the limit. With a cent less it doesn't, unless the total is nothing.
-- The payments and the balance add up to exactly the fees of all their stages, less what they've paid. The balance is dated by the latest due date of any of their stages.
+- It has each of their finished commissions once, with its own title, its stages' fees and their latest due date, and no other. They go by date, and then by id.
+- A finished commission that's dated before the balance gets just what's unpaid of it, once their payments have gone to those before it, and as far as the balance goes. Any other gets nothing.
+- The payments, the finished commissions' lines and the balance add up to exactly the fees of all their stages, less what they've paid. The balance is dated by the latest due date of any of their stages.
 - It's only a forecast. The queries that work it out can't save anything, and an edit to a stage that leaves its fee alone never starts, holds or releases any stage.
 - To chase gets the queue's held stages, and their clients' schedules. A stage's running total is never less than its smallest payment. The amounts that a reminder lists add up to that running total, but the date and the stage beside each are only tested.
-- Coming up is in order of date, and has no row for zero or less. The rest of it is only tested: that no payment or balance is missing, that each has the right client, date and amount, and the order within a day.
+- Coming up is in order of date, and has no row for zero or less. The rest of it is only tested: that no payment, finished commission or balance is missing, that each has the right client, date and amount, and the order within a day.
 
 **For particular calls,** from someone whose role allows them and whose screen isn't out of date. Noticing that a screen is out of date is only tested.
 - A stage that's ready can be started, a hold can be overridden, and work in progress can be delivered. Each changes that one stage, and an override saves the amount that she was shown.
 - A payment can be recorded for any client, and one that isn't void can be corrected or voided. It's only refused for a future date, a possible repeat that isn't confirmed, or an exact repeat (below). It's saved as it was typed, and no other payment changes.
 - A payment that isn't void can be moved to any other client, and is only refused for those same reasons. It goes to the client who was chosen, who gains just what the first one loses. No other payment changes, nor what any other client has paid. Both lines of history have the reason that was typed.
-- A possible repeat is only recorded, or made by a correction or a move, if the call names every payment that it resembles, with the amount, date and reference that each has now. The list that the form is sent has just those payments. That the form shows them, with who recorded each, and waits for an answer, is only tested.
+- A possible repeat is only recorded, or made by a correction or a move, if the call names every payment that it resembles, with the amount, date and reference that each has now. The list that the form is sent has just those payments, and names the client who now has each that was moved away. That the form shows each once, with who recorded each, and waits for an answer, is only tested.
 - Recording, correcting or voiding a payment saves a line of history with that payment, as it was and as it is, and an override saves one with the stage's fee and how far over it went. Each has any reason that was typed.
 - Anyone in the studio who asks for a client's history gets a row for every line. That the row gives the saved person, time and reason, and describes the change rightly, is only tested.
 - An edit to a stage or a client, if it's accepted, is saved as it was typed.
@@ -75,24 +77,35 @@ A payment, a correction or a move is refused if it would leave a client with two
 The form only asks about the same amount from the same client, dated at most five days apart. So one transfer is credited twice, with no warning and even under the same reference, if it's entered again:
 - with a date six or more days away;
 - with another amount, as after a typo or a bank's fee, or in parts;
-- under another client, including one who was saved under two spellings, or the one that it was moved away from.
+- under another client, including one who was saved under two spellings, unless it was once theirs.
 
-Nor does anything point out a repeat that an earlier release saved, or that someone wrongly confirmed. The bookkeeper has to spot those, and void them.
+Correcting a payment that was moved doesn't compare it with the payments of the clients it left. Nor does anything point out a repeat that an earlier release saved, or that someone wrongly confirmed. The bookkeeper has to spot those, and void them.
+
+## Limits
+- A matching reference alone brings no question.
+- A client can work out their limit from a schedule's message. Whenever a stage needs a payment, the balance and any finished commissions add up to it.
+- The spreadsheet puts an apostrophe before a reference such as 004512.
+- Refunds aren't recorded.
+- A lowered fee for work that has started can only go back up within the limit.
+- Renaming a person, or deleting a waiting commission, isn't in the history.
+- A voided payment still fixes the currency.
 
 ## What's only tested
 - That the other valid calls are accepted and do what was asked: adding, editing and deleting clients, commissions and stages, and undoing a start or a delivery. So are the figures and lists in Clients and on a client's page (apart from the schedule), the list of payments, the name after "Moved to", and which stages a payment or a move is said to release.
-- src/model.tests compares most of that with a plain notebook, src/notebook.tests, over generated steps by all three roles. That includes each schedule and Coming up, and at the end it pays each schedule out, a cent short and then in full. It leaves renaming, and deleting a client, to other tests.
+- src/model.tests compares most of that with a plain notebook, src/notebook.tests, over generated steps by all three roles. That includes each schedule and Coming up, and at the end it pays each schedule out, a cent short and then in full. Two more runs pass payments among three clients, and check that later work never takes a debt out of both Overdue and To chase. It leaves renaming, and deleting a client, to other tests.
 - That a new stage has the planned start that was typed, and keeps it when it's put back. That the form for a new commission shows the schedule that saving gives. The groups and totals in Coming up, and the words of each message, which leave out the limit.
 - That each role is refused the rest, that no reply to a visitor depends on the books, and that only the illustrator can tell someone's address.
 - Screens that are out of date, two people acting at once, a failing disk and restarts, and that a save whose reply was lost is made once.
 - That a form keeps what's typed in it while other people's changes move its row, and that a search finds whatever a table shows.
+- That Escape or a click outside asks before it closes any form or message that has been changed.
+- That a payment's form starts from the day it's opened, and accepts that day, at midnight and when the clock jumps. The jumps are simulated.
 - That the longest titles, names and references push nothing out of view, at 1,280 and 390 pixels wide. That a schedule's balance lines up with its columns, and that Save and Cancel stay in view in the form for a new commission.
 - The spreadsheet, and the page, whose figures and lists are read back and compared with sums done by hand.
 
-Every list is sent whole, which suits one studio. test/large_studio.py runs the server with 7,000 stages. test/old_data.py opens data that the release before schedules saved, and test/old_payments.py does the same for the release before moves.
+Every list is sent whole, which suits one studio. test/large_studio.py runs the server with 7,000 stages. test/old_data.py opens data that the release before schedules saved, test/old_payments.py does the same for the release before moves, and test/old_moves.py for the first with moves.
 
 ## Stet's parts
-The page uses the look, data_table, dialog, menus, tabs, toasts and icons. It leaves out sortable, since the rule and the due dates decide where a card goes, combobox, since one illustrator's clients fit in a plain select, and relative_time, since books need exact dates. A commission's stages are a list inside its card and not a data_table, since there are only a few, with no headings to sort by. Coming up has a data_table for each group and not one GroupedTable, which scrolls in a box of its own and has no pages.
+The page uses the look, data_table, dialog, menus, tabs, toasts and icons. It leaves out sortable, since the rule and the due dates decide where a card goes, combobox, since one illustrator's clients fit in a plain select, and relative_time, since books need exact dates. A commission's stages are a list inside its card and not a data_table, since there are only a few, with no headings to sort by. Coming up has a data_table for each group and not one GroupedTable, which scrolls in a box of its own and has no pages. The question before discarding is an AlertDialog and not `dialog.confirm`, so that it goes with its form and can handle Escape itself.
 
 ## Putting it online
 Stet's pages are experimental, and `stet doc KNOWN.pages` lists their known bugs.

@@ -354,8 +354,8 @@ test "the server allows and shows just what a notebook would" (
   })
 }
 
-// The steps above seldom move a payment twice, or enter it again. These only handle payments, which
-// mostly look alike, and each picks one that still counts.
+// The first test seldom moves a payment twice, or enters it again. These only handle payments,
+// which mostly look alike, and each picks one that still counts.
 type Chore = pay | correct | void | move | move_latest
 data Errand { chore: Chore, payment: Pick, client: Pick, slip: Pick, answer: Answer }
 
@@ -382,8 +382,9 @@ fn Errand.step(self, book: Notebook) -> Step {
   }
 }
 
-test "so it does as payments that look alike are passed among three clients" (errands: [Errand; 30])
-    with scenarios {
+test "it matches the notebook as payments that look alike are passed among three clients" (
+  errands: [Errand; 30],
+) with scenarios {
   set_time_limit(5m)
   play(() => {
     var studio = open_studio([0, 0, 0])
@@ -410,8 +411,8 @@ fn Studio.expect_no_debt_is_put_off(self, client: Int) {
   }
 }
 
-// Nor do the steps above often finish a commission. Here each is mostly finished as it's added.
-test "so it does as commissions are finished, and later work puts off no debt" (
+// The first test seldom finishes a commission. Here each is mostly finished as it's added.
+test "it matches the notebook as commissions are finished, and later work puts off no debt" (
   limit: u8,
   commissions: [(Plan, Plan, Pick); 6],
   slips: [Slip; 3],
