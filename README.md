@@ -84,10 +84,12 @@ Correcting a payment that was moved doesn't compare it with the payments of the 
 ## Limits
 - A matching reference alone brings no question.
 - A client can work out their limit from a schedule's message. Whenever a stage needs a payment, the balance and any finished commissions add up to it.
-- The spreadsheet puts an apostrophe before a reference such as 004512.
+- Paying a finished commission's line may not clear it, if the line was cut to what the balance has. With a limit of $100, an unpaid $800 poster and a waiting $50 stage, the poster's line is $100. Paying that lowers the stage's $750 to $650, and the line stays.
+- The spreadsheet puts an apostrophe before a reference such as 004512. It leaves one such as MAR12 alone, though the program that opens it may take that for a date.
 - Refunds aren't recorded.
 - A lowered fee for work that has started can only go back up within the limit.
 - Renaming a person, or deleting a waiting commission, isn't in the history.
+- The history of a client whom an earlier release deleted isn't shown, though its lines are still saved.
 - A voided payment still fixes the currency.
 
 ## What's only tested

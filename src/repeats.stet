@@ -120,7 +120,7 @@ fn is_twin(a: Receipt, b: Receipt) -> Bool {
 
 // ## For the claims
 
-// This is rule 12 in NOTES.md.
+// This is rule 10 in NOTES.md.
 spec fn resembles(db: State, client_id: Str, receipt: Receipt, own_id: Text?, id: Str) -> Bool {
   other = saved(db, id) else return false
   own_id != id
