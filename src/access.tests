@@ -1,4 +1,4 @@
-import calls { Edit, Seen }
+import calls { Seen }
 import server/access_test { Customer }
 import server/request_search
 import server/scenarios { TestClient, anonymous }
@@ -7,7 +7,7 @@ import ./account { signed_in }
 import ./clients { ClientDetails }
 import ./helpers {
   add_client, add_commission, card_of, move_last_payment, override_hold, pay, planned, receipt,
-  start_stage,
+  set_limit, start_stage,
 }
 import ./main { play }
 import ./people { invited }
@@ -100,12 +100,7 @@ fn add_some_work(ida: TestClient, name: Str) {
   plan = [planned("{name} roughs", 2), planned("{name} ink", 1), planned("{name} color", 9)]
   client_id = add_client(ida, "{name} books", 5)
   add_commission(ida, client_id, "{name} atlas", plan)
-  details = ClientDetails { name: "{name} books", email: none, limit: 5 }
-  _ = ida.send(Server.clients.update(client_id, Edit.of(details, ClientDetails {
-    ..details,
-    limit: 4,
-  })))
-
+  set_limit(ida, client_id, 4)
   _ = pay(ida, client_id, 1, "{name} deposit")
   start_stage(ida, "{name} roughs")
 }

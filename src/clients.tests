@@ -4,7 +4,8 @@ import server/scenarios { TestClient }
 import ./account { signed_in }
 import ./commissions
 import ./helpers {
-  add_client, add_commission, card_of, holds, override_hold, pay, planned, put_back, start_stage,
+  add_client, add_commission, card_of, holds, override_hold, pay, planned, put_back, rename_client,
+  set_limit, start_stage,
 }
 import ./history
 import ./main { play }
@@ -86,8 +87,7 @@ test "a client can't be given another's name" {
   play(() => {
     ida = signed_in("ida")
     (fox, _) = (add_client(ida, "Fox", 5), add_client(ida, "Owl", 5))
-    renaming = Edit.of(named_fox(5), ClientDetails { ..named_fox(5), name: "owl" })
-    expect ida.send(Server.clients.update(fox, renaming)) fails e
+    expect rename_client(ida, fox, "owl") fails e
       and e.message == "You already have a client called Owl."
   })
 }
@@ -177,11 +177,10 @@ test "a client with two limits, and a commission that was deleted before it star
   play(() => {
     ida = signed_in("ida")
     hare = add_client(ida, "Hare", 100)
-    was = ida.send(Server.clients.one(hare)).details
-    now = ida.send(Server.clients.update(hare, Edit.of(was, ClientDetails { ..was, limit: 50 })))
+    set_limit(ida, hare, 50)
     add_commission(ida, hare, "Book", [planned("Cover", 500)])
     delete_commission_of(ida, "Cover")
-    ida.send(Server.clients.delete(hare, Seen.of(now)))
+    ida.send(Server.clients.delete(hare, Seen.of(ida.send(Server.clients.one(hare)).details)))
     expect ida.send(Server.clients.list()).is_empty()
   })
 }

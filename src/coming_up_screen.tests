@@ -3,6 +3,7 @@ import server/scenarios { TestClient, becomes_true, wait }
 import ./account { signed_in }
 import ./helpers { add_client, add_commission, last_payment, pay, planned, receipt }
 import ./main { play }
+import ./page_helpers { column }
 import ./people { invited }
 import ./sample { add_fox, add_owl }
 
@@ -23,10 +24,6 @@ fn groups(tab: BrowserTab) -> List<Text> {
   totals = tab.texts(css(".group > header b"))
   names = tab.texts(css(".group h2"))
   List.filled_by(names.size, i => "{names[i]} {totals[i]}")
-}
-
-fn column(tab: BrowserTab, number: Int, part: Str = "") -> List<Text> {
-  tab.texts(css("tbody td:nth-child({number}) {part}"))
 }
 
 test "a viewer sees what's overdue and each month's payments, and can't record one" {

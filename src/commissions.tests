@@ -2,10 +2,11 @@ import test_tabs { BrowserTab, css }
 import server/scenarios { TestClient, wait }
 import ./account { signed_in }
 import ./helpers {
-  add_client, add_commission, card_of, holds, override_hold, planned, ready_titles, start_stage,
+  add_client, add_commission, card_of, holds, newest_line, override_hold, planned, ready_titles,
+  start_stage,
 }
 import ./main { play }
-import ./history
+import ./page_helpers { type_stage }
 
 with scenarios
 
@@ -38,7 +39,7 @@ test "a started stage's fee is only raised as far as the limit" {
     expect set_fee(ida, "Sketches", 1000.01) fails e and e.message.contains("$0.01 over the limit")
     set_fee(ida, "Sketches", 1000)
     expect holds(ida) == ["Cover 400.00"]
-    expect ida.send(Server.history.list(fox))[0].what
+    expect newest_line(ida, fox).what
       == "Changed the fee for Sketches (Book) from $600.00 to $1,000.00"
   })
 }
@@ -87,12 +88,6 @@ test "a commission is only deleted if none of it has started, and she has seen a
 
 // ## Through the page
 
-fn type_stage(tab: BrowserTab, number: Int, fee: Str, due: Str) {
-  row = "fieldset[aria-label='Stage {number}']"
-  tab.type(css("{row} input[inputmode=decimal]"), fee)
-  tab.type(css("{row} input[type=date][required]"), due)
-}
-
 test "a new studio is shown where to begin, and then plans its first commission" with test_tabs {
   play(() => {
     ida = signed_in("ida")
@@ -108,8 +103,7 @@ test "a new studio is shown where to begin, and then plans its first commission"
     type_stage(tab, 1, "300", "2027-03-10")
     tab.click("Remove stage 2")
     tab.click("Add a stage")
-    tab.type(css("fieldset[aria-label='Stage 2'] > :first-child input"), "Cover")
-    type_stage(tab, 2, "-5", "2027-04-01")
+    type_stage(tab, 2, "-5", "2027-04-01", title: "Cover")
     tab.click("Save commission")
     expect tab.is_visible("Enter an amount from 0 to 999,999,999.99.")
     type_stage(tab, 2, "1200.50", "2027-04-01")

@@ -1,8 +1,9 @@
 // Escape and a click outside ask before they throw away what was typed.
 import test_tabs { BrowserTab, css }
 import server/scenarios
-import ./helpers { add_commission, click_outside, planned }
+import ./helpers { add_commission, planned }
 import ./main { play }
+import ./page_helpers { click_outside }
 import ./sample { Mixup, mixed_up_studio }
 
 with scenarios, test_tabs

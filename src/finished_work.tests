@@ -1,12 +1,13 @@
 // What's owed for a finished commission keeps its own date when the client has later work.
-import calls { Edit }
 import test_tabs { BrowserTab, css }
 import server/scenarios { TestClient }
 import ../share/money { Amount }
 import ./account { signed_in }
-import ./clients { ClientDetails }
+import ./clients
 import ./commissions
-import ./helpers { add_client, add_commission, deliver_stage, holds, pay, planned, start_stage }
+import ./helpers {
+  add_client, add_commission, deliver_stage, holds, pay, planned, set_limit, start_stage,
+}
 import ./main { play }
 
 with scenarios, test_tabs
@@ -113,8 +114,7 @@ test "a line only takes as much as the balance has" {
     (ida, elk) = elk_owes()
     add_finished(ida, elk, "Free flyer", 0, "2026-09-01")
     add_card(ida, elk)
-    was = ida.send(Server.clients.one(elk)).details
-    _ = ida.send(Server.clients.update(elk, Edit.of(was, ClientDetails { ..was, limit: 100 })))
+    set_limit(ida, elk, 100)
     expect schedule(ida, elk) == [
       "Sketches Card Dec 1, 2027 Due date $750.00 $750.00",
       "Poster Finished Oct 1, 2026 $100.00",

@@ -1,12 +1,12 @@
 // Shorthand for scenes, which call the server as the page would. They start on 2027-03-01.
 import calls { Edit, Seen }
-import test_tabs { BrowserTab, css }
 import time
 import server/scenarios { TestClient }
 import ../share/money { Amount }
 import ./cards { Card }
 import ./clients { ClientDetails }
 import ./commissions { NewCommission, NewStage, StageDetails }
+import ./history { HistoryRow }
 import ./payments { PaymentRow, Receipt }
 import ./queue
 import ./records { Received }
@@ -19,6 +19,23 @@ pub fn day(text: Str) -> time.Date { time.Date.parse(text) else panic("that isn'
 // Returns the client's id.
 pub fn add_client(ida: TestClient, name: Str, limit: Amount) -> Text {
   ida.send(Server.clients.add(ClientDetails { name, email: none, limit }))
+}
+
+pub fn set_limit(person: TestClient, client_id: Str, limit: Amount) {
+  edit_client(person, client_id, was => ClientDetails { ..was, limit })
+}
+
+pub fn rename_client(person: TestClient, client_id: Str, name: Str) {
+  edit_client(person, client_id, was => ClientDetails { ..was, name })
+}
+
+fn edit_client(person: TestClient, client_id: Str, change: fn(ClientDetails) -> ClientDetails) {
+  was = person.send(Server.clients.one(client_id)).details
+  _ = person.send(Server.clients.update(client_id, Edit.of(was, change(was))))
+}
+
+pub fn newest_line(person: TestClient, client_id: Str) -> HistoryRow {
+  copy person.send(Server.history.list(client_id))[0]
 }
 
 pub fn planned(
@@ -134,11 +151,4 @@ pub fn void_last_payment(person: TestClient, reason: Str = "") {
 pub fn move_last_payment(person: TestClient, to_id: Str, reason: Str = "") -> List<Text> {
   row = last_payment(person)
   person.send(Server.payments.move(row.id, Seen.of(row.receipt), to_id, reason))
-}
-
-// Clicks just outside the dialog that's open. That needs a layout, so the test runs in Chromium.
-pub fn click_outside(tab: BrowserTab, dialog: Str = "dialog") {
-  tab.point_at(css(dialog), -8.0, 40.0)
-  tab.pointer_down()
-  tab.pointer_up()
 }

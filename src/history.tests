@@ -1,10 +1,8 @@
-import calls { Edit }
 import server/scenarios
 import ./account { signed_in }
-import ./clients { ClientDetails }
 import ./helpers {
   add_client, add_commission, correct_last_payment, deliver_stage, override_hold, pay, planned,
-  put_back, start_stage, void_last_payment,
+  put_back, set_limit, start_stage, void_last_payment,
 }
 import ./main { play }
 import ./people { invited }
@@ -44,8 +42,7 @@ test "lowering a limit adds one line, and so does putting a stage back" with sce
     fox = add_client(ida, "Fox", 100)
     add_commission(ida, fox, "Book", [planned("Cover", 80)])
     start_stage(ida, "Cover")
-    was = ida.send(Server.clients.one(fox)).details
-    _ = ida.send(Server.clients.update(fox, Edit.of(was, ClientDetails { ..was, limit: 50 })))
+    set_limit(ida, fox, 50)
     put_back(ida, "Cover")
     expect ida.send(Server.history.list(fox)).map(row => copy row.what) == [
       "Put Cover (Book) back in the queue",

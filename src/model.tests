@@ -5,9 +5,11 @@ import ../share/money { Money }
 import ../share/schedule { Installment }
 import ./account { signed_in }
 import ./cards { Card }
-import ./clients { ClientDetails, CommissionPlan }
+import ./clients { CommissionPlan }
 import ./commissions { StageDetails }
-import ./helpers { add_client, add_commission, day, pay_separately, planned, receipt, start_stage }
+import ./helpers {
+  add_client, add_commission, day, pay_separately, planned, receipt, set_limit, start_stage,
+}
 import ./history
 import ./main { play }
 import ./notebook {
@@ -92,11 +94,7 @@ fn Studio.send(self, person: TestClient, step: Step) -> Outcome {
       CommissionPlan { id, stages, .. } = @commission(@book(n))
       person.send(Server.commissions.delete(id, Seen.of(stages.map(card => copy card.terms))))
     }
-    :set_limit(n, limit) => {
-      was = person.send(Server.clients.one(@client_id(n))).details
-      change = Edit.of(was, ClientDetails { ..was, limit: Money.units(limit) })
-      _ = person.send(Server.clients.update(@client_id(n), change))
-    }
+    :set_limit(n, limit) => set_limit(person, @client_id(n), Money.units(limit))
     :pay(n, slip, answer) => {
       shown = person.send(Server.repeats.lookalikes(@client_id(n), typed(slip), none))
       return save_and_answer(shown, answer, confirmed => {

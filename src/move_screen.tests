@@ -1,9 +1,9 @@
 // Moving a payment, as it's done on the page.
-import calls { Edit }
 import test_tabs { BrowserTab, css }
 import server/scenarios { TestClient, becomes_true, wait }
-import ./clients { ClientDetails }
-import ./helpers { correct_last_payment, last_payment, move_last_payment, pay, receipt }
+import ./helpers {
+  correct_last_payment, last_payment, move_last_payment, newest_line, pay, receipt, rename_client,
+}
 import ./history
 import ./main { play }
 import ./sample { Mixup, mixed_up_studio }
@@ -37,12 +37,7 @@ test "the bookkeeper moves a payment, is told what it releases, and sees both ro
     tab.type("Search", "moved")
     expect becomes_true(2s, () => amounts(tab) == ["Moved to Owl $500.00"])
     expect tab.is_visible("Total $0.00") and tab.count(css("tbody button")) == 0
-    was = ida.send(Server.clients.one(owl)).details
-    _ = ida.send(Server.clients.update(owl, Edit.of(was, ClientDetails {
-      ..was,
-      name: "Owl Press",
-    })))
-
+    rename_client(ida, owl, "Owl Press")
     expect becomes_true(15s, () => amounts(tab) == ["Moved to Owl Press $500.00"])
   })
 }
@@ -118,7 +113,7 @@ test "she's asked about a possible repeat, and keeps her choice and her reason" 
     expect amounts(tab) == ["$500.00", "$500.00"]
     tab.click("Move payment")
     tab.click("It's separate")
-    line = copy bea.send(Server.history.list(owl))[0]
+    line = newest_line(bea, owl)
     expect line.what.ends_with("here from Fox, confirmed as separate") and line.reason == "Theirs"
   })
 }

@@ -6,11 +6,12 @@ import server/scenarios { TestClient }
 import ../share/money { Money }
 import ./clients
 import ./helpers {
-  correct_last_payment, holds, last_payment, move_last_payment, pay_separately, receipt,
-  void_last_payment,
+  correct_last_payment, holds, last_payment, move_last_payment, newest_line, pay_separately,
+  receipt, void_last_payment,
 }
 import ./history
 import ./main { play }
+import ./page_helpers { type_payment }
 import ./payments { Receipt }
 import ./repeats
 import ./sample { Mixup, mixed_up_studio }
@@ -116,22 +117,13 @@ test "it counts once if one person enters it again just as another moves it" {
 
 // ## Through the page
 
-fn enter_in_form(person: TestClient, client_id: Str) -> BrowserTab {
-  tab = person.open_tab("/clients/{client_id}")
-  tab.click("Record payment")
-  tab.type("Amount", "500")
-  tab.type("Received on", "2027-02-24")
-  tab.type("Reference (optional)", "INV-7")
-  tab.click("Save payment")
-  tab
-}
-
 fn question(tab: BrowserTab) -> List<Text> { tab.texts(css("dialog dialog :is(p, li > div)")) }
 
 test "the question says who has it now, and nothing is saved until it's answered" with test_tabs {
   play(() => {
     Mixup { bea, fox, .. } = moved_to_owl()
-    tab = enter_in_form(bea, fox)
+    tab = type_payment(bea, fox, "500", "INV-7", "2027-02-24")
+    tab.click("Save payment")
     expect question(tab) == [
       "This client used to have 1 payment of the same amount, within five days of this one.",
       "INV-7 Feb 24, 2027 · Recorded by bea It was moved, and Owl has it now.",
@@ -142,7 +134,7 @@ test "the question says who has it now, and nothing is saved until it's answered
     tab.click("Save payment")
     tab.click("It's separate")
     expect received(bea) == 1000
-    expect bea.send(Server.history.list(fox))[0].what
+    expect newest_line(bea, fox).what
       == "Recorded a payment of $500.00 (2027-02-24, INV-7), confirmed as separate"
   })
 }
@@ -153,7 +145,9 @@ test "it names the last client that it went to, and lists their own payments apa
     _ = move_last_payment(bea, hare)
     client_id = each(fox, owl)
     pay_separately(ida, client_id, receipt(500, "Check 12"))
-    expect question(enter_in_form(bea, client_id)) == [
+    tab = type_payment(bea, client_id, "500", "INV-7", "2027-02-24")
+    tab.click("Save payment")
+    expect question(tab) == [
       "This client already has 1 payment of the same amount, within five days of this one.",
       "Check 12 Mar 1, 2027 · Recorded by Illustrator",
       "This client used to have 1 payment of the same amount, within five days of this one.",

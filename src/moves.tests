@@ -5,8 +5,8 @@ import server/scenarios { TestClient, anonymous, kill, start, wait }
 import ../share/money { Money }
 import ./clients { ClientDetails }
 import ./helpers {
-  card_of, correct_last_payment, holds, last_payment, move_last_payment, pay_separately,
-  ready_titles, receipt, schedule_of, start_stage, void_last_payment,
+  card_of, correct_last_payment, holds, last_payment, move_last_payment, newest_line,
+  pay_separately, ready_titles, receipt, rename_client, schedule_of, start_stage, void_last_payment,
 }
 import ./history
 import ./main { play }
@@ -29,11 +29,6 @@ fn rows(person: TestClient) -> List<Text> {
     ending = row.moved_to.map(name => ", moved to {name}") else ""
     "{row.client} by {row.recorded_by}{if row.is_void { ", void" } else { "" }}{ending}"
   })
-}
-
-fn newest_line(person: TestClient, client_id: Str) -> Text {
-  line = copy person.send(Server.history.list(client_id))[0]
-  "{line.who}: {line.what} [{line.reason}]"
 }
 
 // How many lines of history Fox, Owl and Hare have.
@@ -79,23 +74,17 @@ test "both histories say who moved it and when, and the spreadsheet counts it on
     _ = move_last_payment(bea, owl, "Paid by Owl's parent company")
     expect bea.get("/payments.csv").body.lines()[1..]
       == ["2027-02-24,Fox,INV-7,,500.00,bea", "2027-02-24,Owl,INV-7,500.00,,bea"]
-    for id in [fox, owl] {
-      expect began <= bea.send(Server.history.list(id))[0].at <= Clock.now()
-    }
+    for id in [fox, owl] { expect began <= newest_line(bea, id).at <= Clock.now() }
 
     // The row follows a new name, and the history doesn't.
-    was = ida.send(Server.clients.one(owl)).details
-    _ = ida.send(Server.clients.update(owl, Edit.of(was, ClientDetails {
-      ..was,
-      name: "Owl Press",
-    })))
-
+    rename_client(ida, owl, "Owl Press")
     expect rows(bea) == ["Fox by bea, void, moved to Owl Press", "Owl Press by bea"]
     expect line_counts(bea) == [3, 2, 1]
-    expect newest_line(bea, fox)
-      == "bea: Moved a payment of $500.00 (2027-02-24, INV-7) to Owl [Paid by Owl's parent company]"
-    expect newest_line(bea, owl)
-      == "bea: Moved a payment of $500.00 (2027-02-24, INV-7) here from Fox [Paid by Owl's parent company]"
+    for (id, ending) in [(fox, "to Owl"), (owl, "here from Fox")] {
+      line = newest_line(bea, id)
+      expect line.what == "Moved a payment of $500.00 (2027-02-24, INV-7) {ending}"
+      expect line.who == "bea" and line.reason == "Paid by Owl's parent company"
+    }
   })
 }
 
@@ -201,10 +190,12 @@ test "one that resembles the other client's has to be confirmed, and only their 
     row = last_payment(bea)
     confirmed = bea.send(Server.repeats.lookalikes(owl, row.receipt, none))
     _ = bea.send(Server.payments.move(row.id, Seen.of(row.receipt), owl, "", confirmed: confirmed))
-    expect newest_line(bea, fox).ends_with("B) to Owl []")
-    expect newest_line(bea, owl).ends_with("B) here from Fox, confirmed as separate []")
+    expect newest_line(bea, fox).what.ends_with("B) to Owl")
+    expect newest_line(bea, owl).what.ends_with("B) here from Fox, confirmed as separate")
+    expect [fox, owl].all(id => newest_line(bea, id).reason == "")
     _ = move_last_payment(bea, hare)
-    expect newest_line(bea, hare).ends_with("B) here from Owl []")
+    expect newest_line(bea, hare).what.ends_with("B) here from Owl")
+      and newest_line(bea, hare).reason == ""
   })
 }
 

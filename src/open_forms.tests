@@ -4,13 +4,13 @@
 import calls { Edit }
 import test_tabs { BrowserTab, css, role }
 import server/scenarios { wait }
-import ./clients { ClientDetails }
 import ./commissions
 import ./helpers {
-  add_commission, card_of, click_outside, override_hold, pay, pay_separately, planned, put_back,
-  receipt, void_last_payment,
+  add_commission, card_of, override_hold, pay, pay_separately, planned, put_back, receipt,
+  set_limit, void_last_payment,
 }
 import ./main { play }
+import ./page_helpers { click_outside }
 import ./sample { Sample, busy_studio }
 
 // `clicks` opens the form, with a comma between its buttons. Most are about Larkspur Press.
@@ -68,10 +68,7 @@ fn Change.make(self, sample: Sample) {
         Edit.of(planned("Cover art", 1200, "2027-03-05"), planned("Cover art", 1200, "2029-01-01"))
       _ = ida.send(Server.commissions.update_stage(card_of(ida, "Cover art").terms.id, later))
     }
-    :limit_lowered => {
-      was = ida.send(Server.clients.one(larkspur)).details
-      _ = ida.send(Server.clients.update(larkspur, Edit.of(was, ClientDetails { ..was, limit: 0 })))
-    }
+    :limit_lowered => set_limit(ida, larkspur, 0)
     :page_of_holds =>
       add_commission(ida, juniper, "Deck", List.filled_by(25, i => planned("Card {i}", 9000)))
     :page_of_payments => {

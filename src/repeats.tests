@@ -5,11 +5,12 @@ import server/scenarios { TestClient, wait }
 import ./account { signed_in }
 import ./clients
 import ./helpers {
-  add_client, add_commission, correct_last_payment, holds, last_payment, pay_separately, planned,
-  receipt, void_last_payment,
+  add_client, add_commission, correct_last_payment, holds, last_payment, newest_line,
+  pay_separately, planned, receipt, void_last_payment,
 }
 import ./history
 import ./main { play }
+import ./page_helpers { type_payment }
 import ./people { invited }
 
 with scenarios
@@ -30,10 +31,6 @@ test "one transfer isn't credited again under another reference, or none" {
     expect bea.send(Server.payments.record(fox, again)) fails e and e.code == "possible_repeat"
     expect holds(bea) == ["Cover 300.00"] and bea.send(Server.history.list(fox)).size == 2
   })
-}
-
-fn newest_line(person: TestClient, client_id: Str) -> Text {
-  copy person.send(Server.history.list(client_id))[0].what
 }
 
 test "the same amount is asked about for five days on either side" {
@@ -57,7 +54,7 @@ test "a sixth day, another amount, another client or a void payment brings no qu
     )
     if is_first_void { void_last_payment(bea) }
     _ = bea.send(Server.payments.record(client_id, typed))
-    expect newest_line(bea, client_id).ends_with(", B)")
+    expect newest_line(bea, client_id).what.ends_with(", B)")
   })
 }
 
@@ -80,7 +77,7 @@ test "a confirmation outlasts the voiding of a payment that was shown, but not i
     expect bea.send(confirming) fails e and e.code == "possible_repeat"
     void_last_payment(ida)
     _ = bea.send(confirming)
-    expect newest_line(bea, fox) == "Recorded a payment of $100.00 (2026-12-02, B)"
+    expect newest_line(bea, fox).what == "Recorded a payment of $100.00 (2026-12-02, B)"
   })
 }
 
@@ -102,22 +99,13 @@ test "of two people who confirm at once, one is asked again" {
 
 // ## Through the page
 
-fn typed_in_form(person: TestClient, client_id: Str, reference: Str) -> BrowserTab {
-  tab = person.open_tab("/clients/{client_id}")
-  tab.click("Record payment")
-  tab.type("Amount", "100")
-  tab.type("Received on", "2026-12-01")
-  tab.type("Reference (optional)", reference)
-  tab
-}
-
 fn asked_about(tab: BrowserTab) -> List<Text> { tab.texts(css("dialog li > div")) }
 
 test "the form lists what a payment resembles, and saves nothing until that's confirmed"
     with test_tabs {
   play(() => {
     (_, bea, fox) = fox_has_paid_once()
-    tab = typed_in_form(bea, fox, "INV–9")
+    tab = type_payment(bea, fox, "100", "INV–9", "2026-12-01")
     tab.click("Save payment")
     expect tab.has_text(css("dialog"), "has already been recorded") and asked_about(tab) == []
 
@@ -136,7 +124,7 @@ test "the form lists what a payment resembles, and saves nothing until that's co
     tab.click("Save payment")
     tab.click("It's separate")
     expect holds(bea) == ["Cover 200.00"] and tab.count(css("dialog")) == 0
-    expect newest_line(bea, fox)
+    expect newest_line(bea, fox).what
       == "Recorded a payment of $100.00 (2026-12-01, INV 9), confirmed as separate"
   })
 }
@@ -146,7 +134,8 @@ test "she's asked again if another arrives, and her answer is saved once, whatev
   play(() => {
     (ida, (bea, _)) = (signed_in("ida"), invited("bea", :bookkeeper))
     fox = add_client(ida, "Fox", 100)
-    (hers, tab) = (typed_in_form(ida, fox, "A"), typed_in_form(bea, fox, "B"))
+    hers = type_payment(ida, fox, "100", "A", "2026-12-01")
+    tab = type_payment(bea, fox, "100", "B", "2026-12-01")
     hers.click("Save payment")
     tab.click("Save payment")
     pay_separately(ida, fox, receipt(100, "C", "2026-12-01"))
@@ -182,12 +171,12 @@ test "a correction is asked about if it changes the amount or the date" with tes
     expect tab.value("Amount") == "100" and holds(bea) == ["Cover 210.00"]
     tab.click("Save correction")
     tab.click("It's separate")
-    expect newest_line(bea, fox)
+    expect newest_line(bea, fox).what
       == "Corrected a payment of $90.00 (2026-12-02) to $100.00 (2026-12-02), confirmed as separate"
-    expect bea.send(Server.history.list(fox))[0].reason == "A typo"
+    expect newest_line(bea, fox).reason == "A typo"
 
     correct_in_form(tab, "Reference (optional)", "B")
-    expect newest_line(bea, fox)
+    expect newest_line(bea, fox).what
       == "Corrected a payment of $100.00 (2026-12-02) to $100.00 (2026-12-02, B)"
     correct_in_form(tab, "Received on", "2026-12-03")
     expect tab.texts(css("dialog li b")) == ["INV-9"]

@@ -5,14 +5,11 @@ import ./account { signed_in }
 import ./clients
 import ./helpers { add_client, add_commission, pay, planned, schedule_of, set_dates }
 import ./main { play }
+import ./page_helpers { column, type_stage }
 import ./people { invited }
 import ./sample { add_fox, add_owl, fox_schedule, mixed_up_studio }
 
 with scenarios, test_tabs
-
-fn column(tab: BrowserTab, number: Int, part: Str = "") -> List<Text> {
-  tab.texts(css(".schedule tbody tr:not(.debt, .balance) td:nth-child({number}) {part}"))
-}
 
 fn balance(tab: BrowserTab) -> List<Text> { tab.texts(css(".balance :is(b, span)")) }
 
@@ -148,13 +145,6 @@ test "a viewer isn't offered one" {
 
 // ## In the form for a new commission
 
-fn type_stage(tab: BrowserTab, number: Int, title: Str, fee: Str, due: Str) {
-  row = "fieldset[aria-label='Stage {number}']"
-  tab.type(css("{row} > :first-child input"), title)
-  tab.type(css("{row} input[inputmode=decimal]"), fee)
-  tab.type(css("{row} input[type=date][required]"), due)
-}
-
 test "the form shows the schedule as it would be, and only saving makes it so" {
   play(() => {
     ida = signed_in("ida")
@@ -163,7 +153,7 @@ test "the form shows the schedule as it would be, and only saving makes it so" {
     tab.click("New commission")
     expect column(tab, 1, "b") == ["Sketches", "Storyboard", "Final art", "Cover"]
     tab.type("Title", "Launch")
-    type_stage(tab, 1, "Poster", "700", "2027-04-01")
+    type_stage(tab, 1, "700", "2027-04-01", title: "Poster")
     expect column(tab, 1, "b") == ["Sketches", "Poster", "Storyboard", "Final art", "Cover"]
     expect column(tab, 3) == ["$0.00", "$200.00", "$1,500.00", "$4,000.00", "$1,000.00"]
     expect balance(tab) == ["Balance", "Jul 15, 2027", "$2,000.00"]
@@ -188,14 +178,14 @@ test "it follows the client that she chooses, what she types and what others rec
     (fox, _) = (add_fox(ida), add_owl(ida))
     tab = ida.open_tab("/queue")
     tab.click("New commission")
-    type_stage(tab, 1, "Poster", "700", "2027-08-01")
+    type_stage(tab, 1, "700", "2027-08-01", title: "Poster")
     expect tab.count(css(".schedule")) == 0
     tab.type("Client", "Owl")
     expect column(tab, 3) == ["$1,100.00"] and balance(tab) == ["Balance", "Aug 1, 2027", "$0.00"]
     expect tab.texts(css(".debt")) == ["Atlas Finished Feb 1, 2027 $100.00"]
 
     tab.type("Client", "Fox")
-    type_stage(tab, 2, "Flyer", "50", "2027-04-15")
+    type_stage(tab, 2, "50", "2027-04-15", title: "Flyer")
     expect column(tab, 1, "b")
       == ["Sketches", "Storyboard", "Flyer", "Final art", "Cover", "Poster"]
     poster_start = css("fieldset[aria-label='Stage 1'] input[type=date]:not([required])")
@@ -219,7 +209,7 @@ test "turning the page of a long schedule doesn't save the form" {
     tab.click("New commission")
     tab.type("Title", "Launch")
     tab.click("Remove stage 2")
-    type_stage(tab, 1, "Poster", "700", "2027-04-01")
+    type_stage(tab, 1, "700", "2027-04-01", title: "Poster")
     tab.click(css("dialog nav button", text: "2"))
     expect column(tab, 1, "b") == ["Poster"] and column(tab, 4) == ["$950.00"]
     expect balance(tab) == ["Balance", "Apr 1, 2027", "$0.00"]
@@ -285,7 +275,7 @@ test "they hide neither the field that has the focus, nor why a save failed" {
 
     tab.click("Remove stage 2")
     tab.type("Title", "Launch")
-    type_stage(tab, 1, "Poster", "700", "2027-04-01")
+    type_stage(tab, 1, "700", "2027-04-01", title: "Poster")
     tab.set_network(:offline)
     tab.click("Save commission")
     wait(1m)

@@ -1,10 +1,8 @@
-import calls { Edit }
 import server/scenarios { anonymous }
 import ./account { signed_in }
-import ./clients { ClientDetails }
 import ./helpers {
   add_client, add_commission, card_of, holds, override_hold, pay, planned, put_back, ready_titles,
-  schedule_of, set_dates, start_stage, void_last_payment,
+  schedule_of, set_dates, set_limit, start_stage, void_last_payment,
 }
 import ./main { play }
 import ./people { invited }
@@ -89,8 +87,7 @@ test "an override counts against the other stages until it's put back, and a new
     put_back(ida, "Final art")
     expect schedule_of(ida, fox) == fox_schedule
 
-    was = ida.send(Server.clients.one(fox)).details
-    _ = ida.send(Server.clients.update(fox, Edit.of(was, ClientDetails { ..was, limit: 5000 })))
+    set_limit(ida, fox, 5000)
     expect schedule_of(ida, fox) == [
       "2027-03-15 Sketches 0.00, total 0.00",
       "2027-04-15 Storyboard 0.00, total 0.00",
