@@ -2,9 +2,10 @@
 import test_tabs { BrowserTab }
 import time
 import server/scenarios { move_clock, wait }
+import ./forms { Form }
 import ./helpers { day, last_payment }
 import ./main { play }
-import ./sample { mixed_up_studio }
+import ./sample { busy_studio }
 
 with scenarios, test_tabs
 
@@ -15,13 +16,13 @@ fn wait_until_before_midnight(left: Duration) {
 }
 
 fn fill_in(tab: BrowserTab) {
-  tab.type("Client", "Owl")
+  tab.type("Client", "Juniper Games")
   tab.type("Amount", "70")
 }
 
 test "a payment's form that's opened just after midnight has the new date, and saves it" {
   play(() => {
-    bea = mixed_up_studio().bea
+    bea = busy_studio().bea
     wait_until_before_midnight(10s)
     tab = bea.open_tab("/payments")
     wait(20s)
@@ -35,7 +36,7 @@ test "a payment's form that's opened just after midnight has the new date, and s
 
 test "one that was already open keeps its date, whether or not she had begun" {
   play(() => {
-    bea = mixed_up_studio().bea
+    bea = busy_studio().bea
     wait_until_before_midnight(10s)
     tab = bea.open_tab("/payments")
     tab.click("Record payment")
@@ -48,14 +49,10 @@ test "one that was already open keeps its date, whether or not she had begun" {
   })
 }
 
-// Each way to a form that has a payment's date. `clicks` has a comma between its buttons.
-table Way    | screen: Str  | clicks: Str {
-  payments   | "/payments"  | "Record payment"
-  client     | "/clients"   | "Owl, Record payment"
-  chase      | "/chase"     | "Record a payment for Map"
-  upcoming   | "/coming-up" | "Record payment from Owl for Map"
-  correction | "/payments"  | "Change $500.00 from Fox, Correct"
-}
+// Those that have a payment's date.
+const dated_forms: List<Form> = [
+  :payment, :client_payment, :chase_payment, :upcoming_payment, :correction,
+]
 
 // Each of these comes ten seconds before midnight.
 table ClockChange | today: Str   | tomorrow: Str {
@@ -74,26 +71,27 @@ fn ClockChange.make(self) {
 
 test "every payment's form starts from the day it's opened, and takes today but not tomorrow" {
   set_time_limit(2m)
-  (way, change, is_open_first) = (each(Way.all), each(ClockChange.all), each(false, true))
+  (form, change, is_open_first) = (each(dated_forms), each(ClockChange.all), each(false, true))
   play(() => {
-    bea = mixed_up_studio().bea
+    sample = busy_studio()
+    bea = sample.bea
     wait_until_before_midnight(10s)
-    tab = bea.open_tab(way.screen)
+    tab = bea.open_tab(form.address(sample))
     if not is_open_first { change.make() }
-    for button in way.clicks.split_text(", ") { tab.click(button) }
+    form.open_in(tab)
     if is_open_first { change.make() }
-    if way is not :correction {
+    if form is not :correction {
       expect tab.value("Received on") == if is_open_first { "2027-03-01" } else { change.today }
       fill_in(tab)
     }
 
-    save = if way is :correction { "Save correction" } else { "Save payment" }
+    save = if form is :correction { "Save correction" } else { "Save payment" }
 
     // A form still accepts the date that it started from, if the clock has gone back since.
     is_its_own = tab.value("Received on") == change.tomorrow
     tab.type("Received on", if is_its_own { "2027-03-02" } else { change.tomorrow })
     tab.click(save)
-    expect last_payment(bea).receipt.received_on == day("2027-02-24")
+    expect last_payment(bea).receipt.received_on == day("2027-02-10")
     tab.type("Received on", change.today)
     tab.click(save)
     expect last_payment(bea).receipt.received_on == day(change.today)

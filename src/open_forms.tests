@@ -2,9 +2,10 @@
 // or lose what's typed in it, for as long as the form's own record is there to be changed. Nor may
 // a slip of the person's own.
 import calls { Edit }
-import test_tabs { BrowserTab, css, role }
+import test_tabs { css, role }
 import server/scenarios { wait }
 import ./commissions
+import ./forms { Form }
 import ./helpers {
   add_commission, card_of, override_hold, pay, pay_separately, planned, put_back, receipt,
   set_limit, void_last_payment,
@@ -12,37 +13,6 @@ import ./helpers {
 import ./main { play }
 import ./page_helpers { click_outside }
 import ./sample { Sample, busy_studio }
-
-// `clicks` opens the form, with a comma between its buttons. Most are about Larkspur Press.
-table Form     | screen: Str  | clicks: Str                                        | field: Str {
-  queued_stage | "/queue"     | "More for Cover art, Edit"                         | "Stage"
-  override     | "/queue"     | "Start Interior spreads anyway"                    | "Why (optional)"
-  commission   | "/queue"     | "New commission"                                   | "Title"
-  reminder     | "/chase"     | "Write a reminder for Interior spreads"            | "Message"
-  payment      | "/chase"     | "Record a payment for Cover art"                   | "Reference (optional)"
-  upcoming     | "/coming-up" | "Record payment from Larkspur Press for Cover art" | "Reference (optional)"
-  correction   | "/payments"  | "Change $900.00 from Larkspur Press, Correct"      | "Reference (optional)"
-  voiding      | "/payments"  | "Change $900.00 from Larkspur Press, Void"         | "Why (optional)"
-  moving       | "/payments"  | "Change $900.00 from Larkspur Press, Move to another client" | "Why (optional)"
-  new_client   | "/clients"   | "Add client"                                       | "Name"
-  client       | "client"     | "Edit client"                                      | "Name"
-  listed_stage | "client"     | "More for Cover art, Edit"                         | "Stage"
-  new_stage    | "client"     | "Add a stage to The Fox Who Kept Bees"             | "Stage"
-  title        | "client"     | "More for The Fox Who Kept Bees, Rename"           | "Title"
-  schedule     | "client"     | "Schedule, Draft a message"                        | "Message"
-  person       | "/studio"    | "Change bea@example.com, Rename"                   | "Name"
-}
-
-fn Form.open(self, sample: Sample) -> BrowserTab {
-  address = if @screen == "client" { "/clients/{sample.larkspur}" } else { Text(@screen) }
-  tab = sample.ida.open_tab(address)
-  @open_in(tab)
-  tab
-}
-
-fn Form.open_in(self, tab: BrowserTab) {
-  for button in @clicks.split_text(", ") { tab.click(button) }
-}
 
 // Each way that a row can move: to another lane, to another place in its list, or to another page.
 type Change =
