@@ -34,7 +34,7 @@ test "the bookkeeper starts on the held stages, with the smallest payment for ea
   })
 }
 
-test "she records the payment that's asked for, once, whatever the network does" {
+test "the bookkeeper records the payment that's asked for, once, whatever the network does" {
   play(() => {
     bea = busy_studio().bea
     tab = bea.open_tab("/chase")
@@ -53,7 +53,7 @@ test "she records the payment that's asked for, once, whatever the network does"
   })
 }
 
-test "the form says what an amount would release, and explains a mistake" {
+test "a payment's form says what an amount would release, and explains a mistake" {
   play(() => {
     tab = busy_studio().bea.open_tab("/chase")
     tab.click("Record a payment for Cover art")
@@ -175,7 +175,7 @@ test "a row and its reminder go quietly when the stage starts, or its client has
   })
 }
 
-test "a viewer can't record a payment" {
+test "a viewer can't record a payment in To chase" {
   play(() => {
     (sample, (val, _)) = (busy_studio(), invited("val", :viewer))
     expect val.open_tab("/chase").count(css("tbody button")) == 0
@@ -184,7 +184,7 @@ test "a viewer can't record a payment" {
   })
 }
 
-test "with nothing on hold, it says so" {
+test "To chase says so when nothing is on hold" {
   play(() => {
     tab = signed_in("ida").open_tab("/chase")
     expect tab.is_visible("Nothing is on hold, so there's nobody to chase.")

@@ -28,7 +28,7 @@ test "a client's page lays out their sum, and their stages in the order that the
   })
 }
 
-test "it says when a client is over their limit or has paid ahead" {
+test "a client's page says when they're over their limit or have paid ahead" {
   play(() => {
     sample = busy_studio()
     tab = sample.bea.open_tab("/clients/{sample.tidewater}")
@@ -91,7 +91,7 @@ test "a client who was added by mistake is deleted, and their address then says 
   })
 }
 
-test "she adds a stage to a commission, renames it, and deletes it" {
+test "the illustrator adds a stage to a commission, renames it, and deletes it" {
   play(() => {
     sample = busy_studio()
     tab = sample.ida.open_tab("/clients/{sample.tidewater}")

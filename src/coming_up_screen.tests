@@ -101,7 +101,7 @@ test "the bookkeeper records a row's amount, and is asked about a possible repea
   })
 }
 
-test "a client who has paid it all, or more, isn't in it" {
+test "a client who has paid everything, or more, isn't in Coming up" {
   play(() => {
     ida = signed_in("ida")
     owl = add_owl(ida)

@@ -117,7 +117,8 @@ test "a new studio is shown where to begin, and then plans its first commission"
   })
 }
 
-test "she edits a stage from its card, and deletes one once she has confirmed" with test_tabs {
+test "the illustrator edits a stage from its card, and deletes one once she has confirmed"
+    with test_tabs {
   play(() => {
     (ida, _) = book_in_progress()
     tab = ida.open_tab("/queue")

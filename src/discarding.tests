@@ -80,7 +80,7 @@ test "adding or removing a stage is a change, and so is a date that's only half 
   })
 }
 
-test "looking through the schedule in a new commission isn't" {
+test "looking through the schedule in a new commission doesn't count as a change" {
   play(() => {
     Mixup { ida, fox, .. } = mixed_up_studio()
     add_commission(ida, fox, "Deck", List.filled_by(30, i => planned("Card {i}", 10)))

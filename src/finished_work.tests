@@ -41,7 +41,7 @@ fn schedule(person: TestClient, client_id: Str) -> List<Text> {
 
 const card_needs_nothing = "Sketches Card Dec 1, 2027 Due date $0.00 $0.00"
 
-test "a new commission leaves an old debt on its date, in the form and once it's saved" {
+test "a new commission leaves a finished one on its own date, in the form and once it's saved" {
   play(() => {
     (ida, elk) = elk_owes()
     expect schedule(ida, elk) == ["Balance Oct 1, 2026 $800.00"]
@@ -59,7 +59,7 @@ test "a new commission leaves an old debt on its date, in the form and once it's
   })
 }
 
-test "it stays overdue in Coming up, where it can be paid" {
+test "a finished commission stays overdue in Coming up, where it can be paid" {
   play(() => {
     (ida, elk) = elk_owes()
     add_card(ida, elk)
@@ -73,7 +73,7 @@ test "it stays overdue in Coming up, where it can be paid" {
   })
 }
 
-test "delivering the new work changes neither amount, and payments go to the old debt first" {
+test "delivering later work leaves a finished commission's line, and payments go to that first" {
   play(() => {
     (ida, elk) = elk_owes()
     add_card(ida, elk)
@@ -90,7 +90,7 @@ test "delivering the new work changes neither amount, and payments go to the old
   })
 }
 
-test "a stage's payment stays as it was, and the message lists everything by date" {
+test "a finished commission's line leaves a stage's payment alone, and the message goes by date" {
   play(() => {
     (ida, elk) = elk_owes()
     add_card(ida, elk, fee: 500)
@@ -109,7 +109,7 @@ test "a stage's payment stays as it was, and the message lists everything by dat
   })
 }
 
-test "a line only takes as much as the balance has" {
+test "a finished commission's line only takes as much as the balance has" {
   play(() => {
     (ida, elk) = elk_owes()
     add_finished(ida, elk, "Free flyer", 0, "2026-09-01")

@@ -70,7 +70,7 @@ test "no screen scrolls sideways or cuts anything off, on a laptop or a phone" {
   })
 }
 
-test "nor does a dialog that quotes a title, a name or a reference" {
+test "no dialog that quotes a title, a name or a reference cuts anything off" {
   set_time_limit(5m)
   play(() => {
     (ida, _, id) = wordy_studio()
@@ -105,7 +105,7 @@ test "nor does a dialog that quotes a title, a name or a reference" {
   })
 }
 
-test "nor does a schedule of the largest fees, with planned starts, wherever it's shown" {
+test "a schedule of the largest fees, with planned starts, isn't cut off wherever it's shown" {
   set_time_limit(5m)
   play(() => {
     (ida, _, id) = wordy_studio()

@@ -23,7 +23,7 @@ test "a server with no settings starts, and says how to add its illustrator"
   })
 }
 
-test "once it has her, it only asks a visitor to sign in" with scenarios, test_tabs {
+test "a server that has its illustrator only asks a visitor to sign in" with scenarios, test_tabs {
   play(() => {
     tab = open_tab("/payments")
     expect tab.is_visible("Sign in") and tab.count(css(".alert")) == 0

@@ -34,7 +34,7 @@ test "a payment's form that's opened just after midnight has the new date, and s
   })
 }
 
-test "one that was already open keeps its date, whether or not she had begun" {
+test "a payment's form that's open at midnight keeps its date, whether or not it was touched" {
   play(() => {
     bea = busy_studio().bea
     wait_until_before_midnight(10s)

@@ -380,7 +380,7 @@ fn Errand.step(self, book: Notebook) -> Step {
   }
 }
 
-test "it matches the notebook as payments that look alike are passed among three clients" (
+test "the server matches the notebook as payments that look alike are moved among three clients" (
   errands: [Errand; 30],
 ) with scenarios {
   set_time_limit(5m)
@@ -410,7 +410,7 @@ fn Studio.expect_no_debt_is_put_off(self, client: Int) {
 }
 
 // The first test seldom finishes a commission. Here each is mostly finished as it's added.
-test "it matches the notebook as commissions are finished, and later work puts off no debt" (
+test "the server matches the notebook as commissions are finished, and later work puts none off" (
   limit: u8,
   commissions: [(Plan, Plan, Pick); 6],
   slips: [Slip; 3],

@@ -42,7 +42,7 @@ test "the bookkeeper moves a payment, is told what it releases, and sees both ro
   })
 }
 
-test "it can be moved from its client's page, and both histories show the reason" {
+test "a payment can be moved from its client's page, and both histories show the reason" {
   play(() => {
     Mixup { bea, fox, hare, .. } = mixed_up_studio()
     tab = form_for(bea, "Hare", address: "/clients/{fox}?show=payments")
@@ -61,7 +61,7 @@ test "it can be moved from its client's page, and both histories show the reason
   })
 }
 
-test "the other screens follow a move" {
+test "To chase and Coming up follow a move" {
   play(() => {
     Mixup { ida, bea, owl, .. } = mixed_up_studio()
     (chase, upcoming) = (ida.open_tab("/chase"), ida.open_tab("/coming-up"))
@@ -101,7 +101,7 @@ test "if someone else's move gets there first, she's told that hers wasn't made"
   })
 }
 
-test "she's asked about a possible repeat, and keeps her choice and her reason" {
+test "a move's form asks about a possible repeat, and keeps the client and the reason" {
   play(() => {
     Mixup { ida, bea, owl, .. } = mixed_up_studio()
     _ = pay(ida, owl, 500, "Check 12")
@@ -118,7 +118,7 @@ test "she's asked about a possible repeat, and keeps her choice and her reason" 
   })
 }
 
-test "she's stopped once if the payment was corrected while her form was open" {
+test "a move is stopped once if the payment was corrected while its form was open" {
   play(() => {
     Mixup { ida, bea, .. } = mixed_up_studio()
     tab = form_for(bea, "Owl")

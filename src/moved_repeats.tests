@@ -35,7 +35,7 @@ fn received(person: TestClient) -> Money {
   person.send(Server.clients.list()).sum(client => client.account.paid)
 }
 
-test "it isn't recorded again for the client it left, unless that's confirmed" {
+test "a moved payment isn't recorded again for the client it left, unless that's confirmed" {
   play(() => {
     Mixup { bea, fox, .. } = moved_to_owl()
     expect enter(bea, fox, each(invoice(), receipt(500))) fails e and e.code == "possible_repeat"
@@ -43,7 +43,7 @@ test "it isn't recorded again for the client it left, unless that's confirmed" {
   })
 }
 
-test "a sixth day, a cent more or another client is only asked about once it's corrected or moved" {
+test "a near miss of a moved payment is only asked about once it's corrected or moved to match" {
   play(() => {
     Mixup { bea, fox, hare, .. } = moved_to_owl()
     enter(bea, fox, receipt(500, "INV-7", "2027-02-18"))
@@ -54,7 +54,7 @@ test "a sixth day, a cent more or another client is only asked about once it's c
   })
 }
 
-test "it's followed through later moves and corrections until it's void, and never repeats itself" {
+test "a payment is followed through moves and corrections until it's void, and never repeats itself" {
   play(() => {
     Mixup { bea, fox, owl, hare, .. } = moved_to_owl()
     _ = move_last_payment(bea, hare)
@@ -76,7 +76,7 @@ test "it's followed through later moves and corrections until it's void, and nev
   })
 }
 
-test "one that came back is the client's own again, and one that left twice is listed once" {
+test "a payment that came back is the client's own again, and one that left twice is listed once" {
   play(() => {
     Mixup { bea, fox, owl, .. } = moved_to_owl()
     for to_id in [fox, owl, fox] {
@@ -99,7 +99,7 @@ test "a confirmation doesn't outlast a further move of the payment that was show
   })
 }
 
-test "it counts once if one person enters it again just as another moves it" {
+test "a payment counts once if one person enters it again just as another moves it" {
   play(() => {
     Mixup { ida, bea, fox, owl, .. } = mixed_up_studio()
     row = last_payment(bea)
@@ -119,7 +119,8 @@ test "it counts once if one person enters it again just as another moves it" {
 
 fn question(tab: BrowserTab) -> List<Text> { tab.texts(css("dialog dialog :is(p, li > div)")) }
 
-test "the question says who has it now, and nothing is saved until it's answered" with test_tabs {
+test "the question says who has a moved payment now, and nothing is saved until it's answered"
+    with test_tabs {
   play(() => {
     Mixup { bea, fox, .. } = moved_to_owl()
     tab = type_payment(bea, fox, "500", "INV-7", "2027-02-24")
@@ -139,7 +140,8 @@ test "the question says who has it now, and nothing is saved until it's answered
   })
 }
 
-test "it names the last client that it went to, and lists their own payments apart" with test_tabs {
+test "the question names the last client that a payment went to, and lists their own apart"
+    with test_tabs {
   play(() => {
     Mixup { ida, bea, fox, owl, hare, .. } = moved_to_owl()
     _ = move_last_payment(bea, hare)
@@ -169,7 +171,7 @@ test "the question for a move back leaves out the payment that's being moved" wi
   })
 }
 
-test "if it's confirmed and then moved after the first, she's told who has it and what to do"
+test "a move that would make an exact repeat says who has the payment, and what to do"
     with test_tabs {
   play(() => {
     Mixup { bea, fox, owl, .. } = moved_to_owl()

@@ -66,7 +66,7 @@ test "a payment that's moved counts for the other client, on every list" {
   })
 }
 
-test "both histories say who moved it and when, and the spreadsheet counts it once" {
+test "both histories say who moved a payment and when, and the spreadsheet counts it once" {
   play(() => {
     Mixup { ida, bea, fox, owl, .. } = mixed_up_studio()
     wait(2h)
@@ -88,7 +88,7 @@ test "both histories say who moved it and when, and the spreadsheet counts it on
   })
 }
 
-test "it can be moved on, and then corrected, and is listed under whoever moved it" {
+test "a moved payment can be moved on and corrected, and is listed under whoever moved it" {
   play(() => {
     Mixup { ida, bea, owl, hare, .. } = mixed_up_studio()
     expect move_last_payment(bea, hare) == [] and holds(bea) == ["Map 400.00", "Cover 500.00"]
@@ -104,7 +104,7 @@ test "it can be moved on, and then corrected, and is listed under whoever moved 
   })
 }
 
-test "it can be moved back, and never cancels work that it let start" {
+test "moving a payment back never cancels work that it let start" {
   play(() => {
     Mixup { ida, bea, fox, owl, .. } = mixed_up_studio()
     _ = move_last_payment(bea, owl)
@@ -136,7 +136,7 @@ test "a move to the same client or a deleted one is refused, as is a viewer's or
   })
 }
 
-test "the row that's left can't be changed, and neither client can be deleted" {
+test "the row that a move leaves can't be changed, and neither client can be deleted" {
   play(() => {
     Mixup { ida, bea, owl, hare, .. } = mixed_up_studio()
     _ = move_last_payment(bea, hare)
@@ -167,7 +167,7 @@ test "a payment isn't moved once it's void, or over someone else's correction" {
 
 // ## Repeats
 
-test "it isn't moved to a client who already has that very payment, even if that's confirmed" {
+test "a move that would make an exact repeat is refused, even if it's confirmed" {
   play(() => {
     Mixup { bea, owl, .. } = mixed_up_studio()
     row = last_payment(bea)
@@ -179,7 +179,7 @@ test "it isn't moved to a client who already has that very payment, even if that
   })
 }
 
-test "one that resembles the other client's has to be confirmed, and only their line says so" {
+test "a move that makes a possible repeat has to be confirmed, and only one line says so" {
   play(() => {
     Mixup { bea, fox, owl, hare, .. } = mixed_up_studio()
     pay_separately(bea, owl, receipt(500, "A"))
@@ -201,7 +201,7 @@ test "one that resembles the other client's has to be confirmed, and only their 
 
 // ## Races and crashes
 
-test "of two people who move it at once, just one does" {
+test "of two people who move a payment at once, just one does" {
   play(() => {
     Mixup { ida, bea, owl, hare, .. } = mixed_up_studio()
     row = last_payment(bea)

@@ -116,7 +116,7 @@ test "Escape closes an untouched form, and asks once any field is changed"
   })
 }
 
-test "nor is a changed form lost by clicks outside it, or by Escape again and again"
+test "a changed form isn't lost by clicks outside it, or by Escape again and again"
     with scenarios, test_tabs {
   set_time_limit(5m)
   play(() => {

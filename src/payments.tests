@@ -147,29 +147,17 @@ test "a correction can't turn one payment into a copy of another" {
   })
 }
 
-test "a reference that's pasted with a no-break space is still a repeat" {
+test "a reference that only differs in its kind of space or hyphen, or in a blank, is an exact repeat" {
+  (first, respelled) = each(
+    ("Check 12", "Check\u{a0}12"),  // a no-break space
+    ("INV-7", "INV\u{2011}7"),      // a no-break hyphen
+    ("INV-7", "INV-7\u{fffc}"),     // what a pasted picture leaves
+    ("INV-9", "INV–9"),             // a dash
+  )
   play(() => {
     (_, bea, fox) = studio_with_holds()
-    _ = pay(bea, fox, 200, "Check 12")
-    expect pay(bea, fox, 200, "Check\u{a0}12") fails e
-      and e.message.contains("has already been recorded")
-  })
-}
-
-test "a reference with a no-break hyphen, or the blank that a pasted picture leaves, is a repeat too" {
-  play(() => {
-    (_, bea, fox) = studio_with_holds()
-    _ = pay(bea, fox, 200, "INV-7")
-    expect pay(bea, fox, 200, each("INV\u{2011}7", "INV-7\u{fffc}")) fails e
-      and e.message.contains("has already been recorded")
-  })
-}
-
-test "a reference with a dash in place of its hyphen is a repeat too" {
-  play(() => {
-    (_, bea, fox) = studio_with_holds()
-    _ = pay(bea, fox, 100, "INV-9")
-    expect pay(bea, fox, 100, "INV–9") fails e and e.message.contains("has already been recorded")
+    _ = pay(bea, fox, 200, first)
+    expect pay(bea, fox, 200, respelled) fails e and e.message.contains("has already been recorded")
   })
 }
 

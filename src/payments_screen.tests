@@ -136,7 +136,7 @@ test "a viewer has no buttons, and the server refuses their corrections" {
   })
 }
 
-test "with no payments, it says so" {
+test "Payments says so when there are none" {
   play(() => {
     expect signed_in("ida").open_tab("/payments").is_visible("No payments have been recorded yet.")
   })

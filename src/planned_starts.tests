@@ -34,7 +34,7 @@ test "a planned start may be in the past or on the due date, and can be cleared"
   })
 }
 
-test "it's never after the due date, wherever either is set" {
+test "a planned start is never after the due date, wherever either is set" {
   play(() => {
     (ida, fox) = cover_planned()
     expect set_dates(ida, "Cover", "2027-07-15", "2027-07-16") fails e and e.message == too_late
@@ -49,7 +49,7 @@ test "it's never after the due date, wherever either is set" {
   })
 }
 
-test "only the illustrator changes or clears one" {
+test "only the illustrator changes or clears a planned start" {
   play(() => {
     (ida, _) = cover_planned()
     (other, _) = invited("bea", each(:bookkeeper, :viewer))
@@ -68,7 +68,7 @@ test "a stage can start before its planned start, and keeps that when it's put b
   })
 }
 
-test "it shows on a stage just while that's waiting" {
+test "a planned start shows on a stage just while that's waiting" {
   play(() => {
     (ida, fox) = cover_planned()
     add_commission(ida, fox, "Map", [
@@ -89,7 +89,7 @@ test "it shows on a stage just while that's waiting" {
   })
 }
 
-test "she changes and clears one in a stage's form, and an edit of its fee keeps it" {
+test "a stage's form changes and clears its planned start, and an edit of its fee keeps that" {
   play(() => {
     (ida, _) = cover_planned()
     tab = ida.open_tab("/queue")
@@ -108,7 +108,7 @@ test "she changes and clears one in a stage's form, and an edit of its fee keeps
   })
 }
 
-test "she gives one to a new stage" {
+test "a new stage can be given a planned start" {
   play(() => {
     (ida, fox) = cover_planned()
     tab = ida.open_tab("/clients/{fox}")

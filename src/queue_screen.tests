@@ -80,7 +80,7 @@ test "a held stage's bar shows what's unpaid, its fee and the limit" {
   })
 }
 
-test "she starts a stage, puts it back, starts another and delivers it" {
+test "the illustrator starts a stage, puts it back, starts another and delivers it" {
   play(() => {
     tab = busy_studio().ida.open_tab("/queue")
     tab.click("Start Opening spread")
@@ -95,7 +95,7 @@ test "she starts a stage, puts it back, starts another and delivers it" {
   })
 }
 
-test "she's told what an override risks, and asked again if that changes" {
+test "the illustrator is told what an override risks, and asked again if that changes" {
   play(() => {
     sample = busy_studio()
     tab = sample.ida.open_tab("/queue")
@@ -123,7 +123,7 @@ test "a payment releases a stage on her screen, with no reload" {
   })
 }
 
-test "she can finish editing a stage that a payment releases meanwhile" {
+test "the illustrator can finish editing a stage that a payment releases meanwhile" {
   play(() => {
     sample = busy_studio()
     tab = sample.ida.open_tab("/queue")

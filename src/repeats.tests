@@ -129,7 +129,7 @@ test "the form lists what a payment resembles, and saves nothing until that's co
   })
 }
 
-test "she's asked again if another arrives, and her answer is saved once, whatever the network does"
+test "the question comes again if another payment arrives, and a confirmed save is made once"
     with test_tabs {
   play(() => {
     (ida, (bea, _)) = (signed_in("ida"), invited("bea", :bookkeeper))

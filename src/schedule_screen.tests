@@ -35,7 +35,7 @@ test "a client's page has their schedule, which says what each row is dated by" 
   })
 }
 
-test "it may be just a balance, and one that's negative is shown as a credit" {
+test "a schedule may be just a balance, and one that's negative is shown as a credit" {
   play(() => {
     ida = signed_in("ida")
     owl = add_owl(ida)
@@ -104,7 +104,7 @@ test "the bookkeeper drafts a message with each payment and the balance, and sen
   })
 }
 
-test "it follows the schedule until she edits it, and then she's told that it has changed" {
+test "a schedule's message follows it until it's edited, and then warns of a change" {
   play(() => {
     ida = signed_in("ida")
     fox = add_fox(ida)
@@ -123,7 +123,7 @@ test "it follows the schedule until she edits it, and then she's told that it ha
   })
 }
 
-test "it doesn't ask for a credit, or for a balance of nothing" {
+test "a schedule's message doesn't ask for a credit, or for a balance of nothing" {
   play(() => {
     ida = signed_in("ida")
     owl = add_owl(ida)
@@ -135,7 +135,7 @@ test "it doesn't ask for a credit, or for a balance of nothing" {
   })
 }
 
-test "a viewer isn't offered one" {
+test "a viewer isn't offered a schedule's message" {
   play(() => {
     fox = add_fox(signed_in("ida"))
     tab = invited("val", :viewer).0.open_tab("/clients/{fox}?show=schedule")
@@ -145,7 +145,7 @@ test "a viewer isn't offered one" {
 
 // ## In the form for a new commission
 
-test "the form shows the schedule as it would be, and only saving makes it so" {
+test "a new commission's form shows the schedule as it would be, and only saving makes it so" {
   play(() => {
     ida = signed_in("ida")
     fox = add_fox(ida)
@@ -172,7 +172,7 @@ test "the form shows the schedule as it would be, and only saving makes it so" {
   })
 }
 
-test "it follows the client that she chooses, what she types and what others record" {
+test "a new commission's schedule follows the chosen client, what's typed and what others record" {
   play(() => {
     ida = signed_in("ida")
     (fox, _) = (add_fox(ida), add_owl(ida))
@@ -219,7 +219,7 @@ test "turning the page of a long schedule doesn't save the form" {
   })
 }
 
-test "the form keeps what's typed if its client is deleted meanwhile" {
+test "a new commission's form keeps what's typed if its client is deleted meanwhile" {
   play(() => {
     ida = signed_in("ida")
     (_, hare) = (add_fox(ida), add_client(ida, "Hare", 0))
@@ -265,7 +265,7 @@ test "Save and Cancel stay in view beside a long schedule, on a laptop or a phon
   })
 }
 
-test "they hide neither the field that has the focus, nor why a save failed" {
+test "Save and Cancel hide neither the field that has the focus, nor why a save failed" {
   set_time_limit(2m)
   play(() => {
     tab = long_form(390)

@@ -489,7 +489,7 @@ test "each change to a payment, and each override, adds to the client's history"
     .contains("adds to the client's history")
 }
 
-test "a correction and a voiding add to the history too, and another client's line won't do" {
+test "a correction and a voiding each add to the history, and another client's line won't do" {
   changed = each(payment(90), Payment { ..payment(100), is_void: true })
   expect broken_by(:bookkeeper, is_logged: false, db => {
     db.replace_payment("fox", "deposit", payment(100), changed)
@@ -560,7 +560,7 @@ fn broken_by_step(from: Status, to: Status, fee: Amount, lines: [Event]) -> Text
   )
 }
 
-test "a stage that's saved as already started needs a line too" {
+test "a stage that's saved as already started needs a line of history" {
   expect broken_by(:illustrator, db => db.put_stage("new", started(5))).contains("each start")
 }
 
@@ -568,7 +568,7 @@ test "the currency isn't changed after the first payment" {
   expect broken_by(each(Role.all), db => db.currency = :eur).contains("changes the currency")
 }
 
-test "until then, only the illustrator changes it" {
+test "before the first payment, only the illustrator changes the currency" {
   role = each(Role.all)
   broken = broken_after(db => db.payments.remove("deposit"), role, db => db.currency = :eur)
   expect if role is :illustrator { broken == "" } else { broken.contains("changes the currency") }

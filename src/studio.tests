@@ -22,7 +22,8 @@ test "the currency is used everywhere, and is fixed by the first payment"
   })
 }
 
-test "Studio then says that it's fixed, and stops offering to change it" with scenarios, test_tabs {
+test "after a payment, Studio says that the currency is fixed, and stops offering to change it"
+    with scenarios, test_tabs {
   play(() => {
     ida = signed_in("ida")
     fox = add_client(ida, "Fox", 100)

@@ -47,7 +47,7 @@ test "an override starts one stage, whose fee then holds the others" {
   })
 }
 
-test "nobody else can start, deliver, put back or override" {
+test "only the illustrator can start, deliver, put back or override" {
   play(() => {
     ida = ida_with_a_book()
     start_stage(ida, "Sketches")
