@@ -104,7 +104,7 @@ Correcting a payment that was moved doesn't compare it with the payments of the 
 - That the longest titles, names and references push nothing out of view, at 1,280 and 390 pixels wide. That a schedule's balance lines up with its columns, and that Save and Cancel stay in view in the form for a new commission.
 - The spreadsheet, and the page, whose figures and lists are read back and compared with sums done by hand.
 
-Every list is sent whole, which suits one studio. test/large_studio.py runs the server with 7,000 stages. test/old_data.py opens data that the release before schedules saved, test/old_payments.py does the same for the release before moves, and test/old_moves.py for the first with moves.
+Every list is sent whole, which suits one studio. test/large_studio.py runs the server with 7,000 stages. test/data_before_schedules.py opens data that the release before schedules saved, test/data_before_moves.py does the same for the release before moves, and test/data_first_with_moves.py for the first with moves.
 
 ## Stet's parts
 The page uses the look, data_table, dialog, menus, tabs, toasts and icons. It leaves out sortable, since the rule and the due dates decide where a card goes, combobox, since one illustrator's clients fit in a plain select, and relative_time, since books need exact dates. A commission's stages are a list inside its card and not a data_table, since there are only a few, with no headings to sort by. Coming up has a data_table for each group and not one GroupedTable, which scrolls in a box of its own and has no pages. The question before discarding is an AlertDialog and not `dialog.confirm`, so that it goes with its form and can handle Escape itself.

@@ -1,10 +1,9 @@
 #!/usr/bin/env python3
 """Fills the built server with years of work at the largest fees, kills it, and checks its figures."""
 import time
-import urllib.error
 from decimal import Decimal
 
-from harness import call, start_server
+from harness import call, studio
 
 CLIENTS, STAGES, PAYMENTS, REPEATS, LONG_JOB = 100, 20, 5, 200, 5000
 FINISHED, MOVES = 500, 500
@@ -126,21 +125,12 @@ def check_debts():
     assert [row["amount"] for row in theirs] == [6] + [10] * (FINISHED - 2)
 
 
-server = start_server()
-try:
-    call("account/sign_in", email="ida@example.com", password="a-password")
+with studio() as server:
     fill()
-    server.kill()
-    server.wait()
-    server = start_server()
+    server.restart()
     check()
     check_long_trail()
     repeat()
     check_schedules()
     check_moves()
     check_debts()
-except urllib.error.HTTPError as refusal:
-    raise SystemExit(f"{refusal.url}: {refusal.code} {refusal.read().decode()}")
-finally:
-    server.kill()
-    server.wait()

@@ -1,22 +1,10 @@
 #!/usr/bin/env python3
 """Opens data that the first release with moves saved, where Fox's payment was moved to Owl, and enters it for Fox again."""
-import pathlib
-import tarfile
 import urllib.error
 
-from harness import call, start_server
+from harness import call, paid, studio
 
-with tarfile.open(pathlib.Path(__file__).with_name("with_a_move.tar.gz")) as archive:
-    archive.extractall()
-
-
-def paid():
-    return [client["account"]["paid"] for client in call("clients/list")]
-
-
-server = start_server()
-try:
-    call("account/sign_in", email="ida@example.com", password="a-password")
+with studio("data_first_with_moves.tar.gz"):
     fox = call("clients/list")[0]["id"]
     receipt = {"amount": 500, "received_on": "2026-12-24", "reference": "INV-7"}
     try:
@@ -30,6 +18,3 @@ try:
     assert call("payments/record", client_id=fox, receipt=receipt, confirmed=shown) == ["Cover"]
     assert paid() == [500, 500, 0]
     assert call("history/list", client_id=fox)[0]["what"].endswith("confirmed as separate")
-finally:
-    server.kill()
-    server.wait()

@@ -1,12 +1,6 @@
 #!/usr/bin/env python3
 """Opens data that the release before moves saved, where Fox has a payment and a void one, and moves the first."""
-import pathlib
-import tarfile
-
-from harness import call, start_server
-
-with tarfile.open(pathlib.Path(__file__).with_name("before_moves.tar.gz")) as archive:
-    archive.extractall()
+from harness import call, paid, studio
 
 
 def rows():
@@ -18,9 +12,7 @@ def lines(client):
     return [line["what"] for line in call("history/list", client_id=client["id"])]
 
 
-server = start_server()
-try:
-    call("account/sign_in", email="ida@example.com", password="a-password")
+with studio("data_before_moves.tar.gz") as server:
     fox, owl = call("clients/list")
     assert (fox["account"]["paid"], owl["account"]["paid"]) == (500, 0)
     assert rows() == [("Fox", "INV-7", False, None), ("Fox", "INV-6", True, None)]
@@ -34,13 +26,8 @@ try:
 
     row = call("payments/list")[0]
     assert call("payments/move", id=row["id"], seen=row["receipt"], to_id=owl["id"], reason="") == ["Map"]
-    server.kill()
-    server.wait()
-    server = start_server()
-    assert [client["account"]["paid"] for client in call("clients/list")] == [0, 500]
+    server.restart()
+    assert paid() == [0, 500]
     assert rows() == [("Owl", "INV-7", False, None), ("Fox", "INV-7", True, "Owl"), ("Fox", "INV-6", True, None)]
     assert lines(fox) == ["Moved a payment of $500.00 (2026-12-24, INV-7) to Owl"] + saved_lines
     assert lines(owl)[0] == "Moved a payment of $500.00 (2026-12-24, INV-7) here from Fox"
-finally:
-    server.kill()
-    server.wait()

@@ -1,16 +1,8 @@
 #!/usr/bin/env python3
 """Opens data that the release before schedules saved, which has Fox's book and a payment from Owl."""
-import pathlib
-import tarfile
+from harness import call, studio
 
-from harness import call, start_server
-
-with tarfile.open(pathlib.Path(__file__).with_name("before_schedules.tar.gz")) as archive:
-    archive.extractall()
-
-server = start_server()
-try:
-    call("account/sign_in", email="ida@example.com", password="a-password")
+with studio("data_before_schedules.tar.gz"):
     fox, owl = call("clients/list")
     assert (fox["name"], owl["account"]["paid"]) == ("Fox", 50)
 
@@ -24,8 +16,5 @@ try:
     assert all(row["stage"].get("planned_start") is None for row in schedule["rows"])
     assert (schedule["balance"], schedule["balance_date"]) == (2000, "2027-07-15")
 
-    studio = call("studio/current")
-    assert (studio["currency"], studio["is_currency_fixed"]) == ("usd", True)
-finally:
-    server.kill()
-    server.wait()
+    settings = call("studio/current")
+    assert (settings["currency"], settings["is_currency_fixed"]) == ("usd", True)
