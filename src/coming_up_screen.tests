@@ -1,7 +1,7 @@
 import test_tabs { BrowserTab, css, open_blank_tab }
 import server/scenarios { TestClient, becomes_true, wait }
 import ./account { signed_in }
-import ./helpers { add_client, add_commission, last_payment, pay, planned, receipt }
+import ./helpers { add_client, add_commission, last_payment, override_hold, pay, planned, receipt }
 import ./main { play }
 import ./page_helpers { column }
 import ./people { invited }
@@ -123,5 +123,20 @@ test "a long month is in pages, and its total covers all of them" {
     expect groups(tab) == ["May 2027 $300.00"] and column(tab, 2).size == 25
     tab.click(css("nav button", text: "2"))
     expect column(tab, 2, "span") == List.filled_by(5, i => "May {i + 26}")
+  })
+}
+
+test "a row that's over the largest amount opens a payment's form with the amount blank" {
+  play(() => {
+    ida = signed_in("ida")
+    plan = [planned("Front", 999_999_999.99), planned("Back", 999_999_999.99)]
+    add_commission(ida, add_client(ida, "Whale", 0), "Mural", plan)
+    for stage in plan { override_hold(ida, stage.title) }
+    tab = ida.open_tab("/coming-up")
+    expect column(tab, 4) == ["$1,999,999,999.98"]
+    tab.click("Record payment from Whale for Balance")
+    expect tab.value("Amount") == "" and tab.value("Received on") == "2027-03-01"
+    tab.press("escape")
+    expect tab.count(css("dialog")) == 0
   })
 }

@@ -1,4 +1,5 @@
 // What's owed for a finished commission keeps its own date when the client has later work.
+import calls { Edit, Seen }
 import test_tabs { BrowserTab, css }
 import server/scenarios { TestClient }
 import ../share/money { Amount }
@@ -6,9 +7,11 @@ import ./account { signed_in }
 import ./clients
 import ./commissions
 import ./helpers {
-  add_client, add_commission, deliver_stage, holds, pay, planned, set_limit, start_stage,
+  add_client, add_commission, card_of, deliver_stage, holds, pay, planned, set_limit, start_stage,
+  void_last_payment,
 }
 import ./main { play }
+import ./work
 
 with scenarios, test_tabs
 
@@ -40,6 +43,12 @@ fn schedule(person: TestClient, client_id: Str) -> List<Text> {
 }
 
 const card_needs_nothing = "Sketches Card Dec 1, 2027 Due date $0.00 $0.00"
+const card_needs_300 = "Sketches Card Dec 1, 2027 Due date $300.00 $300.00"
+
+// Elk's schedule once Card has a fee of 500.
+fn with_large_card(poster: Str) -> List<Text> {
+  [card_needs_300, "{poster} Finished Oct 1, 2026 $800.00", "Balance Dec 1, 2027 $200.00"]
+}
 
 test "a new commission leaves a finished one on its own date, in the form and once it's saved" {
   play(() => {
@@ -95,11 +104,7 @@ test "a finished commission's line leaves a stage's payment alone, and the messa
     (ida, elk) = elk_owes()
     add_card(ida, elk, fee: 500)
     tab = ida.open_tab("/clients/{elk}?show=schedule")
-    expect lines(tab) == [
-      "Sketches Card Dec 1, 2027 Due date $300.00 $300.00",
-      "Poster Finished Oct 1, 2026 $800.00",
-      "Balance Dec 1, 2027 $200.00",
-    ]
+    expect lines(tab) == with_large_card("Poster")
     tab.click("Draft a message")
     expect tab.value("Message").lines().filter(line => line.starts_with("- ")) == [
       "- October 1, 2026: $800.00 for Poster, which has been delivered",
@@ -149,5 +154,56 @@ test "payments count toward finished commissions by date, and then in the order 
     add_finished(ida, elk, "Menu", 20, "2026-09-01")
     expect schedule(ida, elk)[1..]
       == ["Flyer Finished Nov 1, 2026 $70.00", "Badge Finished Nov 1, 2026 $10.00", balance]
+  })
+}
+
+test "a commission has no line while it's reopened, and its line follows a new title" {
+  play(() => {
+    (ida, elk) = elk_owes()
+    add_card(ida, elk, fee: 500)
+    poster = copy ida.send(Server.clients.one(elk)).commissions[1]
+    ida.send(Server.work.step_back(Seen.of(poster.stages[0].terms)))
+    expect schedule(ida, elk) == [card_needs_300, "Balance Dec 1, 2027 $1,000.00"]
+
+    deliver_stage(ida, "Art")
+    _ = ida.send(Server.commissions.rename(poster.id, Edit.of("Poster", "Gig poster")))
+    tab = ida.open_tab("/clients/{elk}?show=schedule")
+    expect lines(tab) == with_large_card("Gig poster")
+    tab.click("Draft a message")
+    expect tab.value("Message").contains("$800.00 for Gig poster, which has been delivered")
+    expect ida.open_tab("/coming-up").texts(css(".overdue td:nth-child(2) span")) == ["Gig poster"]
+  })
+}
+
+test "a reminder leaves out a finished commission, and paying its line can release the stage" {
+  play(() => {
+    (ida, elk) = elk_owes()
+    add_card(ida, elk, fee: 500)
+    chase = ida.open_tab("/chase")
+    chase.click("Write a reminder for Sketches")
+    reminder = chase.value("Message")
+    expect reminder.contains("a payment of $300.00") and not reminder.contains("Poster")
+
+    tab = ida.open_tab("/coming-up")
+    tab.click("Record payment from Elk for Poster")
+    expect tab.value("Amount") == "800.00"
+    expect tab.texts(css("dialog .alert")) == ["It lets Sketches start."]
+    tab.click("Save payment")
+    expect schedule(ida, elk) == [card_needs_nothing, "Balance Dec 1, 2027 $500.00"]
+    void_last_payment(ida)
+    expect schedule(ida, elk) == with_large_card("Poster")
+  })
+}
+
+test "a finished commission has no line if no stage is due after it" {
+  play(() => {
+    (ida, elk) = elk_owes()
+    add_card(ida, elk, fee: 500)
+    ida.send(Server.commissions.delete_stage(Seen.of(card_of(ida, "Sketches").terms)))
+    plans = ida.send(Server.clients.one(elk)).commissions
+    expect plans.map(plan => "{plan.title} {plan.stages.size}") == ["Card 0", "Poster 1"]
+    expect schedule(ida, elk) == ["Balance Oct 1, 2026 $800.00"]
+    add_finished(ida, elk, "Flyer", 100, "2026-10-01")
+    expect schedule(ida, elk) == ["Balance Oct 1, 2026 $900.00"]
   })
 }

@@ -1,29 +1,22 @@
 // Moving a payment, as it's done on the page.
 import test_tabs { BrowserTab, css }
-import server/scenarios { TestClient, becomes_true, wait }
+import server/scenarios { becomes_true, wait }
 import ./helpers {
   correct_last_payment, last_payment, move_last_payment, newest_line, pay, receipt, rename_client,
 }
 import ./history
 import ./main { play }
+import ./page_helpers { type_move }
 import ./sample { Mixup, mixed_up_studio }
 
 with scenarios, test_tabs
-
-fn form_for(person: TestClient, client: Str, address: Str = "/payments") -> BrowserTab {
-  tab = person.open_tab(address)
-  tab.click("Change $500.00 from Fox")
-  tab.click("Move to another client")
-  tab.type("Client", client)
-  tab
-}
 
 fn amounts(tab: BrowserTab) -> List<Text> { tab.texts(css("tbody td:nth-last-child(2)")) }
 
 test "the bookkeeper moves a payment, is told what it releases, and sees both rows" {
   play(() => {
     Mixup { ida, bea, owl, .. } = mixed_up_studio()
-    tab = form_for(bea, "Owl")
+    tab = type_move(bea, "$500.00 from Fox", "Owl")
     expect tab.texts(css("dialog option")) == ["Choose a client", "Hare", "Owl"]
     expect tab.texts(css("dialog .alert")) == ["It lets Map start."]
     tab.click("Move payment")
@@ -45,7 +38,7 @@ test "the bookkeeper moves a payment, is told what it releases, and sees both ro
 test "a payment can be moved from its client's page, and both histories show the reason" {
   play(() => {
     Mixup { bea, fox, hare, .. } = mixed_up_studio()
-    tab = form_for(bea, "Hare", address: "/clients/{fox}?show=payments")
+    tab = type_move(bea, "$500.00 from Fox", "Hare", address: "/clients/{fox}?show=payments")
     tab.type("Why (optional)", "Hare's parent company")
     tab.click("Move payment")
     expect tab.is_visible("The payment is moved. It doesn't release a stage.")
@@ -78,7 +71,7 @@ test "To chase and Coming up follow a move" {
 test "a move is made once, and she's told so, whatever the network does" {
   play(() => {
     Mixup { bea, owl, .. } = mixed_up_studio()
-    tab = form_for(bea, "Owl")
+    tab = type_move(bea, "$500.00 from Fox", "Owl")
     tab.set_network(each(:lost_request(1), :lost_reply(1), :repeat(5s)))
     tab.click("Move payment")
     expect becomes_true(30s, () => tab.is_visible("The payment is moved. It lets Map start."))
@@ -91,7 +84,7 @@ test "a move is made once, and she's told so, whatever the network does" {
 test "if someone else's move gets there first, she's told that hers wasn't made" {
   play(() => {
     Mixup { ida, bea, hare, .. } = mixed_up_studio()
-    tab = form_for(bea, "Owl")
+    tab = type_move(bea, "$500.00 from Fox", "Owl")
     tab.set_network(:late_request(each(1s, 20s)), only: "move")
     tab.click("Move payment")
     _ = move_last_payment(ida, hare)
@@ -105,7 +98,7 @@ test "a move's form asks about a possible repeat, and keeps the client and the r
   play(() => {
     Mixup { ida, bea, owl, .. } = mixed_up_studio()
     _ = pay(ida, owl, 500, "Check 12")
-    tab = form_for(bea, "Owl")
+    tab = type_move(bea, "$500.00 from Fox", "Owl")
     tab.type("Why (optional)", "Theirs")
     tab.click("Move payment")
     expect tab.texts(css("dialog li > div")) == ["Check 12 Mar 1, 2027 · Recorded by Illustrator"]
@@ -121,7 +114,7 @@ test "a move's form asks about a possible repeat, and keeps the client and the r
 test "a move is stopped once if the payment was corrected while its form was open" {
   play(() => {
     Mixup { ida, bea, .. } = mixed_up_studio()
-    tab = form_for(bea, "Owl")
+    tab = type_move(bea, "$500.00 from Fox", "Owl")
     correct_last_payment(ida, 50)
     wait(each(0s, 15s))
     tab.click("Move payment")

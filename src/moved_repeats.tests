@@ -6,12 +6,12 @@ import server/scenarios { TestClient }
 import ../share/money { Money }
 import ./clients
 import ./helpers {
-  correct_last_payment, holds, last_payment, move_last_payment, newest_line, pay_separately,
-  receipt, void_last_payment,
+  correct_last_payment, holds, last_payment, move_last_payment, newest_line, pay, pay_separately,
+  receipt, rename_client, void_last_payment,
 }
 import ./history
 import ./main { play }
-import ./page_helpers { type_payment }
+import ./page_helpers { type_move, type_payment }
 import ./payments { Receipt }
 import ./repeats
 import ./sample { Mixup, mixed_up_studio }
@@ -162,10 +162,7 @@ test "the question for a move back leaves out the payment that's being moved" wi
   play(() => {
     Mixup { bea, fox, .. } = moved_to_owl()
     pay_separately(bea, fox, receipt(500, "Check 12"))
-    tab = bea.open_tab("/payments")
-    tab.click("Change $500.00 from Owl")
-    tab.click("Move to another client")
-    tab.type("Client", "Fox")
+    tab = type_move(bea, "$500.00 from Owl", "Fox")
     tab.click("Move payment")
     expect tab.texts(css("dialog li b")) == ["Check 12"]
   })
@@ -177,10 +174,7 @@ test "a move that would make an exact repeat says who has the payment, and what 
     Mixup { bea, fox, owl, .. } = moved_to_owl()
     pay_separately(bea, fox, invoice())
     listed = bea.send(Server.payments.list(none))
-    tab = bea.open_tab("/payments")
-    tab.click("Change $500.00 from Fox")
-    tab.click("Move to another client")
-    tab.type("Client", "Owl")
+    tab = type_move(bea, "$500.00 from Fox", "Owl")
     tab.click("Move payment")
     expect tab.texts(css("dialog .form-error")) == [
       "Owl already has this payment. If it's the same transfer, void this one. Otherwise, correct its reference first.",
@@ -189,5 +183,82 @@ test "a move that would make an exact repeat says who has the payment, and what 
       and e.message
         == "That payment has already been recorded. If this is a second one, give it a different reference."
     expect bea.send(Server.payments.list(none)) == listed
+  })
+}
+
+test "the question has a renamed client's new name, and another amount needs no confirmation"
+    with test_tabs {
+  play(() => {
+    Mixup { ida, bea, fox, owl, .. } = moved_to_owl()
+    rename_client(ida, owl, "Owl Press")
+    tab = type_payment(bea, fox, "500", "", "2027-03-01")
+    tab.click("Save payment")
+    expect question(tab)[1..]
+      == ["INV-7 Feb 24, 2027 · Recorded by bea It was moved, and Owl Press has it now."]
+    expect newest_line(bea, fox).what == "Moved a payment of $500.00 (2027-02-24, INV-7) to Owl"
+
+    tab.click("Go back")
+    tab.type("Amount", "450")
+    tab.click("Save payment")
+    expect tab.count(css("dialog")) == 0
+    expect newest_line(bea, fox).what == "Recorded a payment of $450.00 (2027-03-01)"
+  })
+}
+
+fn correct_amount(person: TestClient, payment: Str, amount: Str) -> BrowserTab {
+  tab = person.open_tab("/payments")
+  tab.click("Change {payment}")
+  tab.click("Correct")
+  tab.type("Amount", amount)
+  tab.type("Why (optional)", "A typo")
+  tab.click("Save correction")
+  tab
+}
+
+test "a correction is asked about a payment that left, and Escape goes back to what was typed"
+    with test_tabs {
+  play(() => {
+    Mixup { bea, fox, .. } = moved_to_owl()
+    _ = pay(bea, fox, 450)
+    tab = correct_amount(bea, "$450.00 from Fox", "500")
+    expect tab.texts(css("dialog li b")) == ["INV-7"]
+    tab.press("escape")
+    expect question(tab) == []
+    expect tab.value("Amount") == "500" and tab.value("Why (optional)") == "A typo"
+
+    tab.click("Save correction")
+    tab.click("It's separate")
+    expect newest_line(bea, fox).what
+      == "Corrected a payment of $450.00 (2027-03-01) to $500.00 (2027-03-01), confirmed as separate"
+    expect newest_line(bea, fox).reason == "A typo"
+  })
+}
+
+test "correcting a moved payment doesn't compare it with those of the client it left"
+    with test_tabs {
+  play(() => {
+    Mixup { bea, fox, owl, .. } = moved_to_owl()
+    _ = pay(bea, fox, 450)
+    expect correct_amount(bea, "$500.00 from Owl", "450").count(css("dialog")) == 0
+    expect newest_line(bea, owl).what
+      == "Corrected a payment of $500.00 (2027-02-24, INV-7) to $450.00 (2027-02-24, INV-7)"
+  })
+}
+
+test "going back from a move's question and choosing another client confirms nothing"
+    with test_tabs {
+  play(() => {
+    Mixup { bea, fox, hare, .. } = moved_to_owl()
+    _ = pay(bea, hare, 500, "Check 12")
+    tab = type_move(bea, "$500.00 from Owl", "Hare")
+    tab.click("Move payment")
+    expect tab.texts(css("dialog li b")) == ["Check 12"]
+    tab.click("Go back")
+    tab.type("Client", "Fox")
+    expect tab.texts(css("dialog .alert")) == ["It lets Cover start."]
+    tab.click("Move payment")
+    expect tab.count(css("dialog")) == 0
+    expect newest_line(bea, fox).what
+      == "Moved a payment of $500.00 (2027-02-24, INV-7) here from Owl"
   })
 }

@@ -31,6 +31,20 @@ pub fn type_payment(
   tab
 }
 
+// Opens the form that moves a listed payment, such as "$500.00 from Fox", and chooses a client.
+pub fn type_move(
+  person: TestClient,
+  payment: Str,
+  client: Str,
+  address: Str = "/payments",
+) -> BrowserTab {
+  tab = person.open_tab(address)
+  tab.click("Change {payment}")
+  tab.click("Move to another client")
+  tab.type("Client", client)
+  tab
+}
+
 // Clicks just outside the dialog that's open. That needs a layout, so the test runs in Chromium.
 pub fn click_outside(tab: BrowserTab, dialog: Str = "dialog") {
   tab.point_at(css(dialog), -8.0, 40.0)
