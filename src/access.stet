@@ -5,6 +5,7 @@ import calls
 import server/backend { Tx, User }
 import server/private_rows { Private }
 import ../share/limit { Account }
+import ./fee_sums
 import ./records { Client, Commission, Entry, Payment, Stage, Totals }
 import ./roles { Role }
 import ./rules { Moves }
@@ -89,7 +90,7 @@ pub fn stages_of(db: State, _user: User, commission_id: Str) -> List<(Text, Stag
     }
   }
 
-  claim result.sum(((_, stage)) => stage.fee.units) == rules.fees_of_commission(db, commission_id)
+  claim result.sum(((_, stage)) => stage.fee.units) == fee_sums.of_commission(db, commission_id)
 
   its = db.stages.all_with_key(it => it.commission, commission_id).to_list()
   spec filtered = db.stages.entries().filter(((_, stage)) => stage.commission_id == commission_id)
@@ -113,7 +114,7 @@ pub fn stages_of_client(db: State, _user: User, client_id: Str) -> List<(Text, S
   }
 
   claim result.sum(((_, stage)) => if stage.status is :waiting { stage.fee.units } else { 0 })
-    == rules.sum_of_waiting_fees(db, client_id)
+    == fee_sums.waiting(db, client_id)
 
   theirs = db.stages.all_with_key(it => it.client, client_id).to_list()
   spec filtered = db.stages.entries().filter(((_, stage)) => stage.client_id == client_id)

@@ -62,10 +62,10 @@ pub fn State.move_payment(
     some(Private(from_id, Payment { ..was, is_void: true, successor_id })),
   )
   claim identical(@payments.row(successor_id), some(Private(to_id, successor)))
-  claim rules.other_payments_stay(old self, self, id, successor_id)
+  claim move_specs.other_payments_stay(old self, self, id, successor_id)
   claim if rules.totals_are_sums(old self) { rules.totals_are_sums(self) }
   claim rules.payments_add_up(old self, self)
-  claim rules.shifts_paid(old self, self, from_id, to_id, was.amount.units)
+  claim move_specs.shifts_paid(old self, self, from_id, to_id, was.amount.units)
 
   @replace_payment(from_id, id, was, Payment { ..was, is_void: true, successor_id })
   @add_payment(to_id, successor_id, successor)
@@ -104,7 +104,7 @@ pub fn State.log_move(
   claim rules.adds_line(old self, self, to_id, came)
   claim rules.has_new_entry(old self, self, from_id)
   claim rules.has_new_entry(old self, self, to_id)
-  claim rules.new_lines_give(old self, self, old tx.user_id, old tx.now, reason)
+  claim move_specs.new_lines_give(old self, self, old tx.user_id, old tx.now, reason)
   claim every key: (Text, Text) {
     old @history.row(key) is none or identical(@history.row(key), old @history.row(key))
   }
@@ -112,10 +112,10 @@ pub fn State.log_move(
   @add_to_history(edit tx, from_id, went, reason: reason)
   prove rules.adds_line(old self, self, from_id, went)
   prove rules.has_new_entry(old self, self, from_id)
-  prove rules.new_lines_give(old self, self, old tx.user_id, old tx.now, reason)
+  prove move_specs.new_lines_give(old self, self, old tx.user_id, old tx.now, reason)
   spec between = self
   @add_to_history(edit tx, to_id, came, reason: reason)
   prove rules.adds_line(between, self, to_id, came)
   prove rules.has_new_entry(between, self, to_id)
-  prove rules.new_lines_give(between, self, old tx.user_id, old tx.now, reason)
+  prove move_specs.new_lines_give(between, self, old tx.user_id, old tx.now, reason)
 }

@@ -8,6 +8,7 @@ import server/private_rows { Private }
 import ./access { FoundPayment }
 import ./account
 import ./history
+import ./move_specs
 import ./queue
 import ./records { Event, Note, Payment, Received, Reference }
 import ./repeats { Lookalike }
@@ -227,7 +228,7 @@ export mutation move(
   }
 
   claim if succeeds {
-    rules.other_payments_stay(old db, db, id, successor_of(db, id))
+    move_specs.other_payments_stay(old db, db, id, successor_of(db, id))
   }
 
   // The new one is marked as separate from each of that client's payments that it resembles.
@@ -237,7 +238,7 @@ export mutation move(
 
   // One client gains just what the other loses, and nobody else is affected.
   claim if succeeds and old db.payments.row(id) is some(stored) and saved(old db, id) is some(was) {
-    rules.shifts_paid(old db, db, stored.owner, to_id, was.amount.units)
+    move_specs.shifts_paid(old db, db, stored.owner, to_id, was.amount.units)
   }
 
   // Each client's history gets its line, and those have the reason that was typed.
@@ -248,7 +249,7 @@ export mutation move(
   }
 
   claim if succeeds {
-    rules.new_lines_give(old db, db, old tx.user_id, old tx.now, reason)
+    move_specs.new_lines_give(old db, db, old tx.user_id, old tx.now, reason)
   }
 
   claim if succeeds { rules.credits_nothing_twice(old db, db) }

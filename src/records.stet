@@ -84,6 +84,10 @@ pub data Payment {
   // Otherwise it would count for both of them.
   where is_void or successor_id is none
 
+// A form shows this if its payment would be an exact repeat.
+pub const already_recorded: Literal =
+  "That payment has already been recorded. If this is a second one, give it a different reference."
+
 pub fn Payment.credit(self) -> Money {
   if @is_void { 0 } else { @amount }
 }

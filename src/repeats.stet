@@ -6,6 +6,7 @@ import server/backend { User }
 import ./access { FoundPayment }
 import ./account
 import ./payments { Receipt, as_typed, saved }
+import ./records
 import ./rules
 import ./spelling
 import ./state { State }
@@ -92,7 +93,7 @@ pub fn check_is_separate(
   receipt: Receipt,
   own_id: Text?,
   shown: [Lookalike],
-  twin_advice: Str = rules.already_recorded,
+  twin_advice: Str = records.already_recorded,
 ) -> List<Text> {
   claim succeeds == is_confirmed(db, client_id, receipt, own_id, shown)
   claim if succeeds { are_its_lookalikes(db, client_id, receipt, own_id, result) }

@@ -7,6 +7,7 @@ import ../share/money { Money }
 import ../share/schedule { FinishedCommission, Installment, Schedule, WaitingStage }
 import ./access
 import ./cards { Card }
+import ./fee_sums
 import ./queue
 import ./records { Stage, Totals }
 import ./rules
@@ -228,7 +229,7 @@ spec fn sums_up(db: State, it: FinishedCommission) -> Bool {
     db.stages.row(id) is some(stage) and stage.commission_id == it.id and stage.due == it.date
   }
 
-  none_is_later and is_one_of_its and it.fees.units == rules.fees_of_commission(db, it.id)
+  none_is_later and is_one_of_its and it.fees.units == fee_sums.of_commission(db, it.id)
 }
 
 spec fn is_their_account(db: State, client_id: Str, account: Account) -> Bool {
@@ -253,7 +254,7 @@ spec fn is_last_due(db: State, client_id: Str, date: time.Date?) -> Bool {
 }
 
 spec fn all_fees(db: State, client_id: Str) -> Int {
-  rules.sum_of_waiting_fees(db, client_id)
+  fee_sums.waiting(db, client_id)
     + rules.sum_of_fees(db, client_id, :started)
     + rules.sum_of_fees(db, client_id, :delivered)
 }

@@ -7,6 +7,7 @@ import server/private_rows { Private }
 import server/saved_state
 import server/store
 import ../share/money { Currency, Money }
+import ./move_specs
 import ./records {
   Client, Commission, CommissionIndexes, Entry, Event, Name, Note, Payment, PaymentIndexes, Stage,
   StageIndexes, Totals,
@@ -176,7 +177,7 @@ pub State is saved_state.Stored {
     tx.guard_rule(
       "a payment is only entered once",
       rules.has_no_repeated_payment(before, after),
-      message: rules.already_recorded,
+      message: records.already_recorded,
     )
 
     kept_repeats = tx.keeps_rule(
