@@ -83,6 +83,8 @@ pub fn logs_move(
 
 // ## Work
 
+// The next rule only sees a stage as it leaves `:waiting`. This one sees any new override, so it
+// doesn't rest on the rules that keep one off work that has already started.
 pub fn overrides_leave_a_trail(before: State, after: State) -> Bool {
   after.stages.all_new_values(
     before.stages,
