@@ -7,8 +7,9 @@ import ./cards { Card }
 import ./clients { ClientDetails }
 import ./commissions { NewCommission, NewStage, StageDetails }
 import ./history { HistoryRow }
-import ./payments { PaymentRow, Receipt }
+import ./payments { PaymentRow }
 import ./queue
+import ./receipts { Receipt }
 import ./records { Received }
 import ./repeats
 import ./schedules

@@ -15,9 +15,10 @@ import ./main { play }
 import ./notebook {
   Answer, Book, Cents, Due, Forecast, Job, Notebook, Outcome, Person, Pick, Plan, Slip, Step,
 }
-import ./payments { PaymentRow, Receipt }
+import ./payments { PaymentRow }
 import ./people { invited }
 import ./queue
+import ./receipts { Receipt }
 import ./repeats { Lookalike }
 import ./schedules
 import ./work { Hold }

@@ -12,7 +12,8 @@ import ./helpers {
 import ./history
 import ./main { play }
 import ./page_helpers { type_move, type_payment }
-import ./payments { Receipt }
+import ./payments
+import ./receipts { Receipt }
 import ./repeats
 import ./sample { Mixup, mixed_up_studio }
 

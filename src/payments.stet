@@ -10,19 +10,12 @@ import ./account
 import ./history
 import ./move_specs
 import ./queue
-import ./records { Event, Note, Payment, Received, Reference }
+import ./receipts { Receipt, as_typed, saved }
+import ./records { Event, Note, Payment, Received }
 import ./repeats { Lookalike }
 import ./roles { Role }
 import ./rules
 import ./state { State }
-
-pub data Receipt { amount: Received, received_on: time.Date, reference: Reference }
-
-pub Receipt is fields.Fields
-
-pub fn Receipt.new(payment: Payment) -> Receipt {
-  Receipt { amount: payment.amount, received_on: payment.received_on, reference: payment.reference }
-}
 
 pub data PaymentRow {
   key id: Text,
@@ -329,11 +322,6 @@ spec fn may_record(tx: Tx) -> Bool { tx.role >= Role.bookkeeper.rank() }
 
 spec fn has_begun(day: time.Date, now: Moment) -> Bool { day <= time.date(now + 14h) }
 
-pub spec fn saved(db: State, id: Str) -> Payment? {
-  stored = try db.payments.row(id)
-  stored.read(private_rows.read_as(stored.owner))
-}
-
 spec fn successor_of(db: State, id: Str) -> Text { saved(db, id)?.successor_id else "" }
 
 spec fn is_confirmed_if_moved(db: State, id: Text, typed: Receipt, shown: [Lookalike]) -> Bool {
@@ -353,10 +341,6 @@ spec fn is_logged(
 ) -> Bool {
   before.payments.row(id) is some(stored)
     and history.has_new_line(before, after, tx, stored.owner, event, reason)
-}
-
-pub spec fn as_typed(payment: Payment) -> Receipt {
-  Receipt { amount: payment.amount, received_on: payment.received_on, reference: payment.reference }
 }
 
 spec fn counts_as(payment: Payment, receipt: Receipt, recorded_by: Str) -> Bool {

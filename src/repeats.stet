@@ -5,7 +5,8 @@ import time
 import server/backend { User }
 import ./access { FoundPayment }
 import ./account
-import ./payments { Receipt, as_typed, saved }
+import ./moved_payments
+import ./receipts { Receipt, as_typed, saved }
 import ./records
 import ./rules
 import ./spelling
@@ -49,7 +50,7 @@ fn resembling(
   own_id: Text?,
 ) -> List<FoundPayment> {
   claim succeeds and every found in result {
-    access.is_saved(db, found) and resembles(db, client_id, receipt, own_id, found.id)
+    moved_payments.is_saved(db, found) and resembles(db, client_id, receipt, own_id, found.id)
   }
 
   claim succeeds and every id: Text {
@@ -58,7 +59,7 @@ fn resembling(
     }
   }
 
-  alike = access.payments_ever_of(db, user, client_id).filter(found => {
+  alike = moved_payments.ever_of(db, user, client_id).filter(found => {
     found.id != own_id
       and not found.payment.is_void
       and found.payment.amount == receipt.amount
@@ -70,7 +71,7 @@ fn resembling(
 
 fn lookalike(db: State, user: User, client_id: Str, found: FoundPayment) -> Lookalike {
   claim result.id == found.id
-  claim if access.is_saved(db, found) {
+  claim if moved_payments.is_saved(db, found) {
     is_current(db, result) and says_who_has_it(db, client_id, result)
   }
 

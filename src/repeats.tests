@@ -12,6 +12,7 @@ import ./history
 import ./main { play }
 import ./page_helpers { type_payment }
 import ./people { invited }
+import ./payments
 
 with scenarios
 

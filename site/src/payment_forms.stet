@@ -5,8 +5,9 @@ import locale
 import time
 import widgets/toasts
 import ../../share/money { Currency, Money }
-import ../../src/payments { PaymentRow, Receipt }
+import ../../src/payments { PaymentRow }
 import ../../src/queue
+import ../../src/receipts { Receipt }
 import ../../src/records { Received }
 import ../../src/repeats { Lookalike }
 import ./client_forms { ClientSelect }

@@ -3,7 +3,8 @@ import calls { CallError }
 import locale
 import widgets/dialog { AlertDialog }
 import ../../share/money { Currency }
-import ../../src/payments { Receipt }
+import ../../src/payments
+import ../../src/receipts { Receipt }
 import ../../src/repeats { Lookalike }
 
 // Returns the payments to ask about, if that's why a save was refused, and otherwise fails again.
