@@ -58,7 +58,7 @@ fn Studio.take_step(edit self, step: Step, prefers_bookkeeper: Bool) {
 
 fn Studio.outcome(self, person: Person, step: Step) -> Outcome {
   @send(@people[Int(person)], step) catch e {
-    if e.message.contains("reference") { return :repeat(e.message) }
+    if e.message.contains("reference") { return :exact_repeat(e.message) }
     if e.kind is :forbidden { return :forbidden }
     expect e.kind is :invalid
     :refused

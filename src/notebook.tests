@@ -79,7 +79,7 @@ pub type Outcome =
   | done(releases: List<Text>)
   | backed_out(shown: List<Text>)
   | refused
-  | repeat(advice: Text)
+  | exact_repeat(advice: Text)
   | forbidden
 
 pub type Progress = waiting | started | delivered
@@ -359,7 +359,10 @@ fn Notebook.delete_book(edit self, n: Int) -> Bool {
 
 fn Notebook.pay(edit self, deposit: Deposit, answer: Answer) -> Outcome {
   if deposit.slip.day is :next_week { return :refused }
-  if @deposits.any(other => are_twins(other, deposit)) { return :repeat(advice_for_an_entry) }
+  if @deposits.any(other => is_exact_repeat(other, deposit)) {
+    return :exact_repeat(advice_for_an_entry)
+  }
+
   shown = question(@deposits, deposit)
   if not shown.is_empty() and answer is :back_out { return :backed_out(shown) }
   held = @by_due_date().filter(job => @needed(job) > 0)
@@ -377,8 +380,8 @@ fn Notebook.correct(edit self, person: Person, n: Int, slip: Slip, answer: Answe
   if was.is_void or slip.day is :next_week { return :refused }
   if slip == was.slip { return :done([]) }
   others = @deposits[..n] + @deposits[n + 1..]
-  if others.any(other => are_twins(other, Deposit { ..was, slip })) {
-    return :repeat(advice_for_an_entry)
+  if others.any(other => is_exact_repeat(other, Deposit { ..was, slip })) {
+    return :exact_repeat(advice_for_an_entry)
   }
 
   is_just_the_memo = Slip { ..slip, memo: was.slip.memo } == was.slip
@@ -412,7 +415,10 @@ fn Notebook.hand_over(edit self, person: Person, n: Int, client: Int, answer: An
     earlier_clients: was.earlier_clients + [was.client],
   }
 
-  if @deposits.any(other => are_twins(other, deposit)) { return :repeat(advice_for_a_move(client)) }
+  if @deposits.any(other => is_exact_repeat(other, deposit)) {
+    return :exact_repeat(advice_for_a_move(client))
+  }
+
   shown = question(@deposits[..n] + @deposits[n + 1..], deposit)
   if not shown.is_empty() and answer is :back_out { return :backed_out(shown) }
 
@@ -434,7 +440,7 @@ fn advice_for_a_move(client: Int) -> Text {
   "Client {client} already has this payment. If it's the same transfer, void this one. Otherwise, correct its reference first."
 }
 
-fn are_twins(a: Deposit, b: Deposit) -> Bool {
+fn is_exact_repeat(a: Deposit, b: Deposit) -> Bool {
   not (a.is_void or b.is_void)
     and (a.client, a.slip.sum, a.slip.day) == (b.client, b.slip.sum, b.slip.day)
     and a.slip.memo.meant == b.slip.memo.meant

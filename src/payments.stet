@@ -12,7 +12,7 @@ import ./move_specs
 import ./queue
 import ./receipts { Receipt, as_typed, saved }
 import ./records { Event, Note, Payment, Received }
-import ./repeats { Lookalike }
+import ./repeats { ExactRepeat, Lookalike }
 import ./roles { Role }
 import ./rules
 import ./state { State }
@@ -79,7 +79,12 @@ export mutation record(
   access.permit(tx, :record)
   _ = access.client(db, user, client_id)
   check_has_arrived(receipt, tx.now)
-  separate_from = repeats.check_is_separate(db, user, client_id, receipt, none, confirmed)
+  separate_from = repeats.check_is_separate(
+    db, user, client_id, receipt, none, confirmed,
+  ) catch ExactRepeat(_) {
+    fail calls.invalid(records.already_recorded)
+  }
+
   released = titles_released_by(db, user, client_id, receipt.amount)
 
   Receipt { amount, received_on, reference } = receipt
@@ -140,7 +145,9 @@ export mutation correct(
   separate_from = if amount == payment.amount and received_on == payment.received_on {
     copy payment.separate_from
   } else {
-    repeats.check_is_separate(db, user, client_id, receipt, id, confirmed)
+    repeats.check_is_separate(db, user, client_id, receipt, id, confirmed) catch ExactRepeat(_) {
+      fail calls.invalid(records.already_recorded)
+    }
   }
 
   corrected = Payment { ..payment, amount, received_on, reference, separate_from }
@@ -254,9 +261,14 @@ export mutation move(
   (from, to) = (access.client(db, user, from_id), access.client(db, user, to_id))
   if to_id == from_id { fail calls.invalid("That payment is already {to.name}'s.") }
   check_has_arrived(receipt, tx.now)
-  advice = "{to.name} already has this payment. If it's the same transfer, void this one. Otherwise, correct its reference first."
-  separate_from =
-    repeats.check_is_separate(db, user, to_id, receipt, id, confirmed, twin_advice: advice)
+  separate_from = repeats.check_is_separate(
+    db, user, to_id, receipt, id, confirmed,
+  ) catch ExactRepeat(_) {
+    fail calls.invalid(
+      "{to.name} already has this payment. If it's the same transfer, void this one. Otherwise, correct its reference first."
+    )
+  }
+
   released = titles_released_by(db, user, to_id, receipt.amount)
 
   successor = Payment { ..payment, recorded_by: tx.user_id, separate_from }

@@ -134,7 +134,7 @@ test "a second payment of the same amount needs its own reference, unless the fi
   })
 }
 
-test "a correction can't turn one payment into a copy of another" {
+test "a correction can't turn one payment into an exact repeat of another" {
   play(() => {
     (_, bea, fox) = studio_with_holds()
     _ = pay(bea, fox, 200, "INV-7")

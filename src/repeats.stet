@@ -7,7 +7,6 @@ import ./access { FoundPayment }
 import ./account
 import ./moved_payments
 import ./receipts { Receipt, as_typed, saved }
-import ./records
 import ./rules
 import ./spelling
 import ./state { State }
@@ -84,9 +83,12 @@ fn lookalike(db: State, user: User, client_id: Str, found: FoundPayment) -> Look
   }
 }
 
+// The client already has this very payment. No confirmation gets past that, so nobody is asked.
+// What to do instead depends on the form, so the caller words the refusal.
+pub data ExactRepeat {}
+
 // Returns the ids of the payments that this one resembles. It fails unless each of those, as it now
-// stands, is among the ones that the person was shown. `twin_advice` is what they're told if the
-// client already has this very payment.
+// stands, is among the ones that the person was shown.
 pub fn check_is_separate(
   db: State,
   user: User,
@@ -94,14 +96,13 @@ pub fn check_is_separate(
   receipt: Receipt,
   own_id: Text?,
   shown: [Lookalike],
-  twin_advice: Str = records.already_recorded,
 ) -> List<Text> {
   claim succeeds == is_confirmed(db, client_id, receipt, own_id, shown)
   claim if succeeds { are_its_lookalikes(db, client_id, receipt, own_id, result) }
 
   found = lookalikes(user, db, client_id, receipt, own_id)
-  if found.any(other => other.moved_to is none and is_twin(other.receipt, receipt)) {
-    fail calls.invalid(twin_advice)
+  if found.any(other => other.moved_to is none and is_exact_repeat(other.receipt, receipt)) {
+    fail ExactRepeat {}
   }
 
   if not found.all(other => shown.any(it => it.id == other.id and it.receipt == other.receipt)) {
@@ -113,8 +114,7 @@ pub fn check_is_separate(
   found.map(other => copy other.id)
 }
 
-// No confirmation gets a twin saved for the same client, so it's refused without asking.
-fn is_twin(a: Receipt, b: Receipt) -> Bool {
+fn is_exact_repeat(a: Receipt, b: Receipt) -> Bool {
   a.amount == b.amount
     and a.received_on == b.received_on
     and spelling.are_alike(a.reference, b.reference)
@@ -152,8 +152,8 @@ spec fn says_who_has_it(db: State, client_id: Str, shown: Lookalike) -> Bool {
   db.clients.row(stored.owner) is some(holder) and shown.moved_to == holder.name
 }
 
-// Each payment that it resembles, if any, was shown as it now stands, and none that the client
-// still has is its twin.
+// Each payment that it resembles, if any, was shown as it now stands, and it isn't an exact
+// repeat of one that the client still has.
 pub spec fn is_confirmed(
   db: State,
   client_id: Str,
@@ -166,7 +166,8 @@ pub spec fn is_confirmed(
       any other in shown {
         other.id == id
           and is_current(db, other)
-          and not (db.payments.row(id)?.owner == client_id and is_twin(other.receipt, receipt))
+          and not (db.payments.row(id)?.owner == client_id
+            and is_exact_repeat(other.receipt, receipt))
       }
     }
   }

@@ -1,4 +1,5 @@
-// The rules about twins and repeats are only as good as `are_alike`, so these try all of Unicode.
+// The rules about names and exact repeats are only as good as `are_alike`, so these try all of
+// Unicode.
 
 fn characters() -> List<Char> {
   var all = List<Char>()

@@ -176,7 +176,7 @@ pub State is saved_state.Stored {
 
     tx.guard_rule(
       "a payment is only entered once",
-      rules.has_no_repeated_payment(before, after),
+      rules.has_no_exact_repeat(before, after),
       message: records.already_recorded,
     )
 
@@ -186,7 +186,8 @@ pub State is saved_state.Stored {
     )
     proved require kept_repeats
 
-    // That goes for the payments that were moved away from its client too.
+    // That goes for the payments that were moved away from its client too. rules/repeats.stet says
+    // why this one is only proved.
     if not tx.skips_proof {
       proved require rules.credits_nothing_twice(before, after)
     }

@@ -97,17 +97,17 @@ test "no two people have the same name, and nor do two clients" {
     :illustrator,
     db => db.names.put("bookkeeper", name),
   ).contains("another person's name")
-  twin = Client { name: "fox ", email: none, limit: 9000 }
-  expect broken_after(add_owl, :illustrator, db => db.clients.put(each("owl", "new"), twin))
+  namesake = Client { name: "fox ", email: none, limit: 9000 }
+  expect broken_after(add_owl, :illustrator, db => db.clients.put(each("owl", "new"), namesake))
     .contains("another's name")
 }
 
 test "saved clients who are alike may keep their names, but not take another that's alike" {
-  twin = Client { name: "FOX", email: none, limit: 900 }
+  namesake = Client { name: "FOX", email: none, limit: 900 }
   name = each("Fox", "fox")
   edited = Client { name, email: Email.read("fox@example.com"), limit: 900 }
   broken = broken_after(
-    db => db.clients.put("twin", twin),
+    db => db.clients.put("namesake", namesake),
     :illustrator,
     db => db.clients.put("fox", edited),
   )
@@ -419,13 +419,13 @@ test "a payment isn't dated in the future, when it's recorded or by a correction
 }
 
 test "a payment is only entered once, whether it's new or corrected" {
-  twin = Payment { ..payment(100), reference: each("", " ") }
-  expect broken_by(:bookkeeper, db => db.add_payment("fox", "more", twin))
+  exact_repeat = Payment { ..payment(100), reference: each("", " ") }
+  expect broken_by(:bookkeeper, db => db.add_payment("fox", "more", exact_repeat))
     .contains("already been recorded")
   expect broken_after(
     db => db.add_payment("fox", "more", payment(5)),
     :bookkeeper,
-    db => db.replace_payment("fox", "more", payment(5), twin),
+    db => db.replace_payment("fox", "more", payment(5), exact_repeat),
   ).contains("already been recorded")
 }
 

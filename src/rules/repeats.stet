@@ -1,18 +1,25 @@
-// The rules that keep one transfer from being credited twice.
+// The rules that keep one transfer from being credited twice, which are 9 and 10 in NOTES.md.
+//
+// A possible repeat has two, since each sees what the other can't.
+// - `possible_repeats_are_confirmed` looks at the client's own payments after the change, so it
+//   also compares two that one change adds. It runs on every save.
+// - `credits_nothing_twice` looks at the payments before the change, including those that were
+//   moved away from the client. It's only proved. To run, it would need a walk through their moves
+//   like the one in moved_payments.stet, which is the code that it judges.
 part of rules
 
 // The same amount from the same client, on the same day and with the same reference, is taken to be
 // two people entering one payment.
-pub fn has_no_repeated_payment(before: State, after: State) -> Bool {
+pub fn has_no_exact_repeat(before: State, after: State) -> Bool {
   after.payments.all_changes(before.payments, (_, _, changed) => {
     stored = changed else return true
     payment = counted(stored) else return true
     theirs = after.payments.all_with_key(it => it.client, stored.owner).values()
-    theirs.count(row => counted(row) is some(other) and is_same_payment(payment, other)) == 1
+    theirs.count(row => counted(row) is some(other) and is_exact_repeat(payment, other)) == 1
   })
 }
 
-fn is_same_payment(a: Payment, b: Payment) -> Bool {
+fn is_exact_repeat(a: Payment, b: Payment) -> Bool {
   a.amount == b.amount
     and a.received_on == b.received_on
     and spelling.are_alike(a.reference, b.reference)
@@ -91,10 +98,10 @@ pub spec fn is_separate_from_earlier(
 pub spec fn was_ever_theirs(db: State, client_id: Str, id: Str) -> Bool {
   opaque
 
-  claim if db.payments.contents().get(id)?.owner == client_id { result }
+  claim if db.payments.row(id)?.owner == client_id { result }
 
   prove was_theirs_within(db, client_id, id, Moves { count: 0 })
-    == (db.payments.contents().get(id)?.owner == client_id)
+    == (db.payments.row(id)?.owner == client_id)
 
   any moves: Moves { was_theirs_within(db, client_id, id, moves) }
 }
@@ -105,7 +112,7 @@ pub spec data Moves { count: Int }
 pub spec fn was_theirs_within(db: State, client_id: Str, id: Str, moves: Moves) -> Bool {
   decreases max(moves.count, 0)
 
-  db.payments.contents().get(id)?.owner == client_id
+  db.payments.row(id)?.owner == client_id
     or (moves.count > 0 and any left_id: Text {
       was_replaced_by(db, left_id, id)
         and was_theirs_within(db, client_id, left_id, Moves { count: moves.count - 1 })
@@ -113,5 +120,5 @@ pub spec fn was_theirs_within(db: State, client_id: Str, id: Str, moves: Moves) 
 }
 
 pub spec fn was_replaced_by(db: State, left_id: Str, id: Str) -> Bool {
-  db.payments.contents().get(left_id) is some(stored) and opened(stored)?.successor_id == id
+  db.payments.row(left_id) is some(stored) and opened(stored)?.successor_id == id
 }
