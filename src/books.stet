@@ -3,7 +3,7 @@ part of state
 
 pub fn State.totals_of(self, client_id: Str) -> Totals { @totals.get(client_id) else Totals {} }
 
-// Saves a stage, and moves its fee among its client's totals to match.
+// Saves a stage, and counts its fee in the client's total for its status.
 pub fn State.put_stage(edit self, id: Str, take stage: Stage) {
   if @stages.get(id) is some(was) { @count_fee(was, -was.fee) }
   @count_fee(stage, stage.fee)

@@ -36,7 +36,7 @@ export mutation add(user: User, edit db: State, edit tx: Tx, commission: NewComm
   id = tx.new_id()
   db.commissions.insert(id, Commission { client_id, title })
   for stage in stages {
-    invariant moves_no_work(old db, db)
+    invariant keeps_started_work(old db, db)
 
     db.stages.insert(tx.new_id(), waiting_stage(client_id, id, stage.details))
   }
@@ -63,7 +63,7 @@ export mutation delete(user: User, edit db: State, edit tx: Tx, id: Text, seen: 
   stages = access.stages_of(db, user, id).map(((stage_id, stage)) => Terms(stage_id, stage))
   seen.check_unchanged(stages)
   for done, stage in stages {
-    invariant moves_no_work(old db, db)
+    invariant keeps_started_work(old db, db)
     invariant every stage_id: Text {
       if db.stages.row(stage_id)?.commission_id == id {
         any i in done..stages.size { stages[i].id == stage_id }
@@ -77,7 +77,7 @@ export mutation delete(user: User, edit db: State, edit tx: Tx, id: Text, seen: 
 }
 
 // This is why the loops above need add nothing to the history.
-spec fn moves_no_work(before: State, after: State) -> Bool {
+spec fn keeps_started_work(before: State, after: State) -> Bool {
   every id: Text {
     (was, now) = (before.stages.row(id), after.stages.row(id))
     now == was or (was?.status is none | some(:waiting) and now?.status is none | some(:waiting))

@@ -57,8 +57,8 @@ fn describe(event: Event, currency: Currency) -> Text {
       "Recorded a payment of {describe_payment(payment, currency)}{confirmation(payment)}"
     :payment_corrected(was, now) => {
       // A new reference isn't asked about, so any confirmation belongs to an earlier line.
-      is_moved = now.amount != was.amount or now.received_on != was.received_on
-      ending = if is_moved { confirmation(now) } else { "" }
+      is_asked_about = now.amount != was.amount or now.received_on != was.received_on
+      ending = if is_asked_about { confirmation(now) } else { "" }
       "Corrected a payment of {describe_payment(was, currency)} to {describe_payment(now, currency)}{ending}"
     }
     :payment_voided(payment) => "Voided a payment of {describe_payment(payment, currency)}"

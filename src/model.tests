@@ -138,7 +138,7 @@ fn save_and_answer(
     if e.code != "possible_repeat" { fail e }
     if answer is :back_out {
       return :backed_out(shown.map(it => {
-        holder = it.moved_to else "theirs"
+        holder = it.holder else "theirs"
         "{it.receipt.received_on} {it.receipt.reference} {it.recorded_by} {holder}"
       }))
     }

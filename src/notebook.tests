@@ -141,7 +141,7 @@ pub fn Notebook.follow(edit self, person: Person, step: Step) -> Outcome {
     :correct(n, slip, answer) => return @correct(person, n % @deposits.size, slip, answer)
     :void(n) => @void(person, n % @deposits.size)
     :move(n, client, answer) =>
-      return @hand_over(person, n % @deposits.size, client % @limits.size, answer)
+      return @move(person, n % @deposits.size, client % @limits.size, answer)
   }
 
   if is_done { :done([]) } else { :refused }
@@ -273,7 +273,7 @@ fn Plan.comes_before(self, other: Plan) -> Bool {
 fn Notebook.start(edit self, n: Int) -> Bool {
   job = copy @jobs[n]
   if job.progress is not :waiting or @needed(job) > 0 { return false }
-  @move(n, :started, "Started {name(job)}, for {dollars(job.plan.fee)}")
+  @set_progress(n, :started, "Started {name(job)}, for {dollars(job.plan.fee)}")
 }
 
 fn Notebook.override(edit self, n: Int) -> Bool {
@@ -281,11 +281,11 @@ fn Notebook.override(edit self, n: Int) -> Bool {
   if @needed(job) == 0 { return false }
   @jobs[n].is_overridden = true
   risk = "going {dollars(@needed(job))} over the limit"
-  @move(n, :started, "Started {name(job)}, for {dollars(job.plan.fee)}, {risk}")
+  @set_progress(n, :started, "Started {name(job)}, for {dollars(job.plan.fee)}, {risk}")
 }
 
 fn Notebook.deliver(edit self, n: Int) -> Bool {
-  @jobs[n].progress is :started and @move(n, :delivered, "Delivered {name(@jobs[n])}")
+  @jobs[n].progress is :started and @set_progress(n, :delivered, "Delivered {name(@jobs[n])}")
 }
 
 fn Notebook.step_back(edit self, n: Int) -> Bool {
@@ -293,13 +293,13 @@ fn Notebook.step_back(edit self, n: Int) -> Bool {
     :waiting => false
     :started => {
       @jobs[n].is_overridden = false
-      @move(n, :waiting, "Put {name(@jobs[n])} back in the queue")
+      @set_progress(n, :waiting, "Put {name(@jobs[n])} back in the queue")
     }
-    :delivered => @move(n, :started, "Reopened {name(@jobs[n])}")
+    :delivered => @set_progress(n, :started, "Reopened {name(@jobs[n])}")
   }
 }
 
-fn Notebook.move(edit self, n: Int, progress: Progress, line: Str) -> Bool {
+fn Notebook.set_progress(edit self, n: Int, progress: Progress, line: Str) -> Bool {
   @jobs[n].progress = progress
   @write(@jobs[n].book.client, :illustrator, line)
   true
@@ -405,7 +405,7 @@ fn Notebook.void(edit self, person: Person, n: Int) -> Bool {
   true
 }
 
-fn Notebook.hand_over(edit self, person: Person, n: Int, client: Int, answer: Answer) -> Outcome {
+fn Notebook.move(edit self, person: Person, n: Int, client: Int, answer: Answer) -> Outcome {
   was = copy @deposits[n]
   if was.is_void or client == was.client { return :refused }
   deposit = Deposit {

@@ -24,7 +24,7 @@ pub data PaymentRow {
   receipt: Receipt,
   recorded_by: Text,
   is_void: Bool,
-  moved_to: Text?,  // the other client's present name
+  moved_to: Text?,  // the present name of the client it went to next
 }
 
 pub PaymentRow is fields.Fields
@@ -108,13 +108,13 @@ export mutation correct(
   reason: Note,
   confirmed: List<Lookalike> = [],
 ) -> Receipt {
-  claim if succeeds { is_confirmed_if_moved(old db, id, result, confirmed) }
+  claim if succeeds { correction_is_confirmed(old db, id, result, confirmed) }
   claim if may_record(old tx)
       and saved(old db, id) is some(was)
       and not was.is_void
       and change.over(as_typed(was)) returns typed
       and has_begun(typed.received_on, old tx.now)
-      and is_confirmed_if_moved(old db, id, typed, confirmed) {
+      and correction_is_confirmed(old db, id, typed, confirmed) {
     succeeds
   }
 
@@ -336,7 +336,8 @@ spec fn has_begun(day: time.Date, now: Moment) -> Bool { day <= time.date(now + 
 
 spec fn successor_of(db: State, id: Str) -> Text { saved(db, id)?.successor_id else "" }
 
-spec fn is_confirmed_if_moved(db: State, id: Text, typed: Receipt, shown: [Lookalike]) -> Bool {
+// Only a new amount or date needs that.
+spec fn correction_is_confirmed(db: State, id: Text, typed: Receipt, shown: [Lookalike]) -> Bool {
   stored = db.payments.row(id) else return false
   was = saved(db, id) else return false
   (typed.amount == was.amount and typed.received_on == was.received_on)

@@ -1,6 +1,7 @@
 // Telling one transfer that's entered twice from two payments that only look alike. Just a person
 // can do that, so they're asked.
 import calls
+import json { Json }
 import time
 import server/backend { User }
 import ./access { FoundPayment }
@@ -14,8 +15,11 @@ import ./state { State }
 const most_days_apart = 5
 
 // A saved payment that another may be a repeat of, as the form shows it. If it has left the client
-// in question, `moved_to` is the name of the one who has it now.
-pub data Lookalike { key id: Text, receipt: Receipt, recorded_by: Text, moved_to: Text? }
+// in question, `holder` is the name of the one who has it now.
+pub data Lookalike { key id: Text, receipt: Receipt, recorded_by: Text, holder: Text? }
+
+// A tab that was opened before a deploy still knows the field by this name.
+pub Lookalike is Json { holder as "moved_to" }
 
 // The first to be recorded is first. `own_id` is the payment that's being corrected or moved.
 export query lookalikes(
@@ -74,12 +78,12 @@ fn lookalike(db: State, user: User, client_id: Str, found: FoundPayment) -> Look
     is_current(db, result) and says_who_has_it(db, client_id, result)
   }
 
-  holder = access.client(db, user, found.client_id) catch _ { panic("a payment has its client") }
+  owner = access.client(db, user, found.client_id) catch _ { panic("a payment has its client") }
   Lookalike {
     id: found.id,
     receipt: Receipt(found.payment),
     recorded_by: account.name_of(db, found.payment.recorded_by),
-    moved_to: if found.client_id == client_id { none } else { Text(holder.name) },
+    holder: if found.client_id == client_id { none } else { Text(owner.name) },
   }
 }
 
@@ -101,7 +105,7 @@ pub fn check_is_separate(
   claim if succeeds { are_its_lookalikes(db, client_id, receipt, own_id, result) }
 
   found = lookalikes(user, db, client_id, receipt, own_id)
-  if found.any(other => other.moved_to is none and is_exact_repeat(other.receipt, receipt)) {
+  if found.any(other => other.holder is none and is_exact_repeat(other.receipt, receipt)) {
     fail ExactRepeat {}
   }
 
@@ -148,8 +152,8 @@ spec fn is_current(db: State, shown: Lookalike) -> Bool {
 
 spec fn says_who_has_it(db: State, client_id: Str, shown: Lookalike) -> Bool {
   stored = db.payments.row(shown.id) else return false
-  if stored.owner == client_id { return shown.moved_to is none }
-  db.clients.row(stored.owner) is some(holder) and shown.moved_to == holder.name
+  if stored.owner == client_id { return shown.holder is none }
+  db.clients.row(stored.owner) is some(owner) and shown.holder == owner.name
 }
 
 // Each payment that it resembles, if any, was shown as it now stands, and it isn't an exact

@@ -257,7 +257,7 @@ pub State is saved_state.Stored {
     )
     proved require kept_fee_trail
 
-    // `invariants` checks how far each total moves. This says where that leaves it.
+    // `invariants` checks how much each total changes. This says where that leaves it.
     if not tx.skips_proof {
       proved require if rules.totals_are_sums(before) { rules.totals_are_sums(after) }
     }

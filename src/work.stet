@@ -20,7 +20,7 @@ export mutation start(user: User, edit db: State, edit tx: Tx, seen: Seen<Terms>
   // Whatever the queue shows as ready can be started, and nothing else.
   spec is_allowed = may_decide(old db, old tx, seen) and stands(old db, seen.value.id, :ready)
   claim if queue.can_show_all(old db) { succeeds == is_allowed }
-  claim if succeeds { only_moves(old db, db, seen.value.id, :started) }
+  claim if succeeds { only_sets_status(old db, db, seen.value.id, :started) }
 
   access.permit(tx, :work)
   id = seen.value.id
@@ -93,7 +93,7 @@ export mutation start_anyway(
 export mutation deliver(user: User, edit db: State, edit tx: Tx, seen: Seen<Terms>) {
   spec is_allowed = may_decide(old db, old tx, seen) and stands(old db, seen.value.id, :in_progress)
   claim if queue.can_show_all(old db) { succeeds == is_allowed }
-  claim if succeeds { only_moves(old db, db, seen.value.id, :delivered) }
+  claim if succeeds { only_sets_status(old db, db, seen.value.id, :delivered) }
 
   access.permit(tx, :work)
   stage = stage_as_seen(db, user, seen)
@@ -155,7 +155,7 @@ spec fn stands(db: State, id: Str, standing: Standing) -> Bool {
   db.stages.row(id) is some(stage) and cards.true_standing(db, stage) == standing
 }
 
-spec fn only_moves(before: State, after: State, id: Str, status: Status) -> Bool {
+spec fn only_sets_status(before: State, after: State, id: Str, status: Status) -> Bool {
   before.stages.row(id) is some(was)
     and after.stages.row(id) == Stage { ..was, status }
     and after.stages.differs_only_at(before.stages, id)

@@ -34,12 +34,12 @@ pub view RepeatQuestion(edit lookalikes: List<Lookalike>, currency: Currency) {
       <h2>"Is this a separate payment?"</h2>
       <Lookalikes
         verb="already has"
-        listed={@lookalikes.filter(it => it.moved_to is none)}
+        listed={@lookalikes.filter(it => it.holder is none)}
         currency={currency}
       />
       <Lookalikes
         verb="used to have"
-        listed={@lookalikes.filter(it => it.moved_to is not none)}
+        listed={@lookalikes.filter(it => it.holder is not none)}
         currency={currency}
       />
       <footer class="actions">
@@ -68,7 +68,7 @@ view Lookalikes(verb: Str, listed: List<Lookalike>, currency: Currency) {
           <small>
             "{locale.date(other.receipt.received_on)} · Recorded by {other.recorded_by}"
           </small>
-          if other.moved_to is some(name) { <div>"It was moved, and {name} has it now."</div> }
+          if other.holder is some(name) { <div>"It was moved, and {name} has it now."</div> }
         </div>
         <span class="number">{currency.format(other.receipt.amount)}</span>
       </li>

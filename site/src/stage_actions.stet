@@ -1,4 +1,4 @@
-// The buttons that move a stage along, wherever it's shown.
+// The buttons that start, deliver, edit and undo a stage, wherever it's shown.
 import calls
 import icons { Icon }
 import widgets/dialog
