@@ -10,7 +10,7 @@ import ./account
 import ./history
 import ./move_specs
 import ./queue
-import ./receipts { Receipt, as_typed, saved }
+import ./receipts { Receipt, as_typed, counts_as, saved }
 import ./records { Event, Note, Payment, Received }
 import ./repeats { ExactRepeat, Lookalike }
 import ./roles { Role }
@@ -218,36 +218,13 @@ export mutation move(
   claim if succeeds { is_valid }
   claim if is_valid and queue.can_show_all(old db) { succeeds }
 
-  // It voids that payment, adds one like it for the client who was chosen, and touches no other.
-  claim if succeeds and saved(old db, id) is some(was) {
-    new_id = successor_of(db, id)
-    saved(db, id) == Payment { ..was, is_void: true, successor_id: new_id }
-      and db.payments.row(new_id)?.owner == to_id
-      and saved(db, new_id) is some(added)
-      and counts_as(added, as_typed(was), old tx.user_id)
-  }
-
   claim if succeeds {
-    move_specs.other_payments_stay(old db, db, id, successor_of(db, id))
+    move_specs.replaces_it(old db, db, id, to_id, old tx.user_id)
   }
 
-  // The new one is marked as separate from each of that client's payments that it resembles.
-  claim if succeeds and saved(db, successor_of(db, id)) is some(added) {
-    rules.is_separate_from_all(db, successor_of(db, id), to_id, added)
-  }
-
-  // One client gains just what the other loses, and nobody else is affected.
-  claim if succeeds and old db.payments.row(id) is some(stored) and saved(old db, id) is some(was) {
-    move_specs.shifts_paid(old db, db, stored.owner, to_id, was.amount.units)
-  }
-
-  // Each client's history gets its line, and those have the reason that was typed.
-  claim if succeeds
-      and old db.payments.row(id) is some(left)
-      and db.payments.row(successor_of(db, id)) is some(arrived) {
-    rules.logs_move(old db, db, left, arrived)
-  }
-
+  claim if succeeds { move_specs.marks_it_separate(db, id, to_id) }
+  claim if succeeds { move_specs.shifts_its_amount(old db, db, id, to_id) }
+  claim if succeeds { move_specs.logs_it(old db, db, id) }
   claim if succeeds {
     move_specs.new_lines_give(old db, db, old tx.user_id, old tx.now, reason)
   }
@@ -274,25 +251,24 @@ export mutation move(
   successor = Payment { ..payment, recorded_by: tx.user_id, separate_from }
   successor_id = tx.new_id()
   db.move_payment(from_id, id, payment, to_id, successor_id, successor)
-  prove rules.is_separate_from_all(db, successor_id, to_id, successor)
-  prove rules.was_replaced_by(db, id, successor_id)
-  prove rules.is_separate_from_earlier(old db, db, successor_id, to_id, successor)
 
-  spec added_payment = successor
-  spec leaving = Private(from_id, payment)
-  spec arriving = Private(to_id, successor)
-  db.log_move(
-    edit tx,
-    from_id,
-    :payment_moved_out(payment, to.name),
-    to_id,
-    :payment_moved_in(successor, from.name),
-    reason,
-  )
-  prove identical(db.payments.row(successor_id), some(arriving))
-  prove successor_of(db, id) == successor_id
-  prove saved(db, successor_id) == added_payment
-  prove rules.logs_move(old db, db, leaving, arriving)
+  // The events take these two, and the proof still needs them.
+  spec left = payment
+  spec added = successor
+  went = Event.payment_moved_out(payment, to.name)
+  came = Event.payment_moved_in(successor, from.name)
+  db.log_move(edit tx, from_id, went, to_id, came, reason)
+
+  // The claims speak of whichever row took this one's place, so the proof has to be shown that row.
+  prove identical(db.payments.row(successor_id), some(Private(to_id, added)))
+  prove move_specs.successor_of(db, id) == successor_id
+  prove saved(old db, id) == left
+  prove saved(db, id) == Payment { ..left, is_void: true, successor_id }
+  prove saved(db, successor_id) == added
+  prove rules.is_separate_from_all(db, successor_id, to_id, added)
+  prove rules.was_replaced_by(db, id, successor_id)
+  prove rules.is_separate_from_earlier(old db, db, successor_id, to_id, added)
+  prove rules.logs_move(old db, db, Private(from_id, left), Private(to_id, added))
   released
 }
 
@@ -334,8 +310,6 @@ spec fn may_record(tx: Tx) -> Bool { tx.role >= Role.bookkeeper.rank() }
 
 spec fn has_begun(day: time.Date, now: Moment) -> Bool { day <= time.date(now + 14h) }
 
-spec fn successor_of(db: State, id: Str) -> Text { saved(db, id)?.successor_id else "" }
-
 // Only a new amount or date needs that.
 spec fn correction_is_confirmed(db: State, id: Text, typed: Receipt, shown: [Lookalike]) -> Bool {
   stored = db.payments.row(id) else return false
@@ -354,8 +328,4 @@ spec fn is_logged(
 ) -> Bool {
   before.payments.row(id) is some(stored)
     and history.has_new_line(before, after, tx, stored.owner, event, reason)
-}
-
-spec fn counts_as(payment: Payment, receipt: Receipt, recorded_by: Str) -> Bool {
-  as_typed(payment) == receipt and payment.recorded_by == recorded_by and not payment.is_void
 }

@@ -23,3 +23,7 @@ pub spec fn saved(db: State, id: Str) -> Payment? {
 pub spec fn as_typed(payment: Payment) -> Receipt {
   Receipt { amount: payment.amount, received_on: payment.received_on, reference: payment.reference }
 }
+
+pub spec fn counts_as(payment: Payment, receipt: Receipt, recorded_by: Str) -> Bool {
+  as_typed(payment) == receipt and payment.recorded_by == recorded_by and not payment.is_void
+}
