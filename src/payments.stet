@@ -205,16 +205,7 @@ export mutation move(
   reason: Note,
   confirmed: List<Lookalike> = [],
 ) -> List<Text> {
-  spec is_valid = may_record(old tx)
-    and old db.payments.row(id) is some(stored)
-    and saved(old db, id) is some(was)
-    and not was.is_void
-    and seen.check_unchanged(as_typed(was)) returns _
-    and to_id != stored.owner
-    and old db.clients.row(stored.owner) is not none
-    and old db.clients.row(to_id) is not none
-    and has_begun(was.received_on, old tx.now)
-    and repeats.is_confirmed(old db, to_id, as_typed(was), id, confirmed)
+  spec is_valid = may_move(old db, old tx, id, seen, to_id, confirmed)
   claim if succeeds { is_valid }
   claim if is_valid and queue.can_show_all(old db) { succeeds }
 
@@ -316,6 +307,26 @@ spec fn correction_is_confirmed(db: State, id: Text, typed: Receipt, shown: [Loo
   was = saved(db, id) else return false
   (typed.amount == was.amount and typed.received_on == was.received_on)
     or repeats.is_confirmed(db, stored.owner, typed, id, shown)
+}
+
+spec fn may_move(
+  db: State,
+  tx: Tx,
+  id: Text,
+  seen: Seen<Receipt>,
+  to_id: Str,
+  confirmed: [Lookalike],
+) -> Bool {
+  may_record(tx)
+    and db.payments.row(id) is some(stored)
+    and saved(db, id) is some(was)
+    and not was.is_void
+    and seen.check_unchanged(as_typed(was)) returns _
+    and to_id != stored.owner
+    and db.clients.row(stored.owner) is not none
+    and db.clients.row(to_id) is not none
+    and has_begun(was.received_on, tx.now)
+    and repeats.is_confirmed(db, to_id, as_typed(was), id, confirmed)
 }
 
 spec fn is_logged(
