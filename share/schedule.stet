@@ -1,6 +1,7 @@
 // A client's payment schedule. It's only a forecast, so it's worked out whenever it's shown, and
 // nothing that starts or holds a stage reads it. The page uses this to try out a new commission.
 import fields
+import json { Json }
 import time
 import ./limit { Account }
 import ./money { Amount, Money }
@@ -28,15 +29,31 @@ pub data FinishedCommission { id: Text, title: Text, date: time.Date, fees: Mone
 
 pub FinishedCommission is fields.Fields
 
-// `amount` is what's taken out of the balance for that commission. It's only shown if there's any.
-pub data Debt { commission: FinishedCommission, amount: Money }
+// `amount` is what's taken out of the balance for that commission.
+pub data FinishedLine { commission: FinishedCommission, amount: Money }
 
 pub data Schedule {
   account: Account,  // as it stands before any of the rows
   rows: List<Row>,
-  debts: List<Debt>,         // one for each finished commission
+
+  // This has every finished commission, even those that get nothing, since `after_adding` needs
+  // them all. To show any or ask for them, use `finished_lines`.
+  all_finished: List<FinishedLine>,
+
   balance: Money,            // negative for a credit
   balance_date: time.Date?,  // none if the client has no stages
+}
+
+// A tab that was opened before a deploy still knows the field by this name.
+pub Schedule is Json { all_finished as "debts" }
+
+pub fn Schedule.finished_lines(self) -> List<FinishedLine> {
+  claim every line in result { line.amount > 0 }
+  claim if every line in @all_finished { line.amount >= 0 } {
+    result.sum(line => line.amount.units) == @all_finished.sum(line => line.amount.units)
+  }
+
+  @all_finished.filter(line => line.amount > 0)
 }
 
 // `waiting` and `finished` are in the order of adding. `last_due` is the latest due date of any of
@@ -49,21 +66,21 @@ pub fn Schedule.new(
 ) -> Schedule {
   claim result.account == account and result.balance_date == last_due
   claim is_permutation(result.rows.map(row => row.stage), waiting)
-  claim if are_in_order_of_id(waiting) { are_in_turn(result.rows.map(row => row.stage)) }
+  claim if stages_go_by_id(waiting) { stages_are_sorted(result.rows.map(row => row.stage)) }
   claim lets_each_start(account, result.rows)
-  claim is_permutation(result.debts.map(debt => debt.commission), finished)
-  claim if were_added_in_order(finished) {
-    are_oldest_first(result.debts.map(debt => debt.commission))
+  claim is_permutation(result.all_finished.map(line => line.commission), finished)
+  claim if finished_go_by_id(finished) {
+    finished_are_sorted(result.all_finished.map(line => line.commission))
   }
 
-  claim takes_out_each(result.debts, account.paid, result.balance, last_due)
+  claim takes_out_each(result.all_finished, account.paid, result.balance, last_due)
 
   // Nobody is asked for more or less than they owe.
   spec fees = account.in_progress.units + account.delivered.units + waiting.sum(it => it.fee.units)
   claim total_cents(result) == fees - account.paid.units
 
   var rows = List<Row>(), so_far = copy account
-  in_turn = sorted_by_date(waiting)
+  in_turn = sorted_stages(waiting)
   for done, stage in in_turn {
     invariant rows.map(row => row.stage) == in_turn[..done]
     invariant so_far.limit == account.limit and so_far.delivered == account.delivered
@@ -84,28 +101,29 @@ pub fn Schedule.new(
 
   prove rows.sum(row => row.stage.fee.units) == in_turn.sum(it => it.fee.units)
   proof permutation_sum(in_turn, waiting, it => it.fee.units)
-  (debts, balance) = take_out_debts(oldest_first(finished), account.paid, so_far.unpaid(), last_due)
-  Schedule { account, rows, debts, balance, balance_date: last_due }
+  (lines, balance) =
+    take_out_finished(sorted_finished(finished), account.paid, so_far.unpaid(), last_due)
+  Schedule { account, rows, all_finished: lines, balance, balance_date: last_due }
 }
 
-// Returns the debts, and what they leave of the balance.
-fn take_out_debts(
+// Returns a line for each, and what they leave of the balance.
+fn take_out_finished(
   finished: [FinishedCommission],
   paid: Money,
   balance: Money,
   balance_date: time.Date?,
-) -> (List<Debt>, Money) {
-  claim result.0.map(debt => debt.commission) == finished
-  claim result.0.sum(debt => debt.amount.units) + result.1.units == balance.units
+) -> (List<FinishedLine>, Money) {
+  claim result.0.map(line => line.commission) == finished
+  claim result.0.sum(line => line.amount.units) + result.1.units == balance.units
   claim takes_out_each(result.0, paid, result.1, balance_date)
 
-  var debts = List<Debt>(), fees: Money = 0, left = balance
+  var lines = List<FinishedLine>(), fees: Money = 0, left = balance
   for done, commission in finished {
-    invariant debts.map(debt => debt.commission) == finished[..done]
-    invariant fees.units == debts.sum(debt => debt.commission.fees.units)
-    invariant debts.sum(debt => debt.amount.units) + left.units == balance.units
-    invariant every i in 0..debts.size {
-      is_taken_out(debts[i], debts[..i], paid, balance.units, balance_date)
+    invariant lines.map(line => line.commission) == finished[..done]
+    invariant fees.units == lines.sum(line => line.commission.fees.units)
+    invariant lines.sum(line => line.amount.units) + left.units == balance.units
+    invariant every i in 0..lines.size {
+      is_taken_out(lines[i], lines[..i], paid, balance.units, balance_date)
     }
 
     fees += commission.fees
@@ -116,24 +134,24 @@ fn take_out_debts(
     }
 
     left -= amount
-    debts.push(Debt { commission, amount })
+    lines.push(FinishedLine { commission, amount })
   }
 
-  (debts, left)
+  (lines, left)
 }
 
-fn oldest_first(finished: [FinishedCommission]) -> List<FinishedCommission> {
-  claim is_permutation(result, finished)
-  claim if were_added_in_order(finished) { are_oldest_first(result) }
-
-  finished.sorted_by(it => it.date)
-}
-
-fn sorted_by_date(waiting: [WaitingStage]) -> List<WaitingStage> {
+fn sorted_stages(waiting: [WaitingStage]) -> List<WaitingStage> {
   claim is_permutation(result, waiting)
-  claim if are_in_order_of_id(waiting) { are_in_turn(result) }
+  claim if stages_go_by_id(waiting) { stages_are_sorted(result) }
 
   waiting.sorted_by(it => (it.date(), it.due))
+}
+
+fn sorted_finished(finished: [FinishedCommission]) -> List<FinishedCommission> {
+  claim is_permutation(result, finished)
+  claim if finished_go_by_id(finished) { finished_are_sorted(result) }
+
+  finished.sorted_by(it => it.date)
 }
 
 // The schedule as it would be once these stages had been added, in this order, as a new commission.
@@ -141,8 +159,8 @@ pub fn Schedule.after_adding(self, added: [WaitingStage]) -> Schedule {
   var due_dates = added.map(stage => stage.due)
   if @balance_date is some(last_due) { due_dates.push(last_due) }
 
-  // The rows and the debts aren't in the order of adding, but those with the same dates are.
-  finished = @debts.map(debt => copy debt.commission)
+  // Neither list is in the order of adding, but items with the same dates are.
+  finished = @all_finished.map(line => copy line.commission)
   Schedule(@account, @rows.map(row => copy row.stage) + added, finished, due_dates.max())
 }
 
@@ -153,15 +171,16 @@ pub data Installment { date: time.Date, amount: Money, purpose: Purpose }
 
 pub Installment is fields.Fields
 
-// The payments, debts and balance that are above zero, by date and then in the schedule's order.
+// The stages' payments, finished commissions' lines and balance that are above zero, by date and
+// then in the schedule's order.
 pub fn Schedule.to_pay(self) -> List<Installment> {
   claim every it in result { it.amount > 0 }
   claim if (every row in @rows { row.payment >= 0 })
-      and (every debt in @debts { debt.amount >= 0 }) {
+      and (every line in @all_finished { line.amount >= 0 }) {
     result.sum(it => it.amount.units) == total_cents(self) - min(@balance.units, 0)
   }
 
-  var to_pay = installments(@rows) + debt_installments(@debts)
+  var to_pay = stage_installments(@rows) + finished_installments(@finished_lines())
   if @balance > 0 {
     date = @balance_date else panic("a client who owes something has a stage")
     to_pay.push(Installment { date, amount: @balance, purpose: :balance })
@@ -182,10 +201,10 @@ pub fn Schedule.to_pay_through(self, stage_id: Str) -> List<Installment> {
   }
 
   at = @rows.find_where(row => row.stage.id == stage_id) else panic("that stage isn't waiting")
-  installments(@rows[..at + 1])
+  stage_installments(@rows[..at + 1])
 }
 
-fn installments(rows: [Row]) -> List<Installment> {
+fn stage_installments(rows: [Row]) -> List<Installment> {
   claim every it in result { it.amount > 0 }
   claim if every row in rows { row.payment >= 0 } {
     result.sum(it => it.amount.units) == rows.sum(row => row.payment.units)
@@ -198,16 +217,11 @@ fn installments(rows: [Row]) -> List<Installment> {
   })
 }
 
-fn debt_installments(debts: [Debt]) -> List<Installment> {
-  claim every it in result { it.amount > 0 }
-  claim if every debt in debts { debt.amount >= 0 } {
-    result.sum(it => it.amount.units) == debts.sum(debt => debt.amount.units)
-  }
-
-  debts.filter(debt => debt.amount > 0).map(debt => Installment {
-    date: debt.commission.date,
-    amount: debt.amount,
-    purpose: :finished(debt.commission),
+fn finished_installments(lines: [FinishedLine]) -> List<Installment> {
+  lines.map(line => Installment {
+    date: line.commission.date,
+    amount: line.amount,
+    purpose: :finished(line.commission),
   })
 }
 
@@ -216,45 +230,35 @@ fn debt_installments(debts: [Debt]) -> List<Installment> {
 
 pub spec fn total_cents(schedule: Schedule) -> Int {
   schedule.rows.sum(row => row.payment.units)
-    + schedule.debts.sum(debt => debt.amount.units)
+    + schedule.all_finished.sum(line => line.amount.units)
     + schedule.balance.units
 }
 
-// `balance` is what the debts have left.
-pub spec fn takes_out_each(debts: [Debt], paid: Money, balance: Money, date: time.Date?) -> Bool {
-  whole = balance.units + debts.sum(debt => debt.amount.units)
-  every i in 0..debts.size { is_taken_out(debts[i], debts[..i], paid, whole, date) }
+// `balance` is what the lines have left.
+pub spec fn takes_out_each(
+  lines: [FinishedLine],
+  paid: Money,
+  balance: Money,
+  date: time.Date?,
+) -> Bool {
+  whole = balance.units + lines.sum(line => line.amount.units)
+  every i in 0..lines.size { is_taken_out(lines[i], lines[..i], paid, whole, date) }
 }
 
 // Payments go to the earlier commissions first, and so does the whole balance. If this one is dated
 // before the balance, it then gets what's unpaid of it, as far as the balance goes.
 spec fn is_taken_out(
-  debt: Debt,
-  earlier: [Debt],
+  line: FinishedLine,
+  earlier: [FinishedLine],
   paid: Money,
   whole: Int,
   date: time.Date?,
 ) -> Bool {
   paid_toward_it = max(paid.units - earlier.sum(it => it.commission.fees.units), 0)
-  unpaid = debt.commission.fees.units - paid_toward_it
+  unpaid = line.commission.fees.units - paid_toward_it
   left = whole - earlier.sum(it => it.amount.units)
-  has_line = unpaid > 0 and left > 0 and date is some(last) and debt.commission.date < last
-  debt.amount.units == if has_line { min(unpaid, left) } else { 0 }
-}
-
-// This is strict, so no commission comes twice.
-pub spec fn are_oldest_first(finished: [FinishedCommission]) -> Bool {
-  every j in 0..finished.size {
-    every i in 0..j {
-      (finished[i].date, finished[i].id) < (finished[j].date, finished[j].id)
-    }
-  }
-}
-
-pub spec fn were_added_in_order(finished: [FinishedCommission]) -> Bool {
-  every j in 0..finished.size {
-    every i in 0..j { finished[i].id < finished[j].id }
-  }
+  has_line = unpaid > 0 and left > 0 and date is some(last) and line.commission.date < last
+  line.amount.units == if has_line { min(unpaid, left) } else { 0 }
 }
 
 // A running total is enough for its stage in its turn, and a cent less isn't.
@@ -276,7 +280,7 @@ spec fn fits_in_turn(account: Account, rows: [Row], more_cents: Int) -> Bool {
 }
 
 // This is strict, so no stage comes twice. An id sorts after those that were made before it.
-pub spec fn are_in_turn(stages: [WaitingStage]) -> Bool {
+pub spec fn stages_are_sorted(stages: [WaitingStage]) -> Bool {
   every j in 0..stages.size {
     every i in 0..j {
       (a, b) = (stages[i], stages[j])
@@ -285,9 +289,24 @@ pub spec fn are_in_turn(stages: [WaitingStage]) -> Bool {
   }
 }
 
-pub spec fn are_in_order_of_id(stages: [WaitingStage]) -> Bool {
+// This is strict, so no commission comes twice.
+pub spec fn finished_are_sorted(finished: [FinishedCommission]) -> Bool {
+  every j in 0..finished.size {
+    every i in 0..j {
+      (finished[i].date, finished[i].id) < (finished[j].date, finished[j].id)
+    }
+  }
+}
+
+pub spec fn stages_go_by_id(stages: [WaitingStage]) -> Bool {
   every j in 0..stages.size {
     every i in 0..j { stages[i].id < stages[j].id }
+  }
+}
+
+pub spec fn finished_go_by_id(finished: [FinishedCommission]) -> Bool {
+  every j in 0..finished.size {
+    every i in 0..j { finished[i].id < finished[j].id }
   }
 }
 

@@ -63,7 +63,7 @@ pub fn holds(person: TestClient) -> List<Text> {
   held.map(card => "{card.terms.title} {card.payment_to_release}")
 }
 
-// A line for each row of a client's schedule and each debt that's shown, and then one for the
+// A line for each row of a client's schedule, its finished commissions' lines, and then the
 // balance.
 pub fn schedule_of(person: TestClient, client_id: Str) -> List<Text> {
   schedule = person.send(Server.schedules.of_client(client_id))
@@ -71,8 +71,8 @@ pub fn schedule_of(person: TestClient, client_id: Str) -> List<Text> {
     "{row.stage.date()} {row.stage.title} {row.payment}, total {row.running_total}"
   })
 
-  for debt in schedule.debts.filter(it => it.amount != 0) {
-    lines.push("{debt.commission.date} {debt.commission.title} {debt.amount}")
+  for line in schedule.finished_lines() {
+    lines.push("{line.commission.date} {line.commission.title} {line.amount}")
   }
 
   date = schedule.balance_date.map(it => "{it}") else "undated"

@@ -125,7 +125,7 @@ test "a schedule of the largest fees, with planned starts, isn't cut off whereve
     line_height = tab.bounding_box(css(".balance .number")).height
     expect tab.bounding_boxes(css(".payment")).all(box => box.height <= line_height)
     tab.click("New commission")
-    expect tab.count(css("dialog .schedule .debt")) == 1 and overflowing(tab) == []
+    expect tab.count(css("dialog .schedule .finished")) == 1 and overflowing(tab) == []
   })
 }
 

@@ -229,11 +229,11 @@ fn Studio.expect_same_schedule(self, client: Int) {
     running_total: row.running_total.units,
   })
 
-  debts = schedule.debts.filter(debt => debt.amount != 0).map(debt => Forecast {
+  finished = schedule.finished_lines().map(line => Forecast {
     client,
-    date: "{debt.commission.date}",
-    purpose: debt.commission.title,
-    cents: debt.amount.units,
+    date: "{line.commission.date}",
+    purpose: line.commission.title,
+    cents: line.amount.units,
     running_total: none,
   })
 
@@ -245,7 +245,7 @@ fn Studio.expect_same_schedule(self, client: Int) {
     running_total: none,
   }
 
-  expect rows + debts + [balance] == @notebook.schedule(client)
+  expect rows + finished + [balance] == @notebook.schedule(client)
 }
 
 fn Studio.expect_same_coming_up(self) {
@@ -316,7 +316,7 @@ fn Studio.expect_schedule_works(self, client: Int) {
     start_stage(ida, title)
   }
 
-  left = schedule.debts.sum(debt => debt.amount) + schedule.balance
+  left = schedule.all_finished.sum(line => line.amount) + schedule.balance
   expect ida.send(Server.clients.one(id)).account.unpaid() == left
 }
 
@@ -394,7 +394,7 @@ test "the server matches the notebook as payments that look alike are moved amon
 
 // This doesn't look at how a schedule is worked out. Unless the client is in To chase, whatever
 // they owe for commissions that were finished and due by some day is in Coming up by that day.
-fn Studio.expect_no_debt_is_put_off(self, client: Int) {
+fn Studio.expect_nothing_is_put_off(self, client: Int) {
   id = @client_id(client)
   if @viewer().send(Server.schedules.to_chase()).held.any(card => card.client_id == id) { return }
   page = @viewer().send(Server.clients.one(id))
@@ -435,7 +435,7 @@ test "the server matches the notebook as commissions are finished, and later wor
     var studio = open_studio([Int(limit)])
     for step in steps {
       studio.take_step(step, true)
-      studio.expect_no_debt_is_put_off(0)
+      studio.expect_nothing_is_put_off(0)
       studio.expect_same_schedule(0)
       studio.expect_same_coming_up()
       studio.expect_same_chase()

@@ -4,7 +4,7 @@ import server/scenarios { TestClient }
 
 // The cells in a column of a table, or a part of each. It leaves out the rows that end a schedule.
 pub fn column(tab: BrowserTab, number: Int, part: Str = "") -> List<Text> {
-  tab.texts(css("tbody tr:not(.debt, .balance) td:nth-child({number}) {part}"))
+  tab.texts(css("tbody tr:not(.finished, .balance) td:nth-child({number}) {part}"))
 }
 
 // Fills in a stage of a new commission. With no `title`, it keeps the one that it has.

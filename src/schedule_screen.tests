@@ -182,7 +182,7 @@ test "a new commission's schedule follows the chosen client, what's typed and wh
     expect tab.count(css(".schedule")) == 0
     tab.type("Client", "Owl")
     expect column(tab, 3) == ["$1,100.00"] and balance(tab) == ["Balance", "Aug 1, 2027", "$0.00"]
-    expect tab.texts(css(".debt")) == ["Atlas Finished Feb 1, 2027 $100.00"]
+    expect tab.texts(css(".finished")) == ["Atlas Finished Feb 1, 2027 $100.00"]
 
     tab.type("Client", "Fox")
     type_stage(tab, 2, "50", "2027-04-15", title: "Flyer")

@@ -18,12 +18,14 @@ export query of_client(user: User, db: State, client_id: Text) -> Schedule {
   claim if succeeds { has_their_rows(db, client_id, result) }
   claim if succeeds { is_last_due(db, client_id, result.balance_date) }
   claim if succeeds {
-    listed = result.debts.map(debt => debt.commission)
-    lists_finished(db, client_id, listed) and schedule.are_oldest_first(listed)
+    listed = result.all_finished.map(line => line.commission)
+    lists_finished(db, client_id, listed) and schedule.finished_are_sorted(listed)
   }
 
   claim if succeeds {
-    schedule.takes_out_each(result.debts, result.account.paid, result.balance, result.balance_date)
+    schedule.takes_out_each(
+      result.all_finished, result.account.paid, result.balance, result.balance_date,
+    )
   }
 
   // It adds up to exactly their fees, less what they've paid.
@@ -41,7 +43,7 @@ fn last_due(stages: [(Text, Stage)]) -> time.Date? { stages.map(((_, stage)) => 
 
 fn finished_commissions(db: State, user: User, client_id: Str) -> List<FinishedCommission> {
   claim lists_finished(db, client_id, result)
-  claim schedule.were_added_in_order(result)
+  claim schedule.finished_go_by_id(result)
 
   access.commissions_of(db, user, client_id)
     .filter_map(((id, commission)) => { as_finished(db, user, id, commission.title) })
@@ -81,7 +83,7 @@ fn waiting_stages(db: State, user: User, stages: [(Text, Stage)]) -> List<Waitin
   claim if succeeds and every j in 0..stages.size {
     every i in 0..j { stages[i].0 < stages[j].0 }
   } {
-    schedule.are_in_order_of_id(result)
+    schedule.stages_go_by_id(result)
   }
 
   claim if succeeds {
@@ -178,7 +180,7 @@ spec fn lists_waiting_stages(db: State, client_id: Str, listed: [WaitingStage]) 
     }
   }
 
-  has_no_others and misses_none and schedule.are_in_turn(listed)
+  has_no_others and misses_none and schedule.stages_are_sorted(listed)
 }
 
 spec fn describes(listed: WaitingStage, stage: Stage) -> Bool {

@@ -107,7 +107,7 @@ def check_long_trail():
     call("payments/void", id=shown["id"], seen=receipt, reason="")
 
 
-def check_debts():
+def check_finished():
     """Adds a client who owes for many finished commissions, each due before the one added before it."""
     client_id = call("clients/add", details={"name": "Slow payer", "limit": LARGEST})
     for i in range(FINISHED):
@@ -120,7 +120,7 @@ def check_debts():
     call("payments/record", client_id=client_id, receipt={"amount": 14, "received_on": "2020-01-01", "reference": ""})
 
     schedule = timed("schedules/of_client", client_id=client_id)
-    assert [debt["amount"] for debt in schedule["debts"]] == [0, 6] + [10] * (FINISHED - 3) + [0]
+    assert [line["amount"] for line in schedule["debts"]] == [0, 6] + [10] * (FINISHED - 3) + [0]
     theirs = [row["installment"] for row in timed("schedules/coming_up") if row["client_id"] == client_id]
     assert [row["amount"] for row in theirs] == [6] + [10] * (FINISHED - 2)
 
@@ -133,4 +133,4 @@ with studio() as server:
     repeat()
     check_schedules()
     check_moves()
-    check_debts()
+    check_finished()

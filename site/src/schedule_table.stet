@@ -1,9 +1,9 @@
-// A client's schedule: a row for each waiting stage, what's owed for finished commissions, and then
+// A client's schedule: a row for each waiting stage, the finished commissions' lines, and then
 // the balance.
 import locale
 import extra/data_table
 import ../../share/money { Currency }
-import ../../share/schedule { Debt, Row, Schedule }
+import ../../share/schedule { FinishedLine, Row, Schedule }
 import ./layout { Pager }
 
 // Each row supposes those above it, so they can't be sorted.
@@ -16,7 +16,7 @@ const columns = [
 
 pub view ScheduleTable(schedule: Schedule, currency: Currency) {
   live table = data_table.table(schedule.rows, row => row.stage.id, columns)
-  live debts = schedule.debts.filter(debt => debt.amount > 0)
+  live lines = schedule.finished_lines()
 
   <div class="card ledger schedule">
     <data_table.Table table={@table} label="Schedule" empty="No stages are waiting.">
@@ -30,7 +30,7 @@ pub view ScheduleTable(schedule: Schedule, currency: Currency) {
             </data_table.TableRow>
           }
         </data_table.Rows>
-        for debt in @debts key debt.commission.id { <DebtRow debt={debt} currency={currency}/> }
+        for line in @lines key line.commission.id { <FinishedRow line={line} currency={currency}/> }
         <BalanceRow schedule={schedule} currency={currency}/>
       }
     </data_table.Table>
@@ -39,13 +39,13 @@ pub view ScheduleTable(schedule: Schedule, currency: Currency) {
 }
 
 // These two kinds of row end each page of the table, and aren't part of the running total.
-view DebtRow(debt: Debt, currency: Currency) {
-  <tr class="debt">
+view FinishedRow(line: FinishedLine, currency: Currency) {
+  <tr class="finished">
     <td class="wrap">
-      <div class="two-lines"><b>{debt.commission.title}</b><small>"Finished"</small></div>
+      <div class="two-lines"><b>{line.commission.title}</b><small>"Finished"</small></div>
     </td>
-    <td>{locale.date(debt.commission.date)}</td>
-    <td class="numeric"><span class="number payment">{currency.format(debt.amount)}</span></td>
+    <td>{locale.date(line.commission.date)}</td>
+    <td class="numeric"><span class="number payment">{currency.format(line.amount)}</span></td>
     <td></td>
   </tr>
 }
