@@ -9,12 +9,11 @@ import ../../src/payments { PaymentRow }
 import ../../src/queue
 import ../../src/receipts { Receipt }
 import ../../src/records { Received }
-import ../../src/repeats { Lookalike }
 import ./client_forms { ClientSelect }
 import ./dates
 import ./form_dialog { FormDialog }
 import ./layout { DialogButtons, Field, MoneyField }
-import ./repeat_question { RepeatQuestion, lookalikes_behind }
+import ./repeat_question { RepeatQuestion, repeat_question }
 
 // It starts from `client_id` and `amount` if they're given, though either can be changed.
 pub view RecordPaymentDialog(currency: Currency, client_id: Str = "", amount: Money = 0, on.close) {
@@ -25,18 +24,16 @@ pub view RecordPaymentDialog(currency: Currency, client_id: Str = "", amount: Mo
     new.received_on.set(@opened_on)
   })
 
-  var asked_about: List<Lookalike> = []
+  live question = repeat_question(@payer, @draft.value(), none)
 
   <FormDialog label="Record a payment" on.close={on.close()}>
     <form
       edits={edit @draft}
       key={1}
       on.submit={
-        shown = @asked_about
-        @asked_about = []
+        shown = @question.close()
         released = await Server.payments.record(@payer, form, confirmed: shown) catch e {
-          @asked_about = await lookalikes_behind(e, @payer, @draft.value(), none)
-          return
+          return await @question.ask_about(e)
         }
         toasts.show("The payment is recorded. {describe_release(released)}", kind: :success)
         on.close()
@@ -49,7 +46,7 @@ pub view RecordPaymentDialog(currency: Currency, client_id: Str = "", amount: Mo
         <ReleasePreview client_id={@payer} amount={typed}/>
       }
       <DialogButtons save="Save payment" on.cancel={on.close()}/>
-      <RepeatQuestion lookalikes={edit @asked_about} currency={currency}/>
+      <RepeatQuestion question={@question} currency={currency}/>
     </form>
   </FormDialog>
 }
@@ -74,18 +71,16 @@ fn describe_release(titles: [Text]) -> Text {
 
 pub view CorrectPaymentDialog(row: PaymentRow, currency: Currency, on.close) {
   var draft = Draft.of(row.receipt)
-  var asked_about: List<Lookalike> = []
+  live question = repeat_question(row.client_id, @draft.value(), row.id)
 
   <FormDialog label="Correct a payment" on.close={on.close()}>
     <form
       edits={edit @draft}
       key={row.id}
       on.submit={
-        shown = @asked_about
-        @asked_about = []
+        shown = @question.close()
         await Server.payments.correct(row.id, form, confirmed: shown) catch e {
-          @asked_about = await lookalikes_behind(e, row.client_id, @draft.value(), row.id)
-          return
+          return await @question.ask_about(e)
         }
         on.close()
       }
@@ -98,7 +93,7 @@ pub view CorrectPaymentDialog(row: PaymentRow, currency: Currency, on.close) {
       />
       <ReasonField/>
       <DialogButtons save="Save correction" on.cancel={on.close()}/>
-      <RepeatQuestion lookalikes={edit @asked_about} currency={currency}/>
+      <RepeatQuestion question={@question} currency={currency}/>
     </form>
   </FormDialog>
 }
@@ -126,13 +121,12 @@ pub view VoidPaymentDialog(row: PaymentRow, currency: Currency, on.close) {
 pub view MovePaymentDialog(row: PaymentRow, currency: Currency, on.close) {
   live decision = calls.deciding_on(row.receipt)
   var payer: Text = ""
-  var asked_about: List<Lookalike> = []
+  live question = repeat_question(@payer, row.receipt, row.id)
 
   <FormDialog label="Move a payment" on.close={on.close()}>
     <form
       on.submit={
-        shown = @asked_about
-        @asked_about = []
+        shown = @question.close()
         released = await Server.payments.move(
           row.id,
           @decision.seen,
@@ -140,8 +134,7 @@ pub view MovePaymentDialog(row: PaymentRow, currency: Currency, on.close) {
           form,
           confirmed: shown,
         ) catch e {
-          @asked_about = await lookalikes_behind(e, @payer, row.receipt, row.id)
-          return
+          return await @question.ask_about(e)
         }
         toasts.show("The payment is moved. {describe_release(released)}", kind: :success)
         on.close()
@@ -155,7 +148,7 @@ pub view MovePaymentDialog(row: PaymentRow, currency: Currency, on.close) {
       <ReleasePreview client_id={@payer} amount={row.receipt.amount}/>
       <ReasonField/>
       <DialogButtons save="Move payment" on.cancel={on.close()}/>
-      <RepeatQuestion lookalikes={edit @asked_about} currency={currency}/>
+      <RepeatQuestion question={@question} currency={currency}/>
     </form>
   </FormDialog>
 }

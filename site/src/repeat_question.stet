@@ -3,48 +3,50 @@ import calls { CallError }
 import locale
 import widgets/dialog { AlertDialog }
 import ../../share/money { Currency }
-import ../../src/payments
 import ../../src/receipts { Receipt }
 import ../../src/repeats { Lookalike }
 
-// Returns the payments to ask about, if that's why a save was refused, and otherwise fails again.
-// They're fetched just once, so that a later arrival can't slip into a question that's being
-// answered.
-pub fn lookalikes_behind(
-  refusal: CallError,
-  client_id: Text,
-  typed: Receipt?,
-  own_id: Text?,
-) -> List<Lookalike> {
-  if refusal.code != "possible_repeat" { fail refusal }
-  receipt = typed else fail refusal
-  found = await Server.repeats.lookalikes(client_id, receipt, own_id)
-  if found.is_empty() {
-    fail calls.invalid("Their payments have just changed, so nothing was saved. Try again.")
-  }
+// `typed` is the payment as the form has it, and `own_id` is the one that it corrects or moves.
+pub helper repeat_question(client_id: Text, typed: Receipt?, own_id: Text?) {
+  pub var lookalikes: List<Lookalike> = []  // empty unless the question is open
 
-  found
+  // Returns the payments that were shown. If the form is being submitted, they've been confirmed.
+  pub fn close() -> List<Lookalike> { replace(edit @lookalikes, []) }
+
+  // Opens the question if a save was refused as a possible repeat, and otherwise fails again. The
+  // payments are fetched just once, so that a later arrival can't slip in while it's being
+  // answered.
+  pub fn ask_about(refusal: CallError) {
+    if refusal.code != "possible_repeat" { fail refusal }
+    receipt = typed else fail refusal
+    found = await Server.repeats.lookalikes(client_id, receipt, own_id)
+    if found.is_empty() {
+      fail calls.invalid("Their payments have just changed, so nothing was saved. Try again.")
+    }
+
+    @lookalikes = found
+  }
 }
 
-// This goes inside the form, which it submits again. Backing out empties `lookalikes`.
-pub view RepeatQuestion(edit lookalikes: List<Lookalike>, currency: Currency) {
-  if @lookalikes.is_empty() { return }
-  <AlertDialog aria-label="Possible repeat" on.close={@lookalikes = []}>
+// This goes inside the form, which it submits again.
+pub view RepeatQuestion(question: repeat_question, currency: Currency) {
+  if question.lookalikes.is_empty() { return }
+  <AlertDialog aria-label="Possible repeat" on.close={_ = question.close()}>
     <div class="stack">
       <h2>"Is this a separate payment?"</h2>
       <Lookalikes
         verb="already has"
-        listed={@lookalikes.filter(it => it.holder is none)}
+        listed={question.lookalikes.filter(it => it.holder is none)}
         currency={currency}
       />
       <Lookalikes
         verb="used to have"
-        listed={@lookalikes.filter(it => it.holder is not none)}
+        listed={question.lookalikes.filter(it => it.holder is not none)}
         currency={currency}
       />
       <footer class="actions">
         // This has the focus, so that a second Enter confirms nothing.
-        <button type="button" autofocus on.click={@lookalikes = []}>"Go back"</button>
+        <button type="button" autofocus on.click={_ = question.close()}>"Go back"</button>
         <button class="primary">"It's separate"</button>
       </footer>
     </div>
