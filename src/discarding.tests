@@ -47,6 +47,18 @@ test "Escape in a half-typed commission asks, Enter keeps it, and Cancel closes 
   })
 }
 
+test "an untouched commission is an alert dialog, which Escape closes and a click outside doesn't" {
+  play(() => {
+    tab = mixed_up_studio().ida.open_tab("/queue")
+    tab.click("New commission")
+    expect tab.attribute(css("dialog"), "role") == "alertdialog"
+    click_outside(tab)
+    expect tab.count(css("dialog")) == 1
+    tab.press("escape")
+    expect is_closed(tab)
+  })
+}
+
 test "a payment's form only asks once she has changed what was filled in for her" {
   play(() => {
     tab = mixed_up_studio().bea.open_tab("/chase")

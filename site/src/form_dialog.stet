@@ -24,27 +24,18 @@ pub view FormDialog(
     if @has_entry or is_changed { @is_asking = true } else { on.close() }
   }
 
-  if is_long {
-    <AlertDialog
-      aria-label={label}
-      class.roomy={is_roomy}
-      on.input={@has_entry = true}
-      on.keydown={notice_digit(event)}
-      on.close={close_or_ask()}
-    >
-      children()
-    </AlertDialog>
-  } else {
-    <Dialog
-      aria-label={label}
-      class.roomy={is_roomy}
-      on.input={@has_entry = true}
-      on.keydown={notice_digit(event)}
-      on.close={close_or_ask()}
-    >
-      children()
-    </Dialog>
-  }
+  // `on.close` hears both Escape and a click outside, and `on.cancel` only Escape.
+  <Dialog
+    role={if is_long { "alertdialog" }}
+    aria-label={label}
+    class.roomy={is_roomy}
+    on.input={@has_entry = true}
+    on.keydown={notice_digit(event)}
+    on.close={if not is_long { close_or_ask() }}
+    on.cancel={if is_long { close_or_ask() }}
+  >
+    children()
+  </Dialog>
   if @is_asking {
     // Chromium may send one Escape to both dialogs, which would ask again, so this takes the key.
     <AlertDialog
