@@ -2,9 +2,8 @@
 import icons { Icon }
 import extra/data_table
 import ../../share/money { Currency, Money }
-import ../../share/schedule { Installment }
 import ../../src/cards { Card }
-import ../../src/schedules { Chase }
+import ../../src/schedules
 import ../../src/studio { Studio }
 import ./dates { DueBadge, PlannedStart }
 import ./layout { Pager, Shell }
@@ -12,6 +11,7 @@ import ./meter { at_least_zero }
 import ./open_row { open_row }
 import ./payment_forms { RecordPaymentDialog }
 import ./reminder { ReminderDialog }
+import ./running_total { RunningTotal }
 
 // The rows come in the order that they're due, and stay in it.
 const columns = [
@@ -51,7 +51,7 @@ view ChaseScreen() at "/chase" in Shell {
           view cell(card, field) {
             <HoldCell
               card={card}
-              in_turn={payments_in_turn(@chase, card)}
+              total={RunningTotal(@chase, card)}
               field={field}
               studio={@studio}
               on.remind={@reminding.open(card.terms.id)}
@@ -69,7 +69,7 @@ view ChaseScreen() at "/chase" in Shell {
   if @reminding.row is some(card) {
     <ReminderDialog
       card={card}
-      in_turn={payments_in_turn(@chase, card)}
+      total={RunningTotal(@chase, card)}
       studio={@studio}
       on.close={@reminding.close()}
     />
@@ -84,11 +84,6 @@ view ChaseScreen() at "/chase" in Shell {
   }
 }
 
-// What the client's schedule asks for, up to and including this stage.
-fn payments_in_turn(chase: Chase, card: Card) -> List<Installment> {
-  chase.schedules[card.client_id].to_pay_through(card.terms.id)
-}
-
 view HoldStats(held: List<Card>, currency: Currency) {
   <dl class="stats">
     <div><dt>"Stages on hold"</dt><dd>"{held.size}"</dd></div>
@@ -98,16 +93,7 @@ view HoldStats(held: List<Card>, currency: Currency) {
   </dl>
 }
 
-view HoldCell(
-  card: Card,
-  in_turn: List<Installment>,
-  field: Str,
-  studio: Studio,
-  on.remind,
-  on.pay,
-) {
-  live running_total = in_turn.sum(it => it.amount)
-
+view HoldCell(card: Card, total: RunningTotal, field: Str, studio: Studio, on.remind, on.pay) {
   match field {
     "terms.title" => <div class="two-lines">
       <b>{card.terms.title}</b><small>{card.commission}</small>
@@ -121,9 +107,9 @@ view HoldCell(
       if advance(card) > 0 {
         <small>"{studio.currency.format(advance(card))} of it in advance"</small>
       }
-      if @running_total > card.payment_to_release {
+      if total.is_over_smallest {
         <p class="in-turn">
-          <span class="number">{studio.currency.format(@running_total)}</span>
+          <span class="number">{studio.currency.format(total.amount)}</span>
           " with the stages before it"
         </p>
       }

@@ -21,7 +21,7 @@ import ./layout { Shell }
 import ./meter { Meter, room_label }
 import ./payment_forms { RecordPaymentDialog }
 import ./payments_table { PaymentsTable }
-import ./reminder { ScheduleMessageDialog }
+import ./schedule_message { ScheduleMessageDialog }
 import ./schedule_table { ScheduleTable }
 
 table Tab     | label: Str {

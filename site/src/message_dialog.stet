@@ -1,7 +1,10 @@
 // A message to a client. The app sends nothing itself: the bookkeeper edits this, and sends it from
-// her own mail.
+// her own mail. None mentions the limit, which is the illustrator's own business.
 import icons { Icon }
+import locale
 import widgets/toasts
+import ../../share/money { Currency }
+import ../../share/schedule { Installment }
 import ./form_dialog { FormDialog }
 
 // What she has made of the message, and what it said when she began.
@@ -55,4 +58,18 @@ pub view MessageDialog(
       </footer>
     </form>
   </FormDialog>
+}
+
+pub fn list_of_payments(to_pay: [Installment], currency: Currency) -> Text {
+  lines = to_pay.map(it => {
+    purpose = match it.purpose {
+      :stage(stage) => "to begin “{stage.title}”, for {stage.commission}"
+      :finished(commission) => "for {commission.title}, which has been delivered"
+      :balance => "for the balance of your account"
+    }
+
+    "- {locale.date(it.date, :long)}: {currency.format(it.amount)} {purpose}"
+  })
+
+  lines.join("\n")
 }
