@@ -5,6 +5,10 @@ pub type Money = Decimal(2)
 // A fee or a limit. The upper bound is only there so that no total can overflow.
 pub type Amount = Money where 0 <= it <= 999_999_999.99, "Enter an amount from 0 to 999,999,999.99."
 
+pub fn at_least_zero(amount: Money) -> Money {
+  if amount > 0 { amount } else { 0 }
+}
+
 // Each of these has a hundred cents to its unit.
 pub table Currency | label: Str           | symbol: Str {
   usd              | "US dollar"          | "$"

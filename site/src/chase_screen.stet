@@ -1,13 +1,12 @@
 // The bookkeeper's list: each held stage, and the smallest payment that would release it.
 import icons { Icon }
 import extra/data_table
-import ../../share/money { Currency, Money }
+import ../../share/money { Currency, Money, at_least_zero }
 import ../../src/cards { Card }
 import ../../src/schedules
 import ../../src/studio { Studio }
 import ./dates { DueBadge, PlannedStart }
 import ./layout { Pager, Shell }
-import ./meter { at_least_zero }
 import ./open_row { open_row }
 import ./payment_forms { RecordPaymentDialog }
 import ./reminder { ReminderDialog }

@@ -2,11 +2,11 @@
 import fields
 import icons { Icon }
 import extra/data_table
-import ../../share/money { Currency }
+import ../../share/money { Currency, at_least_zero }
 import ../../src/clients { ListedClient }
 import ./client_forms { NewClientDialog }
 import ./layout { Pager, Shell }
-import ./meter { Meter, at_least_zero, room_label }
+import ./meter { Meter, room_label }
 import ../../src/studio
 
 // The table searches fields, so this has one for what each figure's cell says.

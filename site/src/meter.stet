@@ -1,6 +1,6 @@
 // A bar of a client's unpaid work, with a mark at their limit.
 import ../../share/limit { Account }
-import ../../share/money { Currency, Money }
+import ../../share/money { Currency, Money, at_least_zero }
 
 // With a `fee`, it also shows where starting that stage would take them. If they've paid ahead,
 // that moves the mark out by as much.
@@ -34,10 +34,6 @@ pub view MeterKey() {
     <span><i class="fee"></i>"This stage"</span>
     <span><i class="over"></i>"Over the limit"</span>
   </p>
-}
-
-pub fn at_least_zero(amount: Money) -> Money {
-  if amount > 0 { amount } else { 0 }
 }
 
 fn percent(part: Money, whole: Money) -> Int {

@@ -165,7 +165,8 @@ view ReasonField() {
 view ReceiptFields(edit receipt: Draft<Receipt>, currency: Currency, first_date: time.Date) {
   live latest = if first_date > dates.today { first_date } else { dates.today }
 
-  task start_from_today { dates.check_the_clock() }
+  // `dates.today` can be a minute behind, and would then refuse today's date.
+  task bring_today_up_to_date { dates.check_the_clock() }
 
   <div class="pair">
     <MoneyField label="Amount" currency={currency} value={edit @receipt.amount}/>
